@@ -1,0 +1,85 @@
+// Decides which names are allowed, which are the same, and what order they're listed in.
+//
+// All three come from a name's key. Two names are the same if their keys are equal, and keys sort
+// byte by byte. A key holds:
+//
+//   the name's letters, in lower case and without their accents
+//   the bytes 00 FF, if it has any accents
+//   3 bytes for each accent, from the last to the first: where it is in the letters, and which it is
+//
+// So accents only break ties, and do so in the order of a Canadian French dictionary: cote, côte,
+// coté, côté.
+import unicode
+
+// A key can be four times the size of its name, and a record has to fit two of each in 64 KiB.
+pub const max_name_size = 4096
+
+// The 00 sorts before any letter. No text contains FF, so none can pass for a list of accents.
+const accents_follow: [u8; 2] = [0x00, 0xff]
+
+const first_accent = 0x300
+const last_accent = 0x36f
+
+// A name that's allowed on the volume, with its key.
+pub type Name { pub readonly text: Str, pub readonly key: List<u8> }
+
+pub fn Name.of(text: Str) -> Name? {
+  claim if result is some(name) { name.text == text and not text.has('/') }
+
+  if text.size > max_name_size or text.has('/') { return none }
+  if text.chars.any(c => c.is_unsafe_to_print()) { return none }
+
+  // Testing the key means that an invisible character can't hide a blank name or a stray space.
+  key = key_of(text)
+  (letters, _) = key.cut(accents_follow[0])
+  if letters.is_empty() or letters.trim().size < letters.size { return none }
+  if key == ".".bytes or key == "..".bytes { return none }
+  Name { text, key }
+}
+
+pub fn key_of(name: Str) -> List<u8> {
+  require name.size <= max_name_size
+
+  var letters = "", accents = List<(u16, u8)>()
+  for c in fold(name).chars {
+    if accent_number(c) is some(accent) {
+      accents.push((u16(letters.size), accent))
+    } else {
+      letters.push_char(c)
+    }
+  }
+
+  var key = letters.into_bytes()
+  if not accents.is_empty() { key.extend(accents_follow) }
+  for (position, accent) in reverse accents {
+    key.put_be16(position)
+    key.push(accent)
+  }
+
+  key
+}
+
+// Removes the differences that a reader wouldn't notice, or that depend on the keyboard. Each
+// accent ends up as a character of its own, after its letter.
+fn fold(name: Str) -> Text {
+  var visible = ""
+  for c in name.chars {
+    if not unicode.is_default_ignorable(c) { visible.push_char(c) }
+  }
+
+  var folded = ""
+  for c in unicode.nfd(unicode.fold_full(unicode.nfd(visible))).chars {
+    match c {
+      'œ' => folded.add("oe")
+      'æ' => folded.add("ae")
+      '‘' | '’' => folded.push('\'')
+      else => folded.push_char(if Int(c) >= 0x80 and c.is_space() { ' ' } else { c })
+    }
+  }
+
+  folded
+}
+
+fn accent_number(c: Char) -> u8? {
+  if first_accent <= Int(c) <= last_accent { u8(Int(c) - first_accent) } else { none }
+}
