@@ -1,0 +1,117 @@
+// A sorted table of slots, which orders a directory's records by their keys in one language.
+//
+// The table is cut into pages, so that an insertion only moves one page's slots, however large the
+// directory is. Each slot holds eight bytes of its record's key, so that a search seldom reads any
+// record but the one that it finds. Those bytes are taken from just after the prefix that the whole
+// page shares, or they'd be no help among names such as "Procès-verbal 0417".
+import ./language { Language }
+import ./record { Record }
+
+const page_capacity = 128
+
+// `record` is an offset in the directory's records.
+type Slot { head: u64, record: Size }
+
+// A page has at least one slot. Its keys all start with the same `shared` bytes, and are less than
+// the next page's `low`. None is less than its own `low`, unless it's the first page.
+type Page { low: List<u8>, shared: Size, slots: List<Slot> }
+
+pub type SlotTable { language: Language, pages: List<Page> }
+
+// The keys that a table's slots stand for.
+type Keys { records: [u8], language: Language }
+
+fn Keys.at(self, record: Size) -> [u8] { Record { bytes: @records[record..] }.key(@language) }
+
+pub fn SlotTable.new(language: Language) -> SlotTable { SlotTable { language, pages: [] } }
+
+// Returns the offset of the record that has this key.
+pub fn SlotTable.find(self, records: [u8], key: [u8]) -> Size? {
+  if @pages.is_empty() { return none }
+  keys = Keys { records, language: @language }
+  page = @pages[@page_for(key)]
+  slot = try page.slots.get(page.position(keys, key))
+  if keys.at(slot.record) == key { slot.record } else { none }
+}
+
+// Adds a slot for a record whose key isn't in the table yet.
+pub fn SlotTable.insert(edit self, records: [u8], record: Size) {
+  keys = Keys { records, language: @language }
+  key = keys.at(record)
+  if @pages.is_empty() {
+    @pages.push(Page { low: [], shared: key.size, slots: [Slot { head: 0, record }] })
+    return
+  }
+
+  index = @page_for(key)
+  edit page = @pages[index]
+  shared = keys.at(page.slots[0].record)[..page.shared].common_prefix(key).size
+  if shared < page.shared { page.set_shared(keys, shared) }
+  page.slots.insert(page.position(keys, key), Slot { head: head_of(key, shared), record })
+  if page.slots.size == page_capacity {
+    upper = page.split(keys)
+    @pages.insert(index + 1, upper)
+  }
+}
+
+// Removes the slot of a record that's in the table.
+pub fn SlotTable.remove(edit self, records: [u8], record: Size) {
+  keys = Keys { records, language: @language }
+  key = keys.at(record)
+  index = @page_for(key)
+  edit page = @pages[index]
+  removed = page.slots.remove(page.position(keys, key))
+  if removed.record != record { panic("a record that's removed has a slot under its key") }
+  if page.slots.is_empty() { @pages.remove(index) }
+}
+
+// Returns the offset of every record, in the order of their keys.
+pub fn SlotTable.offsets(self) -> List<Size> {
+  var offsets = List<Size>()
+  for page in @pages {
+    for slot in page.slots { offsets.push(slot.record) }
+  }
+
+  offsets
+}
+
+// Returns the index of the only page that the key can be in. There has to be at least one page.
+fn SlotTable.page_for(self, key: [u8]) -> Int {
+  @pages[1..].partition_point(page => not key.less(page.low))
+}
+
+// Returns the position of the first slot whose key isn't less than this one. If the key lacks the
+// page's prefix, the position means nothing, but then the key isn't in the page either.
+fn Page.position(self, keys: Keys, key: [u8]) -> Int {
+  head = head_of(key, @shared)
+  @slots.partition_point(slot => {
+    if slot.head == head { keys.at(slot.record).less(key) } else { slot.head < head }
+  })
+}
+
+// Moves the upper half of the slots to a new page.
+fn Page.split(edit self, keys: Keys) -> Page {
+  slots = @slots.split_off(@slots.size / 2)
+  var upper = Page { low: copy keys.at(slots[0].record), shared: @shared, slots }
+  upper.lengthen_prefix(keys)
+  @lengthen_prefix(keys)
+  upper
+}
+
+// The keys are sorted, so all of them share what the first and the last do.
+fn Page.lengthen_prefix(edit self, keys: Keys) {
+  last = keys.at(@slots[@slots.size - 1].record)
+  shared = keys.at(@slots[0].record).common_prefix(last).size
+  if shared > @shared { @set_shared(keys, shared) }
+}
+
+fn Page.set_shared(edit self, keys: Keys, shared: Size) {
+  @shared = shared
+  for edit slot in @slots { slot.head = head_of(keys.at(slot.record), shared) }
+}
+
+// Returns the eight bytes that follow the shared ones, padded with zeros, as a number that sorts as
+// they do.
+fn head_of(key: [u8], shared: Size) -> u64 {
+  if key.size <= shared { 0 } else { key[shared..].load_le64_padded().swap_bytes() }
+}
