@@ -1,0 +1,64 @@
+import ./record { Label, Node }
+
+// Each name is its own key here, and an empty one is a missing translation.
+fn entry(english: Str, french: Str) -> List<u8> {
+  node = Node { kind: :file, number: 0 }
+  record.pack(
+    node,
+    :english,
+    Label { key: english, name: english },
+    Label { key: french, name: french },
+  )
+}
+
+fn Directory.add_names(edit self, english: Str, french: Str) {
+  bytes = entry(english, french)
+  @add(Record { bytes })
+}
+
+fn Directory.names(self, language: Language) -> Text {
+  @offsets(language).map(offset => @record(offset).name(language).utf8_lossy()).join(" ")
+}
+
+fn animals() -> Directory {
+  var directory = Directory.new()
+  for (english, french) in [
+    ("beaver", "castor"),
+    ("moose", "orignal"),
+    ("loon", ""),
+    ("", "aigle"),
+  ] {
+    directory.add_names(english, french)
+  }
+
+  directory
+}
+
+test "both tables lead to the same record" {
+  directory = animals()
+  expect directory.find(:english, "moose") is some(offset)
+    and directory.find(:french, "orignal") == offset
+  expect directory.find(:french, "moose") is none
+}
+
+test "each language has its own order, with fallbacks in their places" {
+  expect animals().names(:english) == "aigle beaver loon moose"
+  expect animals().names(:french) == "aigle castor loon orignal"
+}
+
+test "a clash in either language is refused, counting fallbacks" {
+  var directory = animals()
+  expect directory.add_names("beaver", "ours") fails Clash { language: :english, name: "beaver" }
+  expect directory.add_names("bear", "castor") fails Clash { language: :french, name: "castor" }
+  expect directory.add_names("castor", "") fails Clash { language: :french, name: "castor" }
+  expect directory.add_names("diver", "loon") fails Clash { language: :french, name: "loon" }
+  expect directory.add_names("aigle", "buse") fails Clash { language: :english, name: "aigle" }
+  expect directory.records == animals().records
+}
+
+test "one entry's French name may be another's English name" {
+  var directory = Directory.new()
+  directory.add_names("bread", "pain")
+  directory.add_names("pain", "douleur")
+  expect directory.find(:english, "pain") != directory.find(:french, "pain")
+}
