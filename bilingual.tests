@@ -1,0 +1,92 @@
+fn drive() -> Volume {
+  var volume = Volume.new()
+  volume.create_folder(:english, "/Reports", "Rapports")
+  volume.create_folder(:french, "/Rapports/Été", "Summer")
+  volume.create_file(:english, "/Reports/Summer/Fisheries.pdf", "Pêches.pdf")
+  volume.create_file(:english, "/Reports/Draft.txt")
+  volume.create_folder(:french, "/Ébauches")
+  volume
+}
+
+fn Volume.names(self, language: Language, path: Str) -> Text {
+  @list(language, path).map(entry => "{entry.name(language)}").join(", ")
+}
+
+test "a file is found by its path in either language" {
+  volume = drive()
+  expect volume.lookup(:english, "/Reports/Summer/Fisheries.pdf")?.name(:french) == "Pêches.pdf"
+  expect volume.lookup(:french, "/Rapports/Été/Pêches.pdf")?.name(:english) == "Fisheries.pdf"
+  expect volume.lookup(:french, "/Rapports/Été/Pêches.pdf")?.kind() == :file
+  expect volume.lookup(:french, "/Rapports/Été")?.kind() == :folder
+  expect volume.lookup(:french, "/")?.kind() == :folder
+}
+
+test "a path can't mix the languages, or go through a file" {
+  volume = drive()
+  for path in [
+    "/Rapports",
+    "/Reports/Été",
+    "/Reports/Draft.txt/Reports",
+    "/Reports/..",
+    "/{"a".repeat(70_000)}",
+  ] {
+    expect volume.lookup(:english, path) is none
+  }
+}
+
+test "a lookup ignores case and how accents were typed, but not the accents" {
+  volume = drive()
+  expect volume.lookup(:french, "/RAPPORTS/e\u{301}te\u{301}")?.name(:french) == "Été"
+  expect volume.lookup(:french, "/Rapports/Ete") is none
+}
+
+test "a missing translation falls back to the other name" {
+  volume = drive()
+  draft = try volume.lookup(:french, "/Rapports/Draft.txt")
+  expect draft.name(:french) == "Draft.txt"
+    and draft.has_name(:english)
+    and not draft.has_name(:french)
+}
+
+test "each view is in its own alphabetical order" {
+  expect drive().names(:english, "/") == "Ébauches, Reports"
+  expect drive().names(:english, "/Reports") == "Draft.txt, Summer"
+  expect drive().names(:french, "/Rapports") == "Draft.txt, Été"
+  expect drive().names(:french, "/Ébauches") == ""
+  expect drive().list(:french, "/Rapports/Draft.txt") fails :not_a_folder("/Rapports/Draft.txt")
+}
+
+test "creating something is refused if it would clash in either view" {
+  var volume = drive()
+  expect volume.create_file(:english, "/reports", "Comptes") fails :clash(:english, "Reports")
+  expect volume.create_file(:english, "/Accounts", "rapports") fails :clash(:french, "Rapports")
+  expect volume.create_folder(:english, "/Rapports") fails :clash(:french, "Rapports")
+  expect volume.create_folder(:english, "/Ébauches", "Plans") fails :clash(:english, "Ébauches")
+  expect volume == drive()
+}
+
+test "creating something needs good names and a folder to put it in" {
+  var volume = drive()
+  expect volume.create_file(:english, "/") fails :bad_name("")
+  expect volume.create_file(:english, "/..") fails :bad_name("..")
+  expect volume.create_file(:english, "/And or", "et/ou") fails :bad_name("et/ou")
+  expect volume.create_file(:english, "/Plan", "") fails :bad_name("")
+  expect volume.create_file(:english, "/Plans/A") fails :missing("/Plans")
+  expect volume.create_file(:english, "/Reports/Draft.txt/A") fails :not_a_folder(
+    "/Reports/Draft.txt"
+  )
+  expect volume == drive()
+}
+
+test "a malformed path is refused" {
+  path = each("", "Reports", "/Reports/", "//Reports", "/Nothing//Summer")
+  var volume = drive()
+  expect volume.lookup(:english, path) fails :bad_path(_)
+  expect volume.create_folder(:english, path) fails :bad_path(_)
+}
+
+test "a refusal can be explained in either language" {
+  clash = Problem.clash(:french, "Rapports")
+  expect "{clash}" == "the name “Rapports” is already taken in French"
+  expect clash.message(:french) == "le nom « Rapports » est déjà pris en français"
+}

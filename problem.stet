@@ -1,0 +1,36 @@
+// The reasons that a call is refused, with a message for each in both languages.
+import ./language { Language }
+
+// Each case holds the path or the name that's at fault.
+pub type Problem =
+  | bad_path(Text)
+  | bad_name(Text)
+  | missing(Text)
+  | not_a_folder(Text)
+  | clash(Language, Text)  // The view that would have the clash, and the name that's there already.
+
+Problem is Shown {
+  fn text(self) -> Text { @message(:english) }
+}
+
+pub fn Problem.message(self, language: Language) -> Text {
+  (english, french) = match self {
+    :bad_path(path) => (
+      "“{path}” isn't a path such as /Folder/File",
+      "« {path} » n’est pas un chemin de la forme /Dossier/Fichier",
+    )
+    :bad_name(name) => ("“{name}” can't be used as a name", "« {name} » ne peut pas servir de nom")
+    :missing(path) => ("{path} doesn't exist", "{path} n’existe pas")
+    :not_a_folder(path) => ("{path} isn't a folder", "{path} n’est pas un dossier")
+    :clash(:english, name) => (
+      "the name “{name}” is already taken in English",
+      "le nom « {name} » est déjà pris en anglais",
+    )
+    :clash(:french, name) => (
+      "the name “{name}” is already taken in French",
+      "le nom « {name} » est déjà pris en français",
+    )
+  }
+
+  if language == :english { english } else { french }
+}
