@@ -67,6 +67,31 @@ pub fn Volume.create_file(edit self, language: Language, path: Str, translation:
   @files.push([])
 }
 
+// Translates a path that's written in `language` into the other one, and back again exactly.
+//
+// Unlike other calls, it needs the path to be spelled as the volume spells it, since "/reports"
+// would come back as "/Reports". Pass a path that someone typed through `spell` first.
+pub fn Volume.translate(self, language: Language, path: Str) -> Text fails Problem {
+  var spelled = "", translated = ""
+  _ = @follow(language, path, found => {
+    spelled.add("/{text_of(found.name(language))}")
+    translated.add("/{text_of(found.name(language.other()))}")
+  }) else fail :missing(path)
+
+  if path == "/" { return path }
+  if spelled != path { fail :spelled_differently(spelled) }
+  translated
+}
+
+// Returns a path as the volume spells it, in the same language.
+pub fn Volume.spell(self, language: Language, path: Str) -> Text fails Problem {
+  var spelled = ""
+  _ = @follow(language, path, found => spelled.add("/{text_of(found.name(language))}"))
+    else fail :missing(path)
+
+  if path == "/" { path } else { spelled }
+}
+
 pub fn Entry.kind(self) -> Kind { @record.node().kind }
 
 // Returns the entry's name in this language, or else its other one. The root's name is empty.

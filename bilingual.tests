@@ -90,3 +90,28 @@ test "a refusal can be explained in either language" {
   expect "{clash}" == "the name “Rapports” is already taken in French"
   expect clash.message(:french) == "le nom « Rapports » est déjà pris en français"
 }
+
+test "a path translates there and back, through fallbacks too" {
+  (english, french) = each(
+    ("/", "/"),
+    ("/Reports/Summer/Fisheries.pdf", "/Rapports/Été/Pêches.pdf"),
+    ("/Reports/Draft.txt", "/Rapports/Draft.txt"),
+    ("/Ébauches", "/Ébauches"),
+  )
+
+  expect drive().translate(:english, english) == french
+  expect drive().translate(:french, french) == english
+}
+
+test "only a path that exists is translated" {
+  expect drive().translate(:english, "/Reports/Winter") fails :missing("/Reports/Winter")
+  expect drive().translate(:french, "/Reports") fails :missing("/Reports")
+  expect drive().spell(:french, "/Reports") fails :missing("/Reports")
+}
+
+test "a path that wouldn't come back the same has to be respelled first" {
+  volume = drive()
+  expect volume.translate(:french, "/rapports/ÉTÉ") fails :spelled_differently("/Rapports/Été")
+  expect volume.translate(:french, volume.spell(:french, "/rapports/ÉTÉ")) == "/Reports/Summer"
+  expect volume.spell(:french, "/") == "/"
+}

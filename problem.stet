@@ -8,6 +8,7 @@ pub type Problem =
   | missing(Text)
   | not_a_folder(Text)
   | clash(Language, Text)  // The view that would have the clash, and the name that's there already.
+  | spelled_differently(Text)  // The path as the volume spells it.
 
 Problem is Shown {
   fn text(self) -> Text { @message(:english) }
@@ -30,6 +31,7 @@ pub fn Problem.message(self, language: Language) -> Text {
       "the name “{name}” is already taken in French",
       "le nom « {name} » est déjà pris en français",
     )
+    :spelled_differently(path) => ("that path is spelled {path}", "ce chemin s’écrit {path}")
   }
 
   if language == :english { english } else { french }
