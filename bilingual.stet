@@ -67,6 +67,19 @@ pub fn Volume.create_file(edit self, language: Language, path: Str, translation:
   @files.push([])
 }
 
+// Returns what a file holds, without copying it.
+pub fn Volume.read_file(self, language: Language, path: Str) -> [u8] fails Problem {
+  from self
+
+  @files[@file_at(language, path)]
+}
+
+// Replaces what an existing file holds. A file has the same contents in both languages.
+pub fn Volume.write_file(edit self, language: Language, path: Str, contents: [u8]) fails Problem {
+  file = @file_at(language, path)
+  @files[file] = copy contents
+}
+
 // Translates a path that's written in `language` into the other one, and back again exactly.
 //
 // Unlike other calls, it needs the path to be spelled as the volume spells it, since "/reports"
@@ -139,6 +152,12 @@ fn Volume.place_of(self, language: Language, path: Str) -> Place fails Problem {
 fn Volume.folder_at(self, language: Language, path: Str) -> Size fails Problem {
   node = @record(@place_of(language, path)).node()
   if node.kind != :folder { fail :not_a_folder(path) }
+  node.number
+}
+
+fn Volume.file_at(self, language: Language, path: Str) -> Size fails Problem {
+  node = @record(@place_of(language, path)).node()
+  if node.kind != :file { fail :not_a_file(path) }
   node.number
 }
 

@@ -115,3 +115,18 @@ test "a path that wouldn't come back the same has to be respelled first" {
   expect volume.translate(:french, volume.spell(:french, "/rapports/ÉTÉ")) == "/Reports/Summer"
   expect volume.spell(:french, "/") == "/"
 }
+
+test "what's written in one language is read in the other" {
+  var volume = drive()
+  volume.write_file(:english, "/Reports/Summer/Fisheries.pdf", "haddock")
+  volume.write_file(:english, "/Reports/Summer/Fisheries.pdf", "cod")
+  expect volume.read_file(:french, "/Rapports/Été/Pêches.pdf") == "cod".bytes
+  expect volume.read_file(:french, "/Rapports/Draft.txt").is_empty()
+}
+
+test "only a file that exists can be read or written" {
+  var volume = drive()
+  expect volume.read_file(:english, "/Reports") fails :not_a_file("/Reports")
+  expect volume.write_file(:english, "/", "cod") fails :not_a_file("/")
+  expect volume.write_file(:english, "/Cod.txt", "cod") fails :missing("/Cod.txt")
+}

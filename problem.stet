@@ -7,6 +7,7 @@ pub type Problem =
   | bad_name(Text)
   | missing(Text)
   | not_a_folder(Text)
+  | not_a_file(Text)
   | clash(Language, Text)  // The view that would have the clash, and the name that's there already.
   | spelled_differently(Text)  // The path as the volume spells it.
 
@@ -23,6 +24,7 @@ pub fn Problem.message(self, language: Language) -> Text {
     :bad_name(name) => ("“{name}” can't be used as a name", "« {name} » ne peut pas servir de nom")
     :missing(path) => ("{path} doesn't exist", "{path} n’existe pas")
     :not_a_folder(path) => ("{path} isn't a folder", "{path} n’est pas un dossier")
+    :not_a_file(path) => ("{path} isn't a file", "{path} n’est pas un fichier")
     :clash(:english, name) => (
       "the name “{name}” is already taken in English",
       "le nom « {name} » est déjà pris en anglais",
