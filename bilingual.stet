@@ -8,6 +8,7 @@ pub module
 
 import ./directory { Clash, Directory }
 import ./language as languages
+import ./pool { Pool }
 import ./problem
 import ./record { Label, Node, Record }
 import ./spelling { Name }
@@ -18,7 +19,7 @@ pub type Problem = problem.Problem
 
 pub const max_name_size = spelling.max_name_size
 
-pub type Volume { folders: List<Directory>, files: List<List<u8>> }
+pub type Volume { folders: Pool<Directory>, files: Pool<List<u8>> }
 
 // A file or a folder, as a lookup or a listing found it. It borrows the volume.
 pub type Entry { record: Record }
@@ -35,7 +36,11 @@ pub fn Volume.new() -> Volume {
   var above_root = Directory.new()
   bytes = record.pack(root, :english, record.no_label(), record.no_label())
   above_root.add(Record { bytes }) catch _ { panic("nothing clashes in an empty directory") }
-  Volume { folders: [above_root, Directory.new()], files: [] }
+
+  var folders = Pool<Directory>.new()
+  folders.add(above_root)
+  folders.add(Directory.new())
+  Volume { folders, files: Pool.new() }
 }
 
 // Returns none if there's nothing at the path.
@@ -49,35 +54,48 @@ pub fn Volume.lookup(self, language: Language, path: Str) -> Entry? fails Proble
 pub fn Volume.list(self, language: Language, path: Str) -> List<Entry> fails Problem {
   from self
 
-  folder = @folders[@folder_at(language, path)]
+  folder = @folders.at(@folder_at(language, path))
   folder.offsets(language).map(offset => Entry { record: folder.record(offset) })
 }
 
 // The path ends with the new folder's name in `language`, and `translation` is its other name.
 pub fn Volume.create_folder(edit self, language: Language, path: Str, translation: Str? = none)
     fails Problem {
-  @add_entry(language, path, translation, Node { kind: :folder, number: @folders.size })
-  @folders.push(Directory.new())
+  @add_entry(language, path, translation, Node { kind: :folder, number: @folders.next_number() })
+  @folders.add(Directory.new())
 }
 
 // Creates an empty file, and names it as `create_folder` does.
 pub fn Volume.create_file(edit self, language: Language, path: Str, translation: Str? = none)
     fails Problem {
-  @add_entry(language, path, translation, Node { kind: :file, number: @files.size })
-  @files.push([])
+  @add_entry(language, path, translation, Node { kind: :file, number: @files.next_number() })
+  @files.add([])
+}
+
+// Removes a file or an empty folder from both views.
+pub fn Volume.remove(edit self, language: Language, path: Str) fails Problem {
+  place = @changeable_place(language, path)
+  node = @record(place).node()
+  match node.kind {
+    :file => @files.remove(node.number)
+    :folder if @folders.at(node.number).is_empty() => @folders.remove(node.number)
+    :folder => fail :not_empty(path)
+  }
+
+  @folders.at(place.folder).remove(place.offset)
 }
 
 // Returns what a file holds, without copying it.
 pub fn Volume.read_file(self, language: Language, path: Str) -> [u8] fails Problem {
   from self
 
-  @files[@file_at(language, path)]
+  @files.at(@file_at(language, path))
 }
 
 // Replaces what an existing file holds. A file has the same contents in both languages.
 pub fn Volume.write_file(edit self, language: Language, path: Str, contents: [u8]) fails Problem {
   file = @file_at(language, path)
-  @files[file] = copy contents
+  @files.at(file) = copy contents
 }
 
 // Translates a path that's written in `language` into the other one, and back again exactly.
@@ -122,7 +140,7 @@ fn Volume.add_entry(edit self, language: Language, path: Str, translation: Str?,
   folder = @folder_at(language, if parent.is_empty() { "/" } else { parent })
 
   bytes = record.pack(node, language, label_of(name), label_of(other))
-  @folders[folder].add(Record { bytes }) catch clash {
+  @folders.at(folder).add(Record { bytes }) catch clash {
     fail Problem.clash(clash.language, clash.name)
   }
 }
@@ -135,7 +153,7 @@ fn Volume.follow(self, language: Language, path: Str, visit: fn(Record)) -> Plac
   var place = root_place, node = root
   for name in path[1..].split('/') {
     if node.kind == :file or name.size > max_name_size { return none }
-    offset = try @folders[node.number].find(language, spelling.key_of(name))
+    offset = try @folders.at(node.number).find(language, spelling.key_of(name))
     place = Place { folder: node.number, offset }
     found = @record(place)
     visit(found)
@@ -147,6 +165,11 @@ fn Volume.follow(self, language: Language, path: Str, visit: fn(Record)) -> Plac
 
 fn Volume.place_of(self, language: Language, path: Str) -> Place fails Problem {
   @follow(language, path, _ => {}) else fail :missing(path)
+}
+
+fn Volume.changeable_place(self, language: Language, path: Str) -> Place fails Problem {
+  if path == "/" { fail :is_root }
+  @place_of(language, path)
 }
 
 fn Volume.folder_at(self, language: Language, path: Str) -> Size fails Problem {
@@ -161,7 +184,7 @@ fn Volume.file_at(self, language: Language, path: Str) -> Size fails Problem {
   node.number
 }
 
-fn Volume.record(self, place: Place) -> Record { @folders[place.folder].record(place.offset) }
+fn Volume.record(self, place: Place) -> Record { @folders.at(place.folder).record(place.offset) }
 
 // A path has one form, since a translation couldn't bring back a doubled or a trailing slash.
 fn check_path(path: Str) fails Problem {

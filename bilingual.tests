@@ -130,3 +130,27 @@ test "only a file that exists can be read or written" {
   expect volume.write_file(:english, "/", "cod") fails :not_a_file("/")
   expect volume.write_file(:english, "/Cod.txt", "cod") fails :missing("/Cod.txt")
 }
+
+test "removing something takes it out of both views" {
+  var volume = drive()
+  volume.remove(:french, "/Rapports/Été/Pêches.pdf")
+  volume.remove(:english, "/Reports/Summer")
+  expect volume.names(:english, "/Reports") == "Draft.txt"
+  expect volume.names(:french, "/Rapports") == "Draft.txt"
+}
+
+test "the root and a folder that holds something can't be removed" {
+  var volume = drive()
+  expect volume.remove(:english, "/Reports") fails :not_empty("/Reports")
+  expect volume.remove(:english, "/") fails :is_root
+  expect volume.remove(:english, "/Rapports") fails :missing("/Rapports")
+  expect volume == drive()
+}
+
+test "a new file doesn't get the contents of one that was removed" {
+  var volume = drive()
+  volume.write_file(:english, "/Reports/Draft.txt", "secret")
+  volume.remove(:english, "/Reports/Draft.txt")
+  volume.create_file(:english, "/Notice.txt")
+  expect volume.read_file(:english, "/Notice.txt").is_empty()
+}

@@ -6,14 +6,17 @@ import ./language { Language }
 import ./record { Record }
 import ./slots { SlotTable }
 
-pub type Directory { records: List<u8>, tables: [SlotTable; 2] }
+// `garbage` counts the bytes of removed records that are still in `records`.
+pub type Directory { records: List<u8>, garbage: Size, tables: [SlotTable; 2] }
 
 // Another entry already goes by this name in this language.
 pub data Clash { language: Language, name: Text }
 
 pub fn Directory.new() -> Directory {
-  Directory { records: [], tables: [SlotTable.new(:english), SlotTable.new(:french)] }
+  Directory { records: [], garbage: 0, tables: [SlotTable.new(:english), SlotTable.new(:french)] }
 }
+
+pub fn Directory.is_empty(self) -> Bool { @garbage == @records.size }
 
 // Returns the offset of the entry that goes by this key. It's good until the directory is changed.
 pub fn Directory.find(self, language: Language, key: [u8]) -> Size? {
@@ -34,6 +37,14 @@ pub fn Directory.add(edit self, record: Record) fails Clash {
   @append(record)
 }
 
+pub fn Directory.remove(edit self, offset: Size) {
+  for edit table in @tables { table.remove(@records, offset) }
+  @garbage += @record(offset).size()
+
+  // Waiting until half is garbage means that each removal pays for copying no more than it freed.
+  if 2 * @garbage > @records.size { @compact() }
+}
+
 fn Directory.refuse_clash(self, record: Record) fails Clash {
   for language in Language.all {
     if @find(language, record.key(language)) is some(offset) {
@@ -46,4 +57,21 @@ fn Directory.append(edit self, record: Record) {
   offset = @records.size
   @records.extend(record.bytes[..record.size()])
   for edit table in @tables { table.insert(@records, offset) }
+}
+
+// Copies the live records to a new run. Each one's new offset is written over the start of its old
+// copy, which is where the second table finds it.
+fn Directory.compact(edit self) {
+  var stale = @records.take(), packed = List<u8>()
+  packed.reserve_exact(stale.size - @garbage)
+  @tables[0].relocate(offset => {
+    moved = packed.size
+    packed.extend(stale[offset..offset + Record { bytes: stale[offset..] }.size()])
+    stale.store_le64(offset, u64(moved))
+    moved
+  })
+
+  @tables[1].relocate(offset => Int(stale.load_le64(offset)))
+  @records = packed
+  @garbage = 0
 }

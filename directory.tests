@@ -62,3 +62,23 @@ test "one entry's French name may be another's English name" {
   directory.add_names("pain", "douleur")
   expect directory.find(:english, "pain") != directory.find(:french, "pain")
 }
+
+test "removing an entry frees both of its names" {
+  var directory = animals()
+  directory.remove(try directory.find(:french, "castor"))
+  expect directory.names(:english) == "aigle loon moose"
+  expect directory.names(:french) == "aigle loon orignal"
+  expect directory.add_names("castor", "beaver") succeeds
+}
+
+test "a steady turnover of entries needs no more room" {
+  var directory = animals()
+  live = directory.records.size
+  for i in 0..200 {
+    directory.add_names("guest {i}", "visiteur {i}")
+    directory.remove(try directory.find(:english, "guest {i}"))
+    expect directory.records.size <= 2 * live
+    expect directory.names(:english) == "aigle beaver loon moose"
+    expect directory.names(:french) == "aigle castor loon orignal"
+  }
+}

@@ -10,6 +10,8 @@ pub type Problem =
   | not_a_file(Text)
   | clash(Language, Text)  // The view that would have the clash, and the name that's there already.
   | spelled_differently(Text)  // The path as the volume spells it.
+  | not_empty(Text)
+  | is_root
 
 Problem is Shown {
   fn text(self) -> Text { @message(:english) }
@@ -34,6 +36,8 @@ pub fn Problem.message(self, language: Language) -> Text {
       "le nom « {name} » est déjà pris en français",
     )
     :spelled_differently(path) => ("that path is spelled {path}", "ce chemin s’écrit {path}")
+    :not_empty(path) => ("{path} isn't empty", "{path} n’est pas vide")
+    :is_root => ("the root can't be changed", "la racine ne peut pas être modifiée")
   }
 
   if language == :english { english } else { french }

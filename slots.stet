@@ -65,6 +65,13 @@ pub fn SlotTable.remove(edit self, records: [u8], record: Size) {
   if page.slots.is_empty() { @pages.remove(index) }
 }
 
+// Points each slot at the offset that `moved` returns for its old one. It goes in the keys' order.
+pub fn SlotTable.relocate(edit self, moved: fn(Size) -> Size) {
+  for edit page in @pages {
+    for edit slot in page.slots { slot.record = moved(slot.record) }
+  }
+}
+
 // Returns the offset of every record, in the order of their keys.
 pub fn SlotTable.offsets(self) -> List<Size> {
   var offsets = List<Size>()
