@@ -72,6 +72,23 @@ pub fn Volume.create_file(edit self, language: Language, path: Str, translation:
   @files.add([])
 }
 
+// Gives something a new name in `language`. If it has no name in the other language, that view
+// follows. If it was showing a fallback, this translates it, and the other view stays as it was.
+pub fn Volume.rename(edit self, language: Language, path: Str, new_name: Str) fails Problem {
+  place = @changeable_place(language, path)
+  @relabel(place, language, label_of(check_name(new_name)))
+}
+
+// Sets something's name in the language that the path isn't written in. With none, it removes that
+// name, so that both views show the one in `language`.
+pub fn Volume.set_translation(edit self, language: Language, path: Str, translation: Str?)
+    fails Problem {
+  place = @changeable_place(language, path)
+  name = check_translation(translation)
+  if name is none and not @record(place).has_name(language) { fail :only_name(path) }
+  @relabel(place, language.other(), label_of(name))
+}
+
 // Removes a file or an empty folder from both views.
 pub fn Volume.remove(edit self, language: Language, path: Str) fails Problem {
   place = @changeable_place(language, path)
@@ -136,12 +153,18 @@ fn Volume.add_entry(edit self, language: Language, path: Str, translation: Str?,
   check_path(path)
   (parent, some(last)) = path.cut_last('/') else panic("a path has a slash")
   name = check_name(last)
-  other = if translation is some(text) { some(check_name(text)) } else { none }
+  other = check_translation(translation)
   folder = @folder_at(language, if parent.is_empty() { "/" } else { parent })
 
   bytes = record.pack(node, language, label_of(name), label_of(other))
-  @folders.at(folder).add(Record { bytes }) catch clash {
-    fail Problem.clash(clash.language, clash.name)
+  @folders.at(folder).add(Record { bytes }) catch clash { fail problem_of(clash) }
+}
+
+fn Volume.relabel(edit self, place: Place, language: Language, label: Label) fails Problem {
+  current = @record(place)
+  bytes = record.pack(current.node(), language, label, current.own_label(language.other()))
+  @folders.at(place.folder).replace(place.offset, Record { bytes }) catch clash {
+    fail problem_of(clash)
   }
 }
 
@@ -196,8 +219,12 @@ fn check_path(path: Str) fails Problem {
 
 fn check_name(text: Str) -> Name fails Problem { Name.of(text) else fail :bad_name(text) }
 
+fn check_translation(translation: Str?) -> Name? fails Problem { check_name(try translation) }
+
 fn label_of(name: read Name?) -> Label {
   if name is some(given) { Label { key: given.key, name: given.text } } else { record.no_label() }
 }
+
+fn problem_of(clash: Clash) -> Problem { :clash(clash.language, clash.name) }
 
 fn text_of(name: [u8]) -> Str { name.utf8() else panic("a stored name came from a Str") }

@@ -154,3 +154,58 @@ test "a new file doesn't get the contents of one that was removed" {
   volume.create_file(:english, "/Notice.txt")
   expect volume.read_file(:english, "/Notice.txt").is_empty()
 }
+
+test "renaming changes one view, unless the other falls back to it" {
+  var volume = drive()
+  volume.rename(:english, "/Reports/Summer", "August")
+  volume.rename(:english, "/Reports/Draft.txt", "Final.txt")
+  expect volume.names(:english, "/Reports") == "August, Final.txt"
+  expect volume.names(:french, "/Rapports") == "Été, Final.txt"
+  expect volume.translate(:french, "/Rapports/Été/Pêches.pdf") == "/Reports/August/Fisheries.pdf"
+}
+
+test "renaming a fallback translates it" {
+  var volume = drive()
+  volume.rename(:english, "/Ébauches", "Drafts")
+  expect volume.translate(:english, "/Drafts") == "/Ébauches"
+}
+
+test "something doesn't clash with itself" {
+  var volume = drive()
+  volume.rename(:english, "/Reports", "REPORTS")
+  volume.set_translation(:english, "/Ébauches", "Ébauches")
+  volume.rename(:french, "/Rapports", "Reports")
+  expect volume.translate(:french, "/Reports") == "/REPORTS"
+}
+
+test "a translation can be added, and taken away again" {
+  var volume = drive()
+  volume.set_translation(:english, "/Reports/Draft.txt", "Projet.txt")
+  expect volume.names(:french, "/Rapports") == "Été, Projet.txt"
+  volume.set_translation(:english, "/Reports/Draft.txt", none)
+  expect volume.names(:french, "/Rapports") == "Draft.txt, Été"
+}
+
+test "a new name is refused if it would clash, even only as a fallback" {
+  var volume = drive()
+  expect volume.rename(:french, "/Ébauches", "Rapports") fails :clash(:french, "Rapports")
+  expect volume.rename(:french, "/Ébauches", "Reports") fails :clash(:english, "Reports")
+  expect volume.set_translation(:english, "/Reports", "ébauches") fails :clash(:french, "Ébauches")
+  expect volume == drive()
+}
+
+test "a translation can't be taken away if the fallback would clash" {
+  var volume = Volume.new()
+  volume.create_file(:english, "/Bread", "Pain")
+  volume.create_file(:english, "/Pain", "Douleur")
+  expect volume.set_translation(:english, "/Pain", none) fails :clash(:french, "Pain")
+}
+
+test "the root can't be named, and nothing can lose its last name" {
+  var volume = drive()
+  expect volume.rename(:english, "/", "Root") fails :is_root
+  expect volume.set_translation(:english, "/", "Racine") fails :is_root
+  expect volume.rename(:english, "/Reports", "") fails :bad_name("")
+  expect volume.set_translation(:english, "/Ébauches", none) fails :only_name("/Ébauches")
+  expect volume == drive()
+}

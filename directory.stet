@@ -33,7 +33,16 @@ pub fn Directory.offsets(self, language: Language) -> List<Size> {
 pub fn Directory.add(edit self, record: Record) fails Clash {
   claim if fails { identical(self, old self) }
 
-  @refuse_clash(record)
+  @refuse_clash(record, replaced: none)
+  @append(record)
+}
+
+// The new record may reuse the names of the one that it replaces.
+pub fn Directory.replace(edit self, offset: Size, record: Record) fails Clash {
+  claim if fails { identical(self, old self) }
+
+  @refuse_clash(record, replaced: offset)
+  @remove(offset)
   @append(record)
 }
 
@@ -45,9 +54,9 @@ pub fn Directory.remove(edit self, offset: Size) {
   if 2 * @garbage > @records.size { @compact() }
 }
 
-fn Directory.refuse_clash(self, record: Record) fails Clash {
+fn Directory.refuse_clash(self, record: Record, replaced: Size?) fails Clash {
   for language in Language.all {
-    if @find(language, record.key(language)) is some(offset) {
+    if @find(language, record.key(language)) is some(offset) and offset != replaced {
       fail Clash { language, name: @record(offset).name(language).utf8_lossy() }
     }
   }

@@ -12,6 +12,7 @@ pub type Problem =
   | spelled_differently(Text)  // The path as the volume spells it.
   | not_empty(Text)
   | is_root
+  | only_name(Text)
 
 Problem is Shown {
   fn text(self) -> Text { @message(:english) }
@@ -38,6 +39,7 @@ pub fn Problem.message(self, language: Language) -> Text {
     :spelled_differently(path) => ("that path is spelled {path}", "ce chemin s’écrit {path}")
     :not_empty(path) => ("{path} isn't empty", "{path} n’est pas vide")
     :is_root => ("the root can't be changed", "la racine ne peut pas être modifiée")
+    :only_name(path) => ("{path} would be left with no name", "{path} n’aurait plus de nom")
   }
 
   if language == :english { english } else { french }
