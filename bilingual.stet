@@ -72,6 +72,23 @@ pub fn Volume.create_file(edit self, language: Language, path: Str, translation:
   @files.add([])
 }
 
+// Moves something into the folder at `destination`, with both of its names and all that it holds.
+pub fn Volume.move(edit self, language: Language, path: Str, destination: Str) fails Problem {
+  place = @changeable_place(language, path)
+  target = @folder_at(language, destination)
+  if target == place.folder { return }
+
+  // Entries are compared, and not paths, since a path has many spellings.
+  moving = @record(place)
+  var is_inside = false
+  _ = @follow(language, destination, found => { is_inside |= found.node() == moving.node() })
+  if is_inside { fail :into_itself(path) }
+
+  bytes = copy moving.packed()
+  @folders.at(target).add(Record { bytes }) catch clash { fail problem_of(clash) }
+  @folders.at(place.folder).remove(place.offset)
+}
+
 // Gives something a new name in `language`. If it has no name in the other language, that view
 // follows. If it was showing a fallback, this translates it, and the other view stays as it was.
 pub fn Volume.rename(edit self, language: Language, path: Str, new_name: Str) fails Problem {

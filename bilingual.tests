@@ -209,3 +209,38 @@ test "the root can't be named, and nothing can lose its last name" {
   expect volume.set_translation(:english, "/Ébauches", none) fails :only_name("/Ébauches")
   expect volume == drive()
 }
+
+test "a folder moves in both views, with all that it holds" {
+  var volume = drive()
+  volume.write_file(:english, "/Reports/Summer/Fisheries.pdf", "cod")
+  volume.move(:french, "/Rapports/Été", "/Ébauches")
+  expect volume.names(:english, "/Reports") == "Draft.txt"
+  expect volume.names(:french, "/Rapports") == "Draft.txt"
+  expect volume.read_file(:english, "/Ébauches/Summer/Fisheries.pdf") == "cod".bytes
+  volume.move(:english, "/Ébauches/Summer", "/")
+  expect volume.names(:french, "/") == "Ébauches, Été, Rapports"
+}
+
+test "moving something to where it is does nothing" {
+  var volume = drive()
+  volume.move(:english, "/Reports/Summer", "/reports")
+  expect volume == drive()
+}
+
+test "a folder can't be moved into itself, however the path is spelled" {
+  var volume = drive()
+  expect volume.move(:english, "/Reports", each("/Reports", "/REPORTS/summer")) fails :into_itself(
+    "/Reports"
+  )
+  expect volume.move(:english, "/", "/Reports") fails :is_root
+  expect volume.move(:english, "/Ébauches", "/Reports/Draft.txt") fails :not_a_folder(_)
+  expect volume == drive()
+}
+
+test "a move is refused if it would clash in the view that the mover can't see" {
+  var volume = drive()
+  volume.create_file(:english, "/Been", "Été")
+  before = copy volume
+  expect volume.move(:english, "/Been", "/Reports") fails :clash(:french, "Été")
+  expect volume == before
+}

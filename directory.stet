@@ -64,7 +64,7 @@ fn Directory.refuse_clash(self, record: Record, replaced: Size?) fails Clash {
 
 fn Directory.append(edit self, record: Record) {
   offset = @records.size
-  @records.extend(record.bytes[..record.size()])
+  @records.extend(record.packed())
   for edit table in @tables { table.insert(@records, offset) }
 }
 
@@ -75,7 +75,7 @@ fn Directory.compact(edit self) {
   packed.reserve_exact(stale.size - @garbage)
   @tables[0].relocate(offset => {
     moved = packed.size
-    packed.extend(stale[offset..offset + Record { bytes: stale[offset..] }.size()])
+    packed.extend(Record { bytes: stale[offset..] }.packed())
     stale.store_le64(offset, u64(moved))
     moved
   })

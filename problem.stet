@@ -13,6 +13,7 @@ pub type Problem =
   | not_empty(Text)
   | is_root
   | only_name(Text)
+  | into_itself(Text)
 
 Problem is Shown {
   fn text(self) -> Text { @message(:english) }
@@ -40,6 +41,8 @@ pub fn Problem.message(self, language: Language) -> Text {
     :not_empty(path) => ("{path} isn't empty", "{path} n’est pas vide")
     :is_root => ("the root can't be changed", "la racine ne peut pas être modifiée")
     :only_name(path) => ("{path} would be left with no name", "{path} n’aurait plus de nom")
+    :into_itself(path) =>
+      ("{path} can't be moved into itself", "{path} ne peut pas être déplacé dans lui-même")
   }
 
   if language == :english { english } else { french }

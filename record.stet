@@ -43,6 +43,9 @@ pub fn pack(node: Node, language: Language, label: Label, other: Label) -> List<
 
 pub fn Record.size(self) -> Size { @field_end(3) }
 
+// Returns this record's bytes, without those that follow it.
+pub fn Record.packed(self) -> [u8] { @bytes[..@size()] }
+
 pub fn Record.node(self) -> Node {
   word = @bytes.load_le64(0)
   Node { kind: if word & 1 == 1 { :folder } else { :file }, number: Int(word >> 1) }
