@@ -27,6 +27,9 @@ pub type Entry { record: Record }
 // Where an entry's record is. It's good until that folder is changed.
 type Place { folder: Size, offset: Size }
 
+// An entry that the report has yet to look at, and the size of its folder's path.
+type Pending { place: Place, parent_path_size: Size }
+
 // The root has a nameless entry in a folder that no path leads to, so that reading it needs no
 // special case.
 const root_place = Place { folder: 0, offset: 0 }
@@ -157,6 +160,32 @@ pub fn Volume.spell(self, language: Language, path: Str) -> Text fails Problem {
   if path == "/" { path } else { spelled }
 }
 
+// Returns the path of everything that has no name in `missing`. Each folder comes before what it
+// holds, and otherwise they're in alphabetical order.
+//
+// The paths are in the other language, so they stay good as you pass each to `set_translation`.
+pub fn Volume.untranslated(self, missing: Language) -> List<Text> {
+  language = missing.other()
+  var paths = List<Text>(), path = ""
+
+  // This is a list, and not a recursion, because folders can nest deeper than the stack can.
+  var pending = List<Pending>()
+  @push_entries(edit pending, language, root.number, 0)
+  while pending.pop() is some(next) {
+    found = @record(next.place)
+    path.truncate(next.parent_path_size)
+    path.add("/{text_of(found.name(language))}")
+    if not found.has_name(missing) { paths.push(path) }
+
+    node = found.node()
+    if node.kind == :folder {
+      @push_entries(edit pending, language, node.number, path.size)
+    }
+  }
+
+  paths
+}
+
 pub fn Entry.kind(self) -> Kind { @record.node().kind }
 
 // Returns the entry's name in this language, or else its other one. The root's name is empty.
@@ -182,6 +211,19 @@ fn Volume.relabel(edit self, place: Place, language: Language, label: Label) fai
   bytes = record.pack(current.node(), language, label, current.own_label(language.other()))
   @folders.at(place.folder).replace(place.offset, Record { bytes }) catch clash {
     fail problem_of(clash)
+  }
+}
+
+// Pushes a folder's entries so that they're popped in alphabetical order.
+fn Volume.push_entries(
+  self,
+  edit pending: List<Pending>,
+  language: Language,
+  folder: Size,
+  path_size: Size,
+) {
+  for offset in reverse @folders.at(folder).offsets(language) {
+    pending.push(Pending { place: Place { folder, offset }, parent_path_size: path_size })
   }
 }
 

@@ -244,3 +244,23 @@ test "a move is refused if it would clash in the view that the mover can't see" 
   expect volume.move(:english, "/Been", "/Reports") fails :clash(:french, "Été")
   expect volume == before
 }
+
+test "the report lists what lacks a name in each language" {
+  var volume = drive()
+  volume.create_file(:french, "/Ébauches/Avis.txt")
+  volume.create_file(:english, "/Ébauches/Memo.txt")
+  volume.create_file(:french, "/Rapports/Été/Crabe.pdf")
+  volume.create_file(:english, "/Budget", "Budget")
+  expect volume.untranslated(:french) == ["/Ébauches/Memo.txt", "/Reports/Draft.txt"]
+  expect volume.untranslated(:english)
+    == ["/Ébauches", "/Ébauches/Avis.txt", "/Rapports/Été/Crabe.pdf"]
+  expect Volume.new().untranslated(:french).is_empty()
+}
+
+test "a translator can work down the report until it's empty" {
+  var volume = drive()
+  volume.create_file(:french, "/Ébauches/Avis.txt")
+  for i, path in volume.untranslated(:english) { volume.set_translation(:french, path, "Name {i}") }
+  expect volume.untranslated(:english).is_empty()
+  expect volume.translate(:french, "/Ébauches/Avis.txt") == "/Name 0/Name 1"
+}
