@@ -232,10 +232,11 @@ fn Volume.follow(self, language: Language, path: Str, visit: fn(Record)) -> Plac
   check_path(path)
   if path == "/" { return root_place }
 
-  var place = root_place, node = root
+  var place = root_place, node = root, buffer = List<u8>()
   for name in path[1..].split('/') {
     if node.kind == :file or name.size > max_name_size { return none }
-    offset = try @folders.at(node.number).find(language, spelling.key_of(name))
+    key_size = spelling.write_key(name, edit buffer)
+    offset = try @folders.at(node.number).find(language, buffer[..key_size])
     place = Place { folder: node.number, offset }
     found = @record(place)
     visit(found)

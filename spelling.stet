@@ -9,6 +9,8 @@
 //
 // So accents only break ties, and do so in the order of a Canadian French dictionary: cote, côte,
 // coté, côté.
+part fast_keys
+
 import unicode
 
 // A key can be four times the size of its name, and a record has to fit two of each in 64 KiB.
@@ -30,14 +32,17 @@ pub fn Name.of(text: Str) -> Name? {
   if text.chars.any(c => c.is_unsafe_to_print()) { return none }
 
   // Testing the key means that an invisible character can't hide a blank name or a stray space.
-  key = key_of(text)
+  var key = List<u8>()
+  key_size = write_key(text, edit key)
+  key.truncate(key_size)
   (letters, _) = key.cut(accents_follow[0])
   if letters.is_empty() or letters.trim().size < letters.size { return none }
   if key == ".".bytes or key == "..".bytes { return none }
   Name { text, key }
 }
 
-pub fn key_of(name: Str) -> List<u8> {
+// This is the plain version, which defines a key. `write_key` is faster.
+fn key_of(name: Str) -> List<u8> {
   require name.size <= max_name_size
 
   var letters = "", accents = List<(u16, u8)>()

@@ -48,3 +48,47 @@ test "no character makes a key of more than four times its size" {
     expect key_of("{c}").size <= 4 * c.utf8_size() + accents_follow.size
   }
 }
+
+fn expect_plain_key(edit buffer: List<u8>, name: Str) {
+  size = write_key(name, edit buffer)
+  expect buffer[..size] == key_of(name)
+}
+
+test "the fast key is the plain one, for each character in and around the table" {
+  var buffer = List<u8>()
+  for code in 0..punctuation_end + 0x40 {
+    c = try Char.of(u32(code))
+    for name in ["{c}", "É{c}\u{327}", "Seven Z{c}A{c}"] { expect_plain_key(edit buffer, name) }
+  }
+}
+
+table Fragment | text: Str {
+  letter       | "Q"
+  run          | "@AZ[`az\{"
+  acute        | "É"
+  ligature     | "Œ"
+  apostrophe   | "’"
+  invisible    | "\u{200b}"
+  circumflex   | "\u{302}"
+  cedilla      | "\u{327}"
+  iota         | "\u{345}"
+  syllabic     | "ᐃ"
+}
+
+test "the fast key is the plain one, for any mix of characters" (names: List<List<Fragment>>) {
+  var buffer = List<u8>()
+  for name in names {
+    expect_plain_key(edit buffer, name.map(fragment => "{fragment.text}").join(""))
+  }
+}
+
+test "the fast key is the plain one, for the longest names" {
+  var buffer = List<u8>()
+  expect_plain_key(edit buffer, each("Aa", "É", "ǽ", "ΐ").repeat(max_name_size / 2))
+}
+
+test "no French name needs the plain version, however its accents were typed" {
+  name = "àâæçéèêëîïôœùûüÿ ÀÂÆÇÉÈÊËÎÏÔŒÙÛÜŸ «\u{a0}l’an\u{202f}» nº 1 – 5 € …"
+  var out = [u8(0); 1000]
+  expect write_common_key(each(name, unicode.nfd(name)), edit out) is not none
+}

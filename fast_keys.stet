@@ -1,0 +1,107 @@
+// Works out the same keys as `spelling.key_of`, without its passes and allocations.
+//
+// ASCII goes eight bytes at a time. The other characters of French, and the rest of Latin, come
+// from a table that's filled in from the plain version at build time. Any other name takes the
+// plain one.
+part of spelling
+
+// What one character adds to a key: up to four bytes of letters, and then perhaps an accent.
+type Piece { letters: u32, size: u8, accent: u8? }
+
+// The table covers every character up to the last accent, and then punctuation and currency signs.
+const punctuation_start = 0x2000
+const punctuation_end = 0x20d0
+const pieces: List<Piece?> = make_pieces()
+
+const each_byte: u64 = 0x0101_0101_0101_0101
+const high_bits: u64 = 0x80 * each_byte
+
+// Writes a name's key at the start of `buffer`, which it grows as needed, and returns the key's
+// size.
+pub fn write_key(name: Str, edit buffer: List<u8>) -> Size {
+  require name.size <= max_name_size
+  tested claim buffer[..result] == key_of(name)
+
+  // The extra bytes are for `accents_follow`, and for a store of eight bytes that's partly unused.
+  buffer.grow_to(4 * name.size + 16, 0)
+  write_common_key(name, edit buffer) else {
+    key = key_of(name)
+    buffer[..key.size].copy_from(key)
+    key.size
+  }
+}
+
+// Returns none for a name that needs the plain version.
+fn write_common_key(name: [u8], edit out: [u8]) -> Size? {
+  // Accents are stacked down from the end of `out`, which leaves the last one first.
+  var at = 0, size = 0, accents_start = out.size, last_accented = -1
+  while at < name.size {
+    word = name[at..].load_le64_padded()
+    ascii_size = min(Int((word & high_bits).trailing_zeros()) / 8, name.size - at)
+    out.store_le64(size, lower_each(word & ~high_bits))
+    at += ascii_size
+    size += ascii_size
+    if ascii_size == 8 or at == name.size { continue }
+
+    (c, char_size) = try name.decode_char(at)
+    piece = try piece_for(c)
+    out.store_le32(size, piece.letters)
+    at += char_size
+    size += piece.size
+    if piece.accent is some(accent) {
+      // Two accents on one letter have to be put in Unicode's order.
+      if size == last_accented { return none }
+      last_accented = size
+      accents_start -= 3
+      out.store_be16(accents_start, u16(size))
+      out[accents_start + 2] = accent
+    }
+  }
+
+  accents_size = out.size - accents_start
+  if accents_size == 0 { return size }
+  out[size..size + 2].copy_from(accents_follow)
+  out.copy_items(accents_start, size + 2, accents_size)
+  size + 2 + accents_size
+}
+
+// Puts eight ASCII characters in lower case. Each sum sets a byte's high bit if it's past a letter.
+fn lower_each(word: u64) -> u64 {
+  claim if word & high_bits == 0 {
+    every i in 0..8 {
+      u8.wrap(result >> (8 * i)) == u8.wrap(word >> (8 * i)).lower_ascii()
+    }
+  } by bits
+
+  from_a = word +% (0x80 - 'A') * each_byte
+  past_z = word +% (0x7f - 'Z') * each_byte
+  word | ((from_a & ~past_z & high_bits) >> 2)
+}
+
+fn piece_for(c: Char) -> Piece? {
+  code = Int(c)
+  if code <= last_accent { return pieces[code] }
+  if not punctuation_start <= code < punctuation_end { return none }
+  pieces[last_accent + 1 + code - punctuation_start]
+}
+
+fn make_pieces() -> List<Piece?> {
+  var table = List<Piece?>()
+  for code in 0..=last_accent { table.push(make_piece(code)) }
+  for code in punctuation_start..punctuation_end { table.push(make_piece(code)) }
+  table
+}
+
+fn make_piece(code: Int) -> Piece? {
+  c = try Char.of(u32(code))
+  var letters = "", accent: u8? = none
+  for part in fold("{c}").chars {
+    if accent is not none { return none }
+    accent = accent_number(part)
+    if accent is none { letters.push_char(part) }
+  }
+
+  // The Greek iota subscript becomes a letter, but only after it's been sorted among the accents.
+  if letters.size > 4 or (accent_number(c) is not none and not letters.is_empty()) { return none }
+  Piece { letters: u32(letters.bytes.load_le64_padded()), size: u8(letters.size), accent }
+}
