@@ -232,11 +232,10 @@ fn Volume.follow(self, language: Language, path: Str, visit: fn(Record)) -> Plac
   check_path(path)
   if path == "/" { return root_place }
 
-  var place = root_place, node = root, buffer = List<u8>()
+  var place = root_place, node = root
   for name in path[1..].split('/') {
     if node.kind == :file or name.size > max_name_size { return none }
-    key_size = spelling.write_key(name, edit buffer)
-    offset = try @folders.at(node.number).find(language, buffer[..key_size])
+    offset = try spelling.with_key(name, key => @folders.at(node.number).find(language, key))
     place = Place { folder: node.number, offset }
     found = @record(place)
     visit(found)

@@ -16,17 +16,29 @@ const pieces: List<Piece?> = make_pieces()
 const each_byte: u64 = 0x0101_0101_0101_0101
 const high_bits: u64 = 0x80 * each_byte
 
-// Writes a name's key at the start of `buffer`, which it grows as needed, and returns the key's
-// size.
-pub fn write_key(name: Str, edit buffer: List<u8>) -> Size {
+// Calls `use` with a name's key, which is on the stack unless the name is over 124 bytes.
+pub inline fn with_key<R: Owned>(name: Str, use: fn([u8]) -> R) -> R {
   require name.size <= max_name_size
-  tested claim buffer[..result] == key_of(name)
 
-  // The extra bytes are for `accents_follow`, and for a store of eight bytes that's partly unused.
-  buffer.grow_to(4 * name.size + 16, 0)
-  write_common_key(name, edit buffer) else {
+  var stack = [u8(0); 512], heap = List<u8>()
+  room = room_for_key(name)
+  if room > stack.size { heap.grow_to(room, 0) }
+  edit buffer = if room > stack.size { heap[..] } else { stack[..] }
+  size = write_key(name, edit buffer)
+  use(buffer[..size])
+}
+
+// The extra bytes are for `accents_follow`, and for a store of eight bytes that's partly unused.
+fn room_for_key(name: Str) -> Int { 4 * name.size + 16 }
+
+// Writes a name's key at the start of `out`, and returns the key's size.
+fn write_key(name: Str, edit out: [u8]) -> Size {
+  require name.size <= max_name_size, out.size >= room_for_key(name)
+  tested claim out[..result] == key_of(name)
+
+  write_common_key(name, edit out) else {
     key = key_of(name)
-    buffer[..key.size].copy_from(key)
+    out[..key.size].copy_from(key)
     key.size
   }
 }

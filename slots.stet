@@ -8,6 +8,7 @@ import ./language { Language }
 import ./record { Record }
 
 const page_capacity = 128
+const slots_per_cache_line = 4
 
 // `record` is an offset in the directory's records.
 type Slot { head: u64, record: Size }
@@ -17,6 +18,9 @@ type Slot { head: u64, record: Size }
 type Page { low: List<u8>, shared: Size, slots: List<Slot> }
 
 pub type SlotTable { language: Language, pages: List<Page> }
+
+// Where a key's slot is in a page, or where it would go.
+type Search = found(Int) | absent(Int)
 
 // The keys that a table's slots stand for.
 type Keys { records: [u8], language: Language }
@@ -30,8 +34,7 @@ pub fn SlotTable.find(self, records: [u8], key: [u8]) -> Size? {
   if @pages.is_empty() { return none }
   keys = Keys { records, language: @language }
   page = @pages[@page_for(key)]
-  slot = try page.slots.get(page.position(keys, key))
-  if keys.at(slot.record) == key { slot.record } else { none }
+  if page.search(keys, key) is :found(position) { page.slots[position].record } else { none }
 }
 
 // Adds a slot for a record whose key isn't in the table yet.
@@ -47,7 +50,8 @@ pub fn SlotTable.insert(edit self, records: [u8], record: Size) {
   edit page = @pages[index]
   shared = keys.at(page.slots[0].record)[..page.shared].common_prefix(key).size
   if shared < page.shared { page.set_shared(keys, shared) }
-  page.slots.insert(page.position(keys, key), Slot { head: head_of(key, shared), record })
+  :absent(position) = page.search(keys, key) else panic("a key that's added isn't in the table")
+  page.slots.insert(position, Slot { head: head_of(key, shared), record })
   if page.slots.size == page_capacity {
     upper = page.split(keys)
     @pages.insert(index + 1, upper)
@@ -60,8 +64,8 @@ pub fn SlotTable.remove(edit self, records: [u8], record: Size) {
   key = keys.at(record)
   index = @page_for(key)
   edit page = @pages[index]
-  removed = page.slots.remove(page.position(keys, key))
-  if removed.record != record { panic("a record that's removed has a slot under its key") }
+  :found(position) = page.search(keys, key) else panic("a key that's removed is in the table")
+  page.slots.remove(position)
   if page.slots.is_empty() { @pages.remove(index) }
 }
 
@@ -87,13 +91,22 @@ fn SlotTable.page_for(self, key: [u8]) -> Int {
   @pages[1..].partition_point(page => not key.less(page.low))
 }
 
-// Returns the position of the first slot whose key isn't less than this one. If the key lacks the
-// page's prefix, the position means nothing, but then the key isn't in the page either.
-fn Page.position(self, keys: Keys, key: [u8]) -> Int {
+// If the key lacks the page's prefix, it's absent, but the position means nothing.
+fn Page.search(self, keys: Keys, key: [u8]) -> Search {
+  // Fetching the page's cache lines together is quicker than missing on each step of the search.
+  for i in 0..@slots.size by slots_per_cache_line { @slots.prefetch(i) }
+
   head = head_of(key, @shared)
-  @slots.partition_point(slot => {
-    if slot.head == head { keys.at(slot.record).less(key) } else { slot.head < head }
-  })
+  first = @slots.partition_point(slot => slot.head < head)
+  if first == @slots.size or @slots[first].head != head { return :absent(first) }
+  if keys.at(@slots[first].record) == key { return :found(first) }
+
+  // Only slots whose heads tie need their records to be read.
+  rest = @slots[first..]
+  position =
+    first + rest.partition_point(slot => slot.head == head and keys.at(slot.record).less(key))
+  is_found = @slots.get(position) is some(slot) and keys.at(slot.record) == key
+  if is_found { :found(position) } else { :absent(position) }
 }
 
 // Moves the upper half of the slots to a new page.

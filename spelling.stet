@@ -32,16 +32,14 @@ pub fn Name.of(text: Str) -> Name? {
   if text.chars.any(c => c.is_unsafe_to_print()) { return none }
 
   // Testing the key means that an invisible character can't hide a blank name or a stray space.
-  var key = List<u8>()
-  key_size = write_key(text, edit key)
-  key.truncate(key_size)
+  key = with_key(text, bytes => bytes.list())
   (letters, _) = key.cut(accents_follow[0])
   if letters.is_empty() or letters.trim().size < letters.size { return none }
   if key == ".".bytes or key == "..".bytes { return none }
   Name { text, key }
 }
 
-// This is the plain version, which defines a key. `write_key` is faster.
+// This is the plain version, which defines a key. `with_key` is faster.
 fn key_of(name: Str) -> List<u8> {
   require name.size <= max_name_size
 

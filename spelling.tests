@@ -49,16 +49,12 @@ test "no character makes a key of more than four times its size" {
   }
 }
 
-fn expect_plain_key(edit buffer: List<u8>, name: Str) {
-  size = write_key(name, edit buffer)
-  expect buffer[..size] == key_of(name)
-}
+fn expect_plain_key(name: Str) { expect with_key(name, key => key.list()) == key_of(name) }
 
 test "the fast key is the plain one, for each character in and around the table" {
-  var buffer = List<u8>()
   for code in 0..punctuation_end + 0x40 {
     c = try Char.of(u32(code))
-    for name in ["{c}", "É{c}\u{327}", "Seven Z{c}A{c}"] { expect_plain_key(edit buffer, name) }
+    for name in ["{c}", "É{c}\u{327}", "Seven Z{c}A{c}"] { expect_plain_key(name) }
   }
 }
 
@@ -76,15 +72,13 @@ table Fragment | text: Str {
 }
 
 test "the fast key is the plain one, for any mix of characters" (names: List<List<Fragment>>) {
-  var buffer = List<u8>()
   for name in names {
-    expect_plain_key(edit buffer, name.map(fragment => "{fragment.text}").join(""))
+    expect_plain_key(name.map(fragment => "{fragment.text}").join(""))
   }
 }
 
-test "the fast key is the plain one, for the longest names" {
-  var buffer = List<u8>()
-  expect_plain_key(edit buffer, each("Aa", "É", "ǽ", "ΐ").repeat(max_name_size / 2))
+test "the fast key is the plain one, for the longest names on the stack and off it" {
+  expect_plain_key(each("Aa", "É", "ǽ", "ΐ").repeat(each(62, 63, max_name_size / 2)))
 }
 
 test "no French name needs the plain version, however its accents were typed" {
