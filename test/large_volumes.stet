@@ -1,0 +1,103 @@
+// Runs each call on a very wide volume and on a very deep one, and compares the languages' speeds.
+import bilingual { Language, Volume }
+
+const width = 1_000_000
+const depth = 200_000
+
+fn check(is_true: Bool, what: Str) {
+  if not is_true { panic("expected that {what}") }
+}
+
+fn name_of(language: Language, number: Int) -> Text {
+  "{if language == :english { "Committee minutes" } else { "Procès-verbal du comité" }} {number}.pdf"
+}
+
+// Visits every number below `width` once, in a scattered order.
+fn scattered(i: Int) -> Int { i * 7919 % width }
+
+fn try_wide_volume() {
+  var volume = Volume.new()
+  volume.create_folder(:english, "/New", "Nouveautés")
+  volume.create_folder(:english, "/Done", "Terminé")
+  for i in 0..width {
+    volume.create_file(:english, "/New/{name_of(:english, scattered(i))}")
+  }
+
+  check(volume.untranslated(:french).size == width, "every file needs translating")
+
+  for i in 0..width {
+    path = "/New/{name_of(:english, scattered(i))}"
+    volume.set_translation(:english, path, name_of(:french, scattered(i)))
+    volume.move(:english, path, "/Done")
+  }
+
+  check(volume.untranslated(:french).is_empty(), "no file needs translating")
+  for language in Language.all {
+    check(volume.list(language, folder_in(language)).size == width, "each view has every file")
+  }
+
+  compare_speeds(volume)
+  for i in 0..width {
+    english = "/Done/{name_of(:english, i)}"
+    french = "/Terminé/{name_of(:french, i)}"
+    check(volume.translate(:english, english) == french, "a path translates")
+    check(volume.translate(:french, french) == english, "a path translates back")
+    volume.remove(:french, french)
+  }
+
+  volume.remove(:english, "/New")
+  volume.remove(:english, "/Done")
+  check(volume.list(:french, "/").is_empty(), "the volume is empty")
+}
+
+fn folder_in(language: Language) -> Str {
+  if language == :english { "/Done" } else { "/Terminé" }
+}
+
+// The languages take turns and keep their best round, so that a busy machine doesn't matter. The
+// margin is for the French paths, which are longer and have three accents.
+fn compare_speeds(volume: Volume) {
+  paths = Language.all.map(language => {
+    List.filled_by(5000, i => "{folder_in(language)}/{name_of(language, scattered(i))}")
+  })
+
+  var best = [1h; 2]
+  for _ in 0..100 {
+    for side, language in Language.all {
+      start = Clock.monotonic()
+      for path in paths[side] {
+        check(volume.lookup(language, path) is not none, "a file is found")
+      }
+
+      best[side] = min(best[side], Clock.monotonic() - start)
+    }
+  }
+
+  Console.print("5,000 lookups took {best[0]} in English and {best[1]} in French")
+  check(max(best[0], best[1]) * 2 < min(best[0], best[1]) * 3, "neither takes half as long again")
+}
+
+// It's built from the bottom up, so that each step has a short path.
+fn try_deep_volume() {
+  var volume = Volume.new()
+  volume.create_folder(:english, "/in", "dans")
+  volume.create_file(:english, "/in/leaf")
+  for _ in 1..depth {
+    volume.create_folder(:english, "/new", "neuf")
+    volume.move(:english, "/in", "/new")
+    volume.set_translation(:english, "/new", "dans")
+    volume.rename(:english, "/new", "in")
+  }
+
+  english = "/in".repeat(depth) + "/leaf"
+  french = "/dans".repeat(depth) + "/leaf"
+  check(volume.untranslated(:french) == [english], "the report reaches the bottom")
+  check(volume.translate(:english, english) == french, "a long path translates")
+  volume.write_file(:english, english, "found")
+  check(volume.read_file(:french, french) == "found".bytes, "a long path leads to its file")
+}
+
+fn main() {
+  try_wide_volume()
+  try_deep_volume()
+}
