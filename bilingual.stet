@@ -20,6 +20,10 @@ pub type Problem = problem.Problem
 pub const max_name_size = spelling.max_name_size
 
 pub type Volume { folders: Pool<Directory>, files: Pool<List<u8>> }
+  // A change that's refused changes nothing.
+  claim every pub method {
+    if fails { identical(self, old self) }
+  }
 
 // A file or a folder, as a lookup or a listing found it. It borrows the volume.
 pub type Entry { record: Record }

@@ -31,6 +31,7 @@ pub fn Directory.offsets(self, language: Language) -> List<Size> {
 }
 
 pub fn Directory.add(edit self, record: Record) fails Clash {
+  claim fails == (old self).is_taken(record, none)
   claim if fails { identical(self, old self) }
 
   @refuse_clash(record, replaced: none)
@@ -39,6 +40,7 @@ pub fn Directory.add(edit self, record: Record) fails Clash {
 
 // The new record may reuse the names of the one that it replaces.
 pub fn Directory.replace(edit self, offset: Size, record: Record) fails Clash {
+  claim fails == (old self).is_taken(record, offset)
   claim if fails { identical(self, old self) }
 
   @refuse_clash(record, replaced: offset)
@@ -83,4 +85,12 @@ fn Directory.compact(edit self) {
   @tables[1].relocate(offset => Int(stale.load_le64(offset)))
   @records = packed
   @garbage = 0
+}
+
+// Whether either of the record's names, counting a fallback, finds any entry but the replaced one.
+spec fn Directory.is_taken(self, record: Record, replaced: Size?) -> Bool {
+  in_english = @find(:english, record.key(:english))
+  in_french = @find(:french, record.key(:french))
+  (in_english is not none and in_english != replaced)
+    or (in_french is not none and in_french != replaced)
 }

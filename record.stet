@@ -26,6 +26,15 @@ pub data Record { bytes: [u8] }
 
 // Makes a record that has `label` in the given language, and `other` in the other one.
 pub fn pack(node: Node, language: Language, label: Label, other: Label) -> List<u8> {
+  spec record = Record { bytes: result }
+  spec shown = if label.key.is_empty() { other } else { label }
+  spec other_shown = if other.key.is_empty() { label } else { other }
+
+  // Each language shows the name that it was given, or else the other one.
+  claim record.name(language) == shown.name and record.key(language) == shown.key
+  claim record.name(language.other()) == other_shown.name
+  claim record.key(language.other()) == other_shown.key
+
   (english, french) = if language == :english { (label, other) } else { (other, label) }
   fields = [english.key, english.name, french.key, french.name]
 

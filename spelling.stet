@@ -24,10 +24,10 @@ const last_accent = 0x36f
 
 // A name that's allowed on the volume, with its key.
 pub type Name { pub readonly text: Str, pub readonly key: List<u8> }
+  // A slash would break a translated path, and an empty key would read as a missing translation.
+  claim not @text.has('/') and not @key.is_empty()
 
 pub fn Name.of(text: Str) -> Name? {
-  claim if result is some(name) { name.text == text and not text.has('/') }
-
   if text.size > max_name_size or text.has('/') { return none }
   if text.chars.any(c => c.is_unsafe_to_print()) { return none }
 
