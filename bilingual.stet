@@ -146,8 +146,8 @@ pub fn Volume.write_file(edit self, language: Language, path: Str, contents: [u8
 pub fn Volume.translate(self, language: Language, path: Str) -> Text fails Problem {
   var spelled = "", translated = ""
   _ = @follow(language, path, found => {
-    spelled.add("/{text_of(found.name(language))}")
-    translated.add("/{text_of(found.name(language.other()))}")
+    spelled.add("/{found.text(language)}")
+    translated.add("/{found.text(language.other())}")
   }) else fail :missing(path)
 
   if path == "/" { return path }
@@ -158,7 +158,7 @@ pub fn Volume.translate(self, language: Language, path: Str) -> Text fails Probl
 // Returns a path as the volume spells it, in the same language.
 pub fn Volume.spell(self, language: Language, path: Str) -> Text fails Problem {
   var spelled = ""
-  _ = @follow(language, path, found => spelled.add("/{text_of(found.name(language))}"))
+  _ = @follow(language, path, found => spelled.add("/{found.text(language)}"))
     else fail :missing(path)
 
   if path == "/" { path } else { spelled }
@@ -178,7 +178,7 @@ pub fn Volume.untranslated(self, missing: Language) -> List<Text> {
   while pending.pop() is some(next) {
     found = @record(next.place)
     path.truncate(next.parent_path_size)
-    path.add("/{text_of(found.name(language))}")
+    path.add("/{found.text(language)}")
     if not found.has_name(missing) { paths.push(path) }
 
     node = found.node()
@@ -193,7 +193,7 @@ pub fn Volume.untranslated(self, missing: Language) -> List<Text> {
 pub fn Entry.kind(self) -> Kind { @record.node().kind }
 
 // Returns the entry's name in this language, or else its other one. The root's name is empty.
-pub fn Entry.name(self, language: Language) -> Str { text_of(@record.name(language)) }
+pub fn Entry.name(self, language: Language) -> Str { @record.text(language) }
 
 // Returns false if the name that's shown in this language is a fallback.
 pub fn Entry.has_name(self, language: Language) -> Bool { @record.has_name(language) }
@@ -289,5 +289,3 @@ fn label_of(name: read Name?) -> Label {
 }
 
 fn problem_of(clash: Clash) -> Problem { :clash(clash.language, clash.name) }
-
-fn text_of(name: [u8]) -> Str { name.utf8() else panic("a stored name came from a Str") }

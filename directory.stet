@@ -59,7 +59,7 @@ pub fn Directory.remove(edit self, offset: Size) {
 fn Directory.refuse_clash(self, record: Record, replaced: Size?) fails Clash {
   for language in Language.all {
     if @find(language, record.key(language)) is some(offset) and offset != replaced {
-      fail Clash { language, name: @record(offset).name(language).utf8_lossy() }
+      fail Clash { language, name: @record(offset).text(language) }
     }
   }
 }

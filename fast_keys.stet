@@ -55,7 +55,7 @@ fn write_common_key(name: [u8], edit out: [u8]) -> Size? {
     size += ascii_size
     if ascii_size == 8 or at == name.size { continue }
 
-    (c, char_size) = try name.decode_char(at)
+    (c, char_size) = name.decode_char(at) else panic("a name is valid UTF-8")
     piece = try piece_for(c)
     out.store_le32(size, piece.letters)
     at += char_size

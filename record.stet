@@ -73,6 +73,10 @@ pub fn Record.has_name(self, language: Language) -> Bool {
 pub fn Record.name(self, language: Language) -> [u8] { @field(2 * Int(@source(language)) + 1) }
 pub fn Record.key(self, language: Language) -> [u8] { @field(2 * Int(@source(language))) }
 
+pub fn Record.text(self, language: Language) -> Str {
+  @name(language).utf8() else panic("a stored name came from a Str")
+}
+
 // Returns the language whose name is shown to someone who browses in the given one.
 fn Record.source(self, language: Language) -> Language {
   if @has_name(language) { language } else { language.other() }
