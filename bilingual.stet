@@ -68,14 +68,47 @@ pub fn Volume.list(self, language: Language, path: Str) -> List<Entry> fails Pro
 // The path ends with the new folder's name in `language`, and `translation` is its other name.
 pub fn Volume.create_folder(edit self, language: Language, path: Str, translation: Str? = none)
     fails Problem {
-  @add_entry(language, path, translation, Node { kind: :folder, number: @folders.next_number() })
-  @folders.add(Directory.new())
+  (parent, name) = @parent_and_name(language, path)
+  _ = @add_folder(parent, language, name, check_translation(translation))
+}
+
+// Creates each folder along a path that doesn't exist yet, or if it's refused, none of them.
+// `translation` is the whole path in the other language, and has to match the folders that exist.
+pub fn Volume.create_folders(edit self, language: Language, path: Str, translation: Str? = none)
+    fails Problem {
+  names = names_in(path)
+  others = names_in(translation else "/")
+  if translation is some(given) and others.size != names.size { fail :wrong_translation(given) }
+
+  var folder = root.number, depth = 0
+  while depth < names.size
+      and @folders.at(folder).find(language, names[depth].key) is some(offset) {
+    found = @record(Place { folder, offset })
+    if found.node().kind != :folder { fail :not_a_folder(path) }
+    if translation is some(given) and others[depth].key != found.key(language.other()) {
+      fail :wrong_translation(given)
+    }
+
+    folder = found.node().number
+    depth += 1
+  }
+
+  if depth == names.size { return }
+  folder = @add_folder(folder, language, names[depth], others.get(depth))
+  for i in depth + 1..names.size {
+    folder = @add_folder(folder, language, names[i], others.get(i)) catch _ {
+      panic("nothing clashes in a folder that was just made")
+    }
+  }
 }
 
 // Creates an empty file, and names it as `create_folder` does.
 pub fn Volume.create_file(edit self, language: Language, path: Str, translation: Str? = none)
     fails Problem {
-  @add_entry(language, path, translation, Node { kind: :file, number: @files.next_number() })
+  (parent, name) = @parent_and_name(language, path)
+  other = check_translation(translation)
+  node = Node { kind: :file, number: @files.next_number() }
+  @add_entry(parent, record.pack(node, language, label_of(name), label_of(other)))
   @files.add([])
 }
 
@@ -92,7 +125,7 @@ pub fn Volume.move(edit self, language: Language, path: Str, destination: Str) f
   if is_inside { fail :into_itself(path) }
 
   bytes = copy moving.packed()
-  @folders.at(target).add(Record { bytes }) catch clash { fail problem_of(clash) }
+  @add_entry(target, bytes)
   @folders.at(place.folder).remove(place.offset)
 }
 
@@ -198,15 +231,31 @@ pub fn Entry.name(self, language: Language) -> Str { @record.text(language) }
 // Returns false if the name that's shown in this language is a fallback.
 pub fn Entry.has_name(self, language: Language) -> Bool { @record.has_name(language) }
 
-fn Volume.add_entry(edit self, language: Language, path: Str, translation: Str?, node: Node)
-    fails Problem {
+// Returns the folder that something new at this path would be in, and its name there.
+fn Volume.parent_and_name(self, language: Language, path: Str) -> (Size, Name) fails Problem {
+  from path
+
   check_path(path)
   (parent, some(last)) = path.cut_last('/') else panic("a path has a slash")
   name = check_name(last)
-  other = check_translation(translation)
-  folder = @folder_at(language, if parent.is_empty() { "/" } else { parent })
+  (@folder_at(language, if parent.is_empty() { "/" } else { parent }), name)
+}
 
-  bytes = record.pack(node, language, label_of(name), label_of(other))
+// Returns the new folder's number.
+fn Volume.add_folder(
+  edit self,
+  parent: Size,
+  language: Language,
+  name: Name,
+  other: read Name?,
+) -> Size fails Problem {
+  node = Node { kind: :folder, number: @folders.next_number() }
+  @add_entry(parent, record.pack(node, language, label_of(name), label_of(other)))
+  @folders.add(Directory.new())
+  node.number
+}
+
+fn Volume.add_entry(edit self, folder: Size, bytes: [u8]) fails Problem {
   @folders.at(folder).add(Record { bytes }) catch clash { fail problem_of(clash) }
 }
 
@@ -278,6 +327,11 @@ fn check_path(path: Str) fails Problem {
   if not path.starts_with("/") or path.ends_with("/") or path.contains("//") {
     fail :bad_path(path)
   }
+}
+
+fn names_in(path: Str) -> List<Name> fails Problem {
+  check_path(path)
+  if path == "/" { [] } else { path[1..].split('/').list().map(text => check_name(text)) }
 }
 
 fn check_name(text: Str) -> Name fails Problem { Name.of(text) else fail :bad_name(text) }

@@ -264,3 +264,31 @@ test "a translator can work down the report until it's empty" {
   expect volume.untranslated(:english).is_empty()
   expect volume.translate(:french, "/Ébauches/Avis.txt") == "/Name 0/Name 1"
 }
+
+test "a whole path is created in both languages at once" {
+  var volume = drive()
+  volume.create_folders(:english, "/reports/Winter/Ice", "/rapports/Hiver/Glace")
+  volume.create_folders(:french, "/Rapports/Hiver/Neige/Poudrerie")
+  expect volume.translate(:english, "/Reports/Winter/Ice") == "/Rapports/Hiver/Glace"
+  expect volume.untranslated(:english)
+    == ["/Ébauches", "/Rapports/Hiver/Neige", "/Rapports/Hiver/Neige/Poudrerie"]
+}
+
+test "creating a path that exists does nothing" {
+  var volume = drive()
+  volume.create_folders(:english, "/Reports/Summer", "/Rapports/Été")
+  volume.create_folders(:english, "/Ébauches", "/Ébauches")
+  volume.create_folders(:english, "/")
+  expect volume == drive()
+}
+
+test "if a whole path is refused, none of it is created" {
+  var volume = drive()
+  expect volume.create_folders(:english, "/Rapports/A") fails :clash(:french, "Rapports")
+  expect volume.create_folders(:english, "/A/B/..") fails :bad_name("..")
+  expect volume.create_folders(:english, "/A/B", "A/B") fails :bad_path("A/B")
+  expect volume.create_folders(:english, "/A/B", "/A") fails :wrong_translation("/A")
+  expect volume.create_folders(:english, "/Reports/B", "/Comptes/B") fails :wrong_translation(_)
+  expect volume.create_folders(:english, "/Reports/Draft.txt/B") fails :not_a_folder(_)
+  expect volume == drive()
+}

@@ -14,6 +14,7 @@ pub type Problem =
   | is_root
   | only_name(Text)
   | into_itself(Text)
+  | wrong_translation(Text)
 
 Problem is Shown {
   fn text(self) -> Text { @message(:english) }
@@ -43,6 +44,8 @@ pub fn Problem.message(self, language: Language) -> Text {
     :only_name(path) => ("{path} would be left with no name", "{path} n’aurait plus de nom")
     :into_itself(path) =>
       ("{path} can't be moved into itself", "{path} ne peut pas être déplacé dans lui-même")
+    :wrong_translation(path) =>
+      ("{path} isn't a translation of that path", "{path} n’est pas une traduction de ce chemin")
   }
 
   if language == :english { english } else { french }

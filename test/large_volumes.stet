@@ -95,6 +95,9 @@ fn try_deep_volume() {
   check(volume.translate(:english, english) == french, "a long path translates")
   volume.write_file(:english, english, "found")
   check(volume.read_file(:french, french) == "found".bytes, "a long path leads to its file")
+
+  volume.create_folders(:english, "/out".repeat(depth), "/hors".repeat(depth))
+  check(volume.lookup(:french, "/hors".repeat(depth)) is not none, "a long path is created at once")
 }
 
 fn main() {
