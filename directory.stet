@@ -3,27 +3,31 @@
 // Only this module can change either table, and it always changes both. That's what keeps the two
 // views alike, and free of clashes.
 import ./language { Language }
-import ./record { Record }
+import ./record { Record, Records }
 import ./slots { SlotTable }
 
 // `garbage` counts the bytes of removed records that are still in `records`.
-pub type Directory { records: List<u8>, garbage: Size, tables: [SlotTable; 2] }
+pub type Directory { records: Records, garbage: Size, tables: [SlotTable; 2] }
 
 // Another entry already goes by this name in this language.
 pub data Clash { language: Language, name: Text }
 
 pub fn Directory.new() -> Directory {
-  Directory { records: [], garbage: 0, tables: [SlotTable.new(:english), SlotTable.new(:french)] }
+  Directory {
+    records: Records.new(),
+    garbage: 0,
+    tables: [SlotTable.new(:english), SlotTable.new(:french)],
+  }
 }
 
-pub fn Directory.is_empty(self) -> Bool { @garbage == @records.size }
+pub fn Directory.is_empty(self) -> Bool { @garbage == @records.size() }
 
 // Returns the offset of the entry that goes by this key. It's good until the directory is changed.
 pub fn Directory.find(self, language: Language, key: [u8]) -> Size? {
   @tables[Int(language)].find(@records, key)
 }
 
-pub fn Directory.record(self, offset: Size) -> Record { Record { bytes: @records[offset..] } }
+pub fn Directory.record(self, offset: Size) -> Record { @records.at(offset) }
 
 // Returns the offset of every entry, in a language's alphabetical order.
 pub fn Directory.offsets(self, language: Language) -> List<Size> {
@@ -53,7 +57,7 @@ pub fn Directory.remove(edit self, offset: Size) {
   @garbage += @record(offset).size()
 
   // Waiting until half is garbage means that each removal pays for copying no more than it freed.
-  if 2 * @garbage > @records.size { @compact() }
+  if 2 * @garbage > @records.size() { @compact() }
 }
 
 fn Directory.refuse_clash(self, record: Record, replaced: Size?) fails Clash {
@@ -65,25 +69,15 @@ fn Directory.refuse_clash(self, record: Record, replaced: Size?) fails Clash {
 }
 
 fn Directory.append(edit self, record: Record) {
-  offset = @records.size
-  @records.extend(record.packed())
+  offset = @records.push(record)
   for edit table in @tables { table.insert(@records, offset) }
 }
 
-// Copies the live records to a new run. Each one's new offset is written over the start of its old
-// copy, which is where the second table finds it.
+// Moves the live records to a new run, in the first table's order.
 fn Directory.compact(edit self) {
-  var stale = @records.take(), packed = List<u8>()
-  packed.reserve_exact(stale.size - @garbage)
-  @tables[0].relocate(offset => {
-    moved = packed.size
-    packed.extend(Record { bytes: stale[offset..] }.packed())
-    stale.store_le64(offset, u64(moved))
-    moved
-  })
-
-  @tables[1].relocate(offset => Int(stale.load_le64(offset)))
-  @records = packed
+  var stale = replace(edit @records, Records.new())
+  @tables[0].relocate(offset => stale.move_to(offset, edit @records))
+  @tables[1].relocate(offset => stale.moved_offset(offset))
   @garbage = 0
 }
 

@@ -73,11 +73,11 @@ test "removing an entry frees both of its names" {
 
 test "a steady turnover of entries needs no more room" {
   var directory = animals()
-  live = directory.records.size
+  live = directory.records.size()
   for i in 0..200 {
     directory.add_names("guest {i}", "visiteur {i}")
     directory.remove(try directory.find(:english, "guest {i}"))
-    expect directory.records.size <= 2 * live
+    expect directory.records.size() <= 2 * live
     expect directory.names(:english) == "aigle beaver loon moose"
     expect directory.names(:french) == "aigle castor loon orignal"
   }

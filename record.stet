@@ -24,6 +24,9 @@ pub fn no_label() -> Label { Label { key: "", name: "" } }
 // A view of the record at the start of `bytes`, which may have others after it.
 pub data Record { bytes: [u8] }
 
+// A run of whole records, each of which is known by its offset.
+pub type Records { bytes: List<u8> }
+
 // Makes a record that has `label` in the given language, and `other` in the other one.
 pub fn pack(node: Node, language: Language, label: Label, other: Label) -> List<u8> {
   spec record = Record { bytes: result }
@@ -88,3 +91,24 @@ fn Record.field(self, index: Int) -> [u8] {
 }
 
 fn Record.field_end(self, index: Int) -> Size { @bytes.load_le16(ends_at + 2 * index) }
+
+pub fn Records.new() -> Records { Records { bytes: [] } }
+pub fn Records.size(self) -> Size { @bytes.size }
+pub fn Records.at(self, offset: Size) -> Record { Record { bytes: @bytes[offset..] } }
+
+// Returns the new record's offset.
+pub fn Records.push(edit self, record: Record) -> Size {
+  offset = @bytes.size
+  @bytes.extend(record.packed())
+  offset
+}
+
+// Moves a record to another run, and returns its offset there. That offset is also written over the
+// start of the old copy, for `moved_offset` to find.
+pub fn Records.move_to(edit self, offset: Size, edit destination: Records) -> Size {
+  moved = destination.push(@at(offset))
+  @bytes.store_le64(offset, u64(moved))
+  moved
+}
+
+pub fn Records.moved_offset(self, offset: Size) -> Size { Int(@bytes.load_le64(offset)) }

@@ -5,7 +5,7 @@
 // record but the one that it finds. Those bytes are taken from just after the prefix that the whole
 // page shares, or they'd be no help among names such as "Procès-verbal 0417".
 import ./language { Language }
-import ./record { Record }
+import ./record { Records }
 
 const page_capacity = 128
 const slots_per_cache_line = 4
@@ -23,14 +23,14 @@ pub type SlotTable { language: Language, pages: List<Page> }
 type Search = found(Int) | absent(Int)
 
 // The keys that a table's slots stand for.
-type Keys { records: [u8], language: Language }
+type Keys { records: read Records, language: Language }
 
-fn Keys.at(self, record: Size) -> [u8] { Record { bytes: @records[record..] }.key(@language) }
+fn Keys.at(self, record: Size) -> [u8] { @records.at(record).key(@language) }
 
 pub fn SlotTable.new(language: Language) -> SlotTable { SlotTable { language, pages: [] } }
 
 // Returns the offset of the record that has this key.
-pub fn SlotTable.find(self, records: [u8], key: [u8]) -> Size? {
+pub fn SlotTable.find(self, records: Records, key: [u8]) -> Size? {
   if @pages.is_empty() { return none }
   keys = Keys { records, language: @language }
   page = @pages[@page_for(key)]
@@ -38,7 +38,7 @@ pub fn SlotTable.find(self, records: [u8], key: [u8]) -> Size? {
 }
 
 // Adds a slot for a record whose key isn't in the table yet.
-pub fn SlotTable.insert(edit self, records: [u8], record: Size) {
+pub fn SlotTable.insert(edit self, records: Records, record: Size) {
   keys = Keys { records, language: @language }
   key = keys.at(record)
   if @pages.is_empty() {
@@ -59,7 +59,7 @@ pub fn SlotTable.insert(edit self, records: [u8], record: Size) {
 }
 
 // Removes the slot of a record that's in the table.
-pub fn SlotTable.remove(edit self, records: [u8], record: Size) {
+pub fn SlotTable.remove(edit self, records: Records, record: Size) {
   keys = Keys { records, language: @language }
   key = keys.at(record)
   index = @page_for(key)

@@ -1,10 +1,10 @@
 import random
-import ./record { Label, Node }
+import ./record { Label, Node, Record }
 
 // A table with its records, and beside it a plain Map from each key to its record's offset.
 type Trial {
   table: SlotTable = SlotTable.new(:french),
-  records: List<u8> = [],
+  records: Records = Records.new(),
   plain: Map<List<u8>, Size> = Map(),
 }
 
@@ -14,9 +14,9 @@ fn Trial.toggle(edit self, key: [u8]) {
   if @plain.swap_remove(key) is some(offset) {
     @table.remove(@records, offset)
   } else {
-    offset = @records.size
     label = Label { key, name: key }
-    @records.extend(record.pack(Node { kind: :file, number: 0 }, :french, label, record.no_label()))
+    bytes = record.pack(Node { kind: :file, number: 0 }, :french, label, record.no_label())
+    offset = @records.push(Record { bytes })
     @table.insert(@records, offset)
     @plain[copy key] = offset
   }
