@@ -44,18 +44,18 @@ fn write_key(name: Str, edit out: [u8]) -> Size {
 }
 
 // Returns none for a name that needs the plain version.
-fn write_common_key(name: [u8], edit out: [u8]) -> Size? {
+fn write_common_key(name: Str, edit out: [u8]) -> Size? {
   // Accents are stacked down from the end of `out`, which leaves the last one first.
   var at = 0, size = 0, accents_start = out.size, last_accented = -1
   while at < name.size {
-    word = name[at..].load_le64_padded()
+    word = name.bytes[at..].load_le64_padded()
     ascii_size = min(Int((word & high_bits).trailing_zeros()) / 8, name.size - at)
     out.store_le64(size, lower_each(word & ~high_bits))
     at += ascii_size
     size += ascii_size
     if ascii_size == 8 or at == name.size { continue }
 
-    (c, char_size) = name.decode_char(at) else panic("a name is valid UTF-8")
+    (c, char_size) = name.bytes.decode_char(at) else panic("a name is valid UTF-8")
     piece = try piece_for(c)
     out.store_le32(size, piece.letters)
     at += char_size
