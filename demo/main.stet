@@ -6,6 +6,7 @@ fn print_tree(drive: Volume, language: Language, path: Str, indent: Str) {
     name = entry.name(language)
     Console.print("{indent}{name}{if entry.has_name(language) { "" } else { " *" }}")
     if entry.kind() == :folder {
+      // allow(may-not-terminate): Each call goes one folder down, and this drive is three deep.
       print_tree(drive, language, "{path.trim_suffix("/")}/{name}", "{indent}  ")
     }
   }
