@@ -12,3 +12,18 @@
 4. Something that has no name in my language shows up under its other name, and the report lists it until it's translated.
 5. A change that's refused changes nothing, and moving or renaming never loses a file.
 6. Looking something up is as quick in French as it is in English.
+
+## Other rules
+- Two names are also the same if they differ only in how an accent was typed, in œ for oe or æ for ae, in a curly apostrophe for a straight one, in the kind of space, or in invisible characters.
+- A name can't be blank, "." or "..", start or end with a space, or have a slash, a control character or a mark that changes the direction of text.
+- A name has at most 4,096 bytes, so that a record's 16-bit offsets can reach both names and their keys.
+- A path is "/", or has one slash before each name and none at the end. "." and ".." lead nowhere.
+- Listings ignore case, and use accents only to break ties, as a Canadian French dictionary does. Digits sort as characters, so "10" comes before "9".
+- One thing's French name may be another's English name, as long as neither view shows it twice.
+- Once something has a name in a language, its other name no longer finds it in that language.
+- A name that's the same in both languages counts as translated only if it's been given in both.
+- Renaming something that shows a fallback gives it a name in that language, and leaves the other alone.
+- Nothing can lose its last name, and the root has no name and can't be changed.
+- A move never replaces anything. Moving a folder into itself is refused, and moving something to where it is does nothing.
+- `create_folders` never renames a folder that exists. It refuses a translation that disagrees with one, even where that folder only shows a fallback.
+- The report lists an untranslated folder, but what's inside it only if that lacks a name too.
