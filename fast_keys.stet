@@ -45,6 +45,8 @@ fn write_key(name: Str, edit out: [u8]) -> Size {
 
 // Returns none for a name that needs the plain version.
 fn write_common_key(name: Str, edit out: [u8]) -> Size? {
+  require name.size <= max_name_size, out.size >= room_for_key(name)
+
   // Accents are stacked down from the end of `out`, which leaves the last one first.
   var at = 0, size = 0, accents_start = out.size, last_accented = -1
   while at < name.size {
