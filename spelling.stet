@@ -40,7 +40,7 @@ pub fn Name.of(text: Str) -> Name? {
 }
 
 // This is the plain version, which defines a key. `with_key` is faster.
-fn key_of(name: Str) -> List<u8> {
+pub fn key_of(name: Str) -> List<u8> {
   require name.size <= max_name_size
 
   var letters = "", accents = List<(u16, u8)>()

@@ -1,0 +1,233 @@
+// Makes the same calls on a Volume and on the plain version, and compares every answer and refusal.
+import random
+import unicode
+import ./bilingual { Entry, Language, Problem, Volume }
+import ./plain { Item, PlainVolume, root }
+
+// The weights say how often each is chosen.
+table Action      | weight: F64 {
+  create_file     | 8.0
+  create_folder   | 4.0
+  create_folders  | 1.0
+  move            | 4.0
+  rename          | 3.0
+  set_translation | 3.0
+  remove          | 4.0
+  write_file      | 2.0
+  read_file       | 2.0
+  lookup          | 4.0
+  list            | 1.0
+  translate       | 3.0
+  spell           | 1.0
+}
+
+// `other` is the second name or path, for a call that takes one.
+data Call { action: Action, language: Language, path: Text, other: Text? = none }
+
+type Trial { volume: Volume = Volume.new(), plain: PlainVolume = PlainVolume {}, rng: random.Rng }
+
+fn Entry.describe(self) -> Text {
+  "{@kind()} {Language.all.map(language => "{@name(language)} {@has_name(language)}")}"
+}
+
+fn Item.describe(self) -> Text {
+  names = Language.all.map(language => "{@name(language)} {@names[Int(language)] is not none}")
+  "{@kind} {names}"
+}
+
+fn Volume.answer(edit self, call: Call) -> Text fails Problem {
+  Call { action, language, path, other } = call
+  match action {
+    :create_file => @create_file(language, path, other)
+    :create_folder => @create_folder(language, path, other)
+    :create_folders => @create_folders(language, path, other)
+    :move => @move(language, path, other else "/")
+    :rename => @rename(language, path, other else "")
+    :set_translation => @set_translation(language, path, other)
+    :remove => @remove(language, path)
+    :write_file => @write_file(language, path, other else "")
+    :read_file => return @read_file(language, path).utf8_lossy()
+    :lookup => return @lookup(language, path)?.describe() else "nothing"
+    :list => return @list(language, path).map(entry => entry.describe()).join("\n")
+    :translate => return @translate(language, path)
+    :spell => return @spell(language, path)
+  }
+
+  "done"
+}
+
+fn PlainVolume.answer(edit self, call: Call) -> Text fails Problem {
+  Call { action, language, path, other } = call
+  match action {
+    :create_file => @create(language, path, other, :file)
+    :create_folder => @create(language, path, other, :folder)
+    :create_folders => @create_folders(language, path, other)
+    :move => @move(language, path, other else "/")
+    :rename => @set_name(language, path, language, other else "")
+    :set_translation => @set_name(language, path, language.other(), other)
+    :remove => @remove(language, path)
+    :write_file => @items[@find_kind(language, path, :file)].contents = other else ""
+    :read_file => return @items[@find_kind(language, path, :file)].contents
+    :lookup => return @items[@lookup(language, path) else return "nothing"].describe()
+    :list => {
+      children = @list(language, @find_kind(language, path, :folder))
+      return children.map(child => @items[child].describe()).join("\n")
+    }
+    :translate => return @translate(language, path)
+    :spell => return @path(language, @find(language, path))
+  }
+
+  "done"
+}
+
+fn Trial.compare(edit self, call: Call) {
+  fast = @volume.answer(call) catch problem { "refused: {problem}" }
+  plain = @plain.answer(call) catch problem { "refused: {problem}" }
+  expect (call, fast) == (call, plain)
+}
+
+// This includes the items that were removed, by the paths that they had.
+fn Trial.compare_everything(edit self) {
+  for language in Language.all {
+    expect @volume.untranslated(language) == @plain.untranslated(language)
+    for number in 0..@plain.items.size {
+      path = @plain.path(language, number)
+      contents: Action = if @plain.items[number].kind == :file { :read_file } else { :list }
+      for action in [Action.translate, contents] { @compare(Call { action, language, path }) }
+    }
+  }
+}
+
+// Many of these are other spellings of each other, or sort differently from their bytes.
+const words: List<Text> = [
+  "Budget",
+  "budget ",
+  "Été",
+  "ÉTÉ",
+  "e\u{301}te\u{301}",
+  "ete",
+  "Œuvre",
+  "oeuvre",
+  "d’art",
+  "d'art",
+  "côte",
+  "coté",
+  "Straße",
+  "strasse",
+  "æ",
+  "AE",
+  "[",
+  "\{",
+  "1",
+  "10",
+  "9",
+  ".",
+  "ᐃᓄᒃ",
+  "Ω",
+  "ω",
+  "\u{200b}",
+  "\u{a0}x",
+  " x",
+  "\u{323}",
+  "Procès-verbal du comité de vérification ",
+]
+
+const bad_names: List<Text> = ["", "..", " a", "a\u{0}", "a\u{7f}", "a\u{85}", "a/b", "\u{301}"]
+
+fn Trial.any_name(edit self) -> Text {
+  if @rng.chance(0.03) { return bad_names[@rng.below(bad_names.size)] }
+  name = List.filled_by(@rng.between(1, 3), _ => words[@rng.below(words.size)]).join("")
+  if @rng.chance(0.02) { name.repeat(@rng.between(2, 60)) } else { name }
+}
+
+// Returns the path of something that exists or once did, usually as the volume spells it.
+fn Trial.any_path(edit self, language: Language, wants_folder: Bool) -> Text {
+  var number = @rng.below(@plain.items.size)
+  if wants_folder and @plain.items[number].kind == :file and @rng.chance(0.9) {
+    number = @plain.items[number].parent
+  }
+
+  path = @plain.path(language, number)
+  match @rng.below(40) {
+    0 | 1 => unicode.lower(path)
+    2 | 3 => unicode.nfd(path)
+    4 => path.replace("’", "'").replace("Œ", "OE")
+    5 => @plain.path(language.other(), number)
+    6 => "{path}/{@any_name()}"
+    7 => "/{@any_name()}{path}"
+    8 => [path[1..], "/{path}", "{path}/"][@rng.below(3)]
+    else => path
+  }
+}
+
+fn Trial.any_call(edit self) -> Call {
+  action = Action.all[@rng.weighted(Action.all.map(each => each.weight)) else panic("weights")]
+  language = Language.all[@rng.below(2)]
+  is_new = action is :create_file | :create_folder | :create_folders
+  var path = @any_path(language, wants_folder: is_new or action == :list), other = @any_name()
+  if action == :move { other = @any_path(language, wants_folder: true) }
+  if action == :create_folders {
+    above = @plain.translate(language, path) catch _ { path }
+    other = "{above.trim_suffix("/")}/{other}/{@any_name()}"
+    path = "{path.trim_suffix("/")}/{@any_name()}"
+  }
+
+  if is_new { path = "{path.trim_suffix("/")}/{@any_name()}" }
+  Call { action, language, path, other: if @rng.chance(0.8) { other } else { none } }
+}
+
+test "short runs of generated calls" (seed: u32) {
+  var trial = Trial { rng: random.new(seed) }
+  for _ in 0..100 { trial.compare(trial.any_call()) }
+  trial.compare_everything()
+}
+
+test "a long run of generated calls, which makes hundreds of folders" {
+  set_time_limit(120s)
+  var trial = Trial { rng: random.new(1) }
+  for _ in 0..6000 { trial.compare(trial.any_call()) }
+  expect trial.plain.items.count(item => item.kind == :folder) > 300
+  trial.compare_everything()
+}
+
+test "a large folder of real names, as it fills, changes and empties" {
+  set_time_limit(120s)
+  subjects = [
+    ("Committee minutes", "Procès-verbal du comité"),
+    ("Operating budget", "Budget d’exploitation"),
+    ("Risk assessment", "Évaluation des risques"),
+    ("Implementation plan", "Plan de mise en œuvre"),
+  ]
+
+  var trial = Trial { rng: random.new(2) }
+  trial.compare(Call {
+    action: :create_folder,
+    language: :english,
+    path: "/Files",
+    other: "Dossiers",
+  })
+
+  for i in 0..1500 {
+    (english, french) = subjects[trial.rng.below(subjects.size)]
+    other: Text? = if i % 5 == 0 { none } else { "{french} {i * 7 % 1500}.pdf" }
+    trial.compare(Call {
+      action: :create_file,
+      language: :english,
+      path: "/Files/{english} {i}.pdf",
+      other,
+    })
+  }
+
+  for _ in 0..500 { trial.compare(trial.any_call()) }
+  trial.compare_everything()
+  for number in reverse root + 1..trial.plain.items.size {
+    if number % 8 == 0 { continue }
+    trial.compare(Call {
+      action: :remove,
+      language: :french,
+      path: trial.plain.path(:french, number),
+    })
+  }
+
+  trial.compare_everything()
+}
