@@ -10,7 +10,7 @@ import ./directory { Clash, Directory }
 import ./language as languages
 import ./pool { Pool }
 import ./problem
-import ./record { Label, Node, Record }
+import ./record { Fields, Node, Record }
 import ./spelling { Name }
 
 pub type Language = languages.Language
@@ -37,12 +37,13 @@ type Pending { place: Place, parent_path_size: Size }
 // The root has a nameless entry in a folder that no path leads to, so that reading it needs no
 // special case.
 const root_place = Place { folder: 0, offset: 0 }
-const root = Node { kind: :folder, number: 1 }
+const root = 1
 
 pub fn Volume.new() -> Volume {
   var above_root = Directory.new()
-  bytes = record.pack(root, :english, record.no_label(), record.no_label())
-  above_root.add(Record { bytes }) catch _ { panic("nothing clashes in an empty directory") }
+  above_root.add(Fields { node: :folder(root), names: ["", ""] }) catch _ {
+    panic("nothing clashes in an empty directory")
+  }
 
   var folders = Pool<Directory>.new()
   folders.add(above_root)
@@ -80,16 +81,17 @@ pub fn Volume.create_folders(edit self, language: Language, path: Str, translati
   others = names_in(translation else "/")
   if translation is some(given) and others.size != names.size { fail :wrong_translation(given) }
 
-  var folder = root.number, depth = 0
+  var folder = root, depth = 0
   while depth < names.size
-      and @folders.at(folder).find(language, names[depth].key) is some(offset) {
+      and @folders.at(folder).find(language, names[depth].text) is some(offset) {
     found = @record(Place { folder, offset })
-    if found.node().kind != :folder { fail :not_a_folder(path) }
-    if translation is some(given) and others[depth].key != found.key(language.other()) {
+    :folder(number) = found.node() else fail :not_a_folder(path)
+    if translation is some(given)
+        and spelling.compare(others[depth].text, found.name(language.other())) != 0 {
       fail :wrong_translation(given)
     }
 
-    folder = found.node().number
+    folder = number
     depth += 1
   }
 
@@ -107,9 +109,7 @@ pub fn Volume.create_file(edit self, language: Language, path: Str, translation:
     fails Problem {
   (parent, name) = @parent_and_name(language, path)
   other = check_translation(translation)
-  node = Node { kind: :file, number: @files.next_number() }
-  @add_entry(parent, record.pack(node, language, label_of(name), label_of(other)))
-  @files.add([])
+  @add_entry(parent, Fields.new(:unwritten_file, language, name.text, text_of(other)))
 }
 
 // Moves something into the folder at `destination`, with both of its names and all that it holds.
@@ -124,8 +124,8 @@ pub fn Volume.move(edit self, language: Language, path: Str, destination: Str) f
   _ = @follow(language, destination, found => { is_inside |= found.node() == moving.node() })
   if is_inside { fail :into_itself(path) }
 
-  bytes = copy moving.packed()
-  @add_entry(target, bytes)
+  text = copy moving.packed()
+  @add_entry(target, Record { text }.fields())
   @folders.at(place.folder).remove(place.offset)
 }
 
@@ -133,7 +133,7 @@ pub fn Volume.move(edit self, language: Language, path: Str, destination: Str) f
 // follows. If it was showing a fallback, this translates it, and the other view stays as it was.
 pub fn Volume.rename(edit self, language: Language, path: Str, new_name: Str) fails Problem {
   place = @changeable_place(language, path)
-  @relabel(place, language, label_of(check_name(new_name)))
+  @set_name(place, language, check_name(new_name).text)
 }
 
 // Sets something's name in the language that the path isn't written in. With none, it removes that
@@ -143,17 +143,17 @@ pub fn Volume.set_translation(edit self, language: Language, path: Str, translat
   place = @changeable_place(language, path)
   name = check_translation(translation)
   if name is none and not @record(place).has_name(language) { fail :only_name(path) }
-  @relabel(place, language.other(), label_of(name))
+  @set_name(place, language.other(), text_of(name))
 }
 
 // Removes a file or an empty folder from both views.
 pub fn Volume.remove(edit self, language: Language, path: Str) fails Problem {
   place = @changeable_place(language, path)
-  node = @record(place).node()
-  match node.kind {
-    :file => @files.remove(node.number)
-    :folder if @folders.at(node.number).is_empty() => @folders.remove(node.number)
-    :folder => fail :not_empty(path)
+  match @record(place).node() {
+    :unwritten_file => {}
+    :file(number) => @files.remove(number)
+    :folder(number) if @folders.at(number).is_empty() => @folders.remove(number)
+    :folder(_) => fail :not_empty(path)
   }
 
   @folders.at(place.folder).remove(place.offset)
@@ -163,13 +163,26 @@ pub fn Volume.remove(edit self, language: Language, path: Str) fails Problem {
 pub fn Volume.read_file(self, language: Language, path: Str) -> [u8] fails Problem {
   from self
 
-  @files.at(@file_at(language, path))
+  match @record(@place_of(language, path)).node() {
+    :unwritten_file => ""
+    :file(number) => @files.at(number)
+    :folder(_) => fail :not_a_file(path)
+  }
 }
 
 // Replaces what an existing file holds. A file has the same contents in both languages.
 pub fn Volume.write_file(edit self, language: Language, path: Str, contents: [u8]) fails Problem {
-  file = @file_at(language, path)
-  @files.at(file) = copy contents
+  place = @place_of(language, path)
+  match @record(place).node() {
+    :unwritten_file => {
+      text = copy @record(place).packed()
+      fields = Fields { ..Record { text }.fields(), node: :file(@files.next_number()) }
+      @replace_entry(place, fields)
+      @files.add(copy contents)
+    }
+    :file(number) => @files.at(number) = copy contents
+    :folder(_) => fail :not_a_file(path)
+  }
 }
 
 // Translates a path that's written in `language` into the other one, and back again exactly.
@@ -179,8 +192,8 @@ pub fn Volume.write_file(edit self, language: Language, path: Str, contents: [u8
 pub fn Volume.translate(self, language: Language, path: Str) -> Text fails Problem {
   var spelled = "", translated = ""
   _ = @follow(language, path, found => {
-    spelled.add("/{found.text(language)}")
-    translated.add("/{found.text(language.other())}")
+    spelled.add("/{found.name(language)}")
+    translated.add("/{found.name(language.other())}")
   }) else fail :missing(path)
 
   if path == "/" { return path }
@@ -191,7 +204,7 @@ pub fn Volume.translate(self, language: Language, path: Str) -> Text fails Probl
 // Returns a path as the volume spells it, in the same language.
 pub fn Volume.spell(self, language: Language, path: Str) -> Text fails Problem {
   var spelled = ""
-  _ = @follow(language, path, found => spelled.add("/{found.text(language)}"))
+  _ = @follow(language, path, found => spelled.add("/{found.name(language)}"))
     else fail :missing(path)
 
   if path == "/" { path } else { spelled }
@@ -207,26 +220,23 @@ pub fn Volume.untranslated(self, missing: Language) -> List<Text> {
 
   // This is a list, and not a recursion, because folders can nest deeper than the stack can.
   var pending = List<Pending>()
-  @push_entries(edit pending, language, root.number, 0)
+  @push_entries(edit pending, language, root, 0)
   while pending.pop() is some(next) {
     found = @record(next.place)
     path.truncate(next.parent_path_size)
-    path.add("/{found.text(language)}")
+    path.add("/{found.name(language)}")
     if not found.has_name(missing) { paths.push(path) }
 
-    node = found.node()
-    if node.kind == :folder {
-      @push_entries(edit pending, language, node.number, path.size)
-    }
+    if found.node() is :folder(number) { @push_entries(edit pending, language, number, path.size) }
   }
 
   paths
 }
 
-pub fn Entry.kind(self) -> Kind { @record.node().kind }
+pub fn Entry.kind(self) -> Kind { @record.kind() }
 
 // Returns the entry's name in this language, or else its other one. The root's name is empty.
-pub fn Entry.name(self, language: Language) -> Str { @record.text(language) }
+pub fn Entry.name(self, language: Language) -> Str { @record.name(language) }
 
 // Returns false if the name that's shown in this language is a fallback.
 pub fn Entry.has_name(self, language: Language) -> Bool { @record.has_name(language) }
@@ -242,29 +252,27 @@ fn Volume.parent_and_name(self, language: Language, path: Str) -> (Size, Name) f
 }
 
 // Returns the new folder's number.
-fn Volume.add_folder(
-  edit self,
-  parent: Size,
-  language: Language,
-  name: Name,
-  other: read Name?,
-) -> Size fails Problem {
-  node = Node { kind: :folder, number: @folders.next_number() }
-  @add_entry(parent, record.pack(node, language, label_of(name), label_of(other)))
+fn Volume.add_folder(edit self, parent: Size, language: Language, name: Name, other: Name?) -> Size
+    fails Problem {
+  number = @folders.next_number()
+  @add_entry(parent, Fields.new(:folder(number), language, name.text, text_of(other)))
   @folders.add(Directory.new())
-  node.number
+  number
 }
 
-fn Volume.add_entry(edit self, folder: Size, bytes: [u8]) fails Problem {
-  @folders.at(folder).add(Record { bytes }) catch clash { fail problem_of(clash) }
+fn Volume.add_entry(edit self, folder: Size, fields: Fields) fails Problem {
+  @folders.at(folder).add(fields) catch clash { fail problem_of(clash) }
 }
 
-fn Volume.relabel(edit self, place: Place, language: Language, label: Label) fails Problem {
-  current = @record(place)
-  bytes = record.pack(current.node(), language, label, current.own_label(language.other()))
-  @folders.at(place.folder).replace(place.offset, Record { bytes }) catch clash {
-    fail problem_of(clash)
-  }
+fn Volume.replace_entry(edit self, place: Place, fields: Fields) fails Problem {
+  @folders.at(place.folder).replace(place.offset, fields) catch clash { fail problem_of(clash) }
+}
+
+fn Volume.set_name(edit self, place: Place, language: Language, name: Str) fails Problem {
+  text = copy @record(place).packed()
+  current = Record { text }.fields()
+  other = current.names[Int(language.other())]
+  @replace_entry(place, Fields.new(current.node, language, name, other))
 }
 
 // Pushes a folder's entries so that they're popped in alphabetical order.
@@ -285,11 +293,11 @@ fn Volume.follow(self, language: Language, path: Str, visit: fn(Record)) -> Plac
   check_path(path)
   if path == "/" { return root_place }
 
-  var place = root_place, node = root
+  var place = root_place, node = Node.folder(root)
   for name in path[1..].split('/') {
-    if node.kind == :file or name.size > max_name_size { return none }
-    offset = try spelling.with_key(name, key => @folders.at(node.number).find(language, key))
-    place = Place { folder: node.number, offset }
+    :folder(folder) = node else return none
+    if name.size > max_name_size { return none }
+    place = Place { folder, offset: try @folders.at(folder).find(language, name) }
     found = @record(place)
     visit(found)
     node = found.node()
@@ -308,15 +316,8 @@ fn Volume.changeable_place(self, language: Language, path: Str) -> Place fails P
 }
 
 fn Volume.folder_at(self, language: Language, path: Str) -> Size fails Problem {
-  node = @record(@place_of(language, path)).node()
-  if node.kind != :folder { fail :not_a_folder(path) }
-  node.number
-}
-
-fn Volume.file_at(self, language: Language, path: Str) -> Size fails Problem {
-  node = @record(@place_of(language, path)).node()
-  if node.kind != :file { fail :not_a_file(path) }
-  node.number
+  :folder(number) = @record(@place_of(language, path)).node() else fail :not_a_folder(path)
+  number
 }
 
 fn Volume.record(self, place: Place) -> Record { @folders.at(place.folder).record(place.offset) }
@@ -338,8 +339,7 @@ fn check_name(text: Str) -> Name fails Problem { Name.of(text) else fail :bad_na
 
 fn check_translation(translation: Str?) -> Name? fails Problem { check_name(try translation) }
 
-fn label_of(name: read Name?) -> Label {
-  if name is some(given) { Label { key: given.key, name: given.text } } else { record.no_label() }
-}
+// A record holds a missing translation as an empty name.
+fn text_of(name: Name?) -> Str { name?.text else "" }
 
 fn problem_of(clash: Clash) -> Problem { :clash(clash.language, clash.name) }

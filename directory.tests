@@ -1,23 +1,10 @@
-import ./record { Label, Node }
-
-// Each name is its own key here, and an empty one is a missing translation.
-fn entry(english: Str, french: Str) -> List<u8> {
-  node = Node { kind: :file, number: 0 }
-  record.pack(
-    node,
-    :english,
-    Label { key: english, name: english },
-    Label { key: french, name: french },
-  )
-}
-
+// An empty name is a missing translation.
 fn Directory.add_names(edit self, english: Str, french: Str) {
-  bytes = entry(english, french)
-  @add(Record { bytes })
+  @add(Fields { node: :unwritten_file, names: [english, french] })
 }
 
 fn Directory.names(self, language: Language) -> Text {
-  @offsets(language).map(offset => @record(offset).name(language).utf8_lossy()).join(" ")
+  @offsets(language).map(offset => "{@record(offset).name(language)}").join(" ")
 }
 
 fn animals() -> Directory {

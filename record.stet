@@ -1,114 +1,149 @@
-// The packed form of a directory entry, which holds both of its names. Numbers are little-endian.
+// The packed form of a directory entry, which holds both of its names.
 //
-//   8 bytes   the number of the file or folder, times two, plus one if it's a folder
-//   8 bytes   four 16-bit offsets, which say where each of the next four fields ends
-//   the rest  the English key, the English name, the French key and the French name
+//   2 bytes   the size of the English name, plus `flag` if the entry is a folder
+//   2 bytes   the size of the French name, plus `flag` if the record ends with a number
+//   then      the English name and the French name
+//   9 bytes   the number of the folder, or of the file's contents if it has ever been written
 //
-// A missing translation has an empty key and an empty name. Keys are stored so that a search only
-// has to work out the one that it's looking for.
+// A missing translation is an empty name. Numbers have seven bits in each byte, lowest first. That
+// makes a record valid text, so a name can be lent as a Str without being checked again.
 import ./language { Language }
+import ./spelling { max_name_size }
 
-const ends_at = 8
-const header_size = 16
+const header_size = 4
+const number_size = 9
+const flag = 1 << 13
 
 pub type Kind = file | folder
 
-// What an entry refers to. Files and folders are numbered separately.
-pub data Node { kind: Kind, number: Size }
+// What an entry refers to. Folders and files' contents are numbered separately.
+pub type Node = folder(Size) | file(Size) | unwritten_file
 
-// One language's half of an entry.
-pub data Label { key: [u8], name: [u8] }
+// A record that hasn't been packed. `names` is by language.
+pub data Fields { node: Node, names: [Str; 2] }
 
-pub fn no_label() -> Label { Label { key: "", name: "" } }
-
-// A view of the record at the start of `bytes`, which may have others after it.
-pub data Record { bytes: [u8] }
+// A view of the record at the start of `text`, which may have others after it.
+pub data Record { text: Str }
 
 // A run of whole records, each of which is known by its offset.
-pub type Records { bytes: List<u8> }
+pub type Records { text: Text }
 
-// Makes a record that has `label` in the given language, and `other` in the other one.
-pub fn pack(node: Node, language: Language, label: Label, other: Label) -> List<u8> {
-  spec record = Record { bytes: result }
-  spec shown = if label.key.is_empty() { other } else { label }
-  spec other_shown = if other.key.is_empty() { label } else { other }
-
-  // Each language shows the name that it was given, or else the other one.
-  claim record.name(language) == shown.name and record.key(language) == shown.key
-  claim record.name(language.other()) == other_shown.name
-  claim record.key(language.other()) == other_shown.key
-
-  (english, french) = if language == :english { (label, other) } else { (other, label) }
-  fields = [english.key, english.name, french.key, french.name]
-
-  var bytes = List<u8>(), end = header_size
-  bytes.reserve_exact(header_size + fields.sum(field => field.size))
-  bytes.put_le64(u64(2 * node.number + Int(node.kind == :folder)))
-  for field in fields {
-    end += field.size
-    bytes.put_le16(u16(end))
-  }
-
-  for field in fields { bytes.extend(field) }
-  bytes
+// Gives the entry `name` in the given language, and `other` in the other one.
+pub fn Fields.new(node: Node, language: Language, name: Str, other: Str) -> Fields {
+  Fields { node, names: if language == :english { [name, other] } else { [other, name] } }
 }
 
-pub fn Record.size(self) -> Size { @field_end(3) }
+// The name that the entry goes by in a language, counting its fallback.
+pub fn Fields.name(self, language: Language) -> Str {
+  own = @names[Int(language)]
+  if own.is_empty() { @names[Int(language.other())] } else { own }
+}
 
-// Returns this record's bytes, without those that follow it.
-pub fn Record.packed(self) -> [u8] { @bytes[..@size()] }
+pub fn Record.fields(self) -> Fields {
+  Fields { node: @node(), names: [@own_name(:english), @own_name(:french)] }
+}
+
+pub fn Record.size(self) -> Size { @names_end() + number_size * Int(@has_number()) }
+
+// Returns this record's text, without what follows it.
+pub fn Record.packed(self) -> Str { @text[..@size()] }
+
+pub fn Record.kind(self) -> Kind {
+  if @size_field(:english) >= flag { :folder } else { :file }
+}
 
 pub fn Record.node(self) -> Node {
-  word = @bytes.load_le64(0)
-  Node { kind: if word & 1 == 1 { :folder } else { :file }, number: Int(word >> 1) }
+  if not @has_number() { return :unwritten_file }
+  digits = @text.bytes[@names_end()..][..number_size]
+  var number = 0
+  for i in 0..number_size { number |= Int(digits[i] & 0x7f) << (7 * i) }
+  if @kind() == :folder { :folder(number) } else { :file(number) }
 }
 
-// Returns the label that was given in this language, which is empty if there's none.
-pub fn Record.own_label(self, language: Language) -> Label {
-  Label { key: @field(2 * Int(language)), name: @field(2 * Int(language) + 1) }
+pub fn Record.has_name(self, language: Language) -> Bool { @name_size(language) > 0 }
+
+// The name that the entry goes by in a language, counting its fallback.
+pub inline fn Record.name(self, language: Language) -> Str {
+  (start, size) = @name_span(language)
+  @text[start..start + size]
 }
 
-pub fn Record.has_name(self, language: Language) -> Bool {
-  not @field(2 * Int(language)).is_empty()
+// The same as `name`, without looking at the name's ends to see that they're whole characters.
+pub inline fn Record.name_bytes(self, language: Language) -> [u8] {
+  (start, size) = @name_span(language)
+  @text.bytes[start..start + size]
 }
 
-// The name and the key that the entry goes by in a language, counting its fallback.
-pub fn Record.name(self, language: Language) -> [u8] { @field(2 * Int(@source(language)) + 1) }
-pub fn Record.key(self, language: Language) -> [u8] { @field(2 * Int(@source(language))) }
-
-pub fn Record.text(self, language: Language) -> Str {
-  @name(language).utf8() else panic("a stored name came from a Str")
+// This has no branch, since one that waits for a record to be fetched and then turns out to be
+// mispredicted throws away all that the processor did in the meantime.
+inline fn Record.name_span(self, language: Language) -> (Size, Size) {
+  english = @name_size(:english)
+  french = @name_size(:french)
+  is_french = Int((english == 0) | ((language == :french) & (french > 0)))
+  (header_size + is_french * english, english + is_french * (french - english))
 }
 
-// Returns the language whose name is shown to someone who browses in the given one.
-fn Record.source(self, language: Language) -> Language {
-  if @has_name(language) { language } else { language.other() }
+fn Record.own_name(self, language: Language) -> Str {
+  if @has_name(language) { @name(language) } else { "" }
 }
 
-fn Record.field(self, index: Int) -> [u8] {
-  start = if index == 0 { header_size } else { @field_end(index - 1) }
-  @bytes[start..@field_end(index)]
+inline fn Record.names_end(self) -> Size {
+  header_size + @name_size(:english) + @name_size(:french)
 }
 
-fn Record.field_end(self, index: Int) -> Size { @bytes.load_le16(ends_at + 2 * index) }
+inline fn Record.has_number(self) -> Bool { @size_field(:french) >= flag }
+inline fn Record.name_size(self, language: Language) -> Size { @size_field(language) % flag }
 
-pub fn Records.new() -> Records { Records { bytes: [] } }
-pub fn Records.size(self) -> Size { @bytes.size }
-pub fn Records.at(self, offset: Size) -> Record { Record { bytes: @bytes[offset..] } }
+inline fn Record.size_field(self, language: Language) -> Size {
+  digits = Int(@text.bytes.load_le16(2 * Int(language)))
+  (digits & 0x7f) | ((digits >> 1) & 0x3f80)
+}
 
-// Returns the new record's offset.
-pub fn Records.push(edit self, record: Record) -> Size {
-  offset = @bytes.size
-  @bytes.extend(record.packed())
+pub fn Records.new() -> Records { Records { text: "" } }
+pub fn Records.size(self) -> Size { @text.size }
+pub inline fn Records.at(self, offset: Size) -> Record { Record { text: @text[offset..] } }
+pub inline fn Records.prefetch(self, offset: Int) { @text.bytes.prefetch(offset) }
+
+// Packs a record, and returns its offset.
+pub fn Records.push(edit self, fields: Fields) -> Size {
+  require fields.names[0].size <= max_name_size, fields.names[1].size <= max_name_size
+
+  // Each language shows the name that it was given, or else the other one.
+  tested claim @at(result).name(:english) == fields.name(:english)
+  tested claim @at(result).name(:french) == fields.name(:french)
+
+  offset = @text.size
+  @push_digits(fields.names[0].size + flag * Int(fields.node is :folder(_)), 2)
+  @push_digits(fields.names[1].size + flag * Int(fields.node is not :unwritten_file), 2)
+  @text.add(fields.names[0])
+  @text.add(fields.names[1])
+  if fields.node is :folder(number) | :file(number) { @push_digits(number, number_size) }
   offset
 }
 
-// Moves a record to another run, and returns its offset there. That offset is also written over the
-// start of the old copy, for `moved_offset` to find.
-pub fn Records.move_to(edit self, offset: Size, edit destination: Records) -> Size {
-  moved = destination.push(@at(offset))
-  @bytes.store_le64(offset, u64(moved))
-  moved
+inline fn Records.push_digits(edit self, number: Size, count: Int) {
+  for i in 0..count { @text.push(u8((number >> (7 * i)) & 0x7f)) }
 }
 
-pub fn Records.moved_offset(self, offset: Size) -> Size { Int(@bytes.load_le64(offset)) }
+// Closes up the room of the records that were removed, and says where the others went.
+pub fn Records.close_up(edit self, take removed: List<Size>) -> Relocation {
+  removed.sort()
+  var kept = "", start = 0, freed: List<Size> = [0]
+  kept.reserve(@text.size - removed.sum(offset => @at(offset).size()))
+  for offset in removed {
+    kept.add(@text[start..offset])
+    start = offset + @at(offset).size()
+    freed.push(start - kept.size)
+  }
+
+  kept.add(@text[start..])
+  @text = kept
+  Relocation { removed, freed }
+}
+
+// `freed[n]` is the size of the first n of the records that were removed.
+pub type Relocation { removed: List<Size>, freed: List<Size> }
+
+pub fn Relocation.new_offset(self, offset: Size) -> Size {
+  offset - @freed[@removed.partition_point(gap => gap < offset)]
+}

@@ -1,39 +1,54 @@
-import ./spelling
-
-const folder_3 = Node { kind: :folder, number: 3 }
-
 test "the format, worked by hand" {
-  bytes = pack(folder_3, :french, Label { key: "ou", name: "OU" }, Label { key: "o", name: "Or" })
-  expect bytes[..8] == [7, 0, 0, 0, 0, 0, 0, 0]
-  expect bytes[8..16] == [17, 0, 19, 0, 21, 0, 23, 0]
-  expect bytes[16..] == "oOrouOU".bytes
+  var records = Records.new()
+  _ = records.push(Fields.new(:folder(131), :french, "OU", "Ors"))
+  expect records.text.bytes[..4] == [3, 64, 2, 64]
+  expect records.text.bytes[4..9] == "OrsOU".bytes
+  expect records.text.bytes[9..] == [3, 1, 0, 0, 0, 0, 0, 0, 0]
 }
 
-type Field = List<u8> where 1 <= it.size <= 300
+type Field = Text where 1 <= it.size <= 300
 
-test "a record gives back what was packed" (node: Node, language: Language, fields: [Field; 4]) {
-  label = Label { key: fields[0], name: fields[1] }
-  other = Label { key: fields[2], name: fields[3] }
-  bytes = pack(node, language, label, other)
-  followed = concat([bytes, "the next record"])
-  record = Record { bytes: followed }
-  expect record.size() == bytes.size and record.node() == node
-  expect record.own_label(language) == label and record.own_label(language.other()) == other
-  expect record.key(language) == label.key and record.name(language) == label.name
+test "a record gives back what was packed" (node: Node, language: Language, names: [Field; 2]) {
+  var records = Records.new()
+  fields = Fields.new(node, language, names[0], names[1])
+  offsets = [records.push(fields), records.push(fields)]
+  record = records.at(offsets[0])
+  expect record.size() == offsets[1] and record.fields() == fields
+  expect (record.kind() == :folder) == (node is :folder(_))
+  expect record.name(language) == names[0] and record.name(language.other()) == names[1]
+  expect record.name_bytes(language) == names[0].bytes
 }
 
 test "a missing translation falls back to the other name" {
   language = each(Language.all)
-  bytes = pack(folder_3, language, Label { key: "pdf", name: "PDF" }, no_label())
-  record = Record { bytes }
+  var records = Records.new()
+  offset = records.push(Fields.new(:folder(3), language, "PDF", ""))
+  record = records.at(offset)
   expect record.has_name(language) and not record.has_name(language.other())
-  expect record.name(language.other()) == "PDF".bytes
-    and record.key(language.other()) == "pdf".bytes
+  expect record.name(language.other()) == "PDF"
 }
 
 test "the largest names fit" {
-  name = List.filled(spelling.max_name_size, u8('n'))
-  key = List.filled(4 * name.size + 2, u8('k'))
-  bytes = pack(folder_3, :english, Label { key, name }, Label { key, name })
-  expect Record { bytes }.name(:french) == name
+  name = "n".repeat(max_name_size)
+  fields = Fields { node: :folder(3), names: [name, name] }
+  var records = Records.new()
+  offset = records.push(fields)
+  expect records.at(offset).fields() == fields
+}
+
+test "closing up keeps the other records" (items: List<(Field, Bool)>) {
+  var records = Records.new()
+  offsets = items.map(item => records.push(Fields.new(:file(7), :english, item.0, "")))
+  var removed = List<Size>(), kept_size = 0
+  for i, item in reverse items {
+    if item.1 { removed.push(offsets[i]) } else { kept_size += records.at(offsets[i]).size() }
+  }
+
+  relocation = records.close_up(removed)
+  expect records.size() == kept_size
+  for i, item in items {
+    if not item.1 {
+      expect records.at(relocation.new_offset(offsets[i])).name(:english) == item.0
+    }
+  }
 }

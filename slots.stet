@@ -1,137 +1,101 @@
-// A sorted table of slots, which orders a directory's records by their keys in one language.
+// A sorted table of slots, which orders a folder's records by their names in one language.
 //
-// The table is cut into pages, so that an insertion only moves one page's slots, however large the
-// directory is. Each slot holds eight bytes of its record's key, so that a search seldom reads any
-// record but the one that it finds. Those bytes are taken from just after the prefix that the whole
-// page shares, or they'd be no help among names such as "Procès-verbal 0417".
+// A slot is just its record's offset. The table is cut into pages, so that an insertion only moves
+// one page's slots, however large the folder is.
 import ./language { Language }
 import ./record { Records }
+import ./spelling
 
-const page_capacity = 128
-const slots_per_cache_line = 4
+const page_capacity = 256
 
-// `record` is an offset in the directory's records.
-type Slot { head: u64, record: Size }
+// Fetching this many records together is quicker than missing on each step of a search.
+const fetched_together = 16
 
-// A page has at least one slot. Its keys all start with the same `shared` bytes, and are less than
-// the next page's `low`. None is less than its own `low`, unless it's the first page.
-type Page { low: List<u8>, shared: Size, slots: List<Slot> }
+type Page = List<Size>
 
-pub type SlotTable { language: Language, pages: List<Page> }
+// Most folders need only the first page. No page is empty, unless the table is.
+pub type SlotTable { first: Page, rest: List<Page> }
 
-// Where a key's slot is in a page, or where it would go.
+// The names that a table's slots stand for.
+pub data Names { records: read Records, language: Language }
+
+// Where a name's slot is in a page, or where it would go.
 type Search = found(Int) | absent(Int)
 
-// The keys that a table's slots stand for.
-type Keys { records: read Records, language: Language }
+inline fn Names.at(self, offset: Size) -> Str { @records.at(offset).name(@language) }
 
-fn Keys.at(self, record: Size) -> [u8] { @records.at(record).key(@language) }
+pub fn SlotTable.new() -> SlotTable { SlotTable { first: [], rest: [] } }
 
-pub fn SlotTable.new(language: Language) -> SlotTable { SlotTable { language, pages: [] } }
+pub fn SlotTable.is_empty(self) -> Bool { @first.is_empty() }
 
-// Returns the offset of the record that has this key.
-pub fn SlotTable.find(self, records: Records, key: [u8]) -> Size? {
-  if @pages.is_empty() { return none }
-  keys = Keys { records, language: @language }
-  page = @pages[@page_for(key)]
-  if page.search(keys, key) is :found(position) { page.slots[position].record } else { none }
+// Returns the offset of the record that has this name, however it's spelled.
+pub fn SlotTable.find(self, names: Names, name: Str) -> Size? {
+  page = @page(@page_for(names, name))
+  if search(page, names, name) is :found(position) { page[position] } else { none }
 }
 
-// Adds a slot for a record whose key isn't in the table yet.
-pub fn SlotTable.insert(edit self, records: Records, record: Size) {
-  keys = Keys { records, language: @language }
-  key = keys.at(record)
-  if @pages.is_empty() {
-    @pages.push(Page { low: [], shared: key.size, slots: [Slot { head: 0, record }] })
-    return
-  }
-
-  index = @page_for(key)
-  edit page = @pages[index]
-  shared = keys.at(page.slots[0].record)[..page.shared].common_prefix(key).size
-  if shared < page.shared { page.set_shared(keys, shared) }
-  :absent(position) = page.search(keys, key) else panic("a key that's added isn't in the table")
-  page.slots.insert(position, Slot { head: head_of(key, shared), record })
-  if page.slots.size == page_capacity {
-    upper = page.split(keys)
-    @pages.insert(index + 1, upper)
+// Adds a slot for a record whose name isn't in the table yet.
+pub fn SlotTable.insert(edit self, names: Names, offset: Size) {
+  name = names.at(offset)
+  index = @page_for(names, name)
+  edit page = @page(index)
+  :absent(position) = search(page, names, name) else panic("a name that's added isn't in the table")
+  page.insert(position, offset)
+  if page.size == page_capacity {
+    upper = page.split_off(page_capacity / 2)
+    @rest.insert(index, upper)
   }
 }
 
 // Removes the slot of a record that's in the table.
-pub fn SlotTable.remove(edit self, records: Records, record: Size) {
-  keys = Keys { records, language: @language }
-  key = keys.at(record)
-  index = @page_for(key)
-  edit page = @pages[index]
-  :found(position) = page.search(keys, key) else panic("a key that's removed is in the table")
-  page.slots.remove(position)
-  if page.slots.is_empty() { @pages.remove(index) }
+pub fn SlotTable.remove(edit self, names: Names, offset: Size) {
+  index = @page_for(names, names.at(offset))
+  edit page = @page(index)
+  page.remove(page.find(offset) else panic("a record that's removed is in the table"))
+  if not page.is_empty() or @rest.is_empty() { return }
+  if index == 0 { @first = @rest.remove(0) } else { @rest.remove(index - 1) }
 }
 
-// Points each slot at the offset that `moved` returns for its old one. It goes in the keys' order.
+// Points each slot at the offset that `moved` returns for its old one.
 pub fn SlotTable.relocate(edit self, moved: fn(Size) -> Size) {
-  for edit page in @pages {
-    for edit slot in page.slots { slot.record = moved(slot.record) }
+  for index in 0..=@rest.size {
+    for edit offset in @page(index) { offset = moved(offset) }
   }
 }
 
-// Returns the offset of every record, in the order of their keys.
-pub fn SlotTable.offsets(self) -> List<Size> {
-  var offsets = List<Size>()
-  for page in @pages {
-    for slot in page.slots { offsets.push(slot.record) }
+// Returns what `convert` makes of each record's offset, in the order of their names.
+pub fn SlotTable.map<T>(self, convert: fn(Size) -> T) -> List<T> {
+  var items = List<T>()
+  items.reserve_exact(@first.size + @rest.sum(page => page.size))
+  for index in 0..=@rest.size {
+    for offset in @page(index) { items.push(convert(offset)) }
   }
 
-  offsets
+  items
 }
 
-// Returns the index of the only page that the key can be in. There has to be at least one page.
-fn SlotTable.page_for(self, key: [u8]) -> Int {
-  @pages[1..].partition_point(page => not key.less(page.low))
+fn SlotTable.page(self, index: Int) -> edit Page {
+  if index == 0 { @first } else { @rest[index - 1] }
 }
 
-// If the key lacks the page's prefix, it's absent, but the position means nothing.
-fn Page.search(self, keys: Keys, key: [u8]) -> Search {
-  // Fetching the page's cache lines together is quicker than missing on each step of the search.
-  for i in 0..@slots.size by slots_per_cache_line { @slots.prefetch(i) }
-
-  head = head_of(key, @shared)
-  first = @slots.partition_point(slot => slot.head < head)
-  if first == @slots.size or @slots[first].head != head { return :absent(first) }
-  if keys.at(@slots[first].record) == key { return :found(first) }
-
-  // Only slots whose heads tie need their records to be read.
-  rest = @slots[first..]
-  position =
-    first + rest.partition_point(slot => slot.head == head and keys.at(slot.record).less(key))
-  is_found = @slots.get(position) is some(slot) and keys.at(slot.record) == key
-  if is_found { :found(position) } else { :absent(position) }
+// Returns the index of the only page that the name can be in.
+fn SlotTable.page_for(self, names: Names, name: Str) -> Int {
+  @rest.partition_point(page => spelling.compare(names.at(page[0]), name) <= 0)
 }
 
-// Moves the upper half of the slots to a new page.
-fn Page.split(edit self, keys: Keys) -> Page {
-  slots = @slots.split_off(@slots.size / 2)
-  var upper = Page { low: copy keys.at(slots[0].record), shared: @shared, slots }
-  upper.lengthen_prefix(keys)
-  @lengthen_prefix(keys)
-  upper
-}
+fn search(page: Page, names: Names, name: Str) -> Search {
+  var low = 0, high = page.size, is_fetched = false
+  while low < high {
+    if not is_fetched and high - low <= fetched_together {
+      for position in low..high { names.records.prefetch(page[position]) }
+      is_fetched = true
+    }
 
-// The keys are sorted, so all of them share what the first and the last do.
-fn Page.lengthen_prefix(edit self, keys: Keys) {
-  last = keys.at(@slots[@slots.size - 1].record)
-  shared = keys.at(@slots[0].record).common_prefix(last).size
-  if shared > @shared { @set_shared(keys, shared) }
-}
+    middle = (low + high) / 2
+    order = spelling.compare(names.at(page[middle]), name)
+    if order == 0 { return :found(middle) }
+    if order < 0 { low = middle + 1 } else { high = middle }
+  }
 
-fn Page.set_shared(edit self, keys: Keys, shared: Size) {
-  @shared = shared
-  for edit slot in @slots { slot.head = head_of(keys.at(slot.record), shared) }
-}
-
-// Returns the eight bytes that follow the shared ones, padded with zeros, as a number that sorts as
-// they do.
-fn head_of(key: [u8], shared: Size) -> u64 {
-  if key.size <= shared { 0 } else { key[shared..].load_le64_padded().swap_bytes() }
+  :absent(low)
 }

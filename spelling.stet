@@ -9,11 +9,11 @@
 //
 // So accents only break ties, and do so in the order of a Canadian French dictionary: cote, côte,
 // coté, côté.
-part fast_keys
+part fast_keys, fast_order
 
 import unicode
 
-// A key can be four times the size of its name, and a record has to fit two of each in 64 KiB.
+// A record has 13 bits for a name's size, and a key has 16 for an accent's position.
 pub const max_name_size = 4096
 
 // The 00 sorts before any letter. No text contains FF, so none can pass for a list of accents.
@@ -22,21 +22,25 @@ const accents_follow: [u8; 2] = [0x00, 0xff]
 const first_accent = 0x300
 const last_accent = 0x36f
 
-// A name that's allowed on the volume, with its key.
-pub type Name { pub readonly text: Str, pub readonly key: List<u8> }
-  // A slash would break a translated path, and an empty key would read as a missing translation.
-  claim not @text.has('/') and not @key.is_empty()
+// A name that's allowed on the volume.
+pub type Name { pub readonly text: Str }
+  // A slash would break a translated path, and an empty name would read as a missing translation.
+  tested claim not @text.has('/') and not @text.is_empty()
 
 pub fn Name.of(text: Str) -> Name? {
-  if text.size > max_name_size or text.has('/') { return none }
+  if text.is_empty() or text.size > max_name_size or text.has('/') { return none }
   if text.chars.any(c => c.is_unsafe_to_print()) { return none }
 
   // Testing the key means that an invisible character can't hide a blank name or a stray space.
-  key = with_key(text, bytes => bytes.list())
-  (letters, _) = key.cut(accents_follow[0])
-  if letters.is_empty() or letters.trim().size < letters.size { return none }
-  if key == ".".bytes or key == "..".bytes { return none }
-  Name { text, key }
+  is_allowed = with_key(text, key => {
+    (letters, _) = key.cut(accents_follow[0])
+    not letters.is_empty()
+      and letters.trim().size == letters.size
+      and key != ".".bytes
+      and key != "..".bytes
+  })
+
+  if is_allowed { Name { text } } else { none }
 }
 
 // This is the plain version, which defines a key. `with_key` is faster.

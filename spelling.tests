@@ -49,6 +49,31 @@ test "no character makes a key of more than four times its size" {
   }
 }
 
+fn expect_plain_order(a: Str, b: Str) {
+  (a_key, b_key) = (key_of(a), key_of(b))
+  expect compare(a, b) == Int(b_key.less(a_key)) - Int(a_key.less(b_key))
+}
+
+test "the fast order is the plain one, for each pair of Latin-1 characters" {
+  set_time_limit(120s)
+  for x in 0..256 {
+    for y in 0..256 { expect_plain_order("é{Char(u8(x))}b", "é{Char(u8(y))}a") }
+    for ending in ["", "e", "\u{301}"] { expect_plain_order("e{Char(u8(x))}", "É{ending}") }
+  }
+}
+
+test "the fast order is the plain one, for any mix of characters" (
+  start: List<Fragment>,
+  endings: List<List<Fragment>>,
+) {
+  names = endings.map(ending => text_of(start + ending.first_items(4)))
+  for a in names {
+    for b in names { expect_plain_order(a, b) }
+  }
+}
+
+fn text_of(fragments: [Fragment]) -> Text { fragments.map(fragment => "{fragment.text}").join("") }
+
 fn expect_plain_key(name: Str) { expect with_key(name, key => key.list()) == key_of(name) }
 
 test "the fast key is the plain one, for each character in and around the table" {
@@ -61,6 +86,7 @@ test "the fast key is the plain one, for each character in and around the table"
 table Fragment | text: Str {
   letter       | "Q"
   run          | "@AZ[`az\{"
+  plain_e      | "e"
   acute        | "É"
   ligature     | "Œ"
   apostrophe   | "’"
@@ -72,9 +98,7 @@ table Fragment | text: Str {
 }
 
 test "the fast key is the plain one, for any mix of characters" (names: List<List<Fragment>>) {
-  for name in names {
-    expect_plain_key(name.map(fragment => "{fragment.text}").join(""))
-  }
+  for name in names { expect_plain_key(text_of(name)) }
 }
 
 test "the fast key is the plain one, for the longest names on the stack and off it" {

@@ -1,0 +1,83 @@
+// Puts two names in the order of their keys, nearly always without working the keys out.
+//
+// A key starts with its name's letters, so the first letter that differs settles the order. Only
+// names that tie in their letters, or reach an unusual character first, need their whole keys.
+part of spelling
+
+import hint
+
+// The one ASCII letter that each character up to U+00FF adds to a key, or 0 if it isn't so simple.
+const base_letters: [u8; 256] = make_base_letters()
+
+// The first byte of U+00C0 to U+00FF, which are the accented letters of Latin-1.
+const latin_lead = 0xc3
+
+// Returns -1 if `a` comes first, 1 if `b` does, and 0 if they're the same name.
+pub inline fn compare(a: Str, b: Str) -> Int {
+  require a.size <= max_name_size, b.size <= max_name_size
+  tested claim result == order_of(key_of(a), key_of(b))
+
+  // Where names differ at all, it's usually at a plain letter.
+  same = common_size(a.bytes, b.bytes)
+  if same < a.size and same < b.size and (a[same] | b[same]) < 0x80 {
+    (x, y) = (base_letters[a[same]], base_letters[b[same]])
+    if x != y and x != 0 and y != 0 { return 2 * Int(x > y) - 1 }
+  }
+
+  compare_from(a, b, same)
+}
+
+inline fn common_size(a: [u8], b: [u8]) -> Size {
+  limit = min(a.size, b.size)
+  var at: Size = 0
+  while at + 8 <= limit {
+    difference = a.load_le64(at) ^ b.load_le64(at)
+    if difference != 0 { return at + difference.trailing_zeros() / 8 }
+    at += 8
+  }
+
+  while at < limit and a[at] == b[at] { at += 1 }
+  at
+}
+
+// The names' first `same` bytes are equal.
+fn compare_from(a: Str, b: Str, same: Size) -> Int {
+  require a.size <= max_name_size, b.size <= max_name_size
+
+  hint.no_inline()
+
+  if same == a.size and same == b.size { return 0 }
+  var i = same
+  while not a.is_boundary(i) { i -= 1 }
+  var j = i
+  while i < a.size or j < b.size {
+    (x, x_size) = base_letter_at(a, i)
+    (y, y_size) = base_letter_at(b, j)
+    if x == 0 or y == 0 { break }
+    if x != y { return 2 * Int(x > y) - 1 }
+    i += x_size
+    j += y_size
+  }
+
+  with_key(a, a_key => with_key(b, b_key => order_of(a_key, b_key)))
+}
+
+// Returns a character's base letter and its size. The end of the name is -1, which sorts first.
+inline fn base_letter_at(name: Str, at: Int) -> (Int, Int) {
+  byte = name.get(at) else return (-1, 0)
+  if byte < 0x80 { return (base_letters[byte], 1) }
+  if byte == latin_lead { (base_letters[name[at + 1] | 0x40], 2) } else { (0, 0) }
+}
+
+fn order_of(a: [u8], b: [u8]) -> Int {
+  if a == b { 0 } else if a.less(b) { -1 } else { 1 }
+}
+
+fn make_base_letters() -> [u8; 256] {
+  var letters = [u8(0); 256]
+  for code in 0..256 {
+    if make_piece(code) is some(piece) and piece.size == 1 { letters[code] = u8(piece.letters) }
+  }
+
+  letters
+}
