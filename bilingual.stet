@@ -6,7 +6,8 @@
 
 pub module
 
-import ./directory { Clash, Directory }
+import ./folders { Folders, Place }
+import ./group { Clash }
 import ./language as languages
 import ./pool { Pool }
 import ./problem
@@ -19,7 +20,7 @@ pub type Problem = problem.Problem
 
 pub const max_name_size = spelling.max_name_size
 
-pub type Volume { folders: Pool<Directory>, files: Pool<List<u8>> }
+pub type Volume { folders: Folders, files: Pool<List<u8>> }
   // A change that's refused changes nothing.
   claim every pub method {
     if fails { identical(self, old self) }
@@ -27,9 +28,6 @@ pub type Volume { folders: Pool<Directory>, files: Pool<List<u8>> }
 
 // A file or a folder, as a lookup or a listing found it. It borrows the volume.
 pub type Entry { record: Record }
-
-// Where an entry's record is. It's good until that folder is changed.
-type Place { folder: Size, offset: Size }
 
 // An entry that the report has yet to look at, and the size of its folder's path.
 type Pending { place: Place, parent_path_size: Size }
@@ -40,14 +38,12 @@ const root_place = Place { folder: 0, offset: 0 }
 const root = 1
 
 pub fn Volume.new() -> Volume {
-  var above_root = Directory.new()
-  above_root.add(Fields { node: :folder(root), names: ["", ""] }) catch _ {
-    panic("nothing clashes in an empty directory")
+  var folders = Folders.new()
+  for _ in 0..=root { folders.open() }
+  folders.add(root_place.folder, Fields { node: :folder(root), names: ["", ""] }) catch _ {
+    panic("nothing clashes in an empty folder")
   }
 
-  var folders = Pool<Directory>.new()
-  folders.add(above_root)
-  folders.add(Directory.new())
   Volume { folders, files: Pool.new() }
 }
 
@@ -62,8 +58,7 @@ pub fn Volume.lookup(self, language: Language, path: Str) -> Entry? fails Proble
 pub fn Volume.list(self, language: Language, path: Str) -> List<Entry> fails Problem {
   from self
 
-  folder = @folders.at(@folder_at(language, path))
-  folder.offsets(language).map(offset => Entry { record: folder.record(offset) })
+  @folders.map(@folder_at(language, path), language, place => Entry { record: @record(place) })
 }
 
 // The path ends with the new folder's name in `language`, and `translation` is its other name.
@@ -82,9 +77,8 @@ pub fn Volume.create_folders(edit self, language: Language, path: Str, translati
   if translation is some(given) and others.size != names.size { fail :wrong_translation(given) }
 
   var folder = root, depth = 0
-  while depth < names.size
-      and @folders.at(folder).find(language, names[depth].text) is some(offset) {
-    found = @record(Place { folder, offset })
+  while depth < names.size and @folders.find(folder, language, names[depth].text) is some(place) {
+    found = @record(place)
     :folder(number) = found.node() else fail :not_a_folder(path)
     if translation is some(given)
         and spelling.compare(others[depth].text, found.name(language.other())) != 0 {
@@ -126,7 +120,7 @@ pub fn Volume.move(edit self, language: Language, path: Str, destination: Str) f
 
   text = copy moving.packed()
   @add_entry(target, Record { text }.fields())
-  @folders.at(place.folder).remove(place.offset)
+  @folders.remove(place)
 }
 
 // Gives something a new name in `language`. If it has no name in the other language, that view
@@ -152,11 +146,11 @@ pub fn Volume.remove(edit self, language: Language, path: Str) fails Problem {
   match @record(place).node() {
     :unwritten_file => {}
     :file(number) => @files.remove(number)
-    :folder(number) if @folders.at(number).is_empty() => @folders.remove(number)
+    :folder(number) if @folders.is_empty(number) => @folders.close(number)
     :folder(_) => fail :not_empty(path)
   }
 
-  @folders.at(place.folder).remove(place.offset)
+  @folders.remove(place)
 }
 
 // Returns what a file holds, without copying it.
@@ -256,16 +250,16 @@ fn Volume.add_folder(edit self, parent: Size, language: Language, name: Name, ot
     fails Problem {
   number = @folders.next_number()
   @add_entry(parent, Fields.new(:folder(number), language, name.text, text_of(other)))
-  @folders.add(Directory.new())
+  @folders.open()
   number
 }
 
 fn Volume.add_entry(edit self, folder: Size, fields: Fields) fails Problem {
-  @folders.at(folder).add(fields) catch clash { fail problem_of(clash) }
+  @folders.add(folder, fields) catch clash { fail problem_of(clash) }
 }
 
 fn Volume.replace_entry(edit self, place: Place, fields: Fields) fails Problem {
-  @folders.at(place.folder).replace(place.offset, fields) catch clash { fail problem_of(clash) }
+  @folders.replace(place, fields) catch clash { fail problem_of(clash) }
 }
 
 fn Volume.set_name(edit self, place: Place, language: Language, name: Str) fails Problem {
@@ -283,21 +277,21 @@ fn Volume.push_entries(
   folder: Size,
   path_size: Size,
 ) {
-  for offset in reverse @folders.at(folder).offsets(language) {
-    pending.push(Pending { place: Place { folder, offset }, parent_path_size: path_size })
+  for place in reverse @folders.map(folder, language, place => place) {
+    pending.push(Pending { place, parent_path_size: path_size })
   }
 }
 
 // Follows a path from the root, and calls `visit` with each entry that the path names.
-fn Volume.follow(self, language: Language, path: Str, visit: fn(Record)) -> Place? fails Problem {
+simd fn Volume.follow(self, language: Language, path: Str, visit: fn(Record)) -> Place?
+    fails Problem {
   check_path(path)
   if path == "/" { return root_place }
 
   var place = root_place, node = Node.folder(root)
   for name in path[1..].split('/') {
     :folder(folder) = node else return none
-    if name.size > max_name_size { return none }
-    place = Place { folder, offset: try @folders.at(folder).find(language, name) }
+    place = try @folders.find(folder, language, name)
     found = @record(place)
     visit(found)
     node = found.node()
@@ -320,7 +314,7 @@ fn Volume.folder_at(self, language: Language, path: Str) -> Size fails Problem {
   number
 }
 
-fn Volume.record(self, place: Place) -> Record { @folders.at(place.folder).record(place.offset) }
+fn Volume.record(self, place: Place) -> Record { @folders.record(place) }
 
 // A path has one form, since a translation couldn't bring back a doubled or a trailing slash.
 fn check_path(path: Str) fails Problem {

@@ -1,5 +1,6 @@
 // The packed form of a directory entry, which holds both of its names.
 //
+//   1 byte    which member of its group the entry's folder is
 //   2 bytes   the size of the English name, plus `flag` if the entry is a folder
 //   2 bytes   the size of the French name, plus `flag` if the record ends with a number
 //   then      the English name and the French name
@@ -10,9 +11,14 @@
 import ./language { Language }
 import ./spelling { max_name_size }
 
-const header_size = 4
+// This many folders share a run of records.
+pub const group_size = 128
+
+const header_size = 5
 const number_size = 9
 const flag = 1 << 13
+
+pub type Member = Int where 0 <= it < group_size
 
 pub type Kind = file | folder
 
@@ -47,6 +53,8 @@ pub fn Record.size(self) -> Size { @names_end() + number_size * Int(@has_number(
 
 // Returns this record's text, without what follows it.
 pub fn Record.packed(self) -> Str { @text[..@size()] }
+
+pub inline fn Record.folder(self) -> Int { @text[0] }
 
 pub fn Record.kind(self) -> Kind {
   if @size_field(:english) >= flag { :folder } else { :file }
@@ -95,7 +103,7 @@ inline fn Record.has_number(self) -> Bool { @size_field(:french) >= flag }
 inline fn Record.name_size(self, language: Language) -> Size { @size_field(language) % flag }
 
 inline fn Record.size_field(self, language: Language) -> Size {
-  digits = Int(@text.bytes.load_le16(2 * Int(language)))
+  digits = Int(@text.bytes.load_le16(1 + 2 * Int(language)))
   (digits & 0x7f) | ((digits >> 1) & 0x3f80)
 }
 
@@ -105,7 +113,7 @@ pub inline fn Records.at(self, offset: Size) -> Record { Record { text: @text[of
 pub inline fn Records.prefetch(self, offset: Int) { @text.bytes.prefetch(offset) }
 
 // Packs a record, and returns its offset.
-pub fn Records.push(edit self, fields: Fields) -> Size {
+pub fn Records.push(edit self, folder: Member, fields: Fields) -> Size {
   require fields.names[0].size <= max_name_size, fields.names[1].size <= max_name_size
 
   // Each language shows the name that it was given, or else the other one.
@@ -113,6 +121,7 @@ pub fn Records.push(edit self, fields: Fields) -> Size {
   tested claim @at(result).name(:french) == fields.name(:french)
 
   offset = @text.size
+  @push_digits(folder, 1)
   @push_digits(fields.names[0].size + flag * Int(fields.node is :folder(_)), 2)
   @push_digits(fields.names[1].size + flag * Int(fields.node is not :unwritten_file), 2)
   @text.add(fields.names[0])

@@ -19,8 +19,11 @@ pub type SlotTable { first: Page, rest: List<Page> }
 // The names that a table's slots stand for.
 pub data Names { records: read Records, language: Language }
 
-// Where a name's slot is in a page, or where it would go.
-type Search = found(Int) | absent(Int)
+// Where a name's slot would go. It's good until the table is changed.
+pub type Gap { page: Size, position: Size }
+
+// What's found is a record's offset.
+pub type Search = found(Size) | absent(Gap)
 
 inline fn Names.at(self, offset: Size) -> Str { @records.at(offset).name(@language) }
 
@@ -28,22 +31,33 @@ pub fn SlotTable.new() -> SlotTable { SlotTable { first: [], rest: [] } }
 
 pub fn SlotTable.is_empty(self) -> Bool { @first.is_empty() }
 
-// Returns the offset of the record that has this name, however it's spelled.
-pub fn SlotTable.find(self, names: Names, name: Str) -> Size? {
-  page = @page(@page_for(names, name))
-  if search(page, names, name) is :found(position) { page[position] } else { none }
+// Looks for a name, however it's spelled.
+pub fn SlotTable.search(self, names: Names, name: Str) -> Search {
+  index = @page_for(names, name)
+  page = @page(index)
+  var low = 0, high = page.size, is_fetched = false
+  while low < high {
+    if not is_fetched and high - low <= fetched_together {
+      for position in low..high { names.records.prefetch(page[position]) }
+      is_fetched = true
+    }
+
+    middle = (low + high) / 2
+    order = spelling.compare(names.at(page[middle]), name)
+    if order == 0 { return :found(page[middle]) }
+    if order < 0 { low = middle + 1 } else { high = middle }
+  }
+
+  :absent(Gap { page: index, position: low })
 }
 
-// Adds a slot for a record whose name isn't in the table yet.
-pub fn SlotTable.insert(edit self, names: Names, offset: Size) {
-  name = names.at(offset)
-  index = @page_for(names, name)
-  edit page = @page(index)
-  :absent(position) = search(page, names, name) else panic("a name that's added isn't in the table")
-  page.insert(position, offset)
+// Adds a slot for a record, where a search for its name ended.
+pub fn SlotTable.insert(edit self, gap: Gap, offset: Size) {
+  edit page = @page(gap.page)
+  page.insert(gap.position, offset)
   if page.size == page_capacity {
     upper = page.split_off(page_capacity / 2)
-    @rest.insert(index, upper)
+    @rest.insert(gap.page, upper)
   }
 }
 
@@ -67,11 +81,15 @@ pub fn SlotTable.relocate(edit self, moved: fn(Size) -> Size) {
 pub fn SlotTable.map<T>(self, convert: fn(Size) -> T) -> List<T> {
   var items = List<T>()
   items.reserve_exact(@first.size + @rest.sum(page => page.size))
-  for index in 0..=@rest.size {
-    for offset in @page(index) { items.push(convert(offset)) }
-  }
-
+  @for_each(offset => items.push(convert(offset)))
   items
+}
+
+// Calls `visit` with each record's offset, in the order of their names.
+pub inline fn SlotTable.for_each(self, visit: fn(Size)) {
+  for index in 0..=@rest.size {
+    for offset in @page(index) { visit(offset) }
+  }
 }
 
 fn SlotTable.page(self, index: Int) -> edit Page {
@@ -81,21 +99,4 @@ fn SlotTable.page(self, index: Int) -> edit Page {
 // Returns the index of the only page that the name can be in.
 fn SlotTable.page_for(self, names: Names, name: Str) -> Int {
   @rest.partition_point(page => spelling.compare(names.at(page[0]), name) <= 0)
-}
-
-fn search(page: Page, names: Names, name: Str) -> Search {
-  var low = 0, high = page.size, is_fetched = false
-  while low < high {
-    if not is_fetched and high - low <= fetched_together {
-      for position in low..high { names.records.prefetch(page[position]) }
-      is_fetched = true
-    }
-
-    middle = (low + high) / 2
-    order = spelling.compare(names.at(page[middle]), name)
-    if order == 0 { return :found(middle) }
-    if order < 0 { low = middle + 1 } else { high = middle }
-  }
-
-  :absent(low)
 }

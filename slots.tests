@@ -10,7 +10,11 @@ type Trial {
 }
 
 fn Trial.find(self, name: Str) -> Size? {
-  @table.find(Names { records: @records, language: :french }, name)
+  if @search(name) is :found(offset) { offset } else { none }
+}
+
+fn Trial.search(self, name: Str) -> Search {
+  @table.search(Names { records: @records, language: :french }, name)
 }
 
 // Removes the name if it's there, and otherwise adds it.
@@ -20,8 +24,9 @@ fn Trial.toggle(edit self, name: Str) {
   if @plain.swap_remove(key) is some(offset) {
     @table.remove(Names { records: @records, language: :french }, offset)
   } else {
-    offset = @records.push(Fields.new(:unwritten_file, :french, name, ""))
-    @table.insert(Names { records: @records, language: :french }, offset)
+    :absent(gap) = @search(name) else panic("it wasn't found")
+    offset = @records.push(0, Fields.new(:unwritten_file, :french, name, ""))
+    @table.insert(gap, offset)
     @plain[key] = offset
   }
 

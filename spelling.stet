@@ -9,9 +9,11 @@
 //
 // So accents only break ties, and do so in the order of a Canadian French dictionary: cote, côte,
 // coté, côté.
-part fast_keys, fast_order
+part fast_keys, fast_order, standard_spelling
 
+import masks
 import unicode
+import ./hashing
 
 // A record has 13 bits for a name's size, and a key has 16 for an accent's position.
 pub const max_name_size = 4096

@@ -72,6 +72,26 @@ test "the fast order is the plain one, for any mix of characters" (
   }
 }
 
+test "each spelling of a name has the same hash" {
+  for code in 0..punctuation_end + 0x40 {
+    c = try Char.of(u32(code))
+    for name in ["{c}", "Procès-verbal {c} du comité"] {
+      for other in [unicode.nfd(name), unicode.fold_full(name), "\u{200b}{name}"] {
+        if is_same(name, other) { expect standard_hash(name) == standard_hash(other) }
+      }
+    }
+  }
+}
+
+test "an unusual character is noticed wherever it is" {
+  for size in 1..140 {
+    expect is_simple("a".repeat(size))
+    for at in 0..size {
+      expect not is_simple("{"a".repeat(at)}/{"a".repeat(size - at - 1)}")
+    }
+  }
+}
+
 fn text_of(fragments: [Fragment]) -> Text { fragments.map(fragment => "{fragment.text}").join("") }
 
 fn expect_plain_key(name: Str) { expect with_key(name, key => key.list()) == key_of(name) }

@@ -1,0 +1,185 @@
+// The entries of a group of folders: one run of packed records, and for each folder a sorted slot
+// table in each language. A hash index for each language saves most searches of those tables.
+//
+// Only this module can change a table, and it always changes both. That's what keeps the two views
+// alike, and free of clashes.
+//
+// Folders are grouped so that a lookup can go straight to a hash index. There are few enough groups
+// for their fields to stay in the processor's cache, and each is small enough to rebuild quickly.
+import ./hash_index { HashIndex }
+import ./hashing
+import ./language { Language }
+import ./record { Fields, Member, Record, Records }
+import ./slots { Gap, Names, SlotTable }
+import ./spelling
+
+// `removed` has the offsets of the records that are no longer used, and `garbage` their total size.
+// An index has each entry under the hash of its name, and under its standard hash if that differs.
+pub type Group {
+  records: Records,
+  indexes: [HashIndex; 2],
+  tables: List<[SlotTable; 2]>,
+  removed: List<Size>,
+  garbage: Size,
+}
+
+// Another entry already goes by this name in this language.
+pub data Clash { language: Language, name: Text }
+
+pub fn Group.new() -> Group {
+  indexes = [HashIndex.new(0, 0), HashIndex.new(0, 0)]
+  Group { records: Records.new(), indexes, tables: [], removed: [], garbage: 0 }
+}
+
+// Adds an empty folder, as the next member.
+pub fn Group.add_member(edit self) { @tables.push([SlotTable.new(), SlotTable.new()]) }
+
+pub fn Group.is_empty(self, folder: Member) -> Bool { @tables[folder][0].is_empty() }
+
+pub inline fn Group.record(self, offset: Size) -> Record { @records.at(offset) }
+
+// Returns the offset of the entry that goes by this name. It's good until the group is changed.
+pub inline fn Group.find(self, folder: Member, language: Language, name: Str) -> Size? {
+  require name.size <= spelling.max_name_size
+  tested claim result == @find_in_table(folder, language, name)
+
+  search = @indexes[Int(language)].find(hashing.combine(hashing.of_name(name), folder), offset => {
+    record = @record(offset)
+    record.folder() == folder and record.name_bytes(language) == name.bytes
+  })
+
+  if search is :found(offset) { offset } else { @find_respelled(folder, language, name) }
+}
+
+// Returns what `convert` makes of each entry's offset, in a language's alphabetical order.
+pub inline fn Group.map<T>(
+  self,
+  folder: Member,
+  language: Language,
+  convert: fn(Size) -> T,
+) -> List<T> {
+  @tables[folder][Int(language)].map(convert)
+}
+
+pub fn Group.add(edit self, folder: Member, fields: Fields) fails Clash {
+  tested claim fails == (old self).is_taken(folder, fields, none)
+  tested claim if fails { identical(self, old self) }
+
+  gaps = [@gap_for(folder, :english, fields), @gap_for(folder, :french, fields)]
+  offset = @records.push(folder, fields)
+  for language in Language.all {
+    side = Int(language)
+    @tables[folder][side].insert(gaps[side], offset)
+    if @indexes[side].has_room_for(offset) {
+      for_each_hash(folder, fields.name(language), hash => @indexes[side].add(hash, offset))
+    } else {
+      @rebuild_index(language, 2 * @indexes[side].size)
+    }
+  }
+}
+
+// The new record may reuse the names of the one that it replaces.
+pub fn Group.replace(edit self, folder: Member, offset: Size, fields: Fields) fails Clash {
+  tested claim fails == (old self).is_taken(folder, fields, offset)
+  tested claim if fails { identical(self, old self) }
+
+  for language in Language.all {
+    if @find(folder, language, fields.name(language)) is some(other) and other != offset {
+      fail @clash_with(other, language)
+    }
+  }
+
+  @remove(folder, offset)
+  @add(folder, fields) catch _ { panic("the names were free, or were the old record's") }
+}
+
+pub fn Group.remove(edit self, folder: Member, offset: Size) {
+  for language in Language.all {
+    side = Int(language)
+    name = @records.at(offset).name(language)
+    for_each_hash(folder, name, hash => @indexes[side].remove(hash, offset))
+    @tables[folder][side].remove(Names { records: @records, language }, offset)
+  }
+
+  @removed.push(offset)
+  @garbage += @record(offset).size()
+
+  // Waiting until half is garbage means that each removal pays for copying no more than it freed.
+  if 2 * @garbage > @records.size() { @compact() }
+}
+
+// Finds an entry whose name is spelled some other way, or that the index left out.
+simd fn Group.find_respelled(self, folder: Member, language: Language, name: Str) -> Size? {
+  require name.size <= spelling.max_name_size
+
+  hash = hashing.combine(spelling.standard_hash(name), folder)
+  search = @indexes[Int(language)].find(hash, offset => {
+    record = @record(offset)
+    record.folder() == folder and spelling.compare(record.name(language), name) == 0
+  })
+
+  match search {
+    :found(offset) => offset
+    :absent => none
+    :unsure => @find_in_table(folder, language, name)
+  }
+}
+
+fn Group.find_in_table(self, folder: Member, language: Language, name: Str) -> Size? {
+  names = Names { records: @records, language }
+  if @tables[folder][Int(language)].search(names, name) is :found(offset) { offset } else { none }
+}
+
+// Returns where a new entry goes in one of its folder's tables.
+fn Group.gap_for(self, folder: Member, language: Language, fields: Fields) -> Gap fails Clash {
+  names = Names { records: @records, language }
+  match @tables[folder][Int(language)].search(names, fields.name(language)) {
+    :found(offset) => fail @clash_with(offset, language)
+    :absent(gap) => gap
+  }
+}
+
+fn Group.clash_with(self, offset: Size, language: Language) -> Clash {
+  Clash { language, name: @record(offset).name(language) }
+}
+
+// Calls `use` with each hash that an index has this name under.
+inline fn for_each_hash(folder: Member, name: Str, use: fn(u64)) {
+  hash = hashing.of_name(name)
+  use(hashing.combine(hash, folder))
+  if spelling.is_simple(name) { return }
+  standard = spelling.standard_hash(name)
+  if standard != hash { use(hashing.combine(standard, folder)) }
+}
+
+simd fn Group.rebuild_index(edit self, language: Language, capacity: Size) {
+  var index = HashIndex.new(capacity, @records.size())
+  for folder, tables in @tables {
+    tables[Int(language)].for_each(offset => {
+      for_each_hash(folder, @record(offset).name(language), hash => index.add(hash, offset))
+    })
+  }
+
+  @indexes[Int(language)] = index
+}
+
+fn Group.compact(edit self) {
+  relocation = @records.close_up(@removed.take())
+  @garbage = 0
+  for language in Language.all {
+    side = Int(language)
+    for edit tables in @tables {
+      tables[side].relocate(offset => relocation.new_offset(offset))
+    }
+
+    @rebuild_index(language, @indexes[side].size * 3 / 2)
+  }
+}
+
+// Whether either of the names, counting a fallback, finds any entry but the replaced one.
+spec fn Group.is_taken(self, folder: Member, fields: Fields, replaced: Size?) -> Bool {
+  in_english = @find_in_table(folder, :english, fields.name(:english))
+  in_french = @find_in_table(folder, :french, fields.name(:french))
+  (in_english is not none and in_english != replaced)
+    or (in_french is not none and in_french != replaced)
+}

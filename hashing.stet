@@ -1,0 +1,39 @@
+// Hashes of names and paths. A collision only costs time, since a match is always checked.
+
+// The digits of pi.
+const salts: [u64; 8] = [
+  0x243f_6a88_85a3_08d3, 0x1319_8a2e_0370_7344, 0xa409_3822_299f_31d0, 0x082e_fa98_ec4e_6c89,
+  0x4528_21e6_38d0_1377, 0xbe54_66cf_34e9_0c6c, 0xc0ac_29b7_c97c_50dd, 0x3f84_d5b5_b547_0917,
+]
+
+const golden_ratio: u64 = 0x9e37_79b9_7f4a_7c15
+
+// In UTF-8, this one bit of a byte tells a capital from a small letter, in ASCII and in Latin-1.
+const case_bits: u64 = 0x2020_2020_2020_2020
+
+// Hashes a name, ignoring each byte's case bit. All names of 8 to 64 bytes take the same branches.
+pub inline fn of_name(name: [u8]) -> u64 {
+  var hash = u64(name.size) *% golden_ratio
+  if name.size < 8 {
+    return mix((name.load_le64_padded() | case_bits) ^ salts[0], hash ^ salts[1])
+  }
+
+  last = name.size - 8
+  var start: Size = 0
+  loop {
+    for i in 0..8 by 2 {
+      low = name.load_le64(min(start + 8 * i, last)) | case_bits
+      high = name.load_le64(min(start + 8 * i + 8, last)) | case_bits
+      hash +%= mix(low ^ salts[i], high ^ salts[i + 1])
+    }
+
+    if start + 64 >= name.size { return hash }
+    start += 64
+    hash = mix(hash, golden_ratio)
+  }
+}
+
+// Makes a hash of a number and another hash together.
+pub inline fn combine(hash: u64, number: Size) -> u64 { mix(hash +% u64(number), golden_ratio) }
+
+inline fn mix(a: u64, b: u64) -> u64 { (a *% b) ^ a.mul_high(b) }

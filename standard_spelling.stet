@@ -1,0 +1,84 @@
+// Gives every spelling of a name one hash, without slowing down the usual spelling.
+//
+// A name's standard spelling is made from its key, by putting back the accents that Latin-1 has. A
+// *simple* name differs from that only in case bits, so it can be hashed as it stands.
+part of spelling
+
+// For each accent and ASCII letter, the second byte of the two together in Latin-1, or else 0.
+const accented_letters: List<[u8; 128]> = make_accented_letters()
+
+// Returns the hash of a name's standard spelling, which all names with the same key share.
+pub inline fn standard_hash(name: Str) -> u64 {
+  require name.size <= max_name_size
+  tested claim result == hash_of_key(key_of(name))
+
+  if is_simple(name) { hashing.of_name(name) } else { hash_by_key(name) }
+}
+
+// Whether a name has only printable ASCII other than "/", and Latin-1 letters other than æ and ß.
+pub inline fn is_simple(name: Str) -> Bool {
+  bytes = name.bytes
+  if bytes.size < 16 { return bytes.all(byte => not is_unusual(byte)) }
+
+  var found: u16 = 0
+  last = bytes.size - 16
+  for start in 0..bytes.size by 64 {
+    for i in 0..4 {
+      block = bytes[min(start + 16 * i, last)..][..16]
+      found |= masks.bitmask_x16(lane => is_unusual(block[lane]))
+    }
+  }
+
+  found == 0
+}
+
+// Æ, æ and ß are known by their second bytes.
+inline fn is_unusual(byte: u8) -> Bool {
+  (byte < ' ')
+    | (byte == '/')
+    | (byte == 0x7f)
+    | (byte == latin_lead - 1)
+    | (byte > latin_lead)
+    | (byte | 0x20 == 0xa6)
+    | (byte == 0x9f)
+}
+
+fn hash_by_key(name: Str) -> u64 {
+  require name.size <= max_name_size
+
+  hint.no_inline()
+
+  with_key(name, key => hash_of_key(key))
+}
+
+fn hash_of_key(key: [u8]) -> u64 {
+  marker = key.find(accents_follow[1]) else return hashing.of_name(key)
+  letters = key[..marker - 1]
+  var spelled = List<u8>(), copied = 0
+  spelled.reserve(key.size)
+
+  // The key ends with the first accent.
+  for i in 1..=(key.size - marker) / 3 {
+    position = Int(key.load_be16(key.size - 3 * i))
+    if position == copied { continue }
+    second = accented_letters[key[key.size - 3 * i + 2]].get(letters[position - 1]) else 0
+    if second == 0 { continue }
+    spelled.extend(letters[copied..position - 1])
+    spelled.extend([latin_lead, second])
+    copied = position
+  }
+
+  spelled.extend(letters[copied..])
+  hashing.of_name(spelled)
+}
+
+fn make_accented_letters() -> List<[u8; 128]> {
+  var table = List.filled(last_accent - first_accent + 1, [u8(0); 128])
+  for code in 0xe0..=0xff {
+    if make_piece(code) is some(piece) and piece.accent is some(accent) {
+      table[accent][piece.letters] = u8(code - 0x40)
+    }
+  }
+
+  table
+}
