@@ -6,8 +6,9 @@
 
 pub module
 
-import ./folders { Folders, Place }
+import ./folders { Folders, Place, root_place }
 import ./group { Clash }
+import ./known_paths { root }
 import ./language as languages
 import ./pool { Pool }
 import ./problem
@@ -32,26 +33,13 @@ pub type Entry { record: Record }
 // An entry that the report has yet to look at, and the size of its folder's path.
 type Pending { place: Place, parent_path_size: Size }
 
-// The root has a nameless entry in a folder that no path leads to, so that reading it needs no
-// special case.
-const root_place = Place { folder: 0, offset: 0 }
-const root = 1
-
-pub fn Volume.new() -> Volume {
-  var folders = Folders.new()
-  for _ in 0..=root { folders.open() }
-  folders.add(root_place.folder, Fields { node: :folder(root), names: ["", ""] }) catch _ {
-    panic("nothing clashes in an empty folder")
-  }
-
-  Volume { folders, files: Pool.new() }
-}
+pub fn Volume.new() -> Volume { Volume { folders: Folders.new(), files: Pool.new() } }
 
 // Returns none if there's nothing at the path.
-pub fn Volume.lookup(self, language: Language, path: Str) -> Entry? fails Problem {
+pub simd fn Volume.lookup(self, language: Language, path: Str) -> Entry? fails Problem {
   from self
 
-  Entry { record: @record(try @follow(language, path, _ => {})) }
+  Entry { record: @record(try @locate(language, path)) }
 }
 
 // Returns what's in a folder, in the language's alphabetical order.
@@ -113,14 +101,13 @@ pub fn Volume.move(edit self, language: Language, path: Str, destination: Str) f
   if target == place.folder { return }
 
   // Entries are compared, and not paths, since a path has many spellings.
-  moving = @record(place)
-  var is_inside = false
-  _ = @follow(language, destination, found => { is_inside |= found.node() == moving.node() })
-  if is_inside { fail :into_itself(path) }
+  if @record(place).node() is :folder(moving) {
+    var is_inside = false
+    _ = @follow(language, destination, found => { is_inside |= found.node() == :folder(moving) })
+    if is_inside { fail :into_itself(path) }
+  }
 
-  text = copy moving.packed()
-  @add_entry(target, Record { text }.fields())
-  @folders.remove(place)
+  @folders.move(place, target) catch clash { fail problem_of(clash) }
 }
 
 // Gives something a new name in `language`. If it has no name in the other language, that view
@@ -146,8 +133,7 @@ pub fn Volume.remove(edit self, language: Language, path: Str) fails Problem {
   match @record(place).node() {
     :unwritten_file => {}
     :file(number) => @files.remove(number)
-    :folder(number) if @folders.is_empty(number) => @folders.close(number)
-    :folder(_) => fail :not_empty(path)
+    :folder(number) => if not @folders.is_empty(number) { fail :not_empty(path) }
   }
 
   @folders.remove(place)
@@ -183,7 +169,14 @@ pub fn Volume.write_file(edit self, language: Language, path: Str, contents: [u8
 //
 // Unlike other calls, it needs the path to be spelled as the volume spells it, since "/reports"
 // would come back as "/Reports". Pass a path that someone typed through `spell` first.
-pub fn Volume.translate(self, language: Language, path: Str) -> Text fails Problem {
+pub simd fn Volume.translate(self, language: Language, path: Str) -> Text fails Problem {
+  if @known_parent(language, path) is some((folder, name))
+      and @folders.known.path(language.other(), folder) is some(above)
+      and @folders.find(folder, language, name) is some(place)
+      and @record(place).name(language) == name {
+    return known_paths.join(above, @record(place).name(language.other()))
+  }
+
   var spelled = "", translated = ""
   _ = @follow(language, path, found => {
     spelled.add("/{found.name(language)}")
@@ -197,10 +190,13 @@ pub fn Volume.translate(self, language: Language, path: Str) -> Text fails Probl
 
 // Returns a path as the volume spells it, in the same language.
 pub fn Volume.spell(self, language: Language, path: Str) -> Text fails Problem {
+  place = @place_of(language, path)
+  if @folders.known.path(language, place.folder) is some(above) {
+    return known_paths.join(above, @record(place).name(language))
+  }
+
   var spelled = ""
   _ = @follow(language, path, found => spelled.add("/{found.name(language)}"))
-    else fail :missing(path)
-
   if path == "/" { path } else { spelled }
 }
 
@@ -236,9 +232,10 @@ pub fn Entry.name(self, language: Language) -> Str { @record.name(language) }
 pub fn Entry.has_name(self, language: Language) -> Bool { @record.has_name(language) }
 
 // Returns the folder that something new at this path would be in, and its name there.
-fn Volume.parent_and_name(self, language: Language, path: Str) -> (Size, Name) fails Problem {
+simd fn Volume.parent_and_name(self, language: Language, path: Str) -> (Size, Name) fails Problem {
   from path
 
+  if @known_parent(language, path) is some((folder, name)) { return (folder, check_name(name)) }
   check_path(path)
   (parent, some(last)) = path.cut_last('/') else panic("a path has a slash")
   name = check_name(last)
@@ -250,7 +247,6 @@ fn Volume.add_folder(edit self, parent: Size, language: Language, name: Name, ot
     fails Problem {
   number = @folders.next_number()
   @add_entry(parent, Fields.new(:folder(number), language, name.text, text_of(other)))
-  @folders.open()
   number
 }
 
@@ -282,26 +278,62 @@ fn Volume.push_entries(
   }
 }
 
-// Follows a path from the root, and calls `visit` with each entry that the path names.
-simd fn Volume.follow(self, language: Language, path: Str, visit: fn(Record)) -> Place?
-    fails Problem {
+// Returns the folder that a path's last name is in, if the rest of it is a known path, and that
+// name. Such a path is well formed.
+inline fn Volume.known_parent(self, language: Language, path: Str) -> (Size, Str)? {
+  from path
+
+  (parent, some(name)) = path.cut_last('/') else return none
+  if name.is_empty() { return none }
+  (try @folders.known.find(language, parent), name)
+}
+
+inline fn Volume.locate(self, language: Language, path: Str) -> Place? fails Problem {
+  (folder, name) = @known_parent(language, path) else return @locate_from_above(language, path)
+  @folders.find(folder, language, name)
+}
+
+// Follows a path from the end of its longest known part.
+simd fn Volume.locate_from_above(self, language: Language, path: Str) -> Place? fails Problem {
   check_path(path)
   if path == "/" { return root_place }
 
-  var place = root_place, node = Node.folder(root)
-  for name in path[1..].split('/') {
+  var end = min(path.size, known_paths.max_path_size)
+  loop {
+    end = path.bytes[..end].find_last('/') else panic("a path starts with a slash")
+    folder = @folders.known.find(language, path[..end]) else continue
+    return @descend(folder, language, path[end + 1..], _ => {})
+  }
+}
+
+// Follows a path from the root, and calls `visit` with each entry that the path names.
+fn Volume.follow(self, language: Language, path: Str, visit: fn(Record)) -> Place? fails Problem {
+  check_path(path)
+  if path == "/" { root_place } else { @descend(root, language, path[1..], visit) }
+}
+
+// Follows names that have slashes between them, starting in a folder.
+simd fn Volume.descend(
+  self,
+  start: Size,
+  language: Language,
+  names: Str,
+  visit: fn(Record),
+) -> Place? {
+  var place: Place? = none, node = Node.folder(start)
+  for name in names.split('/') {
     :folder(folder) = node else return none
-    place = try @folders.find(folder, language, name)
-    found = @record(place)
+    next = try @folders.find(folder, language, name)
+    found = @record(next)
     visit(found)
-    node = found.node()
+    (place, node) = (next, found.node())
   }
 
   place
 }
 
-fn Volume.place_of(self, language: Language, path: Str) -> Place fails Problem {
-  @follow(language, path, _ => {}) else fail :missing(path)
+simd fn Volume.place_of(self, language: Language, path: Str) -> Place fails Problem {
+  @locate(language, path) else fail :missing(path)
 }
 
 fn Volume.changeable_place(self, language: Language, path: Str) -> Place fails Problem {
@@ -309,12 +341,13 @@ fn Volume.changeable_place(self, language: Language, path: Str) -> Place fails P
   @place_of(language, path)
 }
 
-fn Volume.folder_at(self, language: Language, path: Str) -> Size fails Problem {
+simd fn Volume.folder_at(self, language: Language, path: Str) -> Size fails Problem {
+  if not path.is_empty() and @folders.known.find(language, path) is some(folder) { return folder }
   :folder(number) = @record(@place_of(language, path)).node() else fail :not_a_folder(path)
   number
 }
 
-fn Volume.record(self, place: Place) -> Record { @folders.record(place) }
+inline fn Volume.record(self, place: Place) -> Record { @folders.record(place) }
 
 // A path has one form, since a translation couldn't bring back a doubled or a trailing slash.
 fn check_path(path: Str) fails Problem {

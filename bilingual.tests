@@ -292,3 +292,51 @@ test "if a whole path is refused, none of it is created" {
   expect volume.create_folders(:english, "/Reports/Draft.txt/B") fails :not_a_folder(_)
   expect volume == drive()
 }
+
+test "an empty path isn't the root" {
+  var volume = drive()
+  expect volume.list(:english, "") fails :bad_path("")
+  expect volume.move(:english, "/Reports/Draft.txt", "") fails :bad_path("")
+}
+
+// Returns how many of the folders /TOP/N/Inner are found by their known paths.
+fn Volume.count_known(self, top: Str, count: Int) -> Int {
+  paths = List.filled_by(count, i => "/{top}/{i}/Inner")
+  paths.count(path => @folders.known.find(:french, path) is not none)
+}
+
+test "a tree that's renamed over and over is always found, and its paths are learned again" {
+  var volume = Volume.new()
+  for i in 0..50 { volume.create_folders(:english, "/Top 0/{i}/Inner") }
+  volume.rename(:english, "/Top 0", "Top 1")
+  expect volume.count_known("Top 1", 50) == 50
+
+  for n in 1..40 {
+    volume.rename(:english, "/Top {n}", "Top {n + 1}")
+    volume.create_folder(:english, "/Top {n + 1}/{n}/New")
+    for i in 0..50 {
+      expect volume.lookup(:french, "/Top {n}/{i}/Inner") is none
+      expect volume.translate(:french, "/Top {n + 1}/{i}/Inner") == "/Top {n + 1}/{i}/Inner"
+    }
+  }
+
+  expect volume.count_known("Top 40", 50) < 50
+  for i in 0..200 { volume.create_file(:english, "/File {i}") }
+  expect volume.count_known("Top 40", 50) == 50
+  for n in 1..40 {
+    expect volume.folders.known.find(:english, "/Top 40/{n}/New") is not none
+  }
+}
+
+test "a path works whether or not it's short enough to be known" {
+  name = "n".repeat(known_paths.max_path_size - each(0..8))
+  var volume = Volume.new()
+  volume.create_folders(:english, "/{name}/a/b/c", "/Haut/à/b/ç")
+  expect volume.translate(:english, "/{name}/a/b/c") == "/Haut/à/b/ç"
+  expect volume.spell(:french, "/haut/À/b/ç") == "/Haut/à/b/ç"
+  volume.rename(:french, "/Haut", "Dessus")
+  expect volume.lookup(:french, "/Haut/à/b") is none
+  volume.rename(:english, "/{name}", "Top")
+  expect volume.lookup(:english, "/{name}/a") is none
+  expect volume.translate(:french, "/Dessus/à/b/ç") == "/Top/a/b/c"
+}

@@ -1,30 +1,56 @@
-// All of a volume's folders, which are known by number and kept in groups.
+// All of a volume's folders, which are known by number and kept in groups, and their known paths.
+//
+// Moving or renaming a folder changes the path of each folder in it. Those paths are all forgotten
+// at once, but are learned again only as fast as changes earn credit for the work. So however often
+// a large tree is moved, the average change costs little.
 import ./group { Clash, Group }
+import ./known_paths { KnownPaths, root }
 import ./language { Language }
 import ./record { Fields, Member, Record, group_size }
 import ./spelling
 
-// `count` includes the numbers in `vacant`, which are those of folders that were removed.
-pub type Folders { groups: List<Group>, count: Size, vacant: List<Size> }
+// Reading through a folder's entries costs one credit for each.
+const credit_per_change = 64
+const credit_per_path = 32
 
-// Where an entry's record is. It's good until an entry is removed or replaced.
-pub data Place { folder: Size, offset: Size }
-
-pub fn Folders.new() -> Folders { Folders { groups: [], count: 0, vacant: [] } }
-
-// Returns the number that the next call of `open` will use.
-pub fn Folders.next_number(self) -> Size { @vacant.last() else @count }
-
-// Starts an empty folder.
-pub fn Folders.open(edit self) {
-  if @vacant.pop() is not none { return }
-  if member(@count) == 0 { @groups.push(Group.new()) }
-  @group(@count).add_member()
-  @count += 1
+// A folder's path is only known if its parent's is. `unexplored` has the folders whose subfolders'
+// paths are still to be learned, and `vacant` the numbers of folders that were removed.
+pub type Folders {
+  groups: List<Group>,
+  pub readonly known: KnownPaths,
+  subfolder_counts: List<Size>,
+  vacant: List<Size>,
+  unexplored: Set<Size>,
+  credit: Int,
 }
 
-// Frees the number of an empty folder.
-pub fn Folders.close(edit self, folder: Size) { @vacant.push(folder) }
+// Where an entry's record is. It's good until an entry is removed, replaced or moved.
+pub data Place { folder: Size, offset: Size }
+
+// The root has a nameless entry in a folder that no path leads to, so that reading it needs no
+// special case.
+pub const root_place = Place { folder: 0, offset: 0 }
+
+pub fn Folders.new() -> Folders {
+  var folders = Folders {
+    groups: [],
+    known: KnownPaths.new(),
+    subfolder_counts: [],
+    vacant: [],
+    unexplored: Set(),
+    credit: 0,
+  }
+
+  folders.open()
+  folders.add(root_place.folder, Fields { node: :folder(root), names: ["", ""] }) catch _ {
+    panic("nothing clashes in an empty folder")
+  }
+
+  folders
+}
+
+// Returns the number that a new folder has to be given.
+pub fn Folders.next_number(self) -> Size { @vacant.last() else @subfolder_counts.size }
 
 pub fn Folders.is_empty(self, folder: Size) -> Bool { @group(folder).is_empty(member(folder)) }
 
@@ -47,16 +73,116 @@ pub inline fn Folders.map<T>(
   @group(folder).map(member(folder), language, offset => convert(Place { folder, offset }))
 }
 
-pub fn Folders.add(edit self, folder: Size, fields: Fields) fails Clash {
-  @group(folder).add(member(folder), fields)
+// Adds an entry for a new file, or for a new folder that has the next number.
+pub fn Folders.add(edit self, parent: Size, fields: Fields) fails Clash {
+  @group(parent).add(member(parent), fields)
+  if fields.node is :folder(folder) {
+    @open()
+    @subfolder_counts[parent] += 1
+    @learn_path(folder, parent, fields)
+  }
+
+  @catch_up()
 }
 
+// Changes an entry's names, or the number of a file's contents.
 pub fn Folders.replace(edit self, place: Place, fields: Fields) fails Clash {
   @group(place.folder).replace(member(place.folder), place.offset, fields)
+  if fields.node is :folder(folder) {
+    @forget_paths(folder)
+    @learn_path(folder, place.folder, fields)
+  }
+
+  @catch_up()
 }
 
-pub fn Folders.remove(edit self, place: Place) {
+// Moves an entry to another folder, which mustn't be inside it.
+pub fn Folders.move(edit self, place: Place, target: Size) fails Clash {
+  text = copy @record(place).packed()
+  fields = Record { text }.fields()
+  @group(target).add(member(target), fields)
   @group(place.folder).remove(member(place.folder), place.offset)
+  if fields.node is :folder(folder) {
+    @subfolder_counts[place.folder] -= 1
+    @subfolder_counts[target] += 1
+    @forget_paths(folder)
+    @learn_path(folder, target, fields)
+  }
+
+  @catch_up()
+}
+
+// Removes the entry of a file or of an empty folder.
+pub fn Folders.remove(edit self, place: Place) {
+  if @record(place).node() is :folder(folder) {
+    @subfolder_counts[place.folder] -= 1
+    @forget_paths(folder)
+    @vacant.push(folder)
+  }
+
+  @group(place.folder).remove(member(place.folder), place.offset)
+  @catch_up()
+}
+
+// Starts an empty folder, with the next number.
+fn Folders.open(edit self) {
+  if @vacant.pop() is not none { return }
+  folder = @subfolder_counts.size
+  if member(folder) == 0 { @groups.push(Group.new()) }
+  @group(folder).add_member()
+  @subfolder_counts.push(0)
+}
+
+// Learns a folder's path, or if there's no credit, leaves that for later.
+fn Folders.learn_path(edit self, folder: Size, parent: Size, fields: Fields) {
+  if @credit < 0 {
+    @unexplored.add(parent)
+  } else if @known.learn(folder, parent, fields.shown_names()) and @subfolder_counts[folder] > 0 {
+    @unexplored.add(folder)
+  }
+}
+
+// Forgets the path of a folder, and of each folder in it.
+fn Folders.forget_paths(edit self, top: Size) {
+  var pending: List<Size> = [top]
+  while pending.pop() is some(folder) {
+    if not @known.forget(folder) { continue }
+    for place in @read_subfolders(folder) { pending.push(folder_number(@record(place))) }
+  }
+}
+
+// Earns the credit for one change, and spends what it can on paths that are still to be learned.
+inline fn Folders.catch_up(edit self) {
+  @credit += credit_per_change
+  while not @unexplored.is_empty() and @credit > 0 { @explore_next() }
+}
+
+fn Folders.explore_next(edit self) {
+  parent = @unexplored.key_at(@unexplored.size - 1)
+  @unexplored.swap_remove(parent)
+  if @known.path(:english, parent) is none { return }
+  for place in @read_subfolders(parent) {
+    record = @groups[parent / group_size].record(place.offset)
+    folder = folder_number(record)
+    if not @known.learn(folder, parent, record.fields().shown_names()) { continue }
+    @credit -= credit_per_path
+    if @subfolder_counts[folder] > 0 { @unexplored.add(folder) }
+  }
+}
+
+// Returns the places of a folder's subfolders, and pays for reading through it.
+fn Folders.read_subfolders(edit self, folder: Size) -> List<Place> {
+  if @subfolder_counts[folder] == 0 { return [] }
+  var places = @map(folder, :english, place => place)
+  @credit -= places.size
+  for place in places { @group(folder).prefetch(place.offset) }
+  places.retain(place => @record(place).kind() == :folder)
+  places
+}
+
+fn folder_number(record: Record) -> Size {
+  :folder(number) = record.node() else panic("this is a folder's record")
+  number
 }
 
 inline fn Folders.group(self, folder: Size) -> edit Group { @groups[folder / group_size] }

@@ -37,6 +37,7 @@ pub fn Group.add_member(edit self) { @tables.push([SlotTable.new(), SlotTable.ne
 pub fn Group.is_empty(self, folder: Member) -> Bool { @tables[folder][0].is_empty() }
 
 pub inline fn Group.record(self, offset: Size) -> Record { @records.at(offset) }
+pub inline fn Group.prefetch(self, offset: Size) { @records.prefetch(offset) }
 
 // Returns the offset of the entry that goes by this name. It's good until the group is changed.
 pub inline fn Group.find(self, folder: Member, language: Language, name: Str) -> Size? {

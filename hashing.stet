@@ -33,6 +33,8 @@ pub inline fn of_name(name: [u8]) -> u64 {
   }
 }
 
+pub inline fn of_path(path: [u8]) -> u64 { of_name(path) }
+
 // Makes a hash of a number and another hash together.
 pub inline fn combine(hash: u64, number: Size) -> u64 { mix(hash +% u64(number), golden_ratio) }
 

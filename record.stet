@@ -45,6 +45,8 @@ pub fn Fields.name(self, language: Language) -> Str {
   if own.is_empty() { @names[Int(language.other())] } else { own }
 }
 
+pub fn Fields.shown_names(self) -> [Str; 2] { [@name(:english), @name(:french)] }
+
 pub fn Record.fields(self) -> Fields {
   Fields { node: @node(), names: [@own_name(:english), @own_name(:french)] }
 }

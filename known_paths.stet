@@ -1,0 +1,89 @@
+// The whole paths of folders, in both languages, so that a lookup can skip to a path's last name.
+//
+// It's only a shortcut. A folder may be missing from it, and a path only matches if it's spelled
+// exactly, so a caller has to be ready to follow the names one by one.
+import ./hash_index { HashIndex }
+import ./hashing
+import ./language { Language }
+
+// Longer paths aren't kept, or a deep tree's would take memory by the square of its depth.
+pub const max_path_size = 1024
+
+// The root's path is empty here, so that every other is its parent's, a slash and a name.
+pub const root = 1
+
+// Both fields are by language, and each list of paths is by folder. A folder has both or neither.
+pub type KnownPaths { paths: [List<Text?>; 2], indexes: [HashIndex; 2] }
+
+pub fn KnownPaths.new() -> KnownPaths {
+  paths: List<Text?> = [none, ""]
+  KnownPaths { paths: [paths, paths], indexes: [HashIndex.new(0, 0), HashIndex.new(0, 0)] }
+}
+
+pub inline fn KnownPaths.path(self, language: Language, folder: Size) -> Str? {
+  try try @paths[Int(language)].get(folder)
+}
+
+// Returns the folder that has exactly this path.
+pub inline fn KnownPaths.find(self, language: Language, path: Str) -> Size? {
+  if path.is_empty() { return root }
+  if path.size > max_path_size { return none }
+  search = @indexes[Int(language)].find(hashing.of_path(path), folder => {
+    @paths[Int(language)][folder] is some(known) and known == path
+  })
+
+  if search is :found(folder) { folder } else { none }
+}
+
+// Works out a folder's paths from its parent's. Returns false if they were known, or still aren't.
+pub simd fn KnownPaths.learn(edit self, folder: Size, parent: Size, names: [Str; 2]) -> Bool {
+  if @path(:english, folder) is not none { return false }
+  for language in Language.all {
+    above = @path(language, parent) else return false
+    if above.size + 1 + names[Int(language)].size > max_path_size { return false }
+  }
+
+  for language in Language.all {
+    side = Int(language)
+    path = join(@path(language, parent) else panic("that was checked above"), names[side])
+    if not @indexes[side].has_room_for(folder) { @rebuild_index(language, folder) }
+    @indexes[side].add(hashing.of_path(path), folder)
+    @paths[side].grow_to(folder + 1, none)
+    @paths[side][folder] = path
+  }
+
+  true
+}
+
+// Returns false if the folder's paths weren't known.
+pub simd fn KnownPaths.forget(edit self, folder: Size) -> Bool {
+  require folder != root
+
+  if @path(:english, folder) is none { return false }
+  for side in 0..2 {
+    path = @paths[side][folder].take() else panic("a folder has both paths or neither")
+    @indexes[side].remove(hashing.of_path(path), folder)
+  }
+
+  true
+}
+
+// Returns the path of something in a folder.
+pub inline fn join(folder_path: Str, name: Str) -> Text {
+  var path = ""
+  path.reserve(folder_path.size + 1 + name.size)
+  path.add(folder_path)
+  path.push('/')
+  path.add(name)
+  path
+}
+
+simd fn KnownPaths.rebuild_index(edit self, language: Language, new_folder: Size) {
+  paths = @paths[Int(language)]
+  var index = HashIndex.new(2 * @indexes[Int(language)].size, max(paths.size, new_folder))
+  for folder in root + 1..paths.size {
+    if paths[folder] is some(path) { index.add(hashing.of_path(path), folder) }
+  }
+
+  @indexes[Int(language)] = index
+}
