@@ -13,6 +13,7 @@ import ./language as languages
 import ./pool { Pool }
 import ./problem
 import ./record { Fields, Node, Record }
+import ./scanning
 import ./spelling { Name }
 
 pub type Language = languages.Language
@@ -170,10 +171,10 @@ pub fn Volume.write_file(edit self, language: Language, path: Str, contents: [u8
 // Unlike other calls, it needs the path to be spelled as the volume spells it, since "/reports"
 // would come back as "/Reports". Pass a path that someone typed through `spell` first.
 pub simd fn Volume.translate(self, language: Language, path: Str) -> Text fails Problem {
-  if @known_parent(language, path) is some((folder, name))
-      and @folders.known.path(language.other(), folder) is some(above)
-      and @folders.find(folder, language, name) is some(place)
-      and @record(place).name(language) == name {
+  if cut_name(path) is some((parent, name))
+      and @folders.find_by_path(language, parent, name, is_translating: true) is :found(place)
+      and @folders.known.path(language.other(), place.folder) is some(above)
+      and scanning.is_same_name(name, @record(place).name_bytes(language)) {
     return known_paths.join(above, @record(place).name(language.other()))
   }
 
@@ -235,7 +236,11 @@ pub fn Entry.has_name(self, language: Language) -> Bool { @record.has_name(langu
 simd fn Volume.parent_and_name(self, language: Language, path: Str) -> (Size, Name) fails Problem {
   from path
 
-  if @known_parent(language, path) is some((folder, name)) { return (folder, check_name(name)) }
+  if cut_name(path) is some((parent, name))
+      and @folders.known.find(language, parent) is some(folder) {
+    return (folder, check_name(name))
+  }
+
   check_path(path)
   (parent, some(last)) = path.cut_last('/') else panic("a path has a slash")
   name = check_name(last)
@@ -278,19 +283,16 @@ fn Volume.push_entries(
   }
 }
 
-// Returns the folder that a path's last name is in, if the rest of it is a known path, and that
-// name. Such a path is well formed.
-inline fn Volume.known_parent(self, language: Language, path: Str) -> (Size, Str)? {
-  from path
-
-  (parent, some(name)) = path.cut_last('/') else return none
-  if name.is_empty() { return none }
-  (try @folders.known.find(language, parent), name)
-}
-
 inline fn Volume.locate(self, language: Language, path: Str) -> Place? fails Problem {
-  (folder, name) = @known_parent(language, path) else return @locate_from_above(language, path)
-  @folders.find(folder, language, name)
+  if cut_name(path) is some((parent, name)) {
+    match @folders.find_by_path(language, parent, name) {
+      :found(place) => return place
+      :absent => return none
+      :unknown_path => {}
+    }
+  }
+
+  @locate_from_above(language, path)
 }
 
 // Follows a path from the end of its longest known part.
@@ -348,6 +350,14 @@ simd fn Volume.folder_at(self, language: Language, path: Str) -> Size fails Prob
 }
 
 inline fn Volume.record(self, place: Place) -> Record { @folders.record(place) }
+
+// Returns what's before a path's last slash, and the name after it. If the first turns out to be a
+// known path, then the whole is well formed.
+inline fn cut_name(path: Str) -> (Str, Str)? {
+  scanning.prefetch(path)
+  slash = try scanning.last_slash(path)
+  if slash == path.size - 1 { none } else { (path[..slash], path[slash + 1..]) }
+}
 
 // A path has one form, since a translation couldn't bring back a doubled or a trailing slash.
 fn check_path(path: Str) fails Problem {

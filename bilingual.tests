@@ -340,3 +340,17 @@ test "a path works whether or not it's short enough to be known" {
   expect volume.lookup(:english, "/{name}/a") is none
   expect volume.translate(:french, "/Dessus/à/b/ç") == "/Top/a/b/c"
 }
+
+test "a wrong guess at a path's folder is noticed" {
+  // There are enough of these for dozens to share a bucket and a tag with a folder that exists.
+  var volume = Volume.new()
+  for i in 0..200 {
+    volume.create_folder(:english, "/Folder {i}")
+    volume.create_file(:english, "/Folder {i}/File")
+  }
+
+  for i in 200..3000 {
+    expect volume.lookup(:english, "/Folder {i}/File") is none
+    expect volume.translate(:english, "/Folder {i}/File") fails :missing(_)
+  }
+}

@@ -4,6 +4,7 @@
 // at once, but are learned again only as fast as changes earn credit for the work. So however often
 // a large tree is moved, the average change costs little.
 import ./group { Clash, Group }
+import ./hashing { HashedName, HashedPath }
 import ./known_paths { KnownPaths, root }
 import ./language { Language }
 import ./record { Fields, Member, Record, group_size }
@@ -26,6 +27,8 @@ pub type Folders {
 
 // Where an entry's record is. It's good until an entry is removed, replaced or moved.
 pub data Place { folder: Size, offset: Size }
+
+pub type Shortcut = found(Place) | absent | unknown_path
 
 // The root has a nameless entry in a folder that no path leads to, so that reading it needs no
 // special case.
@@ -60,7 +63,37 @@ pub inline fn Folders.record(self, place: Place) -> Record {
 
 pub inline fn Folders.find(self, folder: Size, language: Language, name: Str) -> Place? {
   if name.size > spelling.max_name_size { return none }
-  Place { folder, offset: try @group(folder).find(member(folder), language, name) }
+  Place { folder, offset: try @group(folder).find(member(folder), language, HashedName(name)) }
+}
+
+// Looks for a name in the folder that has exactly this path. With `is_translating`, it also starts
+// fetching that folder's path in the other language.
+//
+// Nearly all of its time goes in waiting for memory, three times over. So the steps are in an order
+// that starts each fetch as early as it can, and the guess at the folder is only checked at the
+// end.
+pub inline fn Folders.find_by_path(
+  self,
+  language: Language,
+  parent: Str,
+  name: Str,
+  is_translating: Bool = false,
+) -> Shortcut {
+  if name.size > spelling.max_name_size { return :unknown_path }
+  hashed_path = HashedPath(parent)
+  @known.prefetch_guess(language, hashed_path)
+  hashed_name = HashedName(name)
+
+  folder = @known.guess(language, hashed_path) else return :unknown_path
+  @known.prefetch_header(language, folder)
+  if is_translating { @known.prefetch_header(language.other(), folder) }
+  @group(folder).prefetch_bucket(member(folder), language, hashed_name)
+
+  @known.prefetch_path(language, folder)
+  if is_translating { @known.prefetch_path(language.other(), folder) }
+  offset = @group(folder).find(member(folder), language, hashed_name)
+  if not @known.is_path_of(folder, language, parent) { return :unknown_path }
+  :found(Place { folder, offset: offset else return :absent })
 }
 
 // Returns what `convert` makes of each entry's place, in a language's alphabetical order.

@@ -7,9 +7,10 @@
 // Folders are grouped so that a lookup can go straight to a hash index. There are few enough groups
 // for their fields to stay in the processor's cache, and each is small enough to rebuild quickly.
 import ./hash_index { HashIndex }
-import ./hashing
+import ./hashing { HashedName }
 import ./language { Language }
 import ./record { Fields, Member, Record, Records }
+import ./scanning
 import ./slots { Gap, Names, SlotTable }
 import ./spelling
 
@@ -37,19 +38,28 @@ pub fn Group.add_member(edit self) { @tables.push([SlotTable.new(), SlotTable.ne
 pub fn Group.is_empty(self, folder: Member) -> Bool { @tables[folder][0].is_empty() }
 
 pub inline fn Group.record(self, offset: Size) -> Record { @records.at(offset) }
-pub inline fn Group.prefetch(self, offset: Size) { @records.prefetch(offset) }
+
+pub inline fn Group.prefetch(self, offset: Size) {
+  @records.prefetch(offset)
+  @records.prefetch(offset + 64)
+}
 
 // Returns the offset of the entry that goes by this name. It's good until the group is changed.
-pub inline fn Group.find(self, folder: Member, language: Language, name: Str) -> Size? {
-  require name.size <= spelling.max_name_size
-  tested claim result == @find_in_table(folder, language, name)
+pub inline fn Group.find(self, folder: Member, language: Language, name: HashedName) -> Size? {
+  require name.text.size <= spelling.max_name_size
+  tested claim result == @find_in_table(folder, language, name.text)
 
-  search = @indexes[Int(language)].find(hashing.combine(hashing.of_name(name), folder), offset => {
+  search = @indexes[Int(language)].find(hashing.combine(name.hash, folder), offset => {
+    @prefetch(offset)
     record = @record(offset)
-    record.folder() == folder and record.name_bytes(language) == name.bytes
+    record.folder() == folder and scanning.is_same_name(name.text, record.name_bytes(language))
   })
 
-  if search is :found(offset) { offset } else { @find_respelled(folder, language, name) }
+  if search is :found(offset) { offset } else { @find_respelled(folder, language, name.text) }
+}
+
+pub inline fn Group.prefetch_bucket(self, folder: Member, language: Language, name: HashedName) {
+  @indexes[Int(language)].prefetch(hashing.combine(name.hash, folder))
 }
 
 // Returns what `convert` makes of each entry's offset, in a language's alphabetical order.
@@ -85,7 +95,8 @@ pub fn Group.replace(edit self, folder: Member, offset: Size, fields: Fields) fa
   tested claim if fails { identical(self, old self) }
 
   for language in Language.all {
-    if @find(folder, language, fields.name(language)) is some(other) and other != offset {
+    if @find(folder, language, HashedName(fields.name(language))) is some(other)
+        and other != offset {
       fail @clash_with(other, language)
     }
   }

@@ -30,9 +30,9 @@ fn animals() -> Group {
 
 test "both tables lead to the same record" {
   group = animals()
-  expect group.find(1, :english, "moose") is some(offset)
-    and group.find(1, :french, "orignal") == offset
-  expect group.find(1, :french, "moose") is none
+  expect group.find(1, :english, HashedName("moose")) is some(offset)
+    and group.find(1, :french, HashedName("orignal")) == offset
+  expect group.find(1, :french, HashedName("moose")) is none
 }
 
 test "each language has its own order, with fallbacks in their places" {
@@ -54,12 +54,12 @@ test "one entry's French name may be another's English name" {
   var group = two_folders()
   group.add_names("bread", "pain")
   group.add_names("pain", "douleur")
-  expect group.find(1, :english, "pain") != group.find(1, :french, "pain")
+  expect group.find(1, :english, HashedName("pain")) != group.find(1, :french, HashedName("pain"))
 }
 
 test "removing an entry frees both of its names" {
   var group = animals()
-  group.remove(1, try group.find(1, :french, "castor"))
+  group.remove(1, try group.find(1, :french, HashedName("castor")))
   expect group.names(:english) == "aigle loon moose"
   expect group.names(:french) == "aigle loon orignal"
   expect group.add_names("castor", "beaver") succeeds
@@ -70,7 +70,7 @@ test "a steady turnover of entries needs no more room" {
   live = group.records.size()
   for i in 0..200 {
     group.add_names("guest {i}", "visiteur {i}")
-    group.remove(1, try group.find(1, :english, "guest {i}"))
+    group.remove(1, try group.find(1, :english, HashedName("guest {i}")))
     expect group.records.size() <= 2 * live
     expect group.names(:english) == "aigle beaver loon moose"
     expect group.names(:french) == "aigle castor loon orignal"
@@ -79,10 +79,10 @@ test "a steady turnover of entries needs no more room" {
 
 test "two folders can each have the same name" {
   var group = animals()
-  expect group.find(0, :english, "moose") is none
+  expect group.find(0, :english, HashedName("moose")) is none
   group.add(0, Fields { node: :unwritten_file, names: ["Moose", "élan"] })
-  expect group.record(try group.find(0, :english, "moose")).name(:french) == "élan"
-  expect group.record(try group.find(1, :english, "Moose")).name(:french) == "orignal"
+  expect group.record(try group.find(0, :english, HashedName("moose"))).name(:french) == "élan"
+  expect group.record(try group.find(1, :english, HashedName("Moose"))).name(:french) == "orignal"
 }
 
 test "names whose hashes all collide are still told apart" {
@@ -90,9 +90,13 @@ test "names whose hashes all collide are still told apart" {
   names = List.filled_by(400, i => i.to_radix(2, 9).replace("0", "[").replace("1", "\{"))
   var group = two_folders()
   for name in names[..300] { group.add_names(name, "") }
-  for name in names[..100] { group.remove(1, try group.find(1, :french, name)) }
+  for name in names[..100] {
+    group.remove(1, try group.find(1, :french, HashedName(name)))
+  }
+
   for i, name in names {
-    found = group.find(1, :english, name).map(offset => group.record(offset).name(:english))
+    found =
+      group.find(1, :english, HashedName(name)).map(offset => group.record(offset).name(:english))
     expect found == if 100 <= i < 300 { name } else { none }
   }
 }

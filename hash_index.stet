@@ -34,6 +34,8 @@ pub fn HashIndex.has_room_for(self, number: Size) -> Bool {
   @size < @bucket_count * max_per_bucket and u64(number).bit_width() <= 8 * @width
 }
 
+pub inline fn HashIndex.prefetch(self, hash: u64) { @bytes.prefetch(@bucket_for(hash)) }
+
 // Returns a number that was added with this hash, and that `is_wanted` accepts.
 pub inline fn HashIndex.find(self, hash: u64, is_wanted: fn(Size) -> Bool) -> Search {
   bucket = @bucket_for(hash)

@@ -11,6 +11,13 @@ const golden_ratio: u64 = 0x9e37_79b9_7f4a_7c15
 // In UTF-8, this one bit of a byte tells a capital from a small letter, in ASCII and in Latin-1.
 const case_bits: u64 = 0x2020_2020_2020_2020
 
+// A name or a path whose hash was worked out early, while the processor was waiting for memory.
+pub type HashedName { pub readonly text: Str, pub readonly hash: u64 }
+pub type HashedPath { pub readonly text: Str, pub readonly hash: u64 }
+
+pub inline fn HashedName.new(text: Str) -> HashedName { HashedName { text, hash: of_name(text) } }
+pub inline fn HashedPath.new(text: Str) -> HashedPath { HashedPath { text, hash: of_path(text) } }
+
 // Hashes a name, ignoring each byte's case bit. All names of 8 to 64 bytes take the same branches.
 pub inline fn of_name(name: [u8]) -> u64 {
   var hash = u64(name.size) *% golden_ratio
@@ -33,7 +40,26 @@ pub inline fn of_name(name: [u8]) -> u64 {
   }
 }
 
-pub inline fn of_path(path: [u8]) -> u64 { of_name(path) }
+// Hashes a path 32 bytes at a time, in the manner of XXH3. It's meant to be inlined in a `simd fn`.
+pub inline fn of_path(path: [u8]) -> u64 {
+  if path.size < 32 { return of_name(path) }
+
+  var sums = [u64(path.size); 4], keys = [salts[0], salts[1], salts[2], salts[3]]
+  last = path.size - 32
+  for start in 0..path.size by 128 {
+    for block in 0..4 {
+      at = min(start + 32 * block, last)
+      for lane in 0..4 {
+        word = path.load_le64(at + 8 * lane)
+        keyed = word ^ keys[lane]
+        sums[lane] +%= word +% (keyed & 0xffff_ffff) *% (keyed >> 32)
+        keys[lane] +%= golden_ratio
+      }
+    }
+  }
+
+  mix(sums[0] ^ salts[4], sums[1] ^ salts[5]) +% mix(sums[2] ^ salts[6], sums[3] ^ salts[7])
+}
 
 // Makes a hash of a number and another hash together.
 pub inline fn combine(hash: u64, number: Size) -> u64 { mix(hash +% u64(number), golden_ratio) }

@@ -3,8 +3,9 @@
 // It's only a shortcut. A folder may be missing from it, and a path only matches if it's spelled
 // exactly, so a caller has to be ready to follow the names one by one.
 import ./hash_index { HashIndex }
-import ./hashing
+import ./hashing { HashedPath }
 import ./language { Language }
+import ./scanning
 
 // Longer paths aren't kept, or a deep tree's would take memory by the square of its depth.
 pub const max_path_size = 1024
@@ -26,12 +27,39 @@ pub inline fn KnownPaths.path(self, language: Language, folder: Size) -> Str? {
 
 // Returns the folder that has exactly this path.
 pub inline fn KnownPaths.find(self, language: Language, path: Str) -> Size? {
-  if path.is_empty() { return root }
   if path.size > max_path_size { return none }
-  search = @indexes[Int(language)].find(hashing.of_path(path), folder => {
-    @paths[Int(language)][folder] is some(known) and known == path
-  })
+  @search(language, HashedPath(path), folder => @is_path_of(folder, language, path))
+}
 
+// Returns a folder that very likely has this path. Only `is_path_of` can say for sure.
+pub inline fn KnownPaths.guess(self, language: Language, path: HashedPath) -> Size? {
+  @search(language, path, _ => true)
+}
+
+pub inline fn KnownPaths.prefetch_guess(self, language: Language, path: HashedPath) {
+  @indexes[Int(language)].prefetch(path.hash)
+}
+
+pub inline fn KnownPaths.prefetch_header(self, language: Language, folder: Size) {
+  @paths[Int(language)].prefetch(folder)
+}
+
+pub inline fn KnownPaths.prefetch_path(self, language: Language, folder: Size) {
+  if @path(language, folder) is some(path) { scanning.prefetch(path) }
+}
+
+pub inline fn KnownPaths.is_path_of(self, folder: Size, language: Language, path: Str) -> Bool {
+  @path(language, folder) is some(known) and scanning.is_same_path(path, known)
+}
+
+inline fn KnownPaths.search(
+  self,
+  language: Language,
+  path: HashedPath,
+  is_wanted: fn(Size) -> Bool,
+) -> Size? {
+  if path.text.is_empty() { return root }
+  search = @indexes[Int(language)].find(path.hash, is_wanted)
   if search is :found(folder) { folder } else { none }
 }
 

@@ -11,7 +11,7 @@ const file_count = 2_000_000
 const large_folders = 4
 const large_folder_size = 50_000
 const max_depth = 8
-const batch_size = 20_000
+const batch_size = 200_000
 
 const words: List<[Text; 2]> = [
   ["Minutes", "Procès-verbal"],

@@ -1,0 +1,48 @@
+// Searches and comparisons for the bytes of a name or a path.
+//
+// The last block overlaps the one before it, so there's no tail to handle, and few branches depend
+// on the size. These are meant to be inlined in a `simd fn`.
+import masks
+
+const line_size = 64
+
+// Starts fetching a path's first four cache lines, which is all of a usual one.
+pub inline fn prefetch(bytes: [u8]) {
+  for line in 0..4 { bytes.prefetch(min(line_size * line, bytes.size - 1)) }
+}
+
+pub inline fn last_slash(path: [u8]) -> Int? {
+  tested claim result == path.find_last('/')
+
+  if path.size >= 64 {
+    ending = path[path.size - 64..]
+    slashes = masks.bitmask_x64(lane => ending[lane] == '/')
+    if slashes != 0 { return path.size - 1 - slashes.leading_zeros() }
+  }
+
+  path.find_last('/')
+}
+
+// The branches depend only on `given`, so they don't wait for `stored` to be fetched.
+pub inline fn is_same_name(given: [u8], stored: [u8]) -> Bool { is_same<16>(given, stored) }
+pub inline fn is_same_path(given: [u8], stored: [u8]) -> Bool { is_same<32>(given, stored) }
+
+inline fn is_same<width>(given: [u8], stored: [u8]) -> Bool {
+  tested claim result == (given == stored)
+
+  if given.size != stored.size { return false }
+  if given.size < width { return given == stored }
+
+  var differences = [u8(0); width]
+  last = given.size - width
+  for start in 0..given.size by 4 * width {
+    for block in 0..4 {
+      at = min(start + width * block, last)
+      for lane in 0..width { differences[lane] |= given[at + lane] ^ stored[at + lane] }
+    }
+  }
+
+  var any: u8 = 0
+  for lane in 0..width { any |= differences[lane] }
+  any == 0
+}
