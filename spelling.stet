@@ -29,21 +29,36 @@ pub type Name { pub readonly text: Str }
   // A slash would break a translated path, and an empty name would read as a missing translation.
   tested claim not @text.has('/') and not @text.is_empty()
 
-pub fn Name.of(text: Str) -> Name? {
+pub simd fn Name.of(text: Str) -> Name? {
   if text.is_empty() or text.size > max_name_size or text.has('/') { return none }
-  if text.chars.any(c => c.is_unsafe_to_print()) { return none }
-
-  // Testing the key means that an invisible character can't hide a blank name or a stray space.
-  is_allowed = with_key(text, key => {
-    (letters, _) = key.cut(accents_follow[0])
-    not letters.is_empty()
-      and letters.trim().size == letters.size
-      and key != ".".bytes
-      and key != "..".bytes
-  })
-
+  is_allowed = if is_simple(text) { is_allowed_simple(text) } else { is_allowed_unusual(text) }
   if is_allowed { Name { text } } else { none }
 }
+
+simd fn is_allowed_unusual(text: Str) -> Bool {
+  require text.size <= max_name_size
+
+  if with_simple_spelling(text, spelled => is_allowed_simple(spelled)) is some(answer) {
+    return answer
+  }
+
+  if text.chars.any(c => c.is_unsafe_to_print()) { return false }
+
+  // Testing the key means that an invisible character can't hide a blank name or a stray space.
+  with_key(text, key => {
+    (letters, _) = key.cut(accents_follow[0])
+    has_visible_ends(letters) and not is_dots(key)
+  })
+}
+
+// A simple name has spaces and dots just where its key does.
+inline fn is_allowed_simple(name: [u8]) -> Bool { has_visible_ends(name) and not is_dots(name) }
+
+inline fn has_visible_ends(letters: [u8]) -> Bool {
+  not letters.is_empty() and not letters[0].is_space() and not letters[letters.size - 1].is_space()
+}
+
+inline fn is_dots(key: [u8]) -> Bool { key == ".".bytes or key == "..".bytes }
 
 // This is the plain version, which defines a key. `with_key` is faster.
 pub fn key_of(name: Str) -> List<u8> {

@@ -1,3 +1,5 @@
+import ./plain
+
 fn is_same(a: Str, b: Str) -> Bool { key_of(a) == key_of(b) }
 
 test is_same {
@@ -40,6 +42,21 @@ test "a name that would confuse a path or a reader is refused" {
   }
 }
 
+test "the fast check of a name is the plain one, for each character in and around the table" {
+  for code in 0..punctuation_end + 0x40 {
+    c = try Char.of(u32(code))
+    for name in ["{c}", ".{c}", "{c}’", "œ{c}", "Procès-verbal {c} du comité"] {
+      expect (Name.of(name) is not none) == plain.is_allowed(name)
+    }
+  }
+}
+
+test "an apostrophe has the same hash either way, in a name of any size" {
+  for size in 0..140 {
+    expect standard_hash("{"a".repeat(size)}’") == standard_hash("{"A".repeat(size)}'")
+  }
+}
+
 // max_name_size relies on this. No character past U+2FFFF has a case or an accent.
 test "no character makes a key of more than four times its size" {
   set_time_limit(120s)
@@ -75,7 +92,7 @@ test "the fast order is the plain one, for any mix of characters" (
 test "each spelling of a name has the same hash" {
   for code in 0..punctuation_end + 0x40 {
     c = try Char.of(u32(code))
-    for name in ["{c}", "Procès-verbal {c} du comité"] {
+    for name in ["{c}", "Procès-verbal {c} du comité", "L’Œuvre {c} d’œil’"] {
       for other in [unicode.nfd(name), unicode.fold_full(name), "\u{200b}{name}"] {
         if is_same(name, other) { expect standard_hash(name) == standard_hash(other) }
       }
@@ -87,7 +104,7 @@ test "an unusual character is noticed wherever it is" {
   for size in 1..140 {
     expect is_simple("a".repeat(size))
     for at in 0..size {
-      expect not is_simple("{"a".repeat(at)}/{"a".repeat(size - at - 1)}")
+      expect not is_simple("{"a".repeat(at)}\t{"a".repeat(size - at - 1)}")
     }
   }
 }

@@ -12,12 +12,11 @@ pub inline fn standard_hash(name: Str) -> u64 {
   require name.size <= max_name_size
   tested claim result == hash_of_key(key_of(name))
 
-  if is_simple(name) { hashing.of_name(name) } else { hash_by_key(name) }
+  if is_simple(name) { hashing.of_name(name) } else { hash_unusual(name) }
 }
 
-// Whether a name has only printable ASCII other than "/", and Latin-1 letters other than æ and ß.
-pub inline fn is_simple(name: Str) -> Bool {
-  bytes = name.bytes
+// Whether a name has only printable ASCII, and Latin-1 letters other than æ and ß.
+pub inline fn is_simple(bytes: [u8]) -> Bool {
   if bytes.size < 16 { return bytes.all(byte => not is_unusual(byte)) }
 
   var found: u16 = 0
@@ -35,7 +34,6 @@ pub inline fn is_simple(name: Str) -> Bool {
 // Æ, æ and ß are known by their second bytes.
 inline fn is_unusual(byte: u8) -> Bool {
   (byte < ' ')
-    | (byte == '/')
     | (byte == 0x7f)
     | (byte == latin_lead - 1)
     | (byte > latin_lead)
@@ -43,12 +41,32 @@ inline fn is_unusual(byte: u8) -> Bool {
     | (byte == 0x9f)
 }
 
-fn hash_by_key(name: Str) -> u64 {
+simd fn hash_unusual(name: Str) -> u64 {
   require name.size <= max_name_size
 
-  hint.no_inline()
+  with_simple_spelling(name, spelled => hashing.of_name(spelled))
+    else with_key(name, key => hash_of_key(key))
+}
 
-  with_key(name, key => hash_of_key(key))
+// Calls `use` with a name spelled with ' for ’ and oe for œ, which is all that most French needs.
+// Returns none if that doesn't make it simple, or it's too long for the stack.
+inline fn with_simple_spelling<R: Owned>(name: Str, use: fn([u8]) -> R) -> R? {
+  var buffer = [u8(0); 128], size: Size = name.size
+  if size > buffer.size { return none }
+  buffer[..size].copy_from(name)
+  while buffer[..size].find("’"[0]) is some(at) {
+    if not buffer[at..].starts_with("’") { return none }
+    buffer[at] = '\''
+    buffer.copy_items(at + 3, at + 1, size - at - 3)
+    size -= 2
+  }
+
+  while buffer[..size].find("œ"[0]) is some(at) {
+    if not buffer[at..].starts_with("œ") and not buffer[at..].starts_with("Œ") { return none }
+    buffer[at..at + 2].copy_from("oe")
+  }
+
+  if is_simple(buffer[..size]) { use(buffer[..size]) } else { none }
 }
 
 fn hash_of_key(key: [u8]) -> u64 {
