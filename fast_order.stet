@@ -27,6 +27,23 @@ pub inline fn compare(a: Str, b: Str) -> Int {
   compare_from(a, b, same)
 }
 
+// Returns the first byte of a name's key, or 0 if that's empty.
+pub inline fn initial(name: Str) -> u8 {
+  require name.size <= max_name_size
+  tested claim result == (key_of(name).first() else 0)
+
+  (letter, _) = base_letter_at(name, 0)
+  if letter > 0 { u8(letter) } else { initial_by_key(name) }
+}
+
+fn initial_by_key(name: Str) -> u8 {
+  require name.size <= max_name_size
+
+  hint.no_inline()
+
+  with_key(name, key => key.first() else 0)
+}
+
 inline fn common_size(a: [u8], b: [u8]) -> Size {
   limit = min(a.size, b.size)
   var at: Size = 0
