@@ -31,7 +31,8 @@ pub type Volume { folders: Folders, files: Pool<List<u8>> }
 // A file or a folder, as a lookup or a listing found it. It borrows the volume.
 pub type Entry { record: Record }
 
-// An entry that the report has yet to look at, and the size of its folder's path.
+// A folder or an untranslated file that the report has yet to reach, and the size of its folder's
+// path.
 type Pending { place: Place, parent_path_size: Size }
 
 pub fn Volume.new() -> Volume { Volume { folders: Folders.new(), files: Pool.new() } }
@@ -47,7 +48,11 @@ pub simd fn Volume.lookup(self, language: Language, path: Str) -> Entry? fails P
 pub fn Volume.list(self, language: Language, path: Str) -> List<Entry> fails Problem {
   from self
 
-  @folders.map(@folder_at(language, path), language, place => Entry { record: @record(place) })
+  folder = @folder_at(language, path)
+  var entries = List<Entry>()
+  entries.reserve_exact(@folders.size(folder))
+  @folders.for_each(folder, language, (place, _) => entries.push(Entry { record: @record(place) }))
+  entries
 }
 
 // The path ends with the new folder's name in `language`, and `translation` is its other name.
@@ -211,14 +216,14 @@ pub fn Volume.untranslated(self, missing: Language) -> List<Text> {
 
   // This is a list, and not a recursion, because folders can nest deeper than the stack can.
   var pending = List<Pending>()
-  @push_entries(edit pending, language, root, 0)
+  @push_entries(edit pending, missing, root, 0)
   while pending.pop() is some(next) {
     found = @record(next.place)
     path.truncate(next.parent_path_size)
     path.add("/{found.name(language)}")
     if not found.has_name(missing) { paths.push(path) }
 
-    if found.node() is :folder(number) { @push_entries(edit pending, language, number, path.size) }
+    if found.node() is :folder(number) { @push_entries(edit pending, missing, number, path.size) }
   }
 
   paths
@@ -270,17 +275,24 @@ fn Volume.set_name(edit self, place: Place, language: Language, name: Str) fails
   @replace_entry(place, Fields.new(current.node, language, name, other))
 }
 
-// Pushes a folder's entries so that they're popped in alphabetical order.
+// Pushes a folder's subfolders and untranslated files, so that they're popped in alphabetical
+// order.
 fn Volume.push_entries(
   self,
   edit pending: List<Pending>,
-  language: Language,
+  missing: Language,
   folder: Size,
   path_size: Size,
 ) {
-  for place in reverse @folders.map(folder, language, place => place) {
-    pending.push(Pending { place, parent_path_size: path_size })
-  }
+  first = pending.size
+  @folders.for_each(folder, missing.other(), (place, found) => {
+    if (found.kind() == :folder) | (not found.has_name(missing)) {
+      pending.push(Pending { place, parent_path_size: path_size })
+      if found.node() is :folder(number) { @folders.prefetch_tables(number) }
+    }
+  })
+
+  pending[first..].reverse()
 }
 
 inline fn Volume.locate(self, language: Language, path: Str) -> Place? fails Problem {

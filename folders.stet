@@ -55,6 +55,7 @@ pub fn Folders.new() -> Folders {
 // Returns the number that a new folder has to be given.
 pub fn Folders.next_number(self) -> Size { @vacant.last() else @subfolder_counts.size }
 
+pub fn Folders.size(self, folder: Size) -> Size { @group(folder).size(member(folder)) }
 pub fn Folders.is_empty(self, folder: Size) -> Bool { @group(folder).is_empty(member(folder)) }
 
 pub inline fn Folders.record(self, place: Place) -> Record {
@@ -96,14 +97,18 @@ pub inline fn Folders.find_by_path(
   :found(Place { folder, offset: offset else return :absent })
 }
 
-// Returns what `convert` makes of each entry's place, in a language's alphabetical order.
-pub inline fn Folders.map<T>(
-  self,
-  folder: Size,
-  language: Language,
-  convert: fn(Place) -> T,
-) -> List<T> {
-  @group(folder).map(member(folder), language, offset => convert(Place { folder, offset }))
+// Calls `visit` with each entry of a folder, in a language's alphabetical order.
+pub inline fn Folders.for_each(self, folder: Size, language: Language, visit: fn(Place, Record)) {
+  group = @group(folder)
+  group.for_each(
+    member(folder),
+    language,
+    offset => visit(Place { folder, offset }, group.record(offset)),
+  )
+}
+
+pub inline fn Folders.prefetch_tables(self, folder: Size) {
+  @group(folder).prefetch_tables(member(folder))
 }
 
 // Adds an entry for a new file, or for a new folder that has the next number.
@@ -206,10 +211,12 @@ fn Folders.explore_next(edit self) {
 // Returns the places of a folder's subfolders, and pays for reading through it.
 fn Folders.read_subfolders(edit self, folder: Size) -> List<Place> {
   if @subfolder_counts[folder] == 0 { return [] }
-  var places = @map(folder, :english, place => place)
-  @credit -= places.size
-  for place in places { @group(folder).prefetch(place.offset) }
-  places.retain(place => @record(place).kind() == :folder)
+  var places = List<Place>()
+  @credit -= @size(folder)
+  @for_each(folder, :english, (place, record) => {
+    if record.kind() == :folder { places.push(place) }
+  })
+
   places
 }
 

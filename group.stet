@@ -35,14 +35,10 @@ pub fn Group.new() -> Group {
 // Adds an empty folder, as the next member.
 pub fn Group.add_member(edit self) { @tables.push([SlotTable.new(), SlotTable.new()]) }
 
+pub fn Group.size(self, folder: Member) -> Size { @tables[folder][0].size() }
 pub fn Group.is_empty(self, folder: Member) -> Bool { @tables[folder][0].is_empty() }
 
 pub inline fn Group.record(self, offset: Size) -> Record { @records.at(offset) }
-
-pub inline fn Group.prefetch(self, offset: Size) {
-  @records.prefetch(offset)
-  @records.prefetch(offset + 64)
-}
 
 // Returns the offset of the entry that goes by this name. It's good until the group is changed.
 pub inline fn Group.find(self, folder: Member, language: Language, name: HashedName) -> Size? {
@@ -50,7 +46,7 @@ pub inline fn Group.find(self, folder: Member, language: Language, name: HashedN
   tested claim result == @find_in_table(folder, language, name.text)
 
   search = @indexes[Int(language)].find(hashing.combine(name.hash, folder), offset => {
-    @prefetch(offset)
+    @records.prefetch(offset)
     record = @record(offset)
     record.folder() == folder and scanning.is_same_name(name.text, record.name_bytes(language))
   })
@@ -62,27 +58,25 @@ pub inline fn Group.prefetch_bucket(self, folder: Member, language: Language, na
   @indexes[Int(language)].prefetch(hashing.combine(name.hash, folder))
 }
 
-// Returns what `convert` makes of each entry's offset, in a language's alphabetical order.
-pub inline fn Group.map<T>(
-  self,
-  folder: Member,
-  language: Language,
-  convert: fn(Size) -> T,
-) -> List<T> {
-  @tables[folder][Int(language)].map(convert)
+// Calls `visit` with each entry's offset, in a language's alphabetical order.
+pub inline fn Group.for_each(self, folder: Member, language: Language, visit: fn(Size)) {
+  @tables[folder][Int(language)].for_each(@records, visit)
 }
 
-pub fn Group.add(edit self, folder: Member, fields: Fields) fails Clash {
+pub inline fn Group.prefetch_tables(self, folder: Member) { @tables.prefetch(folder) }
+
+pub simd fn Group.add(edit self, folder: Member, fields: Fields) fails Clash {
   tested claim fails == (old self).is_taken(folder, fields, none)
   tested claim if fails { identical(self, old self) }
 
+  names = @prepare_change(folder, fields)
   gaps = [@gap_for(folder, :english, fields), @gap_for(folder, :french, fields)]
   offset = @records.push(folder, fields)
   for language in Language.all {
     side = Int(language)
     @tables[folder][side].insert(gaps[side], offset)
     if @indexes[side].has_room_for(offset) {
-      for_each_hash(folder, fields.name(language), hash => @indexes[side].add(hash, offset))
+      for_each_hash(folder, names[side], hash => @indexes[side].add(hash, offset))
     } else {
       @rebuild_index(language, 2 * @indexes[side].size)
     }
@@ -90,13 +84,13 @@ pub fn Group.add(edit self, folder: Member, fields: Fields) fails Clash {
 }
 
 // The new record may reuse the names of the one that it replaces.
-pub fn Group.replace(edit self, folder: Member, offset: Size, fields: Fields) fails Clash {
+pub simd fn Group.replace(edit self, folder: Member, offset: Size, fields: Fields) fails Clash {
   tested claim fails == (old self).is_taken(folder, fields, offset)
   tested claim if fails { identical(self, old self) }
 
+  names = @prepare_change(folder, fields)
   for language in Language.all {
-    if @find(folder, language, HashedName(fields.name(language))) is some(other)
-        and other != offset {
+    if @find(folder, language, names[Int(language)]) is some(other) and other != offset {
       fail @clash_with(other, language)
     }
   }
@@ -105,11 +99,11 @@ pub fn Group.replace(edit self, folder: Member, offset: Size, fields: Fields) fa
   @add(folder, fields) catch _ { panic("the names were free, or were the old record's") }
 }
 
-pub fn Group.remove(edit self, folder: Member, offset: Size) {
+pub simd fn Group.remove(edit self, folder: Member, offset: Size) {
+  names = @prepare_change(folder, @records.at(offset).fields())
   for language in Language.all {
     side = Int(language)
-    name = @records.at(offset).name(language)
-    for_each_hash(folder, name, hash => @indexes[side].remove(hash, offset))
+    for_each_hash(folder, names[side], hash => @indexes[side].remove(hash, offset))
     @tables[folder][side].remove(Names { records: @records, language }, offset)
   }
 
@@ -118,6 +112,18 @@ pub fn Group.remove(edit self, folder: Member, offset: Size) {
 
   // Waiting until half is garbage means that each removal pays for copying no more than it freed.
   if 2 * @garbage > @records.size() { @compact() }
+}
+
+// Hashes an entry's names, and starts fetching the buckets and slots that adding or removing it
+// needs.
+inline fn Group.prepare_change(self, folder: Member, fields: Fields) -> [HashedName; 2] {
+  from fields
+
+  @prefetch_tables(folder)
+  names = [HashedName(fields.name(:english)), HashedName(fields.name(:french))]
+  for language in Language.all { @prefetch_bucket(folder, language, names[Int(language)]) }
+  for table in @tables[folder] { table.prefetch() }
+  names
 }
 
 // Finds an entry whose name is spelled some other way, or that the index left out.
@@ -156,19 +162,22 @@ fn Group.clash_with(self, offset: Size, language: Language) -> Clash {
 }
 
 // Calls `use` with each hash that an index has this name under.
-inline fn for_each_hash(folder: Member, name: Str, use: fn(u64)) {
-  hash = hashing.of_name(name)
-  use(hashing.combine(hash, folder))
-  if spelling.is_simple(name) { return }
-  standard = spelling.standard_hash(name)
-  if standard != hash { use(hashing.combine(standard, folder)) }
+inline fn for_each_hash(folder: Member, name: HashedName, use: fn(u64)) {
+  use(hashing.combine(name.hash, folder))
+  if spelling.is_simple(name.text) { return }
+  standard = spelling.standard_hash(name.text)
+  if standard != name.hash { use(hashing.combine(standard, folder)) }
 }
 
 simd fn Group.rebuild_index(edit self, language: Language, capacity: Size) {
   var index = HashIndex.new(capacity, @records.size())
   for folder, tables in @tables {
-    tables[Int(language)].for_each(offset => {
-      for_each_hash(folder, @record(offset).name(language), hash => index.add(hash, offset))
+    tables[Int(language)].for_each(@records, offset => {
+      for_each_hash(
+        folder,
+        HashedName(@record(offset).name(language)),
+        hash => index.add(hash, offset),
+      )
     })
   }
 

@@ -11,7 +11,9 @@ fn Group.add_names(edit self, english: Str, french: Str) {
 }
 
 fn Group.names(self, language: Language) -> Text {
-  @map(1, language, offset => "{@record(offset).name(language)}").join(" ")
+  var names = List<Text>()
+  @for_each(1, language, offset => names.push("{@record(offset).name(language)}"))
+  names.join(" ")
 }
 
 fn animals() -> Group {

@@ -26,6 +26,12 @@ pub inline fn Page.offset(self, position: Int) -> Offset {
   if @shift == 0 { low } else { low | (Int(@words[2 * position + 1]) << low_bits) }
 }
 
+// Starts fetching the first two cache lines, which is all of a usual folder's slots.
+pub inline fn Page.prefetch(self) {
+  @words.prefetch(0)
+  @words.prefetch(16)
+}
+
 // Returns the range of the slots that have this initial, or the empty one where they'd be.
 pub inline fn Page.slots_with(self, initial: u8) -> (Size, Size) {
   if @shift == 1 or @words.size > max_counted {

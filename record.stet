@@ -112,7 +112,14 @@ inline fn Record.size_field(self, language: Language) -> Size {
 pub fn Records.new() -> Records { Records { text: "" } }
 pub fn Records.size(self) -> Size { @text.size }
 pub inline fn Records.at(self, offset: Size) -> Record { Record { text: @text[offset..] } }
-pub inline fn Records.prefetch(self, offset: Int) { @text.bytes.prefetch(offset) }
+
+// Starts fetching a record's first two cache lines, which is usually all of it.
+pub inline fn Records.prefetch(self, offset: Size) {
+  @text.bytes.prefetch(offset)
+  @text.bytes.prefetch(offset + 64)
+}
+
+pub inline fn Records.prefetch_header(self, offset: Size) { @text.bytes.prefetch(offset) }
 
 // Packs a record, and returns its offset.
 pub fn Records.push(edit self, folder: Member, fields: Fields) -> Size {

@@ -10,7 +10,7 @@ import ./spelling
 const page_capacity = 256
 
 // Fetching this many records together is quicker than missing on each step of a search.
-const fetched_together = 16
+const fetched_together = 8
 
 // Most folders need only the first page. No page is empty, unless the table is.
 pub type SlotTable { first: Page, rest: List<Page> }
@@ -24,12 +24,17 @@ pub type Gap { page: Size, position: Size, initial: u8 }
 // What's found is a record's offset.
 pub type Search = found(Size) | absent(Gap)
 
-inline fn Names.at(self, offset: Size) -> Str { @records.at(offset).name(@language) }
+inline fn Names.at(self, offset: Size) -> Str {
+  @records.prefetch(offset)
+  @records.at(offset).name(@language)
+}
 
 pub fn SlotTable.new() -> SlotTable { SlotTable { first: Page.new(), rest: [] } }
 
 pub fn SlotTable.size(self) -> Size { @first.size() + @rest.sum(page => page.size()) }
 pub fn SlotTable.is_empty(self) -> Bool { @first.size() == 0 }
+
+pub inline fn SlotTable.prefetch(self) { @first.prefetch() }
 
 // Looks for a name, however it's spelled.
 pub simd fn SlotTable.search(self, names: Names, name: Str) -> Search {
@@ -84,18 +89,11 @@ pub fn SlotTable.relocate(edit self, moved: fn(Size) -> Size) {
   }
 }
 
-// Returns what `convert` makes of each record's offset, in the order of their names.
-pub fn SlotTable.map<T>(self, convert: fn(Size) -> T) -> List<T> {
-  var items = List<T>()
-  items.reserve_exact(@size())
-  @for_each(offset => items.push(convert(offset)))
-  items
-}
-
 // Calls `visit` with each record's offset, in the order of their names.
-pub inline fn SlotTable.for_each(self, visit: fn(Size)) {
+pub inline fn SlotTable.for_each(self, records: Records, visit: fn(Size)) {
   for index in 0..=@rest.size {
     page = @page(index)
+    for position in 0..page.size() { records.prefetch_header(page.offset(position)) }
     for position in 0..page.size() { visit(page.offset(position)) }
   }
 }
