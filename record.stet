@@ -17,6 +17,8 @@ pub const group_size = 128
 const header_size = 5
 const number_size = 9
 const flag = 1 << 13
+const small_run = 32 << 10
+const huge_run = 16 << 20
 
 pub type Member = Int where 0 <= it < group_size
 
@@ -31,8 +33,8 @@ pub data Fields { node: Node, names: [Str; 2] }
 // A view of the record at the start of `text`, which may have others after it.
 pub data Record { text: Str }
 
-// A run of whole records, each of which is known by its offset.
-pub type Records { text: Text }
+// A run of whole records, each of which is known by its offset. `capacity` is the room reserved.
+pub type Records { text: Text, capacity: Size }
 
 // Gives the entry `name` in the given language, and `other` in the other one.
 pub fn Fields.new(node: Node, language: Language, name: Str, other: Str) -> Fields {
@@ -109,7 +111,7 @@ inline fn Record.size_field(self, language: Language) -> Size {
   (digits & 0x7f) | ((digits >> 1) & 0x3f80)
 }
 
-pub fn Records.new() -> Records { Records { text: "" } }
+pub fn Records.new() -> Records { Records { text: "", capacity: 0 } }
 pub fn Records.size(self) -> Size { @text.size }
 pub inline fn Records.at(self, offset: Size) -> Record { Record { text: @text[offset..] } }
 
@@ -130,6 +132,7 @@ pub fn Records.push(edit self, folder: Member, fields: Fields) -> Size {
   tested claim @at(result).name(:french) == fields.name(:french)
 
   offset = @text.size
+  @make_room(header_size + fields.names[0].size + fields.names[1].size + number_size)
   @push_digits(folder, 1)
   @push_digits(fields.names[0].size + flag * Int(fields.node is :folder(_)), 2)
   @push_digits(fields.names[1].size + flag * Int(fields.node is not :unwritten_file), 2)
@@ -137,6 +140,18 @@ pub fn Records.push(edit self, folder: Member, fields: Fields) -> Size {
   @text.add(fields.names[1])
   if fields.node is :folder(number) | :file(number) { @push_digits(number, number_size) }
   offset
+}
+
+// Records are most of a volume, so a run grows by a quarter, where a Text by itself would double.
+// The slack in a small run doesn't matter, and in a huge one it's pages that were never touched.
+inline fn Records.make_room(edit self, more: Size) {
+  size = @text.size + more
+  if size <= @capacity or not small_run <= size < huge_run { return }
+  var text = ""
+  @capacity = size + size / 4
+  text.reserve(@capacity)
+  text.add(@text)
+  @text = text
 }
 
 inline fn Records.push_digits(edit self, number: Size, count: Int) {
@@ -155,6 +170,7 @@ pub fn Records.close_up(edit self, take removed: List<Size>) -> Relocation {
   }
 
   kept.add(@text[start..])
+  @capacity = kept.size
   @text = kept
   Relocation { removed, freed }
 }
