@@ -74,7 +74,7 @@ pub simd fn Group.add(edit self, folder: Member, fields: Fields) fails Clash {
   offset = @records.push(folder, fields)
   for language in Language.all {
     side = Int(language)
-    @tables[folder][side].insert(gaps[side], offset)
+    @tables[folder][side].insert(Names { records: @records, language }, gaps[side], offset)
     if @indexes[side].has_room_for(offset) {
       for_each_hash(folder, names[side], hash => @indexes[side].add(hash, offset))
     } else {

@@ -26,7 +26,7 @@ fn Trial.toggle(edit self, name: Str) {
   } else {
     :absent(gap) = @search(name) else panic("it wasn't found")
     offset = @records.push(0, Fields.new(:unwritten_file, :french, name, ""))
-    @table.insert(gap, offset)
+    @table.insert(Names { records: @records, language: :french }, gap, offset)
     @plain[key] = offset
   }
 
