@@ -1,8 +1,8 @@
 // Works out the same keys as `spelling.key_of`, without its passes and allocations.
 //
 // ASCII goes eight bytes at a time. The other characters of French, and the rest of Latin, come
-// from a table that's filled in from the plain version at build time. Any other name takes the
-// plain one.
+// from a table that's filled in from the plain version at build time. Letters without a case or an
+// accent are copied, and any other name takes the plain version.
 part of spelling
 
 // What one character adds to a key: up to four bytes of letters, and then perhaps an accent.
@@ -58,7 +58,7 @@ fn write_common_key(name: Str, edit out: [u8]) -> Size? {
     if ascii_size == 8 or at == name.size { continue }
 
     (c, char_size) = name.bytes.decode_char(at) else panic("a name is valid UTF-8")
-    piece = try piece_for(c)
+    piece = try (piece_for(c) else own_piece(name, at))
     out.store_le32(size, piece.letters)
     at += char_size
     size += piece.size
@@ -97,6 +97,13 @@ fn piece_for(c: Char) -> Piece? {
   if code <= last_accent { return pieces[code] }
   if not punctuation_start <= code < punctuation_end { return none }
   pieces[last_accent + 1 + code - punctuation_start]
+}
+
+// Returns the piece of a character that's its own letter, as most outside Latin are.
+fn own_piece(name: Str, at: Int) -> Piece? {
+  (c, size) = try name.bytes.decode_char(at)
+  if base_letter_at(name, at).0 != Int(c) { return none }
+  Piece { letters: u32.wrap(name.bytes[at..].load_le64_padded()), size: u8(size), accent: none }
 }
 
 fn make_pieces() -> List<Piece?> {

@@ -6,8 +6,12 @@ part of spelling
 
 import hint
 
-// The one ASCII letter that each character up to U+00FF adds to a key, or 0 if it isn't so simple.
-const base_letters: [u8; 256] = make_base_letters()
+// The code of the one letter that a character adds to a key, or 0 if it isn't so simple. The table
+// covers the alphabets and syllabaries, and ends where the ideographs start. Those are their own
+// letters. UTF-8 sorts as these codes do.
+const first_ideograph = 0x3400
+const last_ideograph = 0x9fff
+const base_letters: List<u16> = List.filled_by(first_ideograph, code => make_base_letter(code))
 
 // The first byte of U+00C0 to U+00FF, which are the accented letters of Latin-1.
 const latin_lead = 0xc3
@@ -33,7 +37,7 @@ pub inline fn initial(name: Str) -> u8 {
   tested claim result == (key_of(name).first() else 0)
 
   (letter, _) = base_letter_at(name, 0)
-  if letter > 0 { u8(letter) } else { initial_by_key(name) }
+  if 0 < letter < 0x80 { u8(letter) } else { initial_by_key(name) }
 }
 
 fn initial_by_key(name: Str) -> u8 {
@@ -83,18 +87,26 @@ fn compare_from(a: Str, b: Str, same: Size) -> Int {
 inline fn base_letter_at(name: Str, at: Int) -> (Int, Int) {
   byte = name.get(at) else return (-1, 0)
   if byte < 0x80 { return (base_letters[byte], 1) }
-  if byte == latin_lead { (base_letters[name[at + 1] | 0x40], 2) } else { (0, 0) }
+  if byte == latin_lead { return (base_letters[name[at + 1] | 0x40], 2) }
+  (c, size) = name.bytes.decode_char(at) else panic("a name is valid UTF-8")
+  if Int(c) < first_ideograph { return (base_letters[Int(c)], size) }
+  (if Int(c) <= last_ideograph { Int(c) } else { 0 }, size)
 }
 
 fn order_of(a: [u8], b: [u8]) -> Int {
   if a == b { 0 } else if a.less(b) { -1 } else { 1 }
 }
 
-fn make_base_letters() -> [u8; 256] {
-  var letters = [u8(0); 256]
-  for code in 0..256 {
-    if make_piece(code) is some(piece) and piece.size == 1 { letters[code] = u8(piece.letters) }
-  }
+fn make_base_letter(code: Int) -> u16 {
+  c = Char.of(u32(code)) else return 0
+  parts = fold("{c}").char_list()
+  letter = parts.first() else return 0
+  if not parts[1..].all(accent => accent_number(accent) is not none) or is_mark(c) { return 0 }
+  u16.of(Int(letter)) else 0
+}
 
-  letters
+// Whether a character is an accent, or anything else that Unicode would sort among accents. It puts
+// all of those before the iota subscript.
+fn is_mark(c: Char) -> Bool {
+  accent_number(c) is not none or not unicode.nfd("\u{345}{c}").starts_with("\u{345}")
 }

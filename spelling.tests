@@ -79,6 +79,19 @@ test "the fast order is the plain one, for each pair of Latin-1 characters" {
   }
 }
 
+test "the fast order is the plain one, for each character in and past its table" {
+  set_time_limit(120s)
+  for code in 0..last_ideograph + 0x40 {
+    c = try Char.of(u32(code))
+    next = try Char.of(u32(code + 1))
+    expect initial("{c}a") == key_of("{c}a")[0]
+    expect_plain_order("{c}b", "{next}a")
+
+    // If c is a mark, it's sorted in front of these two, which both stay among a key's letters.
+    for start in ["a\u{1dcd}", "a\u{345}"] { expect_plain_order("{start}{c}", "{start}z") }
+  }
+}
+
 test "the fast order is the plain one, for any mix of characters" (
   start: List<Fragment>,
   endings: List<List<Fragment>>,
@@ -113,8 +126,9 @@ fn text_of(fragments: [Fragment]) -> Text { fragments.map(fragment => "{fragment
 
 fn expect_plain_key(name: Str) { expect with_key(name, key => key.list()) == key_of(name) }
 
-test "the fast key is the plain one, for each character in and around the table" {
-  for code in 0..punctuation_end + 0x40 {
+test "the fast key is the plain one, for each character in and around the tables" {
+  set_time_limit(120s)
+  for code in 0..last_ideograph + 0x40 {
     c = try Char.of(u32(code))
     for name in ["{c}", "É{c}\u{327}", "Seven Z{c}A{c}"] { expect_plain_key(name) }
   }
@@ -131,6 +145,9 @@ table Fragment | text: Str {
   circumflex   | "\u{302}"
   cedilla      | "\u{327}"
   iota         | "\u{345}"
+  ideograph    | "报"
+  cyrillic     | "Й"
+  hebrew_point | "\u{5b4}"
   syllabic     | "ᐃ"
 }
 
