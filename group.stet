@@ -66,8 +66,8 @@ pub inline fn Group.for_each(self, folder: Member, language: Language, visit: fn
 pub inline fn Group.prefetch_tables(self, folder: Member) { @tables.prefetch(folder) }
 
 pub simd fn Group.add(edit self, folder: Member, fields: Fields) fails Clash {
-  tested claim fails == (old self).is_taken(folder, fields, none)
-  tested claim if fails { identical(self, old self) }
+  claim fails == (old self).is_taken(folder, fields, none)
+  claim if fails { identical(self, old self) }
 
   names = @prepare_change(folder, fields)
   gaps = [@gap_for(folder, :english, fields), @gap_for(folder, :french, fields)]
@@ -86,7 +86,7 @@ pub simd fn Group.add(edit self, folder: Member, fields: Fields) fails Clash {
 // The new record may reuse the names of the one that it replaces.
 pub simd fn Group.replace(edit self, folder: Member, offset: Size, fields: Fields) fails Clash {
   tested claim fails == (old self).is_taken(folder, fields, offset)
-  tested claim if fails { identical(self, old self) }
+  claim if fails { identical(self, old self) }
 
   names = @prepare_change(folder, fields)
   for language in Language.all {

@@ -12,7 +12,7 @@ pub inline fn prefetch(bytes: [u8]) {
 }
 
 pub inline fn last_slash(path: [u8]) -> Int? {
-  tested claim result == path.find_last('/')
+  claim result == path.find_last('/')
 
   if path.size >= 64 {
     ending = path[path.size - 64..]

@@ -27,7 +27,7 @@ const last_accent = 0x36f
 // A name that's allowed on the volume.
 pub type Name { pub readonly text: Str }
   // A slash would break a translated path, and an empty name would read as a missing translation.
-  tested claim not @text.has('/') and not @text.is_empty()
+  claim not @text.has('/') and not @text.is_empty()
 
 pub simd fn Name.of(text: Str) -> Name? {
   if text.is_empty() or text.size > max_name_size or text.has('/') { return none }
