@@ -4,8 +4,6 @@
 // names that tie in their letters, or reach an unusual character first, need their whole keys.
 part of spelling
 
-import hint
-
 // The code of the one letter that a character adds to a key, or 0 if it isn't so simple. The table
 // covers the alphabets and syllabaries, and ends where the ideographs start. Those are their own
 // letters. UTF-8 sorts as these codes do.
@@ -43,8 +41,6 @@ pub inline fn initial(name: Str) -> u8 {
 fn initial_by_key(name: Str) -> u8 {
   require name.size <= max_name_size
 
-  hint.no_inline()
-
   with_key(name, key => key.first() else 0)
 }
 
@@ -64,8 +60,6 @@ inline fn common_size(a: [u8], b: [u8]) -> Size {
 // The names' first `same` bytes are equal.
 fn compare_from(a: Str, b: Str, same: Size) -> Int {
   require a.size <= max_name_size, b.size <= max_name_size
-
-  hint.no_inline()
 
   if same == a.size and same == b.size { return 0 }
   var i = same

@@ -7,6 +7,8 @@ fn two_folders() -> Group {
 
 // An empty name is a missing translation.
 fn Group.add_names(edit self, english: Str, french: Str) {
+  require english.size <= spelling.max_name_size, french.size <= spelling.max_name_size
+
   @add(1, Fields { node: :unwritten_file, names: [english, french] })
 }
 
@@ -101,4 +103,13 @@ test "names whose hashes all collide are still told apart" {
       group.find(1, :english, HashedName(name)).map(offset => group.record(offset).name(:english))
     expect found == if 100 <= i < 300 { name } else { none }
   }
+}
+
+test "a replacement may keep its own names, but not take another's" {
+  var group = animals()
+  offset = try group.find(1, :english, HashedName("beaver"))
+  taken = Fields { node: :unwritten_file, names: ["beaver", "Orignal"] }
+  expect group.replace(1, offset, taken) fails Clash { language: :french, name: "orignal" }
+  group.replace(1, offset, Fields { node: :unwritten_file, names: ["Beaver", "bièvre"] })
+  expect group.names(:french) == "aigle bièvre loon orignal"
 }

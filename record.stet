@@ -29,6 +29,7 @@ pub type Node = folder(Size) | file(Size) | unwritten_file
 
 // A record that hasn't been packed. `names` is by language.
 pub data Fields { node: Node, names: [Str; 2] }
+  where names[0].size <= max_name_size and names[1].size <= max_name_size
 
 // A view of the record at the start of `text`, which may have others after it.
 pub data Record { text: Str }
@@ -125,8 +126,6 @@ pub inline fn Records.prefetch_header(self, offset: Size) { @text.bytes.prefetch
 
 // Packs a record, and returns its offset.
 pub fn Records.push(edit self, folder: Member, fields: Fields) -> Size {
-  require fields.names[0].size <= max_name_size, fields.names[1].size <= max_name_size
-
   // Each language shows the name that it was given, or else the other one.
   tested claim @at(result).name(:english) == fields.name(:english)
   tested claim @at(result).name(:french) == fields.name(:french)
