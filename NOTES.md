@@ -2,6 +2,7 @@
 
 ## Open questions
 - **Does the volume have to outlive the program?** SPEC.md calls it simulated, so it's kept in memory, and there's no way to save one.
+- **Does every lookup have to search the sorted slot tables?** SPEC.md calls for the tables, and each folder keeps both, but I don't read it as ruling out other indexes. For speed, a lookup asks a hash index first, and searches a table only if that isn't sure.
 - **When are two names the same?** SPEC.md doesn't say. Two names clash if staff would take one for the other, so case doesn't count, but accents do.
 - **What does a loosely typed path translate to?** "/reports" finds "/Reports", but a translation of it would come back as "/Reports", which isn't the original. So translating, alone among the calls, refuses a path that isn't spelled as the volume spells it.
 
@@ -16,7 +17,7 @@
 ## Other rules
 - Two names are also the same if they differ only in how an accent was typed, in œ for oe or æ for ae, in a curly apostrophe for a straight one, in the kind of space, or in invisible characters.
 - A name can't be blank, "." or "..", start or end with a space, or have a slash, a control character or a mark that changes the direction of text.
-- A name has at most 4,096 bytes, so that a record's 16-bit offsets can reach both names and their keys.
+- A name has at most 4,096 bytes.
 - A path is "/", or has one slash before each name and none at the end. "." and ".." lead nowhere.
 - Listings ignore case, and use accents only to break ties, as a Canadian French dictionary does. Digits sort as characters, so "10" comes before "9".
 - One thing's French name may be another's English name, as long as neither view shows it twice.

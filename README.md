@@ -51,29 +51,42 @@ Names keep their spelling, but are matched without regard to case. Accents count
 
 ## Layout and speed
 
-Each folder has one run of packed records (record.stet), and two sorted slot tables that point into it (slots.stet). Both languages take the same code through them.
+Each folder has two sorted slot tables (slots.stet) that point into the same packed records (record.stet). The tables order its listings and find the clashes of a new entry. Two shortcuts save a lookup from searching them: a hash index of names (group.stet), and one of folders' whole paths (known_paths.stet). Both languages take the same code through all of these.
 
-These are nanoseconds for a call on a path of three names, from `stet build bench/main.stet -o tmp/bench && tmp/bench`.
+These are nanoseconds for a call on a drive of 2,000,000 files in 100,000 folders, from `stet build bench/drive.stet -o tmp/drive && tmp/drive`. Each is the middle one of three runs, on a shared machine whose speed varies by a quarter or more. Most of the time goes in waiting for memory.
+
+| English lookup | French lookup | Translate | Create a file | List | Move | Rename | Set a translation | Remove |
+|-:|-:|-:|-:|-:|-:|-:|-:|-:|
+| 720 | 730 | 800 | 1,260 | 1,450 | 4,400 | 3,900 | 4,100 | 1,850 |
+
+A report on that drive takes about 0.12 s, and the drive takes about 350 MB.
+
+These are for a path of three names, from bench/main.stet.
 
 | Entries in the folder | English lookup | French lookup | Translate | Create | Rename | Remove |
 |-:|-:|-:|-:|-:|-:|-:|
-| 100 | 150 | 180 | 290 | 900 | 1,200 | 390 |
-| 10,000 | 180 | 210 | 320 | 860 | 1,100 | 450 |
-| 1,000,000 | 720 | 840 | 1,050 | 1,900 | 3,400 | 1,800 |
+| 100 | 77 | 82 | 110 | 1,100 | 2,100 | 700 |
+| 10,000 | 103 | 105 | 140 | 1,700 | 2,600 | 1,100 |
+| 1,000,000 | 400 | 425 | 460 | 3,800 | 7,600 | 3,300 |
 
-The French paths there are longer and have about four accents each, which is what costs the extra 30 ns in the smaller folders. With the two sets of names swapped, English is the slower one in those.
+Some calls are slower:
+- A path that isn't spelled as the volume spells it, or whose folder's path is over 1,024 bytes, is followed a name at a time, which takes several times as long.
+- Moving, renaming or translating a folder costs a microsecond or two for each folder under it, at any depth. If that's done over and over, the volume puts the work off until later changes, and lookups in that tree are slower until then.
+- A file's first write costs about as much as a rename.
 
 ## What's proved
 
 - A change that's refused leaves the volume exactly as it was.
-- A record that's just been packed shows each language the name that it was given, or else the other name.
-- A folder refuses an entry exactly when searching for its English or its French name, counting a fallback, finds another entry. That the search finds whatever is there is only tested.
-- No name that passes the check for new names has a slash.
+- A folder refuses a new or moved entry exactly when searching its tables for the entry's English or French name, counting a fallback, finds another. That the search finds whatever is there is only tested.
+- No name that passes the check for new names is empty or has a slash.
 
 ## What's only tested
 
-- Both views have the same files, no clash gets in, paths translate there and back, and the report is complete. A plain model checks these after each of thousands of random changes, and also predicts each refusal (tests/model.tests). `create_folders` has only examples.
-- The slot tables agree with a Map, and the fast way to compare names agrees with the plain one.
+- Both views have the same files, no clash gets in, paths translate there and back, and the report is complete. A plain model checks these after each of thousands of random changes, and also predicts each refusal (tests/model.tests).
+- Every call gives the same answer or refusal as a plain version with no shortcuts, on generated calls and on a large folder of real names (comparison.tests).
+- A record shows each language the name that it was given, or else the other name.
+- A new name or translation is refused as a clash exactly when the tables have it for another entry.
+- The slot tables agree with a Map, and the hash index of names agrees with the tables. The fast ways to check, compare and hash names agree with the plain ones.
 - A folder of a million files and a tree 200,000 folders deep both work, and in that folder neither language's lookups take half as long again as the other's (test/large_volumes.stet).
 
 Indexes and sums that the compiler can't prove safe are checked at run time.
