@@ -8,6 +8,8 @@
 //
 // A missing translation is an empty name. Numbers have seven bits in each byte, lowest first. That
 // makes a record valid text, so a name can be lent as a Str without being checked again.
+part proofs/record
+
 import ./language { Language }
 import ./spelling { max_name_size }
 
@@ -37,6 +39,25 @@ pub data Record { text: Str }
 // A run of whole records, each of which is known by its offset. `capacity` is the room reserved.
 pub type Records { text: Text, capacity: Size }
 
+// All that a record says about its file or folder, for claims. A missing translation is empty.
+pub spec data Item { node: Node, english: List<u8>, french: List<u8> }
+
+pub spec fn Item.own_name(self, language: Language) -> [u8] {
+  if language == :english { @english } else { @french }
+}
+
+// Each language shows the name that it was given, or else the other one.
+pub spec fn Item.name(self, language: Language) -> [u8] {
+  if @own_name(language).is_empty() { @own_name(language.other()) } else { @own_name(language) }
+}
+
+pub spec fn Fields.item(self) -> Item {
+  Item { node: @node, english: @names[0], french: @names[1] }
+}
+
+pub spec fn Record.item(self) -> Item { item_in(@text) }
+pub spec fn Record.is_whole(self) -> Bool { starts_with_record(@text) }
+
 // Gives the entry `name` in the given language, and `other` in the other one.
 pub fn Fields.new(node: Node, language: Language, name: Str, other: Str) -> Fields {
   Fields { node, names: if language == :english { [name, other] } else { [other, name] } }
@@ -44,6 +65,8 @@ pub fn Fields.new(node: Node, language: Language, name: Str, other: Str) -> Fiel
 
 // The name that the entry goes by in a language, counting its fallback.
 pub fn Fields.name(self, language: Language) -> Str {
+  claim result == @item().name(language)
+
   own = @names[Int(language)]
   if own.is_empty() { @names[Int(language.other())] } else { own }
 }
@@ -51,21 +74,39 @@ pub fn Fields.name(self, language: Language) -> Str {
 pub fn Fields.shown_names(self) -> [Str; 2] { [@name(:english), @name(:french)] }
 
 pub fn Record.fields(self) -> Fields {
+  claim if @is_whole() { result.item() == @item() }
+
   Fields { node: @node(), names: [@own_name(:english), @own_name(:french)] }
 }
 
-pub fn Record.size(self) -> Size { @names_end() + number_size * Int(@has_number()) }
+pub fn Record.size(self) -> Size {
+  claim result == size_in(@text)
+
+  @names_end() + number_size * Int(@has_number())
+}
 
 // Returns this record's text, without what follows it.
-pub fn Record.packed(self) -> Str { @text[..@size()] }
+pub fn Record.packed(self) -> Str {
+  claim if @is_whole() { starts_with_record(result) and item_in(result) == @item() }
+
+  proof if @is_whole() {
+    same_bytes_are_the_same_record(@text, @text[..size_in(@text)])
+  }
+
+  @text[..@size()]
+}
 
 pub inline fn Record.folder(self) -> Int { @text[0] }
 
 pub fn Record.kind(self) -> Kind {
+  claim if @is_whole() { (result == :folder) == (@item().node is :folder(_)) }
+
   if @size_field(:english) >= flag { :folder } else { :file }
 }
 
 pub fn Record.node(self) -> Node {
+  claim if @is_whole() { result == @item().node }
+
   if not @has_number() { return :unwritten_file }
   digits = @text.bytes[@names_end()..][..number_size]
   var number = 0
@@ -73,16 +114,24 @@ pub fn Record.node(self) -> Node {
   if @kind() == :folder { :folder(number) } else { :file(number) }
 }
 
-pub fn Record.has_name(self, language: Language) -> Bool { @name_size(language) > 0 }
+pub fn Record.has_name(self, language: Language) -> Bool {
+  claim if @is_whole() { result == not @item().own_name(language).is_empty() }
+
+  @name_size(language) > 0
+}
 
 // The name that the entry goes by in a language, counting its fallback.
 pub inline fn Record.name(self, language: Language) -> Str {
+  claim if @is_whole() { result == @item().name(language) }
+
   (start, size) = @name_span(language)
   @text[start..start + size]
 }
 
 // The same as `name`, without looking at the name's ends to see that they're whole characters.
 pub inline fn Record.name_bytes(self, language: Language) -> [u8] {
+  claim if @is_whole() { result == @item().name(language) }
+
   (start, size) = @name_span(language)
   @text.bytes[start..start + size]
 }
@@ -108,6 +157,8 @@ inline fn Record.has_number(self) -> Bool { @size_field(:french) >= flag }
 inline fn Record.name_size(self, language: Language) -> Size { @size_field(language) % flag }
 
 inline fn Record.size_field(self, language: Language) -> Size {
+  claim result == field_in(@text, Int(language))
+
   digits = Int(@text.bytes.load_le16(1 + 2 * Int(language)))
   (digits & 0x7f) | ((digits >> 1) & 0x3f80)
 }
@@ -127,8 +178,10 @@ pub inline fn Records.prefetch_header(self, offset: Size) { @text.bytes.prefetch
 // Packs a record, and returns its offset.
 pub fn Records.push(edit self, folder: Member, fields: Fields) -> Size {
   // Each language shows the name that it was given, or else the other one.
-  tested claim @at(result).name(:english) == fields.name(:english)
-  tested claim @at(result).name(:french) == fields.name(:french)
+  claim @at(result).name(:english) == fields.name(:english)
+  claim @at(result).name(:french) == fields.name(:french)
+  claim @at(result).is_whole() and @at(result).item() == fields.item()
+  claim @at(result).folder() == folder
 
   offset = @text.size
   @make_room(header_size + fields.names[0].size + fields.names[1].size + number_size)
@@ -144,6 +197,8 @@ pub fn Records.push(edit self, folder: Member, fields: Fields) -> Size {
 // Records are most of a volume, so a run grows by a quarter, where a Text by itself would double.
 // The slack in a small run doesn't matter, and in a huge one it's pages that were never touched.
 inline fn Records.make_room(edit self, more: Size) {
+  claim @text == old @text
+
   size = @text.size + more
   if size <= @capacity or not small_run <= size < huge_run { return }
   var text = ""
@@ -154,6 +209,10 @@ inline fn Records.make_room(edit self, more: Size) {
 }
 
 inline fn Records.push_digits(edit self, number: Size, count: Int) {
+  proved require 0 <= count <= number_size
+  claim @text.size == old @text.size + count and @text[..old @text.size] == old @text
+  claim every i in 0..count { @text[old @text.size + i] == (number >> (7 * i)) & 0x7f }
+
   for i in 0..count { @text.push(u8((number >> (7 * i)) & 0x7f)) }
 }
 

@@ -28,7 +28,7 @@ pub inline fn is_same_name(given: [u8], stored: [u8]) -> Bool { is_same<16>(give
 pub inline fn is_same_path(given: [u8], stored: [u8]) -> Bool { is_same<32>(given, stored) }
 
 inline fn is_same<width>(given: [u8], stored: [u8]) -> Bool {
-  tested claim result == (given == stored)
+  claim result == (given == stored)
 
   if given.size != stored.size { return false }
   if given.size < width { return given == stored }
@@ -36,13 +36,44 @@ inline fn is_same<width>(given: [u8], stored: [u8]) -> Bool {
   var differences = [u8(0); width]
   last = given.size - width
   for start in 0..given.size by 4 * width {
+    invariant is_clear(differences) == agree_before(given, stored, start)
+
     for block in 0..4 {
+      invariant is_clear(differences) == agree_before(given, stored, start + width * block)
+
       at = min(start + width * block, last)
-      for lane in 0..width { differences[lane] |= given[at + lane] ^ stored[at + lane] }
+      note_differences(edit differences, given, stored, at)
     }
   }
 
   var any: u8 = 0
-  for lane in 0..width { any |= differences[lane] }
+  for lane in 0..width {
+    invariant (any == 0) == every i in 0..lane { differences[i] == 0 }
+
+    any |= differences[lane]
+  }
+
   any == 0
+}
+
+inline fn note_differences<width>(edit differences: [u8; width], a: [u8], b: [u8], at: Int) {
+  claim is_clear(differences)
+    == (is_clear(old differences) and every i in at..at + width { a.get(i) == b.get(i) })
+
+  for lane in 0..width {
+    invariant every i in lane..width { differences[i] == (old differences)[i] }
+    invariant every i in 0..lane {
+      (differences[i] == 0) == ((old differences)[i] == 0 and a.get(at + i) == b.get(at + i))
+    }
+
+    differences[lane] |= a[at + lane] ^ b[at + lane]
+  }
+}
+
+spec fn is_clear(bytes: [u8]) -> Bool {
+  every i in 0..bytes.size { bytes[i] == 0 }
+}
+
+spec fn agree_before(a: [u8], b: [u8], end: Int) -> Bool {
+  every i in 0..end { a.get(i) == b.get(i) }
 }
