@@ -37,7 +37,11 @@ pub data Fields { node: Node, names: [Str; 2] }
 pub data Record { text: Str }
 
 // A run of whole records, each of which is known by its offset. `capacity` is the room reserved.
-pub type Records { text: Text, capacity: Size }
+pub type Records { text: Text, capacity: Size, offsets: ProofOnly<List<Size>> }
+
+Records is Equal {
+  fn equals(self, other: Records) -> Bool { @text == other.text and @capacity == other.capacity }
+}
 
 // All that a record says about its file or folder, for claims. A missing translation is empty.
 pub spec data Item { node: Node, english: List<u8>, french: List<u8> }
@@ -163,9 +167,45 @@ inline fn Record.size_field(self, language: Language) -> Size {
   (digits & 0x7f) | ((digits >> 1) & 0x3f80)
 }
 
-pub fn Records.new() -> Records { Records { text: "", capacity: 0 } }
+pub spec fn Records.has(self, offset: Size) -> Bool { @offsets.has(offset) }
+
+pub spec fn Records.item(self, offset: Size) -> Item {
+  opaque
+  item_in(from_offset(@text, offset))
+}
+
+pub spec fn Records.folder(self, offset: Size) -> Int {
+  opaque
+  @text.bytes.get(offset) else 0
+}
+
+// Each record is whole, and ends before the next one starts.
+pub spec fn Records.is_valid(self) -> Bool {
+  opaque
+  (every offset in @offsets { is_record_at(@text, offset) }) and every a in @offsets {
+    every b in @offsets { b <= a or end_of(@text, a) <= b }
+  }
+}
+
+// Whether the record at `offset` says the same as the one that was at `old_offset`.
+pub spec fn Records.matches(self, offset: Size, before: Records, old_offset: Size) -> Bool {
+  @item(offset) == before.item(old_offset) and @folder(offset) == before.folder(old_offset)
+}
+
+pub fn Records.new() -> Records {
+  claim result.is_valid() and every offset: Size { not result.has(offset) }
+
+  Records { text: "", capacity: 0, offsets: proof_only([]) }
+}
+
 pub fn Records.size(self) -> Size { @text.size }
-pub inline fn Records.at(self, offset: Size) -> Record { Record { text: @text[offset..] } }
+
+pub inline fn Records.at(self, offset: Size) -> Record {
+  claim result.item() == @item(offset)
+  claim if @is_valid() and @has(offset) { result.is_whole() and result.folder() == @folder(offset) }
+
+  Record { text: @text[offset..] }
+}
 
 // Starts fetching a record's first two cache lines, which is usually all of it.
 pub inline fn Records.prefetch(self, offset: Size) {
@@ -180,8 +220,15 @@ pub fn Records.push(edit self, folder: Member, fields: Fields) -> Size {
   // Each language shows the name that it was given, or else the other one.
   claim @at(result).name(:english) == fields.name(:english)
   claim @at(result).name(:french) == fields.name(:french)
-  claim @at(result).is_whole() and @at(result).item() == fields.item()
-  claim @at(result).folder() == folder
+  claim @item(result) == fields.item() and @folder(result) == folder
+
+  // The others stay as they were.
+  claim every offset: Size { @has(offset) == (offset == result or (old self).has(offset)) }
+  claim if (old self).is_valid() {
+    @is_valid() and not (old self).has(result) and every offset: Size {
+      not (old self).has(offset) or @matches(offset, old self, offset)
+    }
+  }
 
   offset = @text.size
   @make_room(header_size + fields.names[0].size + fields.names[1].size + number_size)
@@ -191,13 +238,16 @@ pub fn Records.push(edit self, folder: Member, fields: Fields) -> Size {
   @text.add(fields.names[0])
   @text.add(fields.names[1])
   if fields.node is :folder(number) | :file(number) { @push_digits(number, number_size) }
+  @offsets = proof_only(@offsets + [offset])
+  prove is_record_at(@text, offset) and item_in(@text[offset..]) == fields.item()
+  proof if (old self).is_valid() { pushing_keeps_the_others(old self, self) }
   offset
 }
 
 // Records are most of a volume, so a run grows by a quarter, where a Text by itself would double.
 // The slack in a small run doesn't matter, and in a huge one it's pages that were never touched.
 inline fn Records.make_room(edit self, more: Size) {
-  claim @text == old @text
+  claim @text == old @text and @offsets == old @offsets
 
   size = @text.size + more
   if size <= @capacity or not small_run <= size < huge_run { return }
@@ -211,6 +261,7 @@ inline fn Records.make_room(edit self, more: Size) {
 inline fn Records.push_digits(edit self, number: Size, count: Int) {
   proved require 0 <= count <= number_size
   claim @text.size == old @text.size + count and @text[..old @text.size] == old @text
+  claim @offsets == old @offsets
   claim every i in 0..count { @text[old @text.size + i] == (number >> (7 * i)) & 0x7f }
 
   for i in 0..count { @text.push(u8((number >> (7 * i)) & 0x7f)) }
@@ -218,24 +269,71 @@ inline fn Records.push_digits(edit self, number: Size, count: Int) {
 
 // Closes up the room of the records that were removed, and says where the others went.
 pub fn Records.close_up(edit self, take removed: List<Size>) -> Relocation {
+  spec was_valid = (old self).is_valid() and every offset in old removed { (old self).has(offset) }
+
+  claim if was_valid { @is_valid() and @are_closed_up(old self, removed, result) }
+
   removed.sort()
   var kept = "", start = 0, freed: List<Size> = [0]
   kept.reserve(@text.size - removed.sum(offset => @at(offset).size()))
-  for offset in removed {
+  for done, offset in removed {
+    invariant freed.size == done + 1 and start == start_of_run(@text, removed, done)
+    invariant kept.size == start - freed[done] and 0 <= start
+    invariant every run in 0..done { is_run_kept(@text, removed, freed, kept, run) }
+
     kept.add(@text[start..offset])
     start = offset + @at(offset).size()
     freed.push(start - kept.size)
   }
 
   kept.add(@text[start..])
+  prove every run in 0..=removed.size { is_run_kept(@text, removed, freed, kept, run) }
+  relocation = Relocation { removed, freed }
   @capacity = kept.size
   @text = kept
-  Relocation { removed, freed }
+  @offsets = proof_only(relocation.survivors(@offsets))
+  proof if was_valid { closing_up_keeps_the_others(old self, self, relocation) }
+  relocation
+}
+
+// Whether these are just the records of `before` that weren't removed, each in its new place.
+pub spec fn Records.are_closed_up(
+  self,
+  before: Records,
+  removed: [Size],
+  moves: Relocation,
+) -> Bool {
+  (every offset: Size {
+    if before.has(offset) and not removed.has(offset) {
+      moves.destination(offset) <= offset
+        and @has(moves.destination(offset))
+        and @matches(moves.destination(offset), before, offset)
+        and every other: Size {
+          if before.has(other) and not removed.has(other) and other != offset {
+            moves.destination(other) != moves.destination(offset)
+          }
+        }
+    }
+  })
+    and every offset: Size {
+      if @has(offset) {
+        any was: Size {
+          before.has(was) and not removed.has(was) and moves.destination(was) == offset
+        }
+      }
+    }
 }
 
 // `freed[n]` is the size of the first n of the records that were removed.
 pub type Relocation { removed: List<Size>, freed: List<Size> }
 
+pub spec fn Relocation.destination(self, offset: Size) -> Size {
+  opaque
+  max(0, offset - (@freed.get(@run_of(offset)) else 0))
+}
+
 pub fn Relocation.new_offset(self, offset: Size) -> Size {
+  claim result == @destination(offset)
+
   offset - @freed[@removed.partition_point(gap => gap < offset)]
 }

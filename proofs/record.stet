@@ -64,3 +64,173 @@ proof fn same_bytes_are_the_same_record(a: [u8], b: [u8]) {
 
   prove node_in(a) == node_in(b)
 }
+
+spec fn from_offset(text: [u8], offset: Int) -> [u8] {
+  if 0 <= offset <= text.size { text[offset..] } else { [] }
+}
+
+spec fn is_record_at(text: [u8], offset: Int) -> Bool {
+  opaque
+  0 <= offset <= text.size and starts_with_record(text[offset..])
+}
+
+spec fn end_of(text: [u8], offset: Int) -> Int {
+  opaque
+
+  claim result >= offset + header_size
+  claim if is_record_at(text, offset) { 0 <= offset and result <= text.size }
+
+  offset + size_in(from_offset(text, offset))
+}
+
+proof fn copying_keeps_a_record(before: Records, source: Size, after: Records, target: Size) {
+  spec size = end_of(before.text, source) - source
+
+  require is_record_at(before.text, source), target + size <= after.text.size
+  require after.text[target..target + size] == before.text[source..source + size]
+
+  claim is_record_at(after.text, target) and end_of(after.text, target) == target + size
+  claim after.matches(target, before, source)
+
+  same_bytes_are_the_same_record(before.text[source..], after.text[target..])
+}
+
+proof fn pushing_keeps_the_others(before: Records, after: Records) {
+  spec end = before.text.size
+
+  require before.is_valid(), is_record_at(after.text, end), after.text[..end] == before.text
+  require after.offsets == before.offsets + [end]
+
+  claim after.is_valid() and not before.has(end)
+  claim every offset in before.offsets { after.matches(offset, before, offset) }
+
+  prove every offset in before.offsets {
+    is_record_at(after.text, offset)
+      and end_of(after.text, offset) == end_of(before.text, offset)
+      and after.matches(offset, before, offset)
+  } by {
+    copying_keeps_a_record(before, offset, after, offset)
+  }
+}
+
+// The removed records cut the text into runs, and closing up moves each run as a whole.
+spec fn start_of_run(text: [u8], removed: [Int], run: Int) -> Int {
+  if 0 < run <= removed.size { end_of(text, removed[run - 1]) } else { 0 }
+}
+
+spec fn end_of_run(text: [u8], removed: [Int], run: Int) -> Int { removed.get(run) else text.size }
+
+spec fn is_run_kept(text: [u8], removed: [Int], freed: [Int], kept: [u8], run: Int) -> Bool {
+  (start, end) = (start_of_run(text, removed, run), end_of_run(text, removed, run))
+  0 <= run < freed.size
+    and 0 <= freed[run] <= start <= end <= text.size
+    and end - freed[run] <= kept.size
+    and kept[start - freed[run]..end - freed[run]] == text[start..end]
+    and (run == removed.size
+      or freed.get(run + 1) == freed[run] + start_of_run(text, removed, run + 1) - end)
+}
+
+spec fn Relocation.run_of(self, offset: Int) -> Int {
+  @removed.partition_point(gap => gap < offset)
+}
+
+spec fn Relocation.survivors(self, offsets: [Size]) -> [Size] {
+  offsets.filter(offset => not @removed.has(offset)).map(offset => @destination(offset))
+}
+
+spec fn Relocation.has_copied(self, before: Records, after: Records) -> Bool {
+  opaque
+  before.is_valid()
+    and (every offset in @removed { before.has(offset) })
+    and (every j in 0..@removed.size {
+      every i in 0..j { @removed[i] <= @removed[j] }
+    })
+    and every run in 0..=@removed.size {
+      is_run_kept(before.text, @removed, @freed, after.text, run)
+    }
+}
+
+proof fn a_survivor_is_in_its_run(
+  before: Records,
+  after: Records,
+  moves: Relocation,
+  offset: Size,
+) {
+  spec run = moves.run_of(offset)
+  spec target = moves.destination(offset)
+
+  require moves.has_copied(before, after), before.has(offset), not moves.removed.has(offset)
+
+  claim 0 <= run <= moves.removed.size and run < moves.freed.size
+  claim start_of_run(before.text, moves.removed, run) <= offset
+  claim end_of(before.text, offset) <= end_of_run(before.text, moves.removed, run)
+  claim 0 <= target <= offset and target == offset - moves.freed[run]
+  claim is_record_at(after.text, target) and after.matches(target, before, offset)
+  claim end_of(after.text, target) - target == end_of(before.text, offset) - offset
+
+  prove 0 <= run <= moves.removed.size and is_record_at(before.text, offset)
+  prove is_run_kept(before.text, moves.removed, moves.freed, after.text, run)
+  prove run == 0 or (moves.removed[run - 1] < offset and before.has(moves.removed[run - 1]))
+  prove run == moves.removed.size
+    or (offset < moves.removed[run] and before.has(moves.removed[run]))
+  prove start_of_run(before.text, moves.removed, run) <= offset
+  prove end_of(before.text, offset) <= end_of_run(before.text, moves.removed, run)
+  prove target == offset - moves.freed[run]
+  copying_keeps_a_record(before, offset, after, target)
+}
+
+proof fn runs_stay_in_order(before: Records, after: Records, moves: Relocation, i: Int, j: Int) {
+  require moves.has_copied(before, after), 0 <= i < j <= moves.removed.size, j < moves.freed.size
+  decreases j
+  claim end_of_run(before.text, moves.removed, i) - moves.freed[i]
+    <= start_of_run(before.text, moves.removed, j) - moves.freed[j]
+
+  prove is_run_kept(before.text, moves.removed, moves.freed, after.text, j - 1)
+
+  if i < j - 1 { runs_stay_in_order(before, after, moves, i, j - 1) }
+}
+
+proof fn survivors_stay_apart(
+  before: Records,
+  after: Records,
+  moves: Relocation,
+  a: Size,
+  b: Size,
+) {
+  require moves.has_copied(before, after), a < b
+  require before.has(a), before.has(b), not moves.removed.has(a), not moves.removed.has(b)
+  claim end_of(after.text, moves.destination(a)) <= moves.destination(b)
+
+  a_survivor_is_in_its_run(before, after, moves, a)
+  a_survivor_is_in_its_run(before, after, moves, b)
+  prove end_of(before.text, a) <= b
+  prove moves.run_of(a) <= moves.run_of(b)
+  if moves.run_of(a) < moves.run_of(b) {
+    runs_stay_in_order(before, after, moves, moves.run_of(a), moves.run_of(b))
+  }
+}
+
+proof fn closing_up_keeps_the_others(before: Records, after: Records, moves: Relocation) {
+  require moves.has_copied(before, after), after.offsets == moves.survivors(before.offsets)
+  claim after.is_valid() and after.are_closed_up(before, moves.removed, moves)
+
+  prove every a in before.offsets {
+    if not moves.removed.has(a) {
+      0 <= moves.destination(a) <= a
+        and is_record_at(after.text, moves.destination(a))
+        and after.matches(moves.destination(a), before, a)
+    }
+  } by {
+    a_survivor_is_in_its_run(before, after, moves, a)
+  }
+
+  prove every a in before.offsets {
+    every b in before.offsets {
+      if a < b and not moves.removed.has(a) and not moves.removed.has(b) {
+        end_of(after.text, moves.destination(a)) <= moves.destination(b)
+      }
+    }
+  } by {
+    survivors_stay_apart(before, after, moves, a, b)
+  }
+}
