@@ -17,6 +17,13 @@ const latin_lead = 0xc3
 // Returns -1 if `a` comes first, 1 if `b` does, and 0 if they're the same name.
 pub inline fn compare(a: Str, b: Str) -> Int {
   require a.size <= max_name_size, b.size <= max_name_size
+  claim if shortcuts_hold() { result == order(key(a), key(b)) }
+
+  fast_compare(a, b)
+}
+
+inline fn fast_compare(a: Str, b: Str) -> Int {
+  require a.size <= max_name_size, b.size <= max_name_size
   tested claim result == order_of(key_of(a), key_of(b))
 
   // Where names differ at all, it's usually at a plain letter.
@@ -31,6 +38,13 @@ pub inline fn compare(a: Str, b: Str) -> Int {
 
 // Returns the first byte of a name's key, or 0 if that's empty.
 pub inline fn initial(name: Str) -> u8 {
+  require name.size <= max_name_size
+  claim if shortcuts_hold() { result == first_byte(key(name)) }
+
+  fast_initial(name)
+}
+
+inline fn fast_initial(name: Str) -> u8 {
   require name.size <= max_name_size
   tested claim result == (key_of(name).first() else 0)
 

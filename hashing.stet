@@ -13,6 +13,8 @@ const case_bits: u64 = 0x2020_2020_2020_2020
 
 // A name or a path whose hash was worked out early, while the processor was waiting for memory.
 pub type HashedName { pub readonly text: Str, pub readonly hash: u64 }
+  claim @hash == of_name(@text)
+
 pub type HashedPath { pub readonly text: Str, pub readonly hash: u64 }
 
 pub inline fn HashedName.new(text: Str) -> HashedName { HashedName { text, hash: of_name(text) } }

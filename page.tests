@@ -1,6 +1,4 @@
-fn Page.slots(self) -> List<(u8, Offset)> {
-  List.filled_by(@size(), i => (@initial(i), @offset(i)))
-}
+fn Page.list(self) -> List<(u8, Offset)> { List.filled_by(@size(), i => (@initial(i), @offset(i))) }
 
 test "a page agrees with a list" (slots: List<(u8, Offset)>, is_narrow: Bool, wanted: u8) {
   var page = Page.new(), plain = List<(u8, Offset)>()
@@ -12,11 +10,11 @@ test "a page agrees with a list" (slots: List<(u8, Offset)>, is_narrow: Bool, wa
     }
 
     (position, _) = page.slots_with(initial)
-    page.insert(position, initial, offset)
+    page.insert(position, initial, offset, proof_only([]))
     plain.insert(position, (initial, offset))
   }
 
-  expect page.slots() == plain
+  expect page.list() == plain
   for i, edit slot in plain {
     slot.1 /= 3
     page.relocate(i, slot.1)
@@ -28,5 +26,5 @@ test "a page agrees with a list" (slots: List<(u8, Offset)>, is_narrow: Bool, wa
   }
 
   upper = page.split()
-  expect page.slots() + upper.slots() == plain and page.size() == plain.size / 2
+  expect page.list() + upper.list() == plain and page.size() == plain.size / 2
 }

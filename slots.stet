@@ -66,7 +66,7 @@ pub simd fn SlotTable.search(self, names: Names, name: Str) -> Search {
 // Adds a slot for a record, where a search for its name ended.
 pub inline fn SlotTable.insert(edit self, names: Names, gap: Gap, offset: Size) {
   edit page = @page(gap.page)
-  page.insert(gap.position, gap.initial, offset)
+  page.insert(gap.position, gap.initial, offset, proof_only(spelling.key(names.at(offset))))
   if page.size() == page_capacity {
     upper = page.split()
     @rest.insert(gap.page, LaterPage { low: names.at(upper.offset(0)), page: upper })

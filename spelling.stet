@@ -13,7 +13,7 @@ part fast_keys, fast_order, standard_spelling
 
 import masks
 import unicode
-import ./hashing
+import ./hashing { HashedName }
 
 // A record has 13 bits for a name's size, and a key has 16 for an accent's position.
 pub const max_name_size = 4096
@@ -59,6 +59,40 @@ inline fn has_visible_ends(letters: [u8]) -> Bool {
 }
 
 inline fn is_dots(key: [u8]) -> Bool { key == ".".bytes or key == "..".bytes }
+
+// A name's key, for claims.
+pub spec fn key(name: [u8]) -> [u8] {
+  opaque
+  if name.size <= max_name_size and is_utf8(name) { key_of(name) } else { [] }
+}
+
+// The one thing that the package's proofs suppose: the three fast functions that stand in for keys
+// keep their tested claims. That depends on Unicode's tables, which a proof can't see into.
+pub spec fn shortcuts_hold() -> Bool {
+  opaque
+  every a: Str {
+    if a.size <= max_name_size {
+      (if fast_initial(a) returns byte { byte == first_byte(key(a)) })
+        and (if fast_hash(a) returns hash { hash == key_hash(key(a)) })
+        and every b: Str {
+          if b.size <= max_name_size and fast_compare(a, b) returns sign {
+            sign == order(key(a), key(b))
+          }
+        }
+    }
+  }
+}
+
+pub spec fn first_byte(bytes: [u8]) -> u8 { bytes.first() else 0 }
+
+pub spec fn order(a: [u8], b: [u8]) -> Int {
+  if a == b { 0 } else if a.less(b) { -1 } else { 1 }
+}
+
+pub spec fn key_hash(bytes: [u8]) -> u64 {
+  opaque
+  if bytes.size <= 1 << 48 { hash_of_key(bytes) } else { 0 }
+}
 
 // This is the plain version, which defines a key. `with_key` is faster.
 pub fn key_of(name: Str) -> List<u8> {

@@ -10,6 +10,21 @@ const accented_letters: List<[u8; 128]> = make_accented_letters()
 // Returns the hash of a name's standard spelling, which all names with the same key share.
 pub inline fn standard_hash(name: Str) -> u64 {
   require name.size <= max_name_size
+  claim if shortcuts_hold() { result == key_hash(key(name)) }
+
+  fast_hash(name)
+}
+
+// Returns the standard hash of a name whose own hash is known, which is often the same.
+pub inline fn standard_hash_of(name: HashedName) -> u64 {
+  require name.text.size <= max_name_size
+  claim if shortcuts_hold() { result == key_hash(key(name.text)) }
+
+  if is_simple(name.text) { name.hash } else { standard_hash(name.text) }
+}
+
+inline fn fast_hash(name: Str) -> u64 {
+  require name.size <= max_name_size
   tested claim result == hash_of_key(key_of(name))
 
   if is_simple(name) { hashing.of_name(name) } else { hash_unusual(name) }
