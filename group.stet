@@ -189,9 +189,7 @@ fn Group.compact(edit self) {
   @garbage = 0
   for language in Language.all {
     side = Int(language)
-    for edit tables in @tables {
-      tables[side].relocate(offset => relocation.new_offset(offset))
-    }
+    for edit tables in @tables { tables[side].relocate(relocation) }
 
     @rebuild_index(language, @indexes[side].size * 3 / 2)
   }

@@ -144,7 +144,6 @@ pub fn Page.remove(edit self, position: Int) {
 // Points a slot at where its record has moved to, which is never further on.
 pub fn Page.relocate(edit self, position: Int, offset: Offset) {
   require offset <= @offset(position)
-  claim 0 <= position < (old @slots).size
   claim @slots == (old @slots).with_item_at(position, Slot { ..(old @slots)[position], offset })
 
   @words[position << @shift] = first_word(@initial(position), offset)
