@@ -100,11 +100,9 @@ pub inline fn Folders.find_by_path(
 // Calls `visit` with each entry of a folder, in a language's alphabetical order.
 pub inline fn Folders.for_each(self, folder: Size, language: Language, visit: fn(Place, Record)) {
   group = @group(folder)
-  group.for_each(
-    member(folder),
-    language,
-    offset => visit(Place { folder, offset }, group.record(offset)),
-  )
+  for offset in group.offsets(member(folder), language) {
+    visit(Place { folder, offset }, group.record(offset))
+  }
 }
 
 pub inline fn Folders.prefetch_tables(self, folder: Size) {

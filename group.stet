@@ -11,7 +11,7 @@ import ./hashing { HashedName }
 import ./language { Language }
 import ./record { Fields, Member, Record, Records }
 import ./scanning
-import ./slots { Gap, Names, SlotTable }
+import ./slots { Gap, Names, Offsets, SlotTable }
 import ./spelling
 
 // `removed` has the offsets of the records that are no longer used, and `garbage` their total size.
@@ -58,9 +58,9 @@ pub inline fn Group.prefetch_bucket(self, folder: Member, language: Language, na
   @indexes[Int(language)].prefetch(hashing.combine(name.hash, folder))
 }
 
-// Calls `visit` with each entry's offset, in a language's alphabetical order.
-pub inline fn Group.for_each(self, folder: Member, language: Language, visit: fn(Size)) {
-  @tables[folder][Int(language)].for_each(@records, visit)
+// Goes through the offsets of a folder's entries, in a language's alphabetical order.
+pub inline fn Group.offsets(self, folder: Member, language: Language) -> Offsets {
+  @tables[folder][Int(language)].offsets(@records)
 }
 
 pub inline fn Group.prefetch_tables(self, folder: Member) { @tables.prefetch(folder) }
@@ -172,13 +172,13 @@ inline fn for_each_hash(folder: Member, name: HashedName, use: fn(u64)) {
 simd fn Group.rebuild_index(edit self, language: Language, capacity: Size) {
   var index = HashIndex.new(capacity, @records.size())
   for folder, tables in @tables {
-    tables[Int(language)].for_each(@records, offset => {
+    for offset in tables[Int(language)].offsets(@records) {
       for_each_hash(
         folder,
         HashedName(@record(offset).name(language)),
         hash => index.add(hash, offset),
       )
-    })
+    }
   }
 
   @indexes[Int(language)] = index

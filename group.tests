@@ -13,9 +13,7 @@ fn Group.add_names(edit self, english: Str, french: Str) {
 }
 
 fn Group.names(self, language: Language) -> Text {
-  var names = List<Text>()
-  @for_each(1, language, offset => names.push("{@record(offset).name(language)}"))
-  names.join(" ")
+  @offsets(1, language).map(offset => "{@record(offset).name(language)}").join(" ")
 }
 
 fn animals() -> Group {

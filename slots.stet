@@ -29,6 +29,52 @@ pub type Gap { page: Size, position: Size, initial: u8 }
 // What's found is a record's offset.
 pub type Search = found(Size) | absent(Gap)
 
+// Goes through the offsets of a table's records, in the order of their names. `page` is the one at
+// `index`.
+pub type Offsets {
+  table: read SlotTable,
+  records: read Records,
+  page: read Page,
+  index: Size,
+  position: Size,
+}
+  claim @index <= @table.rest.size and @page.slots == @table.slots_in(@index)
+  claim @position <= @page.slots.size
+
+pub spec fn Offsets.remaining(self) -> [Size] {
+  offsets_of(@page.slots[@position..]) + @table.offsets_from(@index + 1)
+}
+
+pub Offsets is Iterator {
+  inline fn next(edit self) -> Size? {
+    claim if result is some(offset) { (old self).remaining() == [offset] + @remaining() }
+    claim if result is none {
+      (old self).remaining().is_empty() and @remaining().is_empty()
+    }
+
+    while @position == @page.size() {
+      invariant @index <= @table.rest.size and @page.slots == @table.slots_in(@index)
+      invariant @position <= @page.slots.size and @remaining() == (old self).remaining()
+
+      if @index == @table.rest.size { return none }
+      @page = @table.rest[@index].page
+      @index += 1
+      @position = 0
+      prefetch_headers(@page, @records)
+    }
+
+    offset = @page.offset(@position)
+    @position += 1
+    offset
+  }
+}
+
+// The offsets in all of the slots, from the first page to the last.
+pub spec fn SlotTable.listing(self) -> [Size] {
+  opaque
+  @offsets_from(0)
+}
+
 pub spec fn slot_for(offset: Size, key: [u8]) -> Slot {
   Slot { initial: spelling.first_byte(key), offset, key }
 }
@@ -260,13 +306,15 @@ pub spec fn relocated(slot: Slot, moves: Relocation) -> Slot {
   Slot { ..slot, offset: moves.destination(slot.offset) }
 }
 
-// Calls `visit` with each record's offset, in the order of their names.
-pub inline fn SlotTable.for_each(self, records: Records, visit: fn(Size)) {
-  for index in 0..=@rest.size {
-    page = @page(index)
-    for position in 0..page.size() { records.prefetch_header(page.offset(position)) }
-    for position in 0..page.size() { visit(page.offset(position)) }
-  }
+pub inline fn SlotTable.offsets(self, records: Records) -> Offsets {
+  claim result.remaining() == @listing()
+
+  prefetch_headers(@first, records)
+  Offsets { table: self, records, page: @first, index: 0, position: 0 }
+}
+
+inline fn prefetch_headers(page: Page, records: Records) {
+  for position in 0..page.size() { records.prefetch_header(page.offset(position)) }
 }
 
 fn SlotTable.page(self, index: Int) -> edit Page {

@@ -34,8 +34,7 @@ fn Trial.toggle(edit self, name: Str) {
 }
 
 fn Trial.expect_agreement(self) {
-  var offsets = List<Size>()
-  @table.for_each(@records, offset => offsets.push(offset))
+  offsets = @table.offsets(@records).list()
   expect offsets == @plain.entry_list().sorted_by(entry => entry.key).map(entry => entry.value)
   for _, offset in @plain { expect @find(@records.at(offset).name(:french)) == offset }
 }

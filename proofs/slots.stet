@@ -296,3 +296,56 @@ proof fn relocating_keeps_the_order(before: SlotTable, after: SlotTable, moves: 
     }
   }
 }
+
+spec fn offsets_of(slots: [Slot]) -> [Size] { slots.map(slot => slot.offset) }
+
+spec fn SlotTable.offsets_from(self, index: Int) -> [Size] {
+  decreases @rest.size + 1 - index
+
+  if index > @rest.size { [] } else { offsets_of(@slots_in(index)) + @offsets_from(index + 1) }
+}
+
+spec fn SlotTable.slots_from(self, index: Int) -> [Slot] {
+  decreases @rest.size + 1 - index
+  claim @offsets_from(index) == offsets_of(result)
+
+  if index > @rest.size { [] } else { @slots_in(index) + @slots_from(index + 1) }
+}
+
+proof fn later_pages_are_in_order(table: SlotTable, index: Int) {
+  require table.is_sorted(), 0 <= index <= table.rest.size + 1
+  decreases table.rest.size + 1 - index
+  claim are_in_order(table.slots_from(index))
+  claim every slot in table.slots_from(index) { index == 0 or not slot.key.less(table.low(index)) }
+  claim every slot: Slot {
+    table.slots_from(index).has(slot)
+      == any i in index..=table.rest.size { table.slots_in(i).has(slot) }
+  }
+
+  if index <= table.rest.size {
+    later_pages_are_in_order(table, index + 1)
+    prove table.is_page_in_order(index)
+    prove table.slots_from(index) == table.slots_in(index) + table.slots_from(index + 1)
+    prove every a in table.slots_in(index) {
+      every b in table.slots_from(index + 1) { a.key.less(b.key) }
+    }
+  }
+}
+
+// A listing has each record that's in the table, in the order of their keys.
+pub proof fn a_listing_is_complete_and_in_order(table: SlotTable, names: Names) {
+  spec listing = table.listing()
+
+  require table.is_sorted_by(names)
+
+  claim every offset: Size { listing.has(offset) == table.has(names.slot(offset)) }
+  claim every j in 0..listing.size {
+    every i in 0..j { names.slot(listing[i]).key.less(names.slot(listing[j]).key) }
+  }
+
+  later_pages_are_in_order(table, 0)
+  slots = table.slots_from(0)
+  prove every slot: Slot { slots.has(slot) == table.has(slot) }
+  prove listing == offsets_of(slots)
+  prove every i in 0..slots.size { table.has(slots[i]) and slots[i] == names.slot(listing[i]) }
+}
