@@ -45,13 +45,15 @@ pub inline fn Group.find(self, folder: Member, language: Language, name: HashedN
   require name.text.size <= spelling.max_name_size
   tested claim result == @find_in_table(folder, language, name.text)
 
-  search = @indexes[Int(language)].find(hashing.combine(name.hash, folder), offset => {
+  for offset in @indexes[Int(language)].candidates(hashing.combine(name.hash, folder)) {
     @records.prefetch(offset)
     record = @record(offset)
-    record.folder() == folder and scanning.is_same_name(name.text, record.name_bytes(language))
-  })
+    if record.folder() == folder and scanning.is_same_name(name.text, record.name_bytes(language)) {
+      return offset
+    }
+  }
 
-  if search is :found(offset) { offset } else { @find_respelled(folder, language, name.text) }
+  @find_respelled(folder, language, name.text)
 }
 
 pub inline fn Group.prefetch_bucket(self, folder: Member, language: Language, name: HashedName) {
@@ -131,16 +133,15 @@ simd fn Group.find_respelled(self, folder: Member, language: Language, name: Str
   require name.size <= spelling.max_name_size
 
   hash = hashing.combine(spelling.standard_hash(name), folder)
-  search = @indexes[Int(language)].find(hash, offset => {
+  index = @indexes[Int(language)]
+  for offset in index.candidates(hash) {
     record = @record(offset)
-    record.folder() == folder and spelling.compare(record.name(language), name) == 0
-  })
-
-  match search {
-    :found(offset) => offset
-    :absent => none
-    :unsure => @find_in_table(folder, language, name)
+    if record.folder() == folder and spelling.compare(record.name(language), name) == 0 {
+      return offset
+    }
   }
+
+  if index.is_sure_of(hash) { none } else { @find_in_table(folder, language, name) }
 }
 
 fn Group.find_in_table(self, folder: Member, language: Language, name: Str) -> Size? {

@@ -1,4 +1,9 @@
-fn HashIndex.search(self, hash: u64, number: Size) -> Search { @find(hash, each => each == number) }
+type Search = found(Size) | absent | unsure
+
+fn HashIndex.search(self, hash: u64, number: Size) -> Search {
+  if @candidates(hash).has(number) { return :found(number) }
+  if @is_sure_of(hash) { :absent } else { :unsure }
+}
 
 test "it finds what it holds, and never denies what it was given" (items: List<(u64, Size, Bool)>) {
   var index = HashIndex.new(items.size / 4, items.map(item => item.1).max() else 0)

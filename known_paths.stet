@@ -59,8 +59,11 @@ inline fn KnownPaths.search(
   is_wanted: fn(Size) -> Bool,
 ) -> Size? {
   if path.text.is_empty() { return root }
-  search = @indexes[Int(language)].find(path.hash, is_wanted)
-  if search is :found(folder) { folder } else { none }
+  for folder in @indexes[Int(language)].candidates(path.hash) {
+    if is_wanted(folder) { return folder }
+  }
+
+  none
 }
 
 // Works out a folder's paths from its parent's. Returns false if they were known, or still aren't.
