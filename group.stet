@@ -6,12 +6,15 @@
 //
 // Folders are grouped so that a lookup can go straight to a hash index. There are few enough groups
 // for their fields to stay in the processor's cache, and each is small enough to rebuild quickly.
+part proofs/group
+
 import ./hash_index { HashIndex }
 import ./hashing { HashedName }
 import ./language { Language }
-import ./record { Fields, Member, Record, Records }
+import ./page { Slot }
+import ./record { Fields, Item, Member, Record, Records, Relocation }
 import ./scanning
-import ./slots { Gap, Names, Offsets, SlotTable }
+import ./slots { Gap, Names, Offsets, SlotTable, slot_for }
 import ./spelling
 
 // `removed` has the offsets of the records that are no longer used, and `garbage` their total size.
@@ -27,27 +30,151 @@ pub type Group {
 // Another entry already goes by this name in this language.
 pub data Clash { language: Language, name: Text }
 
+// Whether each folder's tables are sorted and have just its entries, and the indexes agree.
+pub spec fn Group.is_valid(self) -> Bool {
+  opaque
+  @has_valid_records() and every language: Language {
+    @is_listed(language, @removed) and @is_indexed(language, @removed)
+  }
+}
+
+pub spec fn Group.next_offset(self) -> Size { @records.size() }
+pub spec fn Group.item(self, offset: Size) -> Item { @records.item(offset) }
+
+// Whether the record at an offset is one of this folder's entries.
+pub spec fn Group.has_at(self, folder: Int, offset: Size) -> Bool {
+  is_live(@records, @removed, offset) and @records.folder(offset) == folder
+}
+
+pub spec fn Group.holds(self, folder: Int, item: Item) -> Bool {
+  opaque
+  any offset: Size { @has_at(folder, offset) and @item(offset) == item }
+}
+
+// Whether an item would clash with any of a folder's entries but the replaced one.
+pub spec fn Group.is_taken(self, folder: Int, item: Item, replaced: Item?) -> Bool {
+  any other: Item {
+    @holds(folder, other) and other != replaced and item.clashes_with(other)
+  }
+}
+
+// Whether `found` is the entry that goes by this name, or is none because there isn't one.
+pub spec fn Group.is_answer(
+  self,
+  folder: Int,
+  language: Language,
+  name: [u8],
+  found: Size?,
+) -> Bool {
+  if found is some(offset) {
+    @has_at(folder, offset) and @item(offset).key(language) == spelling.key(name)
+  } else {
+    every offset: Size {
+      not @has_at(folder, offset) or @item(offset).key(language) != spelling.key(name)
+    }
+  }
+}
+
+// Whether the only change is that a folder has lost one item and gained another. Either may be
+// none.
+pub spec fn Group.differs_by(self, before: Group, folder: Int, lost: Item?, gained: Item?) -> Bool {
+  every any_folder: Int {
+    every item: Item {
+      @holds(any_folder, item)
+        == if any_folder == folder {
+          item == gained or (item != lost and before.holds(folder, item))
+        } else {
+          before.holds(any_folder, item)
+        }
+    }
+  }
+}
+
+// Whether the entry at offset 0 is still there. Closing up never moves that one.
+pub spec fn Group.keeps_first(self, before: Group) -> Bool {
+  every folder: Int {
+    if before.has_at(folder, 0) { @has_at(folder, 0) and @item(0) == before.item(0) }
+  }
+}
+
+// Whether each of the entries that `before` had is still at its offset.
+pub spec fn Group.keeps_offsets(self, before: Group) -> Bool {
+  every folder: Int {
+    every offset: Size {
+      if before.has_at(folder, offset) {
+        @has_at(folder, offset) and @item(offset) == before.item(offset)
+      }
+    }
+  }
+}
+
 pub fn Group.new() -> Group {
+  claim if spelling.shortcuts_hold() { result.is_valid() }
+  claim result.next_offset() == 0
+  claim every folder: Int {
+    every item: Item { not result.holds(folder, item) }
+  }
+
   indexes = [HashIndex.new(0, 0), HashIndex.new(0, 0)]
   Group { records: Records.new(), indexes, tables: [], removed: [], garbage: 0 }
 }
 
 // Adds an empty folder, as the next member.
-pub fn Group.add_member(edit self) { @tables.push([SlotTable.new(), SlotTable.new()]) }
+pub fn Group.add_member(edit self) {
+  claim if (old self).is_valid() { @is_valid() }
+  claim @keeps_offsets(old self) and @next_offset() == (old self).next_offset()
+  claim every folder: Int {
+    every item: Item { @holds(folder, item) == (old self).holds(folder, item) }
+  }
+
+  @tables.push([SlotTable.new(), SlotTable.new()])
+  prove every language: Language {
+    if (old self).is_valid() {
+      lists(@table(@tables.size - 1, language), @records, @removed, @tables.size - 1, language)
+    }
+  }
+}
 
 pub fn Group.size(self, folder: Member) -> Size { @tables[folder][0].size() }
-pub fn Group.is_empty(self, folder: Member) -> Bool { @tables[folder][0].is_empty() }
 
-pub inline fn Group.record(self, offset: Size) -> Record { @records.at(offset) }
+pub fn Group.is_empty(self, folder: Member) -> Bool {
+  claim if @is_valid() {
+    result == every item: Item { not @holds(folder, item) }
+  }
+
+  proof if @is_valid() and folder < @tables.size {
+    a_table_has_its_folder(self, folder, :english, @removed)
+  }
+
+  prove every offset: Size { not @has_at(folder, offset) or @holds(folder, @item(offset)) }
+  @tables[folder][0].is_empty()
+}
+
+pub inline fn Group.record(self, offset: Size) -> Record {
+  claim result.item() == @item(offset)
+  claim every folder: Int {
+    if @is_valid() and @has_at(folder, offset) { result.is_whole() and result.folder() == folder }
+  }
+
+  @records.at(offset)
+}
 
 // Returns the offset of the entry that goes by this name. It's good until the group is changed.
 pub inline fn Group.find(self, folder: Member, language: Language, name: HashedName) -> Size? {
   require name.text.size <= spelling.max_name_size
+  claim if @is_valid() { @is_answer(folder, language, name.text, result) }
+
+  // Unlike the proof, this doesn't suppose that the fast ways to compare and hash names are right.
   tested claim result == @find_in_table(folder, language, name.text)
 
+  proof if @is_valid() { an_index_has_the_entries(self, language) }
   for offset in @indexes[Int(language)].candidates(hashing.combine(name.hash, folder)) {
+    invariant every left: Size {
+      if @is_valid() and _rest.has_left(left) { is_live(@records, @removed, left) }
+    }
+
     @records.prefetch(offset)
-    record = @record(offset)
+    record = @records.at(offset)
     if record.folder() == folder and scanning.is_same_name(name.text, record.name_bytes(language)) {
       return offset
     }
@@ -62,55 +189,168 @@ pub inline fn Group.prefetch_bucket(self, folder: Member, language: Language, na
 
 // Goes through the offsets of a folder's entries, in a language's alphabetical order.
 pub inline fn Group.offsets(self, folder: Member, language: Language) -> Offsets {
+  spec listing = result.remaining()
+
+  claim if @is_valid() {
+    (every offset: Size { listing.has(offset) == @has_at(folder, offset) })
+      and every j in 0..listing.size {
+        every i in 0..j {
+          @item(listing[i]).key(language).less(@item(listing[j]).key(language))
+        }
+      }
+  }
+
+  proof if @is_valid() and folder < @tables.size {
+    a_listing_has_its_folder(self, folder, language)
+  }
+
   @tables[folder][Int(language)].offsets(@records)
 }
 
 pub inline fn Group.prefetch_tables(self, folder: Member) { @tables.prefetch(folder) }
 
 pub simd fn Group.add(edit self, folder: Member, fields: Fields) fails Clash {
-  claim fails == (old self).is_taken(folder, fields, none)
+  spec was_valid = (old self).is_valid()
+
+  claim fails == (old self).do_tables_have(folder, fields)
   claim if fails { identical(self, old self) }
+  claim if was_valid { fails == (old self).is_taken(folder, fields.item(), none) }
+  claim if was_valid and succeeds {
+    @is_valid()
+      and @differs_by(old self, folder, none, fields.item())
+      and @keeps_offsets(old self)
+      and @has_at(folder, (old self).next_offset())
+      and @item((old self).next_offset()) == fields.item()
+  }
 
   names = @prepare_change(folder, fields)
   gaps = [@gap_for(folder, :english, fields), @gap_for(folder, :french, fields)]
   offset = @records.push(folder, fields)
-  for language in Language.all {
-    side = Int(language)
-    @tables[folder][side].insert(Names { records: @records, language }, gaps[side], offset)
-    if @indexes[side].has_room_for(offset) {
-      for_each_hash(folder, names[side], hash => @indexes[side].add(hash, offset))
-    } else {
-      @rebuild_index(language, 2 * @indexes[side].size)
-    }
+  proof if was_valid { a_new_record_is_unlisted(old self, self, offset) }
+  spec pushed = self
+  @link(folder, :english, names[0], gaps[0], offset)
+  @link(folder, :french, names[1], gaps[1], offset)
+  prove if was_valid {
+    @is_listed(:english, @removed) and @is_listed(:french, @removed)
+  }
+
+  prove if was_valid { @is_valid() }
+  prove if was_valid { @has_at(folder, offset) and @keeps_offsets(old self) }
+}
+
+// Puts a new record in its folder's table and in the index, in one language.
+inline fn Group.link(
+  edit self,
+  folder: Member,
+  language: Language,
+  name: HashedName,
+  gap: Gap,
+  offset: Size,
+) {
+  spec was_ready = (old self).is_ready(folder, language, name.text, offset, old @removed + [offset])
+    and (old self).table(folder, language).has_gap_for(gap, spelling.key(name.text))
+
+  claim @differs_only_in(old self, language)
+  claim if was_ready {
+    @is_listed(language, @removed) and @is_indexed(language, @removed)
+  }
+
+  side = Int(language)
+  proof if was_ready {
+    a_table_has_its_folder(self, folder, language, @removed + [offset])
+  }
+
+  @tables[folder][side].insert(Names { records: @records, language }, gap, offset)
+  proof if was_ready {
+    one_slot_lists_a_record(self, old self, folder, language, offset)
+  }
+
+  if @indexes[side].has_room_for(offset) {
+    add_hashes(edit @indexes[side], folder, name, offset)
+  } else {
+    @rebuild_index(language, 2 * @indexes[side].size)
   }
 }
 
 // The new record may reuse the names of the one that it replaces.
 pub simd fn Group.replace(edit self, folder: Member, offset: Size, fields: Fields) fails Clash {
-  tested claim fails == (old self).is_taken(folder, fields, offset)
+  spec was_valid = (old self).is_valid() and (old self).has_at(folder, offset)
+  spec replaced = (old self).item(offset)
+
+  claim if was_valid {
+    fails == (old self).is_taken(folder, fields.item(), replaced)
+  }
+
   claim if fails { identical(self, old self) }
+  claim if was_valid and succeeds {
+    @is_valid() and @differs_by(old self, folder, replaced, fields.item())
+  }
+
+  claim if was_valid and offset != 0 { @keeps_first(old self) }
 
   names = @prepare_change(folder, fields)
-  for language in Language.all {
-    if @find(folder, language, names[Int(language)]) is some(other) and other != offset {
-      fail @clash_with(other, language)
+  @check_is_free(folder, :english, names[0], offset)
+  @check_is_free(folder, :french, names[1], offset)
+  prove if was_valid { not @is_taken(folder, fields.item(), replaced) }
+  @remove(folder, offset)
+  @add(folder, fields) catch _ {
+    prove not was_valid  // So the panic is never reached.
+    panic("the names were free, or were the old record's")
+  }
+}
+
+// Fails if any entry goes by this name but the one at `offset`.
+inline fn Group.check_is_free(
+  self,
+  folder: Member,
+  language: Language,
+  name: HashedName,
+  offset: Size,
+) fails Clash {
+  claim if @is_valid() and @has_at(folder, offset) {
+    fails == any item: Item {
+      @holds(folder, item)
+        and item != @item(offset)
+        and item.key(language) == spelling.key(name.text)
     }
   }
 
-  @remove(folder, offset)
-  @add(folder, fields) catch _ { panic("the names were free, or were the old record's") }
+  other = @find(folder, language, name) else return
+  proof if @is_valid() { a_name_has_one_offset(self, folder, language) }
+  prove if @is_valid() { @holds(folder, @item(other)) }
+  if other != offset { fail @clash_with(other, language) }
 }
 
 pub simd fn Group.remove(edit self, folder: Member, offset: Size) {
-  names = @prepare_change(folder, @records.at(offset).fields())
-  for language in Language.all {
-    side = Int(language)
-    for_each_hash(folder, names[side], hash => @indexes[side].remove(hash, offset))
-    @tables[folder][side].remove(Names { records: @records, language }, offset)
+  spec was_valid = (old self).is_valid() and (old self).has_at(folder, offset)
+
+  claim if was_valid {
+    @is_valid() and @differs_by(old self, folder, (old self).item(offset), none)
   }
 
+  claim if was_valid and offset != 0 { @keeps_first(old self) }
+
+  names = @prepare_change(folder, @records.at(offset).fields())
+  proof if was_valid {
+    a_table_has_its_folder(self, folder, :english, @removed)
+    a_table_has_its_folder(self, folder, :french, @removed)
+    prove @is_indexed(:english, @removed) and @is_indexed(:french, @removed)
+    prove every hash: u64 {
+      @indexes[0].count(hash, offset) == times_under(hash, folder, names[0].text)
+    }
+
+    prove every hash: u64 {
+      @indexes[1].count(hash, offset) == times_under(hash, folder, names[1].text)
+    }
+  }
+
+  remove_hashes(edit @indexes[0], folder, names[0], offset)
+  remove_hashes(edit @indexes[1], folder, names[1], offset)
+  @tables[folder][0].remove(Names { records: @records, language: :english }, offset)
+  @tables[folder][1].remove(Names { records: @records, language: :french }, offset)
   @removed.push(offset)
   @garbage += @record(offset).size()
+  proof if was_valid { unlinking_removes_an_entry(old self, self, folder, offset) }
 
   // Waiting until half is garbage means that each removal pays for copying no more than it freed.
   if 2 * @garbage > @records.size() { @compact() }
@@ -120,6 +360,8 @@ pub simd fn Group.remove(edit self, folder: Member, offset: Size) {
 // needs.
 inline fn Group.prepare_change(self, folder: Member, fields: Fields) -> [HashedName; 2] {
   from fields
+  claim result[0].text == fields.item().name(:english)
+    and result[1].text == fields.item().name(:french)
 
   @prefetch_tables(folder)
   names = [HashedName(fields.name(:english)), HashedName(fields.name(:french))]
@@ -131,11 +373,27 @@ inline fn Group.prepare_change(self, folder: Member, fields: Fields) -> [HashedN
 // Finds an entry whose name is spelled some other way, or that the index left out.
 simd fn Group.find_respelled(self, folder: Member, language: Language, name: Str) -> Size? {
   require name.size <= spelling.max_name_size
+  claim if @is_valid() { @is_answer(folder, language, name, result) }
 
   hash = hashing.combine(spelling.standard_hash(name), folder)
   index = @indexes[Int(language)]
+  proof if @is_valid() { an_index_has_the_entries(self, language) }
+  prove if @is_valid() {
+    hash == in_folder(spelling.key_hash(spelling.key(name)), folder)
+  }
+
   for offset in index.candidates(hash) {
-    record = @record(offset)
+    invariant every left: Size {
+      if @is_valid() and _rest.has_left(left) { is_live(@records, @removed, left) }
+    }
+
+    invariant every each: Size {
+      if @is_valid() and @has_at(folder, each) and @item(each).key(language) == spelling.key(name) {
+        _rest.has_left(each) or index.has_left_out(hash)
+      }
+    }
+
+    record = @records.at(offset)
     if record.folder() == folder and spelling.compare(record.name(language), name) == 0 {
       return offset
     }
@@ -145,15 +403,49 @@ simd fn Group.find_respelled(self, folder: Member, language: Language, name: Str
 }
 
 fn Group.find_in_table(self, folder: Member, language: Language, name: Str) -> Size? {
-  names = Names { records: @records, language }
-  if @tables[folder][Int(language)].search(names, name) is :found(offset) { offset } else { none }
+  claim if @is_valid() { @is_answer(folder, language, name, result) }
+
+  if @search(folder, language, name) is :found(offset) { offset } else { none }
+}
+
+inline fn Group.search(self, folder: Member, language: Language, name: Str) -> slots.Search {
+  claim if @is_valid() and result is :found(offset) { @is_answer(folder, language, name, offset) }
+  claim if @is_valid() and result is :absent(gap) {
+    @is_answer(folder, language, name, none)
+      and folder < @tables.size
+      and @table(folder, language).has_gap_for(gap, spelling.key(name))
+  }
+
+  table = @tables[folder][Int(language)]
+  search = table.search(Names { records: @records, language }, name)
+  proof if @is_valid() {
+    a_table_has_its_folder(self, folder, language, @removed)
+    if search is :absent(gap) {
+      slots.a_gap_means_the_key_is_free(table, gap, spelling.key(name))
+    }
+  }
+
+  search
 }
 
 // Returns where a new entry goes in one of its folder's tables.
 fn Group.gap_for(self, folder: Member, language: Language, fields: Fields) -> Gap fails Clash {
-  names = Names { records: @records, language }
-  match @tables[folder][Int(language)].search(names, fields.name(language)) {
-    :found(offset) => fail @clash_with(offset, language)
+  spec key = fields.item().key(language)
+
+  claim fails == (@find_in_table(folder, language, fields.name(language)) is not none)
+  claim if @is_valid() {
+    fails == any item: Item { @holds(folder, item) and item.key(language) == key }
+  }
+
+  claim if @is_valid() and succeeds {
+    folder < @tables.size and @table(folder, language).has_gap_for(result, key)
+  }
+
+  match @search(folder, language, fields.name(language)) {
+    :found(offset) => {
+      prove if @is_valid() { @holds(folder, @item(offset)) }
+      fail @clash_with(offset, language)
+    }
     :absent(gap) => gap
   }
 }
@@ -162,44 +454,162 @@ fn Group.clash_with(self, offset: Size, language: Language) -> Clash {
   Clash { language, name: @record(offset).name(language) }
 }
 
-// Calls `use` with each hash that an index has this name under.
-inline fn for_each_hash(folder: Member, name: HashedName, use: fn(u64)) {
-  use(hashing.combine(name.hash, folder))
-  if spelling.is_simple(name.text) { return }
-  standard = spelling.standard_hash(name.text)
-  if standard != name.hash { use(hashing.combine(standard, folder)) }
+inline fn add_hashes(edit index: HashIndex, folder: Member, name: HashedName, offset: Size) {
+  claim if spelling.shortcuts_hold() and (old index).is_valid() {
+    index.is_valid() and has_hashes_of(index, old index, folder, name.text, offset)
+  }
+
+  (own, standard) = hashes_of(folder, name)
+  index.add(own, offset)
+  if standard is some(hash) { index.add(hash, offset) }
+}
+
+inline fn remove_hashes(edit index: HashIndex, folder: Member, name: HashedName, offset: Size) {
+  claim if spelling.shortcuts_hold() and (old index).is_valid() and every hash: u64 {
+    (old index).count(hash, offset) == times_under(hash, folder, name.text)
+  } {
+    index.is_valid() and has_hashes_of(old index, index, folder, name.text, offset)
+  }
+
+  (own, standard) = hashes_of(folder, name)
+  index.remove(own, offset)
+  if standard is some(hash) { index.remove(hash, offset) }
+}
+
+// Returns the hashes that an index has this name under.
+inline fn hashes_of(folder: Member, name: HashedName) -> (u64, u64?) {
+  claim if spelling.shortcuts_hold() {
+    every hash: u64 {
+      times_under(hash, folder, name.text) == Int(hash == result.0) + Int(hash == result.1)
+    }
+  }
+
+  standard = spelling.standard_hash_of(name)
+  (
+    hashing.combine(name.hash, folder),
+    if standard == name.hash { none } else { hashing.combine(standard, folder) },
+  )
 }
 
 simd fn Group.rebuild_index(edit self, language: Language, capacity: Size) {
+  spec was_listed = (old self).has_valid_records() and (old self).is_listed(language, old @removed)
+
+  claim @differs_only_in(old self, language) and identical(@tables, old @tables)
+  claim if was_listed { @is_indexed(language, @removed) }
+
   var index = HashIndex.new(capacity, @records.size())
-  for folder, tables in @tables {
-    for offset in tables[Int(language)].offsets(@records) {
-      for_each_hash(
-        folder,
-        HashedName(@record(offset).name(language)),
-        hash => index.add(hash, offset),
-      )
+  for folder in 0..@tables.size {
+    invariant if was_listed { index.is_valid() }
+    invariant every hash: u64 {
+      every offset: Size {
+        if was_listed {
+          index.count(hash, offset)
+            == if @records.folder(offset) < folder {
+              due(@records, @removed, language, hash, offset)
+            } else {
+              0
+            }
+        }
+      }
     }
+
+    @index_folder(edit index, folder, language)
   }
 
   @indexes[Int(language)] = index
 }
 
-fn Group.compact(edit self) {
-  relocation = @records.close_up(@removed.take())
-  @garbage = 0
-  for language in Language.all {
-    side = Int(language)
-    for edit tables in @tables { tables[side].relocate(relocation) }
+inline fn Group.index_folder(self, edit index: HashIndex, folder: Member, language: Language) {
+  spec is_ready = @has_valid_records()
+    and @is_listed(language, @removed)
+    and (old index).is_valid()
+    and folder < @tables.size
 
-    @rebuild_index(language, @indexes[side].size * 3 / 2)
+  claim if is_ready { index.is_valid() }
+  claim every hash: u64 {
+    every offset: Size {
+      if is_ready {
+        index.count(hash, offset)
+          == (old index).count(hash, offset)
+            + if @has_at(folder, offset) {
+              due(@records, @removed, language, hash, offset)
+            } else {
+              0
+            }
+      }
+    }
+  }
+
+  table = @tables[folder][Int(language)]
+  proof if is_ready { a_listing_has_its_folder(self, folder, language) }
+  spec listing = table.listing()
+  spec var done = 0
+  for offset in table.offsets(@records) {
+    invariant 0 <= done <= listing.size and _rest.remaining() == listing[done..]
+    invariant if is_ready { index.is_valid() }
+    invariant every hash: u64 {
+      every each: Size {
+        if is_ready {
+          index.count(hash, each)
+            == (old index).count(hash, each)
+              + if listing[..done].has(each) {
+                due(@records, @removed, language, hash, each)
+              } else {
+                0
+              }
+        }
+      }
+    }
+
+    prove done < listing.size and offset == listing[done]
+    prove if is_ready { @has_at(folder, offset) and not listing[..done].has(offset) }
+    add_hashes(edit index, folder, HashedName(@records.at(offset).name(language)), offset)
+    prove every each: Size {
+      listing[..done + 1].has(each) == (listing[..done].has(each) or each == offset)
+    }
+
+    spec done += 1
   }
 }
 
-// Whether either of the names, counting a fallback, finds any entry but the replaced one.
-spec fn Group.is_taken(self, folder: Member, fields: Fields, replaced: Size?) -> Bool {
-  in_english = @find_in_table(folder, :english, fields.name(:english))
-  in_french = @find_in_table(folder, :french, fields.name(:french))
-  (in_english is not none and in_english != replaced)
-    or (in_french is not none and in_french != replaced)
+fn Group.compact(edit self) {
+  spec was_valid = (old self).is_valid()
+
+  claim if was_valid { @is_valid() and @keeps_first(old self) }
+  claim every folder: Int {
+    every item: Item {
+      not was_valid or @holds(folder, item) == (old self).holds(folder, item)
+    }
+  }
+
+  moves = @records.close_up(@removed.take())
+  @garbage = 0
+  relocate_tables(edit @tables, moves)
+  proof if was_valid { closing_up_keeps_the_entries(old self, self, moves) }
+  spec relocated = self
+  @rebuild_index(:english, @indexes[0].size * 3 / 2)
+  @rebuild_index(:french, @indexes[1].size * 3 / 2)
+  prove every folder: Int {
+    every item: Item { @holds(folder, item) == relocated.holds(folder, item) }
+  }
+}
+
+fn relocate_tables(edit tables: [[SlotTable; 2]], moves: Relocation) {
+  claim every folder in 0..tables.size {
+    are_relocated(tables[folder], (old tables)[folder], moves)
+  }
+
+  for folder in 0..tables.size {
+    invariant every i in 0..folder { are_relocated(tables[i], (old tables)[i], moves) }
+    invariant every i in folder..tables.size { identical(tables[i], (old tables)[i]) }
+
+    tables[folder][0].relocate(moves)
+    tables[folder][1].relocate(moves)
+  }
+}
+
+// Whether either of the names, counting a fallback, finds an entry in the tables.
+spec fn Group.do_tables_have(self, folder: Member, fields: Fields) -> Bool {
+  @find_in_table(folder, :english, fields.name(:english)) is not none
+    or @find_in_table(folder, :french, fields.name(:french)) is not none
 }

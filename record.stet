@@ -11,7 +11,7 @@
 part proofs/record
 
 import ./language { Language }
-import ./spelling { max_name_size }
+import ./spelling { key, max_name_size }
 
 // This many folders share a run of records.
 pub const group_size = 128
@@ -53,6 +53,13 @@ pub spec fn Item.own_name(self, language: Language) -> [u8] {
 // Each language shows the name that it was given, or else the other one.
 pub spec fn Item.name(self, language: Language) -> [u8] {
   if @own_name(language).is_empty() { @own_name(language.other()) } else { @own_name(language) }
+}
+
+pub spec fn Item.key(self, language: Language) -> [u8] { key(@name(language)) }
+
+// Whether the two would show the same name in either language, counting fallbacks.
+pub spec fn Item.clashes_with(self, other: Item) -> Bool {
+  @key(:english) == other.key(:english) or @key(:french) == other.key(:french)
 }
 
 pub spec fn Fields.item(self) -> Item {
@@ -193,7 +200,7 @@ pub spec fn Records.matches(self, offset: Size, before: Records, old_offset: Siz
 }
 
 pub fn Records.new() -> Records {
-  claim result.is_valid() and every offset: Size { not result.has(offset) }
+  claim result.size() == 0 and result.is_valid() and every offset: Size { not result.has(offset) }
 
   Records { text: "", capacity: 0, offsets: proof_only([]) }
 }
@@ -220,7 +227,7 @@ pub fn Records.push(edit self, folder: Member, fields: Fields) -> Size {
   // Each language shows the name that it was given, or else the other one.
   claim @at(result).name(:english) == fields.name(:english)
   claim @at(result).name(:french) == fields.name(:french)
-  claim @item(result) == fields.item() and @folder(result) == folder
+  claim result == (old self).size() and @item(result) == fields.item() and @folder(result) == folder
 
   // The others stay as they were.
   claim every offset: Size { @has(offset) == (offset == result or (old self).has(offset)) }

@@ -270,13 +270,7 @@ inline fn SlotTable.position_of(self, index: Int, initial: u8, offset: Size) -> 
 
 // Points each slot at where its record has moved to.
 pub fn SlotTable.relocate(edit self, moves: Relocation) {
-  claim if (old self).is_sorted() { @is_sorted() }
-  claim every slot: Slot { not (old self).has(slot) or @has(relocated(slot, moves)) }
-  claim every slot: Slot {
-    if @has(slot) {
-      any was: Slot { (old self).has(was) and slot == relocated(was, moves) }
-    }
-  }
+  claim @is_relocated(old self, moves)
 
   for index in 0..@rest.size + 1 {
     invariant @rest.size == (old self).rest.size
@@ -300,6 +294,17 @@ inline fn relocate_page(edit page: Page, moves: Relocation) {
 
     page.relocate(position, moves.new_offset(page.offset(position)))
   }
+}
+
+pub spec fn SlotTable.is_relocated(self, before: SlotTable, moves: Relocation) -> Bool {
+  opaque
+  (@is_sorted() or not before.is_sorted())
+    and (every slot: Slot { not before.has(slot) or @has(relocated(slot, moves)) })
+    and every slot: Slot {
+      if @has(slot) {
+        any was: Slot { before.has(was) and slot == relocated(was, moves) }
+      }
+    }
 }
 
 pub spec fn relocated(slot: Slot, moves: Relocation) -> Slot {
