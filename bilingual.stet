@@ -51,7 +51,10 @@ pub fn Volume.list(self, language: Language, path: Str) -> List<Entry> fails Pro
   folder = @folder_at(language, path)
   var entries = List<Entry>()
   entries.reserve_exact(@folders.size(folder))
-  @folders.for_each(folder, language, (place, _) => entries.push(Entry { record: @record(place) }))
+  for offset in @folders.offsets(folder, language) {
+    entries.push(Entry { record: @record(Place { folder, offset }) })
+  }
+
   entries
 }
 
@@ -285,12 +288,14 @@ fn Volume.push_entries(
   path_size: Size,
 ) {
   first = pending.size
-  @folders.for_each(folder, missing.other(), (place, found) => {
+  for offset in @folders.offsets(folder, missing.other()) {
+    place = Place { folder, offset }
+    found = @record(place)
     if (found.kind() == :folder) | (not found.has_name(missing)) {
       pending.push(Pending { place, parent_path_size: path_size })
       if found.node() is :folder(number) { @folders.prefetch_tables(number) }
     }
-  })
+  }
 
   pending[first..].reverse()
 }

@@ -3,12 +3,16 @@
 // Moving or renaming a folder changes the path of each folder in it. Those paths are all forgotten
 // at once, but are learned again only as fast as changes earn credit for the work. So however often
 // a large tree is moved, the average change costs little.
+part proofs/folders
+
 import ./group { Clash, Group }
 import ./hashing { HashedName, HashedPath }
 import ./known_paths { KnownPaths, root }
 import ./language { Language }
-import ./record { Fields, Member, Record, group_size }
+import ./record { Fields, Item, Member, Record, group_size }
+import ./slots { Offsets }
 import ./spelling
+import ./tree { Depth, Filing, Tree, filed, is_named, root_filing }
 
 // Reading through a folder's entries costs one credit for each.
 const credit_per_change = 64
@@ -23,6 +27,16 @@ pub type Folders {
   vacant: List<Size>,
   unexplored: Set<Size>,
   credit: Int,
+  own_filings: ProofOnly<List<Filing?>>,
+  depths: ProofOnly<List<Depth>>,
+}
+
+Folders is Equal {
+  fn equals(self, other: Folders) -> Bool {
+    (@groups == other.groups and @known == other.known)
+      and (@subfolder_counts == other.subfolder_counts and @vacant == other.vacant)
+      and (@unexplored == other.unexplored and @credit == other.credit)
+  }
 }
 
 // Where an entry's record is. It's good until an entry is removed, replaced or moved.
@@ -34,35 +48,99 @@ pub type Shortcut = found(Place) | absent | unknown_path
 // special case.
 pub const root_place = Place { folder: 0, offset: 0 }
 
+pub spec fn Folders.tree(self) -> Tree {
+  Tree { groups: @groups, own_filings: @own_filings, depths: @depths }
+}
+
+// Whether the folders make a tree, and the counts and the vacant numbers agree with it.
+pub spec fn Folders.is_valid(self) -> Bool { is_accounted_for(@tree(), @subfolder_counts, @vacant) }
+
+// Whether a place has one of the volume's filings.
+pub spec fn Folders.has_at(self, place: Place) -> Bool { is_at(@groups, place) }
+
+pub spec fn Folders.filing(self, place: Place) -> Filing {
+  Filing { folder: place.folder, item: item_at(@groups, place) }
+}
+
+// Whether `found` has the entry of a folder that goes by this name, or is none because none does.
+pub spec fn Folders.is_answer(
+  self,
+  folder: Size,
+  language: Language,
+  name: [u8],
+  found: Place?,
+) -> Bool {
+  if found is some(place) {
+    @has_at(place)
+      and @tree().has(@filing(place))
+      and @filing(place).goes_by(folder, language, name)
+  } else {
+    every filing: Filing {
+      not @tree().has(filing) or not filing.goes_by(folder, language, name)
+    }
+  }
+}
+
 pub fn Folders.new() -> Folders {
-  var folders = Folders {
-    groups: [],
-    known: KnownPaths.new(),
-    subfolder_counts: [],
-    vacant: [],
-    unexplored: Set(),
-    credit: 0,
+  claim if spelling.shortcuts_hold() {
+    result.is_valid()
+      and every filing: Filing { result.tree().has(filing) == (filing == root_filing()) }
   }
 
-  folders.open()
-  folders.add(root_place.folder, Fields { node: :folder(root), names: ["", ""] }) catch _ {
+  var group = Group.new()
+  group.add_member()
+  group.add_member()
+  group.add(root_place.folder, Fields { node: :folder(root), names: ["", ""] }) catch _ {
     panic("nothing clashes in an empty folder")
   }
 
+  folders = Folders {
+    groups: [group],
+    known: KnownPaths.new(),
+    subfolder_counts: [1, 0],
+    vacant: [],
+    unexplored: Set(),
+    credit: credit_per_change,
+    own_filings: proof_only([none, some(root_filing())]),
+    depths: proof_only([]),
+  }
+
+  prove if spelling.shortcuts_hold() {
+    every filing: Filing { folders.tree().has(filing) == (filing == root_filing()) }
+  }
+
+  prove if spelling.shortcuts_hold() { folders.tree().is_valid() }
   folders
 }
 
 // Returns the number that a new folder has to be given.
-pub fn Folders.next_number(self) -> Size { @vacant.last() else @subfolder_counts.size }
+pub fn Folders.next_number(self) -> Size {
+  claim if @is_valid() { result > root and @tree().filing_of(result) is none }
+
+  @vacant.last() else @subfolder_counts.size
+}
 
 pub fn Folders.size(self, folder: Size) -> Size { @group(folder).size(member(folder)) }
-pub fn Folders.is_empty(self, folder: Size) -> Bool { @group(folder).is_empty(member(folder)) }
+
+pub fn Folders.is_empty(self, folder: Size) -> Bool {
+  claim if @is_valid() { result == @tree().is_empty(folder) }
+
+  proof if @is_valid() { a_folder_is_in_its_group(@tree(), folder) }
+  @group(folder).is_empty(member(folder))
+}
 
 pub inline fn Folders.record(self, place: Place) -> Record {
+  claim result.item() == @filing(place).item
+  claim if @is_valid() and @has_at(place) { result.is_whole() and @tree().has(@filing(place)) }
+
+  proof if @is_valid() { a_folder_is_in_its_group(@tree(), place.folder) }
   @group(place.folder).record(place.offset)
 }
 
 pub inline fn Folders.find(self, folder: Size, language: Language, name: Str) -> Place? {
+  claim if @is_valid() { @is_answer(folder, language, name, result) }
+
+  proof if @is_valid() { a_folder_is_in_its_group(@tree(), folder) }
   if name.size > spelling.max_name_size { return none }
   Place { folder, offset: try @group(folder).find(member(folder), language, HashedName(name)) }
 }
@@ -97,12 +175,28 @@ pub inline fn Folders.find_by_path(
   :found(Place { folder, offset: offset else return :absent })
 }
 
-// Calls `visit` with each entry of a folder, in a language's alphabetical order.
-pub inline fn Folders.for_each(self, folder: Size, language: Language, visit: fn(Place, Record)) {
-  group = @group(folder)
-  for offset in group.offsets(member(folder), language) {
-    visit(Place { folder, offset }, group.record(offset))
-  }
+// Goes through the offsets of a folder's entries, in a language's alphabetical order.
+pub inline fn Folders.offsets(self, folder: Size, language: Language) -> Offsets {
+  claim if @is_valid() { @is_listing(folder, language, result.remaining()) }
+
+  proof if @is_valid() { a_folder_is_in_its_group(@tree(), folder) }
+  @group(folder).offsets(member(folder), language)
+}
+
+// Whether these are the offsets of all of a folder's entries, in order.
+pub spec fn Folders.is_listing(self, folder: Size, language: Language, offsets: [Size]) -> Bool {
+  (every offset in offsets { @has_at(Place { folder, offset }) })
+    and (every filing: Filing {
+      (@tree().has(filing) and filing.folder == folder)
+        == any offset in offsets { @filing(Place { folder, offset }) == filing }
+    })
+    and every j in 0..offsets.size {
+      every i in 0..j {
+        @filing(Place { folder, offset: offsets[i] }).item
+          .key(language)
+          .less(@filing(Place { folder, offset: offsets[j] }).item.key(language))
+      }
+    }
 }
 
 pub inline fn Folders.prefetch_tables(self, folder: Size) {
@@ -111,19 +205,50 @@ pub inline fn Folders.prefetch_tables(self, folder: Size) {
 
 // Adds an entry for a new file, or for a new folder that has the next number.
 pub fn Folders.add(edit self, parent: Size, fields: Fields) fails Clash {
-  @group(parent).add(member(parent), fields)
+  spec added = Filing { folder: parent, item: fields.item() }
+  spec was_valid = (old self).is_valid()
+    and (old self).tree().allows(none, added)
+    and if fields.node is :folder(number) { number == (old self).next_number() }
+
+  claim if fails { identical(self, old self) }
+  claim if was_valid { fails == (old self).tree().is_taken(added, none) }
+  claim if was_valid and succeeds {
+    @is_valid() and @tree().differs_by((old self).tree(), none, added)
+  }
+
+  add_to(edit @groups, parent, fields)
   if fields.node is :folder(folder) {
     @open()
     @subfolder_counts[parent] += 1
-    @learn_path(folder, parent, fields)
+    @depths = proof_only((old self).tree().deepened(folder, parent, @subfolder_counts.size))
+    @own_filings = proof_only(with_filing(@own_filings, folder, added))
   }
 
+  proof if was_valid { a_change_is_accounted_for(old self, self, none, added) }
+  if fields.node is :folder(folder) { @learn_path(folder, parent, fields) }
   @catch_up()
 }
 
 // Changes an entry's names, or the number of a file's contents.
 pub fn Folders.replace(edit self, place: Place, fields: Fields) fails Clash {
-  @group(place.folder).replace(member(place.folder), place.offset, fields)
+  spec before = (old self).filing(place)
+  spec after = Filing { folder: place.folder, item: fields.item() }
+  spec was_valid =
+    (old self).is_valid() and (old self).has_at(place) and (old self).tree().allows(before, after)
+
+  claim if fails { identical(self, old self) }
+  claim if was_valid { fails == (old self).tree().is_taken(after, before) }
+  claim if was_valid and succeeds {
+    @is_valid() and @tree().differs_by((old self).tree(), before, after)
+  }
+
+  replace_in(edit @groups, place, fields)
+  if fields.node is :folder(folder) {
+    @depths = proof_only((old self).tree().deepened(folder, place.folder, @subfolder_counts.size))
+    @own_filings = proof_only(with_filing(@own_filings, folder, after))
+  }
+
+  proof if was_valid { a_change_is_accounted_for(old self, self, before, after) }
   if fields.node is :folder(folder) {
     @forget_paths(folder)
     @learn_path(folder, place.folder, fields)
@@ -134,13 +259,33 @@ pub fn Folders.replace(edit self, place: Place, fields: Fields) fails Clash {
 
 // Moves an entry to another folder, which mustn't be inside it.
 pub fn Folders.move(edit self, place: Place, target: Size) fails Clash {
+  spec before = (old self).filing(place)
+  spec after = Filing { folder: target, item: before.item }
+  spec was_valid = (old self).is_valid()
+    and (old self).has_at(place)
+    and (old self).tree().allows(before, after)
+    and target != place.folder
+
+  claim if fails { identical(self, old self) }
+  claim if was_valid { fails == (old self).tree().is_taken(after, none) }
+  claim if was_valid and succeeds {
+    @is_valid() and @tree().differs_by((old self).tree(), before, after)
+  }
+
   text = copy @record(place).packed()
   fields = Record { text }.fields()
-  @group(target).add(member(target), fields)
-  @group(place.folder).remove(member(place.folder), place.offset)
+  prove if was_valid { fields.item() == before.item }
+  add_to(edit @groups, target, fields)
+  remove_from(edit @groups, place)
   if fields.node is :folder(folder) {
     @subfolder_counts[place.folder] -= 1
     @subfolder_counts[target] += 1
+    @depths = proof_only((old self).tree().deepened(folder, target, @subfolder_counts.size))
+    @own_filings = proof_only(with_filing(@own_filings, folder, after))
+  }
+
+  proof if was_valid { a_change_is_accounted_for(old self, self, before, after) }
+  if fields.node is :folder(folder) {
     @forget_paths(folder)
     @learn_path(folder, target, fields)
   }
@@ -150,22 +295,114 @@ pub fn Folders.move(edit self, place: Place, target: Size) fails Clash {
 
 // Removes the entry of a file or of an empty folder.
 pub fn Folders.remove(edit self, place: Place) {
-  if @record(place).node() is :folder(folder) {
-    @subfolder_counts[place.folder] -= 1
-    @forget_paths(folder)
-    @vacant.push(folder)
+  spec removed = (old self).filing(place)
+  spec was_valid =
+    (old self).is_valid() and (old self).has_at(place) and (old self).tree().allows(removed, none)
+
+  claim if was_valid {
+    @is_valid() and @tree().differs_by((old self).tree(), removed, none)
   }
 
-  @group(place.folder).remove(member(place.folder), place.offset)
+  node = @record(place).node()
+  remove_from(edit @groups, place)
+  if node is :folder(folder) {
+    @subfolder_counts[place.folder] -= 1
+    @vacant.push(folder)
+    @own_filings = proof_only(with_filing(@own_filings, folder, none))
+  }
+
+  proof if was_valid { a_change_is_accounted_for(old self, self, removed, none) }
+  if node is :folder(folder) { @forget_paths(folder) }
   @catch_up()
+}
+
+inline fn add_to(edit groups: [Group], folder: Size, fields: Fields) fails Clash {
+  spec added = Filing { folder, item: fields.item() }
+
+  claim if fails { identical(groups, old groups) }
+  claim if are_valid(old groups) { fails == bare(old groups).is_taken(added, none) }
+  claim if are_valid(old groups) and succeeds {
+    are_valid(groups)
+      and bare(groups).differs_by(bare(old groups), none, added)
+      and every place: Place {
+        if is_at(old groups, place) {
+          is_at(groups, place) and item_at(groups, place) == item_at(old groups, place)
+        }
+      }
+  }
+
+  proof if folder / group_size < groups.size {
+    tree.a_group_knows_what_is_taken(bare(groups), added, none)
+  }
+
+  groups[folder / group_size].add(member(folder), fields)
+  proof if are_valid(old groups) {
+    tree.a_group_changes_its_filings(bare(old groups), bare(groups), folder, none, added.item)
+  }
+}
+
+inline fn replace_in(edit groups: [Group], place: Place, fields: Fields) fails Clash {
+  spec before = Filing { folder: place.folder, item: item_at(old groups, place) }
+  spec after = Filing { folder: place.folder, item: fields.item() }
+  spec was_valid = are_valid(old groups) and is_at(old groups, place) and before != root_filing()
+
+  claim if fails { identical(groups, old groups) }
+  claim if was_valid { fails == bare(old groups).is_taken(after, before) }
+  claim if was_valid and succeeds {
+    are_valid(groups) and bare(groups).differs_by(bare(old groups), before, after)
+  }
+
+  proof if was_valid {
+    tree.a_group_knows_what_is_taken(bare(groups), after, before.item)
+  }
+
+  groups[place.folder / group_size].replace(member(place.folder), place.offset, fields)
+  proof if was_valid {
+    tree.a_group_changes_its_filings(
+      bare(old groups),
+      bare(groups),
+      place.folder,
+      before.item,
+      after.item,
+    )
+  }
+}
+
+inline fn remove_from(edit groups: [Group], place: Place) {
+  spec removed = Filing { folder: place.folder, item: item_at(old groups, place) }
+  spec was_valid = are_valid(old groups) and is_at(old groups, place) and removed != root_filing()
+
+  claim if was_valid {
+    are_valid(groups) and bare(groups).differs_by(bare(old groups), removed, none)
+  }
+
+  groups[place.folder / group_size].remove(member(place.folder), place.offset)
+  proof if was_valid {
+    tree.a_group_changes_its_filings(
+      bare(old groups),
+      bare(groups),
+      place.folder,
+      removed.item,
+      none,
+    )
+  }
 }
 
 // Starts an empty folder, with the next number.
 fn Folders.open(edit self) {
+  claim if are_valid(old @groups) { are_valid(@groups) }
+  claim bare(@groups).differs_by(bare(old @groups), none, none)
+  claim if (old @vacant).is_empty() {
+    @vacant.is_empty() and @subfolder_counts == old @subfolder_counts + [0]
+  } else {
+    @vacant == (old @vacant)[..(old @vacant).size - 1]
+      and @subfolder_counts == old @subfolder_counts
+  }
+
   if @vacant.pop() is not none { return }
   folder = @subfolder_counts.size
   if member(folder) == 0 { @groups.push(Group.new()) }
-  @group(folder).add_member()
+  @groups[folder / group_size].add_member()
   @subfolder_counts.push(0)
 }
 
@@ -211,9 +448,10 @@ fn Folders.read_subfolders(edit self, folder: Size) -> List<Place> {
   if @subfolder_counts[folder] == 0 { return [] }
   var places = List<Place>()
   @credit -= @size(folder)
-  @for_each(folder, :english, (place, record) => {
-    if record.kind() == :folder { places.push(place) }
-  })
+  for offset in @offsets(folder, :english) {
+    place = Place { folder, offset }
+    if @record(place).kind() == :folder { places.push(place) }
+  }
 
   places
 }

@@ -1,0 +1,142 @@
+// Why the folders' counts, numbers and kept paths stay in step with the tree.
+part of folders
+
+spec fn is_at(groups: [Group], place: Place) -> Bool {
+  opaque
+  groups.get(place.folder / group_size) is some(group)
+    and group.has_at(place.folder % group_size, place.offset)
+}
+
+spec fn item_at(groups: [Group], place: Place) -> Item {
+  opaque
+  if groups.get(place.folder / group_size) is some(group) {
+    group.item(place.offset)
+  } else {
+    root_filing().item
+  }
+}
+
+// A tree of which only `has` is wanted.
+spec fn bare(groups: [Group]) -> Tree { Tree { groups, own_filings: [], depths: [] } }
+
+spec fn are_valid(groups: [Group]) -> Bool {
+  spelling.shortcuts_hold()
+    and (every i in 0..groups.size { groups[i].is_valid() })
+    and is_at(groups, root_place)
+    and item_at(groups, root_place) == root_filing().item
+}
+
+spec fn is_in(filing: Filing?, folder: Int) -> Bool {
+  filing is some(given) and given.folder == folder
+}
+
+spec fn is_accounted_for(tree: Tree, subfolder_counts: [Size], vacant: [Size]) -> Bool {
+  opaque
+  tree.is_valid()
+    and are_valid(tree.groups)
+    and tree.own_filings.size == subfolder_counts.size
+    and (every folder in 0..subfolder_counts.size {
+      subfolder_counts[folder] == tree.own_filings.count(filing => is_in(filing, folder))
+    })
+    and (every folder in vacant {
+      root < folder < subfolder_counts.size and tree.filing_of(folder) is none
+    })
+    and every j in 0..vacant.size {
+      every i in 0..j { vacant[i] != vacant[j] }
+    }
+}
+
+spec fn with_filing(filings: [Filing?], folder: Size, filing: Filing?) -> [Filing?] {
+  if folder < filings.size { filings.with_item_at(folder, filing) } else { filings + [filing] }
+}
+
+proof fn a_folder_is_in_its_group(tree: Tree, folder: Size) {
+  require tree.is_valid()
+  claim if tree.groups.get(folder / group_size) is some(group) {
+    group.is_valid()
+      and (every item: Item {
+        tree.has(Filing { folder, item }) == group.holds(folder % group_size, item)
+      })
+      and every offset: Size {
+        is_at(tree.groups, Place { folder, offset }) == group.has_at(folder % group_size, offset)
+          and item_at(tree.groups, Place { folder, offset }) == group.item(offset)
+          and if group.has_at(folder % group_size, offset) {
+            tree.has(Filing { folder, item: group.item(offset) })
+          }
+      }
+  }
+}
+
+// How much a filing adds to a folder's count of subfolders.
+spec fn subfolders_in(filing: Filing?, folder: Int) -> Int {
+  Int(tree.number_of(filing) is not none and is_in(filing, folder))
+}
+
+// Whether the fields beside the groups have followed a change.
+spec fn has_followed(before: Folders, after: Folders, lost: Filing?, gained: Filing?) -> Bool {
+  if gained is some(now) and now.item.node is :folder(number) {
+    after.own_filings == with_filing(before.own_filings, number, now)
+      and after.depths == before.tree().deepened(number, now.folder, after.subfolder_counts.size)
+      and after.subfolder_counts.size == after.own_filings.size
+      and if lost is not none {
+        after.vacant == before.vacant
+      } else if before.vacant.last() is some(last) {
+        number == last and after.vacant == before.vacant[..before.vacant.size - 1]
+      } else {
+        number == before.subfolder_counts.size and after.vacant.is_empty()
+      }
+  } else {
+    after.depths == before.depths
+      and after.subfolder_counts.size == before.subfolder_counts.size
+      and if tree.number_of(lost) is some(number) {
+        after.own_filings == with_filing(before.own_filings, number, none)
+          and after.vacant == before.vacant + [number]
+      } else {
+        after.own_filings == before.own_filings and after.vacant == before.vacant
+      }
+  }
+}
+
+proof fn a_change_is_accounted_for(
+  before: Folders,
+  after: Folders,
+  lost: Filing?,
+  gained: Filing?,
+) {
+  require before.is_valid(),
+    before.tree().allows(lost, gained),
+    has_followed(before, after, lost, gained)
+  require are_valid(after.groups), bare(after.groups).differs_by(bare(before.groups), lost, gained)
+  require every folder in 0..after.subfolder_counts.size {
+    after.subfolder_counts[folder]
+      == (before.subfolder_counts.get(folder) else 0)
+        + subfolders_in(gained, folder)
+        - subfolders_in(lost, folder)
+  }
+
+  claim after.is_valid() and after.tree().differs_by(before.tree(), lost, gained)
+  claim after.tree().has_followed(before.tree(), lost, gained)
+
+  only_the_groups_hold_filings(before.tree())
+  only_the_groups_hold_filings(after.tree())
+  prove before.tree().is_valid() and before.own_filings.size == before.subfolder_counts.size
+  if lost is some(was) { prove before.tree().is_in_order(was) }
+  prove after.tree().has_followed(before.tree(), lost, gained)
+  tree.an_allowed_change_keeps_a_tree(before.tree(), after.tree(), lost, gained)
+  prove every i in 0..before.own_filings.size {
+    not is_in(before.own_filings[i], before.own_filings.size)
+  } by {
+    if before.tree().filing_of(i) is some(own) { prove before.tree().is_in_order(own) }
+  }
+
+  prove every folder in 0..after.subfolder_counts.size {
+    after.subfolder_counts[folder] == after.own_filings.count(filing => is_in(filing, folder))
+  } by {
+    prove (before.subfolder_counts.get(folder) else 0)
+      == before.own_filings.count(filing => is_in(filing, folder))
+  }
+}
+
+proof fn only_the_groups_hold_filings(tree: Tree) {
+  claim every filing: Filing { bare(tree.groups).has(filing) == tree.has(filing) }
+}

@@ -1,0 +1,183 @@
+// Why changes keep a volume a tree, and why its paths lead where they should.
+part of tree
+
+// Whether one group has changed as `Group.differs_by` says, and the others not at all.
+pub spec fn Tree.has_one_change(
+  self,
+  before: Tree,
+  folder: Size,
+  lost: Item?,
+  gained: Item?,
+) -> Bool {
+  at = folder / group_size
+  @groups.size == before.groups.size
+    and at < @groups.size
+    and @groups[at].differs_by(before.groups[at], folder % group_size, lost, gained)
+    and every i in 0..@groups.size { i == at or identical(@groups[i], before.groups[i]) }
+}
+
+pub spec fn filed(folder: Size, item: Item?) -> Filing? {
+  if item is some(given) { Filing { folder, item: given } } else { none }
+}
+
+pub proof fn a_group_changes_its_filings(
+  before: Tree,
+  after: Tree,
+  folder: Size,
+  lost: Item?,
+  gained: Item?,
+) {
+  require after.has_one_change(before, folder, lost, gained)
+  claim after.differs_by(before, filed(folder, lost), filed(folder, gained))
+}
+
+pub proof fn a_group_knows_what_is_taken(tree: Tree, wanted: Filing, replaced: Item?) {
+  require wanted.folder / group_size < tree.groups.size
+  claim tree.is_taken(wanted, filed(wanted.folder, replaced))
+    == tree.groups[wanted.folder / group_size].is_taken(
+      wanted.folder % group_size,
+      wanted.item,
+      replaced,
+    )
+
+  prove every item: Item {
+    tree.has(Filing { folder: wanted.folder, item })
+      == tree.groups[wanted.folder / group_size].holds(wanted.folder % group_size, item)
+  }
+}
+
+pub spec fn number_of(filing: Filing?) -> Size? {
+  if filing is some(given) and given.item.node is :folder(number) { number } else { none }
+}
+
+// Whether `own_filings` has followed a change.
+pub spec fn Tree.has_followed(self, before: Tree, lost: Filing?, gained: Filing?) -> Bool {
+  every folder: Size {
+    @filing_of(folder)
+      == if folder == number_of(gained) {
+        gained
+      } else if folder == number_of(lost) {
+        none
+      } else {
+        before.filing_of(folder)
+      }
+  }
+}
+
+// The depths once a folder has been put in `parent`, with all that it holds.
+pub spec fn Tree.deepened(self, top: Size, parent: Size, count: Size) -> [Depth] {
+  opaque
+
+  claim result.size == count
+  claim every folder in 0..count {
+    result[folder].value
+      == @depth(folder) + if @is_within(folder, top) { @depth(parent) + 1 } else { 0 }
+  }
+
+  range_list(0, count).map(folder => Depth {
+    value: if 0 <= folder < count {
+      @depth(folder) + if @is_within(folder, top) { @depth(parent) + 1 } else { 0 }
+    } else {
+      0
+    },
+  })
+}
+
+// Whether a change leaves nothing in a folder that's gone, and puts no folder inside itself.
+pub spec fn Tree.allows(self, lost: Filing?, gained: Filing?) -> Bool {
+  (if lost is some(was) { @has(was) and was != root_filing() })
+    and (if gained is some(now) { is_named(now.item) and @filing_of(now.folder) is not none })
+    and if gained is some(now) and now.item.node is :folder(number) {
+      if lost is none {
+        number > root and @filing_of(number) is none
+      } else {
+        number_of(lost) == number and not @is_within(now.folder, number)
+      }
+    } else if number_of(lost) is some(number) {
+      gained is none and @is_empty(number)
+    } else {
+      true
+    }
+}
+
+pub proof fn a_folder_is_no_deeper_than_its_contents(tree: Tree, folder: Size, top: Size) {
+  require tree.is_within(folder, top)
+  decreases tree.depth(folder)
+  claim tree.depth(top) <= tree.depth(folder)
+
+  if folder != top and tree.filing_of(folder) is some(own) {
+    a_folder_is_no_deeper_than_its_contents(tree, own.folder, top)
+  }
+}
+
+pub proof fn nothing_is_within_a_missing_folder(tree: Tree, folder: Size, top: Size) {
+  require tree.is_valid(), tree.filing_of(folder) is not none, tree.filing_of(top) is none, top != 0
+  decreases tree.depth(folder)
+  claim not tree.is_within(folder, top)
+
+  if folder != root and tree.filing_of(folder) is some(own) {
+    prove tree.has(own) and tree.is_in_order(own)
+    nothing_is_within_a_missing_folder(tree, own.folder, top)
+  }
+}
+
+pub proof fn an_allowed_change_keeps_a_tree(
+  before: Tree,
+  after: Tree,
+  lost: Filing?,
+  gained: Filing?,
+) {
+  require before.is_valid(),
+    before.allows(lost, gained),
+    every i in 0..after.groups.size { after.groups[i].is_valid() }
+  require after.differs_by(before, lost, gained), after.has_followed(before, lost, gained)
+  require if gained is some(now) and now.item.node is :folder(number) {
+    after.own_filings.size <= 1 << 56
+      and before.own_filings.size <= after.own_filings.size
+      and after.depths == before.deepened(number, now.folder, after.own_filings.size)
+  } else {
+    after.depths == before.depths
+  }
+
+  claim after.is_valid()
+
+  if lost is some(was) { prove before.is_in_order(was) }
+  prove after.filing_of(0) is none and after.filing_of(root) == root_filing()
+  if gained is some(now) and now.item.node is :folder(number) {
+    if lost is none {
+      nothing_is_within_a_missing_folder(before, now.folder, number)
+    }
+
+    prove every folder: Size {
+      if after.filing_of(folder) is not none {
+        after.depth(folder)
+          == before.depth(folder)
+            + if before.is_within(folder, number) { before.depth(now.folder) + 1 } else { 0 }
+      }
+    }
+
+    prove after.is_in_order(now)
+    prove every filing: Filing {
+      if before.has(filing) and filing != lost { after.is_in_order(filing) }
+    } by {
+      prove before.is_in_order(filing)
+      if filing.item.node is :folder(inner) and inner != root {
+        prove inner != number
+        prove before.is_within(inner, number) == before.is_within(filing.folder, number)
+      }
+    }
+  } else {
+    prove every filing: Filing {
+      if before.has(filing) and filing != lost { after.is_in_order(filing) }
+    } by {
+      prove before.is_in_order(filing)
+    }
+  }
+
+  prove every filing: Filing { not after.has(filing) or after.is_in_order(filing) }
+  prove every folder: Size {
+    if after.filing_of(folder) is some(filing) {
+      after.has(filing) and filing.item.node == :folder(folder)
+    }
+  }
+}

@@ -1,0 +1,110 @@
+// A volume as claims see it: a set of filings, each of which puts one item in one folder.
+//
+// Nothing here is compiled. A path is resolved a name at a time, with no index and no kept path.
+part proofs/tree
+
+import ./group { Group }
+import ./known_paths { root }
+import ./language { Language }
+import ./record { Item, Node, group_size }
+import ./spelling
+
+pub spec data Filing { folder: Size, item: Item }
+
+// `own_filings` has, by its number, the filing of each folder that exists.
+pub spec data Tree { groups: List<Group>, own_filings: List<Filing?>, depths: List<Depth> }
+
+// A folder's is more than its parent's.
+pub spec data Depth { value: Int }
+
+pub spec fn root_filing() -> Filing {
+  Filing { folder: 0, item: Item { node: :folder(root), english: [], french: [] } }
+}
+
+pub spec fn Filing.goes_by(self, folder: Size, language: Language, name: [u8]) -> Bool {
+  @folder == folder
+    and name.size <= spelling.max_name_size
+    and @item.key(language) == spelling.key(name)
+}
+
+pub spec fn Tree.has(self, filing: Filing) -> Bool {
+  opaque
+  @groups.get(filing.folder / group_size) is some(group)
+    and group.holds(filing.folder % group_size, filing.item)
+}
+
+pub spec fn Tree.filing_of(self, folder: Size) -> Filing? { @own_filings.get(folder) else none }
+
+pub spec fn Tree.depth(self, folder: Size) -> Int {
+  claim result >= 0
+
+  if @depths.get(folder) is some(depth) { max(0, depth.value) } else { 0 }
+}
+
+// Whether the filings make one tree. Each but the root's is named, and is in a folder that has a
+// filing of its own, nearer to the root.
+pub spec fn Tree.is_valid(self) -> Bool {
+  opaque
+  spelling.shortcuts_hold()
+    and (every i in 0..@groups.size { @groups[i].is_valid() })
+    and @filing_of(0) is none
+    and @filing_of(root) == root_filing()
+    and (every filing: Filing { not @has(filing) or @is_in_order(filing) })
+    and every folder: Size {
+      if @filing_of(folder) is some(filing) { @has(filing) and filing.item.node == :folder(folder) }
+    }
+}
+
+pub spec fn Tree.is_in_order(self, filing: Filing) -> Bool {
+  (filing == root_filing() or (is_named(filing.item) and @filing_of(filing.folder) is not none))
+    and if filing.item.node is :folder(number) {
+      @filing_of(number) == filing and (number == root or @depth(filing.folder) < @depth(number))
+    }
+}
+
+pub spec fn is_named(item: Item) -> Bool {
+  opaque
+  every language: Language {
+    0 < item.name(language).size <= spelling.max_name_size and not item.name(language).has('/')
+  }
+}
+
+// Whether the only change is that one filing was lost and one was gained. Either may be none.
+pub spec fn Tree.differs_by(self, before: Tree, lost: Filing?, gained: Filing?) -> Bool {
+  every filing: Filing {
+    @has(filing) == (filing == gained or (filing != lost and before.has(filing)))
+  }
+}
+
+// Whether a filing would clash with any other in its folder but the replaced one.
+pub spec fn Tree.is_taken(self, wanted: Filing, replaced: Filing?) -> Bool {
+  any other: Filing {
+    @has(other)
+      and other != replaced
+      and other.folder == wanted.folder
+      and other.item.clashes_with(wanted.item)
+  }
+}
+
+pub spec fn Tree.is_empty(self, folder: Size) -> Bool {
+  every filing: Filing { not @has(filing) or filing.folder != folder }
+}
+
+// Whether a folder is `top`, or is somewhere inside it.
+pub spec fn Tree.is_within(self, folder: Size, top: Size) -> Bool {
+  decreases @depth(folder)
+
+  folder == top
+    or (@filing_of(folder) is some(own)
+      and @depth(own.folder) < @depth(folder)
+      and @is_within(own.folder, top))
+}
+
+// A folder's path, spelled as the volume spells it. The root's is empty.
+pub spec fn Tree.folder_path(self, language: Language, folder: Size) -> [u8] {
+  decreases @depth(folder)
+
+  own = @filing_of(folder) else return []
+  if folder == root or @depth(own.folder) >= @depth(folder) { return [] }
+  @folder_path(language, own.folder) + "/" + own.item.name(language)
+}
