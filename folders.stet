@@ -53,7 +53,12 @@ pub spec fn Folders.tree(self) -> Tree {
 }
 
 // Whether the folders make a tree, and the counts and the vacant numbers agree with it.
-pub spec fn Folders.is_valid(self) -> Bool { is_accounted_for(@tree(), @subfolder_counts, @vacant) }
+pub spec fn Folders.is_a_tree(self) -> Bool {
+  is_accounted_for(@tree(), @subfolder_counts, @vacant)
+}
+
+// Whether they do, and no kept path is stale.
+pub spec fn Folders.is_valid(self) -> Bool { @is_a_tree() and are_fresh(@known, @tree(), []) }
 
 // Whether a place has one of the volume's filings.
 pub spec fn Folders.has_at(self, place: Place) -> Bool { is_at(@groups, place) }
@@ -110,12 +115,13 @@ pub fn Folders.new() -> Folders {
   }
 
   prove if spelling.shortcuts_hold() { folders.tree().is_valid() }
+  prove are_fresh(folders.known, folders.tree(), [])
   folders
 }
 
 // Returns the number that a new folder has to be given.
 pub fn Folders.next_number(self) -> Size {
-  claim if @is_valid() { result > root and @tree().filing_of(result) is none }
+  claim if @is_a_tree() { result > root and @tree().filing_of(result) is none }
 
   @vacant.last() else @subfolder_counts.size
 }
@@ -123,24 +129,24 @@ pub fn Folders.next_number(self) -> Size {
 pub fn Folders.size(self, folder: Size) -> Size { @group(folder).size(member(folder)) }
 
 pub fn Folders.is_empty(self, folder: Size) -> Bool {
-  claim if @is_valid() { result == @tree().is_empty(folder) }
+  claim if @is_a_tree() { result == @tree().is_empty(folder) }
 
-  proof if @is_valid() { a_folder_is_in_its_group(@tree(), folder) }
+  proof if @is_a_tree() { a_folder_is_in_its_group(@tree(), folder) }
   @group(folder).is_empty(member(folder))
 }
 
 pub inline fn Folders.record(self, place: Place) -> Record {
   claim result.item() == @filing(place).item
-  claim if @is_valid() and @has_at(place) { result.is_whole() and @tree().has(@filing(place)) }
+  claim if @is_a_tree() and @has_at(place) { result.is_whole() and @tree().has(@filing(place)) }
 
-  proof if @is_valid() { a_folder_is_in_its_group(@tree(), place.folder) }
+  proof if @is_a_tree() { a_folder_is_in_its_group(@tree(), place.folder) }
   @group(place.folder).record(place.offset)
 }
 
 pub inline fn Folders.find(self, folder: Size, language: Language, name: Str) -> Place? {
-  claim if @is_valid() { @is_answer(folder, language, name, result) }
+  claim if @is_a_tree() { @is_answer(folder, language, name, result) }
 
-  proof if @is_valid() { a_folder_is_in_its_group(@tree(), folder) }
+  proof if @is_a_tree() { a_folder_is_in_its_group(@tree(), folder) }
   if name.size > spelling.max_name_size { return none }
   Place { folder, offset: try @group(folder).find(member(folder), language, HashedName(name)) }
 }
@@ -158,6 +164,17 @@ pub inline fn Folders.find_by_path(
   name: Str,
   is_translating: Bool = false,
 ) -> Shortcut {
+  claim if result is :found(place) { @known.kept(language, place.folder) == parent }
+  claim if @is_a_tree() and result is :found(place) {
+    @is_answer(place.folder, language, name, place)
+  }
+
+  claim if @is_a_tree() and result is :absent {
+    any folder: Size {
+      @known.kept(language, folder) == parent and @is_answer(folder, language, name, none)
+    }
+  }
+
   if name.size > spelling.max_name_size { return :unknown_path }
   hashed_path = HashedPath(parent)
   @known.prefetch_guess(language, hashed_path)
@@ -172,14 +189,16 @@ pub inline fn Folders.find_by_path(
   if is_translating { @known.prefetch_path(language.other(), folder) }
   offset = @group(folder).find(member(folder), language, hashed_name)
   if not @known.is_path_of(folder, language, parent) { return :unknown_path }
+  proof if @is_a_tree() { a_folder_is_in_its_group(@tree(), folder) }
+  prove if @is_a_tree() and offset is none { @is_answer(folder, language, name, none) }
   :found(Place { folder, offset: offset else return :absent })
 }
 
 // Goes through the offsets of a folder's entries, in a language's alphabetical order.
 pub inline fn Folders.offsets(self, folder: Size, language: Language) -> Offsets {
-  claim if @is_valid() { @is_listing(folder, language, result.remaining()) }
+  claim if @is_a_tree() { @is_listing(folder, language, result.remaining()) }
 
-  proof if @is_valid() { a_folder_is_in_its_group(@tree(), folder) }
+  proof if @is_a_tree() { a_folder_is_in_its_group(@tree(), folder) }
   @group(folder).offsets(member(folder), language)
 }
 
@@ -408,36 +427,101 @@ fn Folders.open(edit self) {
 
 // Learns a folder's path, or if there's no credit, leaves that for later.
 fn Folders.learn_path(edit self, folder: Size, parent: Size, fields: Fields) {
+  claim if (old self).is_valid()
+      and (old self).tree().filing_of(folder) == Filing { folder: parent, item: fields.item() } {
+    @is_valid()
+  }
+
   if @credit < 0 {
     @unexplored.add(parent)
-  } else if @known.learn(folder, parent, fields.shown_names()) and @subfolder_counts[folder] > 0 {
+  } else if learn(edit @known, folder, parent, fields, proof_only(@tree()))
+      and @subfolder_counts[folder] > 0 {
     @unexplored.add(folder)
   }
 }
 
+inline fn learn(
+  edit known: KnownPaths,
+  folder: Size,
+  parent: Size,
+  fields: Fields,
+  tree: ProofOnly<Tree>,
+) -> Bool {
+  claim if are_fresh(old known, tree, [])
+      and tree.filing_of(folder) == Filing { folder: parent, item: fields.item() } {
+    are_fresh(known, tree, [])
+  }
+
+  known.learn(folder, parent, fields.shown_names())
+}
+
 // Forgets the path of a folder, and of each folder in it.
 fn Folders.forget_paths(edit self, top: Size) {
+  spec was_valid = (old self).is_a_tree() and are_fresh(old @known, (old self).tree(), [top])
+
+  claim if was_valid { @is_valid() }
+
   var pending: List<Size> = [top]
   while pending.pop() is some(folder) {
-    if not @known.forget(folder) { continue }
-    for place in @read_subfolders(folder) { pending.push(folder_number(@record(place))) }
+    invariant if was_valid { are_fresh(@known, @tree(), pending) }
+
+    spec known = @known
+    spec rest = pending
+    if @known.forget(folder) { @push_subfolders(edit pending, folder) }
+    proof if was_valid {
+      forgetting_leaves_the_subfolders(known, @known, @tree(), folder, rest, pending)
+    }
+  }
+}
+
+inline fn Folders.push_subfolders(edit self, edit pending: List<Size>, parent: Size) {
+  claim every folder in old pending { pending.has(folder) }
+  claim every folder: Size {
+    if (old self).is_a_tree() and is_in(@tree().filing_of(folder), parent) { pending.has(folder) }
+  }
+
+  places = @read_subfolders(parent)
+  for done, place in places {
+    invariant every folder in old pending { pending.has(folder) }
+    invariant every i in 0..done {
+      if @is_a_tree() and @filing(places[i]).item.node is :folder(folder) { pending.has(folder) }
+    }
+
+    pending.push(folder_number(@record(place)))
   }
 }
 
 // Earns the credit for one change, and spends what it can on paths that are still to be learned.
 inline fn Folders.catch_up(edit self) {
+  claim if (old self).is_valid() { @is_valid() }
+
   @credit += credit_per_change
-  while not @unexplored.is_empty() and @credit > 0 { @explore_next() }
+  while not @unexplored.is_empty() and @credit > 0 {
+    invariant if (old self).is_valid() { @is_valid() }
+
+    @explore_next()
+  }
 }
 
 fn Folders.explore_next(edit self) {
+  claim if (old self).is_valid() { @is_valid() }
+
   parent = @unexplored.key_at(@unexplored.size - 1)
   @unexplored.swap_remove(parent)
   if @known.path(:english, parent) is none { return }
   for place in @read_subfolders(parent) {
+    invariant if (old self).is_valid() { @is_valid() }
+
     record = @groups[parent / group_size].record(place.offset)
+    proof if @is_a_tree() { a_folder_is_in_its_group(@tree(), parent) }
+    prove if @is_a_tree() {
+      record.is_whole()
+        and record.item() == @filing(place).item
+        and @tree().is_in_order(@filing(place))
+    }
+
     folder = folder_number(record)
-    if not @known.learn(folder, parent, record.fields().shown_names()) { continue }
+    if not learn(edit @known, folder, parent, record.fields(), proof_only(@tree())) { continue }
     @credit -= credit_per_path
     if @subfolder_counts[folder] > 0 { @unexplored.add(folder) }
   }
@@ -445,18 +529,56 @@ fn Folders.explore_next(edit self) {
 
 // Returns the places of a folder's subfolders, and pays for reading through it.
 fn Folders.read_subfolders(edit self, folder: Size) -> List<Place> {
-  if @subfolder_counts[folder] == 0 { return [] }
+  claim every place in result {
+    not @is_a_tree() or (place.folder == folder and @has_at(place))
+  }
+
+  claim every inner: Size {
+    if @is_a_tree() and is_in(@tree().filing_of(inner), folder) {
+      any place in result { @filing(place).item.node == :folder(inner) }
+    }
+  }
+
+  if @subfolder_counts[folder] == 0 {
+    prove if @is_a_tree() { @own_filings.count(filing => is_in(filing, folder)) == 0 }
+    return []
+  }
+
   var places = List<Place>()
   @credit -= @size(folder)
-  for offset in @offsets(folder, :english) {
+  offsets = @offsets(folder, :english)
+  spec listing = offsets.remaining()
+  spec var done = 0
+  for offset in offsets {
+    invariant 0 <= done <= listing.size and _rest.remaining() == listing[done..]
+    invariant every place in places {
+      not @is_a_tree() or (place.folder == folder and @has_at(place))
+    }
+
+    invariant every i in 0..done {
+      if @is_a_tree() and @filing(Place { folder, offset: listing[i] }).item.node is :folder(_) {
+        places.has(Place { folder, offset: listing[i] })
+      }
+    }
+
+    prove done < listing.size and offset == listing[done]
     place = Place { folder, offset }
     if @record(place).kind() == :folder { places.push(place) }
+    spec done += 1
+  }
+
+  prove every inner: Size {
+    if @is_a_tree() and @tree().filing_of(inner) is some(own) {
+      @tree().has(own) and own.item.node == :folder(inner)
+    }
   }
 
   places
 }
 
 fn folder_number(record: Record) -> Size {
+  claim if record.is_whole() { record.item().node == :folder(result) }
+
   :folder(number) = record.node() else panic("this is a folder's record")
   number
 }

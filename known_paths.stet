@@ -16,17 +16,44 @@ pub const root = 1
 // Both fields are by language, and each list of paths is by folder. A folder has both or neither.
 pub type KnownPaths { paths: [List<Text?>; 2], indexes: [HashIndex; 2] }
 
+pub spec fn KnownPaths.kept(self, language: Language, folder: Size) -> Text? {
+  opaque
+  @paths[Int(language)].get(folder) else none
+}
+
+pub spec fn KnownPaths.has(self, folder: Size) -> Bool { @kept(:english, folder) is not none }
+
+pub spec fn KnownPaths.differs_only_at(self, before: KnownPaths, folder: Size) -> Bool {
+  every language: Language {
+    every other: Size {
+      other == folder or @kept(language, other) == before.kept(language, other)
+    }
+  }
+}
+
 pub fn KnownPaths.new() -> KnownPaths {
+  claim every language: Language {
+    every folder: Size {
+      result.kept(language, folder) == if folder == root { some("") } else { none }
+    }
+  }
+
   paths: List<Text?> = [none, ""]
   KnownPaths { paths: [paths, paths], indexes: [HashIndex.new(0, 0), HashIndex.new(0, 0)] }
 }
 
 pub inline fn KnownPaths.path(self, language: Language, folder: Size) -> Str? {
+  claim result == @kept(language, folder)
+
   try try @paths[Int(language)].get(folder)
 }
 
 // Returns the folder that has exactly this path.
 pub inline fn KnownPaths.find(self, language: Language, path: Str) -> Size? {
+  claim if result is some(folder) {
+    @kept(language, folder) == path or (path.is_empty() and folder == root)
+  }
+
   if path.size > max_path_size { return none }
   @search(language, HashedPath(path), folder => @is_path_of(folder, language, path))
 }
@@ -49,6 +76,8 @@ pub inline fn KnownPaths.prefetch_path(self, language: Language, folder: Size) {
 }
 
 pub inline fn KnownPaths.is_path_of(self, folder: Size, language: Language, path: Str) -> Bool {
+  claim result == (@kept(language, folder) == path)
+
   @path(language, folder) is some(known) and scanning.is_same_path(path, known)
 }
 
@@ -68,6 +97,19 @@ inline fn KnownPaths.search(
 
 // Works out a folder's paths from its parent's. Returns false if they were known, or still aren't.
 pub simd fn KnownPaths.learn(edit self, folder: Size, parent: Size, names: [Str; 2]) -> Bool {
+  claim result or identical(self, old self)
+  claim if result {
+    not (old self).has(folder) and @differs_only_at(old self, folder)
+  }
+
+  claim every language: Language {
+    if result {
+      (old self).kept(language, parent) is some(above)
+        and @kept(language, folder) is some(path)
+        and path == above + "/" + names[Int(language)]
+    }
+  }
+
   if @path(:english, folder) is not none { return false }
   for language in Language.all {
     above = @path(language, parent) else return false
@@ -75,20 +117,41 @@ pub simd fn KnownPaths.learn(edit self, folder: Size, parent: Size, names: [Str;
   }
 
   for language in Language.all {
-    side = Int(language)
-    path = join(@path(language, parent) else panic("that was checked above"), names[side])
-    if not @indexes[side].has_room_for(folder) { @rebuild_index(language, folder) }
-    @indexes[side].add(hashing.of_path(path), folder)
-    @paths[side].grow_to(folder + 1, none)
-    @paths[side][folder] = path
+    above = @path(language, parent) else panic("that was checked above")
+    @keep(language, folder, join(above, names[Int(language)]))
   }
 
   true
 }
 
+inline fn KnownPaths.keep(edit self, language: Language, folder: Size, take path: Text) {
+  claim every each: Language {
+    every other: Size {
+      @kept(each, other)
+        == if each == language and other == folder {
+          some(path)
+        } else {
+          (old self).kept(each, other)
+        }
+    }
+  }
+
+  side = Int(language)
+  if not @indexes[side].has_room_for(folder) { @rebuild_index(language, folder) }
+  @indexes[side].add(hashing.of_path(path), folder)
+  @paths[side].grow_to(folder + 1, none)
+  @paths[side][folder] = path
+}
+
 // Returns false if the folder's paths weren't known.
 pub simd fn KnownPaths.forget(edit self, folder: Size) -> Bool {
   require folder != root
+  claim result == (old self).has(folder) and @differs_only_at(old self, folder)
+  claim if result {
+    every language: Language { @kept(language, folder) is none }
+  } else {
+    identical(self, old self)
+  }
 
   if @path(:english, folder) is none { return false }
   for side in 0..2 {
@@ -101,6 +164,8 @@ pub simd fn KnownPaths.forget(edit self, folder: Size) -> Bool {
 
 // Returns the path of something in a folder.
 pub inline fn join(folder_path: Str, name: Str) -> Text {
+  claim result == folder_path + "/" + name
+
   var path = ""
   path.reserve(folder_path.size + 1 + name.size)
   path.add(folder_path)

@@ -114,8 +114,16 @@ proof fn a_change_is_accounted_for(
         - subfolders_in(lost, folder)
   }
 
-  claim after.is_valid() and after.tree().differs_by(before.tree(), lost, gained)
+  require identical(after.known, before.known)
+  claim after.is_a_tree() and after.tree().differs_by(before.tree(), lost, gained)
   claim after.tree().has_followed(before.tree(), lost, gained)
+
+  // Only the path of a folder that was moved, renamed or removed can have gone stale.
+  claim are_fresh(
+    after.known,
+    after.tree(),
+    if tree.number_of(lost) is some(number) { [number] } else { [] },
+  )
 
   only_the_groups_hold_filings(before.tree())
   only_the_groups_hold_filings(after.tree())
@@ -123,6 +131,16 @@ proof fn a_change_is_accounted_for(
   if lost is some(was) { prove before.tree().is_in_order(was) }
   prove after.tree().has_followed(before.tree(), lost, gained)
   tree.an_allowed_change_keeps_a_tree(before.tree(), after.tree(), lost, gained)
+  prove every folder: Size {
+    if folder != tree.number_of(lost) { is_fresh(after.known, after.tree(), folder) }
+  } by {
+    prove is_fresh(before.known, before.tree(), folder)
+  }
+
+  if tree.number_of(lost) is some(number) {
+    prove is_fresh(before.known, before.tree(), number) and number != root
+  }
+
   prove every i in 0..before.own_filings.size {
     not is_in(before.own_filings[i], before.own_filings.size)
   } by {
@@ -139,4 +157,76 @@ proof fn a_change_is_accounted_for(
 
 proof fn only_the_groups_hold_filings(tree: Tree) {
   claim every filing: Filing { bare(tree.groups).has(filing) == tree.has(filing) }
+}
+
+// Whether a folder has no kept paths, or each is its parent's kept path and then its name.
+spec fn is_fresh(known: KnownPaths, tree: Tree, folder: Size) -> Bool {
+  opaque
+  every language: Language {
+    if folder == root {
+      known.kept(language, folder) == ""
+    } else if known.kept(language, folder) is some(path) {
+      known.has(folder)
+        and tree.filing_of(folder) is some(own)
+        and known.kept(language, own.folder) is some(above)
+        and path == above + "/" + own.item.name(language)
+    } else {
+      not known.has(folder)
+    }
+  }
+}
+
+spec fn are_fresh(known: KnownPaths, tree: Tree, suspects: [Size]) -> Bool {
+  opaque
+  every folder: Size {
+    is_fresh(known, tree, folder) or (suspects.has(folder) and known.has(folder) and folder != root)
+  }
+}
+
+proof fn forgetting_leaves_the_subfolders(
+  before: KnownPaths,
+  after: KnownPaths,
+  tree: Tree,
+  folder: Size,
+  rest: [Size],
+  pending: [Size],
+) {
+  require are_fresh(before, tree, rest + [folder]),
+    folder != root,
+    after.differs_only_at(before, folder)
+  require every each in rest { pending.has(each) }
+  require if before.has(folder) {
+    (every language: Language { after.kept(language, folder) is none }) and every inner: Size {
+      not is_in(tree.filing_of(inner), folder) or pending.has(inner)
+    }
+  } else {
+    identical(after, before)
+  }
+
+  claim are_fresh(after, tree, pending)
+
+  prove every each: Size {
+    if is_fresh(before, tree, each) and each != folder {
+      is_fresh(after, tree, each) or (pending.has(each) and after.has(each) and each != root)
+    }
+  }
+
+  prove is_fresh(after, tree, folder)
+}
+
+// A kept path is its folder's real path.
+pub proof fn a_kept_path_is_true(folders: Folders, language: Language, folder: Size) {
+  require folders.is_valid()
+  decreases folders.tree().depth(folder)
+  claim if folders.known.kept(language, folder) is some(path) {
+    folders.tree().filing_of(folder) is not none
+      and path == folders.tree().folder_path(language, folder)
+  }
+
+  prove is_fresh(folders.known, folders.tree(), folder) and folders.tree().is_valid()
+
+  if folder != root and folders.tree().filing_of(folder) is some(own) {
+    prove folders.tree().is_in_order(own)
+    a_kept_path_is_true(folders, language, own.folder)
+  }
 }
