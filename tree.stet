@@ -108,3 +108,51 @@ pub spec fn Tree.folder_path(self, language: Language, folder: Size) -> [u8] {
   if folder == root or @depth(own.folder) >= @depth(folder) { return [] }
   @folder_path(language, own.folder) + "/" + own.item.name(language)
 }
+
+pub spec fn Tree.path_of(self, language: Language, filing: Filing) -> [u8] {
+  if filing == root_filing() {
+    "/"
+  } else {
+    @folder_path(language, filing.folder) + "/" + filing.item.name(language)
+  }
+}
+
+// Whether this is what's at a path, however its names are spelled.
+pub spec fn Tree.finds(self, language: Language, path: [u8], filing: Filing) -> Bool {
+  if path == "/" {
+    filing == root_filing()
+  } else {
+    is_well_formed(path) and @leads_to(language, path, filing)
+  }
+}
+
+pub spec fn Tree.finds_folder(self, language: Language, path: [u8], folder: Size) -> Bool {
+  @filing_of(folder) is some(own) and @finds(language, path, own)
+}
+
+// Like `finds`, except that the root's path is empty.
+pub spec fn Tree.leads_to(self, language: Language, path: [u8], filing: Filing) -> Bool {
+  opaque
+
+  decreases path.size
+
+  if path.is_empty() { return filing == root_filing() }
+  slash = path.find_last('/') else return false
+  @has(filing)
+    and filing.goes_by(filing.folder, language, path[slash + 1..])
+    and @filing_of(filing.folder) is some(above)
+    and @leads_to(language, path[..slash], above)
+}
+
+pub spec fn Tree.leads_to_folder(self, language: Language, path: [u8], folder: Size) -> Bool {
+  @filing_of(folder) is some(own) and @leads_to(language, path, own)
+}
+
+// Whether a path has one or more names, each with one slash before it.
+pub spec fn is_well_formed(path: [u8]) -> Bool {
+  opaque
+  path.size >= 2
+    and path[0] == '/'
+    and path[path.size - 1] != '/'
+    and every i in 0..path.size - 1 { path[i] != '/' or path[i + 1] != '/' }
+}

@@ -181,3 +181,183 @@ pub proof fn an_allowed_change_keeps_a_tree(
     }
   }
 }
+
+pub proof fn a_name_makes_a_path(parent: [u8], name: [u8]) {
+  spec path = parent + "/" + name
+
+  require not name.has('/')
+
+  claim path.find_last('/') == parent.size
+    and path[..parent.size] == parent
+    and path[parent.size + 1..] == name
+  claim is_well_formed(path)
+    == (not name.is_empty() and (parent.is_empty() or is_well_formed(parent)))
+
+  prove every i in 0..parent.size { path[i] == parent[i] }
+  prove every i in parent.size + 1..path.size { path[i] != '/' }
+  prove path[parent.size] == '/'
+}
+
+pub proof fn no_two_filings_clash(tree: Tree, a: Filing, b: Filing) {
+  require tree.is_valid(),
+    tree.has(a),
+    tree.has(b),
+    a.folder == b.folder,
+    a.item.clashes_with(b.item)
+  claim a == b
+
+  group.entries_never_clash(
+    tree.groups[a.folder / group_size],
+    a.folder % group_size,
+    a.item,
+    b.item,
+  )
+}
+
+pub proof fn a_path_leads_to_one_filing(
+  tree: Tree,
+  language: Language,
+  path: [u8],
+  a: Filing,
+  b: Filing,
+) {
+  require tree.is_valid(), tree.leads_to(language, path, a), tree.leads_to(language, path, b)
+  decreases path.size
+  claim a == b and tree.has(a)
+
+  if path.find_last('/') is some(slash)
+      and tree.filing_of(a.folder) is some(above_a)
+      and tree.filing_of(b.folder) is some(above_b) {
+    a_path_leads_to_one_filing(tree, language, path[..slash], above_a, above_b)
+    no_two_filings_clash(tree, a, b)
+  }
+}
+
+pub proof fn a_path_finds_one_filing(tree: Tree, language: Language, path: [u8], found: Filing) {
+  require tree.is_valid(), tree.finds(language, path, found)
+  claim tree.has(found) and tree.is_in_order(found) and (found == root_filing()) == (path == "/")
+  claim every other: Filing {
+    if tree.finds(language, path, other) { other == found }
+  } by {
+    if path != "/" {
+      a_path_leads_to_one_filing(tree, language, path, found, other)
+    }
+  }
+
+  prove tree.filing_of(0) is none and tree.filing_of(root) == root_filing()
+}
+
+pub proof fn the_last_name_decides(
+  tree: Tree,
+  language: Language,
+  parent: [u8],
+  name: [u8],
+  folder: Size,
+) {
+  require tree.is_valid(), tree.leads_to_folder(language, parent, folder), not name.has('/')
+  claim every filing: Filing {
+    tree.leads_to(language, parent + "/" + name, filing)
+      == (tree.has(filing) and filing.goes_by(folder, language, name))
+  }
+
+  a_name_makes_a_path(parent, name)
+  prove every other: Size {
+    if tree.leads_to_folder(language, parent, other) { other == folder }
+  } by {
+    if tree.filing_of(folder) is some(a) and tree.filing_of(other) is some(b) {
+      a_path_leads_to_one_filing(tree, language, parent, a, b)
+    }
+  }
+}
+
+pub proof fn a_path_goes_through_folders(
+  tree: Tree,
+  language: Language,
+  path: [u8],
+  end: Int,
+  filing: Filing,
+) {
+  require tree.leads_to(language, path, filing), 0 <= end < path.size, path[end] == '/'
+  decreases path.size
+  claim any folder: Size { tree.leads_to_folder(language, path[..end], folder) }
+
+  if path.find_last('/') is some(slash) and tree.filing_of(filing.folder) is some(above) {
+    prove tree.leads_to_folder(language, path[..slash], filing.folder)
+    if end < slash {
+      a_path_goes_through_folders(tree, language, path[..slash], end, above)
+      prove path[..slash][..end] == path[..end]
+    }
+  }
+}
+
+// If the first part of a path leads to a file or to nothing, then the whole leads to nothing.
+pub proof fn a_dead_end_is_final(
+  tree: Tree,
+  language: Language,
+  path: [u8],
+  end: Int,
+  found: Filing?,
+) {
+  require tree.is_valid(), 0 <= end < path.size, path[end] == '/', number_of(found) is none
+  require if found is some(file) {
+    tree.leads_to(language, path[..end], file)
+  } else {
+    every filing: Filing { not tree.leads_to(language, path[..end], filing) }
+  }
+
+  claim every filing: Filing {
+    if tree.leads_to(language, path, filing) { false }
+  } by {
+    a_path_goes_through_folders(tree, language, path, end, filing)
+    prove every folder: Size {
+      if tree.leads_to_folder(language, path[..end], folder) { false }
+    } by {
+      if found is some(file) and tree.filing_of(folder) is some(own) {
+        a_path_leads_to_one_filing(tree, language, path[..end], file, own)
+      }
+    }
+  }
+}
+
+pub proof fn a_folders_path_leads_to_it(tree: Tree, language: Language, folder: Size) {
+  spec path = tree.folder_path(language, folder)
+
+  require tree.is_valid(), tree.filing_of(folder) is not none
+  decreases tree.depth(folder)
+
+  claim tree.leads_to_folder(language, path, folder)
+  claim if folder == root { path.is_empty() } else { is_well_formed(path) and path.size >= 2 }
+
+  if folder != root and tree.filing_of(folder) is some(own) {
+    prove tree.has(own) and tree.is_in_order(own) and own != root_filing()
+    (above, name) = (tree.folder_path(language, own.folder), own.item.name(language))
+    prove path == above + "/" + name
+      and not name.has('/')
+      and 0 < name.size <= spelling.max_name_size
+    a_folders_path_leads_to_it(tree, language, own.folder)
+    a_name_makes_a_path(above, name)
+    the_last_name_decides(tree, language, above, name, own.folder)
+  }
+}
+
+// So nothing that's filed is ever out of reach, in either language.
+pub proof fn a_filings_path_finds_it(tree: Tree, language: Language, filing: Filing) {
+  require tree.is_valid(), tree.has(filing)
+  claim tree.finds(language, tree.path_of(language, filing), filing)
+  claim every other: Filing {
+    not tree.finds(language, tree.path_of(language, filing), other) or other == filing
+  }
+
+  claim (tree.path_of(language, filing) == "/") == (filing == root_filing())
+
+  if filing != root_filing() {
+    prove tree.is_in_order(filing)
+    (above, name) = (tree.folder_path(language, filing.folder), filing.item.name(language))
+    prove not name.has('/') and 0 < name.size <= spelling.max_name_size
+    a_folders_path_leads_to_it(tree, language, filing.folder)
+    a_name_makes_a_path(above, name)
+    the_last_name_decides(tree, language, above, name, filing.folder)
+  }
+
+  a_path_finds_one_filing(tree, language, tree.path_of(language, filing), filing)
+}
