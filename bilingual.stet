@@ -6,15 +6,18 @@
 
 pub module
 
+part proofs/bilingual
+
 import ./folders { Folders, Place, root_place }
 import ./group { Clash }
 import ./known_paths { root }
 import ./language as languages
 import ./pool { Pool }
 import ./problem
-import ./record { Fields, Node, Record }
+import ./record { Fields, Item, Node, Record }
 import ./scanning
-import ./spelling { Name }
+import ./spelling { Name, is_allowed }
+import ./tree { Filing, Tree, is_well_formed, root_filing }
 
 pub type Language = languages.Language
 pub type Kind = record.Kind
@@ -35,11 +38,27 @@ pub type Entry { record: Record }
 // path.
 type Pending { place: Place, parent_path_size: Size }
 
+// The volume as claims see it.
+spec fn Volume.tree(self) -> Tree { @folders.tree() }
+
+// Whether the folders make a tree, and each table, index and kept path agrees with it.
+spec fn Volume.is_valid(self) -> Bool { @folders.is_valid() }
+
 pub fn Volume.new() -> Volume { Volume { folders: Folders.new(), files: Pool.new() } }
 
 // Returns none if there's nothing at the path.
 pub simd fn Volume.lookup(self, language: Language, path: Str) -> Entry? fails Problem {
   from self
+  claim if @is_valid() { fails == not is_path(path) }
+  claim if @is_valid() and succeeds {
+    if result is some(entry) {
+      any filing: Filing {
+        @tree().finds(language, path, filing) and entry.shows(filing)
+      }
+    } else {
+      @tree().finds_nothing(language, path)
+    }
+  }
 
   Entry { record: @record(try @locate(language, path)) }
 }
@@ -47,12 +66,36 @@ pub simd fn Volume.lookup(self, language: Language, path: Str) -> Entry? fails P
 // Returns what's in a folder, in the language's alphabetical order.
 pub fn Volume.list(self, language: Language, path: Str) -> List<Entry> fails Problem {
   from self
+  claim if @is_valid() {
+    succeeds == any folder: Size { @tree().finds_folder(language, path, folder) }
+  }
+
+  claim if @is_valid() and succeeds {
+    any folder: Size {
+      @tree().finds_folder(language, path, folder)
+        and @tree().is_listed_as(folder, language, items_of(result))
+    }
+  }
 
   folder = @folder_at(language, path)
   var entries = List<Entry>()
   entries.reserve_exact(@folders.size(folder))
-  for offset in @folders.offsets(folder, language) {
+  offsets = @folders.offsets(folder, language)
+  spec listing = offsets.remaining()
+  for offset in offsets {
+    invariant entries.size <= listing.size and _rest.remaining() == listing[entries.size..]
+    invariant every i in 0..entries.size {
+      if @is_valid() {
+        entries[i].shows(@folders.filing(Place { folder, offset: listing[i] }))
+      }
+    }
+
+    prove entries.size < listing.size and offset == listing[entries.size]
     entries.push(Entry { record: @record(Place { folder, offset }) })
+  }
+
+  proof if @is_valid() {
+    offsets_list_a_folder(@folders, folder, language, listing, items_of(entries))
   }
 
   entries
@@ -111,9 +154,7 @@ pub fn Volume.move(edit self, language: Language, path: Str, destination: Str) f
 
   // Entries are compared, and not paths, since a path has many spellings.
   if @record(place).node() is :folder(moving) {
-    var is_inside = false
-    _ = @follow(language, destination, found => { is_inside |= found.node() == :folder(moving) })
-    if is_inside { fail :into_itself(path) }
+    if @passes_through(@trail(language, destination), moving) { fail :into_itself(path) }
   }
 
   @folders.move(place, target) catch clash { fail problem_of(clash) }
@@ -179,34 +220,63 @@ pub fn Volume.write_file(edit self, language: Language, path: Str, contents: [u8
 // Unlike other calls, it needs the path to be spelled as the volume spells it, since "/reports"
 // would come back as "/Reports". Pass a path that someone typed through `spell` first.
 pub simd fn Volume.translate(self, language: Language, path: Str) -> Text fails Problem {
+  claim if @is_valid() {
+    succeeds == any filing: Filing {
+      @tree().has(filing) and @tree().path_of(language, filing) == path
+    }
+  }
+
+  claim if @is_valid() and succeeds {
+    any filing: Filing {
+      @tree().has(filing)
+        and @tree().path_of(language, filing) == path
+        and @tree().path_of(language.other(), filing) == result
+    }
+  }
+
   if cut_name(path) is some((parent, name))
       and @folders.find_by_path(language, parent, name, is_translating: true) is :found(place)
       and @folders.known.path(language.other(), place.folder) is some(above)
       and scanning.is_same_name(name, @record(place).name_bytes(language)) {
+    proof if @is_valid() {
+      a_kept_path_starts_a_path(self, language, place)
+      a_kept_path_starts_a_path(self, language.other(), place)
+    }
+
     return known_paths.join(above, @record(place).name(language.other()))
   }
 
-  var spelled = "", translated = ""
-  _ = @follow(language, path, found => {
-    spelled.add("/{found.name(language)}")
-    translated.add("/{found.name(language.other())}")
-  }) else fail :missing(path)
+  prove every filing: Filing {
+    if @is_valid() and @tree().has(filing) and @tree().path_of(language, filing) == path {
+      @tree().finds(language, path, filing)
+        and every other: Filing { not @tree().finds(language, path, other) or other == filing }
+    }
+  } by {
+    tree.a_filings_path_finds_it(@tree(), language, filing)
+  }
 
-  if path == "/" { return path }
+  trail = @trail(language, path)
+  spelled = @path_along(trail, language)
   if spelled != path { fail :spelled_differently(spelled) }
-  translated
+  @path_along(trail, language.other())
 }
 
 // Returns a path as the volume spells it, in the same language.
 pub fn Volume.spell(self, language: Language, path: Str) -> Text fails Problem {
+  claim if @is_valid() { fails == @tree().finds_nothing(language, path) }
+  claim if @is_valid() and succeeds {
+    any filing: Filing {
+      @tree().finds(language, path, filing) and @tree().path_of(language, filing) == result
+    }
+  }
+
   place = @place_of(language, path)
   if @folders.known.path(language, place.folder) is some(above) {
+    proof if @is_valid() { a_kept_path_starts_a_path(self, language, place) }
     return known_paths.join(above, @record(place).name(language))
   }
 
-  var spelled = ""
-  _ = @follow(language, path, found => spelled.add("/{found.name(language)}"))
-  if path == "/" { path } else { spelled }
+  @path_along(@trail(language, path), language)
 }
 
 // Returns the path of everything that has no name in `missing`. Each folder comes before what it
@@ -232,10 +302,18 @@ pub fn Volume.untranslated(self, missing: Language) -> List<Text> {
   paths
 }
 
+spec fn Entry.shows(self, filing: Filing) -> Bool {
+  @record.is_whole() and @record.item() == filing.item
+}
+
 pub fn Entry.kind(self) -> Kind { @record.kind() }
 
 // Returns the entry's name in this language, or else its other one. The root's name is empty.
-pub fn Entry.name(self, language: Language) -> Str { @record.name(language) }
+pub fn Entry.name(self, language: Language) -> Str {
+  claim if @record.is_whole() { result == @record.item().name(language) }
+
+  @record.name(language)
+}
 
 // Returns false if the name that's shown in this language is a fallback.
 pub fn Entry.has_name(self, language: Language) -> Bool { @record.has_name(language) }
@@ -301,7 +379,23 @@ fn Volume.push_entries(
 }
 
 inline fn Volume.locate(self, language: Language, path: Str) -> Place? fails Problem {
+  claim if @is_valid() { fails == not is_path(path) }
+  claim if @is_valid() and succeeds { @is_answer(language, path, result) }
+
   if cut_name(path) is some((parent, name)) {
+    prove every folder: Size {
+      if @is_valid() and @folders.known.kept(language, folder) == parent {
+        is_well_formed(path) and path != "/" and every filing: Filing {
+          @tree().leads_to(language, path, filing)
+            == (@tree().has(filing) and filing.goes_by(folder, language, name))
+        }
+      }
+    } by {
+      a_kept_path_leads_to_its_folder(self, language, parent, folder)
+      tree.a_name_makes_a_path(parent, name)
+      tree.the_last_name_decides(@tree(), language, parent, name, folder)
+    }
+
     match @folders.find_by_path(language, parent, name) {
       :found(place) => return place
       :absent => return none
@@ -314,6 +408,9 @@ inline fn Volume.locate(self, language: Language, path: Str) -> Place? fails Pro
 
 // Follows a path from the end of its longest known part.
 simd fn Volume.locate_from_above(self, language: Language, path: Str) -> Place? fails Problem {
+  claim fails == not is_path(path)
+  claim if @is_valid() and succeeds { @is_answer(language, path, result) }
+
   check_path(path)
   if path == "/" { return root_place }
 
@@ -321,37 +418,146 @@ simd fn Volume.locate_from_above(self, language: Language, path: Str) -> Place? 
   loop {
     end = path.bytes[..end].find_last('/') else panic("a path starts with a slash")
     folder = @folders.known.find(language, path[..end]) else continue
-    return @descend(folder, language, path[end + 1..], _ => {})
+    proof if @is_valid() {
+      a_kept_path_leads_to_its_folder(self, language, path[..end], folder)
+    }
+
+    return @descend(folder, language, path, end)
   }
 }
 
-// Follows a path from the root, and calls `visit` with each entry that the path names.
-fn Volume.follow(self, language: Language, path: Str, visit: fn(Record)) -> Place? fails Problem {
+// Returns the place of each entry that a path names, from the top down.
+simd fn Volume.trail(self, language: Language, path: Str) -> List<Place> fails Problem {
+  claim if @is_valid() { fails == @tree().finds_nothing(language, path) }
+  claim if @is_valid() and succeeds {
+    @is_trail(result)
+      and @tree().finds(language, path, @end_of(result))
+      and @tree().has(@end_of(result))
+  }
+
   check_path(path)
-  if path == "/" { root_place } else { @descend(root, language, path[1..], visit) }
-}
+  var places = List<Place>(), node = Node.folder(root), start = 0
+  if path == "/" { return places }
+  while start < path.size {
+    invariant 0 <= start <= path.size and (start == path.size or path[start] == '/')
+    invariant if @is_valid() {
+      @is_trail(places) and @has_reached(language, path[..start], @end_of(places), node)
+    }
 
-// Follows names that have slashes between them, starting in a folder.
-simd fn Volume.descend(
-  self,
-  start: Size,
-  language: Language,
-  names: Str,
-  visit: fn(Record),
-) -> Place? {
-  var place: Place? = none, node = Node.folder(start)
-  for name in names.split('/') {
-    :folder(folder) = node else return none
-    next = try @folders.find(folder, language, name)
-    found = @record(next)
-    visit(found)
-    (place, node) = (next, found.node())
+    (place, end) =
+      @step(node, language, path, start, proof_only(@end_of(places))) else fail :missing(path)
+    places.push(place)
+    (node, start) = (@record(place).node(), end)
   }
 
-  place
+  places
+}
+
+// Returns the path that a trail has in a language.
+fn Volume.path_along(self, trail: [Place], language: Language) -> Text {
+  claim if @is_valid() and @is_trail(trail) { result == @tree().path_of(language, @end_of(trail)) }
+
+  if trail.is_empty() { return "/" }
+  var path = ""
+  for done, place in trail {
+    invariant if @is_valid() and @is_trail(trail) {
+      if done == 0 {
+        path.is_empty()
+      } else {
+        path == @tree().path_of(language, @folders.filing(trail[done - 1]))
+      }
+    }
+
+    proof if @is_valid() and @is_trail(trail) {
+      a_trail_follows_the_tree(self, trail, done, language)
+    }
+
+    path.push('/')
+    path.add(@record(place).name(language))
+  }
+
+  path
+}
+
+// Whether a trail goes through a folder, or ends at it.
+fn Volume.passes_through(self, trail: [Place], folder: Size) -> Bool {
+  trail.any(place => @record(place).node() == :folder(folder))
+}
+
+// Follows the rest of a path, whose first `known` bytes lead to a folder.
+simd fn Volume.descend(self, folder: Size, language: Language, path: Str, known: Size) -> Place? {
+  spec is_ready = @is_valid() and @tree().leads_to_folder(language, path[..known], folder)
+
+  proved require known < path.size and path[known] == '/' and is_well_formed(path)
+  claim if is_ready { @is_answer(language, path, result) }
+
+  var node = Node.folder(folder), start = known
+  spec var reached = @tree().filing_of(folder) else root_filing()
+  loop {
+    invariant start < path.size and path[start] == '/'
+    invariant if is_ready { @has_reached(language, path[..start], reached, node) }
+
+    (place, end) = try @step(node, language, path, start, proof_only(reached))
+    if end == path.size { return place }
+    (node, start) = (@record(place).node(), end)
+    spec reached = @folders.filing(place)
+  }
+}
+
+// Looks in `node` for the name after the slash at `start`, and also returns where that name ends.
+inline fn Volume.step(
+  self,
+  node: Node,
+  language: Language,
+  path: Str,
+  start: Size,
+  reached: ProofOnly<Filing>,
+) -> (Place, Size)? {
+  spec is_ready = @is_valid() and @has_reached(language, path[..start], reached, node)
+
+  proved require start < path.size and path[start] == '/'
+  claim if result is some((_, end)) {
+    start < end <= path.size and (end == path.size or path[end] == '/')
+  }
+
+  claim if is_ready and result is some((place, end)) {
+    @folders.has_at(place)
+      and node == :folder(place.folder)
+      and @has_reached(
+        language,
+        path[..end],
+        @folders.filing(place),
+        @folders.filing(place).item.node,
+      )
+  }
+
+  claim if is_ready and result is none {
+    every filing: Filing { not @tree().leads_to(language, path, filing) }
+  }
+
+  proof if is_ready and node is not :folder(_) {
+    tree.a_dead_end_is_final(@tree(), language, path, start, reached)
+  }
+
+  :folder(folder) = node else return none
+  end = start + 1 + path[start + 1..].find_or_end('/')
+  name = path[start + 1..end]
+  found = @folders.find(folder, language, name)
+  proof if is_ready {
+    prove @tree().is_in_order(reached) and path[..end] == path[..start] + "/" + name
+    tree.the_last_name_decides(@tree(), language, path[..start], name, folder)
+    if found is none and end < path.size {
+      tree.a_dead_end_is_final(@tree(), language, path, end, none)
+    }
+  }
+
+  (try found, end)
 }
 
 simd fn Volume.place_of(self, language: Language, path: Str) -> Place fails Problem {
+  claim if @is_valid() { fails == @tree().finds_nothing(language, path) }
+  claim if @is_valid() and succeeds { @is_answer(language, path, result) }
+
   @locate(language, path) else fail :missing(path)
 }
 
@@ -361,8 +567,25 @@ fn Volume.changeable_place(self, language: Language, path: Str) -> Place fails P
 }
 
 simd fn Volume.folder_at(self, language: Language, path: Str) -> Size fails Problem {
-  if not path.is_empty() and @folders.known.find(language, path) is some(folder) { return folder }
-  :folder(number) = @record(@place_of(language, path)).node() else fail :not_a_folder(path)
+  claim if @is_valid() and succeeds { @tree().finds_folder(language, path, result) }
+  claim if @is_valid() and fails {
+    every folder: Size { not @tree().finds_folder(language, path, folder) }
+  }
+
+  if not path.is_empty() and @folders.known.find(language, path) is some(folder) {
+    proof if @is_valid() {
+      a_kept_path_leads_to_its_folder(self, language, path, folder)
+    }
+
+    return folder
+  }
+
+  place = @place_of(language, path)
+  proof if @is_valid() {
+    tree.a_path_finds_one_filing(@tree(), language, path, @folders.filing(place))
+  }
+
+  :folder(number) = @record(place).node() else fail :not_a_folder(path)
   number
 }
 
@@ -371,6 +594,10 @@ inline fn Volume.record(self, place: Place) -> Record { @folders.record(place) }
 // Returns what's before a path's last slash, and the name after it. If the first turns out to be a
 // known path, then the whole is well formed.
 inline fn cut_name(path: Str) -> (Str, Str)? {
+  claim if result is some((parent, name)) {
+    path == parent + "/" + name and not name.is_empty() and not name.has('/')
+  }
+
   scanning.prefetch(path)
   slash = try scanning.last_slash(path)
   if slash == path.size - 1 { none } else { (path[..slash], path[slash + 1..]) }
@@ -378,11 +605,19 @@ inline fn cut_name(path: Str) -> (Str, Str)? {
 
 // A path has one form, since a translation couldn't bring back a doubled or a trailing slash.
 fn check_path(path: Str) fails Problem {
+  claim fails == not is_path(path)
+
   if path == "/" { return }
+  prove every i in 0..path.size - 1 {
+    appears_at(path, "//", i) == (path[i] == '/' and path[i + 1] == '/')
+  }
+
   if not path.starts_with("/") or path.ends_with("/") or path.contains("//") {
     fail :bad_path(path)
   }
 }
+
+spec fn is_path(path: [u8]) -> Bool { path == "/" or is_well_formed(path) }
 
 fn names_in(path: Str) -> List<Name> fails Problem {
   check_path(path)

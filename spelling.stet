@@ -27,9 +27,13 @@ const last_accent = 0x36f
 // A name that's allowed on the volume.
 pub type Name { pub readonly text: Str }
   // A slash would break a translated path, and an empty name would read as a missing translation.
-  claim not @text.has('/') and not @text.is_empty()
+  claim not @text.has('/') and not @text.is_empty() and @text.size <= max_name_size
+
+pub spec fn is_allowed(text: Str) -> Bool { Name.of(text) is not none }
 
 pub simd fn Name.of(text: Str) -> Name? {
+  claim if result is some(name) { name.text == text }
+
   if text.is_empty() or text.size > max_name_size or text.has('/') { return none }
   is_allowed = if is_simple(text) { is_allowed_simple(text) } else { is_allowed_unusual(text) }
   if is_allowed { Name { text } } else { none }

@@ -90,6 +90,14 @@ pub spec fn Tree.is_empty(self, folder: Size) -> Bool {
   every filing: Filing { not @has(filing) or filing.folder != folder }
 }
 
+// Whether these are just the items in a folder, in a language's order, with no name shown twice.
+pub spec fn Tree.is_listed_as(self, folder: Size, language: Language, items: [Item]) -> Bool {
+  (every item: Item { items.has(item) == @has(Filing { folder, item }) })
+    and every j in 0..items.size {
+      every i in 0..j { items[i].key(language).less(items[j].key(language)) }
+    }
+}
+
 // Whether a folder is `top`, or is somewhere inside it.
 pub spec fn Tree.is_within(self, folder: Size, top: Size) -> Bool {
   decreases @depth(folder)
@@ -124,6 +132,10 @@ pub spec fn Tree.finds(self, language: Language, path: [u8], filing: Filing) -> 
   } else {
     is_well_formed(path) and @leads_to(language, path, filing)
   }
+}
+
+pub spec fn Tree.finds_nothing(self, language: Language, path: [u8]) -> Bool {
+  every filing: Filing { not @finds(language, path, filing) }
 }
 
 pub spec fn Tree.finds_folder(self, language: Language, path: [u8], folder: Size) -> Bool {

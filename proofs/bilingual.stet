@@ -1,0 +1,105 @@
+// Why a volume's calls reach the filing that their paths name.
+part of bilingual
+
+// Whether `found` has what's at a path, or is none because nothing is.
+spec fn Volume.is_answer(self, language: Language, path: [u8], found: Place?) -> Bool {
+  if found is some(place) {
+    @folders.has_at(place) and @tree().finds(language, path, @folders.filing(place))
+  } else {
+    @tree().finds_nothing(language, path)
+  }
+}
+
+spec fn Volume.has_reached(
+  self,
+  language: Language,
+  path: [u8],
+  filing: Filing,
+  node: Node,
+) -> Bool {
+  @tree().has(filing) and @tree().leads_to(language, path, filing) and filing.item.node == node
+}
+
+// Whether the first of these places is in the root, and each of the others in the one before.
+spec fn Volume.is_trail(self, trail: [Place]) -> Bool {
+  every i in 0..trail.size {
+    @folders.has_at(trail[i])
+      and @tree().has(@folders.filing(trail[i]))
+      and if i == 0 {
+        trail[i].folder == root
+      } else {
+        @folders.filing(trail[i - 1]).item.node == :folder(trail[i].folder)
+      }
+  }
+}
+
+spec fn Volume.end_of(self, trail: [Place]) -> Filing {
+  if trail.is_empty() { root_filing() } else { @folders.filing(trail[trail.size - 1]) }
+}
+
+spec fn items_of(entries: [Entry]) -> [Item] { entries.map(entry => entry.record.item()) }
+
+proof fn a_kept_path_leads_to_its_folder(
+  volume: Volume,
+  language: Language,
+  path: [u8],
+  folder: Size,
+) {
+  require volume.is_valid(),
+    volume.folders.known.kept(language, folder) == path or (path.is_empty() and folder == root)
+  claim volume.tree().is_valid() and volume.tree().leads_to_folder(language, path, folder)
+  claim path.is_empty() or (is_well_formed(path) and path != "/")
+
+  prove volume.tree().is_valid()
+
+  folders.a_kept_path_is_true(volume.folders, language, folder)
+  tree.a_folders_path_leads_to_it(volume.tree(), language, folder)
+}
+
+proof fn a_kept_path_starts_a_path(volume: Volume, language: Language, place: Place) {
+  spec filing = volume.folders.filing(place)
+
+  require volume.is_valid()
+
+  claim if volume.folders.known.kept(language, place.folder) is some(above) {
+    volume.tree().path_of(language, filing) == above + "/" + filing.item.name(language)
+  }
+
+  prove volume.tree().is_valid()
+  folders.a_kept_path_is_true(volume.folders, language, place.folder)
+}
+
+proof fn a_trail_follows_the_tree(volume: Volume, trail: [Place], i: Int, language: Language) {
+  spec tree = volume.tree()
+
+  require volume.is_valid(), volume.is_trail(trail), 0 <= i < trail.size
+
+  claim trail[i].folder != 0
+  claim tree.filing_of(trail[i].folder) == volume.end_of(trail[..i])
+  claim tree.folder_path(language, trail[i].folder)
+    == if i == 0 { [] } else { tree.path_of(language, volume.folders.filing(trail[i - 1])) }
+  claim i == 0 or trail[i].folder != root
+
+  decreases i
+
+  prove tree.is_valid()
+  if i > 0 {
+    a_trail_follows_the_tree(volume, trail, i - 1, language)
+    prove tree.is_in_order(volume.folders.filing(trail[i - 1]))
+  }
+}
+
+proof fn offsets_list_a_folder(
+  folders: Folders,
+  folder: Size,
+  language: Language,
+  offsets: [Size],
+  items: [Item],
+) {
+  require folders.is_listing(folder, language, offsets), items.size == offsets.size
+  require every i in 0..items.size {
+    items[i] == folders.filing(Place { folder, offset: offsets[i] }).item
+  }
+
+  claim folders.tree().is_listed_as(folder, language, items)
+}
