@@ -17,7 +17,7 @@ import ./problem
 import ./record { Fields, Item, Node, Record }
 import ./scanning
 import ./spelling { Name, is_allowed }
-import ./tree { Filing, Tree, is_well_formed, root_filing }
+import ./tree { Filing, Tree, is_named, is_well_formed, last_name, root_filing }
 
 pub type Language = languages.Language
 pub type Kind = record.Kind
@@ -26,6 +26,9 @@ pub type Problem = problem.Problem
 pub const max_name_size = spelling.max_name_size
 
 pub type Volume { folders: Folders, files: Pool<List<u8>> }
+  // The other claims here are about a valid volume, and there's no other kind.
+  claim if spelling.shortcuts_hold() { @folders.is_valid() }
+
   // A change that's refused changes nothing.
   claim every pub method {
     if fails { identical(self, old self) }
@@ -44,7 +47,13 @@ spec fn Volume.tree(self) -> Tree { @folders.tree() }
 // Whether the folders make a tree, and each table, index and kept path agrees with it.
 spec fn Volume.is_valid(self) -> Bool { @folders.is_valid() }
 
-pub fn Volume.new() -> Volume { Volume { folders: Folders.new(), files: Pool.new() } }
+pub fn Volume.new() -> Volume {
+  claim every filing: Filing {
+    if result.is_valid() { result.tree().has(filing) == (filing == root_filing()) }
+  }
+
+  Volume { folders: Folders.new(), files: Pool.new() }
+}
 
 // Returns none if there's nothing at the path.
 pub simd fn Volume.lookup(self, language: Language, path: Str) -> Entry? fails Problem {
@@ -104,6 +113,26 @@ pub fn Volume.list(self, language: Language, path: Str) -> List<Entry> fails Pro
 // The path ends with the new folder's name in `language`, and `translation` is its other name.
 pub fn Volume.create_folder(edit self, language: Language, path: Str, translation: Str? = none)
     fails Problem {
+  spec before = (old self).tree()
+  spec item =
+    Item.new(:folder((old @folders).next_number()), language, last_name(path), translation else "")
+  spec are_allowed = is_allowed(last_name(path)) and is_allowed_if_given(translation)
+
+  claim if (old self).is_valid() and (succeeds or fails :clash(_, _)) {
+    are_allowed and any parent: Size { before.finds_parent(language, path, parent) }
+  }
+
+  claim every parent: Size {
+    if (old self).is_valid() and are_allowed and before.finds_parent(language, path, parent) {
+      added = Filing { folder: parent, item }
+      if before.is_taken(added, none) {
+        fails :clash(_, _)
+      } else {
+        succeeds and @tree().differs_by(before, none, added)
+      }
+    }
+  }
+
   (parent, name) = @parent_and_name(language, path)
   _ = @add_folder(parent, language, name, check_translation(translation))
 }
@@ -112,12 +141,20 @@ pub fn Volume.create_folder(edit self, language: Language, path: Str, translatio
 // `translation` is the whole path in the other language, and has to match the folders that exist.
 pub fn Volume.create_folders(edit self, language: Language, path: Str, translation: Str? = none)
     fails Problem {
+  claim if (old self).is_valid() { @tree().only_adds_folders_to((old self).tree()) }
+
   names = names_in(path)
   others = names_in(translation else "/")
   if translation is some(given) and others.size != names.size { fail :wrong_translation(given) }
 
   var folder = root, depth = 0
   while depth < names.size and @folders.find(folder, language, names[depth].text) is some(place) {
+    invariant if @is_valid() { @tree().filing_of(folder) is not none }
+
+    prove if @is_valid() {
+      @tree().is_valid() and @tree().is_in_order(@folders.filing(place))
+    }
+
     found = @record(place)
     :folder(number) = found.node() else fail :not_a_folder(path)
     if translation is some(given)
@@ -132,6 +169,12 @@ pub fn Volume.create_folders(edit self, language: Language, path: Str, translati
   if depth == names.size { return }
   folder = @add_folder(folder, language, names[depth], others.get(depth))
   for i in depth + 1..names.size {
+    invariant if (old self).is_valid() {
+      @is_valid()
+        and @tree().filing_of(folder) is not none
+        and @tree().only_adds_folders_to((old self).tree())
+    }
+
     folder = @add_folder(folder, language, names[i], others.get(i)) catch _ {
       panic("nothing clashes in a folder that was just made")
     }
@@ -141,20 +184,67 @@ pub fn Volume.create_folders(edit self, language: Language, path: Str, translati
 // Creates an empty file, and names it as `create_folder` does.
 pub fn Volume.create_file(edit self, language: Language, path: Str, translation: Str? = none)
     fails Problem {
+  spec before = (old self).tree()
+  spec item = Item.new(:unwritten_file, language, last_name(path), translation else "")
+  spec are_allowed = is_allowed(last_name(path)) and is_allowed_if_given(translation)
+
+  claim if (old self).is_valid() and (succeeds or fails :clash(_, _)) {
+    are_allowed and any parent: Size { before.finds_parent(language, path, parent) }
+  }
+
+  claim every parent: Size {
+    if (old self).is_valid() and are_allowed and before.finds_parent(language, path, parent) {
+      added = Filing { folder: parent, item }
+      if before.is_taken(added, none) {
+        fails :clash(_, _)
+      } else {
+        succeeds and @tree().differs_by(before, none, added)
+      }
+    }
+  }
+
   (parent, name) = @parent_and_name(language, path)
   other = check_translation(translation)
-  @add_entry(parent, Fields.new(:unwritten_file, language, name.text, text_of(other)))
+  @add_entry(parent, :unwritten_file, language, name, other)
 }
 
 // Moves something into the folder at `destination`, with both of its names and all that it holds.
 pub fn Volume.move(edit self, language: Language, path: Str, destination: Str) fails Problem {
+  spec before = (old self).tree()
+
+  claim if (old self).is_valid() and (succeeds or fails :clash(_, _)) {
+    before.finds_subject(language, path)
+      and any target: Size { before.finds_folder(language, destination, target) }
+  }
+
+  claim every subject: Filing {
+    every target: Size {
+      if (old self).is_valid()
+          and path != "/"
+          and before.finds(language, path, subject)
+          and before.finds_folder(language, destination, target) {
+        moved = Filing { folder: target, item: subject.item }
+        if moved == subject {
+          succeeds and identical(self, old self)
+        } else if subject.item.node is :folder(number) and before.is_within(target, number) {
+          fails :into_itself(_)
+        } else if before.is_taken(moved, none) {
+          fails :clash(_, _)
+        } else {
+          succeeds and @tree().differs_by(before, subject, moved)
+        }
+      }
+    }
+  }
+
   place = @changeable_place(language, path)
   target = @folder_at(language, destination)
   if target == place.folder { return }
 
   // Entries are compared, and not paths, since a path has many spellings.
-  if @record(place).node() is :folder(moving) {
-    if @passes_through(@trail(language, destination), moving) { fail :into_itself(path) }
+  if @record(place).node() is :folder(moving)
+      and @is_within(language, destination, moving, proof_only(target)) {
+    fail :into_itself(path)
   }
 
   @folders.move(place, target) catch clash { fail problem_of(clash) }
@@ -163,22 +253,81 @@ pub fn Volume.move(edit self, language: Language, path: Str, destination: Str) f
 // Gives something a new name in `language`. If it has no name in the other language, that view
 // follows. If it was showing a fallback, this translates it, and the other view stays as it was.
 pub fn Volume.rename(edit self, language: Language, path: Str, new_name: Str) fails Problem {
+  spec before = (old self).tree()
+
+  claim if (old self).is_valid() and (succeeds or fails :clash(_, _)) {
+    is_allowed(new_name) and before.finds_subject(language, path)
+  }
+
+  claim every subject: Filing {
+    if (old self).is_valid()
+        and is_allowed(new_name)
+        and path != "/"
+        and before.finds(language, path, subject) {
+      renamed = Filing { ..subject, item: subject.item.renamed(language, new_name) }
+      if before.is_taken(renamed, subject) {
+        fails :clash(_, _)
+      } else {
+        succeeds and @tree().differs_by(before, subject, renamed)
+      }
+    }
+  }
+
   place = @changeable_place(language, path)
-  @set_name(place, language, check_name(new_name).text)
+  @set_name(place, language, check_name(new_name))
 }
 
 // Sets something's name in the language that the path isn't written in. With none, it removes that
 // name, so that both views show the one in `language`.
 pub fn Volume.set_translation(edit self, language: Language, path: Str, translation: Str?)
     fails Problem {
+  spec before = (old self).tree()
+
+  claim if (old self).is_valid() and (succeeds or fails :clash(_, _)) {
+    is_allowed_if_given(translation) and before.finds_subject(language, path)
+  }
+
+  claim every subject: Filing {
+    if (old self).is_valid()
+        and is_allowed_if_given(translation)
+        and path != "/"
+        and before.finds(language, path, subject) {
+      renamed = Filing {
+        ..subject,
+        item: subject.item.renamed(language.other(), translation else ""),
+      }
+
+      if translation is none and subject.item.own_name(language).is_empty() {
+        fails :only_name(_)
+      } else if before.is_taken(renamed, subject) {
+        fails :clash(_, _)
+      } else {
+        succeeds and @tree().differs_by(before, subject, renamed)
+      }
+    }
+  }
+
   place = @changeable_place(language, path)
   name = check_translation(translation)
   if name is none and not @record(place).has_name(language) { fail :only_name(path) }
-  @set_name(place, language.other(), text_of(name))
+  @set_name(place, language.other(), name)
 }
 
 // Removes a file or an empty folder from both views.
 pub fn Volume.remove(edit self, language: Language, path: Str) fails Problem {
+  spec before = (old self).tree()
+
+  claim if (old self).is_valid() and succeeds { before.finds_subject(language, path) }
+  claim every subject: Filing {
+    if (old self).is_valid() and path != "/" and before.finds(language, path, subject) {
+      if subject.item.node is :folder(number) and not before.is_empty(number) {
+        fails :not_empty(_)
+      } else {
+        succeeds and @tree().differs_by(before, subject, none)
+      }
+    }
+  }
+
   place = @changeable_place(language, path)
   match @record(place).node() {
     :unwritten_file => {}
@@ -207,7 +356,13 @@ pub fn Volume.write_file(edit self, language: Language, path: Str, contents: [u8
     :unwritten_file => {
       text = copy @record(place).packed()
       fields = Fields { ..Record { text }.fields(), node: :file(@files.next_number()) }
-      @replace_entry(place, fields)
+      prove if @is_valid() {
+        @tree().is_valid()
+          and @tree().is_in_order(@folders.filing(place))
+          and is_named(fields.item())
+      }
+
+      @folders.replace(place, fields) catch clash { fail problem_of(clash) }
       @files.add(copy contents)
     }
     :file(number) => @files.at(number) = copy contents
@@ -321,39 +476,134 @@ pub fn Entry.has_name(self, language: Language) -> Bool { @record.has_name(langu
 // Returns the folder that something new at this path would be in, and its name there.
 simd fn Volume.parent_and_name(self, language: Language, path: Str) -> (Size, Name) fails Problem {
   from path
+  claim never fails :clash(_, _)
+  claim if succeeds {
+    result.1.text == last_name(path) and is_allowed(last_name(path))
+  }
+
+  claim if @is_valid() and succeeds { @tree().finds_parent(language, path, result.0) }
+  claim every parent: Size {
+    if @is_valid()
+        and @tree().finds_parent(language, path, parent)
+        and is_allowed(last_name(path)) {
+      succeeds and result.0 == parent
+    }
+  }
 
   if cut_name(path) is some((parent, name))
       and @folders.known.find(language, parent) is some(folder) {
+    proof {
+      tree.a_name_makes_a_path(parent, name)
+      if @is_valid() {
+        a_kept_path_leads_to_its_folder(self, language, parent, folder)
+        tree.a_path_leads_to_one_folder(@tree(), language, parent, folder)
+      }
+    }
+
     return (folder, check_name(name))
   }
 
   check_path(path)
   (parent, some(last)) = path.cut_last('/') else panic("a path has a slash")
+  proof {
+    prove path == parent + "/" + last and not last.has('/')
+    tree.a_name_makes_a_path(parent, last)
+  }
+
   name = check_name(last)
-  (@folder_at(language, if parent.is_empty() { "/" } else { parent }), name)
+  above = if parent.is_empty() { "/" } else { parent }
+  prove is_well_formed(path) and (parent.is_empty() or parent != "/")
+  prove every folder: Size {
+    @tree().finds_folder(language, above, folder)
+      == @tree().leads_to_folder(language, parent, folder)
+  }
+
+  (@folder_at(language, above), name)
 }
 
 // Returns the new folder's number.
 fn Volume.add_folder(edit self, parent: Size, language: Language, name: Name, other: Name?) -> Size
     fails Problem {
+  spec before = (old self).tree()
+  spec node = Node.folder((old @folders).next_number())
+  spec added = Filing { folder: parent, item: Item.new(node, language, name.text, text_of(other)) }
+
+  proved require not @is_valid() or @tree().filing_of(parent) is not none
+  claim if fails { identical(self, old self) }
+  claim if (old self).is_valid() {
+    if before.is_taken(added, none) {
+      fails :clash(_, _)
+    } else {
+      succeeds
+        and @is_valid()
+        and @tree().differs_by(before, none, added)
+        and @tree().filing_of(result) is not none
+    }
+  }
+
   number = @folders.next_number()
-  @add_entry(parent, Fields.new(:folder(number), language, name.text, text_of(other)))
+  @add_entry(parent, :folder(number), language, name, other)
+  prove if (old self).is_valid() {
+    @tree().is_valid() and @tree().has(added) and @tree().is_in_order(added)
+  }
+
   number
 }
 
-fn Volume.add_entry(edit self, folder: Size, fields: Fields) fails Problem {
+fn Volume.add_entry(
+  edit self,
+  folder: Size,
+  node: Node,
+  language: Language,
+  name: Name,
+  other: Name?,
+) fails Problem {
+  spec before = (old self).tree()
+  spec added = Filing { folder, item: Item.new(node, language, name.text, text_of(other)) }
+
+  proved require node == :unwritten_file or node == :folder(@folders.next_number())
+  proved require not @is_valid() or @tree().filing_of(folder) is not none
+  claim if fails { identical(self, old self) }
+  claim if (old self).is_valid() {
+    if before.is_taken(added, none) {
+      fails :clash(_, _)
+    } else {
+      succeeds and @is_valid() and @tree().differs_by(before, none, added)
+    }
+  }
+
+  fields = Fields.new(node, language, name.text, text_of(other))
+  prove fields.item() == added.item and is_named(added.item)
   @folders.add(folder, fields) catch clash { fail problem_of(clash) }
 }
 
-fn Volume.replace_entry(edit self, place: Place, fields: Fields) fails Problem {
-  @folders.replace(place, fields) catch clash { fail problem_of(clash) }
-}
+fn Volume.set_name(edit self, place: Place, language: Language, name: Name?) fails Problem {
+  spec before = (old self).tree()
+  spec subject = (old @folders).filing(place)
+  spec renamed = Filing { ..subject, item: subject.item.renamed(language, text_of(name)) }
 
-fn Volume.set_name(edit self, place: Place, language: Language, name: Str) fails Problem {
+  proved require not @is_valid() or (@folders.has_at(place) and subject != root_filing())
+  proved require not @is_valid()
+    or name is not none
+    or not subject.item.own_name(language.other()).is_empty()
+  claim if fails { identical(self, old self) }
+  claim if (old self).is_valid() {
+    if before.is_taken(renamed, subject) {
+      fails :clash(_, _)
+    } else {
+      succeeds and @tree().differs_by(before, subject, renamed)
+    }
+  }
+
   text = copy @record(place).packed()
   current = Record { text }.fields()
-  other = current.names[Int(language.other())]
-  @replace_entry(place, Fields.new(current.node, language, name, other))
+  fields = Fields.new(current.node, language, text_of(name), current.names[Int(language.other())])
+  proof if @is_valid() {
+    prove before.is_valid() and before.has(subject) and fields.item() == renamed.item
+    tree.renaming_is_allowed(before, subject, language, text_of(name))
+  }
+
+  @folders.replace(place, fields) catch clash { fail problem_of(clash) }
 }
 
 // Pushes a folder's subfolders and untranslated files, so that they're popped in alphabetical
@@ -479,9 +729,31 @@ fn Volume.path_along(self, trail: [Place], language: Language) -> Text {
   path
 }
 
-// Whether a trail goes through a folder, or ends at it.
-fn Volume.passes_through(self, trail: [Place], folder: Size) -> Bool {
-  trail.any(place => @record(place).node() == :folder(folder))
+// Whether the folder at a path, which is `folder`, is `top` or is somewhere inside it.
+fn Volume.is_within(self, language: Language, path: Str, top: Size, folder: ProofOnly<Size>) -> Bool
+    fails Problem {
+  claim if @is_valid() and @tree().finds_folder(language, path, folder) and top > root {
+    succeeds and result == @tree().is_within(folder, top)
+  }
+
+  trail = @trail(language, path)
+  proof if @is_valid() {
+    tree.a_path_finds_one_filing(@tree(), language, path, @end_of(trail))
+  }
+
+  proof if @is_valid() and @tree().finds_folder(language, path, folder) and top > root {
+    a_trail_has_each_folder_above(self, trail, folder, top)
+  }
+
+  for done, place in trail {
+    invariant every i in 0..done {
+      not @is_valid() or @folders.filing(trail[i]).item.node != :folder(top)
+    }
+
+    if @record(place).node() == :folder(top) { return true }
+  }
+
+  false
 }
 
 // Follows the rest of a path, whose first `known` bytes lead to a folder.
@@ -556,35 +828,41 @@ inline fn Volume.step(
 
 simd fn Volume.place_of(self, language: Language, path: Str) -> Place fails Problem {
   claim if @is_valid() { fails == @tree().finds_nothing(language, path) }
-  claim if @is_valid() and succeeds { @is_answer(language, path, result) }
+  claim if @is_valid() and succeeds { @is_only_answer(language, path, result) }
 
-  @locate(language, path) else fail :missing(path)
+  place = @locate(language, path) else fail :missing(path)
+  proof if @is_valid() {
+    tree.a_path_finds_one_filing(@tree(), language, path, @folders.filing(place))
+  }
+
+  place
 }
 
 fn Volume.changeable_place(self, language: Language, path: Str) -> Place fails Problem {
+  claim if @is_valid() { succeeds == @tree().finds_subject(language, path) }
+  claim if @is_valid() and succeeds { @is_only_answer(language, path, result) }
+
   if path == "/" { fail :is_root }
   @place_of(language, path)
 }
 
 simd fn Volume.folder_at(self, language: Language, path: Str) -> Size fails Problem {
-  claim if @is_valid() and succeeds { @tree().finds_folder(language, path, result) }
-  claim if @is_valid() and fails {
-    every folder: Size { not @tree().finds_folder(language, path, folder) }
+  claim every folder: Size {
+    if @is_valid() {
+      @tree().finds_folder(language, path, folder) == (succeeds and result == folder)
+    }
   }
 
   if not path.is_empty() and @folders.known.find(language, path) is some(folder) {
     proof if @is_valid() {
       a_kept_path_leads_to_its_folder(self, language, path, folder)
+      tree.a_path_leads_to_one_folder(@tree(), language, path, folder)
     }
 
     return folder
   }
 
   place = @place_of(language, path)
-  proof if @is_valid() {
-    tree.a_path_finds_one_filing(@tree(), language, path, @folders.filing(place))
-  }
-
   :folder(number) = @record(place).node() else fail :not_a_folder(path)
   number
 }
@@ -624,7 +902,15 @@ fn names_in(path: Str) -> List<Name> fails Problem {
   if path == "/" { [] } else { path[1..].split('/').list().map(text => check_name(text)) }
 }
 
-fn check_name(text: Str) -> Name fails Problem { Name.of(text) else fail :bad_name(text) }
+fn check_name(text: Str) -> Name fails Problem {
+  claim if is_allowed(text) { succeeds and result.text == text } else { fails :bad_name(_) }
+
+  Name.of(text) else fail :bad_name(text)
+}
+
+spec fn is_allowed_if_given(name: Str?) -> Bool {
+  if name is some(text) { is_allowed(text) }
+}
 
 fn check_translation(translation: Str?) -> Name? fails Problem { check_name(try translation) }
 

@@ -46,6 +46,19 @@ Records is Equal {
 // All that a record says about its file or folder, for claims. A missing translation is empty.
 pub spec data Item { node: Node, english: List<u8>, french: List<u8> }
 
+// An item that has `name` in the given language, and `other` in the other one.
+pub spec fn Item.new(node: Node, language: Language, name: [u8], other: [u8]) -> Item {
+  if language == :english {
+    Item { node, english: name, french: other }
+  } else {
+    Item { node, english: other, french: name }
+  }
+}
+
+pub spec fn Item.renamed(self, language: Language, name: [u8]) -> Item {
+  Item.new(@node, language, name, @own_name(language.other()))
+}
+
 pub spec fn Item.own_name(self, language: Language) -> [u8] {
   if language == :english { @english } else { @french }
 }

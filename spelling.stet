@@ -29,7 +29,9 @@ pub type Name { pub readonly text: Str }
   // A slash would break a translated path, and an empty name would read as a missing translation.
   claim not @text.has('/') and not @text.is_empty() and @text.size <= max_name_size
 
-pub spec fn is_allowed(text: Str) -> Bool { Name.of(text) is not none }
+pub spec fn is_allowed(text: [u8]) -> Bool {
+  text.size <= max_name_size and is_utf8(text) and Name.of(text) is not none
+}
 
 pub simd fn Name.of(text: Str) -> Name? {
   claim if result is some(name) { name.text == text }

@@ -76,6 +76,16 @@ pub spec fn Tree.differs_by(self, before: Tree, lost: Filing?, gained: Filing?) 
   }
 }
 
+pub spec fn Tree.only_adds_folders_to(self, before: Tree) -> Bool {
+  every filing: Filing {
+    if before.has(filing) {
+      @has(filing)
+    } else {
+      not @has(filing) or filing.item.node is :folder(_)
+    }
+  }
+}
+
 // Whether a filing would clash with any other in its folder but the replaced one.
 pub spec fn Tree.is_taken(self, wanted: Filing, replaced: Filing?) -> Bool {
   any other: Filing {
@@ -138,8 +148,24 @@ pub spec fn Tree.finds_nothing(self, language: Language, path: [u8]) -> Bool {
   every filing: Filing { not @finds(language, path, filing) }
 }
 
+// Whether there's something at a path that can be changed, as the root can't.
+pub spec fn Tree.finds_subject(self, language: Language, path: [u8]) -> Bool {
+  path != "/" and not @finds_nothing(language, path)
+}
+
 pub spec fn Tree.finds_folder(self, language: Language, path: [u8], folder: Size) -> Bool {
   @filing_of(folder) is some(own) and @finds(language, path, own)
+}
+
+// Whether something new at this path would be in this folder.
+pub spec fn Tree.finds_parent(self, language: Language, path: [u8], folder: Size) -> Bool {
+  is_well_formed(path)
+    and path.find_last('/') is some(slash)
+    and @leads_to_folder(language, path[..slash], folder)
+}
+
+pub spec fn last_name(path: [u8]) -> [u8] {
+  if path.find_last('/') is some(slash) { path[slash + 1..] } else { path }
 }
 
 // Like `finds`, except that the root's path is empty.

@@ -10,6 +10,16 @@ spec fn Volume.is_answer(self, language: Language, path: [u8], found: Place?) ->
   }
 }
 
+spec fn Volume.is_only_answer(self, language: Language, path: [u8], place: Place) -> Bool {
+  found = @folders.filing(place)
+  @folders.has_at(place)
+    and @tree().has(found)
+    and @tree().is_in_order(found)
+    and (found == root_filing()) == (path == "/")
+    and @tree().finds(language, path, found)
+    and every other: Filing { not @tree().finds(language, path, other) or other == found }
+}
+
 spec fn Volume.has_reached(
   self,
   language: Language,
@@ -102,4 +112,28 @@ proof fn offsets_list_a_folder(
   }
 
   claim folders.tree().is_listed_as(folder, language, items)
+}
+
+proof fn a_trail_has_each_folder_above(volume: Volume, trail: [Place], folder: Size, top: Size) {
+  spec tree = volume.tree()
+
+  require volume.is_valid(),
+    volume.is_trail(trail),
+    top > root,
+    tree.filing_of(folder) == volume.end_of(trail)
+  decreases trail.size
+
+  claim tree.is_within(folder, top)
+    == any i in 0..trail.size { volume.folders.filing(trail[i]).item.node == :folder(top) }
+
+  prove tree.is_valid() and volume.end_of(trail).item.node == :folder(folder)
+  if trail.is_empty() {
+    prove not tree.is_within(0, top)
+  } else {
+    last = trail.size - 1
+    a_trail_follows_the_tree(volume, trail, last, :english)
+    prove tree.is_in_order(volume.end_of(trail)) and folder != root
+    prove tree.is_within(folder, top) == (folder == top or tree.is_within(trail[last].folder, top))
+    a_trail_has_each_folder_above(volume, trail[..last], trail[last].folder, top)
+  }
 }

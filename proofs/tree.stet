@@ -182,6 +182,19 @@ pub proof fn an_allowed_change_keeps_a_tree(
   }
 }
 
+pub proof fn renaming_is_allowed(tree: Tree, subject: Filing, language: Language, name: [u8]) {
+  require tree.is_valid(), tree.has(subject), subject != root_filing()
+  require name.size <= spelling.max_name_size, not name.has('/')
+  require not name.is_empty() or not subject.item.own_name(language.other()).is_empty()
+  claim tree.allows(subject, Filing { ..subject, item: subject.item.renamed(language, name) })
+
+  prove tree.is_in_order(subject) and is_named(subject.item.renamed(language, name))
+
+  if subject.item.node is :folder(number) and tree.is_within(subject.folder, number) {
+    a_folder_is_no_deeper_than_its_contents(tree, subject.folder, number)
+  }
+}
+
 pub proof fn a_name_makes_a_path(parent: [u8], name: [u8]) {
   spec path = parent + "/" + name
 
@@ -247,6 +260,17 @@ pub proof fn a_path_finds_one_filing(tree: Tree, language: Language, path: [u8],
   prove tree.filing_of(0) is none and tree.filing_of(root) == root_filing()
 }
 
+pub proof fn a_path_leads_to_one_folder(tree: Tree, language: Language, path: [u8], folder: Size) {
+  require tree.is_valid(), tree.leads_to_folder(language, path, folder)
+  claim every other: Size {
+    if tree.leads_to_folder(language, path, other) { other == folder }
+  } by {
+    if tree.filing_of(folder) is some(a) and tree.filing_of(other) is some(b) {
+      a_path_leads_to_one_filing(tree, language, path, a, b)
+    }
+  }
+}
+
 pub proof fn the_last_name_decides(
   tree: Tree,
   language: Language,
@@ -261,13 +285,7 @@ pub proof fn the_last_name_decides(
   }
 
   a_name_makes_a_path(parent, name)
-  prove every other: Size {
-    if tree.leads_to_folder(language, parent, other) { other == folder }
-  } by {
-    if tree.filing_of(folder) is some(a) and tree.filing_of(other) is some(b) {
-      a_path_leads_to_one_filing(tree, language, parent, a, b)
-    }
-  }
+  a_path_leads_to_one_folder(tree, language, parent, folder)
 }
 
 pub proof fn a_path_goes_through_folders(
