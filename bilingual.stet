@@ -27,7 +27,10 @@ pub const max_name_size = spelling.max_name_size
 
 pub type Volume { folders: Folders, files: Pool<List<u8>> }
   // The other claims here are about a valid volume, and there's no other kind.
-  claim if spelling.shortcuts_hold() { @folders.is_valid() }
+  claim if spelling.shortcuts_hold() { @is_valid() }
+
+  // No other change touches what a file holds.
+  claim every pub method except [write_file, remove] { identical(@files, old @files) }
 
   // A change that's refused changes nothing.
   claim every pub method {
@@ -44,8 +47,20 @@ type Pending { place: Place, parent_path_size: Size }
 // The volume as claims see it.
 spec fn Volume.tree(self) -> Tree { @folders.tree() }
 
-// Whether the folders make a tree, and each table, index and kept path agrees with it.
-spec fn Volume.is_valid(self) -> Bool { @folders.is_valid() }
+// Whether the folders make a tree, each table, index and kept path agrees with it, and each file
+// that has been written has contents of its own.
+spec fn Volume.is_valid(self) -> Bool { @folders.is_valid() and are_stored(@tree(), @files) }
+
+spec fn Volume.contents(self, file: Filing) -> [u8] {
+  if file.item.node is :file(number) { @files.get(number) else [] } else { [] }
+}
+
+// Whether each of the files that `before` had, apart from one, still holds what it did.
+spec fn Volume.keeps_contents(self, before: Volume, changed: Filing) -> Bool {
+  every other: Filing {
+    other == changed or not before.tree().has(other) or @contents(other) == before.contents(other)
+  }
+}
 
 pub fn Volume.new() -> Volume {
   claim every filing: Filing {
@@ -323,7 +338,9 @@ pub fn Volume.remove(edit self, language: Language, path: Str) fails Problem {
       if subject.item.node is :folder(number) and not before.is_empty(number) {
         fails :not_empty(_)
       } else {
-        succeeds and @tree().differs_by(before, subject, none)
+        succeeds
+          and @tree().differs_by(before, subject, none)
+          and @keeps_contents(old self, subject)
       }
     }
   }
@@ -341,6 +358,16 @@ pub fn Volume.remove(edit self, language: Language, path: Str) fails Problem {
 // Returns what a file holds, without copying it.
 pub fn Volume.read_file(self, language: Language, path: Str) -> [u8] fails Problem {
   from self
+  claim if @is_valid() and succeeds { not @tree().finds_nothing(language, path) }
+  claim every file: Filing {
+    if @is_valid() and @tree().finds(language, path, file) {
+      if file.item.node is :folder(_) {
+        fails :not_a_file(_)
+      } else {
+        succeeds and result == @contents(file)
+      }
+    }
+  }
 
   match @record(@place_of(language, path)).node() {
     :unwritten_file => ""
@@ -351,6 +378,30 @@ pub fn Volume.read_file(self, language: Language, path: Str) -> [u8] fails Probl
 
 // Replaces what an existing file holds. A file has the same contents in both languages.
 pub fn Volume.write_file(edit self, language: Language, path: Str, contents: [u8]) fails Problem {
+  spec before = (old self).tree()
+
+  claim if (old self).is_valid() and succeeds { not before.finds_nothing(language, path) }
+  claim every file: Filing {
+    if (old self).is_valid() and before.finds(language, path, file) {
+      // A file's first write gives it a number.
+      node = if file.item.node == :unwritten_file {
+        Node.file((old @files).next_number())
+      } else {
+        file.item.node
+      }
+
+      written = Filing { ..file, item: Item { ..file.item, node } }
+      if node is :folder(_) {
+        fails :not_a_file(_)
+      } else {
+        succeeds
+          and @tree().differs_by(before, file, written)
+          and @contents(written) == contents
+          and @keeps_contents(old self, file)
+      }
+    }
+  }
+
   place = @place_of(language, path)
   match @record(place).node() {
     :unwritten_file => {
@@ -360,6 +411,10 @@ pub fn Volume.write_file(edit self, language: Language, path: Str, contents: [u8
         @tree().is_valid()
           and @tree().is_in_order(@folders.filing(place))
           and is_named(fields.item())
+      }
+
+      proof if @is_valid() {
+        tree.its_own_names_are_free(@tree(), @folders.filing(place), fields.node)
       }
 
       @folders.replace(place, fields) catch clash { fail problem_of(clash) }
@@ -629,6 +684,7 @@ fn Volume.push_entries(
 }
 
 inline fn Volume.locate(self, language: Language, path: Str) -> Place? fails Problem {
+  claim never fails :clash(_, _)
   claim if @is_valid() { fails == not is_path(path) }
   claim if @is_valid() and succeeds { @is_answer(language, path, result) }
 
@@ -827,6 +883,7 @@ inline fn Volume.step(
 }
 
 simd fn Volume.place_of(self, language: Language, path: Str) -> Place fails Problem {
+  claim never fails :clash(_, _)
   claim if @is_valid() { fails == @tree().finds_nothing(language, path) }
   claim if @is_valid() and succeeds { @is_only_answer(language, path, result) }
 
@@ -839,6 +896,7 @@ simd fn Volume.place_of(self, language: Language, path: Str) -> Place fails Prob
 }
 
 fn Volume.changeable_place(self, language: Language, path: Str) -> Place fails Problem {
+  claim never fails :clash(_, _)
   claim if @is_valid() { succeeds == @tree().finds_subject(language, path) }
   claim if @is_valid() and succeeds { @is_only_answer(language, path, result) }
 
@@ -847,6 +905,7 @@ fn Volume.changeable_place(self, language: Language, path: Str) -> Place fails P
 }
 
 simd fn Volume.folder_at(self, language: Language, path: Str) -> Size fails Problem {
+  claim never fails :clash(_, _)
   claim every folder: Size {
     if @is_valid() {
       @tree().finds_folder(language, path, folder) == (succeeds and result == folder)

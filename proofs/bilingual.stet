@@ -1,6 +1,17 @@
 // Why a volume's calls reach the filing that their paths name.
 part of bilingual
 
+spec fn are_stored(tree: Tree, files: Pool<List<u8>>) -> Bool {
+  opaque
+  every file: Filing {
+    if tree.has(file) and file.item.node is :file(number) {
+      files.get(number) is not none and every other: Filing {
+        other == file or not tree.has(other) or other.item.node != file.item.node
+      }
+    }
+  }
+}
+
 // Whether `found` has what's at a path, or is none because nothing is.
 spec fn Volume.is_answer(self, language: Language, path: [u8], found: Place?) -> Bool {
   if found is some(place) {

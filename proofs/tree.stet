@@ -227,6 +227,19 @@ pub proof fn no_two_filings_clash(tree: Tree, a: Filing, b: Filing) {
   )
 }
 
+pub proof fn its_own_names_are_free(tree: Tree, filing: Filing, node: Node) {
+  require tree.is_valid(), tree.has(filing)
+  claim not tree.is_taken(Filing { ..filing, item: Item { ..filing.item, node } }, filing)
+
+  prove every other: Filing {
+    if tree.has(other) and other.folder == filing.folder and other.item.clashes_with(filing.item) {
+      other == filing
+    }
+  } by {
+    no_two_filings_clash(tree, other, filing)
+  }
+}
+
 pub proof fn a_path_leads_to_one_filing(
   tree: Tree,
   language: Language,
