@@ -254,6 +254,10 @@ pub fn Volume.move(edit self, language: Language, path: Str, destination: Str) f
 
   place = @changeable_place(language, path)
   target = @folder_at(language, destination)
+  prove if @is_valid() {
+    before.is_valid() and before.finds_folder(language, destination, target)
+  }
+
   if target == place.folder { return }
 
   // Entries are compared, and not paths, since a path has many spellings.
@@ -262,7 +266,11 @@ pub fn Volume.move(edit self, language: Language, path: Str, destination: Str) f
     fail :into_itself(path)
   }
 
-  @folders.move(place, target) catch clash { fail problem_of(clash) }
+  prove if @is_valid() and @folders.filing(place).item.node is :folder(top) {
+    top > root and not before.is_within(target, top)
+  }
+
+  @move_entry(place, target)
 }
 
 // Gives something a new name in `language`. If it has no name in the other language, that view
@@ -630,6 +638,26 @@ fn Volume.add_entry(
   fields = Fields.new(node, language, name.text, text_of(other))
   prove fields.item() == added.item and is_named(added.item)
   @folders.add(folder, fields) catch clash { fail problem_of(clash) }
+}
+
+fn Volume.move_entry(edit self, place: Place, target: Size) fails Problem {
+  spec before = (old self).tree()
+  spec subject = (old @folders).filing(place)
+  spec moved = Filing { folder: target, item: subject.item }
+
+  proved require target != place.folder
+  proved require not @is_valid()
+    or (@folders.has_at(place) and before.has(subject) and before.allows(subject, moved))
+  claim if fails { identical(self, old self) }
+  claim if (old self).is_valid() {
+    if before.is_taken(moved, none) {
+      fails :clash(_, _)
+    } else {
+      succeeds and @tree().differs_by(before, subject, moved)
+    }
+  }
+
+  @folders.move(place, target) catch clash { fail problem_of(clash) }
 }
 
 fn Volume.set_name(edit self, place: Place, language: Language, name: Name?) fails Problem {
