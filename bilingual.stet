@@ -45,7 +45,7 @@ pub type Entry { record: Record }
 type Pending { place: Place, parent_path_size: Size }
 
 // The volume as claims see it.
-spec fn Volume.tree(self) -> Tree { @folders.tree() }
+internal spec fn Volume.tree(self) -> Tree { @folders.tree() }
 
 // Whether the folders make a tree, each table, index and kept path agrees with it, and each file
 // that has been written has contents of its own.
@@ -90,6 +90,10 @@ pub simd fn Volume.lookup(self, language: Language, path: Str) -> Entry? fails P
 // Returns what's in a folder, in the language's alphabetical order.
 pub fn Volume.list(self, language: Language, path: Str) -> List<Entry> fails Problem {
   from self
+  claim if @is_valid() and succeeds {
+    every entry in result { entry.record.is_whole() }
+  }
+
   claim if @is_valid() {
     succeeds == any folder: Size { @tree().finds_folder(language, path, folder) }
   }
@@ -520,15 +524,16 @@ pub fn Volume.untranslated(self, missing: Language) -> List<Text> {
   paths
 }
 
-spec fn Entry.shows(self, filing: Filing) -> Bool {
-  @record.is_whole() and @record.item() == filing.item
-}
+internal spec fn Entry.item(self) -> Item { @record.item() }
+internal spec fn items_of(entries: [Entry]) -> [Item] { entries.map(entry => entry.item()) }
+
+spec fn Entry.shows(self, filing: Filing) -> Bool { @record.is_whole() and @item() == filing.item }
 
 pub fn Entry.kind(self) -> Kind { @record.kind() }
 
 // Returns the entry's name in this language, or else its other one. The root's name is empty.
 pub fn Entry.name(self, language: Language) -> Str {
-  claim if @record.is_whole() { result == @record.item().name(language) }
+  claim if @record.is_whole() { result == @item().name(language) }
 
   @record.name(language)
 }

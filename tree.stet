@@ -144,6 +144,11 @@ pub spec fn Tree.finds(self, language: Language, path: [u8], filing: Filing) -> 
   }
 }
 
+pub spec fn Tree.finds_only(self, language: Language, path: [u8], found: Filing) -> Bool {
+  @finds(language, path, found)
+    and every other: Filing { not @finds(language, path, other) or other == found }
+}
+
 pub spec fn Tree.finds_nothing(self, language: Language, path: [u8]) -> Bool {
   every filing: Filing { not @finds(language, path, filing) }
 }

@@ -58,8 +58,6 @@ spec fn Volume.end_of(self, trail: [Place]) -> Filing {
   if trail.is_empty() { root_filing() } else { @folders.filing(trail[trail.size - 1]) }
 }
 
-spec fn items_of(entries: [Entry]) -> [Item] { entries.map(entry => entry.record.item()) }
-
 proof fn a_kept_path_leads_to_its_folder(
   volume: Volume,
   language: Language,

@@ -392,3 +392,57 @@ pub proof fn a_filings_path_finds_it(tree: Tree, language: Language, filing: Fil
 
   a_path_finds_one_filing(tree, language, tree.path_of(language, filing), filing)
 }
+
+pub proof fn other_folders_keep_their_paths(
+  before: Tree,
+  after: Tree,
+  lost: Filing?,
+  gained: Filing?,
+  language: Language,
+  folder: Size,
+) {
+  require before.is_valid(),
+    after.is_valid(),
+    after.differs_by(before, lost, gained),
+    before.filing_of(folder) is not none
+  require if number_of(lost) is some(top) { not before.is_within(folder, top) }
+  decreases before.depth(folder)
+  claim after.folder_path(language, folder) == before.folder_path(language, folder)
+
+  if folder != root and before.filing_of(folder) is some(own) {
+    prove before.has(own) and before.is_in_order(own) and own != lost
+    prove after.has(own) and after.is_in_order(own)
+    other_folders_keep_their_paths(before, after, lost, gained, language, own.folder)
+  }
+}
+
+pub proof fn paths_are_not_shared(tree: Tree, language: Language, path: [u8]) {
+  require tree.is_valid()
+  claim every a: Filing {
+    every b: Filing {
+      if tree.has(a)
+          and tree.has(b)
+          and tree.path_of(language, a) == path
+          and tree.path_of(language, b) == path {
+        a == b
+      }
+    }
+  } by {
+    a_filings_path_finds_it(tree, language, a)
+    a_filings_path_finds_it(tree, language, b)
+  }
+}
+
+pub proof fn a_name_finds_its_filing(tree: Tree, language: Language, above: [u8], filing: Filing) {
+  spec name = filing.item.name(language)
+
+  require tree.is_valid(), tree.has(filing), tree.leads_to_folder(language, above, filing.folder)
+  require above.is_empty() or is_well_formed(above)
+
+  claim tree.finds_only(language, above + "/" + name, filing)
+
+  prove tree.is_in_order(filing) and is_named(filing.item)
+  a_name_makes_a_path(above, name)
+  the_last_name_decides(tree, language, above, name, filing.folder)
+  a_path_finds_one_filing(tree, language, above + "/" + name, filing)
+}
