@@ -74,7 +74,7 @@ fn compare_speeds(volume: Volume) {
   }
 
   Console.print("5,000 lookups took {best[0]} in English and {best[1]} in French")
-  check(max(best[0], best[1]) * 2 < min(best[0], best[1]) * 3, "neither takes half as long again")
+  check(max(best[0], best[1]) * 4 < min(best[0], best[1]) * 5, "neither takes a quarter longer")
 }
 
 // It's built from the bottom up, so that each step has a short path.

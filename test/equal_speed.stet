@@ -1,0 +1,155 @@
+// Compares the languages' lookups, for each way of writing a path, on a drive of many folders.
+//
+// The drive has two halves. In one, each name is in its own language, and in the other the two are
+// swapped. Looking up the same words as French and as English shows whether the code favors either
+// language. Looking up the two names of the same files shows what a reader would notice.
+import bilingual { Language, Volume }
+import random
+import unicode
+
+const folder_count = 10_000
+const file_count = 200_000
+const rounds = 301
+const lookups_per_round = 500
+
+// How much longer one language may take than the other, in percent.
+const margin_for_same_words = 8
+
+// `margin` is for each language's own names, since French ones are longer and have accents. The
+// last two ways respell many French paths and few English ones, so only like words can be compared.
+table Typing | margin: Int? {
+  exact      | 15
+  missing    | 25
+  lower_case | 30
+  typewriter | none
+  decomposed | none
+}
+
+const words: List<[Text; 2]> = [
+  ["Minutes", "Procès-verbal"],
+  ["Committee", "Comité"],
+  ["Budget", "Budget"],
+  ["Operating", "Frais d’exploitation"],
+  ["Briefing", "Breffage"],
+  ["Assessment", "Évaluation"],
+  ["Staffing", "Dotation"],
+  ["Fisheries", "Pêches"],
+  ["Rollout", "Mise en œuvre"],
+  ["Report", "Rapport"],
+  ["Forecast", "Prévisions"],
+  ["Policy", "Politique"],
+  ["Training", "Formation"],
+  ["Deputy’s", "Sous-ministre"],
+  ["Research", "Recherche"],
+  ["Guidelines", "Directives"],
+]
+
+// One way to look a file up: the language of the call, and that of the words in its path.
+data View { language: Language, words: Language }
+
+// `paths` has each item's path below its half of the drive, by the language of its words.
+type Drive { volume: Volume, paths: List<[Text; 2]> }
+
+fn View.path(self, paths: [Text; 2]) -> Text {
+  "{if @language == @words { "/Natural" } else { "/Swapped" }}{paths[Int(@words)]}"
+}
+
+fn Drive.new(edit rng: random.Rng) -> Drive {
+  var volume = Volume.new(), paths: List<[Text; 2]> = [["", ""]]
+  for half in ["/Natural", "/Swapped"] { volume.create_folder(:english, half) }
+  for number in 1..folder_count + file_count {
+    is_folder = number < folder_count
+    parent = paths[if is_folder { (number - 1) / 6 } else { rng.below(folder_count) }]
+    (a, b) = (words[rng.below(words.size)], words[rng.below(words.size)])
+    names = ["{a[0]} {b[0]} {number}", "{a[1]} {b[1]} {number}"]
+    item = ["{parent[0]}/{names[0]}", "{parent[1]}/{names[1]}"]
+    for words_language in Language.all {
+      path = View { language: :english, words: words_language }.path(item)
+      other = names[Int(words_language.other())]
+      if is_folder {
+        volume.create_folder(:english, path, other)
+      } else {
+        volume.create_file(:english, path, other)
+      }
+    }
+
+    paths.push(item)
+  }
+
+  Drive { volume, paths }
+}
+
+fn Typing.apply(self, path: Str) -> Text {
+  match self {
+    :exact => path
+    :missing => "{path}.pdf"
+    :lower_case => unicode.lower(path)
+    :typewriter => path.replace("’", "'").replace("œ", "oe")
+    :decomposed => unicode.nfd(path)
+  }
+}
+
+// Returns the nanoseconds that a batch of lookups took.
+fn Drive.time(self, view: View, typing: Typing, edit rng: random.Rng) -> Int {
+  paths = List.filled_by(lookups_per_round, _ => {
+    typing.apply(view.path(@paths[folder_count + rng.below(file_count)]))
+  })
+
+  start = Clock.monotonic()
+  for path in paths {
+    if (@volume.lookup(view.language, path) is none) != (typing == :missing) {
+      panic("the lookup of {path} was wrong")
+    }
+  }
+
+  (Clock.monotonic() - start).micros() * 1000
+}
+
+// Returns the time of `second` as a percentage of `first`'s. The two take turns at going first in
+// short rounds, and the middle result is kept, so that a busy machine doesn't matter.
+fn Drive.compare(self, first: View, second: View, typing: Typing, edit rng: random.Rng) -> Int {
+  var percentages = List<Int>()
+  for round in 0..rounds {
+    var times = [0, 0]
+    for turn in 0..2 {
+      side = (round + turn) % 2
+      times[side] = @time([first, second][side], typing, edit rng)
+    }
+
+    percentages.push((100 * times[1] + times[0] / 2) / times[0])
+  }
+
+  percentages.sorted()[rounds / 2]
+}
+
+fn is_within(percentage: Int, margin: Int) -> Bool {
+  percentage <= 100 + margin and percentage * (100 + margin) >= 100 * 100
+}
+
+fn main() -> u8 {
+  var rng = random.new(1), is_equal = true
+  drive = Drive.new(edit rng)
+  Console.print("French as a percentage of English: with English words, French words, and its own")
+  for typing in Typing.all {
+    var percentages = List<Int>()
+    for (in_english, in_french) in [
+      (Language.english, Language.english),
+      (:french, :french),
+      (:english, :french),
+    ] {
+      percentage = drive.compare(
+        View { language: :english, words: in_english },
+        View { language: :french, words: in_french },
+        typing,
+        edit rng,
+      )
+      margin = if in_english == in_french { some(margin_for_same_words) } else { typing.margin }
+      if margin is some(most) and not is_within(percentage, most) { is_equal = false }
+      percentages.push(percentage)
+    }
+
+    Console.print("{typing}: {percentages}")
+  }
+
+  if is_equal { 0 } else { 1 }
+}
