@@ -1,3 +1,6 @@
+import random
+import ./comparison { Call, Trial }
+
 fn drive() -> Volume {
   var volume = Volume.new()
   volume.create_folder(:english, "/Reports", "Rapports")
@@ -326,6 +329,81 @@ test "a tree that's renamed over and over is always found, and its paths are lea
   for n in 1..40 {
     expect volume.folders.known.find(:english, "/Top 40/{n}/New") is not none
   }
+}
+
+// Counts the folders whose paths aren't kept, and expects each path that is kept to be the real
+// one.
+fn count_unlearned(volume: Volume) -> Int {
+  var count = 0, pending: List<(Size, [Text; 2])> = [(root, ["", ""])]
+  while pending.pop() is some((folder, paths)) {
+    kept = Language.all.map(language => volume.folders.known.path(language, folder))
+    if kept[0] is none and paths.all(path => path.size <= known_paths.max_path_size) { count += 1 }
+    expect kept == [none, none] or kept == [some(paths[0]), some(paths[1])]
+    for offset in volume.folders.offsets(folder, :english) {
+      found = volume.record(Place { folder, offset })
+      :folder(inner) = found.node() else continue
+      pending.push(
+        (inner, ["{paths[0]}/{found.name(:english)}", "{paths[1]}/{found.name(:french)}"])
+      )
+    }
+  }
+
+  count
+}
+
+test "generated calls agree with the plain version while learning paths is put off" (seed: u32) {
+  set_time_limit(120s)
+  var trial = Trial { rng: random.new(seed) }
+  for i in 0..20 {
+    trial.compare(Call {
+      action: :create_folders,
+      language: :english,
+      path: "/Top/{i}/In",
+      other: "/Haut/{i}/Dans",
+    })
+  }
+
+  var calls_while_behind = 0
+  for round in 0..30 {
+    // Each of these runs up a debt, which the calls after it only start to pay off.
+    top = trial.plain.path(:english, 1)
+    trial.compare(Call { action: :rename, language: :english, path: top, other: "Top {round}" })
+    for _ in 0..4 {
+      if count_unlearned(trial.volume) > 0 { calls_while_behind += 1 }
+      trial.compare(trial.any_call())
+    }
+  }
+
+  expect calls_while_behind >= 60
+  trial.compare_everything()
+
+  // Later changes pay the debt, and then every path is known again.
+  for i in 0..100 { trial.volume.create_file(:english, "/Later {i}") }
+  expect count_unlearned(trial.volume) == 0
+}
+
+test "a folder's number is reused while learning paths is put off" {
+  var volume = Volume.new()
+  for i in 0..50 { volume.create_folders(:english, "/Top 0/{i}/Inner") }
+  volume.create_folders(:english, "/Old/Gone", "/Vieux/Parti")
+  for n in 0..10 { volume.rename(:english, "/Top {n}", "Top {n + 1}") }
+
+  // This leaves /Old/Gone waiting to be explored, and then removes it.
+  volume.create_folder(:english, "/Old/Gone/Child")
+  expect volume.folders.known.find(:english, "/Old/Gone/Child") is none
+  number = volume.folder_at(:english, "/Old/Gone")
+  volume.remove(:english, "/Old/Gone/Child")
+  volume.remove(:english, "/Old/Gone")
+
+  volume.create_folder(:english, "/New", "Neuf")
+  expect volume.folder_at(:english, "/New") == number
+  for i in 0..200 {
+    volume.create_file(:english, "/New/{i}")
+    expect volume.lookup(:french, "/Vieux/Parti/{i}") is none
+    expect volume.translate(:english, "/New/{i}") == "/Neuf/{i}"
+  }
+
+  expect count_unlearned(volume) == 0
 }
 
 test "a path works whether or not it's short enough to be known" {

@@ -5,7 +5,7 @@ import ./bilingual { Entry, Language, Problem, Volume }
 import ./plain { Item, PlainVolume, root }
 
 // The weights say how often each is chosen.
-table Action      | weight: F64 {
+pub table Action  | weight: F64 {
   create_file     | 8.0
   create_folder   | 4.0
   create_folders  | 1.0
@@ -22,9 +22,13 @@ table Action      | weight: F64 {
 }
 
 // `other` is the second name or path, for a call that takes one.
-data Call { action: Action, language: Language, path: Text, other: Text? = none }
+pub data Call { action: Action, language: Language, path: Text, other: Text? = none }
 
-type Trial { volume: Volume = Volume.new(), plain: PlainVolume = PlainVolume {}, rng: random.Rng }
+pub data Trial {
+  volume: Volume = Volume.new(),
+  plain: PlainVolume = PlainVolume {},
+  rng: random.Rng,
+}
 
 fn Entry.describe(self) -> Text {
   "{@kind()} {Language.all.map(language => "{@name(language)} {@has_name(language)}")}"
@@ -80,14 +84,14 @@ fn PlainVolume.answer(edit self, call: Call) -> Text fails Problem {
   "done"
 }
 
-fn Trial.compare(edit self, call: Call) {
+pub fn Trial.compare(edit self, call: Call) {
   fast = @volume.answer(call) catch problem { "refused: {problem}" }
   plain = @plain.answer(call) catch problem { "refused: {problem}" }
   expect (call, fast) == (call, plain)
 }
 
 // This includes the items that were removed, by the paths that they had.
-fn Trial.compare_everything(edit self) {
+pub fn Trial.compare_everything(edit self) {
   for language in Language.all {
     expect @volume.untranslated(language) == @plain.untranslated(language)
     for number in 0..@plain.items.size {
@@ -160,7 +164,7 @@ fn Trial.any_path(edit self, language: Language, wants_folder: Bool) -> Text {
   }
 }
 
-fn Trial.any_call(edit self) -> Call {
+pub fn Trial.any_call(edit self) -> Call {
   action = Action.all[@rng.weighted(Action.all.map(each => each.weight)) else panic("weights")]
   language = Language.all[@rng.below(2)]
   is_new = action is :create_file | :create_folder | :create_folders
