@@ -59,16 +59,39 @@ fn initial_by_key(name: Str) -> u8 {
 }
 
 inline fn common_size(a: [u8], b: [u8]) -> Size {
+  claim result <= min(a.size, b.size) and every i in 0..result { a[i] == b[i] }
+  claim result == min(a.size, b.size) or a[result] != b[result]
+
   limit = min(a.size, b.size)
   var at: Size = 0
   while at + 8 <= limit {
-    difference = a.load_le64(at) ^ b.load_le64(at)
-    if difference != 0 { return at + difference.trailing_zeros() / 8 }
+    if a.load_le64(at) != b.load_le64(at) { return at + common_in_word(a, b, at) }
     at += 8
   }
 
   while at < limit and a[at] == b[at] { at += 1 }
   at
+}
+
+// Returns how many bytes are the same, at the start of two words that differ.
+inline fn common_in_word(a: [u8], b: [u8], at: Size) -> Size {
+  claim if a.load_le64(at) != b.load_le64(at) {
+    result < 8 and a[at + result] != b[at + result] and every i in at..at + result { a[i] == b[i] }
+  }
+
+  (x, y) = (a.load_le64(at), b.load_le64(at))
+  count = (x ^ y).trailing_zeros() / 8
+  prove every i in 0..8 {
+    a[at + i] == u8.wrap(x >> (8 * i)) and b[at + i] == u8.wrap(y >> (8 * i))
+  } by {
+    cases i
+  }
+
+  prove every i in 0..8 {
+    i > count or (u8.wrap(x >> (8 * i)) == u8.wrap(y >> (8 * i))) == (i < count)
+  } by bits
+
+  count
 }
 
 // The names' first `same` bytes are equal.

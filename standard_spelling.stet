@@ -32,18 +32,35 @@ inline fn fast_hash(name: Str) -> u64 {
 
 // Whether a name has only printable ASCII, and Latin-1 letters other than æ and ß.
 pub inline fn is_simple(bytes: [u8]) -> Bool {
+  claim result == is_simple_before(bytes, bytes.size)
+
   if bytes.size < 16 { return bytes.all(byte => not is_unusual(byte)) }
 
   var found: u16 = 0
   last = bytes.size - 16
   for start in 0..bytes.size by 64 {
+    invariant (found == 0) == is_simple_before(bytes, start)
+
     for i in 0..4 {
-      block = bytes[min(start + 16 * i, last)..][..16]
-      found |= masks.bitmask_x16(lane => is_unusual(block[lane]))
+      invariant (found == 0) == is_simple_before(bytes, start + 16 * i)
+
+      found |= unusual_lanes(bytes, min(start + 16 * i, last))
     }
   }
 
   found == 0
+}
+
+// Returns a bit for each of the 16 bytes at an offset that's unusual.
+inline fn unusual_lanes(bytes: [u8], at: Int) -> u16 {
+  claim (result == 0) == every i in at..at + 16 { not is_unusual(bytes[i]) }
+
+  block = bytes[at..][..16]
+  masks.bitmask_x16(lane => is_unusual(block[lane]))
+}
+
+spec fn is_simple_before(bytes: [u8], end: Int) -> Bool {
+  every i in 0..min(end, bytes.size) { not is_unusual(bytes[i]) }
 }
 
 // Æ, æ and ß are known by their second bytes.
