@@ -3,6 +3,9 @@
 // Each call takes the language that its paths are written in. A path is "/", or has a slash before
 // each name, as in "/Reports/Budget.xlsx". Something that has only one name goes by it in both
 // languages. A call that's refused changes nothing.
+//
+// The claims say what each call does in the terms of tree.stet, and proved.stet draws the rules of
+// SPEC.md from them. To read the code without them, run `stet doc bilingual.stet --code`.
 
 pub module
 
@@ -118,7 +121,6 @@ pub fn Volume.list(self, language: Language, path: Str) -> List<Entry> fails Pro
       }
     }
 
-    prove entries.size < listing.size and offset == listing[entries.size]
     entries.push(Entry { record: @record(Place { folder, offset }) })
   }
 
@@ -268,10 +270,6 @@ pub fn Volume.move(edit self, language: Language, path: Str, destination: Str) f
   if @record(place).node() is :folder(moving)
       and @is_within(language, destination, moving, proof_only(target)) {
     fail :into_itself(path)
-  }
-
-  prove if @is_valid() and @folders.filing(place).item.node is :folder(top) {
-    top > root and not before.is_within(target, top)
   }
 
   @move_entry(place, target)
@@ -460,10 +458,7 @@ pub simd fn Volume.translate(self, language: Language, path: Str) -> Text fails 
       and @folders.find_by_path(language, parent, name, is_translating: true) is :found(place)
       and @folders.known.path(language.other(), place.folder) is some(above)
       and scanning.is_same_name(name, @record(place).name_bytes(language)) {
-    proof if @is_valid() {
-      a_kept_path_starts_a_path(self, language, place)
-      a_kept_path_starts_a_path(self, language.other(), place)
-    }
+    proof if @is_valid() { a_kept_path_starts_a_path(self, language, place) }
 
     return known_paths.join(above, @record(place).name(language.other()))
   }
@@ -560,12 +555,9 @@ simd fn Volume.parent_and_name(self, language: Language, path: Str) -> (Size, Na
 
   if cut_name(path) is some((parent, name))
       and @folders.known.find(language, parent) is some(folder) {
-    proof {
-      tree.a_name_makes_a_path(parent, name)
-      if @is_valid() {
-        a_kept_path_leads_to_its_folder(self, language, parent, folder)
-        tree.a_path_leads_to_one_folder(@tree(), language, parent, folder)
-      }
+    proof if @is_valid() {
+      a_kept_path_leads_to_its_folder(self, language, parent, folder)
+      tree.a_path_leads_to_one_folder(@tree(), language, parent, folder)
     }
 
     return (folder, check_name(name))
@@ -573,14 +565,8 @@ simd fn Volume.parent_and_name(self, language: Language, path: Str) -> (Size, Na
 
   check_path(path)
   (parent, some(last)) = path.cut_last('/') else panic("a path has a slash")
-  proof {
-    prove path == parent + "/" + last and not last.has('/')
-    tree.a_name_makes_a_path(parent, last)
-  }
-
   name = check_name(last)
   above = if parent.is_empty() { "/" } else { parent }
-  prove is_well_formed(path) and (parent.is_empty() or parent != "/")
   prove every folder: Size {
     @tree().finds_folder(language, above, folder)
       == @tree().leads_to_folder(language, parent, folder)
@@ -722,6 +708,7 @@ inline fn Volume.locate(self, language: Language, path: Str) -> Place? fails Pro
   claim if @is_valid() and succeeds { @is_answer(language, path, result) }
 
   if cut_name(path) is some((parent, name)) {
+    // A kept path leads to its folder, so only the last name is left to look for.
     prove every folder: Size {
       if @is_valid() and @folders.known.kept(language, folder) == parent {
         is_well_formed(path) and path != "/" and every filing: Filing {
@@ -731,7 +718,6 @@ inline fn Volume.locate(self, language: Language, path: Str) -> Place? fails Pro
       }
     } by {
       a_kept_path_leads_to_its_folder(self, language, parent, folder)
-      tree.a_name_makes_a_path(parent, name)
       tree.the_last_name_decides(@tree(), language, parent, name, folder)
     }
 
@@ -778,7 +764,6 @@ simd fn Volume.trail(self, language: Language, path: Str) -> List<Place> fails P
   var places = List<Place>(), node = Node.folder(root), start = 0
   if path == "/" { return places }
   while start < path.size {
-    invariant 0 <= start <= path.size and (start == path.size or path[start] == '/')
     invariant if @is_valid() {
       @is_trail(places) and @has_reached(language, path[..start], @end_of(places), node)
     }
@@ -834,11 +819,7 @@ fn Volume.is_within(self, language: Language, path: Str, top: Size, folder: Proo
     a_trail_has_each_folder_above(self, trail, folder, top)
   }
 
-  for done, place in trail {
-    invariant every i in 0..done {
-      not @is_valid() or @folders.filing(trail[i]).item.node != :folder(top)
-    }
-
+  for place in trail {
     if @record(place).node() == :folder(top) { return true }
   }
 
@@ -855,7 +836,6 @@ simd fn Volume.descend(self, folder: Size, language: Language, path: Str, known:
   var node = Node.folder(folder), start = known
   spec var reached = @tree().filing_of(folder) else root_filing()
   loop {
-    invariant start < path.size and path[start] == '/'
     invariant if is_ready { @has_reached(language, path[..start], reached, node) }
 
     (place, end) = try @step(node, language, path, start, proof_only(reached))
@@ -905,7 +885,6 @@ inline fn Volume.step(
   name = path[start + 1..end]
   found = @folders.find(folder, language, name)
   proof if is_ready {
-    prove @tree().is_in_order(reached) and path[..end] == path[..start] + "/" + name
     tree.the_last_name_decides(@tree(), language, path[..start], name, folder)
     if found is none and end < path.size {
       tree.a_dead_end_is_final(@tree(), language, path, end, none)
@@ -978,10 +957,6 @@ fn check_path(path: Str) fails Problem {
   claim fails == not is_path(path)
 
   if path == "/" { return }
-  prove every i in 0..path.size - 1 {
-    appears_at(path, "//", i) == (path[i] == '/' and path[i + 1] == '/')
-  }
-
   if not path.starts_with("/") or path.ends_with("/") or path.contains("//") {
     fail :bad_path(path)
   }

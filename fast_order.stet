@@ -81,11 +81,6 @@ inline fn common_in_word(a: [u8], b: [u8], at: Size) -> Size {
 
   (x, y) = (a.load_le64(at), b.load_le64(at))
   count = (x ^ y).trailing_zeros() / 8
-  prove every i in 0..8 {
-    a[at + i] == u8.wrap(x >> (8 * i)) and b[at + i] == u8.wrap(y >> (8 * i))
-  } by {
-    cases i
-  }
 
   prove every i in 0..8 {
     i > count or (u8.wrap(x >> (8 * i)) == u8.wrap(y >> (8 * i))) == (i < count)

@@ -19,7 +19,8 @@ const credit_per_change = 64
 const credit_per_path = 32
 
 // A folder's path is only known if its parent's is. `unexplored` has the folders whose subfolders'
-// paths are still to be learned, and `vacant` the numbers of folders that were removed.
+// paths are still to be learned, and `vacant` the numbers of folders that were removed. The last
+// two fields are described in tree.stet.
 pub type Folders {
   groups: List<Group>,
   pub readonly known: KnownPaths,
@@ -481,14 +482,7 @@ inline fn Folders.push_subfolders(edit self, edit pending: List<Size>, parent: S
   }
 
   places = @read_subfolders(parent)
-  for done, place in places {
-    invariant every folder in old pending { pending.has(folder) }
-    invariant every i in 0..done {
-      if @is_a_tree() and @filing(places[i]).item.node is :folder(folder) { pending.has(folder) }
-    }
-
-    pending.push(folder_number(@record(place)))
-  }
+  for place in places { pending.push(folder_number(@record(place))) }
 }
 
 // Earns the credit for one change, and spends what it can on paths that are still to be learned.
@@ -496,11 +490,7 @@ inline fn Folders.catch_up(edit self) {
   claim if (old self).is_valid() { @is_valid() }
 
   @credit += credit_per_change
-  while not @unexplored.is_empty() and @credit > 0 {
-    invariant if (old self).is_valid() { @is_valid() }
-
-    @explore_next()
-  }
+  while not @unexplored.is_empty() and @credit > 0 { @explore_next() }
 }
 
 fn Folders.explore_next(edit self) {
@@ -539,11 +529,12 @@ fn Folders.read_subfolders(edit self, folder: Size) -> List<Place> {
     }
   }
 
-  if @subfolder_counts[folder] == 0 {
-    prove if @is_a_tree() { @own_filings.count(filing => is_in(filing, folder)) == 0 }
-    return []
+  // A count of 0 can be trusted, since each change keeps the counts exact.
+  prove if @is_a_tree() and folder < @subfolder_counts.size {
+    @subfolder_counts[folder] == @own_filings.count(filing => is_in(filing, folder))
   }
 
+  if @subfolder_counts[folder] == 0 { return [] }
   var places = List<Place>()
   @credit -= @size(folder)
   offsets = @offsets(folder, :english)
@@ -561,7 +552,6 @@ fn Folders.read_subfolders(edit self, folder: Size) -> List<Place> {
       }
     }
 
-    prove done < listing.size and offset == listing[done]
     place = Place { folder, offset }
     if @record(place).kind() == :folder { places.push(place) }
     spec done += 1

@@ -128,11 +128,6 @@ pub fn Group.add_member(edit self) {
   }
 
   @tables.push([SlotTable.new(), SlotTable.new()])
-  prove every language: Language {
-    if (old self).is_valid() {
-      lists(@table(@tables.size - 1, language), @records, @removed, @tables.size - 1, language)
-    }
-  }
 }
 
 pub fn Group.size(self, folder: Member) -> Size { @tables[folder][0].size() }
@@ -146,7 +141,6 @@ pub fn Group.is_empty(self, folder: Member) -> Bool {
     a_table_has_its_folder(self, folder, :english, @removed)
   }
 
-  prove every offset: Size { not @has_at(folder, offset) or @holds(folder, @item(offset)) }
   @tables[folder][0].is_empty()
 }
 
@@ -167,7 +161,6 @@ pub inline fn Group.find(self, folder: Member, language: Language, name: HashedN
   // Unlike the proof, this doesn't suppose that the fast ways to compare and hash names are right.
   tested claim result == @find_in_table(folder, language, name.text)
 
-  proof if @is_valid() { an_index_has_the_entries(self, language) }
   for offset in @indexes[Int(language)].candidates(hashing.combine(name.hash, folder)) {
     invariant every left: Size {
       if @is_valid() and _rest.has_left(left) { is_live(@records, @removed, left) }
@@ -291,7 +284,6 @@ pub simd fn Group.replace(edit self, folder: Member, offset: Size, fields: Field
   names = @prepare_change(folder, fields)
   @check_is_free(folder, :english, names[0], offset)
   @check_is_free(folder, :french, names[1], offset)
-  prove if was_valid { not @is_taken(folder, fields.item(), replaced) }
   @remove(folder, offset)
   @add(folder, fields) catch _ {
     prove not was_valid  // So the panic is never reached.
@@ -317,7 +309,6 @@ inline fn Group.check_is_free(
 
   other = @find(folder, language, name) else return
   proof if @is_valid() { a_name_has_one_offset(self, folder, language) }
-  prove if @is_valid() { @holds(folder, @item(other)) }
   if other != offset { fail @clash_with(other, language) }
 }
 
@@ -378,9 +369,6 @@ simd fn Group.find_respelled(self, folder: Member, language: Language, name: Str
   hash = hashing.combine(spelling.standard_hash(name), folder)
   index = @indexes[Int(language)]
   proof if @is_valid() { an_index_has_the_entries(self, language) }
-  prove if @is_valid() {
-    hash == in_folder(spelling.key_hash(spelling.key(name)), folder)
-  }
 
   for offset in index.candidates(hash) {
     invariant every left: Size {
@@ -442,10 +430,7 @@ fn Group.gap_for(self, folder: Member, language: Language, fields: Fields) -> Ga
   }
 
   match @search(folder, language, fields.name(language)) {
-    :found(offset) => {
-      prove if @is_valid() { @holds(folder, @item(offset)) }
-      fail @clash_with(offset, language)
-    }
+    :found(offset) => { fail @clash_with(offset, language) }
     :absent(gap) => gap
   }
 }
@@ -561,7 +546,6 @@ inline fn Group.index_folder(self, edit index: HashIndex, folder: Member, langua
       }
     }
 
-    prove done < listing.size and offset == listing[done]
     prove if is_ready { @has_at(folder, offset) and not listing[..done].has(offset) }
     add_hashes(edit index, folder, HashedName(@records.at(offset).name(language)), offset)
     prove every each: Size {
@@ -586,12 +570,8 @@ fn Group.compact(edit self) {
   @garbage = 0
   relocate_tables(edit @tables, moves)
   proof if was_valid { closing_up_keeps_the_entries(old self, self, moves) }
-  spec relocated = self
   @rebuild_index(:english, @indexes[0].size * 3 / 2)
   @rebuild_index(:french, @indexes[1].size * 3 / 2)
-  prove every folder: Int {
-    every item: Item { @holds(folder, item) == relocated.holds(folder, item) }
-  }
 }
 
 fn relocate_tables(edit tables: [[SlotTable; 2]], moves: Relocation) {
@@ -600,9 +580,6 @@ fn relocate_tables(edit tables: [[SlotTable; 2]], moves: Relocation) {
   }
 
   for folder in 0..tables.size {
-    invariant every i in 0..folder { are_relocated(tables[i], (old tables)[i], moves) }
-    invariant every i in folder..tables.size { identical(tables[i], (old tables)[i]) }
-
     tables[folder][0].relocate(moves)
     tables[folder][1].relocate(moves)
   }

@@ -58,7 +58,6 @@ pub Candidates is Iterator {
     claim result is not none or every number: Size { not @has_left(number) }
 
     if @matches == 0 { return none }
-    proof lowest_lane(@matches)
     number = @index.number_at(@bucket, @matches.trailing_zeros())
     @matches &= @matches - 1
     number
@@ -101,7 +100,6 @@ pub fn HashIndex.new(capacity: Size, largest: Size) -> HashIndex {
     left_out: proof_only([]),
   }
 
-  proof an_empty_index_is_valid(index)
   index
 }
 
@@ -128,9 +126,6 @@ pub inline fn HashIndex.candidates(self, hash: u64) -> Candidates {
 
   bucket = @bucket_for(hash)
   candidates = Candidates { index: self, bucket, matches: @lanes_with(bucket, tag_of(hash)) }
-  prove every number: Size {
-    candidates.has_left(number) == any lane in 0..lanes { @holds(lane, hash, number) }
-  }
 
   prove every lane in 0..lanes {
     if @is_valid() and @is_tagged(lane, hash) {
@@ -176,7 +171,6 @@ pub inline fn HashIndex.add(edit self, hash: u64, number: Size) {
     return
   }
 
-  proof lowest_lane(free)
   lane = free.trailing_zeros()
   @bytes[bucket + lane] = tag_of(hash)
   store_number(edit @bytes, @word_for(bucket, lane), @width, number)
@@ -193,11 +187,10 @@ inline fn store_number(edit bytes: [u8], at: Int, width: Width, number: Size) {
 
   word = with_top(bytes.load_le64(at), width, u64(number))
   bytes.store_le64(at, word)
-  prove every i in 0..8 - width { bytes[at + i] == (old bytes)[at + i] } by { cases i }
 }
 
 inline fn with_top(word: u64, width: Width, top: u64) -> u64 {
-  claim if top.bit_width() <= 8 * width { result >> (64 - 8 * width) == top } by { cases width }
+  claim if top.bit_width() <= 8 * width { result >> (64 - 8 * width) == top }
   claim every i in 0..5 {
     i >= 8 - width or u8.wrap(result >> (8 * i)) == u8.wrap(word >> (8 * i))
   } by bits
@@ -243,10 +236,8 @@ inline fn HashIndex.lane_of(self, hash: u64, bucket: Size, number: Size) -> Int?
 
   var matches = @lanes_with(bucket, tag_of(hash))
   while matches != 0 {
-    invariant every lane in 0..16 { not has_lane(matches, lane) or @is_tagged(lane, hash) }
     invariant every lane in 0..lanes { has_lane(matches, lane) or not @holds(lane, hash, number) }
 
-    proof lowest_lane(matches)
     lane = matches.trailing_zeros()
     if @number_at(bucket, lane) == number { return lane }
     matches &= matches - 1

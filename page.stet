@@ -106,7 +106,6 @@ pub inline fn Page.slots_with(self, initial: u8) -> (Size, Size) {
       }
     }
 
-    prove word >> low_bits == @slots[done].initial
     below +%= u32(word >> low_bits < initial)
     up_to +%= u32(word >> low_bits <= initial)
   }
@@ -130,7 +129,6 @@ pub inline fn Page.insert(
   @words.insert(position << @shift, first_word(initial, offset))
   if @shift == 1 { @words.insert(2 * position + 1, u32(offset >> low_bits)) }
   @slots = proof_only(@slots[..position] + [slot] + @slots[position..])
-  prove packs(first_word(initial, offset), u32(offset >> low_bits), slot)
 }
 
 pub fn Page.remove(edit self, position: Int) {

@@ -115,7 +115,6 @@ pub proof fn a_change_leaves_other_paths_alone(
   claim every language: Language {
     after.tree().finds(language, before.tree().path_of(language, other), other)
   } by {
-    prove before.tree().is_valid() and after.tree().is_valid() and before.tree().is_in_order(other)
     if other != tree.root_filing() {
       tree.other_folders_keep_their_paths(
         before.tree(),

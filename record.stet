@@ -307,7 +307,6 @@ pub fn Records.close_up(edit self, take removed: List<Size>) -> Relocation {
   }
 
   kept.add(@text[start..])
-  prove every run in 0..=removed.size { is_run_kept(@text, removed, freed, kept, run) }
   relocation = Relocation { removed, freed }
   @capacity = kept.size
   @text = kept

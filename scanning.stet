@@ -36,8 +36,6 @@ inline fn is_same<width>(given: [u8], stored: [u8]) -> Bool {
   var differences = [u8(0); width]
   last = given.size - width
   for start in 0..given.size by 4 * width {
-    invariant is_clear(differences) == agree_before(given, stored, start)
-
     for block in 0..4 {
       invariant is_clear(differences) == agree_before(given, stored, start + width * block)
 

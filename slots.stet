@@ -53,7 +53,6 @@ pub Offsets is Iterator {
     }
 
     while @position == @page.size() {
-      invariant @index <= @table.rest.size and @page.slots == @table.slots_in(@index)
       invariant @position <= @page.slots.size and @remaining() == (old self).remaining()
 
       if @index == @table.rest.size { return none }
@@ -139,7 +138,6 @@ pub fn SlotTable.is_empty(self) -> Bool {
   }
 
   prove @first.slots.is_empty() or @has(@first.slots[0]) by { prove @slots_in(0) == @first.slots }
-  prove if @is_sorted() { @is_page_in_order(0) }
   @first.size() == 0
 }
 
@@ -273,9 +271,6 @@ pub fn SlotTable.relocate(edit self, moves: Relocation) {
   claim @is_relocated(old self, moves)
 
   for index in 0..@rest.size + 1 {
-    invariant @rest.size == (old self).rest.size
-    invariant every i in 0..=@rest.size { @low(i) == (old self).low(i) }
-    invariant every i in 0..index { are_relocated(@slots_in(i), (old self).slots_in(i), moves) }
     invariant every i in index..=@rest.size { @slots_in(i) == (old self).slots_in(i) }
 
     relocate_page(edit @page(index), moves)
@@ -288,7 +283,6 @@ inline fn relocate_page(edit page: Page, moves: Relocation) {
   claim are_relocated(page.slots, old page.slots, moves)
 
   for position in 0..page.size() {
-    invariant page.slots.size == (old page.slots).size
     invariant every i in 0..position { page.slots[i] == relocated((old page.slots)[i], moves) }
     invariant every i in position..page.slots.size { page.slots[i] == (old page.slots)[i] }
 

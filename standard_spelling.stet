@@ -39,8 +39,6 @@ pub inline fn is_simple(bytes: [u8]) -> Bool {
   var found: u16 = 0
   last = bytes.size - 16
   for start in 0..bytes.size by 64 {
-    invariant (found == 0) == is_simple_before(bytes, start)
-
     for i in 0..4 {
       invariant (found == 0) == is_simple_before(bytes, start + 16 * i)
 

@@ -69,8 +69,6 @@ proof fn a_kept_path_leads_to_its_folder(
   claim volume.tree().is_valid() and volume.tree().leads_to_folder(language, path, folder)
   claim path.is_empty() or (is_well_formed(path) and path != "/")
 
-  prove volume.tree().is_valid()
-
   folders.a_kept_path_is_true(volume.folders, language, folder)
   tree.a_folders_path_leads_to_it(volume.tree(), language, folder)
 }
@@ -84,7 +82,6 @@ proof fn a_kept_path_starts_a_path(volume: Volume, language: Language, place: Pl
     volume.tree().path_of(language, filing) == above + "/" + filing.item.name(language)
   }
 
-  prove volume.tree().is_valid()
   folders.a_kept_path_is_true(volume.folders, language, place.folder)
 }
 
@@ -102,10 +99,7 @@ proof fn a_trail_follows_the_tree(volume: Volume, trail: [Place], i: Int, langua
   decreases i
 
   prove tree.is_valid()
-  if i > 0 {
-    a_trail_follows_the_tree(volume, trail, i - 1, language)
-    prove tree.is_in_order(volume.folders.filing(trail[i - 1]))
-  }
+  if i > 0 { a_trail_follows_the_tree(volume, trail, i - 1, language) }
 }
 
 proof fn offsets_list_a_folder(
@@ -136,13 +130,8 @@ proof fn a_trail_has_each_folder_above(volume: Volume, trail: [Place], folder: S
     == any i in 0..trail.size { volume.folders.filing(trail[i]).item.node == :folder(top) }
 
   prove tree.is_valid() and volume.end_of(trail).item.node == :folder(folder)
-  if trail.is_empty() {
-    prove not tree.is_within(0, top)
-  } else {
+  if trail.is_empty() {} else {
     last = trail.size - 1
-    a_trail_follows_the_tree(volume, trail, last, :english)
-    prove tree.is_in_order(volume.end_of(trail)) and folder != root
-    prove tree.is_within(folder, top) == (folder == top or tree.is_within(trail[last].folder, top))
     a_trail_has_each_folder_above(volume, trail[..last], trail[last].folder, top)
   }
 }

@@ -125,26 +125,16 @@ proof fn a_change_is_accounted_for(
     if tree.number_of(lost) is some(number) { [number] } else { [] },
   )
 
-  only_the_groups_hold_filings(before.tree())
-  only_the_groups_hold_filings(after.tree())
   prove before.tree().is_valid() and before.own_filings.size == before.subfolder_counts.size
+
   if lost is some(was) { prove before.tree().is_in_order(was) }
-  prove after.tree().has_followed(before.tree(), lost, gained)
   tree.an_allowed_change_keeps_a_tree(before.tree(), after.tree(), lost, gained)
   prove every folder: Size {
     if folder != tree.number_of(lost) { is_fresh(after.known, after.tree(), folder) }
-  } by {
-    prove is_fresh(before.known, before.tree(), folder)
-  }
-
-  if tree.number_of(lost) is some(number) {
-    prove is_fresh(before.known, before.tree(), number) and number != root
   }
 
   prove every i in 0..before.own_filings.size {
     not is_in(before.own_filings[i], before.own_filings.size)
-  } by {
-    if before.tree().filing_of(i) is some(own) { prove before.tree().is_in_order(own) }
   }
 
   prove every folder in 0..after.subfolder_counts.size {
@@ -153,10 +143,6 @@ proof fn a_change_is_accounted_for(
     prove (before.subfolder_counts.get(folder) else 0)
       == before.own_filings.count(filing => is_in(filing, folder))
   }
-}
-
-proof fn only_the_groups_hold_filings(tree: Tree) {
-  claim every filing: Filing { bare(tree.groups).has(filing) == tree.has(filing) }
 }
 
 // Whether a folder has no kept paths, or each is its parent's kept path and then its name.
@@ -204,14 +190,6 @@ proof fn forgetting_leaves_the_subfolders(
   }
 
   claim are_fresh(after, tree, pending)
-
-  prove every each: Size {
-    if is_fresh(before, tree, each) and each != folder {
-      is_fresh(after, tree, each) or (pending.has(each) and after.has(each) and each != root)
-    }
-  }
-
-  prove is_fresh(after, tree, folder)
 }
 
 // A kept path is its folder's real path.
@@ -223,10 +201,7 @@ pub proof fn a_kept_path_is_true(folders: Folders, language: Language, folder: S
       and path == folders.tree().folder_path(language, folder)
   }
 
-  prove is_fresh(folders.known, folders.tree(), folder) and folders.tree().is_valid()
-
   if folder != root and folders.tree().filing_of(folder) is some(own) {
-    prove folders.tree().is_in_order(own)
     a_kept_path_is_true(folders, language, own.folder)
   }
 }

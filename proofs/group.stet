@@ -223,8 +223,6 @@ proof fn a_name_has_one_offset(group: Group, folder: Int, language: Language) {
       }
     }
   } by {
-    prove 0 <= folder < group.tables.size and group.is_listed(language, group.removed)
-    a_table_has_its_folder(group, folder, language, group.removed)
     slots.a_key_has_one_slot(
       group.table(folder, language),
       slot_of(group.records, a, language),
@@ -319,18 +317,6 @@ proof fn one_slot_lists_a_record(
   }
 
   claim after.is_listed(language, after.removed)
-
-  prove every each in 0..after.tables.size {
-    lists(after.table(each, language), after.records, after.removed, each, language)
-  } by {
-    prove lists(
-      before.table(each, language),
-      before.records,
-      after.removed + [offset],
-      each,
-      language,
-    )
-  }
 }
 
 spec fn is_unlinked(
@@ -397,8 +383,6 @@ proof fn relocating_keeps_a_list(
     }
   } by {
     prove before.table(folder, language).has(slot_of(before.records, was, language))
-    prove slots.relocated(slot_of(before.records, was, language), moves)
-      == slot_of(after.records, moves.destination(was), language)
   }
 }
 

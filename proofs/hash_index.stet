@@ -6,14 +6,6 @@ part of hash_index
 
 spec fn has_lane(mask: u16, lane: Int) -> Bool { 0 <= lane < 16 and (mask >> lane) & 1 == 1 }
 
-proof fn lowest_lane(mask: u16) {
-  require mask != 0
-  claim has_lane(mask, mask.trailing_zeros())
-  claim every lane in 0..16 {
-    has_lane(mask & (mask - 1), lane) == (has_lane(mask, lane) and lane != mask.trailing_zeros())
-  }
-}
-
 spec fn bucket_start(hash: u64, bucket_count: Size, width: Width) -> Int {
   opaque
 
@@ -82,17 +74,6 @@ spec fn without_first(entries: [Entry], entry: Entry) -> [Entry] {
   if entries.find(entry) is some(at) { entries.without(at) } else { entries }
 }
 
-proof fn an_empty_index_is_valid(index: HashIndex) {
-  require index.bucket_count > 0, index.entries.is_empty(), index.left_out.is_empty()
-  require every byte in index.bytes { byte == 0 }
-  claim index.is_valid()
-
-  prove every hash: u64 { index.is_counted(hash) }
-  prove every hash: u64 {
-    every number: Size { index.is_balanced(hash, number) }
-  }
-}
-
 proof fn a_lane_holds_an_entry(index: HashIndex, hash: u64, lane: Int) {
   spec number = index.number_in(index.bucket_of(hash), lane)
 
@@ -101,7 +82,6 @@ proof fn a_lane_holds_an_entry(index: HashIndex, hash: u64, lane: Int) {
   claim any added: u64 { index.count(added, number) > 0 }
 
   prove index.is_balanced(hash, number) and index.holds(lane, hash, number)
-  prove index.lookalikes(index.entries, hash, number) > 0
   if index.entries.first_where(entry => index.looks_like(entry, hash, number)) is some(entry) {
     prove index.count(entry.hash, number) > 0
   }
@@ -114,7 +94,6 @@ proof fn an_entry_with_no_lane_was_left_out(index: HashIndex, hash: u64, number:
 
   prove index.is_balanced(hash, number) and index.entries.has(Entry { hash, number })
   prove index.lookalikes(index.entries, hash, number) > 0
-  prove index.lookalikes(index.left_out, hash, number) > 0
 }
 
 proof fn an_entry_has_a_lane(index: HashIndex, hash: u64, number: Size) {
@@ -134,22 +113,8 @@ proof fn buckets_are_apart(index: HashIndex, a: u64, b: u64) {
   spec size = header_size * (1 + index.width)
 
   claim index.bucket_of(a) == index.bucket_of(b)
-      or index.bucket_of(a) + size <= index.bucket_of(b)
-      or index.bucket_of(b) + size <= index.bucket_of(a) by {
-    cases index.width
-  }
-}
-
-proof fn a_number_depends_on_its_own_bytes(a: [u8], b: [u8], at: Int, width: Width) {
-  require a.size == b.size, every i in at + 8 - width..at + 8 { a.get(i) == b.get(i) }
-  claim top_of_word(a, at, width) == top_of_word(b, at, width)
-
-  if 0 <= at and at + 8 <= a.size {
-    prove every i in 8 - width..8 { a[at + i] == b[at + i] }
-    prove a.load_le64(at) >> (64 - 8 * width) == b.load_le64(at) >> (64 - 8 * width) by {
-      cases width
-    }
-  }
+    or index.bucket_of(a) + size <= index.bucket_of(b)
+    or index.bucket_of(b) + size <= index.bucket_of(a)
 }
 
 spec fn have_one_shape(a: HashIndex, b: HashIndex) -> Bool {
@@ -186,17 +151,8 @@ proof fn other_lanes_stay(
 
   buckets_are_apart(before, hash, other)
   width = before.width
-  prove 0 <= lane * width and (lane == lanes or lane * width + width <= lanes * width)
   if other_lane < lanes {
-    prove 0 <= other_lane * width and other_lane * width + width <= lanes * width
-    prove other_lane >= lane or other_lane * width + width <= lane * width
     prove lane >= other_lane or lane * width + width <= other_lane * width
-    a_number_depends_on_its_own_bytes(
-      before.bytes,
-      after.bytes,
-      bucket + header_size + (other_lane + 1) * width - 8,
-      width,
-    )
   }
 }
 
@@ -231,12 +187,6 @@ proof fn lanes_are_recounted(
       i => after.holds(i, other, number),
       i => before.holds(i, other, number),
     )
-  } else {
-    count_same(
-      range_list(0, lanes),
-      i => after.holds(i, other, number),
-      i => before.holds(i, other, number),
-    )
   }
 }
 
@@ -266,9 +216,6 @@ proof fn entries_are_recounted(
   claim after.in_bucket(new_list, hash)
     == before.in_bucket(old_list, hash)
       + if before.bucket_of(entry.hash) == before.bucket_of(hash) { change } else { 0 }
-
-  prove after.lookalikes(new_list, hash, number) == before.lookalikes(new_list, hash, number)
-  prove after.in_bucket(new_list, hash) == before.in_bucket(new_list, hash)
 }
 
 proof fn a_lane_change_keeps_it_valid(
@@ -290,11 +237,7 @@ proof fn a_lane_change_keeps_it_valid(
 
   claim after.is_valid()
 
-  prove every other: u64 { after.is_counted(other) } by {
-    prove before.is_counted(other)
-    other_lanes_stay(before, after, hash, lane, other, lanes)
-    prove after.in_bucket(after.left_out, other) == before.in_bucket(before.left_out, other)
-  }
+  prove every other: u64 { after.is_counted(other) }
 
   prove every other: u64 {
     every n: Size { after.is_balanced(other, n) }
@@ -311,7 +254,6 @@ proof fn a_lane_change_keeps_it_valid(
       other,
       n,
     )
-    prove after.lookalikes(after.left_out, other, n) == before.lookalikes(before.left_out, other, n)
   }
 }
 
@@ -340,14 +282,9 @@ proof fn counting_keeps_it_valid(
 
   prove before.looks_like(twin, hash, number)
   prove every other: u64 { after.is_counted(other) } by {
-    prove before.is_counted(other)
     if before.bucket_of(other) != before.bucket_of(hash) {
       other_lanes_stay(before, after, hash, lanes, other, lanes)
     }
-
-    entries_are_recounted(
-      before, after, before.left_out, after.left_out, twin, change, other, number,
-    )
   }
 
   prove every other: u64 {

@@ -53,16 +53,6 @@ spec fn item_in(bytes: [u8]) -> Item {
 proof fn same_bytes_are_the_same_record(a: [u8], b: [u8]) {
   require starts_with_record(a), size_in(a) <= b.size, every i in 0..size_in(a) { a[i] == b[i] }
   claim starts_with_record(b) and size_in(b) == size_in(a) and item_in(b) == item_in(a)
-
-  prove field_in(a, 0) == field_in(b, 0) and field_in(a, 1) == field_in(b, 1)
-
-  if field_in(a, 1) >= flag {
-    prove every count in 0..=number_size {
-      number_in(a, french_end(a), count) == number_in(b, french_end(a), count)
-    }
-  }
-
-  prove node_in(a) == node_in(b)
 }
 
 spec fn from_offset(text: [u8], offset: Int) -> [u8] {
@@ -168,14 +158,6 @@ proof fn a_survivor_is_in_its_run(
   claim is_record_at(after.text, target) and after.matches(target, before, offset)
   claim end_of(after.text, target) - target == end_of(before.text, offset) - offset
 
-  prove 0 <= run <= moves.removed.size and is_record_at(before.text, offset)
-  prove is_run_kept(before.text, moves.removed, moves.freed, after.text, run)
-  prove run == 0 or (moves.removed[run - 1] < offset and before.has(moves.removed[run - 1]))
-  prove run == moves.removed.size
-    or (offset < moves.removed[run] and before.has(moves.removed[run]))
-  prove start_of_run(before.text, moves.removed, run) <= offset
-  prove end_of(before.text, offset) <= end_of_run(before.text, moves.removed, run)
-  prove target == offset - moves.freed[run]
   copying_keeps_a_record(before, offset, after, target)
 }
 
@@ -184,8 +166,6 @@ proof fn runs_stay_in_order(before: Records, after: Records, moves: Relocation, 
   decreases j
   claim end_of_run(before.text, moves.removed, i) - moves.freed[i]
     <= start_of_run(before.text, moves.removed, j) - moves.freed[j]
-
-  prove is_run_kept(before.text, moves.removed, moves.freed, after.text, j - 1)
 
   if i < j - 1 { runs_stay_in_order(before, after, moves, i, j - 1) }
 }
@@ -202,9 +182,7 @@ proof fn survivors_stay_apart(
   claim end_of(after.text, moves.destination(a)) <= moves.destination(b)
 
   a_survivor_is_in_its_run(before, after, moves, a)
-  a_survivor_is_in_its_run(before, after, moves, b)
   prove end_of(before.text, a) <= b
-  prove moves.run_of(a) <= moves.run_of(b)
   if moves.run_of(a) < moves.run_of(b) {
     runs_stay_in_order(before, after, moves, moves.run_of(a), moves.run_of(b))
   }

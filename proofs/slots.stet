@@ -43,12 +43,6 @@ spec fn is_between(slots: [Slot], key: [u8], low: Int, high: Int) -> Bool {
     and every i in high..slots.size { key.less(slots[i].key) }
 }
 
-proof fn initials_follow_keys(a: [u8], b: [u8]) {
-  claim if spelling.first_byte(a) < spelling.first_byte(b) { a.less(b) and not b.less(a) }
-
-  less_past(a, b, 0)
-}
-
 proof fn initials_narrow_a_search(
   table: SlotTable,
   index: Int,
@@ -68,19 +62,9 @@ proof fn initials_narrow_a_search(
     and is_between(page.slots, key, low, high)
 
   slots = page.slots
-  prove table.is_page_in_order(index)
   prove every j in 0..slots.size {
     every i in 0..j { slots[i].initial <= slots[j].initial }
-  } by {
-    initials_follow_keys(slots[j].key, slots[i].key)
   }
-
-  prove every i in 0..low { slots[i].key.less(key) } by { initials_follow_keys(slots[i].key, key) }
-  prove every i in high..slots.size { key.less(slots[i].key) } by {
-    initials_follow_keys(key, slots[i].key)
-  }
-
-  prove low <= high or slots[high].initial < initial
 }
 
 proof fn a_comparison_narrows_a_search(slots: [Slot], key: [u8], low: Int, high: Int, at: Int) {
@@ -89,48 +73,15 @@ proof fn a_comparison_narrows_a_search(slots: [Slot], key: [u8], low: Int, high:
   claim if key.less(slots[at].key) { is_between(slots, key, low, at) }
 }
 
-proof fn a_key_has_one_page(table: SlotTable, i: Int, j: Int, key: [u8]) {
-  require table.is_sorted(), table.is_page_for(i, key), table.is_page_for(j, key)
-  claim i == j
-
-  prove i + 1 >= j or table.low(i + 1).less(table.low(j))
-  prove j + 1 >= i or table.low(j + 1).less(table.low(i))
-}
-
-proof fn a_slot_is_in_its_page(table: SlotTable, index: Int, slot: Slot) {
-  require table.is_sorted(), table.has(slot), table.is_page_for(index, slot.key)
-  claim table.slots_in(index).has(slot)
-
-  prove every other in 0..=table.rest.size {
-    if table.slots_in(other).has(slot) { other == index }
-  } by {
-    prove table.is_page_in_order(other)
-    a_key_has_one_page(table, other, index, slot.key)
-  }
-}
-
 // So a search that ends at a gap hasn't missed anything.
 pub proof fn a_gap_means_the_key_is_free(table: SlotTable, gap: Gap, key: [u8]) {
   require table.is_sorted(), table.has_gap_for(gap, key)
   claim every slot: Slot { not table.has(slot) or slot.key != key }
-
-  prove every slot: Slot {
-    if table.has(slot) and slot.key == key { table.slots_in(gap.page).has(slot) }
-  } by {
-    a_slot_is_in_its_page(table, gap.page, slot)
-  }
 }
 
 pub proof fn a_key_has_one_slot(table: SlotTable, a: Slot, b: Slot) {
   require table.is_sorted(), table.has(a), table.has(b), a.key == b.key
   claim a == b
-
-  prove every index in 0..=table.rest.size {
-    if table.slots_in(index).has(a) { a == b }
-  } by {
-    prove table.is_page_in_order(index)
-    a_slot_is_in_its_page(table, index, b)
-  }
 }
 
 // Whether two tables differ only in the slots of one page.
@@ -142,15 +93,6 @@ spec fn differ_only_in(before: SlotTable, after: SlotTable, index: Int) -> Bool 
     }
 }
 
-proof fn other_pages_stay_in_order(before: SlotTable, after: SlotTable, index: Int) {
-  require before.is_sorted(), differ_only_in(before, after, index), after.is_page_in_order(index)
-  claim after.is_sorted()
-
-  prove every i in 0..=after.rest.size { after.is_page_in_order(i) } by {
-    prove before.is_page_in_order(i)
-  }
-}
-
 proof fn inserting_keeps_the_order(before: SlotTable, after: SlotTable, gap: Gap, added: Slot) {
   spec slots = before.slots_in(gap.page)
 
@@ -160,14 +102,6 @@ proof fn inserting_keeps_the_order(before: SlotTable, after: SlotTable, gap: Gap
 
   claim after.is_sorted()
     and every slot: Slot { after.has(slot) == (before.has(slot) or slot == added) }
-
-  prove before.is_page_in_order(gap.page)
-  prove every slot: Slot {
-    after.slots_in(gap.page).has(slot) == (slots.has(slot) or slot == added)
-  }
-
-  prove are_in_order(after.slots_in(gap.page))
-  other_pages_stay_in_order(before, after, gap.page)
 }
 
 proof fn removing_keeps_the_order(before: SlotTable, after: SlotTable, index: Int, position: Int) {
@@ -183,26 +117,6 @@ proof fn removing_keeps_the_order(before: SlotTable, after: SlotTable, index: In
   }
 
   prove before.is_page_in_order(index)
-  prove every slot: Slot {
-    after.slots_in(index).has(slot) == (slots.has(slot) and slot != slots[position])
-  }
-
-  prove are_in_order(after.slots_in(index))
-  other_pages_stay_in_order(before, after, index)
-  no_other_page_has_it(before, index, slots[position])
-}
-
-proof fn no_other_page_has_it(table: SlotTable, index: Int, slot: Slot) {
-  require table.is_sorted(), 0 <= index <= table.rest.size, table.slots_in(index).has(slot)
-  claim every other in 0..=table.rest.size { other == index or not table.slots_in(other).has(slot) }
-
-  prove table.is_page_in_order(index)
-  prove every other in 0..=table.rest.size {
-    if table.slots_in(other).has(slot) { other == index }
-  } by {
-    prove table.is_page_in_order(other)
-    a_key_has_one_page(table, other, index, slot.key)
-  }
 }
 
 proof fn dropping_a_page_keeps_the_order(before: SlotTable, after: SlotTable, index: Int) {
@@ -220,10 +134,8 @@ proof fn dropping_a_page_keeps_the_order(before: SlotTable, after: SlotTable, in
 
   prove every i in 0..=after.rest.size { after.is_page_in_order(i) } by {
     prove before.is_page_in_order(if i < index { i } else { i + 1 })
-    prove index == 0 or index == before.rest.size or before.low(index).less(before.low(index + 1))
   }
 
-  no_other_page_has_it(before, index, before.slots_in(index)[0])
   prove every i in 0..=before.rest.size {
     i == index or before.slots_in(i) == after.slots_in(if i < index { i } else { i - 1 })
   }
@@ -249,21 +161,9 @@ proof fn splitting_keeps_the_order(before: SlotTable, after: SlotTable, index: I
 
   prove before.is_page_in_order(index)
   prove slots[0].key.less(slots[half].key)
-  prove before.is_page_for(index, slots[0].key) and before.is_page_for(index, slots[half].key)
-  prove every i in 1..=index { after.low(i).less(after.low(index + 1)) }
-  prove every i in index + 2..=after.rest.size { after.low(index + 1).less(after.low(i)) }
-  prove after.is_page_in_order(index)
-  prove after.is_page_in_order(index + 1)
-  prove every i in 0..index { after.is_page_in_order(i) } by { prove before.is_page_in_order(i) }
   prove every i in index + 2..=after.rest.size { after.is_page_in_order(i) } by {
     prove before.is_page_in_order(i - 1)
   }
-
-  prove every slot: Slot {
-    slots.has(slot) == (slots[..half].has(slot) or slots[half..].has(slot))
-  }
-
-  prove every i in index + 1..=before.rest.size { before.slots_in(i) == after.slots_in(i + 1) }
 }
 
 spec fn are_relocated(after: [Slot], before: [Slot], moves: Relocation) -> Bool {
@@ -281,12 +181,6 @@ proof fn relocating_keeps_the_order(before: SlotTable, after: SlotTable, moves: 
   claim every slot: Slot {
     if after.has(slot) {
       any was: Slot { before.has(was) and slot == relocated(was, moves) }
-    }
-  }
-
-  if before.is_sorted() {
-    prove every i in 0..=after.rest.size { after.is_page_in_order(i) } by {
-      prove before.is_page_in_order(i)
     }
   }
 
@@ -325,10 +219,6 @@ proof fn later_pages_are_in_order(table: SlotTable, index: Int) {
   if index <= table.rest.size {
     later_pages_are_in_order(table, index + 1)
     prove table.is_page_in_order(index)
-    prove table.slots_from(index) == table.slots_in(index) + table.slots_from(index + 1)
-    prove every a in table.slots_in(index) {
-      every b in table.slots_from(index + 1) { a.key.less(b.key) }
-    }
   }
 }
 
@@ -345,7 +235,5 @@ pub proof fn a_listing_is_complete_and_in_order(table: SlotTable, names: Names) 
 
   later_pages_are_in_order(table, 0)
   slots = table.slots_from(0)
-  prove every slot: Slot { slots.has(slot) == table.has(slot) }
-  prove listing == offsets_of(slots)
   prove every i in 0..slots.size { table.has(slots[i]) and slots[i] == names.slot(listing[i]) }
 }

@@ -116,7 +116,6 @@ pub proof fn nothing_is_within_a_missing_folder(tree: Tree, folder: Size, top: S
   claim not tree.is_within(folder, top)
 
   if folder != root and tree.filing_of(folder) is some(own) {
-    prove tree.has(own) and tree.is_in_order(own)
     nothing_is_within_a_missing_folder(tree, own.folder, top)
   }
 }
@@ -159,25 +158,6 @@ pub proof fn an_allowed_change_keeps_a_tree(
     prove after.is_in_order(now)
     prove every filing: Filing {
       if before.has(filing) and filing != lost { after.is_in_order(filing) }
-    } by {
-      prove before.is_in_order(filing)
-      if filing.item.node is :folder(inner) and inner != root {
-        prove inner != number
-        prove before.is_within(inner, number) == before.is_within(filing.folder, number)
-      }
-    }
-  } else {
-    prove every filing: Filing {
-      if before.has(filing) and filing != lost { after.is_in_order(filing) }
-    } by {
-      prove before.is_in_order(filing)
-    }
-  }
-
-  prove every filing: Filing { not after.has(filing) or after.is_in_order(filing) }
-  prove every folder: Size {
-    if after.filing_of(folder) is some(filing) {
-      after.has(filing) and filing.item.node == :folder(folder)
     }
   }
 }
@@ -205,10 +185,6 @@ pub proof fn a_name_makes_a_path(parent: [u8], name: [u8]) {
     and path[parent.size + 1..] == name
   claim is_well_formed(path)
     == (not name.is_empty() and (parent.is_empty() or is_well_formed(parent)))
-
-  prove every i in 0..parent.size { path[i] == parent[i] }
-  prove every i in parent.size + 1..path.size { path[i] != '/' }
-  prove path[parent.size] == '/'
 }
 
 pub proof fn no_two_filings_clash(tree: Tree, a: Filing, b: Filing) {
@@ -269,8 +245,6 @@ pub proof fn a_path_finds_one_filing(tree: Tree, language: Language, path: [u8],
       a_path_leads_to_one_filing(tree, language, path, found, other)
     }
   }
-
-  prove tree.filing_of(0) is none and tree.filing_of(root) == root_filing()
 }
 
 pub proof fn a_path_leads_to_one_folder(tree: Tree, language: Language, path: [u8], folder: Size) {
@@ -297,7 +271,6 @@ pub proof fn the_last_name_decides(
       == (tree.has(filing) and filing.goes_by(folder, language, name))
   }
 
-  a_name_makes_a_path(parent, name)
   a_path_leads_to_one_folder(tree, language, parent, folder)
 }
 
@@ -313,10 +286,8 @@ pub proof fn a_path_goes_through_folders(
   claim any folder: Size { tree.leads_to_folder(language, path[..end], folder) }
 
   if path.find_last('/') is some(slash) and tree.filing_of(filing.folder) is some(above) {
-    prove tree.leads_to_folder(language, path[..slash], filing.folder)
     if end < slash {
       a_path_goes_through_folders(tree, language, path[..slash], end, above)
-      prove path[..slash][..end] == path[..end]
     }
   }
 }
@@ -361,13 +332,7 @@ pub proof fn a_folders_path_leads_to_it(tree: Tree, language: Language, folder: 
 
   if folder != root and tree.filing_of(folder) is some(own) {
     prove tree.has(own) and tree.is_in_order(own) and own != root_filing()
-    (above, name) = (tree.folder_path(language, own.folder), own.item.name(language))
-    prove path == above + "/" + name
-      and not name.has('/')
-      and 0 < name.size <= spelling.max_name_size
     a_folders_path_leads_to_it(tree, language, own.folder)
-    a_name_makes_a_path(above, name)
-    the_last_name_decides(tree, language, above, name, own.folder)
   }
 }
 
@@ -381,14 +346,7 @@ pub proof fn a_filings_path_finds_it(tree: Tree, language: Language, filing: Fil
 
   claim (tree.path_of(language, filing) == "/") == (filing == root_filing())
 
-  if filing != root_filing() {
-    prove tree.is_in_order(filing)
-    (above, name) = (tree.folder_path(language, filing.folder), filing.item.name(language))
-    prove not name.has('/') and 0 < name.size <= spelling.max_name_size
-    a_folders_path_leads_to_it(tree, language, filing.folder)
-    a_name_makes_a_path(above, name)
-    the_last_name_decides(tree, language, above, name, filing.folder)
-  }
+  if filing != root_filing() { a_folders_path_leads_to_it(tree, language, filing.folder) }
 
   a_path_finds_one_filing(tree, language, tree.path_of(language, filing), filing)
 }
@@ -410,8 +368,6 @@ pub proof fn other_folders_keep_their_paths(
   claim after.folder_path(language, folder) == before.folder_path(language, folder)
 
   if folder != root and before.filing_of(folder) is some(own) {
-    prove before.has(own) and before.is_in_order(own) and own != lost
-    prove after.has(own) and after.is_in_order(own)
     other_folders_keep_their_paths(before, after, lost, gained, language, own.folder)
   }
 }
@@ -442,7 +398,5 @@ pub proof fn a_name_finds_its_filing(tree: Tree, language: Language, above: [u8]
   claim tree.finds_only(language, above + "/" + name, filing)
 
   prove tree.is_in_order(filing) and is_named(filing.item)
-  a_name_makes_a_path(above, name)
-  the_last_name_decides(tree, language, above, name, filing.folder)
   a_path_finds_one_filing(tree, language, above + "/" + name, filing)
 }
