@@ -524,7 +524,11 @@ internal spec fn items_of(entries: [Entry]) -> [Item] { entries.map(entry => ent
 
 spec fn Entry.shows(self, filing: Filing) -> Bool { @record.is_whole() and @item() == filing.item }
 
-pub fn Entry.kind(self) -> Kind { @record.kind() }
+pub fn Entry.kind(self) -> Kind {
+  claim if @record.is_whole() { (result == :folder) == (@item().node is :folder(_)) }
+
+  @record.kind()
+}
 
 // Returns the entry's name in this language, or else its other one. The root's name is empty.
 pub fn Entry.name(self, language: Language) -> Str {
@@ -534,7 +538,11 @@ pub fn Entry.name(self, language: Language) -> Str {
 }
 
 // Returns false if the name that's shown in this language is a fallback.
-pub fn Entry.has_name(self, language: Language) -> Bool { @record.has_name(language) }
+pub fn Entry.has_name(self, language: Language) -> Bool {
+  claim if @record.is_whole() { result == not @item().own_name(language).is_empty() }
+
+  @record.has_name(language)
+}
 
 // Returns the folder that something new at this path would be in, and its name there.
 simd fn Volume.parent_and_name(self, language: Language, path: Str) -> (Size, Name) fails Problem {

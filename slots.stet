@@ -244,6 +244,10 @@ pub simd fn SlotTable.remove(edit self, names: Names, offset: Size) {
 
   name = names.at(offset)
   index = @page_for(name)
+
+  // The slot is in this page, among those with its initial, so the scan for it can't run off the
+  // end.
+  prove if was_valid { @slots_in(index).has(removed) and @is_page_in_order(index) }
   position = @position_of(index, spelling.initial(name), offset)
   prove @has(@slots_in(index)[position])
   @page(index).remove(position)
