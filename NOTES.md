@@ -1,6 +1,7 @@
 # Notes
 
 ## Open questions
+- **How equal is "equally quick"?** I read it as: the same words take the same time in either language. Real French names are longer, so their lookups take 5 to 17% more. A path whose accents, ’ or œ are typed another way than the volume has them takes several times as long, and that happens mostly in French. If that has to be as quick too, kept paths would need matching by their keys.
 - **Does the volume have to outlive the program?** SPEC.md calls it simulated, so it's kept in memory, and there's no way to save one.
 - **Does every lookup have to search the sorted slot tables?** SPEC.md calls for the tables, and each folder keeps both, but I don't read it as ruling out other indexes. For speed, a lookup asks a hash index first, and searches a table only if that isn't sure.
 - **When are two names the same?** SPEC.md doesn't say. Two names clash if staff would take one for the other, so case doesn't count, but accents do.

@@ -76,17 +76,51 @@ Some calls are slower:
 
 ## What's proved
 
+These hold for every volume, after any calls:
 - A change that's refused leaves the volume exactly as it was.
-- A folder refuses a new or moved entry exactly when searching its tables for the entry's English or French name, counting a fallback, finds another. That the search finds whatever is there is only tested.
+- A record shows each language the name that it was given, or else the other name.
+- Only `write_file` and `remove` touch the contents that are stored.
 - No name that passes the check for new names is empty or has a slash.
+
+**The rest suppose one thing, which is only tested:** that the fast ways to compare two names, to hash one and to find its initial agree with the plain definition of a name's key, and that this definition never panics. That depends on Unicode's tables. It's `shortcuts_hold` in spelling.stet, and if it were false for even one name, the proofs below would say nothing.
+
+The rules of SPEC.md (proved.stet):
+- Whatever one view has, the other has at the translated path. A folder lists the same things in both, and a file holds the same bytes.
+- No folder shows a name twice in either language, counting fallbacks, and whatever is listed can be looked up by the name that's shown.
+- A path that translates comes back as the original, and the exact path of anything on the volume does translate.
+
+What each call does (bilingual.stet, in the terms of tree.stet):
+- `lookup`, `list`, `spell`, `translate` and `read_file` give the answer that following the path a name at a time would. A listing is complete and in order.
+- Given good paths and names, `create_file`, `create_folder`, `move`, `rename` and `set_translation` are refused as a clash exactly when another entry in that folder shows one of the names. They're otherwise refused only for a move into itself, or the loss of a last name.
+- When one of those succeeds, or `remove` does, it adds, replaces or removes just the one entry. All that isn't inside it keeps both of its paths, and everything on the volume can still be reached in both languages, so a move or a rename loses no file.
+- `remove` refuses a folder exactly when it isn't empty. `write_file` gives a file the new contents, and neither call changes what another file holds.
+- `create_folders` loses and renames nothing, and adds only folders. That it makes the right ones, and when it refuses, is only tested.
+
+Why (proofs/):
+- Each slot table is sorted and has just its folder's entries, and a search of it finds whatever is there.
+- The hash index of names has just the entries that the tables have.
+- A kept path is always its folder's real path, through moves, renames, removals and reused numbers, and while learning is put off.
+
+The proofs are about calls that return. They don't rule out a panic, since indexes and sums that the compiler can't prove safe are checked at run time, and they say nothing about speed.
 
 ## What's only tested
 
-- Both views have the same files, no clash gets in, paths translate there and back, and the report is complete. A plain model checks these after each of thousands of random changes, and also predicts each refusal (tests/model.tests).
-- Every call gives the same answer or refusal as a plain version with no shortcuts, on generated calls and on a large folder of real names (comparison.tests).
-- A record shows each language the name that it was given, or else the other name.
-- A new name or translation is refused as a clash exactly when the tables have it for another entry.
-- The slot tables agree with a Map, and the hash index of names agrees with the tables. The fast ways to check, compare and hash names agree with the plain ones.
-- A folder of a million files and a tree 200,000 folders deep both work, and in that folder neither language's lookups take half as long again as the other's (test/large_volumes.stet).
+- The fast ways to compare and hash names agree with the plain ones, for every character of Unicode and 300,000 mixes of them (test/all_of_unicode.stet), and on samples of the other tests' calls.
+- Which names are allowed, which count as the same, and their order (spelling.tests).
+- The report is complete. A plain model checks it after each of thousands of random changes (tests/model.tests).
+- Which `Problem` a bad path or name gets, and what a refusal says. Every call gives the same answer or refusal as a plain version with no shortcuts, on generated calls and on a large folder of real names (comparison.tests), and while learning paths is put off (bilingual.tests).
+- Paths that were put off are learned again, and a kept path is found by its hash. A slip in either would only cost time.
+- A folder of a million files and a tree 200,000 folders deep both work, and in that folder neither language's lookups take a quarter longer than the other's (test/large_volumes.stet).
+- The languages are equally quick, within the limits below, on a drive of 420,000 files and folders (test/equal_speed.stet).
 
-Indexes and sums that the compiler can't prove safe are checked at run time.
+This is how much longer a French lookup takes than an English one. With the same words in both languages, it shows whether the code favors one. With each language's own names, it also counts that French ones are longer and have accents.
+
+| The path is | Same words | The test allows | Own names | The test allows |
+|-|-:|-:|-:|-:|
+| Spelled exactly | 0 to 3% | 8% | 5% | 15% |
+| Missing its file | 0 to 2% | 8% | 11% | 25% |
+| In lower case | 0 to 1% | 8% | 17% | 30% |
+| Typed with ' for ’ and oe for œ | 0 to 2% | 8% | 50% | no limit |
+| Written with each accent apart from its letter | 0 to 2% | 8% | 360% | no limit |
+
+The last two respell many French paths and few English ones, and a respelled path is followed a name at a time.
