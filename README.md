@@ -111,7 +111,7 @@ The proofs are about calls that return. They don't rule out a panic, since index
 - Which `Problem` a bad path or name gets, and what a refusal says. Every call gives the same answer or refusal as a plain version with no shortcuts, on generated calls and on a large folder of real names (comparison.tests), and while learning paths is put off (bilingual.tests).
 - Paths that were put off are learned again, and a kept path is found by its hash. A slip in either would only cost time.
 - A folder of a million files and a tree 200,000 folders deep both work, and in that folder neither language's lookups take a quarter longer than the other's (test/large_volumes.stet).
-- The languages are equally quick, within the limits below, on a drive of 420,000 files and folders (test/equal_speed.stet).
+- The languages are equally quick, within the limits below, on a drive of 420,000 files and folders (bench/equal_speed.stet, which test/equal_speed.sh runs).
 
 This is how much longer a French lookup takes than an English one. With the same words in both languages, it shows whether the code favors one. With each language's own names, it also counts that French ones are longer and have accents.
 

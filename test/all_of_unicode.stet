@@ -1,5 +1,5 @@
 // Tests what the proofs suppose, in `spelling.shortcuts_hold`: that the fast ways to compare and
-// hash names agree with their keys. It tries every character, which takes optimized code.
+// hash names agree with their keys. It tries every character, which is too slow for a .tests file.
 import random
 import unicode
 import ../spelling { key_of }
