@@ -91,7 +91,7 @@ The rules of SPEC.md (proved.stet):
 
 What each call does (bilingual.stet, in the terms of tree.stet):
 - `lookup`, `list`, `spell`, `translate` and `read_file` give the answer that following the path a name at a time would. A listing is complete and in order.
-- Given good paths and names, `create_file`, `create_folder`, `move`, `rename` and `set_translation` are refused as a clash exactly when another entry in that folder shows one of the names. They're otherwise refused only for a move into itself, or the loss of a last name.
+- Given good paths and names, `create_file`, `create_folder`, `move`, `rename` and `set_translation` are refused as a clash exactly when another entry in that folder shows one of the names. The only other refusals, which come first, are of a change to the root, a move into itself and the loss of a last name.
 - When one of those succeeds, or `remove` does, it adds, replaces or removes just the one entry. All that isn't inside it keeps both of its paths, and everything on the volume can still be reached in both languages, so a move or a rename loses no file.
 - `remove` refuses a folder exactly when it isn't empty. `write_file` gives a file the new contents, and neither call changes what another file holds.
 - `create_folders` loses and renames nothing, and adds only folders. That it makes the right ones, and when it refuses, is only tested.
