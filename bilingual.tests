@@ -59,6 +59,12 @@ test "each view is in its own alphabetical order" {
   expect drive().list(:french, "/Rapports/Draft.txt") fails :not_a_folder("/Rapports/Draft.txt")
 }
 
+test "an acute accent is listed before a grave one" {
+  var volume = Volume.new()
+  for name in ["dès", "des", "dés"] { volume.create_file(:french, "/{name}") }
+  expect volume.names(:french, "/") == "des, dés, dès"
+}
+
 test "creating something is refused if it would clash in either view" {
   var volume = drive()
   expect volume.create_file(:english, "/reports", "Comptes") fails :clash(:english, "Reports")
