@@ -27,6 +27,20 @@ test "names sort as they do in a Canadian dictionary" {
   for i in 1..names.size { expect key_of(names[i - 1]).less(key_of(names[i])) }
 }
 
+// Each letter that French accents, in the dictionary's order: plain, acute, grave, circumflex and
+// diaeresis.
+const accented_forms: List<Text> = ["aàâä", "cç", "eéèêë", "iîï", "oôö", "uùûü", "yÿ"]
+
+test "words that tie in their letters sort by their accents, from the last letter back" {
+  (first, last) = (each(accented_forms), each(accented_forms))
+  var words = List<Text>()
+  for ending in last.chars {
+    for start in first.chars { words.push("{start}t{ending}") }
+  }
+
+  expect words.reversed().sorted_by(word => key_of(word)) == words
+}
+
 test "ordinary names are allowed" {
   expect Name.of(each("a", ".profile", "...", "Plan d’été (2027).pdf", "ᐃᓄᒃᑎᑐᑦ")) is not none
   expect Name.of("a".repeat(max_name_size)) is not none
