@@ -144,6 +144,13 @@ fn fold(name: Str) -> Text {
   folded
 }
 
+// Accents sort by these numbers. They follow Unicode's codes, except that a dictionary has the
+// acute accent before the grave.
 fn accent_number(c: Char) -> u8? {
-  if first_accent <= Int(c) <= last_accent { u8(Int(c) - first_accent) } else { none }
+  if not first_accent <= Int(c) <= last_accent { return none }
+  match c {
+    '\u{301}' => 0
+    '\u{300}' => 1
+    else => u8(Int(c) - first_accent)
+  }
 }

@@ -15,11 +15,12 @@ test is_same {
   "côte", "coté"                       => false
   "pêche", "pèche"                     => false
   "Note 1", "Note1"                    => false
-  "é", "e\u{0}\u{0}\u{1}\u{1}"         => false
+  "é", "e\u{0}\u{0}\u{1}\u{0}"         => false
+  "è", "e\u{0}\u{0}\u{1}\u{1}"         => false
 }
 
 test "a key, worked by hand" {
-  expect key_of("Côté") == ['c', 'o', 't', 'e', 0x00, 0xff, 0, 4, 1, 0, 2, 2]
+  expect key_of("Côté") == ['c', 'o', 't', 'e', 0x00, 0xff, 0, 4, 0, 0, 2, 2]
 }
 
 test "names sort as they do in a Canadian dictionary" {
