@@ -302,6 +302,13 @@ test "if a whole path is refused, none of it is created" {
   expect volume == drive()
 }
 
+test "if a file is in the way of a whole path, the refusal names that file" {
+  var volume = drive()
+  file = each("/Rapports/Été/Pêches.pdf", "/rapports/e\u{301}te\u{301}/pêches.pdf")
+  below = each("", "/Morue", "/Morue/2027")
+  expect volume.create_folders(:french, file + below) fails :not_a_folder(file)
+}
+
 test "an empty path isn't the root" {
   var volume = drive()
   expect volume.list(:english, "") fails :bad_path("")
