@@ -84,8 +84,31 @@ fn PlainVolume.answer(edit self, call: Call) -> Text fails Problem {
   "done"
 }
 
+// Expects what a refusal says to be so. It asks the volume, since the plain version could share a
+// mistake. A clash doesn't say which folder it's in, so that's left to the comparison.
+fn Volume.expect_fair_refusal(self, call: Call, problem: Problem) {
+  language = call.language
+  match problem {
+    :bad_path(path) => expect @lookup(language, path) fails :bad_path(_)
+    :bad_name(name) => expect not plain.is_allowed(name)
+    :missing(path) => expect @lookup(language, path) is none
+    :not_a_folder(path) => expect @lookup(language, path)?.kind() == :file
+    :not_a_file(path) | :into_itself(path) => expect @lookup(language, path)?.kind() == :folder
+    :spelled_differently(path) => expect path != call.path and path == @spell(language, call.path)
+    :not_empty(path) => expect not @list(language, path).is_empty()
+    :is_root => expect call.path == "/"
+    :only_name(path) => expect @lookup(language, path)?.has_name(language) == false
+    :wrong_translation(path) => expect path == call.other
+    :clash(_, _) => {}
+  }
+}
+
 pub fn Trial.compare(edit self, call: Call) {
-  fast = @volume.answer(call) catch problem { "refused: {problem}" }
+  fast = @volume.answer(call) catch problem {
+    @volume.expect_fair_refusal(call, problem)
+    "refused: {problem}"
+  }
+
   plain = @plain.answer(call) catch problem { "refused: {problem}" }
   expect (call, fast) == (call, plain)
 }
