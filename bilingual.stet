@@ -177,7 +177,7 @@ pub fn Volume.create_folders(edit self, language: Language, path: Str, translati
     }
 
     found = @record(place)
-    :folder(number) = found.node() else fail :not_a_folder(path)
+    :folder(number) = found.node() else fail :not_a_folder(join_names(names[..depth + 1]))
     if translation is some(given)
         and spelling.compare(others[depth].text, found.name(language.other())) != 0 {
       fail :wrong_translation(given)
@@ -976,6 +976,8 @@ fn names_in(path: Str) -> List<Name> fails Problem {
   check_path(path)
   if path == "/" { [] } else { path[1..].split('/').list().map(text => check_name(text)) }
 }
+
+fn join_names(names: [Name]) -> Text { names.map(name => "/{name.text}").join("") }
 
 fn check_name(text: Str) -> Name fails Problem {
   claim if is_allowed(text) { succeeds and result.text == text } else { fails :bad_name(_) }

@@ -152,7 +152,7 @@ pub fn PlainVolume.create_folders(edit self, language: Language, path: Str, tran
   var folder = root
   for i, name in names {
     if @child(folder, language, name) is some(found) {
-      if @items[found].kind == :file { fail :not_a_folder(path) }
+      if @items[found].kind == :file { fail :not_a_folder("/{names[..i + 1].join("/")}") }
       if translation is some(given) and @child(folder, language.other(), others[i]) != found {
         fail :wrong_translation(given)
       }
