@@ -193,10 +193,12 @@ pub fn Volume.create_folders(edit self, language: Language, path: Str, translati
     invariant if (old self).is_valid() {
       @is_valid()
         and @tree().filing_of(folder) is not none
+        and @tree().is_empty(folder)
         and @tree().only_adds_folders_to((old self).tree())
     }
 
     folder = @add_folder(folder, language, names[i], others.get(i)) catch _ {
+      prove not (old self).is_valid()  // So the panic is never reached.
       panic("nothing clashes in a folder that was just made")
     }
   }
@@ -427,7 +429,11 @@ pub fn Volume.write_file(edit self, language: Language, path: Str, contents: [u8
         tree.its_own_names_are_free(@tree(), @folders.filing(place), fields.node)
       }
 
-      @folders.replace(place, fields) catch clash { fail problem_of(clash) }
+      @folders.replace(place, fields) catch _ {
+        prove not (old self).is_valid()  // So the panic is never reached.
+        panic("a file's own names are free")
+      }
+
       @files.add(copy contents)
     }
     :file(number) => @files.at(number) = copy contents
@@ -600,6 +606,7 @@ fn Volume.add_folder(edit self, parent: Size, language: Language, name: Name, ot
         and @is_valid()
         and @tree().differs_by(before, none, added)
         and @tree().filing_of(result) is not none
+        and @tree().is_empty(result)
     }
   }
 
