@@ -353,6 +353,7 @@ pub fn Volume.remove(edit self, language: Language, path: Str) fails Problem {
         succeeds
           and @tree().differs_by(before, subject, none)
           and @keeps_contents(old self, subject)
+          and if subject.item.node is :file(number) { @files.get(number) is none }
       }
     }
   }
