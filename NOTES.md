@@ -1,11 +1,13 @@
 # Notes
 
 ## Open questions
-- **How equal is "equally quick"?** I read it as: the same words take the same time in either language. Real French names are longer, so their lookups take 5 to 17% more. A path whose accents, ’ or œ are typed another way than the volume has them takes several times as long, and that happens mostly in French. If that has to be as quick too, kept paths would need matching by their keys.
+- **How equal is "equally quick"?** I read it as: the same words take the same time in either language. Real French names are longer, so their lookups take 5 to 17% more, or with no-break spaces and « » up to a third more. A path whose accents, ’ or œ are typed another way than the volume has them takes several times as long, and that happens mostly in French. So the rule isn't met for those. Matching kept paths by their keys would narrow the gap, but French would still have more to respell.
 - **Does the volume have to outlive the program?** SPEC.md calls it simulated, so it's kept in memory, and there's no way to save one.
 - **Does every lookup have to search the sorted slot tables?** SPEC.md calls for the tables, and each folder keeps both, but I don't read it as ruling out other indexes. For speed, a lookup asks a hash index first, and searches a table only if that isn't sure.
-- **When are two names the same?** SPEC.md doesn't say. Two names clash if staff would take one for the other, so case doesn't count, but accents do.
+- **When are two names the same?** SPEC.md doesn't say. Case doesn't count, but accents do, and the first of the other rules below has the rest. Some names that staff would take for each other can still share a folder: those that differ in a non-breaking hyphen (U+2011) for -, in ʼ (U+02BC) for ', in curly double quotes, in a doubled space, or in a Cyrillic letter that looks Latin. A blank Braille cell (U+2800) counts as a letter, so a name can look blank. Should those be refused too?
 - **What does a loosely typed path translate to?** "/reports" finds "/Reports", but a translation of it would come back as "/Reports", which isn't the original. So translating, alone among the calls, refuses a path that isn't spelled as the volume spells it.
+- **Should `set_translation` replace something's only name?** It always sets the name in the language that the path isn't written in. So given the English path of a folder that has only a French name, it replaces that French name, and both views change. `rename` is the call that adds the English one. It could refuse instead.
+- **Is there a limit on how deep folders go?** There's none, so one call can make a chain of 200,000 untranslated folders, whose report would need 40 GB. A limit on depth would stop that, or the report could give its paths one at a time.
 
 ## Rules that must always hold
 1. I see exactly the same files, in the same folders, whichever language I browse in.
@@ -20,7 +22,7 @@
 - A name can't be blank, "." or "..", start or end with a space, or have a slash, a control character or a mark that changes the direction of text.
 - A name has at most 4,096 bytes.
 - A path is "/", or has one slash before each name and none at the end. "." and ".." lead nowhere.
-- Listings ignore case, and use accents only to break ties, as a Canadian French dictionary does. Digits sort as characters, so "10" comes before "9".
+- Listings ignore case, and use accents only to break ties, as a Canadian French dictionary does. Digits, spaces and punctuation sort as characters, so "10" comes before "9", and "co-op" before "cool".
 - One thing's French name may be another's English name, as long as neither view shows it twice.
 - Once something has a name in a language, its other name no longer finds it in that language.
 - A name that's the same in both languages counts as translated only if it's been given in both.

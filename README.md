@@ -71,7 +71,8 @@ These are for a path of three names, from bench/main.stet.
 
 Some calls are slower:
 - A path that isn't spelled as the volume spells it, or whose folder's path is over 1,024 bytes, is followed a name at a time, which takes several times as long.
-- Moving, renaming or translating a folder costs a microsecond or two for each folder under it, at any depth. If that's done over and over, the volume puts the work off until later changes, and lookups in that tree are slower until then.
+- Moving, renaming or translating a folder costs a microsecond or two for each folder under it, at any depth, and about 8 ns for each file that shares a folder with one of those. If that's done over and over, the volume puts the work off until later changes. Until then, lookups are slower in that tree, and in any folder that's made, moved or renamed meanwhile.
+- The report holds whole paths, so its size grows with the square of a tree's depth. A chain of 20,000 untranslated folders with one-letter names gives 400 MB.
 - A file's first write costs about as much as a rename.
 
 ## What's proved
@@ -93,8 +94,8 @@ What each call does (bilingual.stet, in the terms of tree.stet):
 - `lookup`, `list`, `spell`, `translate` and `read_file` give the answer that following the path a name at a time would. A listing is complete and in order.
 - Given good paths and names, `create_file`, `create_folder`, `move`, `rename` and `set_translation` are refused as a clash exactly when another entry in that folder shows one of the names. The only other refusals, which come first, are of a change to the root, a move into itself and the loss of a last name.
 - When one of those succeeds, or `remove` does, it adds, replaces or removes just the one entry. All that isn't inside it keeps both of its paths, and everything on the volume can still be reached in both languages, so a move or a rename loses no file.
-- `remove` refuses a folder exactly when it isn't empty. `write_file` gives a file the new contents, and neither call changes what another file holds.
-- `create_folders` loses and renames nothing, and adds only folders. That it makes the right ones, and when it refuses, is only tested.
+- `remove` refuses a folder other than the root exactly when it isn't empty, and frees a file's contents. `write_file` gives a file the new contents, and neither call changes what another file holds.
+- `create_folders` loses and renames nothing, and adds only folders. Once it has made one, nothing further along the path can clash. That it makes the right ones, and when it refuses, is only tested.
 
 Why (proofs/):
 - Each slot table is sorted and has just its folder's entries, and a search of it finds whatever is there.
@@ -108,7 +109,7 @@ The proofs are about calls that return. They don't rule out a panic, since index
 - The fast ways to compare and hash names agree with the plain ones, for every character of Unicode and 300,000 mixes of them (test/all_of_unicode.stet), and on samples of the other tests' calls.
 - Which names are allowed, which count as the same, and their order (spelling.tests).
 - The report is complete. A plain model checks it after each of thousands of random changes (tests/model.tests).
-- Which `Problem` a bad path or name gets, and what a refusal says. Every call gives the same answer or refusal as a plain version with no shortcuts, on generated calls and on a large folder of real names (comparison.tests), and while learning paths is put off (bilingual.tests).
+- Which `Problem` a bad path or name gets, and what a refusal says. Every call gives the same answer or refusal as a plain version with no shortcuts, on generated calls and on a large folder of real names (comparison.tests), and while learning paths is put off (bilingual.tests). Each of those refusals but a clash is also checked against the volume itself.
 - Paths that were put off are learned again, and a kept path is found by its hash. A slip in either would only cost time.
 - A folder of a million files and a tree 200,000 folders deep both work, and in that folder neither language's lookups take a quarter longer than the other's (test/large_volumes.stet).
 - The languages are equally quick, within the limits below, on a drive of 420,000 files and folders (bench/equal_speed.stet, which test/equal_speed.sh runs).
@@ -123,4 +124,4 @@ This is how much longer a French lookup takes than an English one. With the same
 | Typed with ' for ’ and oe for œ | 0 to 2% | 8% | 50% | no limit |
 | Written with each accent apart from its letter | 0 to 2% | 8% | 360% | no limit |
 
-The last two respell many French paths and few English ones, and a respelled path is followed a name at a time.
+The last two respell many French paths and few English ones, and a respelled path is followed a name at a time. No-break spaces, « », and º slow French down too. With those in 3 of that benchmark's 16 words, a missing file took 25% longer and a path in lower case 33%, and no test limits that.
