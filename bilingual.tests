@@ -219,6 +219,32 @@ test "the root can't be named, and nothing can lose its last name" {
   expect volume == drive()
 }
 
+test "a translation can't replace or remove something's only name" {
+  var volume = Volume.new()
+  volume.create_folder(:french, "/Rapports")
+  before = copy volume
+  for translation in [some("Reports"), some("Rapports"), none] {
+    expect volume.set_translation(:english, "/Rapports", translation) fails :only_name("/Rapports")
+  }
+
+  expect volume.set_translation(:english, "/Rapports", "a/b") fails :bad_name("a/b")
+  expect volume == before
+  volume.set_translation(:french, "/Rapports", "Reports")
+  expect volume.translate(:french, "/Rapports") == "/Reports"
+}
+
+test "the loss of an only name is refused before a clash is" {
+  var volume = Volume.new()
+  volume.create_file(:english, "/Minutes")
+  volume.create_file(:english, "/Budget", "Prévisions")
+  expect volume.set_translation(:french, "/Minutes", "Budget") fails :only_name("/Minutes")
+  volume.rename(:french, "/Minutes", "Procès-verbal")
+  expect volume.set_translation(:french, "/Procès-verbal", "Budget") fails :clash(
+    :english,
+    "Budget",
+  )
+}
+
 test "a folder moves in both views, with all that it holds" {
   var volume = drive()
   volume.write_file(:english, "/Reports/Summer/Fisheries.pdf", "cod")
