@@ -314,6 +314,18 @@ pub fn Volume.set_translation(edit self, language: Language, path: Str, translat
     is_allowed_if_given(translation) and before.finds_subject(language, path)
   }
 
+  // Whatever had only one name still has it, in the same language.
+  claim every filing: Filing {
+    every only: Language {
+      if (old self).is_valid()
+          and before.has(filing)
+          and filing.item.own_name(only.other()).is_empty() {
+        @tree().has(filing) or @tree()
+          .has(Filing { ..filing, item: filing.item.renamed(only.other(), translation else "") })
+      }
+    }
+  }
+
   claim every subject: Filing {
     if (old self).is_valid()
         and is_allowed_if_given(translation)
