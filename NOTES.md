@@ -6,7 +6,6 @@
 - **Does every lookup have to search the sorted slot tables?** SPEC.md calls for the tables, and each folder keeps both, but I don't read it as ruling out other indexes. For speed, a lookup asks a hash index first, and searches a table only if that isn't sure.
 - **When are two names the same?** SPEC.md doesn't say. Case doesn't count, but accents do, and the first of the other rules below has the rest. Some names that staff would take for each other can still share a folder: those that differ in a non-breaking hyphen (U+2011) for -, in ʼ (U+02BC) for ', in curly double quotes, in a doubled space, or in a Cyrillic letter that looks Latin. A blank Braille cell (U+2800) counts as a letter, so a name can look blank. Should those be refused too?
 - **What does a loosely typed path translate to?** "/reports" finds "/Reports", but a translation of it would come back as "/Reports", which isn't the original. So translating, alone among the calls, refuses a path that isn't spelled as the volume spells it.
-- **Should `set_translation` replace something's only name?** It always sets the name in the language that the path isn't written in. So given the English path of a folder that has only a French name, it replaces that French name, and both views change. `rename` is the call that adds the English one. It could refuse instead.
 - **Is there a limit on how deep folders go?** There's none, so one call can make a chain of 200,000 untranslated folders, whose report would need 40 GB. A limit on depth would stop that, or the report could give its paths one at a time.
 
 ## Rules that must always hold
@@ -16,6 +15,7 @@
 4. Something that has no name in my language shows up under its other name, and the report lists it until it's translated.
 5. A change that's refused changes nothing, and moving or renaming never loses a file.
 6. Looking something up is as quick in French as it is in English.
+7. Setting a translation never replaces or removes something's only name.
 
 ## Other rules
 - Two names are also the same if they differ only in how an accent was typed, in œ for oe or æ for ae, in a curly apostrophe for a straight one, in the kind of space, or in invisible characters.
@@ -27,7 +27,8 @@
 - Once something has a name in a language, its other name no longer finds it in that language.
 - A name that's the same in both languages counts as translated only if it's been given in both.
 - Renaming something that shows a fallback gives it a name in that language, and leaves the other alone.
-- Nothing can lose its last name, and the root has no name and can't be changed.
+- `set_translation` is refused as `only_name` whenever the entry has no name of its own in the path's language, whatever translation is given. Bad paths, bad names and the root are refused before that, and a clash after it.
+- The root has no name, and can't be changed.
 - A move never replaces anything. Moving a folder into itself is refused, and moving something to where it is does nothing.
 - `create_folders` never renames a folder that exists. It refuses a translation that disagrees with one, even where that folder only shows a fallback.
 - The report lists an untranslated folder, but what's inside it only if that lacks a name too.

@@ -38,7 +38,7 @@ For a longer tour, run `stet build demo/main.stet -o tmp/demo && tmp/demo`.
 | `create_folders(language, path, translation)` | Creates each missing folder along a path. Here `translation` is a whole path. |
 | `move(language, path, destination)` | Moves something into another folder, with both of its names. |
 | `rename(language, path, new_name)` | Changes its name in `language`. |
-| `set_translation(language, path, translation)` | Changes its name in the other language, or with `none` removes it. |
+| `set_translation(language, path, translation)` | Changes its name in the other language, or with `none` removes it. It's refused if that's its only name. |
 | `remove(language, path)` | Removes a file or an empty folder. |
 | `read_file(language, path)`, `write_file(language, path, contents)` | Returns or replaces a file's bytes. |
 | `lookup(language, path)` | Returns an `Entry` or none. An entry has `kind()`, `name(language)` and `has_name(language)`. |
@@ -92,7 +92,8 @@ The rules of SPEC.md (proved.stet):
 
 What each call does (bilingual.stet, in the terms of tree.stet):
 - `lookup`, `list`, `spell`, `translate` and `read_file` give the answer that following the path a name at a time would. A listing is complete and in order.
-- Given good paths and names, `create_file`, `create_folder`, `move`, `rename` and `set_translation` are refused as a clash exactly when another entry in that folder shows one of the names. The only other refusals, which come first, are of a change to the root, a move into itself and the loss of a last name.
+- Given good paths and names, `create_file`, `create_folder`, `move`, `rename` and `set_translation` are refused as a clash exactly when another entry in that folder shows one of the names. The only other refusals, which come first, are of a change to the root, a move into itself, and a translation of something that has no name of its own in the path's language.
+- Whatever has only one name still has it after `set_translation`, in the same language.
 - When one of those succeeds, or `remove` does, it adds, replaces or removes just the one entry. All that isn't inside it keeps both of its paths, and everything on the volume can still be reached in both languages, so a move or a rename loses no file.
 - `remove` refuses a folder other than the root exactly when it isn't empty, and frees a file's contents. `write_file` gives a file the new contents, and neither call changes what another file holds.
 - `create_folders` loses and renames nothing, and adds only folders. Once it has made one, nothing further along the path can clash. That it makes the right ones, and when it refuses, is only tested.

@@ -305,7 +305,8 @@ pub fn Volume.rename(edit self, language: Language, path: Str, new_name: Str) fa
 }
 
 // Sets something's name in the language that the path isn't written in. With none, it removes that
-// name, so that both views show the one in `language`.
+// name, so that both views show the one in `language`. It's refused if there's none in `language`,
+// since the other is then the only name. `rename` adds the one that's missing.
 pub fn Volume.set_translation(edit self, language: Language, path: Str, translation: Str?)
     fails Problem {
   spec before = (old self).tree()
@@ -336,7 +337,7 @@ pub fn Volume.set_translation(edit self, language: Language, path: Str, translat
         item: subject.item.renamed(language.other(), translation else ""),
       }
 
-      if translation is none and subject.item.own_name(language).is_empty() {
+      if subject.item.own_name(language).is_empty() {
         fails :only_name(_)
       } else if before.is_taken(renamed, subject) {
         fails :clash(_, _)
@@ -348,7 +349,7 @@ pub fn Volume.set_translation(edit self, language: Language, path: Str, translat
 
   place = @changeable_place(language, path)
   name = check_translation(translation)
-  if name is none and not @record(place).has_name(language) { fail :only_name(path) }
+  if not @record(place).has_name(language) { fail :only_name(path) }
   @set_name(place, language.other(), name)
 }
 

@@ -98,6 +98,11 @@ test "a refusal can be explained in either language" {
   clash = Problem.clash(:french, "Rapports")
   expect "{clash}" == "the name “Rapports” is already taken in French"
   expect clash.message(:french) == "le nom « Rapports » est déjà pris en français"
+
+  only_name = Problem.only_name("/Rapports")
+  expect "{only_name}" == "a translation can't replace or remove the only name of /Rapports"
+  expect only_name.message(:french)
+    == "une traduction ne peut ni remplacer ni supprimer le seul nom de /Rapports"
 }
 
 test "a path translates there and back, through fallbacks too" {
@@ -182,7 +187,7 @@ test "renaming a fallback translates it" {
 test "something doesn't clash with itself" {
   var volume = drive()
   volume.rename(:english, "/Reports", "REPORTS")
-  volume.set_translation(:english, "/Ébauches", "Ébauches")
+  volume.set_translation(:french, "/Ébauches", "Ébauches")
   volume.rename(:french, "/Rapports", "Reports")
   expect volume.translate(:french, "/Reports") == "/REPORTS"
 }

@@ -181,8 +181,8 @@ pub fn PlainVolume.set_name(edit self, language: Language, path: Str, changed: L
   number = @find_changeable(language, path)
   check_name(name)
   var names = @items[number].names
+  if changed != language and names[Int(language)] is none { fail :only_name(path) }
   names[Int(changed)] = name
-  if names[0] is none and names[1] is none { fail :only_name(path) }
   @put(number, @items[number].parent, @items[number].kind, names)
 }
 

@@ -41,7 +41,10 @@ pub fn Problem.message(self, language: Language) -> Text {
     :spelled_differently(path) => ("that path is spelled {path}", "ce chemin s’écrit {path}")
     :not_empty(path) => ("{path} isn't empty", "{path} n’est pas vide")
     :is_root => ("the root can't be changed", "la racine ne peut pas être modifiée")
-    :only_name(path) => ("{path} would be left with no name", "{path} n’aurait plus de nom")
+    :only_name(path) => (
+      "a translation can't replace or remove the only name of {path}",
+      "une traduction ne peut ni remplacer ni supprimer le seul nom de {path}",
+    )
     :into_itself(path) =>
       ("{path} can't be moved into itself", "{path} ne peut pas être déplacé dans lui-même")
     :wrong_translation(path) =>

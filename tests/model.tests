@@ -78,8 +78,7 @@ fn Model.force(edit self, step: Step, subject: Int, folder: Int) -> Outcome {
 
   match step.action {
     :rename => @items[subject].names[own] = step.word
-    :set_translation if step.other is none and @items[subject].names[own] is none =>
-      return :only_name
+    :set_translation if @items[subject].names[own] is none => return :only_name
     :set_translation => @items[subject].names[1 - own] = step.other
     :move if @is_within(folder, subject) => return :into_itself
     :move => @items[subject].parent = folder
