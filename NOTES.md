@@ -4,7 +4,6 @@
 - **How equal is "equally quick"?** I read it as: the same words take the same time in either language. Real French names are longer, so their lookups take 5 to 17% more, or with no-break spaces and « » up to a third more. A path whose accents, ’ or œ are typed another way than the volume has them takes several times as long, and that happens mostly in French. So the rule isn't met for those. Matching kept paths by their keys would narrow the gap, but French would still have more to respell.
 - **Does the volume have to outlive the program?** SPEC.md calls it simulated, so it's kept in memory, and there's no way to save one.
 - **Does every lookup have to search the sorted slot tables?** SPEC.md calls for the tables, and each folder keeps both, but I don't read it as ruling out other indexes. For speed, a lookup asks a hash index first, and searches a table only if that isn't sure.
-- **When are two names the same?** SPEC.md doesn't say. Case doesn't count, but accents do, and the first of the other rules below has the rest. Some names that staff would take for each other can still share a folder: those that differ in a non-breaking hyphen (U+2011) for -, in ʼ (U+02BC) for ', in curly double quotes, in a doubled space, or in a Cyrillic letter that looks Latin. A blank Braille cell (U+2800) counts as a letter, so a name can look blank. Should those be refused too?
 - **What does a loosely typed path translate to?** "/reports" finds "/Reports", but a translation of it would come back as "/Reports", which isn't the original. So translating, alone among the calls, refuses a path that isn't spelled as the volume spells it.
 - **Is there a limit on how deep folders go?** There's none, so one call can make a chain of 200,000 untranslated folders, whose report would need 40 GB. A limit on depth would stop that, or the report could give its paths one at a time.
 
@@ -16,9 +15,15 @@
 5. A change that's refused changes nothing, and moving or renaming never loses a file.
 6. Looking something up is as quick in French as it is in English.
 7. Setting a translation never replaces or removes something's only name.
+8. No folder shows me two names that differ only in the look-alike characters below, in either language, counting fallbacks.
 
 ## Other rules
-- Two names are also the same if they differ only in how an accent was typed, in œ for oe or æ for ae, in a curly apostrophe for a straight one, in the kind of space, or in invisible characters.
+- Case doesn't count in a name, and accents do. Two names are also the same if they differ only in how an accent was typed, in œ for oe or æ for ae, or in invisible characters.
+- Wherever names are matched, checked or sorted, these look-alikes count as the plain character, though a name keeps its spelling:
+  - The hyphen U+2010 and the non-breaking hyphen U+2011 count as -.
+  - The curly apostrophes ‘ and ’, and the modifier apostrophe U+02BC, count as '.
+  - The curly double quotes “ and ” count as ".
+  - Every kind of space, and the blank Braille cell U+2800, counts as a space.
 - A name can't be blank, "." or "..", start or end with a space, or have a slash, a control character or a mark that changes the direction of text.
 - A name has at most 4,096 bytes.
 - A path is "/", or has one slash before each name and none at the end. "." and ".." lead nowhere.

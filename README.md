@@ -47,7 +47,9 @@ For a longer tour, run `stet build demo/main.stet -o tmp/demo && tmp/demo`.
 | `spell(language, path)` | Returns a path that someone typed as the volume spells it, ready for `translate`. |
 | `untranslated(missing)` | The report: the path of everything that has no name in `missing`, written in the other language. |
 
-Names keep their spelling, but are matched without regard to case. Accents count, so "Côte" and "Coté" can share a folder. NOTES.md has the finer rules.
+Names keep their spelling, but are matched without regard to case. Accents count, so "Côte" and "Coté" can share a folder. A word processor's hyphens, apostrophes, curly quotes and spaces count as the plain ones, and NOTES.md has the finer rules.
+
+Not every look-alike is caught. Dashes, « », doubled spaces and other alphabets' look-alike letters stay distinct, so "co-op" and "co–op" can share a folder, and so can "a" and the Cyrillic "а".
 
 ## Layout and speed
 
@@ -108,7 +110,7 @@ The proofs are about calls that return. They don't rule out a panic, since index
 ## What's only tested
 
 - The fast ways to compare and hash names agree with the plain ones, for every character of Unicode and 300,000 mixes of them (test/all_of_unicode.stet), and on samples of the other tests' calls.
-- Which names are allowed, which count as the same, and their order (spelling.tests).
+- Which names are allowed, which count as the same, and their order (spelling.tests and tests/look_alikes.tests).
 - The report is complete. A plain model checks it after each of thousands of random changes (tests/model.tests).
 - Which `Problem` a bad path or name gets, and what a refusal says. Every call gives the same answer or refusal as a plain version with no shortcuts, on generated calls and on a large folder of real names (comparison.tests), and while learning paths is put off (bilingual.tests). Each of those refusals but a clash is also checked against the volume itself.
 - Paths that were put off are learned again, and a kept path is found by its hash. A slip in either would only cost time.

@@ -137,6 +137,12 @@ const words: List<Text> = [
   "oeuvre",
   "d’art",
   "d'art",
+  "d\u{2bc}art",
+  "co-op",
+  "co\u{2011}op",
+  "“x”",
+  "\"x\"",
+  "\u{2800}x",
   "côte",
   "coté",
   "Straße",

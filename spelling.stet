@@ -136,7 +136,10 @@ fn fold(name: Str) -> Text {
     match c {
       'œ' => folded.add("oe")
       'æ' => folded.add("ae")
-      '‘' | '’' => folded.push('\'')
+      '‘' | '’' | '\u{2bc}' => folded.push('\'')  // The last is the modifier apostrophe.
+      '“' | '”' => folded.push('"')
+      '\u{2010}' | '\u{2011}' => folded.push('-')  // The hyphen, and the non-breaking one.
+      '\u{2800}' => folded.push(' ')               // The blank Braille cell.
       else => folded.push_char(if Int(c) >= 0x80 and c.is_space() { ' ' } else { c })
     }
   }
