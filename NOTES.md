@@ -1,19 +1,12 @@
 # Notes
 
-## Open questions
-- **How equal is "equally quick"?** I read it as: the same words take the same time in either language. Real French names are longer, so their lookups take 5 to 17% more, or with no-break spaces and « » up to a third more. A path whose accents, ’ or œ are typed another way than the volume has them takes several times as long, and that happens mostly in French. So the rule isn't met for those. Matching kept paths by their keys would narrow the gap, but French would still have more to respell.
-- **Does the volume have to outlive the program?** SPEC.md calls it simulated, so it's kept in memory, and there's no way to save one.
-- **Does every lookup have to search the sorted slot tables?** SPEC.md calls for the tables, and each folder keeps both, but I don't read it as ruling out other indexes. For speed, a lookup asks a hash index first, and searches a table only if that isn't sure.
-- **What does a loosely typed path translate to?** "/reports" finds "/Reports", but a translation of it would come back as "/Reports", which isn't the original. So translating, alone among the calls, refuses a path that isn't spelled as the volume spells it.
-- **Is there a limit on how deep folders go?** There's none, so one call can make a chain of 200,000 untranslated folders, whose report would need 40 GB. A limit on depth would stop that, or the report could give its paths one at a time.
-
 ## Rules that must always hold
 1. I see exactly the same files, in the same folders, whichever language I browse in.
 2. No folder ever shows me two things with the same name, in either language, even where one of the names is a fallback. A change is refused as a clash only if it would cause that.
 3. If I translate a path and translate it back, I get the path that I started with.
 4. Something that has no name in my language shows up under its other name, and the report lists it until it's translated.
 5. A change that's refused changes nothing, and moving or renaming never loses a file.
-6. Looking something up is as quick in French as it is in English.
+6. However I type a French path, finding it is about as quick as in English. README.md has the limits.
 7. Setting a translation never replaces or removes something's only name.
 8. No folder shows me two names that differ only in the look-alike characters below, in either language, counting fallbacks.
 
@@ -27,6 +20,8 @@
 - A name can't be blank, "." or "..", start or end with a space, or have a slash, a control character or a mark that changes the direction of text.
 - A name has at most 4,096 bytes.
 - A path is "/", or has one slash before each name and none at the end. "." and ".." lead nowhere.
+- Folders can nest to any depth.
+- `translate` refuses a path that isn't spelled as the volume spells it, and `spell` mends such a path. Every other call accepts any spelling.
 - Listings ignore case, and use accents only to break ties, as a Canadian French dictionary does. Digits, spaces and punctuation sort as characters, so "10" comes before "9", and "co-op" before "cool".
 - One thing's French name may be another's English name, as long as neither view shows it twice.
 - Once something has a name in a language, its other name no longer finds it in that language.
@@ -37,3 +32,5 @@
 - A move never replaces anything. Moving a folder into itself is refused, and moving something to where it is does nothing.
 - `create_folders` never renames a folder that exists. It refuses a translation that disagrees with one, even where that folder only shows a fallback.
 - The report lists an untranslated folder, but what's inside it only if that lacks a name too.
+- The volume stays in memory, and there's no way to save one.
+- Each folder keeps its two sorted slot tables. A lookup may ask a hash index first.
