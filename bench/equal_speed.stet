@@ -15,17 +15,16 @@ const lookups_per_round = 500
 // How much longer one language may take than the other, in percent.
 const margin_for_same_words = 8
 
-// `margin` is for each language's own names, since French ones are longer and have accents. The
-// last two ways respell many French paths and few English ones, so only like words can be compared.
-table Typing | margin: Int? {
+// `margin` is for each language's own names, since French ones are longer and have more to respell.
+table Typing | margin: Int {
   exact      | 15
   missing    | 25
   lower_case | 30
-  typewriter | none
-  decomposed | none
+  typewriter | 30
+  decomposed | 50
 }
 
-const words: List<[Text; 2]> = [
+const plain_words: List<[Text; 2]> = [
   ["Minutes", "Procès-verbal"],
   ["Committee", "Comité"],
   ["Budget", "Budget"],
@@ -44,6 +43,14 @@ const words: List<[Text; 2]> = [
   ["Guidelines", "Directives"],
 ]
 
+// The same, except that three of the French ones have no-break spaces, « » and º.
+const punctuated_words: List<[Text; 2]> = plain_words.map(word => match word[0] {
+  "Briefing" => [word[0], "Note nº\u{a0}2"]
+  "Report" => [word[0], "Rapport\u{a0}: bilan"]
+  "Policy" => [word[0], "«\u{a0}Cap\u{a0}»"]
+  else => word
+})
+
 // One way to look a file up: the language of the call, and that of the words in its path.
 data View { language: Language, words: Language }
 
@@ -54,7 +61,7 @@ fn View.path(self, paths: [Text; 2]) -> Text {
   "{if @language == @words { "/Natural" } else { "/Swapped" }}{paths[Int(@words)]}"
 }
 
-fn Drive.new(edit rng: random.Rng) -> Drive {
+fn Drive.new(words: [[Text; 2]], edit rng: random.Rng) -> Drive {
   var volume = Volume.new(), paths: List<[Text; 2]> = [["", ""]]
   for half in ["/Natural", "/Swapped"] { volume.create_folder(:english, half) }
   for number in 1..folder_count + file_count {
@@ -126,10 +133,11 @@ fn is_within(percentage: Int, margin: Int) -> Bool {
   percentage <= 100 + margin and percentage * (100 + margin) >= 100 * 100
 }
 
-fn main() -> u8 {
+// Prints each comparison on a drive with these words, and returns whether all are within limits.
+fn check(title: Str, words: [[Text; 2]]) -> Bool {
   var rng = random.new(1), is_equal = true
-  drive = Drive.new(edit rng)
-  Console.print("French as a percentage of English: with English words, French words, and its own")
+  drive = Drive.new(words, edit rng)
+  Console.print(title)
   for typing in Typing.all {
     var percentages = List<Int>()
     for (in_english, in_french) in [
@@ -143,13 +151,19 @@ fn main() -> u8 {
         typing,
         edit rng,
       )
-      margin = if in_english == in_french { some(margin_for_same_words) } else { typing.margin }
-      if margin is some(most) and not is_within(percentage, most) { is_equal = false }
+      margin = if in_english == in_french { margin_for_same_words } else { typing.margin }
+      if not is_within(percentage, margin) { is_equal = false }
       percentages.push(percentage)
     }
 
-    Console.print("{typing}: {percentages}")
+    Console.print("  {typing}: {percentages}")
   }
 
-  if is_equal { 0 } else { 1 }
+  is_equal
+}
+
+fn main() -> u8 {
+  Console.print("French as a percentage of English: with English words, French words, and its own")
+  results = [check("Plain words", plain_words), check("Punctuated words", punctuated_words)]
+  if results.has(false) { 1 } else { 0 }
 }
