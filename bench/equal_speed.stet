@@ -16,12 +16,14 @@ const lookups_per_round = 500
 const margin_for_same_words = 8
 
 // `margin` is for each language's own names, since French ones are longer and have more to respell.
-table Typing | margin: Int {
-  exact      | 15
-  missing    | 25
-  lower_case | 30
-  typewriter | 30
-  decomposed | 50
+table Typing   | margin: Int {
+  exact        | 15
+  missing      | 25
+  lower_case   | 30
+  typewriter   | 30
+  decomposed   | 50
+  plain_spaces | 50
+  any_mix      | 50
 }
 
 const plain_words: List<[Text; 2]> = [
@@ -86,20 +88,41 @@ fn Drive.new(words: [[Text; 2]], edit rng: random.Rng) -> Drive {
   Drive { volume, paths }
 }
 
-fn Typing.apply(self, path: Str) -> Text {
+fn Typing.apply(self, path: Str, edit rng: random.Rng) -> Text {
   match self {
     :exact => path
     :missing => "{path}.pdf"
     :lower_case => unicode.lower(path)
     :typewriter => path.replace("’", "'").replace("œ", "oe")
     :decomposed => unicode.nfd(path)
+    :plain_spaces => path.replace("\u{a0}", " ")
+    :any_mix => {
+      var typed = ""
+      for c in path.chars { typed.add(any_spelling(c, edit rng)) }
+      typed
+    }
   }
+}
+
+// Draws one of the ways that a keyboard or a word processor could give a character.
+fn any_spelling(c: Char, edit rng: random.Rng) -> Text {
+  spellings: List<Text> = match c {
+    '’' => ["’", "'", "\u{2bc}"]
+    'œ' => ["œ", "oe", "Œ"]
+    '\u{a0}' => ["\u{a0}", " ", "\u{202f}"]
+    '-' => ["-", "\u{2011}"]
+    _ if Int(c) < 0x80 => return if rng.chance(0.5) { "{c}" } else { "{c.lower_ascii()}" }
+    else => ["{c}", unicode.nfd("{c}"), unicode.upper("{c}")]
+  }
+
+  spellings[rng.below(spellings.size)]
 }
 
 // Returns the nanoseconds that a batch of lookups took.
 fn Drive.time(self, view: View, typing: Typing, edit rng: random.Rng) -> Int {
   paths = List.filled_by(lookups_per_round, _ => {
-    typing.apply(view.path(@paths[folder_count + rng.below(file_count)]))
+    path = view.path(@paths[folder_count + rng.below(file_count)])
+    typing.apply(path, edit rng)
   })
 
   start = Clock.monotonic()
