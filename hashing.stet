@@ -22,21 +22,30 @@ pub inline fn HashedPath.new(text: Str) -> HashedPath { HashedPath { text, hash:
 
 // Hashes a name, ignoring each byte's case bit. All names of 8 to 64 bytes take the same branches.
 pub inline fn of_name(name: [u8]) -> u64 {
-  var hash = u64(name.size) *% golden_ratio
-  if name.size < 8 {
-    return mix((name.load_le64_padded() | case_bits) ^ salts[0], hash ^ salts[1])
+  of_words(name.size, at => if name.size < 8 {
+    name.load_le64_padded()
+  } else {
+    name.load_le64(at)
+  })
+}
+
+// The same, for a name that's read eight bytes at a time. One that's shorter is padded with zeros.
+pub inline fn of_words(size: Size, word_at: fn(Size) -> u64) -> u64 {
+  var hash = u64(size) *% golden_ratio
+  if size < 8 {
+    return mix((word_at(0) | case_bits) ^ salts[0], hash ^ salts[1])
   }
 
-  last = name.size - 8
+  last = size - 8
   var start: Size = 0
   loop {
     for i in 0..8 by 2 {
-      low = name.load_le64(min(start + 8 * i, last)) | case_bits
-      high = name.load_le64(min(start + 8 * i + 8, last)) | case_bits
+      low = word_at(min(start + 8 * i, last)) | case_bits
+      high = word_at(min(start + 8 * i + 8, last)) | case_bits
       hash +%= mix(low ^ salts[i], high ^ salts[i + 1])
     }
 
-    if start + 64 >= name.size { return hash }
+    if start + 64 >= size { return hash }
     start += 64
     hash = mix(hash, golden_ratio)
   }

@@ -174,8 +174,31 @@ test "the fast key is the plain one, for the longest names on the stack and off 
   expect_plain_key(each("Aa", "É", "ǽ", "ΐ").repeat(each(62, 63, max_name_size / 2)))
 }
 
+const all_of_french = "àâæçéèêëîïôœùûüÿ ÀÂÆÇÉÈÊËÎÏÔŒÙÛÜŸ «\u{a0}l’an\u{202f}» nº 1 – 5 € …"
+
 test "no French name needs the plain version, however its accents were typed" {
-  name = "àâæçéèêëîïôœùûüÿ ÀÂÆÇÉÈÊËÎÏÔŒÙÛÜŸ «\u{a0}l’an\u{202f}» nº 1 – 5 € …"
   var out = [u8(0); 1000]
-  expect write_common_key(each(name, unicode.nfd(name)), edit out) is not none
+  expect write_common_key(each(all_of_french, unicode.nfd(all_of_french)), edit out) is not none
+}
+
+test "no French name needs its key to be hashed, however it was typed" {
+  name = each(all_of_french, unicode.nfd(all_of_french)) + " “l\u{2bc}ex\u{2011}chef”"
+  for part in name.split(' ') { expect hash_respelled(part) == hash_of_key(key_of(part)) }
+}
+
+test "the fast hash is the plain one, for any mix of characters" (names: List<List<Fragment>>) {
+  for fragments in names {
+    name = text_of(fragments.first_items(6))
+    expect standard_hash(name) == hash_of_key(key_of(name))
+  }
+}
+
+test "the fast hash is the plain one, for each letter of the table with each accent after it" {
+  set_time_limit(120s)
+  for code in 0..=last_accent {
+    for accent in "\u{300}\u{301}\u{302}\u{303}\u{308}\u{30a}\u{30c}\u{327}\u{341}".chars {
+      name = "{try Char.of(u32(code))}{accent}"
+      expect standard_hash(name) == hash_of_key(key_of(name))
+    }
+  }
 }

@@ -7,6 +7,13 @@ part of spelling
 // For each accent and ASCII letter, the second byte of the two together in Latin-1, or else 0.
 const accented_letters: List<[u8; 128]> = make_accented_letters()
 
+// A longer name is hashed by way of its key.
+const max_respelled_size = 128
+
+// A name that's being respelled. It's kept in whole words, since a load that spans two recent
+// stores has to wait until each earlier cache miss is over.
+type Respelled { words: [u64; max_respelled_size / 8 + 2], size: Size }
+
 // Returns the hash of a name's standard spelling, which all names with the same key share.
 pub inline fn standard_hash(name: Str) -> u64 {
   require name.size <= max_name_size
@@ -74,8 +81,67 @@ inline fn is_unusual(byte: u8) -> Bool {
 simd fn hash_unusual(name: Str) -> u64 {
   require name.size <= max_name_size
 
-  with_simple_spelling(name, spelled => hashing.of_name(spelled))
-    else with_key(name, key => hash_of_key(key))
+  hash_respelled(name) else hash_by_key(name)
+}
+
+fn hash_by_key(name: Str) -> u64 {
+  require name.size <= max_name_size
+
+  with_key(name, key => hash_of_key(key))
+}
+
+// Returns none if the name is too long, or has a character that the tables can't respell.
+inline fn hash_respelled(name: [u8]) -> u64? {
+  if name.size > max_respelled_size { return none }
+  var spelled = Respelled { words: [0; max_respelled_size / 8 + 2], size: 0 }, at: Size = 0
+  while at < name.size {
+    word = word_at(name, at)
+    ascii_size = min((word & high_bits).trailing_zeros() / 8, name.size - at)
+    spelled.add(word, ascii_size)
+    at += ascii_size
+    if word & high_bits == 0 { continue }
+
+    size = wide_size(name[at])
+    index = form_index(name[at], name[at + 1], name[at + size - 1])
+    if standard_forms[index] is some(form) {
+      spelled.add(form.bytes.load_le32(0), form.size)
+    } else {
+      second = try with_accent(try name.get(at - 1), index)
+      spelled.size -= 1
+      spelled.add(u64(latin_lead) | (u64(second) << 8), 2)
+    }
+
+    at += size
+  }
+
+  hashing.of_words(spelled.size, offset => spelled.word_at(offset))
+}
+
+// Returns the eight bytes at an offset, with zeros for any past the end.
+inline fn word_at(bytes: [u8], at: Size) -> u64 {
+  if bytes.size < 8 { return bytes[at..].load_le64_padded() }
+  start = min(at, bytes.size - 8)
+  bytes.load_le64(start) >> (8 * (at - start))
+}
+
+// Adds the first `count` bytes of a word. Its others stay there until the next are added.
+inline fn Respelled.add(edit self, word: u64, count: Size) {
+  (at, shift) = (@size / 8, 8 * (@size % 8))
+  @words[at] = (@words[at] & ((1 << shift) - 1)) | (word <<% shift)
+  @words[at + 1] = (word >> 1) >> (63 - shift)
+  @size += count
+}
+
+inline fn Respelled.word_at(self, offset: Size) -> u64 {
+  (at, shift) = (offset / 8, 8 * (offset % 8))
+  (@words[at] >> shift) | ((@words[at + 1] <<% 1) <<% (63 - shift))
+}
+
+// Returns the second byte of the Latin-1 letter that an ASCII letter and an accent make.
+inline fn with_accent(letter: u8, code: Int) -> u8? {
+  accent = try accent_number(try Char.of(u32(code)))
+  second = try accented_letters[accent].get(letter | 0x20)
+  if second == 0 { none } else { second }
 }
 
 // Calls `use` with a name spelled with ' for ’ and oe for œ, which is all that most French needs.
@@ -100,7 +166,12 @@ inline fn with_simple_spelling<R: Owned>(name: Str, use: fn([u8]) -> R) -> R? {
 }
 
 fn hash_of_key(key: [u8]) -> u64 {
-  marker = key.find(accents_follow[1]) else return hashing.of_name(key)
+  if not key.has(accents_follow[1]) { return hashing.of_name(key) }
+  hashing.of_name(standard_spelling(key))
+}
+
+fn standard_spelling(key: [u8]) -> List<u8> {
+  marker = key.find(accents_follow[1]) else return copy key
   letters = key[..marker - 1]
   var spelled = List<u8>(), copied = 0
   spelled.reserve(key.size)
@@ -117,7 +188,7 @@ fn hash_of_key(key: [u8]) -> u64 {
   }
 
   spelled.extend(letters[copied..])
-  hashing.of_name(spelled)
+  spelled
 }
 
 fn make_accented_letters() -> List<[u8; 128]> {
