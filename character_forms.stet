@@ -9,6 +9,9 @@ type Form { bytes: [u8; 4], size: u8 } where 1 <= size <= 3
 // These are never longer than their characters.
 const standard_forms: List<Form?> = make_forms(c => standard_form(c))
 
+// These are in lower case, with any accent apart from its letter.
+const folded_forms: List<Form?> = make_forms(c => Form.of(fold("{c}")))
+
 // Returns the size of a character that isn't ASCII, from its first byte.
 inline fn wide_size(lead: u8) -> Size { 2 + Int(lead >= 0xe0) }
 

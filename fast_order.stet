@@ -29,11 +29,19 @@ inline fn fast_compare(a: Str, b: Str) -> Int {
   // Where names differ at all, it's usually at a plain letter.
   same = common_size(a.bytes, b.bytes)
   if same < a.size and same < b.size and (a[same] | b[same]) < 0x80 {
-    (x, y) = (base_letters[a[same]], base_letters[b[same]])
+    (x, y) = (a[same].lower_ascii(), b[same].lower_ascii())
     if x != y and x != 0 and y != 0 { return 2 * Int(x > y) - 1 }
   }
 
   compare_from(a, b, same)
+}
+
+// Whether two names are the same. It's quicker than `compare` when they are.
+pub inline fn are_same(a: Str, b: Str) -> Bool {
+  require a.size <= max_name_size, b.size <= max_name_size
+  claim if shortcuts_hold() { result == (key(a) == key(b)) }
+
+  is_respelled_name(a, b) or fast_compare(a, b) == 0
 }
 
 // Returns the first byte of a name's key, or 0 if that's empty.
@@ -93,7 +101,7 @@ inline fn common_in_word(a: [u8], b: [u8], at: Size) -> Size {
 fn compare_from(a: Str, b: Str, same: Size) -> Int {
   require a.size <= max_name_size, b.size <= max_name_size
 
-  if same == a.size and same == b.size { return 0 }
+  if (same == a.size and same == b.size) or is_respelled_name(a, b) { return 0 }
   var i = same
   while not a.is_boundary(i) { i -= 1 }
   var j = i

@@ -381,8 +381,9 @@ simd fn Group.find_respelled(self, folder: Member, language: Language, name: Str
       }
     }
 
+    @records.prefetch(offset)
     record = @records.at(offset)
-    if record.folder() == folder and spelling.compare(record.name(language), name) == 0 {
+    if record.folder() == folder and spelling.are_same(record.name(language), name) {
       return offset
     }
   }

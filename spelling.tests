@@ -84,6 +84,7 @@ test "no character makes a key of more than four times its size" {
 fn expect_plain_order(a: Str, b: Str) {
   (a_key, b_key) = (key_of(a), key_of(b))
   expect compare(a, b) == Int(b_key.less(a_key)) - Int(a_key.less(b_key))
+  expect are_same(a, b) == (a_key == b_key)
 }
 
 test "the fast order is the plain one, for each pair of Latin-1 characters" {
@@ -184,6 +185,45 @@ test "no French name needs the plain version, however its accents were typed" {
 test "no French name needs its key to be hashed, however it was typed" {
   name = each(all_of_french, unicode.nfd(all_of_french)) + " “l\u{2bc}ex\u{2011}chef”"
   for part in name.split(' ') { expect hash_respelled(part) == hash_of_key(key_of(part)) }
+}
+
+test "no two spellings of a French name need their keys to be compared" {
+  spellings: List<Text> = [
+    all_of_french,
+    unicode.nfd(all_of_french),
+    unicode.lower(all_of_french),
+    fold(all_of_french),
+  ]
+
+  (a, b) = (each(spellings), each(spellings))
+  expect is_respelled_name(a, b) and is_respelled_path(a, b)
+}
+
+test "a character is only taken for a respelling of what has its key" {
+  set_time_limit(120s)
+  for code in 0..punctuation_end + 0x40 {
+    c = "{try Char.of(u32(code))}"
+    for other in [fold(c), fold("{try Char.of(u32(code + 1))}"), "{fold(c)}\u{301}", "e", ""] {
+      for (before, after) in [("", ""), ("Procès-verbal e", "\u{327} du comité")] {
+        expect_plain_order(before + c + after, before + other + after)
+      }
+    }
+  }
+}
+
+test "a respelling is recognized wherever it is, and so is a difference" {
+  set_time_limit(120s)
+  (written, typed, other) = each(("é", "E\u{301}", "è"), ("’", "‘", "“"), ("A", "a", "b"))
+  for size in [0, 1, 13, 14, 15, 16, 29, 30, 31, 32, 61, 62, 63, 64, 65, 140] {
+    for at in 0..=size {
+      (before, after) = ("x".repeat(at), "X".repeat(size - at))
+      name = before + written + after
+      for (middle, is_alike) in [(typed, true), (other, false), ("", false)] {
+        expect is_respelled_name(name, before + middle + after) == is_alike
+        expect is_respelled_path(before + middle + after, name) == is_alike
+      }
+    }
+  }
 }
 
 test "the fast hash is the plain one, for any mix of characters" (names: List<List<Fragment>>) {

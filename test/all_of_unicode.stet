@@ -72,6 +72,10 @@ fn any_text(kinds: [List<Text>], edit rng: random.Rng) -> Text {
     "oe",
     "’",
     "'",
+    "\u{2bc}",
+    "\u{2011}",
+    "-",
+    "\u{a0}",
     " ",
     "Procès-verbal du comité ",
   ]
@@ -95,6 +99,7 @@ fn try_mixes(kinds: [List<Text>]) {
     check_pair(name, start + any_text(kinds, edit rng))
     check_pair(name, unicode.nfd(name))
     check_pair(name, unicode.fold_full(name))
+    check_pair(name, unicode.nfd(start) + any_text(kinds, edit rng))
   }
 }
 
