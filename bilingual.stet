@@ -755,6 +755,12 @@ inline fn Volume.locate(self, language: Language, path: Str) -> Place? fails Pro
       :absent => return none
       :unknown_path => {}
     }
+
+    match @folders.find_by_loose_path(language, parent, name) {
+      :found(place) => return place
+      :absent => return none
+      :unknown_path => {}
+    }
   }
 
   @locate_from_above(language, path)

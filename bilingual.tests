@@ -1,4 +1,5 @@
 import random
+import unicode
 import ./comparison { Call, Trial }
 
 fn drive() -> Volume {
@@ -503,6 +504,54 @@ test "a path works whether or not it's short enough to be known" {
   volume.rename(:english, "/{name}", "Top")
   expect volume.lookup(:english, "/{name}/a") is none
   expect volume.translate(:french, "/Dessus/à/b/ç") == "/Top/a/b/c"
+}
+
+test "a loosely typed path finds a file, until a folder along it is renamed" {
+  var volume = Volume.new()
+  volume.create_folders(:english, "/Rollout/Summer", "/Mise en œuvre/L’été")
+  volume.create_file(:english, "/Rollout/Summer/Report", "Rapport\u{a0}: bilan")
+  below = "l'e\u{301}te\u{301}/rapport : bilan"
+  expect volume.lookup(:french, "/mise en oeuvre/{below}")?.name(:english) == "Report"
+  expect volume.lookup(:french, "/mise en oeuvre/l'ete/rapport : bilan") is none
+  volume.rename(:french, "/Mise en œuvre", "Déploiement")
+  expect volume.lookup(:french, "/mise en oeuvre/{below}") is none
+  expect volume.lookup(:french, "/de\u{301}ploiement/{below}")?.name(:english) == "Report"
+}
+
+test "a kept path is found whichever way it was written, and whichever way it's typed" {
+  spellings: List<Text> = [
+    "/Mise en œuvre/L’été/«\u{a0}Procès\u{2011}verbal\u{a0}» nº\u{a0}2/“Vitæ”",
+    "/mise en oeuvre/l'été/« procès-verbal » nº 2/\"vitae\"",
+    "/MISE EN ŒUVRE/L\u{2bc}E\u{301}TÉ/«\u{202f}PROCE\u{300}S\u{2010}VERBAL » Nº 2/“VITÆ\"",
+  ]
+
+  (written, typed) = (each(spellings), each(spellings))
+  var volume = Volume.new()
+  volume.create_folders(:french, written)
+  volume.create_file(:french, "{written}/Été")
+  expect volume.folders.find_by_loose_path(:french, typed, "e\u{301}té")
+    == :found(volume.place_of(:french, "{written}/Été"))
+  expect volume.folders.find_by_loose_path(:french, typed, "Hiver") == :absent
+}
+
+test "paths that only share a loose hash lead to their own folders" {
+  // There are more of these than a bucket holds.
+  names = "aàâeéèêëoô".char_list().flat_map(c => List.filled_by(3, i => "P{c}{"e".repeat(i)}x"))
+  var volume = Volume.new()
+  for i, name in names[..25] {
+    volume.create_folder(:french, "/{name}")
+    volume.create_file(:french, "/{name}/Note", "{i}")
+  }
+
+  for i, name in names {
+    found = volume.lookup(:french, "/{unicode.nfd(unicode.upper(name))}/note")
+    expect found?.name(:english) == if i < 25 { some("{i}") } else { none }
+  }
+}
+
+test "a malformed path is refused, even if it has the loose hash of a folder" {
+  path = each("rapports/x", "e/rapports/x", " /rapports/x", "/rapports//x", "\u{200b}/x")
+  expect drive().lookup(:french, path) fails :bad_path(_)
 }
 
 test "a wrong guess at a path's folder is noticed" {

@@ -189,6 +189,8 @@ fn Trial.any_path(edit self, language: Language, wants_folder: Bool) -> Text {
     6 => "{path}/{@any_name()}"
     7 => "/{@any_name()}{path}"
     8 => [path[1..], "/{path}", "{path}/"][@rng.below(3)]
+    9 => unicode.nfd(unicode.lower(path)).replace("'", "\u{2bc}").replace(" ", "\u{a0}")
+    10 => path.replace("é", "è").replace("o", "a")
     else => path
   }
 }

@@ -9,9 +9,10 @@ import ./group { Clash, Group }
 import ./hashing { HashedName, HashedPath }
 import ./known_paths { KnownPaths, root }
 import ./language { Language }
+import ./loose_hash
 import ./record { Fields, Item, Member, Record, group_size }
 import ./slots { Offsets }
-import ./spelling
+import ./spelling { StandardName }
 import ./tree { Depth, Filing, Tree, filed, is_named, root_filing }
 
 // Reading through a folder's entries costs one credit for each.
@@ -184,7 +185,7 @@ pub inline fn Folders.find_by_path(
   folder = @known.guess(language, hashed_path) else return :unknown_path
   @known.prefetch_header(language, folder)
   if is_translating { @known.prefetch_header(language.other(), folder) }
-  @group(folder).prefetch_bucket(member(folder), language, hashed_name)
+  @group(folder).prefetch_bucket(member(folder), language, hashed_name.hash)
 
   @known.prefetch_path(language, folder)
   if is_translating { @known.prefetch_path(language.other(), folder) }
@@ -193,6 +194,33 @@ pub inline fn Folders.find_by_path(
   proof if @is_a_tree() { a_folder_is_in_its_group(@tree(), folder) }
   prove if @is_a_tree() and offset is none { @is_answer(folder, language, name, none) }
   :found(Place { folder, offset: offset else return :absent })
+}
+
+// Like `find_by_path`, for a folder's path that's spelled some other way.
+pub simd fn Folders.find_by_loose_path(
+  self,
+  language: Language,
+  parent: Str,
+  name: Str,
+) -> Shortcut {
+  if parent.size > known_paths.max_path_size or name.size > spelling.max_name_size {
+    return :unknown_path
+  }
+
+  hash = loose_hash.of_path(parent)
+  @known.prefetch_loose_guesses(language, hash)
+  wanted = StandardName(name)
+  for folder in @known.loose_guesses(language, hash) {
+    @known.prefetch_header(language, folder)
+    @group(folder).prefetch_bucket(member(folder), language, wanted.hash)
+    @known.prefetch_path(language, folder)
+    @group(folder).prefetch_records(member(folder), language, wanted.hash)
+    if not @known.is_spelling_of(folder, language, parent) { continue }
+    offset = @group(folder).find_standard(member(folder), language, wanted)
+    return :found(Place { folder, offset: offset else return :absent })
+  }
+
+  :unknown_path
 }
 
 // Goes through the offsets of a folder's entries, in a language's alphabetical order.

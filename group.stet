@@ -15,7 +15,7 @@ import ./page { Slot }
 import ./record { Fields, Item, Member, Record, Records, Relocation }
 import ./scanning
 import ./slots { Gap, Names, Offsets, SlotTable, slot_for }
-import ./spelling
+import ./spelling { StandardName }
 
 // `removed` has the offsets of the records that are no longer used, and `garbage` their total size.
 // An index has each entry under the hash of its name, and under its standard hash if that differs.
@@ -176,8 +176,14 @@ pub inline fn Group.find(self, folder: Member, language: Language, name: HashedN
   @find_respelled(folder, language, name.text)
 }
 
-pub inline fn Group.prefetch_bucket(self, folder: Member, language: Language, name: HashedName) {
-  @indexes[Int(language)].prefetch(hashing.combine(name.hash, folder))
+pub inline fn Group.prefetch_bucket(self, folder: Member, language: Language, hash: u64) {
+  @indexes[Int(language)].prefetch(hashing.combine(hash, folder))
+}
+
+pub inline fn Group.prefetch_records(self, folder: Member, language: Language, hash: u64) {
+  for offset in @indexes[Int(language)].candidates(hashing.combine(hash, folder)) {
+    @records.prefetch(offset)
+  }
 }
 
 // Goes through the offsets of a folder's entries, in a language's alphabetical order.
@@ -356,7 +362,10 @@ inline fn Group.prepare_change(self, folder: Member, fields: Fields) -> [HashedN
 
   @prefetch_tables(folder)
   names = [HashedName(fields.name(:english)), HashedName(fields.name(:french))]
-  for language in Language.all { @prefetch_bucket(folder, language, names[Int(language)]) }
+  for language in Language.all {
+    @prefetch_bucket(folder, language, names[Int(language)].hash)
+  }
+
   for table in @tables[folder] { table.prefetch() }
   names
 }
@@ -366,7 +375,19 @@ simd fn Group.find_respelled(self, folder: Member, language: Language, name: Str
   require name.size <= spelling.max_name_size
   claim if @is_valid() { @is_answer(folder, language, name, result) }
 
-  hash = hashing.combine(spelling.standard_hash(name), folder)
+  @find_standard(folder, language, StandardName(name))
+}
+
+// Like `find`, for a name that's unlikely to be spelled exactly.
+pub inline fn Group.find_standard(
+  self,
+  folder: Member,
+  language: Language,
+  wanted: StandardName,
+) -> Size? {
+  claim if @is_valid() { @is_answer(folder, language, wanted.text, result) }
+
+  (name, hash) = (wanted.text, hashing.combine(wanted.hash, folder))
   index = @indexes[Int(language)]
   proof if @is_valid() { an_index_has_the_entries(self, language) }
 

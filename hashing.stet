@@ -52,7 +52,7 @@ pub inline fn of_words(size: Size, word_at: fn(Size) -> u64) -> u64 {
 }
 
 // Hashes a path 32 bytes at a time, in the manner of XXH3. It's meant to be inlined in a `simd fn`.
-pub inline fn of_path(path: [u8]) -> u64 {
+pub inline fn of_path(path: [u8], ignores_case: Bool = false) -> u64 {
   if path.size < 32 { return of_name(path) }
 
   var sums = [u64(path.size); 4], keys = [salts[0], salts[1], salts[2], salts[3]]
@@ -61,7 +61,7 @@ pub inline fn of_path(path: [u8]) -> u64 {
     for block in 0..4 {
       at = min(start + 32 * block, last)
       for lane in 0..4 {
-        word = path.load_le64(at + 8 * lane)
+        word = path.load_le64(at + 8 * lane) | if ignores_case { case_bits } else { 0 }
         keyed = word ^ keys[lane]
         sums[lane] +%= word +% (keyed & 0xffff_ffff) *% (keyed >> 32)
         keys[lane] +%= golden_ratio

@@ -1,20 +1,26 @@
 // The whole paths of folders, in both languages, so that a lookup can skip to a path's last name.
 //
-// It's only a shortcut. A folder may be missing from it, and a path only matches if it's spelled
-// exactly, so a caller has to be ready to follow the names one by one.
-import ./hash_index { HashIndex }
+// It's only a shortcut. A folder may be missing from it, and a rare spelling of a path doesn't
+// match, so a caller has to be ready to follow the names one by one.
+import ./hash_index { Candidates, HashIndex }
 import ./hashing { HashedPath }
 import ./language { Language }
+import ./loose_hash
 import ./scanning
+import ./spelling
 
 // Longer paths aren't kept, or a deep tree's would take memory by the square of its depth.
-pub const max_path_size = 1024
+pub const max_path_size = loose_hash.max_path_size
 
 // The root's path is empty here, so that every other is its parent's, a slash and a name.
 pub const root = 1
 
-// Both fields are by language, and each list of paths is by folder. A folder has both or neither.
-pub type KnownPaths { paths: [List<Text?>; 2], indexes: [HashIndex; 2] }
+// Each field is by language, and each list of paths is by folder. A folder has both or neither.
+pub type KnownPaths {
+  paths: [List<Text?>; 2],
+  indexes: [HashIndex; 2],
+  loose_indexes: [HashIndex; 2],
+}
 
 pub spec fn KnownPaths.kept(self, language: Language, folder: Size) -> Text? {
   opaque
@@ -39,7 +45,8 @@ pub fn KnownPaths.new() -> KnownPaths {
   }
 
   paths: List<Text?> = [none, ""]
-  KnownPaths { paths: [paths, paths], indexes: [HashIndex.new(0, 0), HashIndex.new(0, 0)] }
+  indexes = [HashIndex.new(0, 0), HashIndex.new(0, 0)]
+  KnownPaths { paths: [paths, paths], indexes, loose_indexes: indexes }
 }
 
 pub inline fn KnownPaths.path(self, language: Language, folder: Size) -> Str? {
@@ -67,6 +74,15 @@ pub inline fn KnownPaths.prefetch_guess(self, language: Language, path: HashedPa
   @indexes[Int(language)].prefetch(path.hash)
 }
 
+// Returns the folders whose paths may have this loose hash. Only `is_spelling_of` can say for sure.
+pub inline fn KnownPaths.loose_guesses(self, language: Language, hash: u64) -> Candidates {
+  @loose_indexes[Int(language)].candidates(hash)
+}
+
+pub inline fn KnownPaths.prefetch_loose_guesses(self, language: Language, hash: u64) {
+  @loose_indexes[Int(language)].prefetch(hash)
+}
+
 pub inline fn KnownPaths.prefetch_header(self, language: Language, folder: Size) {
   @paths[Int(language)].prefetch(folder)
 }
@@ -79,6 +95,10 @@ pub inline fn KnownPaths.is_path_of(self, folder: Size, language: Language, path
   claim result == (@kept(language, folder) == path)
 
   @path(language, folder) is some(known) and scanning.is_same_path(path, known)
+}
+
+pub inline fn KnownPaths.is_spelling_of(self, folder: Size, language: Language, path: Str) -> Bool {
+  @path(language, folder) is some(known) and spelling.is_respelled_path(path, known)
 }
 
 inline fn KnownPaths.search(
@@ -139,6 +159,7 @@ inline fn KnownPaths.keep(edit self, language: Language, folder: Size, take path
   side = Int(language)
   if not @indexes[side].has_room_for(folder) { @rebuild_index(language, folder) }
   @indexes[side].add(hashing.of_path(path), folder)
+  @loose_indexes[side].add(loose_hash.of_path(path), folder)
   @paths[side].grow_to(folder + 1, none)
   @paths[side][folder] = path
 }
@@ -157,6 +178,7 @@ pub simd fn KnownPaths.forget(edit self, folder: Size) -> Bool {
   for side in 0..2 {
     path = @paths[side][folder].take() else panic("a folder has both paths or neither")
     @indexes[side].remove(hashing.of_path(path), folder)
+    @loose_indexes[side].remove(loose_hash.of_path(path), folder)
   }
 
   true
@@ -177,9 +199,13 @@ pub inline fn join(folder_path: Str, name: Str) -> Text {
 simd fn KnownPaths.rebuild_index(edit self, language: Language, new_folder: Size) {
   paths = @paths[Int(language)]
   var index = HashIndex.new(2 * @indexes[Int(language)].size, max(paths.size, new_folder))
+  var loose_index = copy index
   for folder in root + 1..paths.size {
-    if paths[folder] is some(path) { index.add(hashing.of_path(path), folder) }
+    path = paths[folder] else continue
+    index.add(hashing.of_path(path), folder)
+    loose_index.add(loose_hash.of_path(path), folder)
   }
 
   @indexes[Int(language)] = index
+  @loose_indexes[Int(language)] = loose_index
 }

@@ -14,6 +14,17 @@ const max_respelled_size = 128
 // stores has to wait until each earlier cache miss is over.
 type Respelled { words: [u64; max_respelled_size / 8 + 2], size: Size }
 
+// A name whose standard hash was worked out early, while the processor was waiting for memory.
+pub type StandardName { pub readonly text: Str, pub readonly hash: u64 }
+  claim @text.size <= max_name_size
+  claim if shortcuts_hold() { @hash == key_hash(key(@text)) }
+
+pub inline fn StandardName.new(text: Str) -> StandardName {
+  require text.size <= max_name_size
+
+  StandardName { text, hash: standard_hash(text) }
+}
+
 // Returns the hash of a name's standard spelling, which all names with the same key share.
 pub inline fn standard_hash(name: Str) -> u64 {
   require name.size <= max_name_size
