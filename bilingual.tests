@@ -554,6 +554,22 @@ test "a malformed path is refused, even if it has the loose hash of a folder" {
   expect drive().lookup(:french, path) fails :bad_path(_)
 }
 
+test "a name that isn't simple is found, or missed, on a volume with many folders" {
+  set_time_limit(120s)
+  var volume = Volume.new()
+  for i in 0..folders.cached_groups * record.group_size { volume.create_folder(:english, "/{i}") }
+  volume.create_file(:french, "/7/L’été\u{a0}: bilan", "Summer")
+  for name in [
+    "L’été\u{a0}: bilan",
+    "l'e\u{301}te\u{301}\u{202f}: BILAN",
+    "L’été\u{200b} : bilan",
+  ] {
+    expect volume.lookup(:french, "/7/{name}")?.name(:english) == "Summer"
+    expect volume.lookup(:french, "/7/{name}s") is none
+      and volume.lookup(:french, "/8/{name}") is none
+  }
+}
+
 test "a wrong guess at a path's folder is noticed" {
   // There are enough of these for dozens to share a bucket and a tag with a folder that exists.
   var volume = Volume.new()

@@ -19,6 +19,9 @@ import ./tree { Depth, Filing, Tree, filed, is_named, root_filing }
 const credit_per_change = 64
 const credit_per_path = 32
 
+// A volume with more groups than this is unlikely to stay in the processor's cache.
+pub const cached_groups = 16
+
 // A folder's path is only known if its parent's is. `unexplored` has the folders whose subfolders'
 // paths are still to be learned, and `vacant` the numbers of folders that were removed. The last
 // two fields are described in tree.stet.
@@ -186,14 +189,33 @@ pub inline fn Folders.find_by_path(
   @known.prefetch_header(language, folder)
   if is_translating { @known.prefetch_header(language.other(), folder) }
   @group(folder).prefetch_bucket(member(folder), language, hashed_name.hash)
+  standard = @prepare_respelling(folder, language, name)
 
   @known.prefetch_path(language, folder)
   if is_translating { @known.prefetch_path(language.other(), folder) }
-  offset = @group(folder).find(member(folder), language, hashed_name)
+  offset = @group(folder).find(member(folder), language, hashed_name, standard)
   if not @known.is_path_of(folder, language, parent) { return :unknown_path }
   proof if @is_a_tree() { a_folder_is_in_its_group(@tree(), folder) }
   prove if @is_a_tree() and offset is none { @is_answer(folder, language, name, none) }
   :found(Place { folder, offset: offset else return :absent })
+}
+
+// A name that isn't simple is under a second hash, which is needed unless it's found exactly as it
+// was typed. On a large volume, there's time to work that out while the first bucket is fetched.
+inline fn Folders.prepare_respelling(
+  self,
+  folder: Size,
+  language: Language,
+  name: Str,
+) -> StandardName? {
+  from name
+  require name.size <= spelling.max_name_size
+  claim if result is some(standard) { standard.text == name }
+
+  if @groups.size <= cached_groups or spelling.is_simple(name) { return none }
+  standard = StandardName(name)
+  @group(folder).prefetch_bucket(member(folder), language, standard.hash)
+  standard
 }
 
 // Like `find_by_path`, for a folder's path that's spelled some other way.

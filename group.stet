@@ -154,8 +154,16 @@ pub inline fn Group.record(self, offset: Size) -> Record {
 }
 
 // Returns the offset of the entry that goes by this name. It's good until the group is changed.
-pub inline fn Group.find(self, folder: Member, language: Language, name: HashedName) -> Size? {
+// `standard` is the same name, if its standard hash has been worked out too.
+pub inline fn Group.find(
+  self,
+  folder: Member,
+  language: Language,
+  name: HashedName,
+  standard: StandardName? = none,
+) -> Size? {
   require name.text.size <= spelling.max_name_size
+  proved require if standard is some(same) { same.text == name.text }
   claim if @is_valid() { @is_answer(folder, language, name.text, result) }
 
   // Unlike the proof, this doesn't suppose that the fast ways to compare and hash names are right.
@@ -173,6 +181,7 @@ pub inline fn Group.find(self, folder: Member, language: Language, name: HashedN
     }
   }
 
+  if standard is some(same) { return @find_standard(folder, language, same) }
   @find_respelled(folder, language, name.text)
 }
 
@@ -379,7 +388,7 @@ simd fn Group.find_respelled(self, folder: Member, language: Language, name: Str
 }
 
 // Like `find`, for a name that's unlikely to be spelled exactly.
-pub inline fn Group.find_standard(
+pub simd fn Group.find_standard(
   self,
   folder: Member,
   language: Language,

@@ -11,6 +11,7 @@
 // coté, côté.
 part character_forms, fast_keys, fast_order, respelling, standard_spelling
 
+import hint
 import masks
 import unicode
 import ./hashing { HashedName }
