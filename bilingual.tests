@@ -534,6 +534,26 @@ test "a kept path is found whichever way it was written, and whichever way it's 
   expect volume.folders.find_by_loose_path(:french, typed, "Hiver") == :absent
 }
 
+test "a path with its accents apart is kept too, for as long as the folder has that path" {
+  var volume = drive()
+  (apart, file) = ("/Rapports/E\u{301}te\u{301}", "Pe\u{302}ches.pdf")
+  expect volume.folders.find_by_path(:french, apart, file)
+    == :found(volume.place_of(:french, "/Rapports/Été/Pêches.pdf"))
+  expect volume.translate(:french, "{apart}/Pêches.pdf") fails :spelled_differently(
+    "/Rapports/Été/Pêches.pdf"
+  )
+
+  volume.move(:french, apart, "/Ébauches")
+  expect volume.lookup(:french, "{apart}/{file}") is none
+  expect volume.folders.find_by_path(:french, "/E\u{301}bauches/E\u{301}te\u{301}", file)
+    is :found(_)
+
+  volume.rename(:french, "/Ébauches/Été", "Hiver")
+  volume.move(:french, "/Ébauches/Hiver", "/")
+  expect volume.lookup(:french, "/E\u{301}bauches/Hiver/{file}") is none
+  expect volume.lookup(:french, "/Hiver/{file}") is not none
+}
+
 test "paths that only share a loose hash lead to their own folders" {
   // There are more of these than a bucket holds.
   names = "aàâeéèêëoô".char_list().flat_map(c => List.filled_by(3, i => "P{c}{"e".repeat(i)}x"))

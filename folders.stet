@@ -7,7 +7,7 @@ part proofs/folders
 
 import ./group { Clash, Group }
 import ./hashing { HashedName, HashedPath }
-import ./known_paths { KnownPaths, root }
+import ./known_paths { Guess, KnownPaths, root }
 import ./language { Language }
 import ./loose_hash
 import ./record { Fields, Item, Member, Record, group_size }
@@ -185,16 +185,18 @@ pub inline fn Folders.find_by_path(
   @known.prefetch_guess(language, hashed_path)
   hashed_name = HashedName(name)
 
-  folder = @known.guess(language, hashed_path) else return :unknown_path
-  @known.prefetch_header(language, folder)
-  if is_translating { @known.prefetch_header(language.other(), folder) }
+  guess = @known.guess(language, hashed_path) else return :unknown_path
+  if is_translating and guess.is_decomposed { return :unknown_path }
+  folder = guess.folder
+  @known.prefetch_header(language, guess)
+  if is_translating { @known.prefetch_header(language.other(), guess) }
   @group(folder).prefetch_bucket(member(folder), language, hashed_name.hash)
   standard = @prepare_respelling(folder, language, name)
 
-  @known.prefetch_path(language, folder)
-  if is_translating { @known.prefetch_path(language.other(), folder) }
+  @known.prefetch_path(language, guess)
+  if is_translating { @known.prefetch_path(language.other(), guess) }
   offset = @group(folder).find(member(folder), language, hashed_name, standard)
-  if not @known.is_path_of(folder, language, parent) { return :unknown_path }
+  if not @known.is_right(guess, language, parent) { return :unknown_path }
   proof if @is_a_tree() { a_folder_is_in_its_group(@tree(), folder) }
   prove if @is_a_tree() and offset is none { @is_answer(folder, language, name, none) }
   :found(Place { folder, offset: offset else return :absent })
@@ -233,9 +235,9 @@ pub simd fn Folders.find_by_loose_path(
   @known.prefetch_loose_guesses(language, hash)
   wanted = StandardName(name)
   for folder in @known.loose_guesses(language, hash) {
-    @known.prefetch_header(language, folder)
+    @known.prefetch_header(language, Guess { folder })
     @group(folder).prefetch_bucket(member(folder), language, wanted.hash)
-    @known.prefetch_path(language, folder)
+    @known.prefetch_path(language, Guess { folder })
     @group(folder).prefetch_records(member(folder), language, wanted.hash)
     if not @known.is_spelling_of(folder, language, parent) { continue }
     offset = @group(folder).find_standard(member(folder), language, wanted)

@@ -2,6 +2,7 @@
 //
 // It's only a shortcut. A folder may be missing from it, and a rare spelling of a path doesn't
 // match, so a caller has to be ready to follow the names one by one.
+import unicode
 import ./hash_index { Candidates, HashIndex }
 import ./hashing { HashedPath }
 import ./language { Language }
@@ -16,11 +17,19 @@ pub const max_path_size = loose_hash.max_path_size
 pub const root = 1
 
 // Each field is by language, and each list of paths is by folder. A folder has both or neither.
+//
+// Some systems send each accent apart from its letter. That respells nearly every French path, so
+// `decomposed` also has each path that way, if it differs. `indexes` has a `Guess` for each of
+// both.
 pub type KnownPaths {
   paths: [List<Text?>; 2],
+  decomposed: [List<Text?>; 2],
   indexes: [HashIndex; 2],
   loose_indexes: [HashIndex; 2],
 }
+
+// A folder, and which of its two spellings a path may be.
+pub data Guess { folder: Size, is_decomposed: Bool = false }
 
 pub spec fn KnownPaths.kept(self, language: Language, folder: Size) -> Text? {
   opaque
@@ -46,7 +55,7 @@ pub fn KnownPaths.new() -> KnownPaths {
 
   paths: List<Text?> = [none, ""]
   indexes = [HashIndex.new(0, 0), HashIndex.new(0, 0)]
-  KnownPaths { paths: [paths, paths], indexes, loose_indexes: indexes }
+  KnownPaths { paths: [paths, paths], decomposed: [[], []], indexes, loose_indexes: indexes }
 }
 
 pub inline fn KnownPaths.path(self, language: Language, folder: Size) -> Str? {
@@ -62,11 +71,15 @@ pub inline fn KnownPaths.find(self, language: Language, path: Str) -> Size? {
   }
 
   if path.size > max_path_size { return none }
-  @search(language, HashedPath(path), folder => @is_path_of(folder, language, path))
+  guess = try @search(language, HashedPath(path), each => {
+    not each.is_decomposed and @is_right(each, language, path)
+  })
+
+  guess.folder
 }
 
-// Returns a folder that very likely has this path. Only `is_path_of` can say for sure.
-pub inline fn KnownPaths.guess(self, language: Language, path: HashedPath) -> Size? {
+// Returns a folder that very likely has this path. Only `is_right` can say for sure.
+pub inline fn KnownPaths.guess(self, language: Language, path: HashedPath) -> Guess? {
   @search(language, path, _ => true)
 }
 
@@ -83,18 +96,26 @@ pub inline fn KnownPaths.prefetch_loose_guesses(self, language: Language, hash: 
   @loose_indexes[Int(language)].prefetch(hash)
 }
 
-pub inline fn KnownPaths.prefetch_header(self, language: Language, folder: Size) {
-  @paths[Int(language)].prefetch(folder)
+pub inline fn KnownPaths.prefetch_header(self, language: Language, guess: Guess) {
+  @spellings(language, guess).prefetch(guess.folder)
 }
 
-pub inline fn KnownPaths.prefetch_path(self, language: Language, folder: Size) {
-  if @path(language, folder) is some(path) { scanning.prefetch(path) }
+pub inline fn KnownPaths.prefetch_path(self, language: Language, guess: Guess) {
+  if @guessed_path(language, guess) is some(path) { scanning.prefetch(path) }
 }
 
-pub inline fn KnownPaths.is_path_of(self, folder: Size, language: Language, path: Str) -> Bool {
-  claim result == (@kept(language, folder) == path)
+pub inline fn KnownPaths.is_right(self, guess: Guess, language: Language, path: Str) -> Bool {
+  claim guess.is_decomposed or result == (@kept(language, guess.folder) == path)
 
-  @path(language, folder) is some(known) and scanning.is_same_path(path, known)
+  @guessed_path(language, guess) is some(known) and scanning.is_same_path(path, known)
+}
+
+inline fn KnownPaths.spellings(self, language: Language, guess: Guess) -> [Text?] {
+  if guess.is_decomposed { @decomposed[Int(language)] } else { @paths[Int(language)] }
+}
+
+inline fn KnownPaths.guessed_path(self, language: Language, guess: Guess) -> Str? {
+  try try @spellings(language, guess).get(guess.folder)
 }
 
 pub inline fn KnownPaths.is_spelling_of(self, folder: Size, language: Language, path: Str) -> Bool {
@@ -105,15 +126,19 @@ inline fn KnownPaths.search(
   self,
   language: Language,
   path: HashedPath,
-  is_wanted: fn(Size) -> Bool,
-) -> Size? {
-  if path.text.is_empty() { return root }
-  for folder in @indexes[Int(language)].candidates(path.hash) {
-    if is_wanted(folder) { return folder }
+  is_wanted: fn(Guess) -> Bool,
+) -> Guess? {
+  if path.text.is_empty() { return Guess { folder: root } }
+  for number in @indexes[Int(language)].candidates(path.hash) {
+    guess = Guess { folder: number / 2, is_decomposed: number % 2 == 1 }
+    if is_wanted(guess) { return guess }
   }
 
   none
 }
+
+// Returns the number that an index has a guess as.
+inline fn Guess.number(self) -> Size { 2 * @folder + Int(@is_decomposed) }
 
 // Works out a folder's paths from its parent's. Returns false if they were known, or still aren't.
 pub simd fn KnownPaths.learn(edit self, folder: Size, parent: Size, names: [Str; 2]) -> Bool {
@@ -157,11 +182,34 @@ inline fn KnownPaths.keep(edit self, language: Language, folder: Size, take path
   }
 
   side = Int(language)
-  if not @indexes[side].has_room_for(folder) { @rebuild_index(language, folder) }
-  @indexes[side].add(hashing.of_path(path), folder)
-  @loose_indexes[side].add(loose_hash.of_path(path), folder)
+  largest = Guess { folder, is_decomposed: true }.number()
+  if not @indexes[side].has_room_for(largest) { @rebuild_index(language, folder) }
+  if decompose(path) is some(apart) {
+    @decomposed[side].grow_to(folder + 1, none)
+    @decomposed[side][folder] = apart
+  }
+
   @paths[side].grow_to(folder + 1, none)
   @paths[side][folder] = path
+  @index(language, folder)
+}
+
+// Returns a path with each accent apart from its letter, if that's another spelling of it.
+inline fn decompose(path: Str) -> Text? {
+  if path.is_ascii() { return none }
+  apart = unicode.nfd(path)
+  if apart != path and spelling.is_respelled_path(apart, path) { apart } else { none }
+}
+
+// Puts a folder's paths in one language's indexes, if they're known.
+inline fn KnownPaths.index(edit self, language: Language, folder: Size) {
+  side = Int(language)
+  path = @paths[side][folder] else return
+  @indexes[side].add(hashing.of_path(path), Guess { folder }.number())
+  @loose_indexes[side].add(loose_hash.of_path(path), folder)
+  if @decomposed[side].get(folder) is some(some(apart)) {
+    @indexes[side].add(hashing.of_path(apart), Guess { folder, is_decomposed: true }.number())
+  }
 }
 
 // Returns false if the folder's paths weren't known.
@@ -177,8 +225,11 @@ pub simd fn KnownPaths.forget(edit self, folder: Size) -> Bool {
   if @path(:english, folder) is none { return false }
   for side in 0..2 {
     path = @paths[side][folder].take() else panic("a folder has both paths or neither")
-    @indexes[side].remove(hashing.of_path(path), folder)
+    @indexes[side].remove(hashing.of_path(path), Guess { folder }.number())
     @loose_indexes[side].remove(loose_hash.of_path(path), folder)
+    if folder < @decomposed[side].size and @decomposed[side][folder].take() is some(apart) {
+      @indexes[side].remove(hashing.of_path(apart), Guess { folder, is_decomposed: true }.number())
+    }
   }
 
   true
@@ -197,15 +248,10 @@ pub inline fn join(folder_path: Str, name: Str) -> Text {
 }
 
 simd fn KnownPaths.rebuild_index(edit self, language: Language, new_folder: Size) {
-  paths = @paths[Int(language)]
-  var index = HashIndex.new(2 * @indexes[Int(language)].size, max(paths.size, new_folder))
-  var loose_index = copy index
-  for folder in root + 1..paths.size {
-    path = paths[folder] else continue
-    index.add(hashing.of_path(path), folder)
-    loose_index.add(loose_hash.of_path(path), folder)
-  }
-
-  @indexes[Int(language)] = index
-  @loose_indexes[Int(language)] = loose_index
+  side = Int(language)
+  count = @paths[side].size
+  largest = Guess { folder: max(count, new_folder), is_decomposed: true }.number()
+  @indexes[side] = HashIndex.new(2 * @indexes[side].size, largest)
+  @loose_indexes[side] = @indexes[side]
+  for folder in root + 1..count { @index(language, folder) }
 }
