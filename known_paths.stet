@@ -31,6 +31,9 @@ pub type KnownPaths {
 // A folder, and which of its two spellings a path may be.
 pub data Guess { folder: Size, is_decomposed: Bool = false }
 
+// What a folder is indexed under, in one language.
+data Hashes { exact: u64, decomposed: u64?, loose: u64 }
+
 pub spec fn KnownPaths.kept(self, language: Language, folder: Size) -> Text? {
   opaque
   @paths[Int(language)].get(folder) else none
@@ -166,6 +169,8 @@ pub simd fn KnownPaths.learn(edit self, folder: Size, parent: Size, names: [Str;
     @keep(language, folder, join(above, names[Int(language)]))
   }
 
+  hashes = [@prepare_change(:english, folder), @prepare_change(:french, folder)]
+  for side in 0..2 { @index(side, folder, hashes[side]) }
   true
 }
 
@@ -191,7 +196,6 @@ inline fn KnownPaths.keep(edit self, language: Language, folder: Size, take path
 
   @paths[side].grow_to(folder + 1, none)
   @paths[side][folder] = path
-  @index(language, folder)
 }
 
 // Returns a path with each accent apart from its letter, if that's another spelling of it.
@@ -201,15 +205,34 @@ inline fn decompose(path: Str) -> Text? {
   if apart != path and spelling.is_respelled_path(apart, path) { apart } else { none }
 }
 
-// Puts a folder's paths in one language's indexes, if they're known.
-inline fn KnownPaths.index(edit self, language: Language, folder: Size) {
-  side = Int(language)
-  path = @paths[side][folder] else return
-  @indexes[side].add(hashing.of_path(path), Guess { folder }.number())
-  @loose_indexes[side].add(loose_hash.of_path(path), folder)
-  if @decomposed[side].get(folder) is some(some(apart)) {
-    @indexes[side].add(hashing.of_path(apart), Guess { folder, is_decomposed: true }.number())
+// Hashes a folder's paths, and starts fetching the buckets that adding or removing it needs.
+simd fn KnownPaths.prepare_change(self, language: Language, folder: Size) -> Hashes {
+  path = @path(language, folder) else panic("a folder has both paths or neither")
+  apart = @guessed_path(language, Guess { folder, is_decomposed: true })
+  hashes = Hashes {
+    exact: hashing.of_path(path),
+    decomposed: apart.map(text => hashing.of_path(text)),
+    loose: loose_hash.of_path(path),
   }
+
+  @indexes[Int(language)].prefetch(hashes.exact)
+  if hashes.decomposed is some(hash) { @indexes[Int(language)].prefetch(hash) }
+  @prefetch_loose_guesses(language, hashes.loose)
+  hashes
+}
+
+inline fn KnownPaths.index(edit self, side: Int, folder: Size, hashes: Hashes) {
+  @indexes[side].add(hashes.exact, Guess { folder }.number())
+  @loose_indexes[side].add(hashes.loose, folder)
+  hash = hashes.decomposed else return
+  @indexes[side].add(hash, Guess { folder, is_decomposed: true }.number())
+}
+
+inline fn KnownPaths.unindex(edit self, side: Int, folder: Size, hashes: Hashes) {
+  @indexes[side].remove(hashes.exact, Guess { folder }.number())
+  @loose_indexes[side].remove(hashes.loose, folder)
+  hash = hashes.decomposed else return
+  @indexes[side].remove(hash, Guess { folder, is_decomposed: true }.number())
 }
 
 // Returns false if the folder's paths weren't known.
@@ -223,13 +246,16 @@ pub simd fn KnownPaths.forget(edit self, folder: Size) -> Bool {
   }
 
   if @path(:english, folder) is none { return false }
+  for language in Language.all {
+    @prefetch_path(language, Guess { folder })
+    @prefetch_path(language, Guess { folder, is_decomposed: true })
+  }
+
+  hashes = [@prepare_change(:english, folder), @prepare_change(:french, folder)]
   for side in 0..2 {
-    path = @paths[side][folder].take() else panic("a folder has both paths or neither")
-    @indexes[side].remove(hashing.of_path(path), Guess { folder }.number())
-    @loose_indexes[side].remove(loose_hash.of_path(path), folder)
-    if folder < @decomposed[side].size and @decomposed[side][folder].take() is some(apart) {
-      @indexes[side].remove(hashing.of_path(apart), Guess { folder, is_decomposed: true }.number())
-    }
+    @paths[side][folder] = none
+    if folder < @decomposed[side].size { @decomposed[side][folder] = none }
+    @unindex(side, folder, hashes[side])
   }
 
   true
@@ -253,5 +279,8 @@ simd fn KnownPaths.rebuild_index(edit self, language: Language, new_folder: Size
   largest = Guess { folder: max(count, new_folder), is_decomposed: true }.number()
   @indexes[side] = HashIndex.new(2 * @indexes[side].size, largest)
   @loose_indexes[side] = @indexes[side]
-  for folder in root + 1..count { @index(language, folder) }
+  for folder in root + 1..count {
+    if @paths[side][folder] is none { continue }
+    @index(side, folder, @prepare_change(language, folder))
+  }
 }
