@@ -11,7 +11,7 @@ pub module
 
 part proofs/bilingual
 
-import ./folders { Folders, Place, root_place }
+import ./folders { Folders, Place, Shortcut, root_place }
 import ./group { Clash }
 import ./known_paths { root }
 import ./language as languages
@@ -755,18 +755,13 @@ inline fn Volume.locate(self, language: Language, path: Str) -> Place? fails Pro
       :absent => return none
       :unknown_path => {}
     }
-
-    match @folders.find_by_loose_path(language, parent, name) {
-      :found(place) => return place
-      :absent => return none
-      :unknown_path => {}
-    }
   }
 
   @locate_from_above(language, path)
 }
 
-// Follows a path from the end of its longest known part.
+// Follows a path from the end of its longest known part. If that would take more than two steps, it
+// first looks for another spelling of the path's folder.
 simd fn Volume.locate_from_above(self, language: Language, path: Str) -> Place? fails Problem {
   claim fails == not is_path(path)
   claim if @is_valid() and succeeds { @is_answer(language, path, result) }
@@ -774,9 +769,18 @@ simd fn Volume.locate_from_above(self, language: Language, path: Str) -> Place? 
   check_path(path)
   if path == "/" { return root_place }
 
-  var end = min(path.size, known_paths.max_path_size)
+  var end = min(path.size, known_paths.max_path_size), steps = 0
   loop {
-    end = path.bytes[..end].find_last('/') else panic("a path starts with a slash")
+    steps += 1
+    if steps == 3 {
+      match @locate_loosely(language, path) {
+        :found(place) => return place
+        :absent => return none
+        :unknown_path => {}
+      }
+    }
+
+    end = scanning.last_slash(path.bytes[..end]) else panic("a path starts with a slash")
     folder = @folders.known.find(language, path[..end]) else continue
     proof if @is_valid() {
       a_kept_path_leads_to_its_folder(self, language, path[..end], folder)
@@ -784,6 +788,11 @@ simd fn Volume.locate_from_above(self, language: Language, path: Str) -> Place? 
 
     return @descend(folder, language, path, end)
   }
+}
+
+inline fn Volume.locate_loosely(self, language: Language, path: Str) -> Shortcut {
+  (parent, name) = cut_name(path) else return :unknown_path
+  @folders.find_by_loose_path(language, parent, name)
 }
 
 // Returns the place of each entry that a path names, from the top down.

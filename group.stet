@@ -181,8 +181,7 @@ pub inline fn Group.find(
     }
   }
 
-  if standard is some(same) { return @find_standard(folder, language, same) }
-  @find_respelled(folder, language, name.text)
+  @find_respelled(folder, language, name.text, standard)
 }
 
 pub inline fn Group.prefetch_bucket(self, folder: Member, language: Language, hash: u64) {
@@ -380,15 +379,22 @@ inline fn Group.prepare_change(self, folder: Member, fields: Fields) -> [HashedN
 }
 
 // Finds an entry whose name is spelled some other way, or that the index left out.
-simd fn Group.find_respelled(self, folder: Member, language: Language, name: Str) -> Size? {
+simd fn Group.find_respelled(
+  self,
+  folder: Member,
+  language: Language,
+  name: Str,
+  standard: StandardName?,
+) -> Size? {
   require name.size <= spelling.max_name_size
+  proved require if standard is some(same) { same.text == name }
   claim if @is_valid() { @is_answer(folder, language, name, result) }
 
-  @find_standard(folder, language, StandardName(name))
+  @find_standard(folder, language, standard else StandardName(name))
 }
 
 // Like `find`, for a name that's unlikely to be spelled exactly.
-pub simd fn Group.find_standard(
+pub inline fn Group.find_standard(
   self,
   folder: Member,
   language: Language,

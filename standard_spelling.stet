@@ -127,7 +127,10 @@ inline fn hash_respelled(name: [u8]) -> u64? {
     at += size
   }
 
-  hashing.of_words(spelled.size, offset => spelled.word_at(offset))
+  // The only word that's read across two is the last, so it takes the place of the second.
+  last = max(0, spelled.size - 8)
+  spelled.words[last.ceil_div(8)] = spelled.word_at(last)
+  hashing.of_words(spelled.size, offset => spelled.words[(offset + 7) / 8])
 }
 
 // Returns the eight bytes at an offset, with zeros for any past the end.
