@@ -737,20 +737,12 @@ inline fn Volume.locate(self, language: Language, path: Str) -> Place? fails Pro
   claim if @is_valid() and succeeds { @is_answer(language, path, result) }
 
   if cut_name(path) is some((parent, name)) {
-    // A kept path leads to its folder, so only the last name is left to look for.
-    prove every folder: Size {
-      if @is_valid() and @folders.known.kept(language, folder) == parent {
-        is_well_formed(path) and path != "/" and every filing: Filing {
-          @tree().leads_to(language, path, filing)
-            == (@tree().has(filing) and filing.goes_by(folder, language, name))
-        }
-      }
-    } by {
-      a_kept_path_leads_to_its_folder(self, language, parent, folder)
-      tree.the_last_name_decides(@tree(), language, parent, name, folder)
+    shortcut = @folders.find_by_path(language, parent, name)
+    proof if @is_valid() {
+      a_shortcut_settles_a_path(self, language, parent, name, shortcut)
     }
 
-    match @folders.find_by_path(language, parent, name) {
+    match shortcut {
       :found(place) => return place
       :absent => return none
       :unknown_path => {}
@@ -791,8 +783,15 @@ simd fn Volume.locate_from_above(self, language: Language, path: Str) -> Place? 
 }
 
 inline fn Volume.locate_loosely(self, language: Language, path: Str) -> Shortcut {
+  claim if @is_valid() { @is_settled_by(language, path, result) }
+
   (parent, name) = cut_name(path) else return :unknown_path
-  @folders.find_by_loose_path(language, parent, name)
+  shortcut = @folders.find_by_loose_path(language, parent, name)
+  proof if @is_valid() {
+    a_shortcut_settles_a_path(self, language, parent, name, shortcut)
+  }
+
+  shortcut
 }
 
 // Returns the place of each entry that a path names, from the top down.

@@ -4,7 +4,7 @@
 part of spelling
 
 // One to three bytes that can stand for a character, and then zeros.
-type Form { bytes: [u8; 4], size: u8 } where 1 <= size <= 3
+type Form { bytes: [u8; 4], size: u8 } where 1 <= size <= 3 and not bytes.has('/')
 
 // These are never longer than their characters.
 const standard_forms: List<Form?> = make_forms(c => standard_form(c))
@@ -44,6 +44,6 @@ fn standard_form(c: Char) -> Form? {
 }
 
 fn Form.of(text: [u8]) -> Form? {
-  if not 1 <= text.size <= 3 { return none }
+  if not 1 <= text.size <= 3 or text.has('/') { return none }
   Form { bytes: u32(text.load_le64_padded()).le_bytes(), size: u8(text.size) }
 }

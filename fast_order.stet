@@ -25,15 +25,19 @@ pub inline fn compare(a: Str, b: Str) -> Int {
 inline fn fast_compare(a: Str, b: Str) -> Int {
   require a.size <= max_name_size, b.size <= max_name_size
   tested claim result == order_of(key_of(a), key_of(b))
+  claim if respells(a, b) { result == 0 }
 
   // Where names differ at all, it's usually at a plain letter.
   same = common_size(a.bytes, b.bytes)
   if same < a.size and same < b.size and (a[same] | b[same]) < 0x80 {
     (x, y) = (a[same].lower_ascii(), b[same].lower_ascii())
-    if x != y and x != 0 and y != 0 { return 2 * Int(x > y) - 1 }
+    if x != y and x != 0 and y != 0 {
+      proof a_different_letter_is_final(a, b, same)
+      return 2 * Int(x > y) - 1
+    }
   }
 
-  compare_from(a, b, same)
+  if is_respelled_name(a, b) { 0 } else { compare_from(a, b, same) }
 }
 
 // Whether two names are the same. It's quicker than `compare` when they are.
@@ -41,6 +45,7 @@ pub inline fn are_same(a: Str, b: Str) -> Bool {
   require a.size <= max_name_size, b.size <= max_name_size
   claim if shortcuts_hold() { result == (key(a) == key(b)) }
 
+  proof if shortcuts_hold() and respells(a, b) { a_respelled_name_has_the_same_key(a, b) }
   is_respelled_name(a, b) or fast_compare(a, b) == 0
 }
 
@@ -69,6 +74,8 @@ fn initial_by_key(name: Str) -> u8 {
 inline fn common_size(a: [u8], b: [u8]) -> Size {
   claim result <= min(a.size, b.size) and every i in 0..result { a[i] == b[i] }
   claim result == min(a.size, b.size) or a[result] != b[result]
+  claim never panics
+  claim terminates
 
   limit = min(a.size, b.size)
   var at: Size = 0
@@ -101,7 +108,7 @@ inline fn common_in_word(a: [u8], b: [u8], at: Size) -> Size {
 fn compare_from(a: Str, b: Str, same: Size) -> Int {
   require a.size <= max_name_size, b.size <= max_name_size
 
-  if (same == a.size and same == b.size) or is_respelled_name(a, b) { return 0 }
+  if same == a.size and same == b.size { return 0 }
   var i = same
   while not a.is_boundary(i) { i -= 1 }
   var j = i

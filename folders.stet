@@ -91,6 +91,24 @@ pub spec fn Folders.is_answer(
   }
 }
 
+// Whether a shortcut has the answer for a name in the folder whose path is spelled as `parent`.
+pub spec fn Folders.is_shortcut(
+  self,
+  language: Language,
+  parent: [u8],
+  name: [u8],
+  shortcut: Shortcut,
+) -> Bool {
+  match shortcut {
+    :found(place) => @known.is_kept_as(language, place.folder, parent)
+      and @is_answer(place.folder, language, name, place)
+    :absent => any folder: Size {
+      @known.is_kept_as(language, folder, parent) and @is_answer(folder, language, name, none)
+    }
+    :unknown_path => true
+  }
+}
+
 pub fn Folders.new() -> Folders {
   claim if spelling.shortcuts_hold() {
     result.is_valid()
@@ -156,8 +174,9 @@ pub inline fn Folders.find(self, folder: Size, language: Language, name: Str) ->
   Place { folder, offset: try @group(folder).find(member(folder), language, HashedName(name)) }
 }
 
-// Looks for a name in the folder that has exactly this path. With `is_translating`, it also starts
-// fetching that folder's path in the other language.
+// Looks for a name in the folder that has exactly this path, or has it with its accents together.
+// With `is_translating`, only the exact path will do, and it also starts fetching that folder's
+// path in the other language.
 //
 // Nearly all of its time goes in waiting for memory, three times over. So the steps are in an order
 // that starts each fetch as early as it can, and the guess at the folder is only checked at the
@@ -169,16 +188,11 @@ pub inline fn Folders.find_by_path(
   name: Str,
   is_translating: Bool = false,
 ) -> Shortcut {
-  claim if result is :found(place) { @known.kept(language, place.folder) == parent }
-  claim if @is_a_tree() and result is :found(place) {
-    @is_answer(place.folder, language, name, place)
+  claim if is_translating and result is :found(place) {
+    @known.kept(language, place.folder) == parent
   }
 
-  claim if @is_a_tree() and result is :absent {
-    any folder: Size {
-      @known.kept(language, folder) == parent and @is_answer(folder, language, name, none)
-    }
-  }
+  claim if @is_a_tree() { @is_shortcut(language, parent, name, result) }
 
   if name.size > spelling.max_name_size { return :unknown_path }
   hashed_path = HashedPath(parent)
@@ -227,6 +241,8 @@ pub simd fn Folders.find_by_loose_path(
   parent: Str,
   name: Str,
 ) -> Shortcut {
+  claim if @is_a_tree() { @is_shortcut(language, parent, name, result) }
+
   if parent.size > known_paths.max_path_size or name.size > spelling.max_name_size {
     return :unknown_path
   }
@@ -241,6 +257,8 @@ pub simd fn Folders.find_by_loose_path(
     @group(folder).prefetch_records(member(folder), language, wanted.hash)
     if not @known.is_spelling_of(folder, language, parent) { continue }
     offset = @group(folder).find_standard(member(folder), language, wanted)
+    proof if @is_a_tree() { a_folder_is_in_its_group(@tree(), folder) }
+    prove if @is_a_tree() and offset is none { @is_answer(folder, language, name, none) }
     return :found(Place { folder, offset: offset else return :absent })
   }
 

@@ -27,6 +27,13 @@ pub type KnownPaths {
   indexes: [HashIndex; 2],
   loose_indexes: [HashIndex; 2],
 }
+  claim every language: Language {
+    every folder: Size {
+      if @decomposed[Int(language)].get(folder) is some(some(apart)) {
+        @is_kept_as(language, folder, apart)
+      }
+    }
+  }
 
 // A folder, and which of its two spellings a path may be.
 pub data Guess { folder: Size, is_decomposed: Bool = false }
@@ -37,6 +44,12 @@ data Hashes { exact: u64, decomposed: u64?, loose: u64 }
 pub spec fn KnownPaths.kept(self, language: Language, folder: Size) -> Text? {
   opaque
   @paths[Int(language)].get(folder) else none
+}
+
+// Whether this is a folder's kept path, or another spelling of it.
+pub spec fn KnownPaths.is_kept_as(self, language: Language, folder: Size, path: [u8]) -> Bool {
+  @kept(language, folder) is some(known)
+    and (path == known or (path.size <= spelling.max_name_size and spelling.respells(path, known)))
 }
 
 pub spec fn KnownPaths.has(self, folder: Size) -> Bool { @kept(:english, folder) is not none }
@@ -109,6 +122,7 @@ pub inline fn KnownPaths.prefetch_path(self, language: Language, guess: Guess) {
 
 pub inline fn KnownPaths.is_right(self, guess: Guess, language: Language, path: Str) -> Bool {
   claim guess.is_decomposed or result == (@kept(language, guess.folder) == path)
+  claim if result { @is_kept_as(language, guess.folder, path) }
 
   @guessed_path(language, guess) is some(known) and scanning.is_same_path(path, known)
 }
@@ -122,6 +136,9 @@ inline fn KnownPaths.guessed_path(self, language: Language, guess: Guess) -> Str
 }
 
 pub inline fn KnownPaths.is_spelling_of(self, folder: Size, language: Language, path: Str) -> Bool {
+  require path.size <= max_path_size
+  claim if result { @is_kept_as(language, folder, path) }
+
   @path(language, folder) is some(known) and spelling.is_respelled_path(path, known)
 }
 
@@ -189,20 +206,22 @@ inline fn KnownPaths.keep(edit self, language: Language, folder: Size, take path
   side = Int(language)
   largest = Guess { folder, is_decomposed: true }.number()
   if not @indexes[side].has_room_for(largest) { @rebuild_index(language, folder) }
-  if decompose(path) is some(apart) {
-    @decomposed[side].grow_to(folder + 1, none)
-    @decomposed[side][folder] = apart
-  }
-
+  @decomposed[side].grow_to(folder + 1, none)
+  @decomposed[side][folder] = decompose(path)
   @paths[side].grow_to(folder + 1, none)
   @paths[side][folder] = path
 }
 
 // Returns a path with each accent apart from its letter, if that's another spelling of it.
 inline fn decompose(path: Str) -> Text? {
+  claim if result is some(apart) {
+    apart.size <= spelling.max_name_size and spelling.respells(apart, path)
+  }
+
   if path.is_ascii() { return none }
   apart = unicode.nfd(path)
-  if apart != path and spelling.is_respelled_path(apart, path) { apart } else { none }
+  if apart == path or apart.size > spelling.max_name_size { return none }
+  if spelling.is_respelled_path(apart, path) { apart } else { none }
 }
 
 // Hashes a folder's paths, and starts fetching the buckets that adding or removing it needs.
@@ -254,7 +273,7 @@ pub simd fn KnownPaths.forget(edit self, folder: Size) -> Bool {
   hashes = [@prepare_change(:english, folder), @prepare_change(:french, folder)]
   for side in 0..2 {
     @paths[side][folder] = none
-    if folder < @decomposed[side].size { @decomposed[side][folder] = none }
+    @decomposed[side][folder] = none
     @unindex(side, folder, hashes[side])
   }
 

@@ -10,6 +10,7 @@
 // So accents only break ties, and do so in the order of a Canadian French dictionary: cote, côte,
 // coté, côté.
 part character_forms, fast_keys, fast_order, respelling, standard_spelling
+part proofs/respelling
 
 import hint
 import masks

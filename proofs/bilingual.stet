@@ -73,6 +73,62 @@ proof fn a_kept_path_leads_to_its_folder(
   tree.a_folders_path_leads_to_it(volume.tree(), language, folder)
 }
 
+// Whether a shortcut has what's at a well-formed path, unless it says that it doesn't know.
+spec fn Volume.is_settled_by(self, language: Language, path: [u8], shortcut: Shortcut) -> Bool {
+  match shortcut {
+    :found(place) => is_well_formed(path) and @is_answer(language, path, place)
+    :absent => is_well_formed(path) and @is_answer(language, path, none)
+    :unknown_path => true
+  }
+}
+
+// Each spelling of a kept path leads to its folder, so only the last name is left to look for.
+proof fn a_shortcut_settles_a_path(
+  volume: Volume,
+  language: Language,
+  parent: Str,
+  name: [u8],
+  shortcut: Shortcut,
+) {
+  spec path = parent + "/" + name
+
+  require volume.is_valid(), volume.folders.is_shortcut(language, parent, name, shortcut)
+  require not name.is_empty(), not name.has('/')
+
+  claim volume.is_settled_by(language, path, shortcut)
+
+  prove every folder: Size {
+    if volume.folders.known.is_kept_as(language, folder, parent) {
+      is_well_formed(path) and path != "/" and every filing: Filing {
+        volume.tree().leads_to(language, path, filing)
+          == (volume.tree().has(filing) and filing.goes_by(folder, language, name))
+      }
+    }
+  } by {
+    a_spelling_leads_to_its_folder(volume, language, parent, folder)
+    tree.a_name_makes_a_path(parent, name)
+    tree.the_last_name_decides(volume.tree(), language, parent, name, folder)
+  }
+}
+
+proof fn a_spelling_leads_to_its_folder(
+  volume: Volume,
+  language: Language,
+  path: Str,
+  folder: Size,
+) {
+  require volume.is_valid(), volume.folders.known.is_kept_as(language, folder, path)
+  claim volume.tree().is_valid() and volume.tree().leads_to_folder(language, path, folder)
+  claim path.is_empty() or is_well_formed(path)
+
+  if volume.folders.known.kept(language, folder) is some(known) {
+    a_kept_path_leads_to_its_folder(volume, language, known, folder)
+    if path != known and volume.tree().filing_of(folder) is some(own) {
+      tree.a_respelled_path_leads_to_the_same(volume.tree(), language, path, known, own)
+    }
+  }
+}
+
 proof fn a_kept_path_starts_a_path(volume: Volume, language: Language, place: Place) {
   spec filing = volume.folders.filing(place)
 

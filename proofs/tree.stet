@@ -274,6 +274,32 @@ pub proof fn the_last_name_decides(
   a_path_leads_to_one_folder(tree, language, parent, folder)
 }
 
+pub proof fn a_respelled_path_leads_to_the_same(
+  tree: Tree,
+  language: Language,
+  path: Str,
+  known: Str,
+  filing: Filing,
+) {
+  require tree.is_valid(), tree.leads_to(language, known, filing)
+  require path.size <= spelling.max_name_size, spelling.respells(path, known)
+  require known.is_empty() or is_well_formed(known)
+  decreases path.size
+  claim tree.leads_to(language, path, filing) and (path.is_empty() or is_well_formed(path))
+
+  spelling.a_respelled_path_has_respelled_parts(path, known)
+  if path.find_last('/') is some(i)
+      and known.find_last('/') is some(j)
+      and tree.filing_of(filing.folder) is some(above) {
+    a_name_makes_a_path(known[..j], known[j + 1..])
+    a_name_makes_a_path(path[..i], path[i + 1..])
+    prove known == known[..j] + "/" + known[j + 1..] and path == path[..i] + "/" + path[i + 1..]
+    spelling.a_respelled_path_has_respelled_parts(path[i + 1..], known[j + 1..])
+    spelling.a_respelled_name_has_the_same_key(path[i + 1..], known[j + 1..])
+    a_respelled_path_leads_to_the_same(tree, language, path[..i], known[..j], above)
+  }
+}
+
 pub proof fn a_path_goes_through_folders(
   tree: Tree,
   language: Language,
