@@ -228,7 +228,7 @@ inline fn Folders.prepare_respelling(
   require name.size <= spelling.max_name_size
   claim if result is some(standard) { standard.text == name }
 
-  if @groups.size <= cached_groups or spelling.is_simple(name) { return none }
+  if @groups.size <= cached_groups or not spelling.looks_unusual(name) { return none }
   standard = StandardName(name)
   @group(folder).prefetch_bucket(member(folder), language, standard.hash)
   standard

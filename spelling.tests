@@ -138,6 +138,13 @@ test "an unusual character is noticed wherever it is" {
   }
 }
 
+test "a usual name only looks unusual if it isn't simple" {
+  for size in 0..60 {
+    expect not looks_unusual("{"a".repeat(size)}é")
+    for c in "’œ\u{a0}\u{301}".chars { expect looks_unusual("{"a".repeat(size)}{c}") }
+  }
+}
+
 fn text_of(fragments: [Fragment]) -> Text { fragments.map(fragment => "{fragment.text}").join("") }
 
 fn expect_plain_key(name: Str) { expect with_key(name, key => key.list()) == key_of(name) }

@@ -67,6 +67,21 @@ pub inline fn is_simple(bytes: [u8]) -> Bool {
   found == 0
 }
 
+// A quick guess that a name isn't simple, from its first 64 bytes. It only decides when work is
+// done.
+pub inline fn looks_unusual(name: [u8]) -> Bool {
+  if name.size < 16 { return not is_simple(name) }
+
+  // Flipping the low bit puts Latin-1's letters below the first byte of any other character.
+  var highest = [u8(0); 16]
+  for i in 0..4 {
+    block = name[min(16 * i, name.size - 16)..][..16]
+    for lane in 0..16 { highest[lane] = max(highest[lane], block[lane] ^ 1) }
+  }
+
+  masks.bitmask_x16(lane => highest[lane] >= latin_lead) != 0
+}
+
 // Returns a bit for each of the 16 bytes at an offset that's unusual.
 inline fn unusual_lanes(bytes: [u8], at: Int) -> u16 {
   claim (result == 0) == every i in at..at + 16 { not is_unusual(bytes[i]) }
