@@ -1000,7 +1000,7 @@ fn check_path(path: Str) fails Problem {
   claim fails == not is_path(path)
 
   if path == "/" { return }
-  if not path.starts_with("/") or path.ends_with("/") or path.contains("//") {
+  if not path.starts_with("/") or path.ends_with("/") or scanning.has_double_slash(path) {
     fail :bad_path(path)
   }
 }

@@ -23,6 +23,35 @@ pub inline fn last_slash(path: [u8]) -> Int? {
   path.find_last('/')
 }
 
+pub simd fn has_double_slash(path: [u8]) -> Bool {
+  claim result == has_double_slash_before(path, path.size)
+
+  if path.size <= 32 { return path.contains("//") }
+  var found: u32 = 0
+  last = path.size - 33
+  for start in 0..path.size by 128 {
+    for block in 0..4 {
+      invariant (found != 0) == has_double_slash_before(path, start + 32 * block)
+
+      found |= double_slashes(path, min(start + 32 * block, last))
+    }
+  }
+
+  found != 0
+}
+
+// Returns a bit for each of the 32 bytes at an offset that starts a doubled slash.
+inline fn double_slashes(path: [u8], at: Int) -> u32 {
+  claim (result != 0) == any i in at..at + 32 { path[i] == '/' and path[i + 1] == '/' }
+
+  (these, next) = (path[at..][..32], path[at + 1..][..32])
+  masks.bitmask_x32(lane => (these[lane] == '/') & (next[lane] == '/'))
+}
+
+spec fn has_double_slash_before(path: [u8], end: Int) -> Bool {
+  any i in 0..min(end, path.size - 1) { path[i] == '/' and path[i + 1] == '/' }
+}
+
 // The branches depend only on `given`, so they don't wait for `stored` to be fetched.
 pub inline fn is_same_name(given: [u8], stored: [u8]) -> Bool { is_same<16>(given, stored) }
 pub inline fn is_same_path(given: [u8], stored: [u8]) -> Bool { is_same<32>(given, stored) }

@@ -19,3 +19,12 @@ test "the last slash is found wherever it is" {
     }
   }
 }
+
+test "a doubled slash is found wherever it is" {
+  for size in 0..170 {
+    expect not has_double_slash("/a".repeat(size)[..size])
+    for at in 0..=size {
+      expect has_double_slash("{"a".repeat(at)}//{"a".repeat(size - at)}")
+    }
+  }
+}
