@@ -554,6 +554,18 @@ test "a path with its accents apart is kept too, for as long as the folder has t
   expect volume.lookup(:french, "/Hiver/{file}") is not none
 }
 
+test "a path typed with ' and oe is kept too, for as long as the folder has that path" {
+  var volume = Volume.new()
+  volume.create_folders(:french, "/Mise en œuvre/L’été")
+  volume.create_file(:french, "/Mise en œuvre/L’été/Note")
+  typed = "/Mise en oeuvre/L'été"
+  expect volume.folders.find_by_path(:french, typed, "Note") is :found(_)
+  expect volume.translate(:french, "{typed}/Note") fails :spelled_differently(_)
+  volume.rename(:french, "/Mise en œuvre", "Déploiement")
+  expect volume.lookup(:french, "{typed}/Note") is none
+  expect volume.folders.find_by_path(:french, "/Déploiement/L'été", "Note") is :found(_)
+}
+
 test "paths that only share a loose hash lead to their own folders" {
   // There are more of these than a bucket holds.
   names = "aàâeéèêëoô".char_list().flat_map(c => List.filled_by(3, i => "P{c}{"e".repeat(i)}x"))

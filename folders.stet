@@ -174,9 +174,9 @@ pub inline fn Folders.find(self, folder: Size, language: Language, name: Str) ->
   Place { folder, offset: try @group(folder).find(member(folder), language, HashedName(name)) }
 }
 
-// Looks for a name in the folder that has exactly this path, or has it with its accents together.
-// With `is_translating`, only the exact path will do, and it also starts fetching that folder's
-// path in the other language.
+// Looks for a name in the folder that has this path in one of the kept styles. With
+// `is_translating`, only the exact path will do, and it also starts fetching that folder's path in
+// the other language.
 //
 // Nearly all of its time goes in waiting for memory, three times over. So the steps are in an order
 // that starts each fetch as early as it can, and the guess at the folder is only checked at the
@@ -200,7 +200,7 @@ pub inline fn Folders.find_by_path(
   hashed_name = HashedName(name)
 
   guess = @known.guess(language, hashed_path) else return :unknown_path
-  if is_translating and guess.is_decomposed { return :unknown_path }
+  if is_translating and guess.style != :exact { return :unknown_path }
   folder = guess.folder
   @known.prefetch_header(language, guess)
   if is_translating { @known.prefetch_header(language.other(), guess) }

@@ -16,34 +16,37 @@ pub const max_path_size = loose_hash.max_path_size
 // The root's path is empty here, so that every other is its parent's, a slash and a name.
 pub const root = 1
 
-// Each field is by language, and each list of paths is by folder. A folder has both or neither.
-//
-// Some systems send each accent apart from its letter. That respells nearly every French path, so
-// `decomposed` also has each path that way, if it differs. `indexes` has a `Guess` for each of
-// both.
+// The ways that a path is kept. Some systems send each accent apart from its letter, and most
+// keyboards give ' and oe. Either respells most French paths, so they're worth matching at once.
+// Any other spelling is found by its loose hash, which takes about twice as long.
+pub type Style = exact | decomposed | typewriter
+
+const style_count = 3
+
+// Each style has an index to itself, and after those there's one of loose hashes.
+const loose = style_count
+const index_count = style_count + 1
+
+// Both fields are by language. `paths` is then by style and by folder, and has none for a style
+// that changes nothing. A folder has both of its exact paths or neither.
 pub type KnownPaths {
-  paths: [List<Text?>; 2],
-  decomposed: [List<Text?>; 2],
-  indexes: [HashIndex; 2],
-  loose_indexes: [HashIndex; 2],
+  paths: [[List<Text?>; style_count]; 2],
+  indexes: [[HashIndex; index_count]; 2],
 }
   claim every language: Language {
-    every folder: Size {
-      if @decomposed[Int(language)].get(folder) is some(some(apart)) {
-        @is_kept_as(language, folder, apart)
+    every guess: Guess {
+      if @paths[Int(language)][Int(guess.style)].get(guess.folder) is some(some(path)) {
+        @is_kept_as(language, guess.folder, path)
       }
     }
   }
 
-// A folder, and which of its two spellings a path may be.
-pub data Guess { folder: Size, is_decomposed: Bool = false }
-
-// What a folder is indexed under, in one language.
-data Hashes { exact: u64, decomposed: u64?, loose: u64 }
+// A folder, and the style that a path of it may be in.
+pub data Guess { folder: Size, style: Style = :exact }
 
 pub spec fn KnownPaths.kept(self, language: Language, folder: Size) -> Text? {
   opaque
-  @paths[Int(language)].get(folder) else none
+  @paths[Int(language)][Int(Style.exact)].get(folder) else none
 }
 
 // Whether this is a folder's kept path, or another spelling of it.
@@ -69,15 +72,16 @@ pub fn KnownPaths.new() -> KnownPaths {
     }
   }
 
-  paths: List<Text?> = [none, ""]
-  indexes = [HashIndex.new(0, 0), HashIndex.new(0, 0)]
-  KnownPaths { paths: [paths, paths], decomposed: [[], []], indexes, loose_indexes: indexes }
+  paths: [List<Text?>; style_count] = [[none, ""], [], []]
+  empty = HashIndex.new(0, 0)
+  indexes = [empty, empty, empty, empty]
+  KnownPaths { paths: [paths, paths], indexes: [indexes, indexes] }
 }
 
 pub inline fn KnownPaths.path(self, language: Language, folder: Size) -> Str? {
   claim result == @kept(language, folder)
 
-  try try @paths[Int(language)].get(folder)
+  @guessed_path(language, Guess { folder })
 }
 
 // Returns the folder that has exactly this path.
@@ -87,33 +91,40 @@ pub inline fn KnownPaths.find(self, language: Language, path: Str) -> Size? {
   }
 
   if path.size > max_path_size { return none }
-  guess = try @search(language, HashedPath(path), each => {
-    not each.is_decomposed and @is_right(each, language, path)
-  })
-
-  guess.folder
+  @search(language, HashedPath(path), folder => @is_right(Guess { folder }, language, path))
 }
 
 // Returns a folder that very likely has this path. Only `is_right` can say for sure.
 pub inline fn KnownPaths.guess(self, language: Language, path: HashedPath) -> Guess? {
-  @search(language, path, _ => true)
+  if @search(language, path, _ => true) is some(folder) { return Guess { folder } }
+  for style in [Style.decomposed, :typewriter] {
+    for folder in @indexes[Int(language)][Int(style)].candidates(path.hash) {
+      return Guess { folder, style }
+    }
+  }
+
+  none
 }
 
+// Each fetch costs every lookup a little. The typewriter style can do without, since English paths
+// are typed that way too, and few of its last names need respelling.
 pub inline fn KnownPaths.prefetch_guess(self, language: Language, path: HashedPath) {
-  @indexes[Int(language)].prefetch(path.hash)
+  for style in [Style.exact, :decomposed] {
+    @indexes[Int(language)][Int(style)].prefetch(path.hash)
+  }
 }
 
 // Returns the folders whose paths may have this loose hash. Only `is_spelling_of` can say for sure.
 pub inline fn KnownPaths.loose_guesses(self, language: Language, hash: u64) -> Candidates {
-  @loose_indexes[Int(language)].candidates(hash)
+  @indexes[Int(language)][loose].candidates(hash)
 }
 
 pub inline fn KnownPaths.prefetch_loose_guesses(self, language: Language, hash: u64) {
-  @loose_indexes[Int(language)].prefetch(hash)
+  @indexes[Int(language)][loose].prefetch(hash)
 }
 
 pub inline fn KnownPaths.prefetch_header(self, language: Language, guess: Guess) {
-  @spellings(language, guess).prefetch(guess.folder)
+  @paths[Int(language)][Int(guess.style)].prefetch(guess.folder)
 }
 
 pub inline fn KnownPaths.prefetch_path(self, language: Language, guess: Guess) {
@@ -121,18 +132,14 @@ pub inline fn KnownPaths.prefetch_path(self, language: Language, guess: Guess) {
 }
 
 pub inline fn KnownPaths.is_right(self, guess: Guess, language: Language, path: Str) -> Bool {
-  claim guess.is_decomposed or result == (@kept(language, guess.folder) == path)
+  claim guess.style != :exact or result == (@kept(language, guess.folder) == path)
   claim if result { @is_kept_as(language, guess.folder, path) }
 
   @guessed_path(language, guess) is some(known) and scanning.is_same_path(path, known)
 }
 
-inline fn KnownPaths.spellings(self, language: Language, guess: Guess) -> [Text?] {
-  if guess.is_decomposed { @decomposed[Int(language)] } else { @paths[Int(language)] }
-}
-
 inline fn KnownPaths.guessed_path(self, language: Language, guess: Guess) -> Str? {
-  try try @spellings(language, guess).get(guess.folder)
+  try try @paths[Int(language)][Int(guess.style)].get(guess.folder)
 }
 
 pub inline fn KnownPaths.is_spelling_of(self, folder: Size, language: Language, path: Str) -> Bool {
@@ -146,19 +153,15 @@ inline fn KnownPaths.search(
   self,
   language: Language,
   path: HashedPath,
-  is_wanted: fn(Guess) -> Bool,
-) -> Guess? {
-  if path.text.is_empty() { return Guess { folder: root } }
-  for number in @indexes[Int(language)].candidates(path.hash) {
-    guess = Guess { folder: number / 2, is_decomposed: number % 2 == 1 }
-    if is_wanted(guess) { return guess }
+  is_wanted: fn(Size) -> Bool,
+) -> Size? {
+  if path.text.is_empty() { return root }
+  for folder in @indexes[Int(language)][Int(Style.exact)].candidates(path.hash) {
+    if is_wanted(folder) { return folder }
   }
 
   none
 }
-
-// Returns the number that an index has a guess as.
-inline fn Guess.number(self) -> Size { 2 * @folder + Int(@is_decomposed) }
 
 // Works out a folder's paths from its parent's. Returns false if they were known, or still aren't.
 pub simd fn KnownPaths.learn(edit self, folder: Size, parent: Size, names: [Str; 2]) -> Bool {
@@ -187,7 +190,12 @@ pub simd fn KnownPaths.learn(edit self, folder: Size, parent: Size, names: [Str;
   }
 
   hashes = [@prepare_change(:english, folder), @prepare_change(:french, folder)]
-  for side in 0..2 { @index(side, folder, hashes[side]) }
+  for language in Language.all {
+    for which, hash in hashes[Int(language)] {
+      if hash is some(given) { @add_to_index(language, which, given, folder) }
+    }
+  }
+
   true
 }
 
@@ -204,54 +212,59 @@ inline fn KnownPaths.keep(edit self, language: Language, folder: Size, take path
   }
 
   side = Int(language)
-  largest = Guess { folder, is_decomposed: true }.number()
-  if not @indexes[side].has_room_for(largest) { @rebuild_index(language, folder) }
-  @decomposed[side].grow_to(folder + 1, none)
-  @decomposed[side][folder] = decompose(path)
-  @paths[side].grow_to(folder + 1, none)
-  @paths[side][folder] = path
+  var styled = [none, restyle(path, :decomposed), restyle(path, :typewriter)]
+  styled[Int(Style.exact)] = path
+  for style in 0..style_count {
+    @paths[side][style].grow_to(folder + 1, none)
+    @paths[side][style][folder] = styled[style].take()
+  }
 }
 
-// Returns a path with each accent apart from its letter, if that's another spelling of it.
-inline fn decompose(path: Str) -> Text? {
-  claim if result is some(apart) {
-    apart.size <= spelling.max_name_size and spelling.respells(apart, path)
+// Returns a path in a style, if that's another spelling of it.
+simd fn restyle(path: Str, style: Style) -> Text? {
+  claim if result is some(styled) {
+    styled.size <= spelling.max_name_size and spelling.respells(styled, path)
   }
 
   if path.is_ascii() { return none }
-  apart = unicode.nfd(path)
-  if apart == path or apart.size > spelling.max_name_size { return none }
-  if spelling.is_respelled_path(apart, path) { apart } else { none }
-}
-
-// Hashes a folder's paths, and starts fetching the buckets that adding or removing it needs.
-simd fn KnownPaths.prepare_change(self, language: Language, folder: Size) -> Hashes {
-  path = @path(language, folder) else panic("a folder has both paths or neither")
-  apart = @guessed_path(language, Guess { folder, is_decomposed: true })
-  hashes = Hashes {
-    exact: hashing.of_path(path),
-    decomposed: apart.map(text => hashing.of_path(text)),
-    loose: loose_hash.of_path(path),
+  styled = match style {
+    :exact => return none
+    :decomposed => unicode.nfd(path)
+    :typewriter => path.replace("’", "'").replace("œ", "oe")
   }
 
-  @indexes[Int(language)].prefetch(hashes.exact)
-  if hashes.decomposed is some(hash) { @indexes[Int(language)].prefetch(hash) }
-  @prefetch_loose_guesses(language, hashes.loose)
+  if styled == path or styled.size > spelling.max_name_size { return none }
+  if spelling.is_respelled_path(styled, path) { styled } else { none }
+}
+
+// Returns a folder's hash in each index, and starts fetching the buckets that they're in.
+inline fn KnownPaths.prepare_change(self, language: Language, folder: Size) -> [u64?; index_count] {
+  var hashes: [u64?; index_count] = [none; index_count]
+  for which in 0..index_count {
+    hash = @hash_in(language, which, folder) else continue
+    @indexes[Int(language)][which].prefetch(hash)
+    hashes[which] = hash
+  }
+
   hashes
 }
 
-inline fn KnownPaths.index(edit self, side: Int, folder: Size, hashes: Hashes) {
-  @indexes[side].add(hashes.exact, Guess { folder }.number())
-  @loose_indexes[side].add(hashes.loose, folder)
-  hash = hashes.decomposed else return
-  @indexes[side].add(hash, Guess { folder, is_decomposed: true }.number())
+// Returns the hash that one of the indexes has a folder under, or none if it doesn't have it.
+simd fn KnownPaths.hash_in(self, language: Language, which: Int, folder: Size) -> u64? {
+  if which == loose { return loose_hash.of_path(try @path(language, folder)) }
+  hashing.of_path(try @guessed_path(language, Guess { folder, style: Style.all[which] }))
 }
 
-inline fn KnownPaths.unindex(edit self, side: Int, folder: Size, hashes: Hashes) {
-  @indexes[side].remove(hashes.exact, Guess { folder }.number())
-  @loose_indexes[side].remove(hashes.loose, folder)
-  hash = hashes.decomposed else return
-  @indexes[side].remove(hash, Guess { folder, is_decomposed: true }.number())
+// The folder's paths have to be kept already.
+inline fn KnownPaths.add_to_index(
+  edit self,
+  language: Language,
+  which: Int,
+  hash: u64,
+  folder: Size,
+) {
+  edit index = @indexes[Int(language)][which]
+  if index.has_room_for(folder) { index.add(hash, folder) } else { @rebuild_index(language, which) }
 }
 
 // Returns false if the folder's paths weren't known.
@@ -266,15 +279,15 @@ pub simd fn KnownPaths.forget(edit self, folder: Size) -> Bool {
 
   if @path(:english, folder) is none { return false }
   for language in Language.all {
-    @prefetch_path(language, Guess { folder })
-    @prefetch_path(language, Guess { folder, is_decomposed: true })
+    for style in Style.all { @prefetch_path(language, Guess { folder, style }) }
   }
 
   hashes = [@prepare_change(:english, folder), @prepare_change(:french, folder)]
   for side in 0..2 {
-    @paths[side][folder] = none
-    @decomposed[side][folder] = none
-    @unindex(side, folder, hashes[side])
+    for style in 0..style_count { @paths[side][style][folder] = none }
+    for which, hash in hashes[side] {
+      if hash is some(given) { @indexes[side][which].remove(given, folder) }
+    }
   }
 
   true
@@ -292,14 +305,12 @@ pub inline fn join(folder_path: Str, name: Str) -> Text {
   path
 }
 
-simd fn KnownPaths.rebuild_index(edit self, language: Language, new_folder: Size) {
-  side = Int(language)
-  count = @paths[side].size
-  largest = Guess { folder: max(count, new_folder), is_decomposed: true }.number()
-  @indexes[side] = HashIndex.new(2 * @indexes[side].size, largest)
-  @loose_indexes[side] = @indexes[side]
+fn KnownPaths.rebuild_index(edit self, language: Language, which: Int) {
+  count = @paths[Int(language)][Int(Style.exact)].size
+  var index = HashIndex.new(2 * @indexes[Int(language)][which].size, count)
   for folder in root + 1..count {
-    if @paths[side][folder] is none { continue }
-    @index(side, folder, @prepare_change(language, folder))
+    if @hash_in(language, which, folder) is some(hash) { index.add(hash, folder) }
   }
+
+  @indexes[Int(language)][which] = index
 }
