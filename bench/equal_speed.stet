@@ -16,14 +16,16 @@ const lookups_per_round = 500
 const margin_for_same_words = 8
 
 // `margin` is for each language's own names, since French ones are longer and have more to respell.
+// The last two are no kept style, so their French paths go by the loose index. With plain spaces,
+// the English ones are all still exact.
 table Typing   | margin: Int {
   exact        | 15
   missing      | 25
   lower_case   | 30
   typewriter   | 30
   decomposed   | 50
-  plain_spaces | 50
-  any_mix      | 50
+  plain_spaces | 165
+  any_mix      | 60
 }
 
 const plain_words: List<[Text; 2]> = [
