@@ -45,7 +45,6 @@ pub inline fn are_same(a: Str, b: Str) -> Bool {
   require a.size <= max_name_size, b.size <= max_name_size
   claim if shortcuts_hold() { result == (key(a) == key(b)) }
 
-  proof if shortcuts_hold() and respells(a, b) { a_respelled_name_has_the_same_key(a, b) }
   is_respelled_name(a, b) or fast_compare(a, b) == 0
 }
 

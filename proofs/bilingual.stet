@@ -106,7 +106,6 @@ proof fn a_shortcut_settles_a_path(
     }
   } by {
     a_spelling_leads_to_its_folder(volume, language, parent, folder)
-    tree.a_name_makes_a_path(parent, name)
     tree.the_last_name_decides(volume.tree(), language, parent, name, folder)
   }
 }

@@ -76,7 +76,7 @@ proof fn a_different_letter_is_final(a: [u8], b: [u8], same: Size) {
   }
 }
 
-// A slash only matches a slash, and a match doesn't depend on what's past the next one.
+// A slash only matches a slash. The prover can find this by itself, but it's why paths split alike.
 proof fn a_match_stays_in_its_name(a: [u8], b: [u8], a_size: Size, b_size: Size) {
   require first_match(a, b) == (a_size, b_size)
   claim if a[0] == '/' or b[0] == '/' {
@@ -104,7 +104,6 @@ pub proof fn a_respelled_path_has_respelled_parts(a: [u8], b: [u8]) {
     a_match_stays_in_its_name(a, b, a_size, b_size)
     a_respelled_path_has_respelled_parts(a[a_size..], b[b_size..])
     if a[a_size..].find_last('/') is some(i) and b[b_size..].find_last('/') is some(j) {
-      prove a.find_last('/') == a_size + i and b.find_last('/') == b_size + j
       a_match_ignores_what_follows(a, b, a_size + i, b_size + j)
     }
   }

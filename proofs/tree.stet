@@ -291,10 +291,6 @@ pub proof fn a_respelled_path_leads_to_the_same(
   if path.find_last('/') is some(i)
       and known.find_last('/') is some(j)
       and tree.filing_of(filing.folder) is some(above) {
-    a_name_makes_a_path(known[..j], known[j + 1..])
-    a_name_makes_a_path(path[..i], path[i + 1..])
-    prove known == known[..j] + "/" + known[j + 1..] and path == path[..i] + "/" + path[i + 1..]
-    spelling.a_respelled_path_has_respelled_parts(path[i + 1..], known[j + 1..])
     spelling.a_respelled_name_has_the_same_key(path[i + 1..], known[j + 1..])
     a_respelled_path_leads_to_the_same(tree, language, path[..i], known[..j], above)
   }
