@@ -506,6 +506,18 @@ test "a path works whether or not it's short enough to be known" {
   expect volume.translate(:french, "/Dessus/à/b/ç") == "/Top/a/b/c"
 }
 
+test "any spelling of a path works, on either side of the longest that's kept" {
+  name = "’É".repeat(202) + "n".repeat(each(0..12))
+  path = "/Là/{name}/ç/Note"
+  var volume = Volume.new()
+  volume.create_folders(:french, "/Là/{name}/ç")
+  volume.create_file(:french, path)
+  for typed in [unicode.nfd(path), unicode.lower(path), path.replace("’", "'")] {
+    expect volume.spell(:french, typed) == path
+    expect volume.lookup(:french, typed.replace("n/", "m/") + "s") is none
+  }
+}
+
 test "a loosely typed path finds a file, until a folder along it is renamed" {
   var volume = Volume.new()
   volume.create_folders(:english, "/Rollout/Summer", "/Mise en œuvre/L’été")
