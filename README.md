@@ -55,25 +55,28 @@ Not every look-alike is caught. Dashes, « », doubled spaces and other alphabet
 
 Each folder has two sorted slot tables (slots.stet) that point into the same packed records (record.stet). The tables order its listings and find the clashes of a new entry. Two shortcuts save a lookup from searching them: a hash index of names (group.stet), and one of folders' whole paths (known_paths.stet). Both languages take the same code through all of these.
 
+A folder's path is kept in up to three styles: as it's spelled, with each accent apart from its letter, and with ' and oe. Any other usual spelling finds it by a hash that they all share (loose_hash.stet), and is then compared with it (respelling.stet).
+
 These are nanoseconds for a call on a drive of 2,000,000 files in 100,000 folders, from `stet build bench/drive.stet -o tmp/drive && tmp/drive`. Each is the middle one of three runs, on a shared machine whose speed varies by a quarter or more. Most of the time goes in waiting for memory.
 
 | English lookup | French lookup | Translate | Create a file | List | Move | Rename | Set a translation | Remove |
 |-:|-:|-:|-:|-:|-:|-:|-:|-:|
-| 720 | 730 | 800 | 1,260 | 1,450 | 4,400 | 3,900 | 4,100 | 1,850 |
+| 580 | 610 | 800 | 950 | 1,370 | 4,800 | 4,400 | 4,200 | 1,470 |
 
-A report on that drive takes about 0.12 s, and the drive takes about 350 MB.
+Creating a folder there takes about 6,600 ns, over half of it for its path's other spellings. A report takes about 0.09 s. The drive takes about 435 MB, of which 85 MB is for those spellings.
 
 These are for a path of three names, from bench/main.stet.
 
 | Entries in the folder | English lookup | French lookup | Translate | Create | Rename | Remove |
 |-:|-:|-:|-:|-:|-:|-:|
-| 100 | 77 | 82 | 110 | 1,100 | 2,100 | 700 |
-| 10,000 | 103 | 105 | 140 | 1,700 | 2,600 | 1,100 |
-| 1,000,000 | 400 | 425 | 460 | 3,800 | 7,600 | 3,300 |
+| 100 | 62 | 67 | 100 | 1,200 | 2,200 | 820 |
+| 10,000 | 79 | 79 | 100 | 1,600 | 2,000 | 1,000 |
+| 1,000,000 | 385 | 395 | 450 | 3,500 | 7,100 | 2,900 |
 
 Some calls are slower:
-- A path that isn't spelled as the volume spells it, or whose folder's path is over 1,024 bytes, is followed a name at a time, which takes several times as long.
-- Moving, renaming or translating a folder costs a microsecond or two for each folder under it, at any depth, and about 8 ns for each file that shares a folder with one of those. If that's done over and over, the volume puts the work off until later changes. Until then, lookups are slower in that tree, and in any folder that's made, moved or renamed meanwhile.
+- A path whose folders are in none of the kept styles, such as one in lower case, takes a little over twice as long as an exact one.
+- A path is followed a name at a time, which takes several times as long, if its folder's path is over 1,024 bytes, or is respelled in a rarer way, such as by an invisible character or the case of another alphabet. So is a respelled path whose folder doesn't exist, and one that's among more than 15 whose folders differ only in a, e, o, spaces, punctuation or characters outside ASCII.
+- Moving, renaming or translating a folder costs about four microseconds for each folder under it, at any depth, and about 8 ns for each file that shares a folder with one of those. If that's done over and over, the volume puts the work off until later changes. Until then, lookups are slower in that tree, and in any folder that's made, moved or renamed meanwhile.
 - The report holds whole paths, so its size grows with the square of a tree's depth. A chain of 20,000 untranslated folders with one-letter names gives 400 MB.
 - A file's first write costs about as much as a rename.
 
@@ -104,6 +107,7 @@ Why (proofs/):
 - Each slot table is sorted and has just its folder's entries, and a search of it finds whatever is there.
 - The hash index of names has just the entries that the tables have.
 - A kept path is always its folder's real path, through moves, renames, removals and reused numbers, and while learning is put off.
+- A path that's matched with a kept one in another spelling has the same names, one for one, so it leads to the same folder.
 
 The proofs are about calls that return. They don't rule out a panic, since indexes and sums that the compiler can't prove safe are checked at run time, and they say nothing about speed.
 
@@ -113,18 +117,22 @@ The proofs are about calls that return. They don't rule out a panic, since index
 - Which names are allowed, which count as the same, and their order (spelling.tests and tests/look_alikes.tests).
 - The report is complete. A plain model checks it after each of thousands of random changes (tests/model.tests).
 - Which `Problem` a bad path or name gets, and what a refusal says. Every call gives the same answer or refusal as a plain version with no shortcuts, on generated calls and on a large folder of real names (comparison.tests), and while learning paths is put off (bilingual.tests). Each of those refusals but a clash is also checked against the volume itself.
-- Paths that were put off are learned again, and a kept path is found by its hash. A slip in either would only cost time.
+- Paths that were put off are learned again, and a kept path is found by its hash, in each usual spelling. A slip in either would only cost time.
 - A folder of a million files and a tree 200,000 folders deep both work, and in that folder neither language's lookups take a quarter longer than the other's (test/large_volumes.stet).
 - The languages are equally quick, within the limits below, on a drive of 420,000 files and folders (bench/equal_speed.stet, which test/equal_speed.sh runs).
 
-This is how much longer a French lookup takes than an English one. With the same words in both languages, it shows whether the code favors one. With each language's own names, it also counts that French ones are longer and have accents.
+This is how much longer a French lookup takes than an English one, with each language's own names. French ones are longer, and have more to respell. In the punctuated set, 3 of the benchmark's 16 French words are "Note nº 2", "Rapport : bilan" and "« Cap »", with no-break spaces.
 
-| The path is | Same words | The test allows | Own names | The test allows |
-|-|-:|-:|-:|-:|
-| Spelled exactly | 0 to 3% | 8% | 5% | 15% |
-| Missing its file | 0 to 2% | 8% | 11% | 25% |
-| In lower case | 0 to 1% | 8% | 17% | 30% |
-| Typed with ' for ’ and oe for œ | 0 to 2% | 8% | 50% | no limit |
-| Written with each accent apart from its letter | 0 to 2% | 8% | 360% | no limit |
+| The path is | Plain words | Punctuated words | The test allows |
+|-|-:|-:|-:|
+| Spelled exactly | 4% | 6% | 15% |
+| Missing its file | 8% | 16% | 25% |
+| In lower case | 8% | 13% | 30% |
+| Typed with ' for ’ and oe for œ | 11% | 13% | 30% |
+| Written with each accent apart from its letter | 37% | 40% | 50% |
+| Typed with plain spaces for no-break ones | 5% | 135% | 165% |
+| In a random mix of cases and spellings | 23% | 42% | 60% |
 
-The last two respell many French paths and few English ones, and a respelled path is followed a name at a time. No-break spaces, « », and º slow French down too. With those in 3 of that benchmark's 16 words, a missing file took 25% longer and a path in lower case 33%, and no test limits that.
+With the same words in both languages, they differ by up to 3% in every row, and the test allows 8%. That shows that the code favors neither.
+
+The widest gap is where a French path is in none of the kept styles while its English twin is exact, as with plain spaces. Closing it would take a copy of each path for each mix of habits.
