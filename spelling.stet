@@ -12,7 +12,6 @@
 part character_forms, fast_keys, fast_order, respelling, standard_spelling
 part proofs/respelling
 
-import hint
 import masks
 import unicode
 import ./hashing { HashedName }

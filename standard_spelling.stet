@@ -107,15 +107,7 @@ inline fn is_unusual(byte: u8) -> Bool {
 simd fn hash_unusual(name: Str) -> u64 {
   require name.size <= max_name_size
 
-  hash_respelled(name) else hash_by_key(name)
-}
-
-// It's kept apart so that the usual case doesn't set up a key's buffer.
-fn hash_by_key(name: Str) -> u64 {
-  require name.size <= max_name_size
-
-  hint.no_inline()
-  with_key(name, key => hash_of_key(key))
+  hash_respelled(name) else with_key(name, key => hash_of_key(key))
 }
 
 // Returns none if the name is too long, or has a character that the tables can't respell.
