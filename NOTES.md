@@ -9,6 +9,8 @@
 6. However I type a French path, finding it is about as quick as in English. README.md has the limits.
 7. Setting a translation never replaces or removes something's only name.
 8. No folder shows me two names that differ only in the look-alike characters below, in either language, counting fallbacks.
+9. A path that I once saw leads me to whatever had it last, wherever that is now, or tells me that it was removed, until old paths are forgotten.
+10. Following never sends me to something that didn't have that path.
 
 ## Other rules
 - Case doesn't count in a name, and accents do. Two names are also the same if they differ only in how an accent was typed, in œ for oe or æ for ae, or in invisible characters.
@@ -32,5 +34,11 @@
 - A move never replaces anything. Moving a folder into itself is refused, and moving something to where it is does nothing.
 - `create_folders` never renames a folder that exists. It refuses a translation that disagrees with one, even where that folder only shows a fallback.
 - The report lists an untranslated folder, but what's inside it only if that lacks a name too.
+- Only `follow` sees old paths. They reserve no name, and cause no clash.
+- Each language has its own old paths, and a change in one can leave some in both. They count fallback names, and are matched in any spelling.
+- Something only had a path if it had all of it at one moment. A new folder with an old one's name hides only the very paths that it, or what's in it, has had since.
+- If the last thing to have a path was removed, `follow` refuses it as `removed`, and never tries an earlier holder. What's created in its place is a different thing.
+- Writing to a file doesn't make it a different thing.
+- Old paths are only ever forgotten by `forget_old_paths`, for the whole volume and both languages.
 - The volume stays in memory, and there's no way to save one.
 - Each folder keeps its two sorted slot tables. A lookup may ask a hash index first.
