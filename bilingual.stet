@@ -28,7 +28,8 @@ pub type Problem = problem.Problem
 
 pub const max_name_size = spelling.max_name_size
 
-pub type Volume { folders: Folders, files: Pool<List<u8>> }
+// `now` counts what has been created, which gives each file and folder its serial.
+pub type Volume { folders: Folders, files: Pool<List<u8>>, now: Size }
   // The other claims here are about a valid volume, and there's no other kind.
   claim if spelling.shortcuts_hold() { @is_valid() }
 
@@ -54,6 +55,11 @@ internal spec fn Volume.tree(self) -> Tree { @folders.tree() }
 // that has been written has contents of its own.
 spec fn Volume.is_valid(self) -> Bool { @folders.is_valid() and are_stored(@tree(), @files) }
 
+// The item that creating something would add.
+spec fn Volume.next_item(self, node: Node, language: Language, name: [u8], other: [u8]) -> Item {
+  Item.new(min(@now + 1, 1 << 56), node, language, name, other)
+}
+
 spec fn Volume.contents(self, file: Filing) -> [u8] {
   if file.item.node is :file(number) { @files.get(number) else [] } else { [] }
 }
@@ -70,7 +76,7 @@ pub fn Volume.new() -> Volume {
     if result.is_valid() { result.tree().has(filing) == (filing == root_filing()) }
   }
 
-  Volume { folders: Folders.new(), files: Pool.new() }
+  Volume { folders: Folders.new(), files: Pool.new(), now: 0 }
 }
 
 // Returns none if there's nothing at the path.
@@ -135,8 +141,8 @@ pub fn Volume.list(self, language: Language, path: Str) -> List<Entry> fails Pro
 pub fn Volume.create_folder(edit self, language: Language, path: Str, translation: Str? = none)
     fails Problem {
   spec before = (old self).tree()
-  spec item =
-    Item.new(:folder((old @folders).next_number()), language, last_name(path), translation else "")
+  spec node = Node.folder((old @folders).next_number())
+  spec item = (old self).next_item(node, language, last_name(path), translation else "")
   spec are_allowed = is_allowed(last_name(path)) and is_allowed_if_given(translation)
 
   claim if (old self).is_valid() and (succeeds or fails :clash(_, _)) {
@@ -208,7 +214,7 @@ pub fn Volume.create_folders(edit self, language: Language, path: Str, translati
 pub fn Volume.create_file(edit self, language: Language, path: Str, translation: Str? = none)
     fails Problem {
   spec before = (old self).tree()
-  spec item = Item.new(:unwritten_file, language, last_name(path), translation else "")
+  spec item = (old self).next_item(:unwritten_file, language, last_name(path), translation else "")
   spec are_allowed = is_allowed(last_name(path)) and is_allowed_if_given(translation)
 
   claim if (old self).is_valid() and (succeeds or fails :clash(_, _)) {
@@ -608,7 +614,10 @@ fn Volume.add_folder(edit self, parent: Size, language: Language, name: Name, ot
     fails Problem {
   spec before = (old self).tree()
   spec node = Node.folder((old @folders).next_number())
-  spec added = Filing { folder: parent, item: Item.new(node, language, name.text, text_of(other)) }
+  spec added = Filing {
+    folder: parent,
+    item: (old self).next_item(node, language, name.text, text_of(other)),
+  }
 
   proved require not @is_valid() or @tree().filing_of(parent) is not none
   claim if fails { identical(self, old self) }
@@ -642,7 +651,10 @@ fn Volume.add_entry(
   other: Name?,
 ) fails Problem {
   spec before = (old self).tree()
-  spec added = Filing { folder, item: Item.new(node, language, name.text, text_of(other)) }
+  spec added = Filing {
+    folder,
+    item: (old self).next_item(node, language, name.text, text_of(other)),
+  }
 
   proved require node == :unwritten_file or node == :folder(@folders.next_number())
   proved require not @is_valid() or @tree().filing_of(folder) is not none
@@ -655,9 +667,10 @@ fn Volume.add_entry(
     }
   }
 
-  fields = Fields.new(node, language, name.text, text_of(other))
+  fields = Fields.new(@now + 1, node, language, name.text, text_of(other))
   prove fields.item() == added.item and is_named(added.item)
   @folders.add(folder, fields) catch clash { fail problem_of(clash) }
+  @now += 1
 }
 
 fn Volume.move_entry(edit self, place: Place, target: Size) fails Problem {
@@ -700,7 +713,13 @@ fn Volume.set_name(edit self, place: Place, language: Language, name: Name?) fai
 
   text = copy @record(place).packed()
   current = Record { text }.fields()
-  fields = Fields.new(current.node, language, text_of(name), current.names[Int(language.other())])
+  fields = Fields.new(
+    current.serial,
+    current.node,
+    language,
+    text_of(name),
+    current.names[Int(language.other())],
+  )
   proof if @is_valid() {
     prove before.is_valid() and before.has(subject) and fields.item() == renamed.item
     tree.renaming_is_allowed(before, subject, language, text_of(name))

@@ -212,6 +212,21 @@ test "a new file doesn't get the contents of one that was removed" {
   expect volume.read_file(:english, "/Notice.txt").is_empty()
 }
 
+fn Volume.serial(self, path: Str) -> Size { @record(@place_of(:english, path)).serial() }
+
+test "a file keeps its serial through every change, and a new one in its place gets another" {
+  var volume = drive()
+  serial = volume.serial("/Reports/Draft.txt")
+  volume.write_file(:english, "/Reports/Draft.txt", "cod")
+  volume.set_translation(:english, "/Reports/Draft.txt", "Projet.txt")
+  volume.rename(:english, "/Reports/Draft.txt", "Final.txt")
+  volume.move(:english, "/Reports/Final.txt", "/")
+  expect volume.serial("/Final.txt") == serial
+  volume.remove(:english, "/Final.txt")
+  volume.create_file(:english, "/Final.txt")
+  expect volume.serial("/Final.txt") > serial
+}
+
 test "renaming changes one view, unless the other falls back to it" {
   var volume = drive()
   volume.rename(:english, "/Reports/Summer", "August")

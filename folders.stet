@@ -118,7 +118,7 @@ pub fn Folders.new() -> Folders {
   var group = Group.new()
   group.add_member()
   group.add_member()
-  group.add(root_place.folder, Fields { node: :folder(root), names: ["", ""] }) catch _ {
+  group.add(root_place.folder, Fields { serial: 0, node: :folder(root), names: ["", ""] }) catch _ {
     panic("nothing clashes in an empty folder")
   }
 

@@ -9,7 +9,7 @@ fn two_folders() -> Group {
 fn Group.add_names(edit self, english: Str, french: Str) {
   require english.size <= spelling.max_name_size, french.size <= spelling.max_name_size
 
-  @add(1, Fields { node: :unwritten_file, names: [english, french] })
+  @add(1, Fields { serial: 1, node: :unwritten_file, names: [english, french] })
 }
 
 fn Group.names(self, language: Language) -> Text {
@@ -82,7 +82,7 @@ test "a steady turnover of entries needs no more room" {
 test "two folders can each have the same name" {
   var group = animals()
   expect group.find(0, :english, HashedName("moose")) is none
-  group.add(0, Fields { node: :unwritten_file, names: ["Moose", "élan"] })
+  group.add(0, Fields { serial: 1, node: :unwritten_file, names: ["Moose", "élan"] })
   expect group.record(try group.find(0, :english, HashedName("moose"))).name(:french) == "élan"
   expect group.record(try group.find(1, :english, HashedName("Moose"))).name(:french) == "orignal"
 }
@@ -106,8 +106,8 @@ test "names whose hashes all collide are still told apart" {
 test "a replacement may keep its own names, but not take another's" {
   var group = animals()
   offset = try group.find(1, :english, HashedName("beaver"))
-  taken = Fields { node: :unwritten_file, names: ["beaver", "Orignal"] }
+  taken = Fields { serial: 1, node: :unwritten_file, names: ["beaver", "Orignal"] }
   expect group.replace(1, offset, taken) fails Clash { language: :french, name: "orignal" }
-  group.replace(1, offset, Fields { node: :unwritten_file, names: ["Beaver", "bièvre"] })
+  group.replace(1, offset, Fields { serial: 1, node: :unwritten_file, names: ["Beaver", "bièvre"] })
   expect group.names(:french) == "aigle bièvre loon orignal"
 }

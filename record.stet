@@ -2,9 +2,10 @@
 //
 //   1 byte    which member of its group the entry's folder is
 //   2 bytes   the size of the English name, plus `flag` if the entry is a folder
-//   2 bytes   the size of the French name, plus `flag` if the record ends with a number
+//   2 bytes   the size of the French name, plus `flag` if a number follows the names
 //   then      the English name and the French name
 //   9 bytes   the number of the folder, or of the file's contents if it has ever been written
+//   9 bytes   the entry's serial
 //
 // A missing translation is an empty name. Numbers have seven bits in each byte, lowest first. That
 // makes a record valid text, so a name can be lent as a Str without being checked again.
@@ -29,8 +30,12 @@ pub type Kind = file | folder
 // What an entry refers to. Folders and files' contents are numbered separately.
 pub type Node = folder(Size) | file(Size) | unwritten_file
 
+// Tells a file or a folder from all others, even those that were removed. It never changes, and
+// unlike a node's number it's never reused.
+pub type Serial = Size
+
 // A record that hasn't been packed. `names` is by language.
-pub data Fields { node: Node, names: [Str; 2] }
+pub data Fields { serial: Serial, node: Node, names: [Str; 2] }
   where names[0].size <= max_name_size and names[1].size <= max_name_size
 
 // A view of the record at the start of `text`, which may have others after it.
@@ -44,19 +49,25 @@ Records is Equal {
 }
 
 // All that a record says about its file or folder, for claims. A missing translation is empty.
-pub spec data Item { node: Node, english: List<u8>, french: List<u8> }
+pub spec data Item { serial: Serial, node: Node, english: List<u8>, french: List<u8> }
 
 // An item that has `name` in the given language, and `other` in the other one.
-pub spec fn Item.new(node: Node, language: Language, name: [u8], other: [u8]) -> Item {
+pub spec fn Item.new(
+  serial: Serial,
+  node: Node,
+  language: Language,
+  name: [u8],
+  other: [u8],
+) -> Item {
   if language == :english {
-    Item { node, english: name, french: other }
+    Item { serial, node, english: name, french: other }
   } else {
-    Item { node, english: other, french: name }
+    Item { serial, node, english: other, french: name }
   }
 }
 
 pub spec fn Item.renamed(self, language: Language, name: [u8]) -> Item {
-  Item.new(@node, language, name, @own_name(language.other()))
+  Item.new(@serial, @node, language, name, @own_name(language.other()))
 }
 
 pub spec fn Item.own_name(self, language: Language) -> [u8] {
@@ -76,15 +87,15 @@ pub spec fn Item.clashes_with(self, other: Item) -> Bool {
 }
 
 pub spec fn Fields.item(self) -> Item {
-  Item { node: @node, english: @names[0], french: @names[1] }
+  Item { serial: @serial, node: @node, english: @names[0], french: @names[1] }
 }
 
 pub spec fn Record.item(self) -> Item { item_in(@text) }
 pub spec fn Record.is_whole(self) -> Bool { starts_with_record(@text) }
 
 // Gives the entry `name` in the given language, and `other` in the other one.
-pub fn Fields.new(node: Node, language: Language, name: Str, other: Str) -> Fields {
-  Fields { node, names: if language == :english { [name, other] } else { [other, name] } }
+pub fn Fields.new(serial: Serial, node: Node, language: Language, name: Str, other: Str) -> Fields {
+  Fields { serial, node, names: if language == :english { [name, other] } else { [other, name] } }
 }
 
 // The name that the entry goes by in a language, counting its fallback.
@@ -100,13 +111,13 @@ pub fn Fields.shown_names(self) -> [Str; 2] { [@name(:english), @name(:french)] 
 pub fn Record.fields(self) -> Fields {
   claim if @is_whole() { result.item() == @item() }
 
-  Fields { node: @node(), names: [@own_name(:english), @own_name(:french)] }
+  Fields { serial: @serial(), node: @node(), names: [@own_name(:english), @own_name(:french)] }
 }
 
 pub fn Record.size(self) -> Size {
   claim result == size_in(@text)
 
-  @names_end() + number_size * Int(@has_number())
+  @serial_start() + number_size
 }
 
 // Returns this record's text, without what follows it.
@@ -132,10 +143,23 @@ pub fn Record.node(self) -> Node {
   claim if @is_whole() { result == @item().node }
 
   if not @has_number() { return :unwritten_file }
-  digits = @text.bytes[@names_end()..][..number_size]
+  number = @number_at(@names_end())
+  if @kind() == :folder { :folder(number) } else { :file(number) }
+}
+
+pub fn Record.serial(self) -> Serial {
+  claim if @is_whole() { result == @item().serial }
+
+  @number_at(@serial_start())
+}
+
+inline fn Record.number_at(self, start: Size) -> Size {
+  claim result == number_in(@text, start, number_size)
+
+  digits = @text.bytes[start..][..number_size]
   var number = 0
   for i in 0..number_size { number |= Int(digits[i] & 0x7f) << (7 * i) }
-  if @kind() == :folder { :folder(number) } else { :file(number) }
+  number
 }
 
 pub fn Record.has_name(self, language: Language) -> Bool {
@@ -177,6 +201,7 @@ inline fn Record.names_end(self) -> Size {
   header_size + @name_size(:english) + @name_size(:french)
 }
 
+inline fn Record.serial_start(self) -> Size { @names_end() + number_size * Int(@has_number()) }
 inline fn Record.has_number(self) -> Bool { @size_field(:french) >= flag }
 inline fn Record.name_size(self, language: Language) -> Size { @size_field(language) % flag }
 
@@ -251,13 +276,14 @@ pub fn Records.push(edit self, folder: Member, fields: Fields) -> Size {
   }
 
   offset = @text.size
-  @make_room(header_size + fields.names[0].size + fields.names[1].size + number_size)
+  @make_room(header_size + fields.names[0].size + fields.names[1].size + 2 * number_size)
   @push_digits(folder, 1)
   @push_digits(fields.names[0].size + flag * Int(fields.node is :folder(_)), 2)
   @push_digits(fields.names[1].size + flag * Int(fields.node is not :unwritten_file), 2)
   @text.add(fields.names[0])
   @text.add(fields.names[1])
   if fields.node is :folder(number) | :file(number) { @push_digits(number, number_size) }
+  @push_digits(fields.serial, number_size)
   @offsets = proof_only(@offsets + [offset])
   prove is_record_at(@text, offset) and item_in(@text[offset..]) == fields.item()
   proof if (old self).is_valid() { pushing_keeps_the_others(old self, self) }

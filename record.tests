@@ -1,16 +1,22 @@
 test "the format, worked by hand" {
   var records = Records.new()
-  _ = records.push(5, Fields.new(:folder(131), :french, "OU", "Ors"))
+  _ = records.push(5, Fields.new(260, :folder(131), :french, "OU", "Ors"))
   expect records.text.bytes[..5] == [5, 3, 64, 2, 64]
   expect records.text.bytes[5..10] == "OrsOU".bytes
-  expect records.text.bytes[10..] == [3, 1, 0, 0, 0, 0, 0, 0, 0]
+  expect records.text.bytes[10..19] == [3, 1, 0, 0, 0, 0, 0, 0, 0]
+  expect records.text.bytes[19..] == [4, 2, 0, 0, 0, 0, 0, 0, 0]
 }
 
 type Field = Text where 1 <= it.size <= 300
 
-test "a record gives back what was packed" (node: Node, language: Language, names: [Field; 2]) {
+test "a record gives back what was packed" (
+  serial: Serial,
+  node: Node,
+  language: Language,
+  names: [Field; 2],
+) {
   var records = Records.new()
-  fields = Fields.new(node, language, names[0], names[1])
+  fields = Fields.new(serial, node, language, names[0], names[1])
   offsets = [records.push(5, fields), records.push(5, fields)]
   record = records.at(offsets[0])
   expect record.size() == offsets[1] and record.fields() == fields
@@ -23,7 +29,7 @@ test "a record gives back what was packed" (node: Node, language: Language, name
 test "a missing translation falls back to the other name" {
   language = each(Language.all)
   var records = Records.new()
-  offset = records.push(5, Fields.new(:folder(3), language, "PDF", ""))
+  offset = records.push(5, Fields.new(1, :folder(3), language, "PDF", ""))
   record = records.at(offset)
   expect record.has_name(language) and not record.has_name(language.other())
   expect record.name(language.other()) == "PDF"
@@ -31,7 +37,7 @@ test "a missing translation falls back to the other name" {
 
 test "the largest names fit" {
   name = "n".repeat(max_name_size)
-  fields = Fields { node: :folder(3), names: [name, name] }
+  fields = Fields { serial: 1, node: :folder(3), names: [name, name] }
   var records = Records.new()
   offset = records.push(5, fields)
   expect records.at(offset).fields() == fields
@@ -39,7 +45,7 @@ test "the largest names fit" {
 
 test "closing up keeps the other records" (items: List<(Field, Bool)>) {
   var records = Records.new()
-  offsets = items.map(item => records.push(5, Fields.new(:file(7), :english, item.0, "")))
+  offsets = items.map(item => records.push(5, Fields.new(1, :file(7), :english, item.0, "")))
   var removed = List<Size>(), kept_size = 0
   for i, item in reverse items {
     if item.1 { removed.push(offsets[i]) } else { kept_size += records.at(offsets[i]).size() }

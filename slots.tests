@@ -25,7 +25,7 @@ fn Trial.toggle(edit self, name: Str) {
     @table.remove(Names { records: @records, language: :french }, offset)
   } else {
     :absent(gap) = @search(name) else panic("it wasn't found")
-    offset = @records.push(0, Fields.new(:unwritten_file, :french, name, ""))
+    offset = @records.push(0, Fields.new(1, :unwritten_file, :french, name, ""))
     @table.insert(Names { records: @records, language: :french }, gap, offset)
     @plain[key] = offset
   }

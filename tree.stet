@@ -18,7 +18,7 @@ pub spec data Tree { groups: List<Group>, own_filings: List<Filing?>, depths: Li
 pub spec data Depth { value: Int }
 
 pub spec fn root_filing() -> Filing {
-  Filing { folder: 0, item: Item { node: :folder(root), english: [], french: [] } }
+  Filing { folder: 0, item: Item { serial: 0, node: :folder(root), english: [], french: [] } }
 }
 
 pub spec fn Filing.goes_by(self, folder: Size, language: Language, name: [u8]) -> Bool {

@@ -15,9 +15,11 @@ spec fn field_in(bytes: [u8], side: Int) -> Int {
 spec fn english_end(bytes: [u8]) -> Int { header_size + field_in(bytes, 0) % flag }
 spec fn french_end(bytes: [u8]) -> Int { english_end(bytes) + field_in(bytes, 1) % flag }
 
-spec fn size_in(bytes: [u8]) -> Int {
+spec fn node_end(bytes: [u8]) -> Int {
   french_end(bytes) + if field_in(bytes, 1) >= flag { number_size } else { 0 }
 }
+
+spec fn size_in(bytes: [u8]) -> Int { node_end(bytes) + number_size }
 
 // The number that the first `count` digits at an offset spell.
 spec fn number_in(bytes: [u8], at: Int, count: Int) -> Int {
@@ -39,10 +41,11 @@ spec fn starts_with_record(bytes: [u8]) -> Bool {
 
 spec fn item_in(bytes: [u8]) -> Item {
   if not starts_with_record(bytes) {
-    return Item { node: :unwritten_file, english: [], french: [] }
+    return Item { serial: 0, node: :unwritten_file, english: [], french: [] }
   }
 
   Item {
+    serial: min(number_in(bytes, node_end(bytes), number_size), 1 << 56),
     node: node_in(bytes),
     english: bytes[header_size..english_end(bytes)],
     french: bytes[english_end(bytes)..french_end(bytes)],
