@@ -839,6 +839,22 @@ simd fn Volume.trail(self, language: Language, path: Str) -> List<Place> fails P
   places
 }
 
+// Returns the path of the entry at a place.
+fn Volume.path_to(self, place: Place, language: Language) -> Text {
+  if @folders.known.path(language, place.folder) is some(above) {
+    return known_paths.join(above, @record(place).name(language))
+  }
+
+  var trail = List<Place>(), step = place
+  while step.folder != root_place.folder {
+    trail.push(step)
+    step = @folders.place_of(step.folder)
+  }
+
+  trail.reverse()
+  @path_along(trail, language)
+}
+
 // Returns the path that a trail has in a language.
 fn Volume.path_along(self, trail: [Place], language: Language) -> Text {
   claim if @is_valid() and @is_trail(trail) { result == @tree().path_of(language, @end_of(trail)) }

@@ -433,8 +433,8 @@ test "a tree that's renamed over and over is always found, and its paths are lea
   }
 }
 
-// Counts the folders whose paths aren't kept, and expects each path that is kept to be the real
-// one.
+// Counts the folders whose paths aren't kept, and expects each path that is kept, or is worked out
+// from a place, to be the real one.
 fn count_unlearned(volume: Volume) -> Int {
   var count = 0, pending: List<(Size, [Text; 2])> = [(root, ["", ""])]
   while pending.pop() is some((folder, paths)) {
@@ -443,6 +443,11 @@ fn count_unlearned(volume: Volume) -> Int {
     expect kept == [none, none] or kept == [some(paths[0]), some(paths[1])]
     for offset in volume.folders.offsets(folder, :english) {
       found = volume.record(Place { folder, offset })
+      for side, language in Language.all {
+        expect volume.path_to(Place { folder, offset }, language)
+          == "{paths[side]}/{found.name(language)}"
+      }
+
       :folder(inner) = found.node() else continue
       pending.push(
         (inner, ["{paths[0]}/{found.name(:english)}", "{paths[1]}/{found.name(:french)}"])
@@ -506,6 +511,10 @@ test "a folder's number is reused while learning paths is put off" {
   }
 
   expect count_unlearned(volume) == 0
+}
+
+test "the root's place has a path too" {
+  expect drive().path_to(root_place, each(Language.all)) == "/"
 }
 
 test "a path works whether or not it's short enough to be known" {

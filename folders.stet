@@ -23,11 +23,12 @@ const credit_per_path = 32
 pub const cached_groups = 16
 
 // A folder's path is only known if its parent's is. `unexplored` has the folders whose subfolders'
-// paths are still to be learned, and `vacant` the numbers of folders that were removed. The last
-// two fields are described in tree.stet.
+// paths are still to be learned, and `vacant` the numbers of folders that were removed. `homes`
+// leads up the tree, by a folder's number. The last two fields are described in tree.stet.
 pub type Folders {
   groups: List<Group>,
   pub readonly known: KnownPaths,
+  homes: List<Home>,
   subfolder_counts: List<Size>,
   vacant: List<Size>,
   unexplored: Set<Size>,
@@ -38,7 +39,7 @@ pub type Folders {
 
 Folders is Equal {
   fn equals(self, other: Folders) -> Bool {
-    (@groups == other.groups and @known == other.known)
+    (@groups == other.groups and @known == other.known and @homes == other.homes)
       and (@subfolder_counts == other.subfolder_counts and @vacant == other.vacant)
       and (@unexplored == other.unexplored and @credit == other.credit)
   }
@@ -46,6 +47,11 @@ Folders is Equal {
 
 // Where an entry's record is. It's good until an entry is removed, replaced or moved.
 pub data Place { folder: Size, offset: Size }
+
+// The folder that a folder is in, and the name that it goes by there in English.
+data Home { parent: Size, name: Text }
+
+const no_home = Home { parent: 0, name: "" }
 
 pub type Shortcut = found(Place) | absent | unknown_path
 
@@ -125,6 +131,7 @@ pub fn Folders.new() -> Folders {
   folders = Folders {
     groups: [group],
     known: KnownPaths.new(),
+    homes: [no_home, no_home],
     subfolder_counts: [1, 0],
     vacant: [],
     unexplored: Set(),
@@ -172,6 +179,12 @@ pub inline fn Folders.find(self, folder: Size, language: Language, name: Str) ->
   proof if @is_a_tree() { a_folder_is_in_its_group(@tree(), folder) }
   if name.size > spelling.max_name_size { return none }
   Place { folder, offset: try @group(folder).find(member(folder), language, HashedName(name)) }
+}
+
+// Returns the place of a folder's own entry.
+pub fn Folders.place_of(self, folder: Size) -> Place {
+  home = @homes[folder]
+  @find(home.parent, :english, home.name) else panic("a folder is in its parent")
 }
 
 // Looks for a name in the folder that has this path in one of the kept styles. With
@@ -309,6 +322,7 @@ pub fn Folders.add(edit self, parent: Size, fields: Fields) fails Clash {
   add_to(edit @groups, parent, fields)
   if fields.node is :folder(folder) {
     @open()
+    @homes[folder] = Home { parent, name: fields.name(:english) }
     @subfolder_counts[parent] += 1
     @depths = proof_only((old self).tree().deepened(folder, parent, @subfolder_counts.size))
     @own_filings = proof_only(with_filing(@own_filings, folder, added))
@@ -334,6 +348,7 @@ pub fn Folders.replace(edit self, place: Place, fields: Fields) fails Clash {
 
   replace_in(edit @groups, place, fields)
   if fields.node is :folder(folder) {
+    @homes[folder].name = fields.name(:english)
     @depths = proof_only((old self).tree().deepened(folder, place.folder, @subfolder_counts.size))
     @own_filings = proof_only(with_filing(@own_filings, folder, after))
   }
@@ -368,6 +383,7 @@ pub fn Folders.move(edit self, place: Place, target: Size) fails Clash {
   add_to(edit @groups, target, fields)
   remove_from(edit @groups, place)
   if fields.node is :folder(folder) {
+    @homes[folder].parent = target
     @subfolder_counts[place.folder] -= 1
     @subfolder_counts[target] += 1
     @depths = proof_only((old self).tree().deepened(folder, target, @subfolder_counts.size))
@@ -396,6 +412,7 @@ pub fn Folders.remove(edit self, place: Place) {
   node = @record(place).node()
   remove_from(edit @groups, place)
   if node is :folder(folder) {
+    @homes[folder] = no_home
     @subfolder_counts[place.folder] -= 1
     @vacant.push(folder)
     @own_filings = proof_only(with_filing(@own_filings, folder, none))
@@ -493,6 +510,7 @@ fn Folders.open(edit self) {
   folder = @subfolder_counts.size
   if member(folder) == 0 { @groups.push(Group.new()) }
   @groups[folder / group_size].add_member()
+  @homes.push(no_home)
   @subfolder_counts.push(0)
 }
 
