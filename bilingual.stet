@@ -13,6 +13,7 @@ part proofs/bilingual
 
 import ./folders { Folders, Place, Shortcut, root_place }
 import ./group { Clash }
+import ./history { History }
 import ./known_paths { root }
 import ./language as languages
 import ./pool { Pool }
@@ -28,8 +29,7 @@ pub type Problem = problem.Problem
 
 pub const max_name_size = spelling.max_name_size
 
-// `now` counts what has been created, which gives each file and folder its serial.
-pub type Volume { folders: Folders, files: Pool<List<u8>>, now: Size }
+pub type Volume { folders: Folders, files: Pool<List<u8>>, history: History }
   // The other claims here are about a valid volume, and there's no other kind.
   claim if spelling.shortcuts_hold() { @is_valid() }
 
@@ -57,7 +57,7 @@ spec fn Volume.is_valid(self) -> Bool { @folders.is_valid() and are_stored(@tree
 
 // The item that creating something would add.
 spec fn Volume.next_item(self, node: Node, language: Language, name: [u8], other: [u8]) -> Item {
-  Item.new(min(@now + 1, 1 << 56), node, language, name, other)
+  Item.new(@history.next_serial(), node, language, name, other)
 }
 
 spec fn Volume.contents(self, file: Filing) -> [u8] {
@@ -76,7 +76,7 @@ pub fn Volume.new() -> Volume {
     if result.is_valid() { result.tree().has(filing) == (filing == root_filing()) }
   }
 
-  Volume { folders: Folders.new(), files: Pool.new(), now: 0 }
+  Volume { folders: Folders.new(), files: Pool.new(), history: History.new() }
 }
 
 // Returns none if there's nothing at the path.
@@ -384,7 +384,9 @@ pub fn Volume.remove(edit self, language: Language, path: Str) fails Problem {
     :folder(number) => if not @folders.is_empty(number) { fail :not_empty(path) }
   }
 
+  text = copy @record(place).packed()
   @folders.remove(place)
+  @history.note_removal(place.folder, Record { text }.fields())
 }
 
 // Returns what a file holds, without copying it.
@@ -520,6 +522,18 @@ pub fn Volume.spell(self, language: Language, path: Str) -> Text fails Problem {
   }
 
   @path_along(@trail(language, path), language)
+}
+
+// Finds the file or folder that most recently had a path in this language, and returns its path
+// today, as the volume spells it. It's refused as `removed` if that thing is gone, even if an
+// earlier holder isn't, and as `missing` if nothing ever had the path.
+pub fn Volume.follow(self, language: Language, path: Str) -> Text fails Problem {
+  if @locate(language, path) is some(place) { return @path_to(place, language) }
+  match @history.follow(@folders, language, path) {
+    :at(place) => @path_to(place, language)
+    :removed => fail :removed(path)
+    :never_existed => fail :missing(path)
+  }
 }
 
 // Returns the path of everything that has no name in `missing`. Each folder comes before what it
@@ -667,10 +681,10 @@ fn Volume.add_entry(
     }
   }
 
-  fields = Fields.new(@now + 1, node, language, name.text, text_of(other))
+  fields = Fields.new(@history.next_serial(), node, language, name.text, text_of(other))
   prove fields.item() == added.item and is_named(added.item)
   @folders.add(folder, fields) catch clash { fail problem_of(clash) }
-  @now += 1
+  @history.note_creation()
 }
 
 fn Volume.move_entry(edit self, place: Place, target: Size) fails Problem {
@@ -690,7 +704,10 @@ fn Volume.move_entry(edit self, place: Place, target: Size) fails Problem {
     }
   }
 
+  text = copy @record(place).packed()
+  fields = Record { text }.fields()
   @folders.move(place, target) catch clash { fail problem_of(clash) }
+  @history.note_change(place.folder, fields, target, fields)
 }
 
 fn Volume.set_name(edit self, place: Place, language: Language, name: Name?) fails Problem {
@@ -726,6 +743,7 @@ fn Volume.set_name(edit self, place: Place, language: Language, name: Name?) fai
   }
 
   @folders.replace(place, fields) catch clash { fail problem_of(clash) }
+  @history.note_change(place.folder, current, place.folder, fields)
 }
 
 // Pushes a folder's subfolders and untranslated files, so that they're popped in alphabetical

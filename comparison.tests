@@ -99,6 +99,7 @@ fn Volume.expect_fair_refusal(self, call: Call, problem: Problem) {
     :is_root => expect call.path == "/"
     :only_name(path) => expect @lookup(language, path)?.has_name(language) == false
     :wrong_translation(path) => expect path == call.other
+    :removed(path) => expect path == call.path and @lookup(language, path) is none
     :clash(_, _) => {}
   }
 }

@@ -15,6 +15,7 @@ pub type Problem =
   | only_name(Text)
   | into_itself(Text)
   | wrong_translation(Text)
+  | removed(Text)  // The last thing that had this path has been removed.
 
 Problem is Shown {
   fn text(self) -> Text { @message(:english) }
@@ -49,6 +50,8 @@ pub fn Problem.message(self, language: Language) -> Text {
       ("{path} can't be moved into itself", "{path} ne peut pas être déplacé dans lui-même")
     :wrong_translation(path) =>
       ("{path} isn't a translation of that path", "{path} n’est pas une traduction de ce chemin")
+    :removed(path) =>
+      ("what was at {path} has been removed", "ce qui se trouvait à {path} a été supprimé")
   }
 
   if language == :english { english } else { french }
