@@ -532,9 +532,12 @@ pub fn Volume.follow(self, language: Language, path: Str) -> Text fails Problem 
   match @history.follow(@folders, language, path) {
     :at(place) => @path_to(place, language)
     :removed => fail :removed(path)
-    :never_existed => fail :missing(path)
+    :unknown => fail :missing(path)
   }
 }
+
+// Frees all that `follow` knows, in both languages. Later changes are remembered again.
+pub fn Volume.forget_old_paths(edit self) { @history.forget() }
 
 // Returns the path of everything that has no name in `missing`. Each folder comes before what it
 // holds, and otherwise they're in alphabetical order.

@@ -14,8 +14,9 @@ pub type Time = Size
 
 // `stays` has those that have ended, oldest first. `arrivals` has each thing that still exists and
 // has changed its spot. Anything else has been where it is since it was created, and that time is
-// its serial, so it takes no room here.
+// its serial, so it takes no room here. All that came before `earliest` is forgotten.
 pub type History {
+  earliest: Time,
   now: Time,
   stays: Map<Spot, List<Stay>>,
   arrivals: Map<(Serial, Language), Arrival>,
@@ -42,9 +43,11 @@ data Tenure { holder: Holder?, since: Time }
 type Sighting = seen(Serial, Size) | none_since(Time)
 
 // What has become of the last thing that had a path.
-pub type Fate = at(Place) | removed | never_existed
+pub type Fate = at(Place) | removed | unknown
 
-pub fn History.new() -> History { History { now: 0, stays: Map(), arrivals: Map() } }
+pub fn History.new() -> History {
+  History { earliest: 0, now: 0, stays: Map(), arrivals: Map() }
+}
 
 // Returns the serial that a new file or folder has to be given.
 pub fn History.next_serial(self) -> Serial { @now + 1 }
@@ -70,6 +73,13 @@ pub fn History.note_removal(edit self, folder: Size, fields: Fields) {
   }
 }
 
+// The clock runs on, since serials come from it.
+pub fn History.forget(edit self) {
+  @earliest = @now
+  @stays = Map()
+  @arrivals = Map()
+}
+
 fn History.end_stay(edit self, language: Language, folder: Size, fields: Fields) {
   holder = holder_of(fields.serial, fields.node)
   stay = Stay { holder, start: @arrival_time(fields.serial, language), end: @now }
@@ -93,7 +103,7 @@ pub fn History.follow(self, folders: Folders, language: Language, path: Str) -> 
         return @fate_of(folders, language, serial, folder, name)
       }
       :none_since(since) => {
-        if since == 0 { return :never_existed }
+        if since <= @earliest { return :unknown }
         time = since - 1
       }
     }

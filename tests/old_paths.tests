@@ -69,6 +69,27 @@ test "a file that came after its folder was renamed had no path under the old na
   expect volume.follow(:english, "/Current/Notes") fails :missing("/Current/Notes")
 }
 
+test "old paths can be forgotten, and later ones are remembered again" {
+  language = each(Language.all)
+  var volume = two_years_filed()
+  volume.forget_old_paths()
+  expect volume.follow(language, "/Current/Minutes") fails :missing("/Current/Minutes")
+  expect volume.follow(language, "/2026/Minutes") == "/2026/Minutes"
+  volume.rename(:english, "/2026", "Past")
+  expect volume.follow(language, "/2026/Minutes") == "/Past/Minutes"
+  expect volume.follow(language, "/Current/Minutes") fails :missing("/Current/Minutes")
+}
+
+test "a removal is forgotten too, and what's created afterward is still told apart" {
+  var volume = two_years()
+  volume.remove(:english, "/2026/Budget")
+  volume.forget_old_paths()
+  expect volume.follow(:english, "/2026/Budget") fails :missing("/2026/Budget")
+  volume.rename(:english, "/2026", "Past")
+  volume.create_file(:english, "/Past/Budget")
+  expect volume.follow(:english, "/2026/Budget") fails :missing("/2026/Budget")
+}
+
 test "a removed holder is reported, and neither an earlier one nor its replacement" {
   var volume = Volume.new()
   volume.create_file(:english, "/Budget")
