@@ -19,6 +19,8 @@ pub table Action  | weight: F64 {
   list            | 1.0
   translate       | 3.0
   spell           | 1.0
+  follow          | 2.0
+  forget          | 0.05
 }
 
 // `other` is the second name or path, for a call that takes one.
@@ -55,6 +57,8 @@ fn Volume.answer(edit self, call: Call) -> Text fails Problem {
     :list => return @list(language, path).map(entry => entry.describe()).join("\n")
     :translate => return @translate(language, path)
     :spell => return @spell(language, path)
+    :follow => return @follow(language, path)
+    :forget => @forget_old_paths()
   }
 
   "done"
@@ -79,6 +83,8 @@ fn PlainVolume.answer(edit self, call: Call) -> Text fails Problem {
     }
     :translate => return @translate(language, path)
     :spell => return @path(language, @find(language, path))
+    :follow => return @follow(language, path)
+    :forget => @forget_old_paths()
   }
 
   "done"
@@ -114,7 +120,7 @@ pub fn Trial.compare(edit self, call: Call) {
   expect (call, fast) == (call, plain)
 }
 
-// This includes the items that were removed, by the paths that they had.
+// This includes the items that were removed, by the paths that they had, and every old path.
 pub fn Trial.compare_everything(edit self) {
   for language in Language.all {
     expect @volume.untranslated(language) == @plain.untranslated(language)
@@ -123,6 +129,8 @@ pub fn Trial.compare_everything(edit self) {
       contents: Action = if @plain.items[number].kind == :file { :read_file } else { :list }
       for action in [Action.translate, contents] { @compare(Call { action, language, path }) }
     }
+
+    for path in @plain.seen.keys() { @compare(Call { action: :follow, language, path }) }
   }
 }
 
@@ -196,11 +204,24 @@ fn Trial.any_path(edit self, language: Language, wants_folder: Bool) -> Text {
   }
 }
 
+fn Trial.retype(edit self, path: Str) -> Text {
+  match @rng.below(4) {
+    0 => unicode.nfd(unicode.upper(path))
+    1 => path.replace("’", "'").replace("Œ", "OE").replace("-", "\u{2010}")
+    2 => path.replace("é", "è")
+    else => path
+  }
+}
+
 pub fn Trial.any_call(edit self) -> Call {
   action = Action.all[@rng.weighted(Action.all.map(each => each.weight)) else panic("weights")]
   language = Language.all[@rng.below(2)]
   is_new = action is :create_file | :create_folder | :create_folders
   var path = @any_path(language, wants_folder: is_new or action == :list), other = @any_name()
+  if action == :follow and not @plain.seen.is_empty() and @rng.chance(0.7) {
+    path = @retype(@plain.seen.key_at(@rng.below(@plain.seen.size)))
+  }
+
   if action == :move { other = @any_path(language, wants_folder: true) }
   if action == :create_folders {
     above = @plain.translate(language, path) catch _ { path }

@@ -9,14 +9,18 @@ pub data Item {
   kind: Kind,
   names: [Text?; 2],
   contents: Text = "",
+  is_removed: Bool = false,
   children: [Map<List<u8>, Int>; 2] = [Map(), Map()],
 }
 
 pub const root = 0
 
-// An item that's removed stays in the list, but in no folder.
+// An item that's removed stays in the list, but in no folder. `last_holders` goes from the keys of
+// each path that's remembered to an item's number, and `seen` has forgotten paths too.
 pub data PlainVolume {
   items: List<Item> = [Item { parent: root, kind: :folder, names: [none, none] }],
+  last_holders: Map<(Language, List<List<u8>>), Int> = Map(),
+  seen: Set<Text> = Set(),
 }
 
 pub fn Item.name(self, language: Language) -> Text {
@@ -106,6 +110,31 @@ pub fn PlainVolume.translate(self, language: Language, path: Str) -> Text fails 
   @path(language.other(), number)
 }
 
+pub fn PlainVolume.follow(self, language: Language, path: Str) -> Text fails Problem {
+  names = names_in(path)
+  if names.is_empty() { return "/" }
+  if names.any(name => name.size > max_name_size) { fail :missing(path) }
+  number = @last_holders.get((language, names.map(name => key_of(name)))) else fail :missing(path)
+  if @items[number].is_removed { fail :removed(path) }
+  @path(language, number)
+}
+
+// Notes the paths of an item, and of all that's under it.
+fn PlainVolume.remember(edit self, number: Int) {
+  for language in Language.all {
+    path = @path(language, number)
+    @last_holders[(language, path[1..].split('/').map(name => key_of(name)))] = number
+    @seen.add(path)
+  }
+
+  for child in @list(:english, number) { @remember(child) }
+}
+
+pub fn PlainVolume.forget_old_paths(edit self) {
+  @last_holders.clear()
+  for child in @list(:english, root) { @remember(child) }
+}
+
 fn PlainVolume.unlink(edit self, number: Int) {
   parent = @items[number].parent
   for language in Language.all {
@@ -129,6 +158,8 @@ fn PlainVolume.put(edit self, number: Int, parent: Int, kind: Kind, take names: 
   for language in Language.all {
     @items[parent].children[Int(language)][key_of(wanted.name(language))] = number
   }
+
+  @remember(number)
 }
 
 pub fn PlainVolume.create(edit self, language: Language, path: Str, other: Str?, kind: Kind)
@@ -190,4 +221,5 @@ pub fn PlainVolume.remove(edit self, language: Language, path: Str) fails Proble
   number = @find_changeable(language, path)
   if not @items[number].children[0].is_empty() { fail :not_empty(path) }
   @unlink(number)
+  @items[number].is_removed = true
 }

@@ -23,7 +23,12 @@ data Item { parent: Int, kind: Kind, names: [Word?; 2], contents: Text = "" }
 // The root has this id, and isn't among the items.
 const root = 0
 
-type Model { items: Map<Int, Item> = Map(), next_id: Int = 1 }
+// `last_holders` has every path that was ever seen, by its language and its words' ranks.
+type Model {
+  items: Map<Int, Item> = Map(),
+  next_id: Int = 1,
+  last_holders: Map<(Language, List<Int>), Int> = Map(),
+}
 
 type Action = create_file | create_folder | rename | set_translation | move | remove | write
 
@@ -44,6 +49,18 @@ fn Model.path(self, language: Language, id: Int) -> Text {
   item = @items.get(id) else return "/"
   parent = if item.parent == root { "" } else { @path(language, item.parent) }
   "{parent}/{item.shown(language).text}"
+}
+
+fn Model.ranks(self, language: Language, id: Int) -> List<Int> {
+  item = @items.get(id) else return []
+  @ranks(language, item.parent) + [item.shown(language).rank]
+}
+
+// Looks at every path on the volume, and notes what has it.
+fn Model.look_around(edit self) {
+  for language in Language.all {
+    for id in @items.keys() { @last_holders[(language, @ranks(language, id))] = id }
+  }
 }
 
 fn Model.children(self, language: Language, folder: Int) -> List<Int> {
@@ -128,6 +145,7 @@ fn take_step(edit volume: Volume, edit model: Model, step: Step) -> Outcome {
 
   expect outcome == :done
   model = changed
+  model.look_around()
   for language in Language.all { expect_same_view(volume, model, language) }
   outcome
 }
@@ -175,9 +193,39 @@ fn expect_same_view(volume: Volume, model: Model, language: Language) {
   expect volume.untranslated(other) == untranslated
 }
 
+fn expect_to_follow(volume: Volume, model: Model, language: Language, ranks: List<Int>) {
+  words = ranks.map(rank => Word.all.last_where(word => word.rank == rank)?.text else "")
+  path = "/{words.join("/")}"
+  match model.last_holders.get((language, ranks)) {
+    none => expect volume.follow(language, path) fails :missing(path)
+    some(id) if model.items.has(id) =>
+      expect volume.follow(language, path) == model.path(language, id)
+    some(_) => expect volume.follow(language, path) fails :removed(path)
+  }
+}
+
+// Follows, in both languages, each path that `seen` has, and each that's one name longer.
+fn expect_same_links(volume: Volume, model: Model, seen: Model) {
+  for ranks in Set.of(seen.last_holders.keys().map(key => key.1)) {
+    for language in Language.all {
+      expect_to_follow(volume, model, language, ranks)
+      for rank in 0..=Word.zone.rank { expect_to_follow(volume, model, language, ranks + [rank]) }
+    }
+  }
+}
+
+fn forget(edit volume: Volume, edit model: Model) {
+  before = copy model
+  volume.forget_old_paths()
+  model.last_holders.clear()
+  model.look_around()
+  expect_same_links(volume, model, before)
+}
+
 test "a volume agrees with a plain list" (steps: List<Step>) {
   var volume = Volume.new(), model = Model {}
   for step in steps { _ = take_step(edit volume, edit model, step) }
+  expect_same_links(volume, model, model)
 }
 
 fn random_step(edit rng: random.Rng) -> Step {
@@ -203,4 +251,26 @@ test "a volume agrees with a plain list through long runs, which meet every refu
   }
 
   expect outcomes.size == Outcome.all.size
+}
+
+// With so few words and so few things, each path passes through many hands.
+test "old paths lead to their last holders, on a small volume that keeps changing" {
+  set_time_limit(120s)
+  var rng = random.new(each(0..6)), volume = Volume.new(), model = Model {}
+  for round in 1..=8 {
+    for _ in 0..50 {
+      var step = random_step(edit rng)
+      step.word = Word.all[rng.below(4)]
+      if model.items.size > 8 and step.action is :create_file | :create_folder {
+        step.action = :remove
+      }
+
+      _ = take_step(edit volume, edit model, step)
+    }
+
+    expect_same_links(volume, model, model)
+    if round == 5 { forget(edit volume, edit model) }
+  }
+
+  expect model.last_holders.size > 2 * model.items.size
 }
