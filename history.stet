@@ -13,13 +13,13 @@ import ./spelling
 pub type Time = Size
 
 // `stays` has those that have ended, oldest first. `arrivals` has each thing that still exists and
-// has changed its spot. Anything else has been where it is since it was created, and that time is
-// its serial, so it takes no room here. All that came before `earliest` is forgotten.
+// has been moved or renamed. Anything else has been where it is since it was created, and that time
+// is its serial, so it takes no room here. All that came before `earliest` is forgotten.
 pub type History {
   earliest: Time,
   now: Time,
   stays: Map<Spot, List<Stay>>,
-  arrivals: Map<(Serial, Language), Arrival>,
+  arrivals: Map<Serial, Arrival>,
 }
 
 // A name in one view of a folder, however it's spelled. A folder's number may be reused, but never
@@ -32,8 +32,9 @@ data Holder { serial: Serial, number: Size? }
 // The holder had the spot from `start`, and no longer had it at `end`.
 data Stay { holder: Holder, start: Time, end: Time }
 
-// Where something is now, and when it got there. `name` may be another spelling of its name.
-data Arrival { folder: Size, name: Text, time: Time }
+// Where something is now, the name that it goes by in English, and by language when it got its
+// spot.
+data Arrival { folder: Size, name: Text, times: [Time; 2] }
 
 // What had a spot at some moment, and how far back that had been so.
 data Tenure { holder: Holder?, since: Time }
@@ -57,20 +58,31 @@ pub fn History.note_creation(edit self) { @now += 1 }
 // Notes that an entry was moved from `source` to `target`, or had its fields replaced.
 pub fn History.note_change(edit self, source: Size, before: Fields, target: Size, after: Fields) {
   @now += 1
+  holder = holder_of(before.serial, before.node)
+  var times = @arrival_times(holder.serial)
   for language in Language.all {
-    name = after.name(language)
-    if source == target and spelling.are_same(before.name(language), name) { continue }
-    @end_stay(language, source, before)
-    @arrivals[(after.serial, language)] = Arrival { folder: target, name, time: @now }
+    name = before.name(language)
+    if source == target and spelling.are_same(name, after.name(language)) { continue }
+    spot = spot_of(language, source, name)
+    has_stays = @stays.has(spot)
+    @add_stay(spot, Stay { holder, start: times[Int(language)], end: @now }, has_stays)
+    times[Int(language)] = @now
   }
+
+  @arrivals[holder.serial] = Arrival { folder: target, name: after.name(:english), times }
 }
 
 pub fn History.note_removal(edit self, folder: Size, fields: Fields) {
   @now += 1
-  for language in Language.all {
-    @end_stay(language, folder, fields)
-    @arrivals.swap_remove((fields.serial, language))
-  }
+  holder = holder_of(fields.serial, fields.node)
+  english = spot_of(:english, folder, fields.name(:english))
+  french = spot_of(:french, folder, fields.name(:french))
+
+  // A removal is otherwise quick, so these three are together, to wait for memory at the same time.
+  has_stays = [@stays.has(english), @stays.has(french)]
+  times = @arrivals.swap_remove(holder.serial)?.times else [holder.serial; 2]
+  @add_stay(english, Stay { holder, start: times[0], end: @now }, has_stays[0])
+  @add_stay(french, Stay { holder, start: times[1], end: @now }, has_stays[1])
 }
 
 // The clock runs on, since serials come from it.
@@ -80,14 +92,15 @@ pub fn History.forget(edit self) {
   @arrivals = Map()
 }
 
-fn History.end_stay(edit self, language: Language, folder: Size, fields: Fields) {
-  holder = holder_of(fields.serial, fields.node)
-  stay = Stay { holder, start: @arrival_time(fields.serial, language), end: @now }
-  @stays.get_or_insert(spot_of(language, folder, fields.name(language)), []).push(stay)
+// Most spots only ever have one stay, and pushing onto an empty list would make room for more.
+inline fn History.add_stay(edit self, take spot: Spot, stay: Stay, has_stays: Bool) {
+  proved require has_stays == @stays.has(spot)
+
+  if has_stays { @stays[spot].push(stay) } else { @stays.put(spot, [stay]) }
 }
 
-fn History.arrival_time(self, serial: Serial, language: Language) -> Time {
-  @arrivals.get((serial, language))?.time else serial
+fn History.arrival_times(self, serial: Serial) -> [Time; 2] {
+  @arrivals.get(serial)?.times else [serial; 2]
 }
 
 // Finds the last thing that had a path, which has to be well formed and not the root's.
@@ -134,7 +147,7 @@ fn History.tenure_at(
   if name.size > spelling.max_name_size { return Tenure { holder: none, since: 0 } }
   if folders.find(folder, language, name) is some(place) {
     record = folders.record(place)
-    since = @arrival_time(record.serial(), language)
+    since = @arrival_times(record.serial())[Int(language)]
     if since <= time {
       return Tenure { holder: holder_of(record.serial(), record.node()), since }
     }
@@ -164,8 +177,8 @@ fn History.fate_of(
   folder: Size,
   name: Str,
 ) -> Fate {
-  found = if @arrivals.get((serial, language)) is some(arrival) {
-    folders.find(arrival.folder, language, arrival.name)
+  found = if @arrivals.get(serial) is some(arrival) {
+    folders.find(arrival.folder, :english, arrival.name)
   } else {
     folders.find(folder, language, name)
   }

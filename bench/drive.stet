@@ -218,6 +218,17 @@ fn Drive.removal(edit self) -> Call {
   @any_path(number)
 }
 
+// Returns a path from before the changes, which the thing that had it no longer has.
+fn Drive.old_path(edit self, original: Drive, language: Language) -> Call {
+  loop {
+    number = @rng.between(1, @items.size - 1)
+    path = original.path(number, language)
+    if @items[number].is_removed or path != @path(number, language) {
+      return Call { language, path }
+    }
+  }
+}
+
 fn Call.second(self) -> Str { @other else panic("this call has a second argument") }
 
 // Returns how long the calls took. Each returns a number for the checksum.
@@ -294,6 +305,7 @@ fn main() {
     },
   )
 
+  original = copy drive
   total += time(
     "move",
     100_000,
@@ -342,6 +354,27 @@ fn main() {
       var sum = 0
       for i, path in volume.untranslated(call.language) { sum += i % 100 * path.size }
       sum
+    },
+  )
+
+  for language in Language.all {
+    total += time(
+      "follow, {language}",
+      500_000,
+      _ => drive.old_path(original, language),
+      call => {
+        volume.follow(language, call.path).size catch :removed(_) { 0 }
+      },
+    )
+  }
+
+  total += time(
+    "forget old paths",
+    1,
+    _ => Call { language: :english, path: "" },
+    _ => {
+      volume.forget_old_paths()
+      1
     },
   )
 

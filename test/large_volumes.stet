@@ -1,4 +1,5 @@
 // Runs each call on a very wide volume and on a very deep one, and compares the languages' speeds.
+// It also follows the old paths of a large folder that was renamed many times.
 import bilingual { Language, Volume }
 
 const width = 1_000_000
@@ -42,12 +43,17 @@ fn try_wide_volume() {
     french = "/Terminé/{name_of(:french, i)}"
     check(volume.translate(:english, english) == french, "a path translates")
     check(volume.translate(:french, french) == english, "a path translates back")
+    check(volume.follow(:french, "/Nouveautés/{name_of(:english, i)}") == french, "a link is kept")
     volume.remove(:french, french)
   }
 
   volume.remove(:english, "/New")
   volume.remove(:english, "/Done")
   check(volume.list(:french, "/").is_empty(), "the volume is empty")
+  link = "/New/{name_of(:english, 0)}"
+  check((volume.follow(:english, link) catch :removed(_) { "" }) == "", "a removal is remembered")
+  volume.forget_old_paths()
+  check((volume.follow(:english, link) catch :missing(_) { "" }) == "", "a removal is forgotten")
 }
 
 fn folder_in(language: Language) -> Str {
@@ -96,11 +102,30 @@ fn try_deep_volume() {
   volume.write_file(:english, english, "found")
   check(volume.read_file(:french, french) == "found".bytes, "a long path leads to its file")
 
+  check(volume.follow(:french, "/dans/leaf") == french, "the oldest path leads to the bottom")
+  volume.rename(:english, "/in", "top")
+  check(volume.follow(:english, english) == "/top{english[3..]}", "a long path is followed")
+
   volume.create_folders(:english, "/out".repeat(depth), "/hors".repeat(depth))
   check(volume.lookup(:french, "/hors".repeat(depth)) is not none, "a long path is created at once")
 }
 
+// If remembering a rename took any time for each file, this would take far longer.
+fn try_many_renames() {
+  start = Clock.monotonic()
+  var volume = Volume.new()
+  volume.create_folder(:english, "/v0")
+  for i in 1..=200_000 { volume.create_file(:english, "/v0/f{i}") }
+  for i in 0..10_000 { volume.rename(:english, "/v{i}", "v{i + 1}") }
+  check(volume.follow(:english, "/v0/f1") == "/v10000/f1", "the first name is remembered")
+  check(volume.follow(:french, "/v5000/f200000") == "/v10000/f200000", "so is a fallback")
+  spent = Clock.monotonic() - start
+  Console.print("Filling a folder, renaming it 10,000 times and following it took {spent}")
+  check(spent < 10s, "that takes under ten seconds")
+}
+
 fn main() {
+  try_many_renames()
   try_wide_volume()
   try_deep_volume()
 }
