@@ -57,7 +57,7 @@ spec fn Volume.is_valid(self) -> Bool { @folders.is_valid() and are_stored(@tree
 
 // The item that creating something would add.
 spec fn Volume.next_item(self, node: Node, language: Language, name: [u8], other: [u8]) -> Item {
-  Item.new(@history.next_serial(), node, language, name, other)
+  Item.new(@history.coming_serial(), node, language, name, other)
 }
 
 spec fn Volume.contents(self, file: Filing) -> [u8] {
@@ -384,7 +384,7 @@ pub fn Volume.remove(edit self, language: Language, path: Str) fails Problem {
     :folder(number) => if not @folders.is_empty(number) { fail :not_empty(path) }
   }
 
-  text = copy @record(place).packed()
+  text = copy @folders.record(place).packed()
   @folders.remove(place)
   @history.note_removal(place.folder, Record { text }.fields())
 }

@@ -51,7 +51,14 @@ pub fn History.new() -> History {
 }
 
 // Returns the serial that a new file or folder has to be given.
-pub fn History.next_serial(self) -> Serial { @now + 1 }
+pub fn History.next_serial(self) -> Serial {
+  claim result == @coming_serial()
+
+  @now + 1
+}
+
+// The same, for claims, which can't suppose that the clock never overflows.
+pub spec fn History.coming_serial(self) -> Serial { min(@now + 1, 1 << 56) }
 
 pub fn History.note_creation(edit self) { @now += 1 }
 

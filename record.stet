@@ -283,8 +283,13 @@ pub fn Records.push(edit self, folder: Member, fields: Fields) -> Size {
   @text.add(fields.names[0])
   @text.add(fields.names[1])
   if fields.node is :folder(number) | :file(number) { @push_digits(number, number_size) }
+  spec unnumbered = @text.bytes[offset..]
+  prove node_end(unnumbered) == unnumbered.size and node_in(unnumbered) == fields.node
+  prove unnumbered[header_size..english_end(unnumbered)] == fields.names[0]
+  prove unnumbered[english_end(unnumbered)..french_end(unnumbered)] == fields.names[1]
   @push_digits(fields.serial, number_size)
   @offsets = proof_only(@offsets + [offset])
+  proof a_serial_ends_a_record(unnumbered, @text[offset..], fields.serial)
   prove is_record_at(@text, offset) and item_in(@text[offset..]) == fields.item()
   proof if (old self).is_valid() { pushing_keeps_the_others(old self, self) }
   offset

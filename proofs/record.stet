@@ -58,6 +58,24 @@ proof fn same_bytes_are_the_same_record(a: [u8], b: [u8]) {
   claim starts_with_record(b) and size_in(b) == size_in(a) and item_in(b) == item_in(a)
 }
 
+proof fn a_serial_ends_a_record(start: [u8], whole: [u8], serial: Serial) {
+  require node_end(start) == start.size, field_in(start, 0) < flag or field_in(start, 1) >= flag
+  require whole.size == start.size + number_size, whole[..start.size] == start
+  require every i in 0..number_size { whole[start.size + i] == (serial >> (7 * i)) & 0x7f }
+
+  claim starts_with_record(whole)
+  claim item_in(whole) == Item {
+    serial,
+    node: node_in(start),
+    english: start[header_size..english_end(start)],
+    french: start[english_end(start)..french_end(start)],
+  }
+
+  prove field_in(whole, 0) == field_in(start, 0) and field_in(whole, 1) == field_in(start, 1)
+  prove number_in(whole, start.size, number_size) == serial
+  prove node_in(whole) == node_in(start)
+}
+
 spec fn from_offset(text: [u8], offset: Int) -> [u8] {
   if 0 <= offset <= text.size { text[offset..] } else { [] }
 }
