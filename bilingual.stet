@@ -862,17 +862,30 @@ simd fn Volume.trail(self, language: Language, path: Str) -> List<Place> fails P
 
 // Returns the path of the entry at a place.
 fn Volume.path_to(self, place: Place, language: Language) -> Text {
+  spec is_ready = @is_valid() and @folders.has_at(place) and @tree().has(@folders.filing(place))
+
+  claim if is_ready { result == @tree().path_of(language, @folders.filing(place)) }
+
   if @folders.known.path(language, place.folder) is some(above) {
+    proof if @is_valid() { a_kept_path_starts_a_path(self, language, place) }
     return known_paths.join(above, @record(place).name(language))
   }
 
   var trail = List<Place>(), step = place
   while step.folder != root_place.folder {
+    invariant if is_ready { @is_climb(trail + [step]) and (trail + [step])[0] == place }
+
+    prove if is_ready {
+      @tree().is_valid() and @tree().is_in_order(@folders.filing(step))
+    }
+
     trail.push(step)
     step = @folders.place_of(step.folder)
   }
 
+  spec climb = trail + [step]
   trail.reverse()
+  proof if is_ready { a_climb_is_a_trail_backward(self, climb, trail) }
   @path_along(trail, language)
 }
 

@@ -63,9 +63,9 @@ pub spec fn Folders.tree(self) -> Tree {
   Tree { groups: @groups, own_filings: @own_filings, depths: @depths }
 }
 
-// Whether the folders make a tree, and the counts and the vacant numbers agree with it.
+// Whether the folders make a tree, and the counts, the vacant numbers and the homes agree with it.
 pub spec fn Folders.is_a_tree(self) -> Bool {
-  is_accounted_for(@tree(), @subfolder_counts, @vacant)
+  is_accounted_for(@tree(), @subfolder_counts, @vacant) and are_housed(@tree(), @homes)
 }
 
 // Whether they do, and no kept path is stale.
@@ -183,8 +183,17 @@ pub inline fn Folders.find(self, folder: Size, language: Language, name: Str) ->
 
 // Returns the place of a folder's own entry.
 pub fn Folders.place_of(self, folder: Size) -> Place {
+  claim if @is_a_tree() and @tree().filing_of(folder) is some(own) {
+    @has_at(result) and @filing(result) == own
+  }
+
   home = @homes[folder]
-  @find(home.parent, :english, home.name) else panic("a folder is in its parent")
+  place = @find(home.parent, :english, home.name) else panic("a folder is in its parent")
+  proof if @is_a_tree() and @tree().filing_of(folder) is some(own) {
+    tree.no_two_filings_clash(@tree(), own, @filing(place))
+  }
+
+  place
 }
 
 // Looks for a name in the folder that has this path in one of the kept styles. With
@@ -348,7 +357,7 @@ pub fn Folders.replace(edit self, place: Place, fields: Fields) fails Clash {
 
   replace_in(edit @groups, place, fields)
   if fields.node is :folder(folder) {
-    @homes[folder].name = fields.name(:english)
+    @homes[folder] = Home { parent: place.folder, name: fields.name(:english) }
     @depths = proof_only((old self).tree().deepened(folder, place.folder, @subfolder_counts.size))
     @own_filings = proof_only(with_filing(@own_filings, folder, after))
   }
@@ -383,7 +392,7 @@ pub fn Folders.move(edit self, place: Place, target: Size) fails Clash {
   add_to(edit @groups, target, fields)
   remove_from(edit @groups, place)
   if fields.node is :folder(folder) {
-    @homes[folder].parent = target
+    @homes[folder] = Home { parent: target, name: fields.name(:english) }
     @subfolder_counts[place.folder] -= 1
     @subfolder_counts[target] += 1
     @depths = proof_only((old self).tree().deepened(folder, target, @subfolder_counts.size))
@@ -505,6 +514,8 @@ fn Folders.open(edit self) {
     @vacant == (old @vacant)[..(old @vacant).size - 1]
       and @subfolder_counts == old @subfolder_counts
   }
+
+  claim @homes == if (old @vacant).is_empty() { old @homes + [no_home] } else { old @homes }
 
   if @vacant.pop() is not none { return }
   folder = @subfolder_counts.size

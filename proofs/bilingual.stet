@@ -58,6 +58,25 @@ spec fn Volume.end_of(self, trail: [Place]) -> Filing {
   if trail.is_empty() { root_filing() } else { @folders.filing(trail[trail.size - 1]) }
 }
 
+// Whether each of these places after the first has the folder that the one before is in.
+spec fn Volume.is_climb(self, climb: [Place]) -> Bool {
+  every i in 0..climb.size {
+    @folders.has_at(climb[i])
+      and @tree().has(@folders.filing(climb[i]))
+      and (i == 0 or @folders.filing(climb[i]).item.node == :folder(climb[i - 1].folder))
+  }
+}
+
+proof fn a_climb_is_a_trail_backward(volume: Volume, climb: [Place], trail: [Place]) {
+  require volume.is_valid(), volume.is_climb(climb), climb.size == trail.size + 1
+  require climb[trail.size].folder == 0
+  require every i in 0..trail.size { trail[i] == climb[trail.size - 1 - i] }
+
+  claim volume.is_trail(trail) and volume.end_of(trail) == volume.folders.filing(climb[0])
+
+  prove volume.tree().is_valid() and volume.folders.filing(climb[trail.size]) == root_filing()
+}
+
 proof fn a_kept_path_leads_to_its_folder(
   volume: Volume,
   language: Language,

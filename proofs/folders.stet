@@ -46,6 +46,17 @@ spec fn is_accounted_for(tree: Tree, subfolder_counts: [Size], vacant: [Size]) -
     }
 }
 
+spec fn is_home_of(home: Home?, filing: Filing) -> Bool {
+  home is some(given) and given.parent == filing.folder and given.name == filing.item.name(:english)
+}
+
+spec fn are_housed(tree: Tree, homes: [Home]) -> Bool {
+  opaque
+  every folder: Size {
+    if tree.filing_of(folder) is some(own) { is_home_of(homes.get(folder), own) }
+  }
+}
+
 spec fn with_filing(filings: [Filing?], folder: Size, filing: Filing?) -> [Filing?] {
   if folder < filings.size { filings.with_item_at(folder, filing) } else { filings + [filing] }
 }
@@ -114,6 +125,16 @@ proof fn a_change_is_accounted_for(
         - subfolders_in(lost, folder)
   }
 
+  require every folder in 0..before.homes.size {
+    folder == tree.number_of(lost)
+      or folder == tree.number_of(gained)
+      or after.homes.get(folder) == before.homes[folder]
+  }
+
+  require if gained is some(now) and now.item.node is :folder(number) {
+    is_home_of(after.homes.get(number), now)
+  }
+
   require identical(after.known, before.known)
   claim after.is_a_tree() and after.tree().differs_by(before.tree(), lost, gained)
   claim after.tree().has_followed(before.tree(), lost, gained)
@@ -129,6 +150,7 @@ proof fn a_change_is_accounted_for(
 
   if lost is some(was) { prove before.tree().is_in_order(was) }
   tree.an_allowed_change_keeps_a_tree(before.tree(), after.tree(), lost, gained)
+  prove are_housed(after.tree(), after.homes)
   prove every folder: Size {
     if folder != tree.number_of(lost) { is_fresh(after.known, after.tree(), folder) }
   }
