@@ -33,6 +33,15 @@ pub type Volume { folders: Folders, files: Pool<List<u8>>, history: History }
   // The other claims here are about a valid volume, and there's no other kind.
   claim if spelling.shortcuts_hold() { @is_valid() }
 
+  // Its history tells the truth about each tree that it has been since old paths were forgotten.
+  claim if spelling.shortcuts_hold() and spelling.fast_keys_hold() { @remembers() }
+
+  // Nothing is forgotten in any other way.
+  claim every pub method except [forget_old_paths] { @history.continues(old @history) }
+
+  // So the history has no tree that a caller couldn't have seen.
+  claim every pub method except [create_folders] { @history.now <= old @history.now + 1 }
+
   // No other change touches what a file holds.
   claim every pub method except [write_file, remove] { identical(@files, old @files) }
 
@@ -55,6 +64,8 @@ internal spec fn Volume.tree(self) -> Tree { @folders.tree() }
 // that has been written has contents of its own.
 spec fn Volume.is_valid(self) -> Bool { @folders.is_valid() and are_stored(@tree(), @files) }
 
+spec fn Volume.remembers(self) -> Bool { @history.leads_up_to(@tree()) }
+
 // The item that creating something would add.
 spec fn Volume.next_item(self, node: Node, language: Language, name: [u8], other: [u8]) -> Item {
   Item.new(@history.coming_serial(), node, language, name, other)
@@ -76,7 +87,9 @@ pub fn Volume.new() -> Volume {
     if result.is_valid() { result.tree().has(filing) == (filing == root_filing()) }
   }
 
-  Volume { folders: Folders.new(), files: Pool.new(), history: History.new() }
+  folders = Folders.new()
+  history = History.new(proof_only(folders.tree()))
+  Volume { folders, files: Pool.new(), history }
 }
 
 // Returns none if there's nothing at the path.
@@ -170,6 +183,9 @@ pub fn Volume.create_folders(edit self, language: Language, path: Str, translati
     fails Problem {
   claim if (old self).is_valid() { @tree().only_adds_folders_to((old self).tree()) }
 
+  // The history has a tree for each new folder, with nothing that isn't there in the end.
+  claim if (old self).is_valid() { @history.is_part_of(@tree(), old @history.now + 1) }
+
   names = names_in(path)
   others = names_in(translation else "/")
   if translation is some(given) and others.size != names.size { fail :wrong_translation(given) }
@@ -202,6 +218,9 @@ pub fn Volume.create_folders(edit self, language: Language, path: Str, translati
         and @tree().is_empty(folder)
         and @tree().only_adds_folders_to((old self).tree())
     }
+
+    invariant @history.continues(old @history)
+    invariant if (old self).is_valid() { @history.is_part_of(@tree(), old @history.now + 1) }
 
     folder = @add_folder(folder, language, names[i], others.get(i)) catch _ {
       prove not (old self).is_valid()  // So the panic is never reached.
@@ -386,7 +405,7 @@ pub fn Volume.remove(edit self, language: Language, path: Str) fails Problem {
 
   text = copy @folders.record(place).packed()
   @folders.remove(place)
-  @history.note_removal(place.folder, Record { text }.fields())
+  @history.note_removal(place.folder, Record { text }.fields(), proof_only(@folders.tree()))
 }
 
 // Returns what a file holds, without copying it.
@@ -457,6 +476,8 @@ pub fn Volume.write_file(edit self, language: Language, path: Str, contents: [u8
       }
 
       @files.add(copy contents)
+      spec unwritten = (old @folders).filing(place)
+      @history.note_write(proof_only(unwritten), fields.node, proof_only(@folders.tree()))
     }
     :file(number) => @files.at(number) = copy contents
     :folder(_) => fail :not_a_file(path)
@@ -537,7 +558,11 @@ pub fn Volume.follow(self, language: Language, path: Str) -> Text fails Problem 
 }
 
 // Frees all that `follow` knows, in both languages. Later changes are remembered again.
-pub fn Volume.forget_old_paths(edit self) { @history.forget() }
+pub fn Volume.forget_old_paths(edit self) {
+  claim @history.earliest == @history.now and identical(@folders, old @folders)
+
+  @history.forget()
+}
 
 // Returns the path of everything that has no name in `missing`. Each folder comes before what it
 // holds, and otherwise they're in alphabetical order.
@@ -637,7 +662,7 @@ fn Volume.add_folder(edit self, parent: Size, language: Language, name: Name, ot
   }
 
   proved require not @is_valid() or @tree().filing_of(parent) is not none
-  claim if fails { identical(self, old self) }
+  claim if fails { identical(self, old self) } else { @history.adds(old @history, @tree()) }
   claim if (old self).is_valid() {
     if before.is_taken(added, none) {
       fails :clash(_, _)
@@ -675,7 +700,7 @@ fn Volume.add_entry(
 
   proved require node == :unwritten_file or node == :folder(@folders.next_number())
   proved require not @is_valid() or @tree().filing_of(folder) is not none
-  claim if fails { identical(self, old self) }
+  claim if fails { identical(self, old self) } else { @history.adds(old @history, @tree()) }
   claim if (old self).is_valid() {
     if before.is_taken(added, none) {
       fails :clash(_, _)
@@ -687,7 +712,7 @@ fn Volume.add_entry(
   fields = Fields.new(@history.next_serial(), node, language, name.text, text_of(other))
   prove fields.item() == added.item and is_named(added.item)
   @folders.add(folder, fields) catch clash { fail problem_of(clash) }
-  @history.note_creation()
+  @history.note_creation(proof_only(added), proof_only(@folders.tree()))
 }
 
 fn Volume.move_entry(edit self, place: Place, target: Size) fails Problem {
@@ -698,7 +723,7 @@ fn Volume.move_entry(edit self, place: Place, target: Size) fails Problem {
   proved require target != place.folder
   proved require not @is_valid()
     or (@folders.has_at(place) and before.has(subject) and before.allows(subject, moved))
-  claim if fails { identical(self, old self) }
+  claim if fails { identical(self, old self) } else { @history.adds(old @history, @tree()) }
   claim if (old self).is_valid() {
     if before.is_taken(moved, none) {
       fails :clash(_, _)
@@ -710,7 +735,12 @@ fn Volume.move_entry(edit self, place: Place, target: Size) fails Problem {
   text = copy @record(place).packed()
   fields = Record { text }.fields()
   @folders.move(place, target) catch clash { fail problem_of(clash) }
-  @history.note_change(place.folder, fields, target, fields)
+  prove if (old self).is_valid() { @is_valid() and fields.item() == subject.item }
+  prove if (old self).is_valid() and (old self).remembers() {
+    @history.allows(subject, moved, @tree())
+  }
+
+  @history.note_change(place.folder, fields, target, fields, proof_only(@folders.tree()))
 }
 
 fn Volume.set_name(edit self, place: Place, language: Language, name: Name?) fails Problem {
@@ -722,7 +752,7 @@ fn Volume.set_name(edit self, place: Place, language: Language, name: Name?) fai
   proved require not @is_valid()
     or name is not none
     or not subject.item.own_name(language.other()).is_empty()
-  claim if fails { identical(self, old self) }
+  claim if fails { identical(self, old self) } else { @history.adds(old @history, @tree()) }
   claim if (old self).is_valid() {
     if before.is_taken(renamed, subject) {
       fails :clash(_, _)
@@ -746,7 +776,12 @@ fn Volume.set_name(edit self, place: Place, language: Language, name: Name?) fai
   }
 
   @folders.replace(place, fields) catch clash { fail problem_of(clash) }
-  @history.note_change(place.folder, current, place.folder, fields)
+  prove if (old self).is_valid() { @is_valid() and current.item() == subject.item }
+  prove if (old self).is_valid() and (old self).remembers() {
+    @history.allows(subject, renamed, @tree())
+  }
+
+  @history.note_change(place.folder, current, place.folder, fields, proof_only(@folders.tree()))
 }
 
 // Pushes a folder's subfolders and untranslated files, so that they're popped in alphabetical

@@ -28,6 +28,21 @@ pub inline fn with_key<R: Owned>(name: Str, use: fn([u8]) -> R) -> R {
   use(buffer[..size])
 }
 
+// Returns a name's key, to be stored.
+pub inline fn owned_key(name: Str) -> List<u8> {
+  require name.size <= max_name_size
+  claim if fast_keys_hold() { result == key(name) }
+
+  fast_key(name)
+}
+
+fn fast_key(name: Str) -> List<u8> {
+  require name.size <= max_name_size
+  tested claim result == key_of(name)
+
+  with_key(name, key => copy key)
+}
+
 // The extra bytes are for `accents_follow`, and for a store of eight bytes that's partly unused.
 fn room_for_key(name: Str) -> Int { 4 * name.size + 16 }
 

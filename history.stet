@@ -3,11 +3,14 @@
 //
 // No path is stored. A change only ends the stay of the one entry that it's about, however much is
 // under it, and a path is followed a name at a time, as of one moment.
+part proofs/history
+
 import ./folders { Folders, Place }
 import ./known_paths { root }
 import ./language { Language }
-import ./record { Fields, Node, Serial }
+import ./record { Fields, Item, Node, Serial }
 import ./spelling
+import ./tree { Filing, Tree, root_filing }
 
 // A moment, as the number of changes that had been made by then.
 pub type Time = Size
@@ -16,10 +19,19 @@ pub type Time = Size
 // has been moved or renamed. Anything else has been where it is since it was created, and that time
 // is its serial, so it takes no room here. All that came before `earliest` is forgotten.
 pub type History {
-  earliest: Time,
-  now: Time,
+  pub readonly earliest: Time,
+  pub readonly now: Time,
   stays: Map<Spot, List<Stay>>,
   arrivals: Map<Serial, Arrival>,
+  trees: ProofOnly<List<Tree>>,  // The volume as it was at each time.
+}
+  claim @earliest <= @now and @trees.size == @now + 1
+
+History is Equal {
+  fn equals(self, other: History) -> Bool {
+    (@earliest == other.earliest and @now == other.now)
+      and (@stays == other.stays and @arrivals == other.arrivals)
+  }
 }
 
 // A name in one view of a folder, however it's spelled. A folder's number may be reused, but never
@@ -46,8 +58,82 @@ type Sighting = seen(Serial, Size) | none_since(Time)
 // What has become of the last thing that had a path.
 pub type Fate = at(Place) | removed | unknown
 
-pub fn History.new() -> History {
-  History { earliest: 0, now: 0, stays: Map(), arrivals: Map() }
+pub spec fn History.tree_at(self, time: Int) -> Tree {
+  opaque
+  @trees.get(time) else no_tree()
+}
+
+pub spec fn History.today(self) -> Tree { @tree_at(@now) }
+
+// Whether what's stored tells the truth about each tree that hasn't been forgotten.
+pub spec fn History.is_valid(self) -> Bool {
+  opaque
+  spelling.fast_keys_hold()
+    and (every time in @earliest..=@now { @tree_at(time).is_valid() })
+    and @has_serials()
+    and @has_arrivals()
+    and @has_ordered_stays()
+    and @recalls_each_tree()
+}
+
+pub spec fn History.leads_up_to(self, tree: Tree) -> Bool {
+  @is_valid() and identical(@today(), tree)
+}
+
+// Whether it has all of the trees that `before` had.
+pub spec fn History.continues(self, before: History) -> Bool {
+  @earliest == before.earliest
+    and @now >= before.now
+    and every time in 0..=before.now { identical(@tree_at(time), before.tree_at(time)) }
+}
+
+// Whether the only other tree that it has is this one.
+pub spec fn History.adds(self, before: History, tree: Tree) -> Bool {
+  @continues(before) and @now == before.now + 1 and identical(@today(), tree)
+}
+
+// Whether the trees from some time on have nothing that this one doesn't.
+pub spec fn History.is_part_of(self, tree: Tree, start: Int) -> Bool {
+  every time in start..=@now {
+    every filing: Filing { not @tree_at(time).has(filing) or tree.has(filing) }
+  }
+}
+
+pub fn History.new(tree: ProofOnly<Tree>) -> History {
+  claim result.now == 0 and identical(result.today(), tree)
+  claim if spelling.fast_keys_hold()
+      and tree.is_valid()
+      and every filing: Filing { tree.has(filing) == (filing == root_filing()) } {
+    result.is_valid()
+  }
+
+  history = History {
+    earliest: 0,
+    now: 0,
+    stays: Map(),
+    arrivals: Map(),
+    trees: proof_only([tree]),
+  }
+
+  proof if spelling.fast_keys_hold()
+      and tree.is_valid()
+      and every filing: Filing { tree.has(filing) == (filing == root_filing()) } {
+    one_tree_needs_nothing_stored(history)
+  }
+
+  history
+}
+
+// Whether a change to today's tree gives another that's valid, and keeps each thing's serial.
+pub spec fn History.allows(self, lost: Filing?, gained: Filing?, tree: Tree) -> Bool {
+  @is_valid()
+    and tree.is_valid()
+    and tree.differs_by(@today(), lost, gained)
+    and if lost is some(was) {
+      @today().has(was) and if gained is some(now) { holder_in(now) == holder_in(was) }
+    } else {
+      gained is some(now) and now.item.serial == @coming_serial()
+    }
 }
 
 // Returns the serial that a new file or folder has to be given.
@@ -60,27 +146,63 @@ pub fn History.next_serial(self) -> Serial {
 // The same, for claims, which can't suppose that the clock never overflows.
 pub spec fn History.coming_serial(self) -> Serial { min(@now + 1, 1 << 56) }
 
-pub fn History.note_creation(edit self) { @now += 1 }
+// Each of these four is called after a change, with the tree that it left.
+pub fn History.note_creation(edit self, added: ProofOnly<Filing>, tree: ProofOnly<Tree>) {
+  spec was_valid = (old self).allows(none, added, tree)
 
-// Notes that an entry was moved from `source` to `target`, or had its fields replaced.
-pub fn History.note_change(edit self, source: Size, before: Fields, target: Size, after: Fields) {
-  @now += 1
-  holder = holder_of(before.serial, before.node)
-  var times = @arrival_times(holder.serial)
-  for language in Language.all {
-    name = before.name(language)
-    if source == target and spelling.are_same(name, after.name(language)) { continue }
-    spot = spot_of(language, source, name)
-    has_stays = @stays.has(spot)
-    @add_stay(spot, Stay { holder, start: times[Int(language)], end: @now }, has_stays)
-    times[Int(language)] = @now
-  }
+  claim @adds(old self, tree)
+  claim if was_valid { @is_valid() }
 
-  @arrivals[holder.serial] = Arrival { folder: target, name: after.name(:english), times }
+  @tick(tree)
+  proof if was_valid { a_change_is_remembered(old self, self, none, added) }
 }
 
-pub fn History.note_removal(edit self, folder: Size, fields: Fields) {
-  @now += 1
+// A file's first write replaces its entry, and changes no path.
+pub fn History.note_write(edit self, file: ProofOnly<Filing>, node: Node, tree: ProofOnly<Tree>) {
+  spec written = Filing { ..file, item: Item { ..file.item, node } }
+  spec was_valid = (old self).allows(file, written, tree)
+
+  claim @adds(old self, tree)
+  claim if was_valid { @is_valid() }
+
+  @tick(tree)
+  proof if was_valid { a_change_is_remembered(old self, self, file, written) }
+}
+
+// An entry was moved from `source` to `target`, or had its names changed.
+pub fn History.note_change(
+  edit self,
+  source: Size,
+  before: Fields,
+  target: Size,
+  after: Fields,
+  tree: ProofOnly<Tree>,
+) {
+  spec lost = Filing { folder: source, item: before.item() }
+  spec gained = Filing { folder: target, item: after.item() }
+  spec was_valid = (old self).allows(lost, gained, tree)
+
+  claim @adds(old self, tree)
+  claim if was_valid { @is_valid() }
+
+  @tick(tree)
+  times = [
+    @change_spot(:english, source, before, target, after),
+    @change_spot(:french, source, before, target, after),
+  ]
+
+  @arrivals[before.serial] = Arrival { folder: target, name: after.name(:english), times }
+  proof if was_valid { a_change_is_remembered(old self, self, lost, gained) }
+}
+
+pub fn History.note_removal(edit self, folder: Size, fields: Fields, tree: ProofOnly<Tree>) {
+  spec lost = Filing { folder, item: fields.item() }
+  spec was_valid = (old self).allows(lost, none, tree)
+
+  claim @adds(old self, tree)
+  claim if was_valid { @is_valid() }
+
+  @tick(tree)
   holder = holder_of(fields.serial, fields.node)
   english = spot_of(:english, folder, fields.name(:english))
   french = spot_of(:french, folder, fields.name(:french))
@@ -90,24 +212,74 @@ pub fn History.note_removal(edit self, folder: Size, fields: Fields) {
   times = @arrivals.swap_remove(holder.serial)?.times else [holder.serial; 2]
   @add_stay(english, Stay { holder, start: times[0], end: @now }, has_stays[0])
   @add_stay(french, Stay { holder, start: times[1], end: @now }, has_stays[1])
+  proof if was_valid { a_change_is_remembered(old self, self, lost, none) }
 }
 
 // The clock runs on, since serials come from it.
 pub fn History.forget(edit self) {
+  claim @earliest == @now and identical(@today(), (old self).today())
+  claim if (old self).is_valid() { @is_valid() }
+
   @earliest = @now
   @stays = Map()
   @arrivals = Map()
+  proof if (old self).is_valid() { one_tree_needs_nothing_stored(self) }
+}
+
+inline fn History.tick(edit self, tree: ProofOnly<Tree>) {
+  claim @adds(old self, tree)
+
+  @now += 1
+  @trees = proof_only(@trees + [tree])
+}
+
+// Ends an entry's stay if its spot has changed, and returns when it got the one that it has now.
+inline fn History.change_spot(
+  edit self,
+  language: Language,
+  source: Size,
+  before: Fields,
+  target: Size,
+  after: Fields,
+) -> Time {
+  spec lost = Filing { folder: source, item: before.item() }
+  spec gained = Filing { folder: target, item: after.item() }
+  spec was = site_of(lost, language)
+  spec start = (old self).since(before.serial, language)
+  spec stay = Stay { holder: holder_in(lost), start, end: old @now }
+
+  claim if spelling.shortcuts_hold() and spelling.fast_keys_hold() {
+    if site_of(gained, language) == was {
+      result == start and identical(@stays, old @stays)
+    } else {
+      result == @now and has_one_more(@stays, old @stays, was, stay)
+    }
+  }
+
+  (name, since) = (before.name(language), @arrival_time(before.serial, language))
+  if source == target and spelling.are_same(name, after.name(language)) { return since }
+  spot = spot_of(language, source, name)
+  has_stays = @stays.has(spot)
+  holder = holder_of(before.serial, before.node)
+  @add_stay(spot, Stay { holder, start: since, end: @now }, has_stays)
+  @now
 }
 
 // Most spots only ever have one stay, and pushing onto an empty list would make room for more.
 inline fn History.add_stay(edit self, take spot: Spot, stay: Stay, has_stays: Bool) {
   proved require has_stays == @stays.has(spot)
+  claim has_one_more(@stays, old @stays, (old spot).site(), stay)
+  claim every other: Spot {
+    other == old spot or @stays.has(other) == (old @stays).has(other)
+  }
 
   if has_stays { @stays[spot].push(stay) } else { @stays.put(spot, [stay]) }
 }
 
-fn History.arrival_times(self, serial: Serial) -> [Time; 2] {
-  @arrivals.get(serial)?.times else [serial; 2]
+fn History.arrival_time(self, serial: Serial, language: Language) -> Time {
+  claim result == @since(serial, language)
+
+  if @arrivals.get(serial) is some(arrival) { arrival.times[Int(language)] } else { serial }
 }
 
 // Finds the last thing that had a path, which has to be well formed and not the root's.
@@ -154,7 +326,7 @@ fn History.tenure_at(
   if name.size > spelling.max_name_size { return Tenure { holder: none, since: 0 } }
   if folders.find(folder, language, name) is some(place) {
     record = folders.record(place)
-    since = @arrival_times(record.serial())[Int(language)]
+    since = @arrival_time(record.serial(), language)
     if since <= time {
       return Tenure { holder: holder_of(record.serial(), record.node()), since }
     }
@@ -199,8 +371,12 @@ fn History.fate_of(
 
 fn spot_of(language: Language, folder: Size, name: Str) -> Spot {
   require name.size <= spelling.max_name_size
+  claim result.language == language
+  claim if spelling.fast_keys_hold() {
+    result.site() == Site { language, folder, key: spelling.key(name) }
+  }
 
-  Spot { language, folder, key: spelling.with_key(name, key => copy key) }
+  Spot { language, folder, key: spelling.owned_key(name) }
 }
 
 fn holder_of(serial: Serial, node: Node) -> Holder {

@@ -90,6 +90,14 @@ pub spec fn shortcuts_hold() -> Bool {
   }
 }
 
+// What the proofs about old paths suppose as well: `fast_key` keeps its tested claim.
+pub spec fn fast_keys_hold() -> Bool {
+  opaque
+  every name: Str {
+    if name.size <= max_name_size and fast_key(name) returns bytes { bytes == key(name) }
+  }
+}
+
 pub spec fn first_byte(bytes: [u8]) -> u8 { bytes.first() else 0 }
 
 pub spec fn order(a: [u8], b: [u8]) -> Int {

@@ -6,7 +6,7 @@ part proofs/tree
 import ./group { Group }
 import ./known_paths { root }
 import ./language { Language }
-import ./record { Item, Node, group_size }
+import ./record { Item, Node, Serial, group_size }
 import ./spelling
 
 pub spec data Filing { folder: Size, item: Item }
@@ -31,6 +31,10 @@ pub spec fn Tree.has(self, filing: Filing) -> Bool {
   opaque
   @groups.get(filing.folder / group_size) is some(group)
     and group.holds(filing.folder % group_size, filing.item)
+}
+
+pub spec fn Tree.has_serial(self, serial: Serial) -> Bool {
+  any filing: Filing { @has(filing) and filing.item.serial == serial }
 }
 
 pub spec fn Tree.filing_of(self, folder: Size) -> Filing? { @own_filings.get(folder) else none }
