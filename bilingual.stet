@@ -18,7 +18,7 @@ import ./known_paths { root }
 import ./language as languages
 import ./pool { Pool }
 import ./problem
-import ./record { Fields, Item, Node, Record }
+import ./record { Fields, Item, Node, Record, Serial }
 import ./scanning
 import ./spelling { Name, is_allowed }
 import ./tree { Filing, Tree, is_named, is_well_formed, last_name, root_filing }
@@ -37,7 +37,7 @@ pub type Volume { folders: Folders, files: Pool<List<u8>>, history: History }
   claim if spelling.shortcuts_hold() and spelling.fast_keys_hold() { @remembers() }
 
   // Nothing is forgotten in any other way.
-  claim every pub method except [forget_old_paths] { @history.continues(old @history) }
+  claim every pub method except [forget_old_paths] { @comes_after(old self) }
 
   // So the history has no tree that a caller couldn't have seen.
   claim every pub method except [create_folders] { @history.now <= old @history.now + 1 }
@@ -66,6 +66,11 @@ spec fn Volume.is_valid(self) -> Bool { @folders.is_valid() and are_stored(@tree
 
 spec fn Volume.remembers(self) -> Bool { @history.leads_up_to(@tree()) }
 
+// Whether this is the same volume at a later time, with no old path forgotten in between.
+internal spec fn Volume.comes_after(self, earlier: Volume) -> Bool {
+  @history.continues(earlier.history)
+}
+
 // The item that creating something would add.
 spec fn Volume.next_item(self, node: Node, language: Language, name: [u8], other: [u8]) -> Item {
   Item.new(@history.coming_serial(), node, language, name, other)
@@ -83,6 +88,7 @@ spec fn Volume.keeps_contents(self, before: Volume, changed: Filing) -> Bool {
 }
 
 pub fn Volume.new() -> Volume {
+  claim result.history.now == 0
   claim every filing: Filing {
     if result.is_valid() { result.tree().has(filing) == (filing == root_filing()) }
   }
@@ -549,7 +555,51 @@ pub fn Volume.spell(self, language: Language, path: Str) -> Text fails Problem {
 // today, as the volume spells it. It's refused as `removed` if that thing is gone, even if an
 // earlier holder isn't, and as `missing` if nothing ever had the path.
 pub fn Volume.follow(self, language: Language, path: Str) -> Text fails Problem {
-  if @locate(language, path) is some(place) { return @path_to(place, language) }
+  spec is_ready = @is_valid() and @remembers()
+
+  claim if is_ready and not is_path(path) { fails :bad_path(_) }
+  claim if is_ready and is_path(path) {
+    if @history.had_nothing(language, path, @history.earliest, @history.now) {
+      fails :missing(path)
+    } else {
+      succeeds or fails :removed(path)
+    }
+  }
+
+  claim every serial: Serial {
+    if is_ready and @history.had_last(language, path, serial) {
+      if @tree().has_serial(serial) {
+        succeeds and @tree().is_path_of(language, serial, result)
+      } else {
+        fails :removed(path)
+      }
+    }
+  }
+
+  claim every filing: Filing {
+    if @is_valid() and @tree().finds(language, path, filing) {
+      succeeds and result == @tree().path_of(language, filing)
+    }
+  }
+
+  // It never leads to something that didn't have the path.
+  claim if is_ready and succeeds {
+    any serial: Serial {
+      @history.had_last(language, path, serial) and @tree().is_path_of(language, serial, result)
+    }
+  }
+
+  proof if is_ready { history.a_path_has_one_last_holder(@history, language, path) }
+  if @locate(language, path) is some(place) {
+    proof if is_ready {
+      tree.a_path_finds_one_filing(@tree(), language, path, @folders.filing(place))
+      prove @history.had(@history.now, language, path, @folders.filing(place).item.serial)
+      prove @history.had_last(language, path, @folders.filing(place).item.serial)
+    }
+
+    return @path_to(place, language)
+  }
+
   match @history.follow(@folders, language, path) {
     :at(place) => @path_to(place, language)
     :removed => fail :removed(path)
@@ -808,6 +858,7 @@ fn Volume.push_entries(
 
 inline fn Volume.locate(self, language: Language, path: Str) -> Place? fails Problem {
   claim never fails :clash(_, _)
+  claim if fails { fails :bad_path(_) }
   claim if @is_valid() { fails == not is_path(path) }
   claim if @is_valid() and succeeds { @is_answer(language, path, result) }
 

@@ -10,7 +10,7 @@ import ./known_paths { root }
 import ./language { Language }
 import ./record { Fields, Item, Node, Serial }
 import ./spelling
-import ./tree { Filing, Tree, root_filing }
+import ./tree { Filing, Tree, is_well_formed, last_name, root_filing }
 
 // A moment, as the number of changes that had been made by then.
 pub type Time = Size
@@ -51,6 +51,8 @@ data Arrival { folder: Size, name: Text, times: [Time; 2] }
 // What had a spot at some moment, and how far back that had been so.
 data Tenure { holder: Holder?, since: Time }
 
+const vacant = Tenure { holder: none, since: 0 }
+
 // What had a path at some moment and the folder that it was in, or else a time since which nothing
 // had.
 type Sighting = seen(Serial, Size) | none_since(Time)
@@ -80,6 +82,10 @@ pub spec fn History.leads_up_to(self, tree: Tree) -> Bool {
   @is_valid() and identical(@today(), tree)
 }
 
+pub spec fn History.describes(self, folders: Folders) -> Bool {
+  folders.is_a_tree() and @leads_up_to(folders.tree())
+}
+
 // Whether it has all of the trees that `before` had.
 pub spec fn History.continues(self, before: History) -> Bool {
   @earliest == before.earliest
@@ -96,6 +102,31 @@ pub spec fn History.adds(self, before: History, tree: Tree) -> Bool {
 pub spec fn History.is_part_of(self, tree: Tree, start: Int) -> Bool {
   every time in start..=@now {
     every filing: Filing { not @tree_at(time).has(filing) or tree.has(filing) }
+  }
+}
+
+// Whether the thing with this serial had a path at this time, in any spelling.
+pub spec fn History.had(self, time: Int, language: Language, path: [u8], serial: Serial) -> Bool {
+  any filing: Filing {
+    @tree_at(time).finds(language, path, filing) and filing.item.serial == serial
+  }
+}
+
+// Whether nothing had a path at any time from `first` to `last`.
+pub spec fn History.had_nothing(
+  self,
+  language: Language,
+  path: [u8],
+  first: Int,
+  last: Int,
+) -> Bool {
+  every time in first..=last { @tree_at(time).finds_nothing(language, path) }
+}
+
+// Whether the thing with this serial has had a path, and nothing else has had it since.
+pub spec fn History.had_last(self, language: Language, path: [u8], serial: Serial) -> Bool {
+  any time in @earliest..=@now {
+    @had(time, language, path, serial) and @had_nothing(language, path, time + 1, @now)
   }
 }
 
@@ -282,17 +313,40 @@ fn History.arrival_time(self, serial: Serial, language: Language) -> Time {
   if @arrivals.get(serial) is some(arrival) { arrival.times[Int(language)] } else { serial }
 }
 
-// Finds the last thing that had a path, which has to be well formed and not the root's.
+// Finds the last thing that had a path, which has to be well formed.
 //
 // It looks at today first. Each miss says how far back the same would happen, so it only looks
 // again at a moment when one of the path's names stood for something else.
 pub fn History.follow(self, folders: Folders, language: Language, path: Str) -> Fate {
+  spec is_ready = @describes(folders) and is_well_formed(path)
+
+  claim if is_ready {
+    match result {
+      :at(place) => folders.has_at(place)
+        and @today().has(folders.filing(place))
+        and @had_last(language, path, folders.filing(place).item.serial)
+      :removed => any serial: Serial {
+        @had_last(language, path, serial) and not @today().has_serial(serial)
+      }
+      :unknown => @had_nothing(language, path, @earliest, @now)
+    }
+  }
+
   var time = @now
   loop {
+    invariant @earliest <= time <= @now
+    invariant if is_ready { @had_nothing(language, path, time + 1, @now) }
+    decreases time
+
     match @look_at(folders, language, path, time) {
       :seen(serial, folder) => {
         (_, some(name)) = path.cut_last('/') else panic("a path has a slash")
-        return @fate_of(folders, language, serial, folder, name)
+        prove name == last_name(path)
+        prove if is_ready {
+          @had(time, language, path, serial) and @had_last(language, path, serial)
+        }
+
+        return @fate_of(folders, language, serial, folder, name, proof_only(time))
       }
       :none_since(since) => {
         if since <= @earliest { return :unknown }
@@ -303,11 +357,43 @@ pub fn History.follow(self, folders: Folders, language: Language, path: Str) -> 
 }
 
 fn History.look_at(self, folders: Folders, language: Language, path: Str, time: Time) -> Sighting {
+  spec is_ready = @describes(folders) and is_well_formed(path)
+
+  proved require @earliest <= time <= @now
+  claim if result is :none_since(since) {
+    since <= time and if is_ready { @had_nothing(language, path, max(since, @earliest), time) }
+  }
+
+  claim if is_ready and result is :seen(serial, folder) {
+    @had(time, language, path, serial) and @had_in(time, language, folder, last_name(path), serial)
+  }
+
   var folder = root, start = 0, since: Time = 0
   loop {
+    invariant since <= time
+    invariant if is_ready {
+      0 <= start < path.size
+        and path[start] == '/'
+        and @led_to(language, path[..start], folder, max(since, @earliest), time)
+    }
+
     end = start + 1 + path[start + 1..].find_or_end('/')
     tenure = @tenure_at(folders, language, folder, path[start + 1..end], time)
     since = max(since, tenure.since)
+    proof if is_ready {
+      a_tenure_takes_a_step(
+        self,
+        language,
+        path,
+        start,
+        end,
+        folder,
+        tenure.holder,
+        max(since, @earliest),
+        time,
+      )
+    }
+
     holder = tenure.holder else return :none_since(since)
     if end == path.size { return :seen(holder.serial, folder) }
     folder = holder.number else return :none_since(since)
@@ -323,22 +409,56 @@ fn History.tenure_at(
   name: Str,
   time: Time,
 ) -> Tenure {
-  if name.size > spelling.max_name_size { return Tenure { holder: none, since: 0 } }
-  if folders.find(folder, language, name) is some(place) {
-    record = folders.record(place)
-    since = @arrival_time(record.serial(), language)
-    if since <= time {
-      return Tenure { holder: holder_of(record.serial(), record.node()), since }
+  spec is_ready = @describes(folders)
+  spec site = Site { language, folder, key: spelling.key(name) }
+
+  proved require @earliest <= time <= @now
+  claim result.since <= time
+  claim if name.size > spelling.max_name_size {
+    result.holder is none
+  } else {
+    if is_ready {
+      @was_held_by(site, result.holder, max(result.since, @earliest), time)
     }
   }
 
-  stays = @stays.get(spot_of(language, folder, name)) else return Tenure { holder: none, since: 0 }
-  tenure_in(stays, time)
+  if name.size > spelling.max_name_size { return vacant }
+  found = folders.find(folder, language, name)
+  proof if is_ready {
+    a_search_finds_the_holder(folders, language, folder, name, found)
+  }
+
+  if found is some(place) {
+    record = folders.record(place)
+    holder = holder_of(record.serial(), record.node())
+    since = @arrival_time(holder.serial, language)
+    if since <= time {
+      proof if is_ready { a_holder_has_held_since_it_arrived(self, site, holder, time) }
+      return Tenure { holder, since }
+    }
+  }
+
+  spot = spot_of(language, folder, name)
+  tenure = if @stays.get(spot) is some(stays) { tenure_in(stays, time) } else { vacant }
+  proof if is_ready {
+    prove stays_at(@stays, site) == (@stays.get(spot) else [])
+    prove @has_ordered_stays() and @is_ordered_at(site)
+    prove are_in_order(stays_at(@stays, site), @now)
+    prove tenure.is_told_by(stays_at(@stays, site), time)
+    the_stays_tell_the_rest(self, site, tenure, time)
+  }
+
+  tenure
 }
 
 fn tenure_in(stays: [Stay], time: Time) -> Tenure {
+  claim result.since <= time
+  claim every end: Time {
+    if are_in_order(stays, end) { result.is_told_by(stays, time) }
+  }
+
   begun = stays.partition_point(stay => stay.start <= time)
-  if begun == 0 { return Tenure { holder: none, since: 0 } }
+  if begun == 0 { return vacant }
   last = stays[begun - 1]
   if time < last.end {
     Tenure { holder: last.holder, since: last.start }
@@ -347,7 +467,7 @@ fn tenure_in(stays: [Stay], time: Time) -> Tenure {
   }
 }
 
-// Finds something that once had this name in this folder.
+// Finds something that had this name in this folder at some time.
 fn History.fate_of(
   self,
   folders: Folders,
@@ -355,18 +475,40 @@ fn History.fate_of(
   serial: Serial,
   folder: Size,
   name: Str,
+  time: ProofOnly<Time>,
 ) -> Fate {
+  spec is_ready = @describes(folders)
+    and @earliest <= time <= @now
+    and @had_in(time, language, folder, name, serial)
+
+  claim result is not :unknown
+  claim if is_ready and result is :at(place) {
+    folders.has_at(place)
+      and @today().has(folders.filing(place))
+      and folders.filing(place).item.serial == serial
+  }
+
+  claim if is_ready and result is :removed { not @today().has_serial(serial) }
+
   found = if @arrivals.get(serial) is some(arrival) {
     folders.find(arrival.folder, :english, arrival.name)
   } else {
     folders.find(folder, language, name)
   }
 
-  if found is some(place) and folders.record(place).serial() == serial {
-    :at(place)
-  } else {
-    :removed
+  prove every filing: Filing {
+    if is_ready and @today().has(filing) and filing.item.serial == serial {
+      found is some(place) and folders.filing(place) == filing
+    }
+  } by {
+    a_survivor_is_where_it_was_or_arrived(self, time, language, folder, name, filing)
+    if found is some(place) {
+      tree.no_two_filings_clash(@today(), filing, folders.filing(place))
+    }
   }
+
+  place = found else return :removed
+  if folders.record(place).serial() == serial { :at(place) } else { :removed }
 }
 
 fn spot_of(language: Language, folder: Size, name: Str) -> Spot {

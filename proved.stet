@@ -3,7 +3,7 @@
 // Each function makes some calls, and claims what comes of them. Nothing imports this file.
 import ./bilingual { Entry, Language, Problem, Volume, items_of }
 import ./record { Item }
-import ./spelling { key_of, shortcuts_hold }
+import ./spelling { fast_keys_hold, key_of, shortcuts_hold }
 import ./tree { Filing, is_named }
 
 // A path translates back to the original.
@@ -128,6 +128,25 @@ pub proof fn a_change_leaves_other_paths_alone(
 
     tree.a_filings_path_finds_it(after.tree(), language, other)
   }
+}
+
+// A path that was once seen leads somewhere, or tells of a removal, whatever has been done since.
+pub fn keeps_a_link(earlier: Volume, later: Volume, language: Language, path: Str) -> Bool {
+  claim if shortcuts_hold() and fast_keys_hold() and later.comes_after(earlier) {
+    succeeds and result
+  }
+
+  if (earlier.lookup(language, path) catch _ { none }) is none { return true }
+  _ = later.follow(language, path) catch :removed(_) { return true }
+  true
+}
+
+// Following a path that something has today gives that path, as the volume spells it.
+pub fn follows_a_live_path_to_itself(volume: Volume, language: Language, path: Str) -> Bool {
+  claim if shortcuts_hold() and fast_keys_hold() { succeeds and result }
+
+  spelled = volume.spell(language, path) catch _ { return true }
+  volume.follow(language, path) == spelled
 }
 
 // Returns the other language's path for what's at this one.

@@ -139,6 +139,13 @@ pub spec fn Tree.path_of(self, language: Language, filing: Filing) -> [u8] {
   }
 }
 
+// Whether this is the path of the thing that has this serial.
+pub spec fn Tree.is_path_of(self, language: Language, serial: Serial, path: [u8]) -> Bool {
+  any filing: Filing {
+    @has(filing) and filing.item.serial == serial and @path_of(language, filing) == path
+  }
+}
+
 // Whether this is what's at a path, however its names are spelled.
 pub spec fn Tree.finds(self, language: Language, path: [u8], filing: Filing) -> Bool {
   if path == "/" {

@@ -361,3 +361,280 @@ proof fn a_site_follows_a_change(
     a_holder_follows_a_change(before, after, lost, gained, site, holder)
   }
 }
+
+// Whether this is what a site had at each time from `first` to `last`.
+spec fn History.was_held_by(self, site: Site, holder: Holder?, first: Int, last: Int) -> Bool {
+  opaque
+  every time in first..=last {
+    every each: Holder { holds(@tree_at(time), site, each) == (holder == each) }
+  }
+}
+
+spec fn History.led_to(
+  self,
+  language: Language,
+  path: [u8],
+  folder: Size,
+  first: Int,
+  last: Int,
+) -> Bool {
+  every time in first..=last { @tree_at(time).leads_to_folder(language, path, folder) }
+}
+
+spec fn History.had_in(
+  self,
+  time: Int,
+  language: Language,
+  folder: Size,
+  name: [u8],
+  serial: Serial,
+) -> Bool {
+  any filing: Filing {
+    @tree_at(time).has(filing)
+      and filing.goes_by(folder, language, name)
+      and filing.item.serial == serial
+  }
+}
+
+spec fn Tenure.is_told_by(self, stays: [Stay], last: Time) -> Bool {
+  every time in @since..=last {
+    every each: Holder { has_stayed(stays, each, time) == (@holder == each) }
+  }
+}
+
+proof fn a_search_finds_the_holder(
+  folders: Folders,
+  language: Language,
+  folder: Size,
+  name: [u8],
+  found: Place?,
+) {
+  spec site = Site { language, folder, key: spelling.key(name) }
+
+  require folders.is_a_tree(), folders.is_answer(folder, language, name, found)
+  require name.size <= spelling.max_name_size
+
+  claim every holder: Holder {
+    holds(folders.tree(), site, holder)
+      == (found is some(place) and holder == holder_in(folders.filing(place)))
+  } by {
+    if found is some(place) {
+      prove holds(folders.tree(), site, holder_in(folders.filing(place)))
+      if holds(folders.tree(), site, holder) {
+        a_site_has_one_holder(folders.tree(), site, holder, holder_in(folders.filing(place)))
+      }
+    }
+  }
+}
+
+proof fn a_holder_has_held_since_it_arrived(
+  history: History,
+  site: Site,
+  holder: Holder,
+  last: Time,
+) {
+  spec first = max(history.since(holder.serial, site.language), history.earliest)
+
+  require history.is_valid(), holds(history.today(), site, holder), last <= history.now
+
+  claim history.was_held_by(site, holder, first, last)
+
+  prove history.recalls_each_tree()
+  prove every time in first..=last {
+    every each: Holder { holds(history.tree_at(time), site, each) == (holder == each) }
+  } by {
+    prove history.recalls(time, site, holder)
+    if holds(history.tree_at(time), site, each) {
+      a_site_has_one_holder(history.tree_at(time), site, holder, each)
+    }
+  }
+}
+
+proof fn the_stays_tell_the_rest(history: History, site: Site, tenure: Tenure, last: Time) {
+  spec first = max(tenure.since, history.earliest)
+
+  require history.is_valid(),
+    tenure.is_told_by(stays_at(history.stays, site), last),
+    last <= history.now
+  require every holder: Holder {
+    not holds(history.today(), site, holder) or history.since(holder.serial, site.language) > last
+  }
+
+  claim history.was_held_by(site, tenure.holder, first, last)
+
+  prove history.recalls_each_tree()
+  prove every time in first..=last {
+    every each: Holder {
+      holds(history.tree_at(time), site, each) == (tenure.holder == each)
+    }
+  } by {
+    prove history.recalls(time, site, each)
+  }
+}
+
+// Whether this is what comes of a path whose name between `start` and `end` has this holder.
+spec fn is_step(
+  volume: Tree,
+  language: Language,
+  path: [u8],
+  end: Int,
+  folder: Size,
+  holder: Holder?,
+) -> Bool {
+  given = holder else return volume.finds_nothing(language, path)
+  if end == path.size {
+    any filing: Filing {
+      volume.finds(language, path, filing)
+        and volume.has(filing)
+        and filing.goes_by(folder, language, last_name(path))
+        and filing.item.serial == given.serial
+    }
+  } else if given.number is some(number) {
+    volume.leads_to_folder(language, path[..end], number)
+  } else {
+    volume.finds_nothing(language, path)
+  }
+}
+
+spec fn is_name_at(path: [u8], start: Int, end: Int) -> Bool {
+  0 <= start < end <= path.size
+    and is_well_formed(path)
+    and path[start] == '/'
+    and not path[start + 1..end].has('/')
+    and (end == path.size or path[end] == '/')
+}
+
+proof fn a_holder_takes_a_step(
+  volume: Tree,
+  language: Language,
+  path: [u8],
+  start: Int,
+  end: Int,
+  folder: Size,
+  holder: Holder?,
+) {
+  spec name = path[start + 1..end]
+  spec site = Site { language, folder, key: spelling.key(name) }
+
+  require is_name_at(path, start, end)
+  require volume.is_valid(), volume.leads_to_folder(language, path[..start], folder)
+  require if name.size > spelling.max_name_size {
+    holder is none
+  } else {
+    every each: Holder { holds(volume, site, each) == (holder == each) }
+  }
+
+  claim is_step(volume, language, path, end, folder, holder)
+
+  prove path != "/" and path[..end] == path[..start] + "/" + name
+  tree.a_name_makes_a_path(path[..start], name)
+  tree.the_last_name_decides(volume, language, path[..start], name, folder)
+  if holder is some(given) {
+    prove holds(volume, site, given)
+    prove every filing: Filing {
+      if volume.has(filing) and is_held_by(filing, site, given) {
+        is_step(volume, language, path, end, folder, holder)
+      }
+    } by {
+      prove volume.leads_to(language, path[..end], filing) and volume.is_in_order(filing)
+      if end < path.size and given.number is none {
+        tree.a_dead_end_is_final(volume, language, path, end, filing)
+      }
+    }
+  } else {
+    prove every filing: Filing {
+      if volume.has(filing) and filing.goes_by(folder, language, name) { false }
+    } by {
+      prove holds(volume, site, holder_in(filing))
+    }
+
+    if end < path.size { tree.a_dead_end_is_final(volume, language, path, end, none) }
+  }
+}
+
+proof fn a_tenure_takes_a_step(
+  history: History,
+  language: Language,
+  path: [u8],
+  start: Int,
+  end: Int,
+  folder: Size,
+  holder: Holder?,
+  first: Int,
+  last: Int,
+) {
+  spec name = path[start + 1..end]
+  spec site = Site { language, folder, key: spelling.key(name) }
+
+  require is_name_at(path, start, end), history.is_valid()
+  require history.earliest <= first, last <= history.now
+  require history.led_to(language, path[..start], folder, first, last)
+  require if name.size > spelling.max_name_size {
+    holder is none
+  } else {
+    history.was_held_by(site, holder, first, last)
+  }
+
+  claim every time in first..=last {
+    is_step(history.tree_at(time), language, path, end, folder, holder)
+  } by {
+    a_holder_takes_a_step(history.tree_at(time), language, path, start, end, folder, holder)
+  }
+}
+
+proof fn a_survivor_is_where_it_was_or_arrived(
+  history: History,
+  time: Time,
+  language: Language,
+  folder: Size,
+  name: [u8],
+  filing: Filing,
+) {
+  spec serial = filing.item.serial
+  spec site = Site { language, folder, key: spelling.key(name) }
+
+  require history.is_valid(), history.earliest <= time <= history.now
+  require history.had_in(time, language, folder, name, serial), history.today().has(filing)
+
+  claim history.today().is_valid()
+  claim if history.arrivals.get(serial) is some(arrival) {
+    filing.goes_by(arrival.folder, :english, arrival.name)
+  } else {
+    filing.goes_by(folder, language, name)
+  }
+
+  prove history.today().is_valid() and history.today().is_in_order(filing)
+  prove history.has_arrivals() and history.has_serials() and history.recalls_each_tree()
+  prove every was: Filing {
+    if history.tree_at(time).has(was)
+        and was.goes_by(folder, language, name)
+        and was.item.serial == serial {
+      history.arrivals.has(serial) or filing.goes_by(folder, language, name)
+    }
+  } by {
+    prove holds(history.tree_at(time), site, holder_in(was))
+    prove history.recalls(time, site, holder_in(was))
+    if has_stayed(stays_at(history.stays, site), holder_in(was), time) {
+      prove history.is_traced(serial)
+    }
+  }
+}
+
+pub proof fn a_path_has_one_last_holder(history: History, language: Language, path: [u8]) {
+  require history.is_valid()
+  claim every a: Serial {
+    every b: Serial {
+      if history.had_last(language, path, a) and history.had_last(language, path, b) { a == b }
+    }
+  }
+
+  prove every time in history.earliest..=history.now {
+    every filing: Filing {
+      if history.tree_at(time).finds(language, path, filing) {
+        history.tree_at(time).finds_only(language, path, filing)
+      }
+    }
+  } by {
+    tree.a_path_finds_one_filing(history.tree_at(time), language, path, filing)
+  }
+}
