@@ -225,9 +225,6 @@ pub fn Volume.create_folders(edit self, language: Language, path: Str, translati
         and @tree().only_adds_folders_to((old self).tree())
     }
 
-    invariant @history.continues(old @history)
-    invariant if (old self).is_valid() { @history.is_part_of(@tree(), old @history.now + 1) }
-
     folder = @add_folder(folder, language, names[i], others.get(i)) catch _ {
       prove not (old self).is_valid()  // So the panic is never reached.
       panic("nothing clashes in a folder that was just made")
@@ -594,7 +591,6 @@ pub fn Volume.follow(self, language: Language, path: Str) -> Text fails Problem 
     proof if is_ready {
       tree.a_path_finds_one_filing(@tree(), language, path, @folders.filing(place))
       prove @history.had(@history.now, language, path, @folders.filing(place).item.serial)
-      prove @history.had_last(language, path, @folders.filing(place).item.serial)
     }
 
     return @path_to(place, language)
@@ -786,10 +782,6 @@ fn Volume.move_entry(edit self, place: Place, target: Size) fails Problem {
   fields = Record { text }.fields()
   @folders.move(place, target) catch clash { fail problem_of(clash) }
   prove if (old self).is_valid() { @is_valid() and fields.item() == subject.item }
-  prove if (old self).is_valid() and (old self).remembers() {
-    @history.allows(subject, moved, @tree())
-  }
-
   @history.note_change(place.folder, fields, target, fields, proof_only(@folders.tree()))
 }
 
@@ -827,10 +819,6 @@ fn Volume.set_name(edit self, place: Place, language: Language, name: Name?) fai
 
   @folders.replace(place, fields) catch clash { fail problem_of(clash) }
   prove if (old self).is_valid() { @is_valid() and current.item() == subject.item }
-  prove if (old self).is_valid() and (old self).remembers() {
-    @history.allows(subject, renamed, @tree())
-  }
-
   @history.note_change(place.folder, current, place.folder, fields, proof_only(@folders.tree()))
 }
 

@@ -15,9 +15,10 @@ import ./tree { Filing, Tree, is_well_formed, last_name, root_filing }
 // A moment, as the number of changes that had been made by then.
 pub type Time = Size
 
-// `stays` has those that have ended, oldest first. `arrivals` has each thing that still exists and
-// has been moved or renamed. Anything else has been where it is since it was created, and that time
-// is its serial, so it takes no room here. All that came before `earliest` is forgotten.
+// All that came before `earliest` is forgotten. `stays` has those that have ended since, oldest
+// first, and `arrivals` each thing that has been moved or renamed since and still exists. Anything
+// else counts as having had its spot since it was created. That time is its serial, so it takes no
+// room here.
 pub type History {
   pub readonly earliest: Time,
   pub readonly now: Time,
@@ -334,18 +335,12 @@ pub fn History.follow(self, folders: Folders, language: Language, path: Str) -> 
 
   var time = @now
   loop {
-    invariant @earliest <= time <= @now
     invariant if is_ready { @had_nothing(language, path, time + 1, @now) }
     decreases time
 
     match @look_at(folders, language, path, time) {
       :seen(serial, folder) => {
         (_, some(name)) = path.cut_last('/') else panic("a path has a slash")
-        prove name == last_name(path)
-        prove if is_ready {
-          @had(time, language, path, serial) and @had_last(language, path, serial)
-        }
-
         return @fate_of(folders, language, serial, folder, name, proof_only(time))
       }
       :none_since(since) => {
@@ -441,7 +436,6 @@ fn History.tenure_at(
   spot = spot_of(language, folder, name)
   tenure = if @stays.get(spot) is some(stays) { tenure_in(stays, time) } else { vacant }
   proof if is_ready {
-    prove stays_at(@stays, site) == (@stays.get(spot) else [])
     prove @has_ordered_stays() and @is_ordered_at(site)
     prove are_in_order(stays_at(@stays, site), @now)
     prove tenure.is_told_by(stays_at(@stays, site), time)

@@ -150,7 +150,6 @@ proof fn a_change_is_accounted_for(
 
   if lost is some(was) { prove before.tree().is_in_order(was) }
   tree.an_allowed_change_keeps_a_tree(before.tree(), after.tree(), lost, gained)
-  prove are_housed(after.tree(), after.homes)
   prove every folder: Size {
     if folder != tree.number_of(lost) { is_fresh(after.known, after.tree(), folder) }
   }

@@ -134,19 +134,6 @@ proof fn one_tree_needs_nothing_stored(history: History) {
   require spelling.fast_keys_hold(), history.today().is_valid(), history.has_serials()
   require history.earliest == history.now, history.stays.is_empty(), history.arrivals.is_empty()
   claim history.is_valid()
-
-  prove every site: Site { stays_at(history.stays, site).is_empty() }
-  prove every site: Site {
-    every holder: Holder {
-      if holds(history.today(), site, holder) {
-        history.since(holder.serial, site.language) <= history.now
-      }
-    }
-  }
-
-  prove history.has_arrivals()
-  prove history.has_ordered_stays()
-  prove history.recalls_each_tree()
 }
 
 proof fn a_site_has_one_holder(volume: Tree, site: Site, a: Holder, b: Holder) {
@@ -215,9 +202,6 @@ proof fn a_change_is_remembered(before: History, after: History, lost: Filing?, 
   require has_noted(before, after, lost, gained)
   claim after.is_valid()
 
-  prove before.today().is_valid() and before.has_serials() and before.has_arrivals()
-  prove after.has_serials()
-
   arrivals_follow_a_change(before, after, lost, gained)
   prove every site: Site {
     after.is_ordered_at(site) and every time in after.earliest..=after.now {
@@ -232,13 +216,8 @@ proof fn arrivals_follow_a_change(before: History, after: History, lost: Filing?
   require has_noted(before, after, lost, gained)
   claim after.has_arrivals()
 
-  prove before.has_serials() and before.has_arrivals()
   prove every serial: Serial {
     if before.is_traced(serial) { after.is_traced(serial) }
-  }
-
-  prove every site: Site {
-    if lost is some(was) and leaves(lost, gained, site) { after.is_traced(was.item.serial) }
   }
 }
 
@@ -268,20 +247,6 @@ proof fn a_change_moves_one_holder(
   }
 }
 
-proof fn one_more_stay(stays: [Stay], stay: Stay) {
-  claim every holder: Holder {
-    every time: Int {
-      has_stayed(stays + [stay], holder, time)
-        == (has_stayed(stays, holder, time)
-          or (stay.holder == holder and stay.start <= time < stay.end))
-    }
-  }
-
-  claim if are_in_order(stays, stay.start) and stay.start <= stay.end {
-    are_in_order(stays + [stay], stay.end)
-  }
-}
-
 // What a change does to one holder of one site.
 proof fn a_holder_follows_a_change(
   before: History,
@@ -308,15 +273,8 @@ proof fn a_holder_follows_a_change(
   }
 
   prove before.today().is_valid() and before.has_serials()
-  a_change_moves_one_holder(before.today(), after.today(), lost, gained, site, holder)
   if did and lost is some(was) and site_of(was, site.language) == site {
-    a_change_moves_one_holder(before.today(), after.today(), lost, gained, site, holder_in(was))
     a_site_has_one_holder(before.today(), site, holder, holder_in(was))
-  }
-
-  if did and not is_held_by(lost, site, holder) and (lost else gained) is some(subject) {
-    prove holder.serial != subject.item.serial
-    prove after.since(holder.serial, site.language) == was_since
   }
 }
 
@@ -327,8 +285,6 @@ proof fn a_site_follows_a_change(
   gained: Filing?,
   site: Site,
 ) {
-  spec stays = stays_at(before.stays, site)
-
   require has_noted(before, after, lost, gained)
 
   claim after.is_ordered_at(site)
@@ -339,19 +295,13 @@ proof fn a_site_follows_a_change(
     if time <= before.now { prove before.recalls(time, site, holder) }
   }
 
-  prove before.has_ordered_stays() and before.recalls_each_tree() and before.today().is_valid()
   prove before.is_ordered_at(site)
+
   if lost is some(was) and leaves(lost, gained, site) {
-    spec start = before.since(was.item.serial, site.language)
     a_change_moves_one_holder(before.today(), after.today(), lost, gained, site, holder_in(was))
-    one_more_stay(stays, Stay { holder: holder_in(was), start, end: after.now })
   }
 
   prove are_in_order(stays_at(after.stays, site), after.now)
-  prove every holder: Holder {
-    not has_stayed(stays_at(after.stays, site), holder, after.now)
-  }
-
   prove every holder: Holder {
     if holds(after.today(), site, holder) {
       after.since(holder.serial, site.language) <= after.now
@@ -419,7 +369,6 @@ proof fn a_search_finds_the_holder(
       == (found is some(place) and holder == holder_in(folders.filing(place)))
   } by {
     if found is some(place) {
-      prove holds(folders.tree(), site, holder_in(folders.filing(place)))
       if holds(folders.tree(), site, holder) {
         a_site_has_one_holder(folders.tree(), site, holder, holder_in(folders.filing(place)))
       }
@@ -439,11 +388,9 @@ proof fn a_holder_has_held_since_it_arrived(
 
   claim history.was_held_by(site, holder, first, last)
 
-  prove history.recalls_each_tree()
   prove every time in first..=last {
     every each: Holder { holds(history.tree_at(time), site, each) == (holder == each) }
   } by {
-    prove history.recalls(time, site, holder)
     if holds(history.tree_at(time), site, each) {
       a_site_has_one_holder(history.tree_at(time), site, holder, each)
     }
@@ -461,15 +408,6 @@ proof fn the_stays_tell_the_rest(history: History, site: Site, tenure: Tenure, l
   }
 
   claim history.was_held_by(site, tenure.holder, first, last)
-
-  prove history.recalls_each_tree()
-  prove every time in first..=last {
-    every each: Holder {
-      holds(history.tree_at(time), site, each) == (tenure.holder == each)
-    }
-  } by {
-    prove history.recalls(time, site, each)
-  }
 }
 
 // Whether this is what comes of a path whose name between `start` and `end` has this holder.
@@ -526,17 +464,13 @@ proof fn a_holder_takes_a_step(
 
   claim is_step(volume, language, path, end, folder, holder)
 
-  prove path != "/" and path[..end] == path[..start] + "/" + name
-  tree.a_name_makes_a_path(path[..start], name)
   tree.the_last_name_decides(volume, language, path[..start], name, folder)
   if holder is some(given) {
-    prove holds(volume, site, given)
     prove every filing: Filing {
       if volume.has(filing) and is_held_by(filing, site, given) {
         is_step(volume, language, path, end, folder, holder)
       }
     } by {
-      prove volume.leads_to(language, path[..end], filing) and volume.is_in_order(filing)
       if end < path.size and given.number is none {
         tree.a_dead_end_is_final(volume, language, path, end, filing)
       }
@@ -603,7 +537,6 @@ proof fn a_survivor_is_where_it_was_or_arrived(
     filing.goes_by(folder, language, name)
   }
 
-  prove history.today().is_valid() and history.today().is_in_order(filing)
   prove history.has_arrivals() and history.has_serials() and history.recalls_each_tree()
   prove every was: Filing {
     if history.tree_at(time).has(was)
@@ -612,7 +545,6 @@ proof fn a_survivor_is_where_it_was_or_arrived(
       history.arrivals.has(serial) or filing.goes_by(folder, language, name)
     }
   } by {
-    prove holds(history.tree_at(time), site, holder_in(was))
     prove history.recalls(time, site, holder_in(was))
     if has_stayed(stays_at(history.stays, site), holder_in(was), time) {
       prove history.is_traced(serial)

@@ -73,7 +73,6 @@ proof fn a_serial_ends_a_record(start: [u8], whole: [u8], serial: Serial) {
 
   prove field_in(whole, 0) == field_in(start, 0) and field_in(whole, 1) == field_in(start, 1)
   prove number_in(whole, start.size, number_size) == serial
-  prove node_in(whole) == node_in(start)
 }
 
 spec fn from_offset(text: [u8], offset: Int) -> [u8] {
