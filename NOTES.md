@@ -39,6 +39,6 @@
 - Something only had a path if it had all of it at one moment. A new folder with an old one's name hides only the very paths that it, or what's in it, has had since.
 - If the last thing to have a path was removed, `follow` refuses it as `removed`, and never tries an earlier holder. What's created in its place is a different thing.
 - Writing to a file doesn't make it a different thing.
-- Old paths are only ever forgotten by `forget_old_paths`, for the whole volume and both languages.
+- Old paths are only ever forgotten by `forget_old_paths`, for the whole volume and both languages. Removals are forgotten with them.
 - The volume stays in memory, and there's no way to save one.
 - Each folder keeps its two sorted slot tables. A lookup may ask a hash index first.

@@ -18,6 +18,9 @@ fn main() {
   for path in drive.untranslated(:french) { drive.set_translation(:english, path, "Pêches.pdf") }
   for entry in drive.list(:french, "/Rapports/Été") { Console.print(entry.name(:french)) }
 
+  // That broke the French link above. Following it prints /Rapports/Été/Pêches.pdf.
+  Console.print(drive.follow(:french, "/Rapports/Été/Fisheries.pdf"))
+
   // French readers would see two folders called Rapports, so this is refused.
   drive.create_folder(:english, "/Rapports") catch problem {
     Console.print(problem.message(:french))
@@ -45,6 +48,8 @@ For a longer tour, run `stet build demo/main.stet -o tmp/demo && tmp/demo`.
 | `list(language, path)` | Returns a folder's entries in alphabetical order. |
 | `translate(language, path)` | Returns the path in the other language. It has to be spelled exactly, so that it can come back the same. |
 | `spell(language, path)` | Returns a path that someone typed as the volume spells it, ready for `translate`. |
+| `follow(language, path)` | Returns today's path of whatever had this one last, through any moves, renames and translations. It's refused as `removed` if that thing is gone, and as `missing` if nothing had the path. |
+| `forget_old_paths()` | Frees all that `follow` remembers. Until it's called, that grows with each move, rename, translation and removal. |
 | `untranslated(missing)` | The report: the path of everything that has no name in `missing`, written in the other language. |
 
 Names keep their spelling, but are matched without regard to case. Accents count, so "Côte" and "Coté" can share a folder. A word processor's hyphens, apostrophes, curly quotes and spaces count as the plain ones, and NOTES.md has the finer rules.
@@ -57,28 +62,37 @@ Each folder has two sorted slot tables (slots.stet) that point into the same pac
 
 A folder's path is kept in up to three styles: as it's spelled, with each accent apart from its letter, and with ' and oe. Any other usual spelling finds it by a hash that they all share (loose_hash.stet), and is then compared with it (respelling.stet).
 
-These are nanoseconds for a call on a drive of 2,000,000 files in 100,000 folders, from `stet build bench/drive.stet -o tmp/drive && tmp/drive`. Each is the middle one of three runs, on a shared machine whose speed varies by a quarter or more. Most of the time goes in waiting for memory.
+No old path is stored. Each record has a serial, which tells its file or folder from all others and says when it was created. A change only notes that one name in one folder has stopped standing for it (history.stet). `follow` then walks the path as the volume was at one moment, and goes further back until it finds something.
+
+These are nanoseconds for a call on a drive of 2,000,000 files in 100,000 folders, from `stet build bench/drive.stet -o tmp/drive && tmp/drive`. Each is the middle one of five runs, on a shared machine whose speed varies by a quarter or more. Most of the time goes in waiting for memory.
 
 | English lookup | French lookup | Translate | Create a file | List | Move | Rename | Set a translation | Remove |
 |-:|-:|-:|-:|-:|-:|-:|-:|-:|
-| 580 | 610 | 800 | 950 | 1,370 | 4,800 | 4,400 | 4,200 | 1,470 |
+| 640 | 730 | 950 | 940 | 1,700 | 6,300 | 5,800 | 5,800 | 2,600 |
 
-Creating a folder there takes about 6,600 ns, over half of it for its path's other spellings. A report takes about 0.09 s. The drive takes about 435 MB, of which 85 MB is for those spellings.
+Creating a folder there takes about 6,100 ns, over half of it for its path's other spellings. A report takes about 0.1 s. The drive takes about 465 MB, of which 85 MB is for those spellings.
+
+This is what old paths cost on that drive, timed beside the code from before they were kept:
+- Lookups, listings, translating a path and creating things take the same time. A move, a rename or a new translation takes 1.2 to 1.6 times as long, and a removal 1.5 to 1.9 times.
+- Until something is moved, renamed, translated or removed, they take 28 MB, which is about 6% more. Creating something never adds more than its share of that.
+- Each of those changes then keeps about 260 bytes, whether it's to a file or to a folder of any size. That's 100 MB for the benchmark's 400,000, and forgetting them takes about 20 ms.
+- After those changes, following an old path takes about 4,700 ns in English and 4,900 ns in French.
 
 These are for a path of three names, from bench/main.stet.
 
 | Entries in the folder | English lookup | French lookup | Translate | Create | Rename | Remove |
 |-:|-:|-:|-:|-:|-:|-:|
-| 100 | 62 | 67 | 100 | 1,200 | 2,200 | 820 |
-| 10,000 | 79 | 79 | 100 | 1,600 | 2,000 | 1,000 |
-| 1,000,000 | 385 | 395 | 450 | 3,500 | 7,100 | 2,900 |
+| 100 | 61 | 64 | 74 | 1,200 | 2,100 | 710 |
+| 10,000 | 73 | 74 | 105 | 1,200 | 2,200 | 900 |
+| 1,000,000 | 380 | 405 | 460 | 4,200 | 7,700 | 3,900 |
 
 Some calls are slower:
 - A path whose folders are in none of the kept styles, such as one in lower case, takes a little over twice as long as an exact one.
 - A path is followed a name at a time, which takes several times as long, if its folder's path is over 1,024 bytes, or is respelled in a rarer way, such as by an invisible character or the case of another alphabet. So is a respelled path whose folder doesn't exist, and one that's among more than 15 whose folders differ only in a, e, o, spaces, punctuation or characters outside ASCII.
 - Moving, renaming or translating a folder costs about four microseconds for each folder under it, at any depth, and about 8 ns for each file that shares a folder with one of those. If that's done over and over, the volume puts the work off until later changes. Until then, lookups are slower in that tree, and in any folder that's made, moved or renamed meanwhile.
 - The report holds whole paths, so its size grows with the square of a tree's depth. A chain of 20,000 untranslated folders with one-letter names gives 400 MB.
-- A file's first write costs about as much as a rename.
+- A file's first write costs nearly as much as a rename.
+- Following slows down when the names of a path's folders have changed hands since the path was last good, since it walks the path again for each time. If 10,000 folders have been "/Current" in turn, a link into the first takes 3 ms, and so does a path that none of them had. Depth multiplies that: a path of 1,000 names whose top folder was replaced 200,000 times took 12 s. Changes elsewhere don't count, nor do the other names that a folder has had, and `forget_old_paths` starts afresh.
 
 ## What's proved
 
@@ -103,20 +117,28 @@ What each call does (bilingual.stet, in the terms of tree.stet):
 - `remove` refuses a folder other than the root exactly when it isn't empty, and frees a file's contents. `write_file` gives a file the new contents, and neither call changes what another file holds.
 - `create_folders` loses and renames nothing, and adds only folders. Once it has made one, nothing further along the path can clash. That it makes the right ones, and when it refuses, is only tested.
 
+Old paths (bilingual.stet, in the terms of history.stet). These also suppose that the fast way to work out a whole key agrees with the plain one, which is `fast_keys_hold`, and is only tested too. "Had" means at any moment since the volume was made or old paths were last forgotten, in that language and in any spelling.
+- If anything has had a path, `follow` gives today's path of the last thing that did, or refuses it as removed exactly when that thing no longer exists. So a path that was once seen is never missing, and one that something has today leads to itself.
+- It never leads to something that didn't have the whole path at one moment. A path that nothing has had is refused as missing, and a badly formed one as a bad path.
+- No call but `forget_old_paths` takes an old path away. That one leaves only today's paths, and changes no file or folder.
+
 Why (proofs/):
 - Each slot table is sorted and has just its folder's entries, and a search of it finds whatever is there.
 - The hash index of names has just the entries that the tables have.
 - A kept path is always its folder's real path, through moves, renames, removals and reused numbers, and while learning is put off.
 - A path that's matched with a kept one in another spelling has the same names, one for one, so it leads to the same folder.
+- No two things share a serial, and the history says what each name in each folder stood for at each moment, through reused numbers too.
 
 The proofs are about calls that return. They don't rule out a panic, since indexes and sums that the compiler can't prove safe are checked at run time, and they say nothing about speed.
 
 ## What's only tested
 
-- The fast ways to compare and hash names agree with the plain ones, for every character of Unicode and 300,000 mixes of them (test/all_of_unicode.stet), and on samples of the other tests' calls.
+- The fast ways to compare and hash names, and to work out their keys, agree with the plain ones, for every character of Unicode and 300,000 mixes of them (test/all_of_unicode.stet), and on samples of the other tests' calls.
 - Which names are allowed, which count as the same, and their order (spelling.tests and tests/look_alikes.tests).
 - The report is complete. A plain model checks it after each of thousands of random changes (tests/model.tests).
 - Which `Problem` a bad path or name gets, and what a refusal says. Every call gives the same answer or refusal as a plain version with no shortcuts, on generated calls and on a large folder of real names (comparison.tests), and while learning paths is put off (bilingual.tests). Each of those refusals but a clash is also checked against the volume itself.
+- `follow` agrees with two models that simply store every path that they see (tests/model.tests and comparison.tests). Those don't rest on either supposition.
+- Forgetting leaves nothing stored (history.tests). A folder of 200,000 files is filled, renamed 10,000 times and followed in under ten seconds (test/large_volumes.stet), and in fact takes a quarter of one. The other costs of old paths are only measured by hand.
 - Paths that were put off are learned again, and a kept path is found by its hash, in each usual spelling. A slip in either would only cost time.
 - A folder of a million files and a tree 200,000 folders deep both work, and in that folder neither language's lookups take a quarter longer than the other's (test/large_volumes.stet).
 - The languages are equally quick, within the limits below, on a drive of 420,000 files and folders (bench/equal_speed.stet, which test/equal_speed.sh runs).

@@ -73,7 +73,7 @@ pub spec fn key(name: [u8]) -> [u8] {
   if name.size <= max_name_size and is_utf8(name) { key_of(name) } else { [] }
 }
 
-// The one thing that the package's proofs suppose: the three fast functions that stand in for keys
+// What most of the package's proofs suppose: the three fast functions that stand in for keys
 // keep their tested claims. That depends on Unicode's tables, which a proof can't see into.
 pub spec fn shortcuts_hold() -> Bool {
   opaque

@@ -1,4 +1,5 @@
-// Sets up a small shared drive, shows it in both languages, and then finishes translating it.
+// Sets up a small shared drive, shows it in both languages, finishes translating it, and follows a
+// link.
 import bilingual { Language, Volume }
 
 fn print_tree(drive: Volume, language: Language, path: Str, indent: Str) {
@@ -40,4 +41,7 @@ fn main() {
   drive.move(:french, "/Rapports/Prévisions.xlsx", "/Rapports/Été")
   path = "/Reports/Summer/Forecast.xlsx"
   Console.print("{path} is {drive.translate(:english, path)}")
+
+  link = "/Rapports/Forecast.xlsx"
+  Console.print("The old link {link} leads to {drive.follow(:french, link)}")
 }

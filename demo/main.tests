@@ -1,6 +1,6 @@
 import system { FakeLog, FakeStdout }
 
-test "the demo shows both views, a refusal and the report" {
+test "the demo shows both views, a refusal, the report and an old link" {
   var stdout = FakeStdout.new()
   code = with Console = edit stdout, Log = FakeLog.new() { main() }
   expect code == 0
@@ -25,6 +25,7 @@ test "the demo shows both views, a refusal and the report" {
     Needs French: /Reports/Forecast.xlsx
     Needs English: /Ressources humaines/Congés.docx
     /Reports/Summer/Forecast.xlsx is /Rapports/Été/Prévisions.xlsx
+    The old link /Rapports/Forecast.xlsx leads to /Rapports/Été/Prévisions.xlsx
 
     """
 }
