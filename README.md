@@ -74,8 +74,8 @@ Creating a folder there takes about 6,100 ns, over half of it for its path's oth
 
 This is what old paths cost on that drive, timed beside the code from before they were kept:
 - Lookups, listings, translating a path and creating things take the same time. A move, a rename or a new translation takes 1.2 to 1.6 times as long, and a removal 1.5 to 1.9 times.
-- Until something is moved, renamed, translated or removed, they take 28 MB, which is about 6% more. Creating something never adds more than its share of that.
-- Each of those changes then keeps about 260 bytes, whether it's to a file or to a folder of any size. That's 100 MB for the benchmark's 400,000, and forgetting them takes about 20 ms.
+- Until something is moved, renamed, translated or removed, they take 28 MB, which is about 6% more. Creating something costs no more after a change than before.
+- Each of those changes then keeps about 260 bytes, whether it's to a file or to a folder of any size. That's 100 MB for the benchmark's 400,000, and forgetting them takes about 20 ms. The allocator keeps some of what's freed for reuse.
 - After those changes, following an old path takes about 4,700 ns in English and 4,900 ns in French.
 
 These are for a path of three names, from bench/main.stet.
