@@ -1,5 +1,8 @@
 # Notes
 
+## Open question
+Should a new path that the other language already shows be refused as something other than `missing`? If "/Reports" is "Rapports" in French, English "/Rapports/Plan" would translate to itself and come back as "/Reports/Plan", and creating it would clash. The ticket on new paths doesn't mention this, and rules 3 and 11 forbid an answer. So it's refused as `missing`, as it always was. `clash` would tell a Save dialog more, but callers of `translate` don't expect it.
+
 ## Rules that must always hold
 1. I see exactly the same files, in the same folders, whichever language I browse in.
 2. No folder ever shows me two things with the same name, in either language, even where one of the names is a fallback. A change is refused as a clash only if it would cause that.
@@ -11,6 +14,8 @@
 8. No folder shows me two names that differ only in the look-alike characters below, in either language, counting fallbacks.
 9. A path that I once saw leads me to whatever had it last, wherever that is now, or tells me that it was removed, until old paths are forgotten.
 10. Following never sends me to something that didn't have that path.
+11. If I translate the path of something that isn't there yet, and go on to create it and any new folders above it with no translations, it has the path that I was given.
+12. Translating the path of something that exists is no slower because new paths are accepted, and gives that thing's own path.
 
 ## Other rules
 - Case doesn't count in a name, and accents do. Two names are also the same if they differ only in how an accent was typed, in œ for oe or æ for ae, or in invisible characters.
@@ -23,7 +28,11 @@
 - A name has at most 4,096 bytes.
 - A path is "/", or has one slash before each name and none at the end. "." and ".." lead nowhere.
 - Folders can nest to any depth.
-- `translate` refuses a path that isn't spelled as the volume spells it, and `spell` mends such a path. Every other call accepts any spelling.
+- `translate` refuses a path whose existing part isn't spelled as the volume spells it. The refusal has the whole path mended, with any new names as they were typed. `spell` only mends a path that exists. Every other call accepts any spelling.
+- A path's new names are those left over once it has been followed as far as it leads, in its own language and in any spelling. A name that something used to have is as new as any other.
+- `translate` refuses a path as `missing` if it goes on past a file, or has a new name that isn't allowed. Those come before a refusal for spelling.
+- After spelling, it also refuses a path as `missing` if the folder already shows its first new name in the other language, in any spelling.
+- Translating creates, reserves and remembers nothing, so an answer for a new path holds only until the volume changes.
 - Listings ignore case, and use accents only to break ties, as a Canadian French dictionary does. Digits, spaces and punctuation sort as characters, so "10" comes before "9", and "co-op" before "cool".
 - One thing's French name may be another's English name, as long as neither view shows it twice.
 - Once something has a name in a language, its other name no longer finds it in that language.
