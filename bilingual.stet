@@ -487,10 +487,11 @@ pub fn Volume.write_file(edit self, language: Language, path: Str, contents: [u8
   }
 }
 
-// Translates a path that's written in `language` into the other one, and back again exactly.
+// Translates a path that's written in `language` into the other one, and back again exactly. Its
+// last names needn't exist yet, and then stay as they were typed. Use `lookup` to learn if they do.
 //
-// Unlike other calls, it needs the path to be spelled as the volume spells it, since "/reports"
-// would come back as "/Reports". Pass a path that someone typed through `spell` first.
+// Unlike other calls, it needs the part that exists to be spelled as the volume spells it, since
+// "/reports" would come back as "/Reports". That refusal holds the path to try instead.
 pub simd fn Volume.translate(self, language: Language, path: Str) -> Text fails Problem {
   claim if @is_valid() {
     succeeds == any filing: Filing {
@@ -524,10 +525,23 @@ pub simd fn Volume.translate(self, language: Language, path: Str) -> Text fails 
     tree.a_filings_path_finds_it(@tree(), language, filing)
   }
 
-  trail = @trail(language, path)
-  spelled = @path_along(trail, language)
+  (trail, node, new_names) = @walk(language, path)
+  if not new_names.is_empty() and (node is not :folder(_) or not are_names(new_names)) {
+    fail :missing(path)
+  }
+
+  spelled = @path_along(trail, language, new_names)
   if spelled != path { fail :spelled_differently(spelled) }
-  @path_along(trail, language.other())
+
+  // A name that the other view already shows here would come back as that entry's, and creating it
+  // would clash.
+  if not new_names.is_empty()
+      and node is :folder(folder)
+      and @folders.find(folder, language.other(), new_names[1..].cut('/').0) is not none {
+    fail :missing(path)
+  }
+
+  @path_along(trail, language.other(), new_names)
 }
 
 // Returns a path as the volume spells it, in the same language.
@@ -909,7 +923,7 @@ inline fn Volume.locate_loosely(self, language: Language, path: Str) -> Shortcut
 }
 
 // Returns the place of each entry that a path names, from the top down.
-simd fn Volume.trail(self, language: Language, path: Str) -> List<Place> fails Problem {
+fn Volume.trail(self, language: Language, path: Str) -> List<Place> fails Problem {
   claim if @is_valid() { fails == @tree().finds_nothing(language, path) }
   claim if @is_valid() and succeeds {
     @is_trail(result)
@@ -917,21 +931,30 @@ simd fn Volume.trail(self, language: Language, path: Str) -> List<Place> fails P
       and @tree().has(@end_of(result))
   }
 
+  (places, _, rest) = @walk(language, path)
+  if not rest.is_empty() { fail :missing(path) }
+  places
+}
+
+// Follows a path as far as it leads. Returns the trail so far, what's at the end of it, and the
+// rest of the path, which has a slash before each name.
+simd fn Volume.walk(self, language: Language, path: Str) -> (List<Place>, Node, Str) fails Problem {
+  from path
+
   check_path(path)
   var places = List<Place>(), node = Node.folder(root), start = 0
-  if path == "/" { return places }
+  if path == "/" { return (places, node, "") }
   while start < path.size {
     invariant if @is_valid() {
       @is_trail(places) and @has_reached(language, path[..start], @end_of(places), node)
     }
 
-    (place, end) =
-      @step(node, language, path, start, proof_only(@end_of(places))) else fail :missing(path)
+    (place, end) = @step(node, language, path, start, proof_only(@end_of(places))) else break
     places.push(place)
     (node, start) = (@record(place).node(), end)
   }
 
-  places
+  (places, node, path[start..])
 }
 
 // Returns the path of the entry at a place.
@@ -963,11 +986,11 @@ fn Volume.path_to(self, place: Place, language: Language) -> Text {
   @path_along(trail, language)
 }
 
-// Returns the path that a trail has in a language.
-fn Volume.path_along(self, trail: [Place], language: Language) -> Text {
+// Returns the path that a trail has in a language, followed by `rest`.
+fn Volume.path_along(self, trail: [Place], language: Language, rest: Str = "") -> Text {
   claim if @is_valid() and @is_trail(trail) { result == @tree().path_of(language, @end_of(trail)) }
 
-  if trail.is_empty() { return "/" }
+  if trail.is_empty() and rest.is_empty() { return "/" }
   var path = ""
   for done, place in trail {
     invariant if @is_valid() and @is_trail(trail) {
@@ -986,6 +1009,7 @@ fn Volume.path_along(self, trail: [Place], language: Language) -> Text {
     path.add(@record(place).name(language))
   }
 
+  path.add(rest)
   path
 }
 
@@ -1154,6 +1178,9 @@ fn names_in(path: Str) -> List<Name> fails Problem {
   check_path(path)
   if path == "/" { [] } else { path[1..].split('/').list().map(text => check_name(text)) }
 }
+
+// Whether each name of a path that's well formed is allowed.
+fn are_names(path: Str) -> Bool { path[1..].split('/').all(text => Name.of(text) is not none) }
 
 fn join_names(names: [Name]) -> Text { names.map(name => "/{name.text}").join("") }
 

@@ -160,8 +160,8 @@ test "a path translates there and back, through fallbacks too" {
   expect drive().translate(:french, french) == english
 }
 
-test "only a path that exists is translated" {
-  expect drive().translate(:english, "/Reports/Winter") fails :missing("/Reports/Winter")
+test "a new path is translated, but not one that's in the wrong language" {
+  expect drive().translate(:english, "/Reports/Winter") == "/Rapports/Winter"
   expect drive().translate(:french, "/Reports") fails :missing("/Reports")
   expect drive().spell(:french, "/Reports") fails :missing("/Reports")
 }
@@ -648,6 +648,6 @@ test "a wrong guess at a path's folder is noticed" {
 
   for i in 200..3000 {
     expect volume.lookup(:english, "/Folder {i}/File") is none
-    expect volume.translate(:english, "/Folder {i}/File") fails :missing(_)
+    expect volume.translate(:english, "/Folder {i}/File") == "/Folder {i}/File"
   }
 }

@@ -90,6 +90,13 @@ fn PlainVolume.answer(edit self, call: Call) -> Text fails Problem {
   "done"
 }
 
+// Spells the longest part of a path that exists, and leaves the rest as it is.
+fn Volume.mend(self, language: Language, path: Str) -> Text fails Problem {
+  var part = path
+  while not part.is_empty() and @lookup(language, part) is none { part = part.cut_last('/').0 }
+  if part.is_empty() { path } else { "{@spell(language, part)}{path[part.size..]}" }
+}
+
 // Expects what a refusal says to be so. It asks the volume, since the plain version could share a
 // mistake. A clash doesn't say which folder it's in, so that's left to the comparison.
 fn Volume.expect_fair_refusal(self, call: Call, problem: Problem) {
@@ -100,7 +107,7 @@ fn Volume.expect_fair_refusal(self, call: Call, problem: Problem) {
     :missing(path) => expect @lookup(language, path) is none
     :not_a_folder(path) => expect @lookup(language, path)?.kind() == :file
     :not_a_file(path) | :into_itself(path) => expect @lookup(language, path)?.kind() == :folder
-    :spelled_differently(path) => expect path != call.path and path == @spell(language, call.path)
+    :spelled_differently(path) => expect path != call.path and path == @mend(language, call.path)
     :not_empty(path) => expect not @list(language, path).is_empty()
     :is_root => expect call.path == "/"
     :only_name(path) => expect @lookup(language, path)?.has_name(language) == false
@@ -220,6 +227,10 @@ pub fn Trial.any_call(edit self) -> Call {
   var path = @any_path(language, wants_folder: is_new or action == :list), other = @any_name()
   if action == :follow and not @plain.seen.is_empty() and @rng.chance(0.7) {
     path = @retype(@plain.seen.key_at(@rng.below(@plain.seen.size)))
+  }
+
+  if action == :translate and @rng.chance(0.5) {
+    for _ in 0..@rng.between(1, 3) { path = "{path.trim_suffix("/")}/{@any_name()}" }
   }
 
   if action == :move { other = @any_path(language, wants_folder: true) }

@@ -105,9 +105,28 @@ pub fn PlainVolume.untranslated(self, missing: Language, folder: Int = root) -> 
 }
 
 pub fn PlainVolume.translate(self, language: Language, path: Str) -> Text fails Problem {
-  number = @find(language, path)
-  if @path(language, number) != path { fail :spelled_differently(@path(language, number)) }
-  @path(language.other(), number)
+  names = names_in(path)
+  var number = root, depth = 0
+  while depth < names.size and @child(number, language, names[depth]) is some(child) {
+    (number, depth) = (child, depth + 1)
+  }
+
+  new_names = names[depth..]
+  if new_names.any(name => @items[number].kind == :file or not is_allowed(name)) {
+    fail :missing(path)
+  }
+
+  spelled = extended(@path(language, number), new_names)
+  if spelled != path { fail :spelled_differently(spelled) }
+  if new_names.first() is some(name) and @child(number, language.other(), name) is not none {
+    fail :missing(path)
+  }
+
+  extended(@path(language.other(), number), new_names)
+}
+
+fn extended(path: Str, names: [Str]) -> Text {
+  if names.is_empty() { path } else { "{path.trim_suffix("/")}/{names.join("/")}" }
 }
 
 pub fn PlainVolume.follow(self, language: Language, path: Str) -> Text fails Problem {

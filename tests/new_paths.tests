@@ -1,0 +1,110 @@
+// Examples of translating the path of something that isn't there yet.
+import bilingual { Volume, max_name_size }
+
+fn drive() -> Volume {
+  var volume = Volume.new()
+  volume.create_folders(:english, "/Reports/Summer", "/Rapports/Été")
+  volume.create_file(:english, "/Reports/Summer/Fisheries.pdf", "Pêches.pdf")
+  volume.create_folder(:english, "/Reports/Drafts")
+  volume
+}
+
+test "the part that exists is translated, and the new names stay as they were typed" {
+  (english, french) = each(
+    ("/Reports/Summer/Budget.xlsx", "/Rapports/Été/Budget.xlsx"),
+    ("/Reports/Drafts/Note d’été", "/Rapports/Drafts/Note d’été"),
+    ("/Reports/Summer/Fisheries.pdf", "/Rapports/Été/Pêches.pdf"),
+    ("/", "/"),
+    ("/Reports/2028/Summer/Plan", "/Rapports/2028/Summer/Plan"),
+    ("/Reports/2028/Été", "/Rapports/2028/Été"),
+    ("/Minutes/May", "/Minutes/May"),
+    ("/Reports/Ete/Plan", "/Rapports/Ete/Plan"),
+    ("/Reports/Summer/new PLAN", "/Rapports/Été/new PLAN"),
+    ("/Reports/cafe\u{301}\u{a0}co\u{2011}op", "/Rapports/cafe\u{301}\u{a0}co\u{2011}op"),
+  )
+
+  expect drive().translate(:english, english) == french
+  expect drive().translate(:french, french) == english
+}
+
+test "a refusal for spelling mends the part that exists, and only that" {
+  (typed, mended) = each(
+    ("/reports/SUMMER/new PLAN", "/Reports/Summer/new PLAN"),
+    ("/Reports/Summer/fisheries.pdf", "/Reports/Summer/Fisheries.pdf"),
+    ("/Rep\u{200b}orts/2028/summer", "/Reports/2028/summer"),
+  )
+
+  expect drive().translate(:english, typed) fails :spelled_differently(mended)
+}
+
+test "a path past a file, or with a name that isn't allowed, is missing however it's spelled" {
+  path = each(
+    "/Reports/Summer/Fisheries.pdf/Annex",
+    "/reports/summer/fisheries.pdf/Annex",
+    "/Reports/../Plan",
+    "/reports/New/..",
+    "/Reports/New /Plan",
+    "/.",
+    "/Reports/New/a\u{0}b/Plan",
+    "/Reports/\u{200b}",
+  )
+
+  expect drive().translate(:english, path) fails :missing(path)
+}
+
+test "a new name can be as long as any other" {
+  name = "a".repeat(max_name_size)
+  expect drive().translate(:english, "/Reports/{name}") == "/Rapports/{name}"
+  for path in ["/Reports/{name}a", "/Reports/New/{name}a"] {
+    expect drive().translate(:english, path) fails :missing(path)
+  }
+}
+
+test "a badly formed new path is a bad path" {
+  path = each("/Reports/New/", "/Reports/New//Plan", "/reports/..//Plan", "New", "")
+  expect drive().translate(:english, path) fails :bad_path(path)
+}
+
+test "a new name that the other view already shows is refused, since it wouldn't come back" {
+  var volume = drive()
+  path = each(
+    "/Rapports",
+    "/Rapports/Plan",
+    "/Reports/Été/Plan",
+    "/Reports/E\u{301}TE\u{301}",
+    "/Reports/Summer/Pêches.pdf",
+    "/Reports/Summer/pêches.pdf/Annex",
+  )
+
+  expect volume.translate(:english, path) fails :missing(path)
+  expect volume.create_folders(:english, path) fails :clash(:french, _)
+}
+
+test "that goes for French too, and comes after a refusal for spelling" {
+  volume = drive()
+  expect volume.translate(:french, "/rapports/Summer") fails :spelled_differently(
+    "/Rapports/Summer"
+  )
+  expect volume.translate(:french, "/Rapports/Summer") fails :missing("/Rapports/Summer")
+}
+
+test "translating creates nothing, and what's created later has the path that was given" {
+  var volume = drive()
+  expect volume.translate(:english, "/Reports/2028/Plan") == "/Rapports/2028/Plan"
+  expect volume.lookup(:english, "/Reports/2028") is none
+  expect volume.spell(:english, "/Reports/2028") fails :missing("/Reports/2028")
+  expect volume.follow(:english, "/Reports/2028") fails :missing("/Reports/2028")
+  volume.create_folder(:english, "/Reports/2028")
+  volume.create_file(:english, "/Reports/2028/Plan")
+  expect volume.lookup(:french, "/Rapports/2028/Plan")?.kind() == :file
+}
+
+test "a name that something used to have is as new as any other" {
+  var volume = drive()
+  volume.rename(:english, "/Reports/Drafts", "Working")
+  expect volume.translate(:english, "/Reports/Drafts/Plan") == "/Rapports/Drafts/Plan"
+  expect volume.follow(:english, "/Reports/Drafts") == "/Reports/Working"
+
+  volume.remove(:english, "/Reports/Summer/Fisheries.pdf")
+  expect volume.translate(:english, "/Reports/Summer/Pêches.pdf") == "/Rapports/Été/Pêches.pdf"
+}
