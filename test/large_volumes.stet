@@ -1,5 +1,6 @@
 // Runs each call on a very wide volume and on a very deep one, and compares the languages' speeds.
-// It also follows the old paths of a large folder that was renamed many times.
+// It also follows the old paths of a large folder that was renamed many times, and translates a
+// very long new path.
 import bilingual { Language, Volume }
 
 const width = 1_000_000
@@ -99,6 +100,7 @@ fn try_deep_volume() {
   french = "/dans".repeat(depth) + "/leaf"
   check(volume.untranslated(:french) == [english], "the report reaches the bottom")
   check(volume.translate(:english, english) == french, "a long path translates")
+  check(volume.translate(:english, "{english}let") == "{french}let", "so does a new one beside it")
   volume.write_file(:english, english, "found")
   check(volume.read_file(:french, french) == "found".bytes, "a long path leads to its file")
 
@@ -124,7 +126,19 @@ fn try_many_renames() {
   check(spent < 10s, "that takes under ten seconds")
 }
 
+fn try_many_new_names() {
+  var volume = Volume.new()
+  volume.create_folder(:english, "/Reports", "Rapports")
+  names = "/x".repeat(100_000)
+  start = Clock.monotonic()
+  check(volume.translate(:english, "/Reports{names}") == "/Rapports{names}", "new names are kept")
+  spent = Clock.monotonic() - start
+  Console.print("Translating a path with 100,000 new names took {spent}")
+  check(spent < 10s, "that takes under ten seconds")
+}
+
 fn main() {
+  try_many_new_names()
   try_many_renames()
   try_wide_volume()
   try_deep_volume()

@@ -214,6 +214,32 @@ fn expect_same_links(volume: Volume, model: Model, seen: Model) {
   }
 }
 
+// Whatever path is translated comes back, and creating it gives just that translation. Only one
+// that can't be created is refused.
+fn expect_to_keep_its_word(volume: Volume, language: Language, path: Str) {
+  var later = copy volume
+  there = volume.translate(language, path) catch problem {
+    if problem is :spelled_differently(mended) {
+      expect mended != path
+      expect_to_keep_its_word(volume, language, mended)
+    } else {
+      expect later.create_folders(language, path) fails :clash(_, _) | :not_a_folder(_)
+    }
+
+    return
+  }
+
+  expect volume.translate(language.other(), there) == path
+  if volume.lookup(language, path) is none {
+    (above, _) = path.cut_last('/')
+    if not above.is_empty() { later.create_folders(language, above) }
+    later.create_file(language, path)
+  }
+
+  expect later.spell(language.other(), there) == there
+  expect later.translate(language, path) == there
+}
+
 fn forget(edit volume: Volume, edit model: Model) {
   before = copy model
   volume.forget_old_paths()
@@ -273,4 +299,26 @@ test "old paths lead to their last holders, on a small volume that keeps changin
   }
 
   expect model.last_holders.size > 2 * model.items.size
+}
+
+test "a new path comes back from its translation, and has that translation once it's created" {
+  set_time_limit(120s)
+  var rng = random.new(each(0..6)), volume = Volume.new(), model = Model {}
+  for _ in 0..60 {
+    _ = take_step(edit volume, edit model, random_step(edit rng))
+  }
+
+  for id in model.items.keys() + [root] {
+    for language in Language.all {
+      for word in Word.all {
+        path = "{model.path(language, id).trim_suffix("/")}/{word.text}"
+        expect_to_keep_its_word(volume, language, path)
+        expect_to_keep_its_word(
+          volume,
+          language,
+          "{path}/{Word.all[rng.below(Word.all.size)].text}",
+        )
+      }
+    }
+  }
 }
