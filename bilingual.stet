@@ -493,17 +493,20 @@ pub fn Volume.write_file(edit self, language: Language, path: Str, contents: [u8
 // Unlike other calls, it needs the part that exists to be spelled as the volume spells it, since
 // "/reports" would come back as "/Reports". That refusal holds the path to try instead.
 pub simd fn Volume.translate(self, language: Language, path: Str) -> Text fails Problem {
-  claim if @is_valid() {
-    succeeds == any filing: Filing {
-      @tree().has(filing) and @tree().path_of(language, filing) == path
+  claim if @is_valid() and succeeds { @tree().translates(language, path, result) }
+  claim every filing: Filing {
+    if @is_valid() and @tree().has(filing) and @tree().path_of(language, filing) == path {
+      succeeds and result == @tree().path_of(language.other(), filing)
     }
   }
 
-  claim if @is_valid() and succeeds {
-    any filing: Filing {
-      @tree().has(filing)
-        and @tree().path_of(language, filing) == path
-        and @tree().path_of(language.other(), filing) == result
+  claim every folder: Size {
+    every names: Str {
+      if @is_valid()
+          and @tree().are_new_in(folder, names)
+          and @tree().folder_path(language, folder) + names == path {
+        succeeds and result == @tree().folder_path(language.other(), folder) + names
+      }
     }
   }
 
@@ -511,21 +514,22 @@ pub simd fn Volume.translate(self, language: Language, path: Str) -> Text fails 
       and @folders.find_by_path(language, parent, name, is_translating: true) is :found(place)
       and @folders.known.path(language.other(), place.folder) is some(above)
       and scanning.is_same_name(name, @record(place).name_bytes(language)) {
-    proof if @is_valid() { a_kept_path_starts_a_path(self, language, place) }
+    proof if @is_valid() {
+      a_kept_path_starts_a_path(self, language, place)
+      a_kept_path_starts_a_path(self, language.other(), place)
+      tree.paths_are_not_shared(@tree(), language, path)
+      tree.a_filings_path_is_not_new(@tree(), language, @folders.filing(place))
+    }
 
     return known_paths.join(above, @record(place).name(language.other()))
   }
 
-  prove every filing: Filing {
-    if @is_valid() and @tree().has(filing) and @tree().path_of(language, filing) == path {
-      @tree().finds(language, path, filing)
-        and every other: Filing { not @tree().finds(language, path, other) or other == filing }
-    }
-  } by {
-    tree.a_filings_path_finds_it(@tree(), language, filing)
+  proof if @is_valid() { only_a_path_translates(@tree(), language, path) }
+  (trail, node, new_names) = @walk(language, path)
+  proof if @is_valid() {
+    a_walk_settles_a_path(self, language, path, trail, node, new_names)
   }
 
-  (trail, node, new_names) = @walk(language, path)
   if not new_names.is_empty() and (node is not :folder(_) or not are_names(new_names)) {
     fail :missing(path)
   }
@@ -940,6 +944,8 @@ fn Volume.trail(self, language: Language, path: Str) -> List<Place> fails Proble
 // rest of the path, which has a slash before each name.
 simd fn Volume.walk(self, language: Language, path: Str) -> (List<Place>, Node, Str) fails Problem {
   from path
+  claim fails == not is_path(path)
+  claim if @is_valid() and succeeds { @is_walk(language, path, result.0, result.1, result.2) }
 
   check_path(path)
   var places = List<Place>(), node = Node.folder(root), start = 0
@@ -988,7 +994,13 @@ fn Volume.path_to(self, place: Place, language: Language) -> Text {
 
 // Returns the path that a trail has in a language, followed by `rest`.
 fn Volume.path_along(self, trail: [Place], language: Language, rest: Str = "") -> Text {
-  claim if @is_valid() and @is_trail(trail) { result == @tree().path_of(language, @end_of(trail)) }
+  claim if @is_valid() and @is_trail(trail) {
+    if trail.is_empty() and not rest.is_empty() {
+      result == rest
+    } else {
+      result == @tree().path_of(language, @end_of(trail)) + rest
+    }
+  }
 
   if trail.is_empty() and rest.is_empty() { return "/" }
   var path = ""
@@ -1083,7 +1095,8 @@ inline fn Volume.step(
   }
 
   claim if is_ready and result is none {
-    every filing: Filing { not @tree().leads_to(language, path, filing) }
+    @tree().stops_at(language, path, start, reached)
+      and every filing: Filing { not @tree().leads_to(language, path, filing) }
   }
 
   proof if is_ready and node is not :folder(_) {
@@ -1180,7 +1193,11 @@ fn names_in(path: Str) -> List<Name> fails Problem {
 }
 
 // Whether each name of a path that's well formed is allowed.
-fn are_names(path: Str) -> Bool { path[1..].split('/').all(text => Name.of(text) is not none) }
+fn are_names(path: Str) -> Bool {
+  claim result == tree.has_allowed_names(path)
+
+  path[1..].split('/').all(text => Name.of(text) is not none)
+}
 
 fn join_names(names: [Name]) -> Text { names.map(name => "/{name.text}").join("") }
 

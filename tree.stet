@@ -146,6 +146,36 @@ pub spec fn Tree.is_path_of(self, language: Language, serial: Serial, path: [u8]
   }
 }
 
+// Whether two paths are one thing's, or are one folder's with the same new names after each.
+pub spec fn Tree.translates(self, language: Language, path: [u8], other: [u8]) -> Bool {
+  (any filing: Filing {
+    @has(filing)
+      and @path_of(language, filing) == path
+      and @path_of(language.other(), filing) == other
+  })
+    or any folder: Size {
+      any names: Str {
+        @are_new_in(folder, names)
+          and @folder_path(language, folder) + names == path
+          and @folder_path(language.other(), folder) + names == other
+      }
+    }
+}
+
+// Whether each of these names, which have a slash before them, is allowed, and neither view shows
+// the first in this folder.
+pub spec fn Tree.are_new_in(self, folder: Size, names: [u8]) -> Bool {
+  @filing_of(folder) is not none
+    and is_well_formed(names)
+    and has_allowed_names(names)
+    and not @shows(folder, :english, first_name(names))
+    and not @shows(folder, :french, first_name(names))
+}
+
+pub spec fn Tree.shows(self, folder: Size, language: Language, name: [u8]) -> Bool {
+  any filing: Filing { @has(filing) and filing.goes_by(folder, language, name) }
+}
+
 // Whether this is what's at a path, however its names are spelled.
 pub spec fn Tree.finds(self, language: Language, path: [u8], filing: Filing) -> Bool {
   if path == "/" {
@@ -180,6 +210,10 @@ pub spec fn Tree.finds_parent(self, language: Language, path: [u8], folder: Size
     and @leads_to_folder(language, path[..slash], folder)
 }
 
+pub spec fn first_name(path: [u8]) -> [u8] {
+  if path.is_empty() { [] } else { path[1..][..path[1..].find('/') else path.size - 1] }
+}
+
 pub spec fn last_name(path: [u8]) -> [u8] {
   if path.find_last('/') is some(slash) { path[slash + 1..] } else { path }
 }
@@ -200,6 +234,23 @@ pub spec fn Tree.leads_to(self, language: Language, path: [u8], filing: Filing) 
 
 pub spec fn Tree.leads_to_folder(self, language: Language, path: [u8], folder: Size) -> Bool {
   @filing_of(folder) is some(own) and @leads_to(language, path, own)
+}
+
+// Whether a path leads to a filing as far as `end`, and no further.
+pub spec fn Tree.stops_at(self, language: Language, path: [u8], end: Int, filing: Filing) -> Bool {
+  0 <= end <= path.size
+    and @leads_to(language, path[..end], filing)
+    and if end < path.size {
+      path[end] == '/'
+        and if filing.item.node is :folder(folder) {
+          not @shows(folder, language, first_name(path[end..]))
+        }
+    }
+}
+
+pub spec fn has_allowed_names(path: [u8]) -> Bool {
+  opaque
+  not path.is_empty() and every name in path[1..].parts('/') { spelling.is_allowed(name) }
 }
 
 // Whether a path has one or more names, each with one slash before it.

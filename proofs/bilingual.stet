@@ -58,6 +58,26 @@ spec fn Volume.end_of(self, trail: [Place]) -> Filing {
   if trail.is_empty() { root_filing() } else { @folders.filing(trail[trail.size - 1]) }
 }
 
+// Whether a path leads along a trail to `node`, and `rest` is the part that leads no further.
+spec fn Volume.is_walk(
+  self,
+  language: Language,
+  path: [u8],
+  trail: [Place],
+  node: Node,
+  rest: [u8],
+) -> Bool {
+  end = path.size - rest.size
+  @is_trail(trail)
+    and @tree().has(@end_of(trail))
+    and @end_of(trail).item.node == node
+    and if path == "/" {
+      trail.is_empty() and rest.is_empty()
+    } else {
+      @tree().stops_at(language, path, end, @end_of(trail)) and rest == path[end..]
+    }
+}
+
 // Whether each of these places after the first has the folder that the one before is in.
 spec fn Volume.is_climb(self, climb: [Place]) -> Bool {
   every i in 0..climb.size {
@@ -174,6 +194,87 @@ proof fn a_trail_follows_the_tree(volume: Volume, trail: [Place], i: Int, langua
 
   prove tree.is_valid()
   if i > 0 { a_trail_follows_the_tree(volume, trail, i - 1, language) }
+}
+
+proof fn only_a_path_translates(volume_tree: Tree, language: Language, path: [u8]) {
+  require volume_tree.is_valid()
+  claim every filing: Filing {
+    if volume_tree.has(filing) and volume_tree.path_of(language, filing) == path { is_path(path) }
+  } by {
+    tree.a_filings_path_finds_it(volume_tree, language, filing)
+  }
+
+  claim every folder: Size {
+    every names: Str {
+      if volume_tree.are_new_in(folder, names)
+          and volume_tree.folder_path(language, folder) + names == path {
+        is_path(path)
+      }
+    }
+  } by {
+    tree.a_new_path_stops_at_its_folder(volume_tree, language, folder, names)
+  }
+}
+
+// A walk ends at the thing whose path this is, or at the folder that its new names come after.
+proof fn a_walk_settles_a_path(
+  volume: Volume,
+  language: Language,
+  path: [u8],
+  trail: [Place],
+  node: Node,
+  rest: [u8],
+) {
+  spec last = volume.end_of(trail)
+  spec end = path.size - rest.size
+
+  require volume.is_valid(), is_path(path), volume.is_walk(language, path, trail, node, rest)
+
+  claim every filing: Filing {
+    if volume.tree().has(filing) and volume.tree().path_of(language, filing) == path {
+      rest.is_empty() and filing == last
+    }
+  } by {
+    tree.a_filings_path_finds_it(volume.tree(), language, filing)
+    if path != "/" {
+      tree.a_path_has_one_stop(volume.tree(), language, path, end, last, path.size, filing)
+    }
+  }
+
+  claim every folder: Size {
+    every names: Str {
+      if volume.tree().are_new_in(folder, names)
+          and volume.tree().folder_path(language, folder) + names == path {
+        rest == names and node == :folder(folder)
+      }
+    }
+  } by {
+    tree.a_new_path_stops_at_its_folder(volume.tree(), language, folder, names)
+    if volume.tree().filing_of(folder) is some(own) {
+      tree.a_path_has_one_stop(
+        volume.tree(),
+        language,
+        path,
+        end,
+        last,
+        path.size - names.size,
+        own,
+      )
+    }
+  }
+
+  claim rest.is_empty() or is_well_formed(rest)
+  claim if node is :folder(folder) {
+    volume.tree().filing_of(folder) is not none and every either: Language {
+      volume.tree().folder_path(either, folder)
+        == if trail.is_empty() { [] } else { volume.tree().path_of(either, last) }
+    }
+  }
+
+  prove volume.tree().is_valid() and volume.tree().is_in_order(last)
+  if not trail.is_empty() {
+    a_trail_follows_the_tree(volume, trail, trail.size - 1, language)
+  }
 }
 
 proof fn offsets_list_a_folder(

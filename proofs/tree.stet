@@ -343,6 +343,92 @@ pub proof fn a_dead_end_is_final(
   }
 }
 
+pub proof fn a_path_leads_no_further_than_its_stop(
+  tree: Tree,
+  language: Language,
+  path: [u8],
+  end: Int,
+  last: Filing,
+  later: Int,
+) {
+  require tree.is_valid(), tree.stops_at(language, path, end, last)
+  require end < later <= path.size, later == path.size or path[later] == '/'
+  claim every filing: Filing { not tree.leads_to(language, path[..later], filing) }
+
+  name = first_name(path[end..])
+  next = end + 1 + name.size
+  a_path_leads_to_one_filing(tree, language, path[..end], last, last)
+  if last.item.node is :folder(folder) {
+    prove tree.is_in_order(last) and path[..next] == path[..end] + "/" + name and next <= later
+    the_last_name_decides(tree, language, path[..end], name, folder)
+    if next < later {
+      a_dead_end_is_final(tree, language, path[..later], next, none)
+    }
+  } else {
+    a_dead_end_is_final(tree, language, path[..later], end, last)
+  }
+}
+
+pub proof fn a_path_has_one_stop(
+  tree: Tree,
+  language: Language,
+  path: [u8],
+  end: Int,
+  last: Filing,
+  other_end: Int,
+  other: Filing,
+) {
+  require tree.is_valid(), tree.stops_at(language, path, end, last)
+  require tree.stops_at(language, path, other_end, other)
+  claim end == other_end and last == other
+
+  if end < other_end {
+    a_path_leads_no_further_than_its_stop(tree, language, path, end, last, other_end)
+  } else if other_end < end {
+    a_path_leads_no_further_than_its_stop(tree, language, path, other_end, other, end)
+  } else {
+    a_path_leads_to_one_filing(tree, language, path[..end], last, other)
+  }
+}
+
+pub proof fn a_new_path_stops_at_its_folder(
+  tree: Tree,
+  language: Language,
+  folder: Size,
+  names: [u8],
+) {
+  spec above = tree.folder_path(language, folder)
+
+  require tree.is_valid(), tree.are_new_in(folder, names)
+
+  claim is_well_formed(above + names) and above + names != "/"
+  claim tree.filing_of(folder) is some(own)
+    and own.item.node == :folder(folder)
+    and tree.stops_at(language, above + names, above.size, own)
+
+  a_folders_path_leads_to_it(tree, language, folder)
+  prove (above + names)[..above.size] == above and (above + names)[above.size..] == names
+}
+
+pub proof fn a_filings_path_is_not_new(tree: Tree, language: Language, filing: Filing) {
+  spec path = tree.path_of(language, filing)
+
+  require tree.is_valid(), tree.has(filing)
+
+  claim every folder: Size {
+    every names: Str {
+      if tree.are_new_in(folder, names) { tree.folder_path(language, folder) + names != path }
+    }
+  } by {
+    a_filings_path_finds_it(tree, language, filing)
+    a_new_path_stops_at_its_folder(tree, language, folder, names)
+    end = tree.folder_path(language, folder).size
+    if tree.folder_path(language, folder) + names == path and tree.filing_of(folder) is some(own) {
+      a_path_has_one_stop(tree, language, path, end, own, path.size, filing)
+    }
+  }
+}
+
 pub proof fn a_folders_path_leads_to_it(tree: Tree, language: Language, folder: Size) {
   spec path = tree.folder_path(language, folder)
 
