@@ -21,7 +21,7 @@ import ./problem
 import ./record { Fields, Item, Node, Record, Serial }
 import ./scanning
 import ./spelling { Name, is_allowed }
-import ./tree { Filing, Tree, is_named, is_well_formed, last_name, root_filing }
+import ./tree { Filing, Tree, is_named, is_path, is_well_formed, last_name, root_filing }
 
 pub type Language = languages.Language
 pub type Kind = record.Kind
@@ -524,7 +524,7 @@ pub simd fn Volume.translate(self, language: Language, path: Str) -> Text fails 
     return known_paths.join(above, @record(place).name(language.other()))
   }
 
-  proof if @is_valid() { only_a_path_translates(@tree(), language, path) }
+  proof if @is_valid() { tree.only_a_path_translates(@tree(), language, path) }
   (trail, node, new_names) = @walk(language, path)
   proof if @is_valid() {
     a_walk_settles_a_path(self, language, path, trail, node, new_names)
@@ -1184,8 +1184,6 @@ fn check_path(path: Str) fails Problem {
     fail :bad_path(path)
   }
 }
-
-spec fn is_path(path: [u8]) -> Bool { path == "/" or is_well_formed(path) }
 
 fn names_in(path: Str) -> List<Name> fails Problem {
   check_path(path)

@@ -1,10 +1,10 @@
 // The rules of SPEC.md, proved about the calls that a user makes, for every volume and path.
 //
 // Each function makes some calls, and claims what comes of them. Nothing imports this file.
-import ./bilingual { Entry, Language, Problem, Volume, items_of }
+import ./bilingual { Entry, Kind, Language, Problem, Volume, items_of }
 import ./record { Item }
 import ./spelling { fast_keys_hold, key_of, shortcuts_hold }
-import ./tree { Filing, is_named }
+import ./tree { Filing, is_named, is_path }
 
 // A path translates back to the original.
 pub fn translates_there_and_back(volume: Volume, language: Language, path: Str) -> Bool {
@@ -16,6 +16,47 @@ pub fn translates_there_and_back(volume: Volume, language: Language, path: Str) 
   }
 
   volume.translate(language.other(), there) == path
+}
+
+// If a path translates, then creating what's missing along it, with no translations, is never
+// refused, and the thing at its end has the path that was given.
+pub fn gets_the_path_it_was_given(
+  edit volume: Volume,
+  language: Language,
+  path: Str,
+  kind: Kind,
+) -> Bool {
+  claim if shortcuts_hold() { succeeds and result }
+
+  given = volume.translate(language, path) catch _ { return true }
+  proof if shortcuts_hold() { tree.only_a_path_translates(volume.tree(), language, path) }
+  prove if shortcuts_hold() {
+    is_path(path) and path[0] == '/' and volume.tree().finds(language, "/", tree.root_filing())
+  }
+
+  var start = 0
+  while start < path.size {
+    invariant if shortcuts_hold() {
+      volume.tree().translates(language, path, given)
+        and (start == path.size or path[start] == '/')
+        and not volume.tree().finds_nothing(language, if start == 0 { "/" } else { path[..start] })
+    }
+
+    end = start + 1 + path[start + 1..].find_or_end('/')
+    prove end == start + 1 + tree.first_name(path[start..]).size
+    prove if shortcuts_hold() { is_path(path[..end]) }
+    if volume.lookup(language, path[..end]) is none {
+      create_next(edit volume, language, path, given, start, end, kind)
+    }
+
+    start = end
+  }
+
+  proof if shortcuts_hold() {
+    tree.an_existing_path_translates_to_its_own(volume.tree(), language, path, given)
+  }
+
+  other_path(volume, language, path) == given
 }
 
 // Whatever one view has, the other has too, at the translation of its path.
@@ -156,6 +197,7 @@ fn other_path(volume: Volume, language: Language, path: Str) -> Text {
       succeeds
         and volume.tree().finds_only(language, path, filing)
         and volume.tree().finds_only(language.other(), result, filing)
+        and result == volume.tree().path_of(language.other(), filing)
     }
   }
 
@@ -174,4 +216,60 @@ fn other_path(volume: Volume, language: Language, path: Str) -> Text {
   spelled = volume.spell(language, path)
   proof if shortcuts_hold() { tree.paths_are_not_shared(volume.tree(), language, spelled) }
   volume.translate(language, spelled)
+}
+
+// Creates the first thing that's missing along a path, whose name goes from `start` to `end`.
+fn create_next(
+  edit volume: Volume,
+  language: Language,
+  path: Str,
+  given: Str,
+  start: Size,
+  end: Size,
+  kind: Kind,
+) {
+  spec before = (old volume).tree()
+  spec is_ready = shortcuts_hold()
+    and before.translates(language, path, given)
+    and before.first_misses(language, path, start, end)
+
+  claim if is_ready {
+    succeeds
+      and volume.tree().translates(language, path, given)
+      and not volume.tree().finds_nothing(language, path[..end])
+  }
+
+  proof if is_ready {
+    tree.the_next_name_is_new(before, language, path, given, start, end)
+  }
+
+  if end == path.size and kind == :file {
+    volume.create_file(language, path[..end])
+  } else {
+    volume.create_folder(language, path[..end])
+  }
+
+  prove every folder: Size {
+    if is_ready
+        and before.is_new_from(language, path, given, start, folder)
+        and before.finds_parent(language, path[..end], folder) {
+      any added: Filing {
+        added.folder == folder
+          and volume.tree().adds_untranslated(before, added, tree.last_name(path[..end]))
+          and (end == path.size or added.item.node is :folder(_))
+      }
+    }
+  }
+
+  prove every added: Filing {
+    if is_ready
+        and before.is_new_from(language, path, given, start, added.folder)
+        and volume.tree().adds_untranslated(before, added, tree.last_name(path[..end]))
+        and (end == path.size or added.item.node is :folder(_)) {
+      volume.tree().translates(language, path, given)
+        and volume.tree().finds(language, path[..end], added)
+    }
+  } by {
+    tree.creating_keeps_a_translation(before, volume.tree(), language, path, given, start, added)
+  }
 }

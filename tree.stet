@@ -148,6 +148,7 @@ pub spec fn Tree.is_path_of(self, language: Language, serial: Serial, path: [u8]
 
 // Whether two paths are one thing's, or are one folder's with the same new names after each.
 pub spec fn Tree.translates(self, language: Language, path: [u8], other: [u8]) -> Bool {
+  opaque
   (any filing: Filing {
     @has(filing)
       and @path_of(language, filing) == path
@@ -252,6 +253,8 @@ pub spec fn has_allowed_names(path: [u8]) -> Bool {
   opaque
   not path.is_empty() and every name in path[1..].parts('/') { spelling.is_allowed(name) }
 }
+
+pub spec fn is_path(path: [u8]) -> Bool { path == "/" or is_well_formed(path) }
 
 // Whether a path has one or more names, each with one slash before it.
 pub spec fn is_well_formed(path: [u8]) -> Bool {

@@ -196,26 +196,6 @@ proof fn a_trail_follows_the_tree(volume: Volume, trail: [Place], i: Int, langua
   if i > 0 { a_trail_follows_the_tree(volume, trail, i - 1, language) }
 }
 
-proof fn only_a_path_translates(volume_tree: Tree, language: Language, path: [u8]) {
-  require volume_tree.is_valid()
-  claim every filing: Filing {
-    if volume_tree.has(filing) and volume_tree.path_of(language, filing) == path { is_path(path) }
-  } by {
-    tree.a_filings_path_finds_it(volume_tree, language, filing)
-  }
-
-  claim every folder: Size {
-    every names: Str {
-      if volume_tree.are_new_in(folder, names)
-          and volume_tree.folder_path(language, folder) + names == path {
-        is_path(path)
-      }
-    }
-  } by {
-    tree.a_new_path_stops_at_its_folder(volume_tree, language, folder, names)
-  }
-}
-
 // A walk ends at the thing whose path this is, or at the folder that its new names come after.
 proof fn a_walk_settles_a_path(
   volume: Volume,

@@ -429,6 +429,213 @@ pub proof fn a_filings_path_is_not_new(tree: Tree, language: Language, filing: F
   }
 }
 
+pub proof fn only_a_path_translates(tree: Tree, language: Language, path: [u8]) {
+  require tree.is_valid()
+  claim every filing: Filing {
+    if tree.has(filing) and tree.path_of(language, filing) == path { is_path(path) }
+  } by {
+    a_filings_path_finds_it(tree, language, filing)
+  }
+
+  claim every folder: Size {
+    every names: Str {
+      if tree.are_new_in(folder, names) and tree.folder_path(language, folder) + names == path {
+        is_path(path)
+      }
+    }
+  } by {
+    a_new_path_stops_at_its_folder(tree, language, folder, names)
+  }
+}
+
+pub proof fn an_existing_path_translates_to_its_own(
+  tree: Tree,
+  language: Language,
+  path: [u8],
+  given: [u8],
+) {
+  require tree.is_valid(), tree.translates(language, path, given)
+  claim every found: Filing {
+    if tree.finds(language, path, found) { given == tree.path_of(language.other(), found) }
+  } by {
+    prove every filing: Filing {
+      if tree.has(filing) and tree.path_of(language, filing) == path { filing == found }
+    } by {
+      a_filings_path_finds_it(tree, language, filing)
+    }
+
+    prove every folder: Size {
+      every names: Str {
+        if tree.are_new_in(folder, names) and tree.folder_path(language, folder) + names == path {
+          false
+        }
+      }
+    } by {
+      a_new_path_stops_at_its_folder(tree, language, folder, names)
+      if tree.filing_of(folder) is some(own) {
+        a_path_has_one_stop(tree, language, path, path.size - names.size, own, path.size, found)
+      }
+    }
+  }
+}
+
+// Whether `given` is the translation of a path whose new names start at `start`, in this folder.
+pub spec fn Tree.is_new_from(
+  self,
+  language: Language,
+  path: [u8],
+  given: [u8],
+  start: Int,
+  folder: Size,
+) -> Bool {
+  0 <= start < path.size
+    and @are_new_in(folder, path[start..])
+    and @folder_path(language, folder) == path[..start]
+    and @folder_path(language.other(), folder) + path[start..] == given
+}
+
+// Whether the name from `start` to `end` is the first one of a path that leads to nothing.
+pub spec fn Tree.first_misses(self, language: Language, path: [u8], start: Int, end: Int) -> Bool {
+  0 <= start < path.size
+    and path[start] == '/'
+    and end == start + 1 + first_name(path[start..]).size
+    and not @finds_nothing(language, if start == 0 { "/".bytes } else { path[..start] })
+    and @finds_nothing(language, path[..end])
+}
+
+proof fn the_first_name_is_allowed(names: [u8]) {
+  spec end = 1 + first_name(names).size
+
+  require is_well_formed(names), has_allowed_names(names)
+
+  claim spelling.is_allowed(first_name(names))
+  claim end == names.size or (is_well_formed(names[end..]) and has_allowed_names(names[end..]))
+
+  if end == names.size {
+    parts_one(names[1..], '/')
+  } else {
+    prove names[1..] == first_name(names) + ['/'] + names[end..][1..]
+    parts_join(first_name(names), '/', names[end..][1..])
+  }
+}
+
+proof fn the_first_miss_is_the_stop(
+  tree: Tree,
+  language: Language,
+  path: [u8],
+  start: Int,
+  end: Int,
+  stop: Int,
+  last: Filing,
+) {
+  require tree.is_valid(), is_well_formed(path), tree.first_misses(language, path, start, end)
+  require tree.stops_at(language, path, stop, last)
+  claim stop == start
+
+  prove end <= path.size and (end == path.size or path[end] == '/') and is_well_formed(path[..end])
+
+  if stop < start {
+    a_path_leads_no_further_than_its_stop(tree, language, path, stop, last, start)
+  } else if stop > end {
+    a_path_goes_through_folders(tree, language, path[..stop], end, last)
+    prove path[..stop][..end] == path[..end]
+  }
+}
+
+pub proof fn the_next_name_is_new(
+  tree: Tree,
+  language: Language,
+  path: [u8],
+  given: [u8],
+  start: Int,
+  end: Int,
+) {
+  require tree.is_valid(), tree.translates(language, path, given)
+  require tree.first_misses(language, path, start, end)
+  claim last_name(path[..end]) == first_name(path[start..])
+  claim spelling.is_allowed(last_name(path[..end]))
+  claim any folder: Size {
+    tree.is_new_from(language, path, given, start, folder)
+      and tree.finds_parent(language, path[..end], folder)
+  }
+
+  only_a_path_translates(tree, language, path)
+  prove is_well_formed(path)
+  prove path[..end] == path[..start] + "/" + first_name(path[start..])
+  a_name_makes_a_path(path[..start], first_name(path[start..]))
+  prove is_well_formed(path[..end])
+  prove every filing: Filing {
+    if tree.has(filing) and tree.path_of(language, filing) == path { false }
+  } by {
+    a_filings_path_finds_it(tree, language, filing)
+    the_first_miss_is_the_stop(tree, language, path, start, end, path.size, filing)
+  }
+
+  prove every folder: Size {
+    every names: Str {
+      if tree.are_new_in(folder, names)
+          and tree.folder_path(language, folder) + names == path
+          and tree.folder_path(language.other(), folder) + names == given {
+        tree.is_new_from(language, path, given, start, folder)
+          and tree.finds_parent(language, path[..end], folder)
+      }
+    }
+  } by {
+    a_new_path_stops_at_its_folder(tree, language, folder, names)
+    if tree.filing_of(folder) is some(own) {
+      the_first_miss_is_the_stop(tree, language, path, start, end, path.size - names.size, own)
+    }
+
+    prove path[start..] == names and path[..start] == tree.folder_path(language, folder)
+  }
+
+  the_first_name_is_allowed(path[start..])
+}
+
+// Whether the only change is one new thing, which shows this name in both languages.
+pub spec fn Tree.adds_untranslated(self, before: Tree, added: Filing, name: [u8]) -> Bool {
+  @differs_by(before, none, added)
+    and not before.has(added)
+    and added.item.name(:english) == name
+    and added.item.name(:french) == name
+}
+
+pub proof fn creating_keeps_a_translation(
+  before: Tree,
+  after: Tree,
+  language: Language,
+  path: Str,
+  given: [u8],
+  start: Int,
+  added: Filing,
+) {
+  spec name = first_name(path.bytes[start..])
+  spec end = start + 1 + name.size
+
+  require before.is_valid(), after.is_valid()
+  require before.is_new_from(language, path, given, start, added.folder)
+  require after.adds_untranslated(before, added, name)
+  require end == path.size or added.item.node is :folder(_)
+
+  claim after.translates(language, path, given) and after.finds(language, path.bytes[..end], added)
+
+  other_folders_keep_their_paths(before, after, none, added, language, added.folder)
+  other_folders_keep_their_paths(before, after, none, added, language.other(), added.folder)
+  the_first_name_is_allowed(path.bytes[start..])
+  prove after.has(added) and after.is_in_order(added) and added != root_filing()
+  prove after.path_of(language, added) == path.bytes[..end]
+  prove after.path_of(language.other(), added) + path.bytes[end..] == given
+  a_filings_path_finds_it(after, language, added)
+  if end < path.size and added.item.node is :folder(number) {
+    rest = path[end..]
+    prove before.filing_of(number) is none and number != root
+    prove after.is_empty(number)
+    prove after.are_new_in(number, rest)
+    prove after.folder_path(language, number) + rest == path
+    prove after.folder_path(language.other(), number) + rest == given
+  }
+}
+
 pub proof fn a_folders_path_leads_to_it(tree: Tree, language: Language, folder: Size) {
   spec path = tree.folder_path(language, folder)
 
