@@ -11,10 +11,6 @@ pub fn translates_there_and_back(volume: Volume, language: Language, path: Str) 
   claim if shortcuts_hold() { succeeds and result }
 
   there = volume.translate(language, path) catch _ { return true }
-  proof if shortcuts_hold() {
-    tree.paths_are_not_shared(volume.tree(), language.other(), there)
-  }
-
   volume.translate(language.other(), there) == path
 }
 
@@ -214,7 +210,6 @@ fn other_path(volume: Volume, language: Language, path: Str) -> Text {
   }
 
   spelled = volume.spell(language, path)
-  proof if shortcuts_hold() { tree.paths_are_not_shared(volume.tree(), language, spelled) }
   volume.translate(language, spelled)
 }
 

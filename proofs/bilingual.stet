@@ -252,9 +252,6 @@ proof fn a_walk_settles_a_path(
   }
 
   prove volume.tree().is_valid() and volume.tree().is_in_order(last)
-  if not trail.is_empty() {
-    a_trail_follows_the_tree(volume, trail, trail.size - 1, language)
-  }
 }
 
 proof fn offsets_list_a_folder(

@@ -357,9 +357,7 @@ pub proof fn a_path_leads_no_further_than_its_stop(
 
   name = first_name(path[end..])
   next = end + 1 + name.size
-  a_path_leads_to_one_filing(tree, language, path[..end], last, last)
   if last.item.node is :folder(folder) {
-    prove tree.is_in_order(last) and path[..next] == path[..end] + "/" + name and next <= later
     the_last_name_decides(tree, language, path[..end], name, folder)
     if next < later {
       a_dead_end_is_final(tree, language, path[..later], next, none)
@@ -407,7 +405,6 @@ pub proof fn a_new_path_stops_at_its_folder(
     and tree.stops_at(language, above + names, above.size, own)
 
   a_folders_path_leads_to_it(tree, language, folder)
-  prove (above + names)[..above.size] == above and (above + names)[above.size..] == names
 }
 
 pub proof fn a_filings_path_is_not_new(tree: Tree, language: Language, filing: Filing) {
@@ -510,13 +507,6 @@ proof fn the_first_name_is_allowed(names: [u8]) {
 
   claim spelling.is_allowed(first_name(names))
   claim end == names.size or (is_well_formed(names[end..]) and has_allowed_names(names[end..]))
-
-  if end == names.size {
-    parts_one(names[1..], '/')
-  } else {
-    prove names[1..] == first_name(names) + ['/'] + names[end..][1..]
-    parts_join(first_name(names), '/', names[end..][1..])
-  }
 }
 
 proof fn the_first_miss_is_the_stop(
@@ -532,13 +522,10 @@ proof fn the_first_miss_is_the_stop(
   require tree.stops_at(language, path, stop, last)
   claim stop == start
 
-  prove end <= path.size and (end == path.size or path[end] == '/') and is_well_formed(path[..end])
-
   if stop < start {
     a_path_leads_no_further_than_its_stop(tree, language, path, stop, last, start)
   } else if stop > end {
     a_path_goes_through_folders(tree, language, path[..stop], end, last)
-    prove path[..stop][..end] == path[..end]
   }
 }
 
@@ -559,11 +546,6 @@ pub proof fn the_next_name_is_new(
       and tree.finds_parent(language, path[..end], folder)
   }
 
-  only_a_path_translates(tree, language, path)
-  prove is_well_formed(path)
-  prove path[..end] == path[..start] + "/" + first_name(path[start..])
-  a_name_makes_a_path(path[..start], first_name(path[start..]))
-  prove is_well_formed(path[..end])
   prove every filing: Filing {
     if tree.has(filing) and tree.path_of(language, filing) == path { false }
   } by {
@@ -585,8 +567,6 @@ pub proof fn the_next_name_is_new(
     if tree.filing_of(folder) is some(own) {
       the_first_miss_is_the_stop(tree, language, path, start, end, path.size - names.size, own)
     }
-
-    prove path[start..] == names and path[..start] == tree.folder_path(language, folder)
   }
 
   the_first_name_is_allowed(path[start..])
@@ -623,16 +603,14 @@ pub proof fn creating_keeps_a_translation(
   other_folders_keep_their_paths(before, after, none, added, language.other(), added.folder)
   the_first_name_is_allowed(path.bytes[start..])
   prove after.has(added) and after.is_in_order(added) and added != root_filing()
-  prove after.path_of(language, added) == path.bytes[..end]
-  prove after.path_of(language.other(), added) + path.bytes[end..] == given
   a_filings_path_finds_it(after, language, added)
+
+  // The new folder is empty, so the rest of the names are new in it.
   if end < path.size and added.item.node is :folder(number) {
     rest = path[end..]
     prove before.filing_of(number) is none and number != root
     prove after.is_empty(number)
     prove after.are_new_in(number, rest)
-    prove after.folder_path(language, number) + rest == path
-    prove after.folder_path(language.other(), number) + rest == given
   }
 }
 
