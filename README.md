@@ -15,6 +15,9 @@ fn main() {
   // This prints /Rapports/Été/Fisheries.pdf, since the file has no French name yet.
   Console.print(drive.translate(:english, "/Reports/Summer/Fisheries.pdf"))
 
+  // A path needn't exist yet. This prints /Rapports/Été/2028/Plan, and creates nothing.
+  Console.print(drive.translate(:english, "/Reports/Summer/2028/Plan"))
+
   for path in drive.untranslated(:french) { drive.set_translation(:english, path, "Pêches.pdf") }
   for entry in drive.list(:french, "/Rapports/Été") { Console.print(entry.name(:french)) }
 
@@ -46,8 +49,8 @@ For a longer tour, run `stet build demo/main.stet -o tmp/demo && tmp/demo`.
 | `read_file(language, path)`, `write_file(language, path, contents)` | Returns or replaces a file's bytes. |
 | `lookup(language, path)` | Returns an `Entry` or none. An entry has `kind()`, `name(language)` and `has_name(language)`. |
 | `list(language, path)` | Returns a folder's entries in alphabetical order. |
-| `translate(language, path)` | Returns the path in the other language. It has to be spelled exactly, so that it can come back the same. |
-| `spell(language, path)` | Returns a path that someone typed as the volume spells it, ready for `translate`. |
+| `translate(language, path)` | Returns the path in the other language. Its last names needn't exist yet. The part that does has to be spelled exactly, so that it can come back the same. |
+| `spell(language, path)` | Returns a path that someone typed as the volume spells it, ready for `translate`. It has to exist. |
 | `follow(language, path)` | Returns today's path of whatever had this one last, through any moves, renames and translations. It's refused as `removed` if that thing is gone, and as `missing` if nothing had the path. |
 | `forget_old_paths()` | Frees all that `follow` remembers. Until it's called, that grows with each move, rename, translation and removal. |
 | `untranslated(missing)` | The report: the path of everything that has no name in `missing`, written in the other language. |
@@ -55,6 +58,23 @@ For a longer tour, run `stet build demo/main.stet -o tmp/demo && tmp/demo`.
 Names keep their spelling, but are matched without regard to case. Accents count, so "Côte" and "Coté" can share a folder. A word processor's hyphens, apostrophes, curly quotes and spaces count as the plain ones, and NOTES.md has the finer rules.
 
 Not every look-alike is caught. Dashes, « », doubled spaces and other alphabets' look-alike letters stay distinct, so "co-op" and "co–op" can share a folder, and so can "a" and the Cyrillic "а".
+
+## Paths that don't exist yet
+
+`translate` follows a path as far as it leads, and keeps the names that are left over as they were typed. So an answer doesn't mean that anything is there. **`lookup` is the way to learn whether something exists.**
+
+With the folders that the example above creates:
+
+| English path | `translate` |
+|-|-|
+| /Reports/Summer/Budget.xlsx | Gives /Rapports/Été/Budget.xlsx. |
+| /Reports/2028/Summer/Plan | Gives /Rapports/2028/Summer/Plan, since that "Summer" would be a new folder. |
+| /reports/SUMMER/new PLAN | Refuses it as `spelled_differently`, with /Reports/Summer/new PLAN to try instead. |
+| /Reports/Summer/Fisheries.pdf/Annex | Refuses it as `missing`, since it goes on past a file. |
+| /Reports/../Plan | Refuses it as `missing`, since ".." isn't allowed as a name. |
+| /Rapports/Plan | Refuses it as `missing`. French readers already see a "Rapports" there, so it would come back as /Reports/Plan, and creating it would clash. |
+
+If you go on to create the thing and any new folders above it, with no translations, it has the path that you were given. Nothing is reserved, so another change in between can alter that.
 
 ## Layout and speed
 
@@ -89,6 +109,7 @@ These are for a path of three names, from bench/main.stet.
 Some calls are slower:
 - A path whose folders are in none of the kept styles, such as one in lower case, takes a little over twice as long as an exact one.
 - A path is followed a name at a time, which takes several times as long, if its folder's path is over 1,024 bytes, or is respelled in a rarer way, such as by an invisible character or the case of another alphabet. So is a respelled path whose folder doesn't exist, and one that's among more than 15 whose folders differ only in a, e, o, spaces, punctuation or characters outside ASCII.
+- Translating a path that doesn't exist yet follows it a name at a time too, and takes about five times as long as for one that does. A path with 100,000 new names takes about a millisecond.
 - Moving, renaming or translating a folder costs about four microseconds for each folder under it, at any depth, and about 8 ns for each file that shares a folder with one of those. If that's done over and over, the volume puts the work off until later changes. Until then, lookups are slower in that tree, and in any folder that's made, moved or renamed meanwhile.
 - The report holds whole paths, so its size grows with the square of a tree's depth. A chain of 20,000 untranslated folders with one-letter names gives 400 MB.
 - A file's first write costs nearly as much as a rename.
@@ -107,10 +128,12 @@ These hold for every volume, after any calls:
 The rules of SPEC.md (proved.stet):
 - Whatever one view has, the other has at the translated path. A folder lists the same things in both, and a file holds the same bytes.
 - No folder shows a name twice in either language, counting fallbacks, and whatever is listed can be looked up by the name that's shown.
-- A path that translates comes back as the original, and the exact path of anything on the volume does translate.
+- A path that translates comes back as the original, whether or not it exists, and the exact path of anything on the volume does translate.
+- If a path translates, and what's missing along it is then created with `create_folder` and `create_file` and no translations, none of those calls is refused, and the thing has the path that was given.
 
 What each call does (bilingual.stet, in the terms of tree.stet):
-- `lookup`, `list`, `spell`, `translate` and `read_file` give the answer that following the path a name at a time would. A listing is complete and in order.
+- `lookup`, `list`, `spell` and `read_file` give the answer that following the path a name at a time would. A listing is complete and in order.
+- `translate` turns something's exact path into its other one. It turns a folder's exact path followed by new names into the folder's other path followed by the same names, if each is allowed and neither view shows the first in that folder. It refuses every other path.
 - Given good paths and names, `create_file`, `create_folder`, `move`, `rename` and `set_translation` are refused as a clash exactly when another entry in that folder shows one of the names. The only other refusals, which come first, are of a change to the root, a move into itself, and a translation of something that has no name of its own in the path's language.
 - Whatever has only one name still has it after `set_translation`, in the same language.
 - When one of those succeeds, or `remove` does, it adds, replaces or removes just the one entry. All that isn't inside it keeps both of its paths, and everything on the volume can still be reached in both languages, so a move or a rename loses no file.
@@ -136,11 +159,13 @@ The proofs are about calls that return. They don't rule out a panic, since index
 - The fast ways to compare and hash names, and to work out their keys, agree with the plain ones, for every character of Unicode and 300,000 mixes of them (test/all_of_unicode.stet), and on samples of the other tests' calls.
 - Which names are allowed, which count as the same, and their order (spelling.tests and tests/look_alikes.tests).
 - The report is complete. A plain model checks it after each of thousands of random changes (tests/model.tests).
-- Which `Problem` a bad path or name gets, and what a refusal says. Every call gives the same answer or refusal as a plain version with no shortcuts, on generated calls and on a large folder of real names (comparison.tests), and while learning paths is put off (bilingual.tests). Each of those refusals but a clash is also checked against the volume itself.
+- A new path also has the translation that was given if its folders are made by `create_folders` (tests/model.tests).
+- Which `Problem` a bad path or name gets, and what a refusal says, such as the mended path from `translate`. Every call gives the same answer or refusal as a plain version with no shortcuts, on generated calls and on a large folder of real names (comparison.tests), and while learning paths is put off (bilingual.tests). Each of those refusals but a clash is also checked against the volume itself.
 - `follow` agrees with two models that simply store every path that they see (tests/model.tests and comparison.tests). Those don't rest on either supposition.
 - Forgetting leaves nothing stored (history.tests). A folder of 200,000 files is filled, renamed 10,000 times and followed in under ten seconds (test/large_volumes.stet), and in fact takes a quarter of one. The other costs of old paths are only measured by hand.
 - Paths that were put off are learned again, and a kept path is found by its hash, in each usual spelling. A slip in either would only cost time.
 - A folder of a million files and a tree 200,000 folders deep both work, and in that folder neither language's lookups take a quarter longer than the other's (test/large_volumes.stet).
+- A path with 100,000 new names translates in under ten seconds (test/large_volumes.stet). That accepting new paths left the existing ones as quick was only measured by hand.
 - The languages are equally quick, within the limits below, on a drive of 420,000 files and folders (bench/equal_speed.stet, which test/equal_speed.sh runs).
 
 This is how much longer a French lookup takes than an English one, with each language's own names. French ones are longer, and have more to respell. In the punctuated set, 3 of the benchmark's 16 French words are "Note nº 2", "Rapport : bilan" and "« Cap »", with no-break spaces.
