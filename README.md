@@ -117,42 +117,48 @@ Some calls are slower:
 
 ## What's proved
 
+The proofs are about calls that return. They don't rule out a panic, and they say nothing about speed or about the report of what needs translating.
+
 These hold for every volume, after any calls:
 - A change that's refused leaves the volume exactly as it was.
-- A record shows each language the name that it was given, or else the other name.
+- An entry is stored so that each language shows the name that it was given, or else the other name.
 - Only `write_file` and `remove` touch the contents that are stored.
-- No name that passes the check for new names is empty or has a slash.
+- An empty name, or one with a slash, is never allowed.
 
-**The rest suppose one thing, which is only tested:** that the fast ways to compare two names, to hash one and to find its initial agree with the plain definition of a name's key, and that this definition never panics. That depends on Unicode's tables. It's `shortcuts_hold` in spelling.stet, and if it were false for even one name, the proofs below would say nothing.
+**The rest rely on two things that are only tested:**
+- **The rules for names.** Which names are allowed, which count as the same, and their order are all taken from spelling.stet as it's written. If it refused a good name or missed a look-alike, the proofs wouldn't notice.
+- **The fast code for names.** The proofs suppose that it agrees with the plain code for matching and ordering names, and that the plain code never panics (`shortcuts_hold`, and for old paths also `fast_keys_hold`). If that were false for even one name, they would say nothing.
 
 The rules of SPEC.md (proved.stet):
 - Whatever one view has, the other has at the translated path. A folder lists the same things in both, and a file holds the same bytes.
 - No folder shows a name twice in either language, counting fallbacks, and whatever is listed can be looked up by the name that's shown.
-- A path that translates comes back as the original, whether or not it exists, and the exact path of anything on the volume does translate.
-- If a path translates, and what's missing along it is then created with `create_folder` and `create_file` and no translations, none of those calls is refused, and the thing has the path that was given.
+- A path that translates comes back as the original, whether or not it exists, if the volume hasn't changed in between.
 
-What each call does (bilingual.stet, in the terms of tree.stet):
+Finding and translating (bilingual.stet and proved.stet):
 - `lookup`, `list`, `spell` and `read_file` give the answer that following the path a name at a time would. A listing is complete and in order.
-- `translate` turns something's exact path into its other one. It turns a folder's exact path followed by new names into the folder's other path followed by the same names, if each is allowed and neither view shows the first in that folder. It refuses every other path.
-- Given good paths and names, `create_file`, `create_folder`, `move`, `rename` and `set_translation` are refused as a clash exactly when another entry in that folder shows one of the names. The only other refusals, which come first, are of a change to the root, a move into itself, and a translation of something that has no name of its own in the path's language.
+- `translate` turns the exact path of anything on the volume into its other path.
+- It also accepts a folder's exact path followed by new names, and keeps those as they were typed. Each has to be allowed, and the folder mustn't show the first in either language. It refuses every other path.
+- If a path translates, you can create what's missing along it with `create_folder` and `create_file`, and the thing has the path that you were given. That's with no translations, and no other change in between.
+
+Changes (bilingual.stet):
+- `create_file`, `create_folder`, `move`, `rename` and `set_translation` are refused as a clash only if another entry in that folder shows the same name in the same language.
+- If there's no clash they succeed, as long as the names are allowed and the paths lead to what the call needs. The exceptions are a change to the root, a move into itself, and `set_translation` on something that has no name of its own in the path's language. Those are refused before a clash is.
 - Whatever has only one name still has it after `set_translation`, in the same language.
-- When one of those succeeds, or `remove` does, it adds, replaces or removes just the one entry. All that isn't inside it keeps both of its paths, and everything on the volume can still be reached in both languages, so a move or a rename loses no file.
-- `remove` refuses a folder other than the root exactly when it isn't empty, and frees a file's contents. `write_file` gives a file the new contents, and neither call changes what another file holds.
+- When one of those calls succeeds, or `remove` does, it changes just the one entry. Everything outside that entry keeps both of its paths, and a move or a rename loses no file in either language.
+- `remove` refuses a folder other than the root exactly when it isn't empty, and frees a file's contents. `write_file` gives a file the new contents. Neither changes what another file holds.
 - `create_folders` loses and renames nothing, and adds only folders. Once it has made one, nothing further along the path can clash. That it makes the right ones, and when it refuses, is only tested.
 
-Old paths (bilingual.stet, in the terms of history.stet). These also suppose that the fast way to work out a whole key agrees with the plain one, which is `fast_keys_hold`, and is only tested too. "Had" means at any moment since the volume was made or old paths were last forgotten, in that language and in any spelling.
-- If anything has had a path, `follow` gives today's path of the last thing that did, or refuses it as removed exactly when that thing no longer exists. So a path that was once seen is never missing, and one that something has today leads to itself.
-- It never leads to something that didn't have the whole path at one moment. A path that nothing has had is refused as missing, and a badly formed one as a bad path.
-- No call but `forget_old_paths` takes an old path away. That one leaves only today's paths, and changes no file or folder.
+Old paths (bilingual.stet and history.stet). Something "had" a path if the whole path led to it at one moment, in that language and in any spelling, since old paths were last forgotten. Translating a path that doesn't exist yet doesn't count.
+- If anything has had a path, `follow` gives today's path of the last thing that did. So a path that something has today leads to that thing.
+- If that last thing is gone, the path is refused as removed, even if an earlier holder still exists.
+- A path that nothing has had is refused as missing, and a badly formed one as a bad path.
+- Only `forget_old_paths` forgets a path. It leaves just today's paths, and changes no file or folder.
 
-Why (proofs/):
+Inside the volume (proofs/):
 - Each slot table is sorted and has just its folder's entries, and a search of it finds whatever is there.
-- The hash index of names has just the entries that the tables have.
-- A kept path is always its folder's real path, through moves, renames, removals and reused numbers, and while learning is put off.
-- A path that's matched with a kept one in another spelling has the same names, one for one, so it leads to the same folder.
-- No two things share a serial, and the history says what each name in each folder stood for at each moment, through reused numbers too.
-
-The proofs are about calls that return. They don't rule out a panic, since indexes and sums that the compiler can't prove safe are checked at run time, and they say nothing about speed.
+- A search that asks the hash index first gives the same answer as the table would.
+- A path that's kept as a shortcut is always its folder's real path, after any moves, renames and removals. Another spelling that's matched with it leads to the same folder.
+- No two things share a serial, and the history says what each name in each folder stood for at each moment that hasn't been forgotten.
 
 ## What's only tested
 
