@@ -16,6 +16,7 @@ Should a new path that the other language already shows be refused as something 
 10. Following never sends me to something that didn't have that path.
 11. If I translate the path of something that isn't there yet, and go on to create it and any new folders above it with no translations, it has the path that I was given.
 12. Translating the path of something that exists is no slower because new paths are accepted, and gives that thing's own path.
+13. A program that adds the package can be released, whichever calls it uses, with no extra steps.
 
 ## Other rules
 - Case doesn't count in a name, and accents do. Two names are also the same if they differ only in how an accent was typed, in œ for oe or æ for ae, or in invisible characters.

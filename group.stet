@@ -75,6 +75,11 @@ pub spec fn Group.is_answer(
   }
 }
 
+// Whether a standard hash, if there is one, was worked out for this name.
+pub spec fn is_for(standard: StandardName?, name: [u8]) -> Bool {
+  if standard is some(given) { given.text == name }
+}
+
 // Whether the only change is that a folder has lost one item and gained another. Either may be
 // none.
 pub spec fn Group.differs_by(self, before: Group, folder: Int, lost: Item?, gained: Item?) -> Bool {
@@ -163,8 +168,12 @@ pub inline fn Group.find(
   standard: StandardName? = none,
 ) -> Size? {
   require name.text.size <= spelling.max_name_size
-  proved require if standard is some(same) { same.text == name.text }
-  claim if @is_valid() { @is_answer(folder, language, name.text, result) }
+
+  // A `proved require` on a `pub` function would make every program that adds the package prove it
+  // all again, so what this needs of `standard` is a condition of the claim.
+  claim if @is_valid() and is_for(standard, name.text) {
+    @is_answer(folder, language, name.text, result)
+  }
 
   // Unlike the proof, this doesn't suppose that the fast ways to compare and hash names are right.
   tested claim result == @find_in_table(folder, language, name.text)
@@ -387,8 +396,7 @@ simd fn Group.find_respelled(
   standard: StandardName?,
 ) -> Size? {
   require name.size <= spelling.max_name_size
-  proved require if standard is some(same) { same.text == name }
-  claim if @is_valid() { @is_answer(folder, language, name, result) }
+  claim if @is_valid() and is_for(standard, name) { @is_answer(folder, language, name, result) }
 
   @find_standard(folder, language, standard else StandardName(name))
 }
