@@ -342,6 +342,10 @@ pub fn Records.close_up(edit self, take removed: List<Size>) -> Relocation {
   @capacity = kept.size
   @text = kept
   @offsets = proof_only(relocation.survivors(@offsets))
+
+  // The proof is found here without these two steps, but not in a program that adds the package.
+  prove every offset: Size { relocation.removed.has(offset) == (old removed).has(offset) }
+  prove if was_valid { relocation.has_copied(old self, self) }
   proof if was_valid { closing_up_keeps_the_others(old self, self, relocation) }
   relocation
 }

@@ -67,10 +67,12 @@ inline fn has_visible_ends(letters: [u8]) -> Bool {
 
 inline fn is_dots(key: [u8]) -> Bool { key == ".".bytes or key == "..".bytes }
 
-// A name's key, for claims.
+// A name's key, for claims. It has a value even if `key_of` were to panic, because slots hold keys
+// as proof-only values, and a program that adds the package doesn't suppose that `key_of` returns.
 pub spec fn key(name: [u8]) -> [u8] {
   opaque
-  if name.size <= max_name_size and is_utf8(name) { key_of(name) } else { [] }
+  if name.size <= max_name_size and is_utf8(name) and key_of(name) returns bytes { return bytes }
+  []
 }
 
 // What most of the package's proofs suppose: the three fast functions that stand in for keys
