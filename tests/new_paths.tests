@@ -108,3 +108,46 @@ test "a name that something used to have is as new as any other" {
   volume.remove(:english, "/Reports/Summer/Fisheries.pdf")
   expect volume.translate(:english, "/Reports/Summer/Pêches.pdf") == "/Rapports/Été/Pêches.pdf"
 }
+
+fn folders() -> Volume {
+  var volume = Volume.new()
+  volume.create_folders(:english, "/Reports/Summer", "/Rapports/Été")
+  volume
+}
+
+test "new folders whose names are all the same in both paths are left to be translated" {
+  var volume = folders()
+  volume.create_folders(:english, "/Reports/Minutes/May", "/Rapports/Minutes/May")
+  expect volume.lookup(:french, "/Rapports/Minutes/May")?.kind() == :folder
+  expect volume.lookup(:french, "/Rapports/Minutes/May")?.has_name(:french) == false
+  expect volume.untranslated(:french) == ["/Reports/Minutes", "/Reports/Minutes/May"]
+
+  volume.set_translation(:english, "/Reports/Minutes", "Minutes")
+  expect volume.untranslated(:french) == ["/Reports/Minutes/May"]
+
+  volume.create_folders(:french, "/Rapports/Été/Ébauches", "/Reports/Summer/Ébauches")
+  expect volume.untranslated(:english) == ["/Rapports/Été/Ébauches"]
+}
+
+test "if any new name differs at all, or just one thing is created, it's translated" {
+  var volume = folders()
+  volume.create_folders(:english, "/Reports/2028/May", "/Rapports/2028/Mai")
+  volume.create_folders(:english, "/Reports/April/2028", "/Rapports/Avril/2028")
+  volume.create_folders(:english, "/Reports/Budget", "/Rapports/BUDGET")
+  volume.create_folders(:english, "/Reports/Café", "/Rapports/Cafe\u{301}")
+  volume.create_folder(:english, "/Reports/Finance", "Finance")
+  volume.create_folders(:english, "/Reports/Finance", "/Rapports/Finance")
+  volume.create_file(:english, "/Reports/Index", "Index")
+  expect volume.untranslated(:french).is_empty()
+}
+
+test "new names that are the same in both paths are refused as any others are" {
+  var volume = folders()
+  expect volume.create_folders(
+    :english,
+    "/Reports/Plans",
+    "/Comptes/Plans",
+  ) fails :wrong_translation("/Comptes/Plans")
+  expect volume.create_folders(:english, "/Rapports", "/Rapports") fails :clash(:french, "Rapports")
+  expect volume == folders()
+}
