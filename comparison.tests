@@ -236,11 +236,17 @@ pub fn Trial.any_call(edit self) -> Call {
   if action == :move { other = @any_path(language, wants_folder: true) }
   if action == :create_folders {
     above = @plain.translate(language, path) catch _ { path }
-    other = "{above.trim_suffix("/")}/{other}/{@any_name()}"
+    path = path.trim_suffix("/")
+    other = above.trim_suffix("/")
+    for _ in 0..2 {
+      name = @any_name()
+      path.add("/{name}")
+      other.add("/{if @rng.chance(0.6) { @retype(name) } else { @any_name() }}")
+    }
+  } else if is_new {
     path = "{path.trim_suffix("/")}/{@any_name()}"
   }
 
-  if is_new { path = "{path.trim_suffix("/")}/{@any_name()}" }
   Call { action, language, path, other: if @rng.chance(0.8) { other } else { none } }
 }
 

@@ -199,7 +199,7 @@ pub fn PlainVolume.create_folders(edit self, language: Language, path: Str, tran
   for name in others { check_name(name) }
   if translation is some(given) and others.size != names.size { fail :wrong_translation(given) }
 
-  var folder = root
+  var folder = root, is_translated: Bool? = none
   for i, name in names {
     if @child(folder, language, name) is some(found) {
       if @items[found].kind == :file { fail :not_a_folder("/{names[..i + 1].join("/")}") }
@@ -209,7 +209,10 @@ pub fn PlainVolume.create_folders(edit self, language: Language, path: Str, tran
 
       folder = found
     } else {
-      @put(@items.size, folder, :folder, pair(language, name, others.get(i)))
+      // The first new folder settles it for them all.
+      is_translated = is_translated else (translation is not none and others[i..] != names[i..])
+      other: Str? = if is_translated == true { others[i] } else { none }
+      @put(@items.size, folder, :folder, pair(language, name, other))
       folder = @items.size - 1
     }
   }

@@ -234,10 +234,28 @@ fn expect_to_keep_its_word(volume: Volume, language: Language, path: Str) {
     (above, _) = path.cut_last('/')
     if not above.is_empty() { later.create_folders(language, above) }
     later.create_file(language, path)
+    expect_to_be_reported(volume, language, path, there)
   }
 
   expect later.spell(language.other(), there) == there
   expect later.translate(language, path) == there
+}
+
+// Nobody has translated a new path's names, so creating its folders with the answer that
+// `translate` gave adds each of them to the report.
+fn expect_to_be_reported(volume: Volume, language: Language, path: Str, there: Str) {
+  var later = copy volume
+  later.create_folders(language, path, there)
+  expect later.spell(language.other(), there) == there
+  expect later.untranslated(language) == volume.untranslated(language)
+
+  var wanted = volume.untranslated(language.other()), folder = path
+  while not folder.is_empty() and volume.lookup(language, folder) is none {
+    wanted.push(folder)
+    folder = folder.cut_last('/').0
+  }
+
+  expect later.untranslated(language.other()).sorted() == wanted.sorted()
 }
 
 fn forget(edit volume: Volume, edit model: Model) {
