@@ -17,6 +17,7 @@ Should a new path that the other language already shows be refused as something 
 11. If I translate the path of something that isn't there yet, and go on to create it and any new folders above it with no translations, it has the path that I was given.
 12. Translating the path of something that exists is no slower because new paths are accepted, and gives that thing's own path.
 13. A program that adds the package can be released, whichever calls it uses, with no extra steps.
+14. If I translate a new path and create its folders with that answer, the report lists them.
 
 ## Other rules
 - Case doesn't count in a name, and accents do. Two names are also the same if they differ only in how an accent was typed, in œ for oe or æ for ae, or in invisible characters.
@@ -37,7 +38,8 @@ Should a new path that the other language already shows be refused as something 
 - Listings ignore case, and use accents only to break ties, as a Canadian French dictionary does. Digits, spaces and punctuation sort as characters, so "10" comes before "9", and "co-op" before "cool".
 - One thing's French name may be another's English name, as long as neither view shows it twice.
 - Once something has a name in a language, its other name no longer finds it in that language.
-- A name that's the same in both languages counts as translated only if it's been given in both.
+- A name that's the same in both languages counts as translated only if it's been given in both, by creating one file or folder or by setting it afterwards.
+- If every new name is exactly the same in both of its paths, byte for byte, `create_folders` gives the new folders no translation. If any differs, they're all translated. It's refused in the same cases either way.
 - Renaming something that shows a fallback gives it a name in that language, and leaves the other alone.
 - `set_translation` is refused as `only_name` whenever the entry has no name of its own in the path's language, whatever translation is given. Bad paths, bad names and the root are refused before that, and a clash after it.
 - The root has no name, and can't be changed.

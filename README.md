@@ -41,7 +41,7 @@ For a longer tour, run `stet build demo/main.stet -o tmp/demo && tmp/demo`.
 |-|-|
 | `create_file(language, path, translation)` | Creates an empty file. `translation` is its other name, and is optional. |
 | `create_folder(language, path, translation)` | The same, for a folder. |
-| `create_folders(language, path, translation)` | Creates each missing folder along a path. Here `translation` is a whole path. |
+| `create_folders(language, path, translation)` | Creates each missing folder along a path. Here `translation` is a whole path. If every new name is exactly the same in both, the new folders get no translation. |
 | `move(language, path, destination)` | Moves something into another folder, with both of its names. |
 | `rename(language, path, new_name)` | Changes its name in `language`. |
 | `set_translation(language, path, translation)` | Changes its name in the other language, or with `none` removes it. It's refused if that's its only name. |
@@ -75,6 +75,8 @@ With the folders that the example above creates:
 | /Rapports/Plan | Refuses it as `missing`. French readers already see a "Rapports" there, so it would come back as /Reports/Plan, and creating it would clash. |
 
 If you go on to create the thing and any new folders above it, with no translations, it has the path that you were given. Nothing is reserved, so another change in between can alter that.
+
+You can also pass `create_folders` both the path and the answer. Its new names are the same in both, so the folders stay untranslated, and the report lists them. Where a name really is the same in both languages, say so with `create_folder` or `set_translation`.
 
 ## Layout and speed
 
@@ -165,7 +167,7 @@ Inside the volume (proofs/):
 - The fast ways to compare and hash names, and to work out their keys, agree with the plain ones, for every character of Unicode and 300,000 mixes of them (test/all_of_unicode.stet), and on samples of the other tests' calls.
 - Which names are allowed, which count as the same, and their order (spelling.tests and tests/look_alikes.tests).
 - The report is complete. A plain model checks it after each of thousands of random changes (tests/model.tests).
-- A new path also has the translation that was given if its folders are made by `create_folders` (tests/model.tests).
+- A new path also has the translation that was given if its folders are made by `create_folders`, with that answer or without it. If they're made with it, the report gains just those folders (tests/model.tests).
 - Which `Problem` a bad path or name gets, and what a refusal says, such as the mended path from `translate`. Every call gives the same answer or refusal as a plain version with no shortcuts, on generated calls and on a large folder of real names (comparison.tests), and while learning paths is put off (bilingual.tests). Each of those refusals but a clash is also checked against the volume itself.
 - `follow` agrees with two models that simply store every path that they see (tests/model.tests and comparison.tests). Those don't rest on either supposition.
 - Forgetting leaves nothing stored (history.tests). A folder of 200,000 files is filled, renamed 10,000 times and followed in under ten seconds (test/large_volumes.stet), and in fact takes a quarter of one. The other costs of old paths are only measured by hand.

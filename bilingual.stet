@@ -185,6 +185,8 @@ pub fn Volume.create_folder(edit self, language: Language, path: Str, translatio
 
 // Creates each folder along a path that doesn't exist yet, or if it's refused, none of them.
 // `translation` is the whole path in the other language, and has to match the folders that exist.
+// If every new name is exactly the same in both, as in an answer from `translate`, the new folders
+// get no translation.
 pub fn Volume.create_folders(edit self, language: Language, path: Str, translation: Str? = none)
     fails Problem {
   claim if (old self).is_valid() { @tree().only_adds_folders_to((old self).tree()) }
@@ -193,7 +195,7 @@ pub fn Volume.create_folders(edit self, language: Language, path: Str, translati
   claim if (old self).is_valid() { @history.is_part_of(@tree(), old @history.now + 1) }
 
   names = names_in(path)
-  others = names_in(translation else "/")
+  var others = names_in(translation else "/")
   if translation is some(given) and others.size != names.size { fail :wrong_translation(given) }
 
   var folder = root, depth = 0
@@ -216,6 +218,7 @@ pub fn Volume.create_folders(edit self, language: Language, path: Str, translati
   }
 
   if depth == names.size { return }
+  if translation is not none and others[depth..] == names[depth..] { others.clear() }
   folder = @add_folder(folder, language, names[depth], others.get(depth))
   for i in depth + 1..names.size {
     invariant if (old self).is_valid() {
