@@ -14,6 +14,10 @@ test is_same {
   "résumé", "resume"                   => false
   "côte", "coté"                       => false
   "pêche", "pèche"                     => false
+  "Łódź", "łÓDŹ"                       => true
+  "ǿ", "Ø\u{301}"                      => true
+  "ø", "o\u{338}"                      => false
+  "đ", "d\u{335}"                      => false
   "Note 1", "Note1"                    => false
   "é", "e\u{0}\u{0}\u{1}\u{0}"         => false
   "è", "e\u{0}\u{0}\u{1}\u{1}"         => false
@@ -172,6 +176,17 @@ table Fragment | text: Str {
   cyrillic     | "Й"
   hebrew_point | "\u{5b4}"
   syllabic     | "ᐃ"
+  plain_o      | "o"
+  stroked      | "Ø"
+  slash_accent | "\u{338}"
+}
+
+// So no rule about the order can change which names clash.
+test "two names have the same key only if they fold to the same text" (
+  names: List<List<Fragment>>,
+) {
+  texts = names.map(name => text_of(name.first_items(3)))
+  expect Set.of(texts.map(text => key_of(text))).size == Set.of(texts.map(text => fold(text))).size
 }
 
 test "the fast key is the plain one, for any mix of characters" (names: List<List<Fragment>>) {
