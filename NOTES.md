@@ -36,6 +36,7 @@ Should a new path that the other language already shows be refused as something 
 - After spelling, it also refuses a path as `missing` if the folder already shows its first new name in the other language, in any spelling.
 - Translating creates, reserves and remembers nothing, so an answer for a new path holds only until the volume changes.
 - Listings ignore case, and use accents only to break ties, as a Canadian French dictionary does. Digits, spaces and punctuation sort as characters, so "10" comes before "9", and "co-op" before "cool".
+- Listings and the report sort ø, ł, đ, ħ and ŧ as o, l, d, h and t with an accent that comes after every other, so "Bø" is between "Bô" and "Bon". It's still a different name from "Bo". ǿ has that accent and then an acute, and other such letters, like ð and ƀ, come after z.
 - One thing's French name may be another's English name, as long as neither view shows it twice.
 - Once something has a name in a language, its other name no longer finds it in that language.
 - A name that's the same in both languages counts as translated only if it's been given in both, by creating one file or folder or by setting it afterwards.

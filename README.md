@@ -55,7 +55,7 @@ For a longer tour, run `stet build demo/main.stet -o tmp/demo && tmp/demo`.
 | `forget_old_paths()` | Frees all that `follow` remembers. Until it's called, that grows with each move, rename, translation and removal. |
 | `untranslated(missing)` | The report: the path of everything that has no name in `missing`, written in the other language. |
 
-Names keep their spelling, but are matched without regard to case. Accents count, so "Côte" and "Coté" can share a folder. A word processor's hyphens, apostrophes, curly quotes and spaces count as the plain ones, and NOTES.md has the finer rules.
+Names keep their spelling, but are matched without regard to case. Accents count, so "Côte" and "Coté" can share a folder. Listings treat the stroke of ø, ł, đ, ħ or ŧ as an accent, so "Øresund" is among the O's. A word processor's hyphens, apostrophes, curly quotes and spaces count as the plain ones, and NOTES.md has the finer rules.
 
 Not every look-alike is caught. Dashes, « », doubled spaces and other alphabets' look-alike letters stay distinct, so "co-op" and "co–op" can share a folder, and so can "a" and the Cyrillic "а".
 
@@ -165,7 +165,7 @@ Inside the volume (proofs/):
 ## What's only tested
 
 - The fast ways to compare and hash names, and to work out their keys, agree with the plain ones, for every character of Unicode and 300,000 mixes of them (test/all_of_unicode.stet), and on samples of the other tests' calls.
-- Which names are allowed, which count as the same, and their order (spelling.tests and tests/look_alikes.tests).
+- Which names are allowed, which count as the same, and their order (spelling.tests, tests/look_alikes.tests and tests/order.tests).
 - The report is complete. A plain model checks it after each of thousands of random changes (tests/model.tests).
 - A new path also has the translation that was given if its folders are made by `create_folders`, with that answer or without it. If they're made with it, the report gains just those folders (tests/model.tests).
 - Which `Problem` a bad path or name gets, and what a refusal says, such as the mended path from `translate`. Every call gives the same answer or refusal as a plain version with no shortcuts, on generated calls and on a large folder of real names (comparison.tests), and while learning paths is put off (bilingual.tests). Each of those refusals but a clash is also checked against the volume itself.

@@ -133,8 +133,9 @@ fn make_piece(code: Int) -> Piece? {
   var letters = "", accent: u8? = none
   for part in fold("{c}").chars {
     if accent is not none { return none }
-    accent = accent_number(part)
-    if accent is none { letters.push_char(part) }
+    (letter, its_accent) = take_apart(part)
+    if letter is some(given) { letters.push_char(given) }
+    accent = its_accent
   }
 
   // The Greek iota subscript becomes a letter, but only after it's been sorted among the accents.

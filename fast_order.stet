@@ -140,7 +140,7 @@ fn order_of(a: [u8], b: [u8]) -> Int {
 fn make_base_letter(code: Int) -> u16 {
   c = Char.of(u32(code)) else return 0
   parts = fold("{c}").char_list()
-  letter = parts.first() else return 0
+  letter = take_apart(parts.first() else return 0).0 else return 0
   if not parts[1..].all(accent => accent_number(accent) is not none) or is_mark(c) { return 0 }
   u16.of(Int(letter)) else 0
 }

@@ -8,7 +8,7 @@
 //   3 bytes for each accent, from the last to the first: where it is in the letters, and which it is
 //
 // So accents only break ties, and do so in the order of a Canadian French dictionary: cote, côte,
-// coté, côté.
+// coté, côté. The stroke of ø, ł, đ, ħ or ŧ counts as an accent.
 part character_forms, fast_keys, fast_order, respelling, standard_spelling
 part proofs/respelling
 
@@ -24,6 +24,10 @@ const accents_follow: [u8; 2] = [0x00, 0xff]
 
 const first_accent = 0x300
 const last_accent = 0x36f
+
+// The number of a stroke, which is after that of every accent. So "ø" is neither "o" nor an "o"
+// with Unicode's slash over it.
+const stroke: u8 = last_accent - first_accent + 1
 
 // A name that's allowed on the volume.
 pub type Name { pub readonly text: Str }
@@ -117,11 +121,9 @@ pub fn key_of(name: Str) -> List<u8> {
 
   var letters = "", accents = List<(u16, u8)>()
   for c in fold(name).chars {
-    if accent_number(c) is some(accent) {
-      accents.push((u16(letters.size), accent))
-    } else {
-      letters.push_char(c)
-    }
+    (letter, accent) = take_apart(c)
+    if letter is some(given) { letters.push_char(given) }
+    if accent is some(given) { accents.push((u16(letters.size), given)) }
   }
 
   var key = letters.into_bytes()
@@ -156,6 +158,19 @@ fn fold(name: Str) -> Text {
   }
 
   folded
+}
+
+// Returns the letter and the accent that a folded character adds to a key. Unicode doesn't take a
+// stroke off its letter, so only those letters have both.
+fn take_apart(c: Char) -> (Char?, u8?) {
+  match c {
+    'ø' => ('o', stroke)
+    'ł' => ('l', stroke)
+    'đ' => ('d', stroke)
+    'ħ' => ('h', stroke)
+    'ŧ' => ('t', stroke)
+    else => if accent_number(c) is some(accent) { (none, accent) } else { (c, none) }
+  }
 }
 
 // Accents sort by these numbers. They follow Unicode's codes, except that a dictionary has the

@@ -215,7 +215,7 @@ fn standard_spelling(key: [u8]) -> List<u8> {
 }
 
 fn make_accented_letters() -> List<[u8; 128]> {
-  var table = List.filled(last_accent - first_accent + 1, [u8(0); 128])
+  var table = List.filled(Int(stroke) + 1, [u8(0); 128])
   for code in 0xe0..=0xff {
     if make_piece(code) is some(piece) and piece.accent is some(accent) {
       table[accent][piece.letters] = u8(code - 0x40)
