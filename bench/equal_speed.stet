@@ -18,15 +18,19 @@ const margin_for_same_words = 8
 // `margin` is for each language's own names, since French ones are longer and have more to respell.
 // The last two are no kept style, so their French paths go by the loose index. With plain spaces,
 // the English ones are all still exact.
-table Typing   | margin: Int {
-  exact        | 15
-  missing      | 25
-  lower_case   | 30
-  typewriter   | 30
-  decomposed   | 50
-  plain_spaces | 165
-  any_mix      | 60
+// `margin_if_apart` is for a drive whose names were stored with each accent apart from its letter.
+table Typing   | margin: Int | margin_if_apart: Int? {
+  exact        | 15          | 50
+  missing      | 25          | 50
+  lower_case   | 30          | none
+  typewriter   | 30          | 50
+  decomposed   | 50          | none
+  plain_spaces | 165         | none
+  any_mix      | 60          | none
 }
+
+// How the drive's names were sent to it. Each typing starts from a path with its accents joined.
+type Storage = joined | apart
 
 const plain_words: List<[Text; 2]> = [
   ["Minutes", "Procès-verbal"],
@@ -65,7 +69,11 @@ fn View.path(self, paths: [Text; 2]) -> Text {
   "{if @language == @words { "/Natural" } else { "/Swapped" }}{paths[Int(@words)]}"
 }
 
-fn Drive.new(words: [[Text; 2]], edit rng: random.Rng) -> Drive {
+fn Storage.apply(self, text: Str) -> Text {
+  if self == :apart { unicode.nfd(text) } else { text }
+}
+
+fn Drive.new(words: [[Text; 2]], storage: Storage, edit rng: random.Rng) -> Drive {
   var volume = Volume.new(), paths: List<[Text; 2]> = [["", ""]]
   for half in ["/Natural", "/Swapped"] { volume.create_folder(:english, half) }
   for number in 1..folder_count + file_count {
@@ -75,8 +83,8 @@ fn Drive.new(words: [[Text; 2]], edit rng: random.Rng) -> Drive {
     names = ["{a[0]} {b[0]} {number}", "{a[1]} {b[1]} {number}"]
     item = ["{parent[0]}/{names[0]}", "{parent[1]}/{names[1]}"]
     for words_language in Language.all {
-      path = View { language: :english, words: words_language }.path(item)
-      other = names[Int(words_language.other())]
+      path = storage.apply(View { language: :english, words: words_language }.path(item))
+      other = storage.apply(names[Int(words_language.other())])
       if is_folder {
         volume.create_folder(:english, path, other)
       } else {
@@ -154,16 +162,33 @@ fn Drive.compare(self, first: View, second: View, typing: Typing, edit rng: rand
   percentages.sorted()[rounds / 2]
 }
 
+// Checks that a name which is found has the spelling that was stored.
+fn Drive.check_spellings(self, storage: Storage) {
+  for paths in @paths.last_items(lookups_per_round) {
+    path = View { language: :french, words: :french }.path(paths)
+    if @volume.lookup(:french, path)?.name(:french) != storage.apply(path).cut_last('/').1 {
+      panic("{path} was found with another spelling")
+    }
+  }
+}
+
 fn is_within(percentage: Int, margin: Int) -> Bool {
   percentage <= 100 + margin and percentage * (100 + margin) >= 100 * 100
 }
 
 // Prints each comparison on a drive with these words, and returns whether all are within limits.
-fn check(title: Str, words: [[Text; 2]]) -> Bool {
+fn check(title: Str, words: [[Text; 2]], storage: Storage) -> Bool {
   var rng = random.new(1), is_equal = true
-  drive = Drive.new(words, edit rng)
-  Console.print(title)
+  drive = Drive.new(words, storage, edit rng)
+  drive.check_spellings(storage)
+  Console.print("{title}, stored with accents {storage}")
   for typing in Typing.all {
+    own_margin = if storage == :joined {
+      typing.margin
+    } else {
+      typing.margin_if_apart else continue
+    }
+
     var percentages = List<Int>()
     for (in_english, in_french) in [
       (Language.english, Language.english),
@@ -176,7 +201,7 @@ fn check(title: Str, words: [[Text; 2]]) -> Bool {
         typing,
         edit rng,
       )
-      margin = if in_english == in_french { margin_for_same_words } else { typing.margin }
+      margin = if in_english == in_french { margin_for_same_words } else { own_margin }
       if not is_within(percentage, margin) { is_equal = false }
       percentages.push(percentage)
     }
@@ -189,6 +214,10 @@ fn check(title: Str, words: [[Text; 2]]) -> Bool {
 
 fn main() -> u8 {
   Console.print("French as a percentage of English: with English words, French words, and its own")
-  results = [check("Plain words", plain_words), check("Punctuated words", punctuated_words)]
+  results = Storage.all.flat_map(storage => [
+    check("Plain words", plain_words, storage),
+    check("Punctuated words", punctuated_words, storage),
+  ])
+
   if results.has(false) { 1 } else { 0 }
 }
