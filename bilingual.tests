@@ -602,6 +602,34 @@ test "a path typed with ' and oe is kept too, for as long as the folder has that
   expect volume.folders.find_by_path(:french, "/Déploiement/L'été", "Note") is :found(_)
 }
 
+fn typewritten(text: Str) -> Text { text.replace("’", "'").replace("œ", "oe") }
+
+// Timing is left to bench/equal_speed.stet. This checks that no such lookup takes a slower way.
+test "however each name was stored, a path that's typed in a usual way is found at once" {
+  var stored = ""
+  for name in ["Mise en œuvre", "L’été", "Pêches"] {
+    stored += "/{each(name, unicode.nfd(name), typewritten(unicode.nfd(name)))}"
+  }
+
+  var volume = Volume.new()
+  volume.create_folders(:french, stored)
+  volume.create_file(:french, "{stored}/Note")
+  place = volume.place_of(:french, "{stored}/Note")
+  joined = unicode.nfc(stored)
+  typings = [stored, typewritten(stored), joined, typewritten(joined), unicode.nfd(stored)]
+  for typed in typings {
+    for language in Language.all {
+      expect volume.folders.find_by_path(language, typed, "Note") == :found(place)
+      expect volume.folders.find_by_path(language, typed, "Plan") == :absent
+    }
+
+    expect volume.spell(:french, "{typed}/note") == "{stored}/Note"
+  }
+
+  volume.rename(:french, "/Mise en œuvre", "Déploiement")
+  for typed in typings { expect volume.lookup(:french, "{typed}/Note") is none }
+}
+
 test "paths that only share a loose hash lead to their own folders" {
   // There are more of these than a bucket holds.
   names = "aàâeéèêëoô".char_list().flat_map(c => List.filled_by(3, i => "P{c}{"e".repeat(i)}x"))
