@@ -9,7 +9,7 @@ Should a new path that the other language already shows be refused as something 
 3. If I translate a path and translate it back, I get the path that I started with.
 4. Something that has no name in my language shows up under its other name, and the report lists it until it's translated.
 5. A change that's refused changes nothing, and moving or renaming never loses a file.
-6. However I type a French path, finding it is about as quick as in English. README.md has the limits.
+6. However I type a French path, and whether its accents were stored joined or apart, finding it is about as quick as in English. README.md has the limits.
 7. Setting a translation never replaces or removes something's only name.
 8. No folder shows me two names that differ only in the look-alike characters below, in either language, counting fallbacks.
 9. A path that I once saw leads me to whatever had it last, wherever that is now, or tells me that it was removed, until old paths are forgotten.

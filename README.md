@@ -82,7 +82,7 @@ You can also pass `create_folders` both the path and the answer. Its new names a
 
 Each folder has two sorted slot tables (slots.stet) that point into the same packed records (record.stet). The tables order its listings and find the clashes of a new entry. Two shortcuts save a lookup from searching them: a hash index of names (group.stet), and one of folders' whole paths (known_paths.stet). Both languages take the same code through all of these.
 
-A folder's path is kept in up to three styles: as it's spelled, with each accent apart from its letter, and with ' and oe. Any other usual spelling finds it by a hash that they all share (loose_hash.stet), and is then compared with it (respelling.stet).
+A folder's path is kept in up to three styles: as it's spelled, with each accent apart from its letter, and with ' and oe. If it was stored with an accent apart, it's also kept with its accents joined, both with and without ' and oe. Any other usual spelling finds it by a hash that they all share (loose_hash.stet), and is then compared with it (respelling.stet).
 
 No old path is stored. Each record has a serial, which tells its file or folder from all others and says when it was created. A change only notes that one name in one folder has stopped standing for it (history.stet). `follow` then walks the path as the volume was at one moment, and goes further back until it finds something.
 
@@ -187,6 +187,14 @@ This is how much longer a French lookup takes than an English one, with each lan
 | Written with each accent apart from its letter | 37% | 40% | 50% |
 | Typed with plain spaces for no-break ones | 5% | 135% | 165% |
 | In a random mix of cases and spellings | 23% | 42% | 60% |
+
+Some Mac software sends each accent apart from its letter. This is for a drive whose names were stored that way, and are looked up with their accents joined.
+
+| The path is | Plain words | Punctuated words | The test allows |
+|-|-:|-:|-:|
+| Otherwise spelled exactly | 23% | 23% | 50% |
+| Missing its file | 17% | 21% | 50% |
+| Typed with ' for ’ and oe for œ | 15% | 17% | 50% |
 
 With the same words in both languages, they differ by up to 3% in every row, and the test allows 8%. That shows that the code favors neither.
 

@@ -16,19 +16,21 @@ pub const max_path_size = loose_hash.max_path_size
 // The root's path is empty here, so that every other is its parent's, a slash and a name.
 pub const root = 1
 
-// The ways that a path is kept. Some systems send each accent apart from its letter, and most
-// keyboards give ' and oe. Either respells most French paths, so they're worth matching at once.
-// Any other spelling is found by its loose hash, which takes about twice as long.
-pub type Style = exact | decomposed | typewriter
+// The ways that a path is kept. Some systems send each accent apart from its letter, whether to
+// store a name or to look it up, and most keyboards give ' and oe. Either respells most French
+// paths, so they're worth matching at once. Any other spelling is found by its loose hash, which
+// takes about twice as long.
+pub type Style = exact | decomposed | composed | typewriter | composed_typewriter
 
-const style_count = 3
+const style_count = 5
 
 // Each style has an index to itself, and after those there's one of loose hashes.
 const loose = style_count
 const index_count = style_count + 1
 
 // Both fields are by language. `paths` is then by style and by folder, and has none for a style
-// that changes nothing. A folder has both of its exact paths or neither.
+// that changes nothing, or ends before that folder. A folder has both of its exact paths or
+// neither.
 pub type KnownPaths {
   paths: [[List<Text?>; style_count]; 2],
   indexes: [[HashIndex; index_count]; 2],
@@ -72,9 +74,9 @@ pub fn KnownPaths.new() -> KnownPaths {
     }
   }
 
-  paths: [List<Text?>; style_count] = [[none, ""], [], []]
+  paths: [List<Text?>; style_count] = [[none, ""], [], [], [], []]
   empty = HashIndex.new(0, 0)
-  indexes = [empty, empty, empty, empty]
+  indexes = [empty, empty, empty, empty, empty, empty]
   KnownPaths { paths: [paths, paths], indexes: [indexes, indexes] }
 }
 
@@ -97,19 +99,19 @@ pub inline fn KnownPaths.find(self, language: Language, path: Str) -> Size? {
 // Returns a folder that very likely has this path. Only `is_right` can say for sure.
 pub inline fn KnownPaths.guess(self, language: Language, path: HashedPath) -> Guess? {
   if @search(language, path, _ => true) is some(folder) { return Guess { folder } }
-  for style in [Style.decomposed, :typewriter] {
-    for folder in @indexes[Int(language)][Int(style)].candidates(path.hash) {
-      return Guess { folder, style }
-    }
+  for style in [Style.decomposed, :composed, :typewriter, :composed_typewriter] {
+    index = @indexes[Int(language)][Int(style)]
+    if index.size == 0 { continue }
+    for folder in index.candidates(path.hash) { return Guess { folder, style } }
   }
 
   none
 }
 
-// Each fetch costs every lookup a little. The typewriter style can do without, since English paths
+// Each fetch costs every lookup a little. The typewriter styles can do without, since English paths
 // are typed that way too, and few of its last names need respelling.
 pub inline fn KnownPaths.prefetch_guess(self, language: Language, path: HashedPath) {
-  for style in [Style.exact, :decomposed] {
+  for style in [Style.exact, :decomposed, :composed] {
     @indexes[Int(language)][Int(style)].prefetch(path.hash)
   }
 }
@@ -211,26 +213,72 @@ inline fn KnownPaths.keep(edit self, language: Language, folder: Size, take path
     }
   }
 
-  side = Int(language)
-  var styled = [none, restyle(path, :decomposed), restyle(path, :typewriter)]
+  var styled = restyle(path)
   styled[Int(Style.exact)] = path
+  store(edit @paths[Int(language)], folder, styled)
+}
+
+// Replaces a folder's path in each style. Most volumes never use some styles, so a list only grows
+// to hold a path.
+inline fn store(
+  edit paths: [List<Text?>; style_count],
+  folder: Size,
+  take styled: [Text?; style_count],
+) {
+  claim every style in 0..style_count {
+    is_stored(paths[style], (old paths)[style], folder, (old styled)[style])
+  }
+
   for style in 0..style_count {
-    @paths[side][style].grow_to(folder + 1, none)
-    @paths[side][style][folder] = styled[style].take()
+    invariant every done in 0..style {
+      is_stored(paths[done], (old paths)[done], folder, (old styled)[done])
+    }
+
+    invariant every left in style..style_count {
+      paths[left] == (old paths)[left] and styled[left] == (old styled)[left]
+    }
+
+    if styled[style] is not none { paths[style].grow_to(folder + 1, none) }
+    if folder < paths[style].size { paths[style][folder] = styled[style].take() }
   }
 }
 
-// Returns a path in a style, if that's another spelling of it.
-simd fn restyle(path: Str, style: Style) -> Text? {
-  claim if result is some(styled) {
-    styled.size <= spelling.max_name_size and spelling.respells(styled, path)
+spec fn is_stored(after: [Text?], before: [Text?], folder: Size, path: Text?) -> Bool {
+  every other: Size {
+    (after.get(other) else none) == if other == folder { path } else { before.get(other) else none }
+  }
+}
+
+// Returns a path in each style that's another spelling of it.
+simd fn restyle(path: Str) -> [Text?; style_count] {
+  claim every styled in result {
+    if styled is some(text) {
+      text.size <= spelling.max_name_size and spelling.respells(text, path)
+    }
   }
 
-  if path.is_ascii() { return none }
-  styled = match style {
-    :exact => return none
-    :decomposed => unicode.nfd(path)
-    :typewriter => path.replace("’", "'").replace("œ", "oe")
+  var styled: [Text?; style_count] = [none, none, none, none, none]
+  if path.is_ascii() { return styled }
+  styled[Int(Style.decomposed)] = respelling(path, unicode.nfd(path))
+  styled[Int(Style.typewriter)] = respelling(path, typewritten(path))
+  if not path.bytes.has(loose_hash.accent_lead) { return styled }
+
+  composed = unicode.nfc(path)
+  typed = typewritten(composed)
+  if composed != path and typed != composed {
+    styled[Int(Style.composed_typewriter)] = respelling(path, typed)
+  }
+
+  styled[Int(Style.composed)] = respelling(path, composed)
+  styled
+}
+
+fn typewritten(path: Str) -> Text { path.replace("’", "'").replace("œ", "oe") }
+
+// Returns `styled` if it's another spelling of the path.
+inline fn respelling(path: Str, take styled: Text) -> Text? {
+  claim if result is some(text) {
+    text.size <= spelling.max_name_size and spelling.respells(text, path)
   }
 
   if styled == path or styled.size > spelling.max_name_size { return none }
@@ -284,7 +332,7 @@ pub simd fn KnownPaths.forget(edit self, folder: Size) -> Bool {
 
   hashes = [@prepare_change(:english, folder), @prepare_change(:french, folder)]
   for side in 0..2 {
-    for style in 0..style_count { @paths[side][style][folder] = none }
+    store(edit @paths[side], folder, [none, none, none, none, none])
     for which, hash in hashes[side] {
       if hash is some(given) { @indexes[side][which].remove(given, folder) }
     }

@@ -10,7 +10,7 @@ pub const max_path_size = 1024
 const block_size = 64
 
 // The first byte of each accent that French writes apart from its letter.
-const accent_lead = 0xcc
+pub const accent_lead = 0xcc
 
 // For each set of a word's eight bytes, where they are.
 const packings: List<[u8; 8]> = List.filled_by(256, set => packing(set))
