@@ -1,6 +1,6 @@
 // Runs each call on a very wide volume and on a very deep one, and compares the languages' speeds.
-// It also follows the old paths of a large folder that was renamed many times, and translates a
-// very long new path.
+// It also follows the old paths of a large folder that was renamed many times, and translates and
+// follows very long paths that nothing has.
 import bilingual { Language, Volume }
 
 const width = 1_000_000
@@ -137,7 +137,28 @@ fn try_many_new_names() {
   check(spent < 10s, "that takes under ten seconds")
 }
 
+fn check_missing_at_once(volume: Volume, path: Str) {
+  for language in Language.all {
+    start = Clock.monotonic()
+    check((volume.follow(language, path) catch :missing(_) { "" }) == "", "the path is missing")
+    spent = Clock.monotonic() - start
+    Console.print("Following a deep path that nothing had took {spent} in {language}")
+    check(spent < 1s, "that takes under a second")
+  }
+}
+
+fn try_deep_missing_path() {
+  var volume = Volume.new()
+  path = "/d".repeat(100_000)
+  volume.create_folders(:english, path)
+  check_missing_at_once(volume, "{path}/x")
+  volume.rename(:english, "/d", "e")
+  check_missing_at_once(volume, "{path}/x")
+  check(volume.follow(:english, path) == "/e" + "/d".repeat(99_999), "the old path is followed")
+}
+
 fn main() {
+  try_deep_missing_path()
   try_many_new_names()
   try_many_renames()
   try_wide_volume()
