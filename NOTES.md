@@ -51,6 +51,7 @@ Should a new path that the other language already shows be refused as something 
 - Each language has its own old paths, and a change in one can leave some in both. They count fallback names, and are matched in any spelling.
 - Something only had a path if it had all of it at one moment. A new folder with an old one's name hides only the very paths that it, or what's in it, has had since.
 - If the last thing to have a path was removed, `follow` refuses it as `removed`, and never tries an earlier holder. What's created in its place is a different thing.
+- Following takes time in proportion to a path's length, where no name along it has changed hands. A name that's given up and later taken back, even by the same folder, has changed hands.
 - Writing to a file doesn't make it a different thing.
 - Old paths are only ever forgotten by `forget_old_paths`, for the whole volume and both languages. Removals are forgotten with them.
 - The volume stays in memory, and there's no way to save one.

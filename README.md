@@ -84,7 +84,7 @@ Each folder has two sorted slot tables (slots.stet) that point into the same pac
 
 A folder's path is kept in up to three styles: as it's spelled, with each accent apart from its letter, and with ' and oe. If it was stored with an accent apart, it's also kept with its accents joined, both with and without ' and oe. Any other usual spelling finds it by a hash that they all share (loose_hash.stet), and is then compared with it (respelling.stet).
 
-No old path is stored. Each record has a serial, which tells its file or folder from all others and says when it was created. A change only notes that one name in one folder has stopped standing for it (history.stet). `follow` then walks the path as the volume was at one moment, and goes further back until it finds something.
+No old path is stored. Each record has a serial, which tells its file or folder from all others and says when it was created. A change only notes that one name in one folder has stopped standing for it (history.stet). `follow` then walks the path as the volume was at one moment, and goes further back until it finds something. Each time, it only walks on from the first name that would be different.
 
 These are nanoseconds for a call on a drive of 2,000,000 files in 100,000 folders, from `stet build bench/drive.stet -o tmp/drive && tmp/drive`. Each is the middle one of five runs, on a shared machine whose speed varies by a quarter or more. Most of the time goes in waiting for memory.
 
@@ -115,7 +115,7 @@ Some calls are slower:
 - Moving, renaming or translating a folder costs about four microseconds for each folder under it, at any depth, and about 8 ns for each file that shares a folder with one of those. If that's done over and over, the volume puts the work off until later changes. Until then, lookups are slower in that tree, and in any folder that's made, moved or renamed meanwhile.
 - The report holds whole paths, so its size grows with the square of a tree's depth. A chain of 20,000 untranslated folders with one-letter names gives 400 MB.
 - A file's first write costs nearly as much as a rename.
-- Following slows down when the names of a path's folders have changed hands since the path was last good, since it walks the path again for each time. If 10,000 folders have been "/Current" in turn, a link into the first takes 3 ms, and so does a path that none of them had. Depth multiplies that: a path of 1,000 names whose top folder was replaced 200,000 times took 12 s. Changes elsewhere don't count, nor do the other names that a folder has had, and `forget_old_paths` starts afresh.
+- Following takes time in proportion to a path's length, so 100,000 names take about 25 ms. It slows down when those names have changed hands since the path was last good, since it walks the rest of the path again for each time. That includes a folder that gave up a name and took it back. If 10,000 folders have been "/Current" in turn, a link into the first takes 3 ms, and so does a path that none of them had. Depth multiplies that: a path of 1,000 names whose top folder was replaced 200,000 times took 12 s. Changes elsewhere don't count, nor do the other names that a folder has had, and `forget_old_paths` starts afresh.
 
 ## What's proved
 
@@ -172,6 +172,7 @@ Inside the volume (proofs/):
 - `follow` agrees with two models that simply store every path that they see (tests/model.tests and comparison.tests). Those don't rest on either supposition.
 - Forgetting leaves nothing stored (history.tests). A folder of 200,000 files is filled, renamed 10,000 times and followed in under ten seconds (test/large_volumes.stet), and in fact takes a quarter of one. The other costs of old paths are only measured by hand.
 - Paths that were put off are learned again, and a kept path is found by its hash, in each usual spelling. A slip in either would only cost time.
+- Following takes time in proportion to a path's length where no name has changed hands, however its folders were put together and changed (test/following_speed.stet). A path of 100,000 names that nothing had is refused in under a second (test/large_volumes.stet).
 - A folder of a million files and a tree 200,000 folders deep both work, and in that folder neither language's lookups take a quarter longer than the other's (test/large_volumes.stet).
 - A path with 100,000 new names translates in under ten seconds (test/large_volumes.stet). That accepting new paths left the existing ones as quick was only measured by hand.
 - The languages are equally quick, within the limits below, on a drive of 420,000 files and folders (bench/equal_speed.stet, which test/equal_speed.sh runs).

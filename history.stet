@@ -58,6 +58,11 @@ const vacant = Tenure { holder: none, since: 0 }
 // had.
 type Sighting = seen(Serial, Size) | none_since(Time)
 
+// How far a path has been followed. The part before `start` had led to this folder ever since then.
+data Waypoint { start: Size, folder: Size, since: Time }
+
+const path_start = Waypoint { start: 0, folder: root, since: 0 }
+
 // What has become of the last thing that had a path.
 pub type Fate = at(Place) | removed | unknown
 
@@ -317,7 +322,8 @@ fn History.arrival_time(self, serial: Serial, language: Language) -> Time {
 // Finds the last thing that had a path, which has to be well formed.
 //
 // It looks at today first. Each miss says how far back the same would happen, so it only looks
-// again at a moment when one of the path's names stood for something else.
+// again at a moment when one of the path's names stood for something else, and only from that name
+// on.
 pub fn History.follow(self, folders: Folders, language: Language, path: Str) -> Fate {
   spec is_ready = @describes(folders) and is_well_formed(path)
 
@@ -333,12 +339,14 @@ pub fn History.follow(self, folders: Folders, language: Language, path: Str) -> 
     }
   }
 
-  var time = @now
+  var time = @now, waypoints = List<Waypoint>()
   loop {
     invariant if is_ready { @had_nothing(language, path, time + 1, @now) }
+    invariant are_rising(waypoints, time + 1)
+    invariant if is_ready { @are_on_the_way(waypoints, language, path, time) }
     decreases time
 
-    match @look_at(folders, language, path, time) {
+    match @look_at(folders, language, path, time, edit waypoints) {
       :seen(serial, folder) => {
         (_, some(name)) = path.cut_last('/') else panic("a path has a slash")
         return @fate_of(folders, language, serial, folder, name, proof_only(time))
@@ -351,38 +359,53 @@ pub fn History.follow(self, folders: Folders, language: Language, path: Str) -> 
   }
 }
 
-fn History.look_at(self, folders: Folders, language: Language, path: Str, time: Time) -> Sighting {
-  spec is_ready = @describes(folders) and is_well_formed(path)
+// Follows a path as of one moment, from the last of the waypoints. It leaves one before each name
+// that's newer than all before it, so the last is where an earlier moment would first differ.
+fn History.look_at(
+  self,
+  folders: Folders,
+  language: Language,
+  path: Str,
+  time: Time,
+  edit waypoints: List<Waypoint>,
+) -> Sighting {
+  spec is_ready = @describes(folders)
+    and is_well_formed(path)
+    and @are_on_the_way(old waypoints, language, path, time)
 
-  proved require @earliest <= time <= @now
+  proved require @earliest <= time <= @now and are_rising(waypoints, time + 1)
   claim if result is :none_since(since) {
-    since <= time and if is_ready { @had_nothing(language, path, max(since, @earliest), time) }
+    since <= time
+      and are_rising(waypoints, since)
+      and if is_ready {
+        @had_nothing(language, path, max(since, @earliest), time)
+          and @are_on_the_way(waypoints, language, path, time)
+      }
   }
 
   claim if is_ready and result is :seen(serial, folder) {
     @had(time, language, path, serial) and @had_in(time, language, folder, last_name(path), serial)
   }
 
-  var folder = root, start = 0, since: Time = 0
+  var at = waypoints.pop() else path_start
   loop {
-    invariant since <= time
+    invariant at.since <= time and are_rising(waypoints, at.since)
     invariant if is_ready {
-      0 <= start < path.size
-        and path[start] == '/'
-        and @led_to(language, path[..start], folder, max(since, @earliest), time)
+      @is_on_the_way(at, language, path, time) and @are_on_the_way(waypoints, language, path, time)
     }
 
-    end = start + 1 + path[start + 1..].find_or_end('/')
-    tenure = @tenure_at(folders, language, folder, path[start + 1..end], time)
-    since = max(since, tenure.since)
+    end = at.start + 1 + path[at.start + 1..].find_or_end('/')
+    tenure = @tenure_at(folders, language, at.folder, path[at.start + 1..end], time)
+    if tenure.since > at.since { waypoints.push(at) }
+    since = max(at.since, tenure.since)
     proof if is_ready {
       a_tenure_takes_a_step(
         self,
         language,
         path,
-        start,
+        at.start,
         end,
-        folder,
+        at.folder,
         tenure.holder,
         max(since, @earliest),
         time,
@@ -390,9 +413,8 @@ fn History.look_at(self, folders: Folders, language: Language, path: Str, time: 
     }
 
     holder = tenure.holder else return :none_since(since)
-    if end == path.size { return :seen(holder.serial, folder) }
-    folder = holder.number else return :none_since(since)
-    start = end
+    if end == path.size { return :seen(holder.serial, at.folder) }
+    at = Waypoint { start: end, folder: holder.number else return :none_since(since), since }
   }
 }
 

@@ -331,6 +331,36 @@ spec fn History.led_to(
   every time in first..=last { @tree_at(time).leads_to_folder(language, path, folder) }
 }
 
+// Whether a waypoint is before one of the path's names, and was right at each time up to `last`.
+spec fn History.is_on_the_way(
+  self,
+  at: Waypoint,
+  language: Language,
+  path: [u8],
+  last: Int,
+) -> Bool {
+  at.start < path.size
+    and path[at.start] == '/'
+    and @led_to(language, path[..at.start], at.folder, max(at.since, @earliest), last)
+}
+
+spec fn History.are_on_the_way(
+  self,
+  waypoints: [Waypoint],
+  language: Language,
+  path: [u8],
+  last: Int,
+) -> Bool {
+  every at in waypoints { @is_on_the_way(at, language, path, last) }
+}
+
+// Whether each waypoint is newer than the one before it, and all are from before `end`.
+spec fn are_rising(waypoints: [Waypoint], end: Int) -> Bool {
+  every j in 0..waypoints.size {
+    waypoints[j].since < end and every i in 0..j { waypoints[i].since < waypoints[j].since }
+  }
+}
+
 spec fn History.had_in(
   self,
   time: Int,
