@@ -1,8 +1,5 @@
 # Notes
 
-## Open question
-Should a new path that the other language already shows be refused as something other than `missing`? If "/Reports" is "Rapports" in French, English "/Rapports/Plan" would translate to itself and come back as "/Reports/Plan", and creating it would clash. The ticket on new paths doesn't mention this, and rules 3 and 11 forbid an answer. So it's refused as `missing`, as it always was. `clash` would tell a Save dialog more, but callers of `translate` don't expect it.
-
 ## Rules that must always hold
 1. I see exactly the same files, in the same folders, whichever language I browse in.
 2. No folder ever shows me two things with the same name, in either language, even where one of the names is a fallback. A change is refused as a clash only if it would cause that.
@@ -31,6 +28,7 @@ Should a new path that the other language already shows be refused as something 
 - A path is "/", or has one slash before each name and none at the end. "." and ".." lead nowhere.
 - Folders can nest to any depth.
 - `translate` refuses a path whose existing part isn't spelled as the volume spells it. The refusal has the whole path mended, with any new names as they were typed. `spell` only mends a path that exists. Every other call accepts any spelling.
+- "Any spelling", here and in README.md, has two exceptions. A name that's spelled in over 4,096 bytes matches nothing. And `create_folders` refuses a direction mark anywhere in either path as `bad_name`, though other calls ignore one in the name of something that exists.
 - A path's new names are those left over once it has been followed as far as it leads, in its own language and in any spelling. A name that something used to have is as new as any other.
 - `translate` refuses a path as `missing` if it goes on past a file, or has a new name that isn't allowed. Those come before a refusal for spelling.
 - After spelling, it also refuses a path as `missing` if the folder already shows its first new name in the other language, in any spelling.

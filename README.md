@@ -2,7 +2,7 @@
 
 A file system in memory, as a Stet package, in which each file and folder has an English and a French name. Staff browse one drive in either language, and something that hasn't been translated goes by its other name.
 
-Add it to your program with `stet add DIR dept/bilingual`, where DIR is this folder.
+Add it to your program with `stet add DIR dept/bilingual`, where DIR is this folder. It then builds and releases as any other program does.
 
 ```stet
 import dept/bilingual { Volume }
@@ -77,6 +77,18 @@ With the folders that the example above creates:
 If you go on to create the thing and any new folders above it, with no translations, it has the path that you were given. Nothing is reserved, so another change in between can alter that.
 
 You can also pass `create_folders` both the path and the answer. Its new names are the same in both, so the folders stay untranslated, and the report lists them. Where a name really is the same in both languages, say so with `create_folder` or `set_translation`.
+
+## Limits
+
+- A link to something that doesn't exist yet can break if a name along it changes before it's created, so create the thing first, even as an empty file, and then send the link.
+- Saving a document by replacing it leaves its translation and its links with the old file, so save it with `write_file`, which keeps both.
+- Briefly reusing a name ends its old link, which then goes with the newcomer even if that's removed, so check a name with `follow` before you reuse it, or mend the link by giving the old holder that path again for a moment.
+- Renaming leaves the other name as it was, so call `set_translation` too, with a new translation or with `none` to put the thing back on the report.
+- Renaming a fallback gives it a name in that language and takes it off the report, so to keep it there, rename it in the language that its name is in.
+- A report's paths go stale when others change the volume, and may then lead to something else, so get a fresh report just before you use one of them.
+- Names aren't checked for matching extensions or for what Windows allows, so "Fisheries.pdf" can be "Pêches.exe" or "CON", and a program that exports files has to check them itself.
+- A name that's spelled in over 4,096 bytes is never found, even if it's stored in fewer, so use the spelling that `list` gives.
+- `create_folders` refuses a direction mark such as U+200E as `bad_name`, even in the name of a folder that exists, so first pass the part that exists through `spell`.
 
 ## Layout and speed
 
@@ -166,6 +178,8 @@ Inside the volume (proofs/):
 
 - The fast ways to compare and hash names, and to work out their keys, agree with the plain ones, for every character of Unicode and 300,000 mixes of them (test/all_of_unicode.stet), and on samples of the other tests' calls.
 - Which names are allowed, which count as the same, and their order (spelling.tests, tests/look_alikes.tests and tests/order.tests).
+- A program that adds the package releases, and prints what it should. That's tried for the example above and for a program that makes every call (test/release.sh). One with claims of its own has to prove the package's again, which takes about a minute (slow/release_with_claims.sh, which the gate doesn't run).
+- Each of the limits above, and what to do instead (tests/limits.tests).
 - The report is complete. A plain model checks it after each of thousands of random changes (tests/model.tests).
 - A new path also has the translation that was given if its folders are made by `create_folders`, with that answer or without it. If they're made with it, the report gains just those folders (tests/model.tests).
 - Which `Problem` a bad path or name gets, and what a refusal says, such as the mended path from `translate`. Every call gives the same answer or refusal as a plain version with no shortcuts, on generated calls and on a large folder of real names (comparison.tests), and while learning paths is put off (bilingual.tests). Each of those refusals but a clash is also checked against the volume itself.
