@@ -342,6 +342,8 @@ pub fn History.follow(self, folders: Folders, language: Language, path: Str) -> 
   var time = @now, waypoints = List<Waypoint>()
   loop {
     invariant if is_ready { @had_nothing(language, path, time + 1, @now) }
+
+    // Going back never passes a waypoint that's left, so each of them still holds.
     invariant are_rising(waypoints, time + 1)
     invariant if is_ready { @are_on_the_way(waypoints, language, path, time) }
     decreases time

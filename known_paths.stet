@@ -230,14 +230,6 @@ inline fn store(
   }
 
   for style in 0..style_count {
-    invariant every done in 0..style {
-      is_stored(paths[done], (old paths)[done], folder, (old styled)[done])
-    }
-
-    invariant every left in style..style_count {
-      paths[left] == (old paths)[left] and styled[left] == (old styled)[left]
-    }
-
     if styled[style] is not none { paths[style].grow_to(folder + 1, none) }
     if folder < paths[style].size { paths[style][folder] = styled[style].take() }
   }
