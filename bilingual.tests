@@ -2,7 +2,8 @@ import random
 import unicode
 import ./comparison { Call, Trial }
 
-fn drive() -> Volume {
+// Each view has a fallback, since Draft.txt has no French name and Ébauches no English one.
+fn mixed_drive() -> Volume {
   var volume = Volume.new()
   volume.create_folder(:english, "/Reports", "Rapports")
   volume.create_folder(:french, "/Rapports/Été", "Summer")
@@ -17,7 +18,7 @@ fn Volume.names(self, language: Language, path: Str) -> Text {
 }
 
 test "a file is found by its path in either language" {
-  volume = drive()
+  volume = mixed_drive()
   expect volume.lookup(:english, "/Reports/Summer/Fisheries.pdf")?.name(:french) == "Pêches.pdf"
   expect volume.lookup(:french, "/Rapports/Été/Pêches.pdf")?.name(:english) == "Fisheries.pdf"
   expect volume.lookup(:french, "/Rapports/Été/Pêches.pdf")?.kind() == :file
@@ -26,7 +27,7 @@ test "a file is found by its path in either language" {
 }
 
 test "a path can't mix the languages, or go through a file" {
-  volume = drive()
+  volume = mixed_drive()
   for path in [
     "/Rapports",
     "/Reports/Été",
@@ -39,13 +40,13 @@ test "a path can't mix the languages, or go through a file" {
 }
 
 test "a lookup ignores case and how accents were typed, but not the accents" {
-  volume = drive()
+  volume = mixed_drive()
   expect volume.lookup(:french, "/RAPPORTS/e\u{301}te\u{301}")?.name(:french) == "Été"
   expect volume.lookup(:french, "/Rapports/Ete") is none
 }
 
 test "a missing translation falls back to the other name" {
-  volume = drive()
+  volume = mixed_drive()
   draft = try volume.lookup(:french, "/Rapports/Draft.txt")
   expect draft.name(:french) == "Draft.txt"
     and draft.has_name(:english)
@@ -53,11 +54,13 @@ test "a missing translation falls back to the other name" {
 }
 
 test "each view is in its own alphabetical order" {
-  expect drive().names(:english, "/") == "Ébauches, Reports"
-  expect drive().names(:english, "/Reports") == "Draft.txt, Summer"
-  expect drive().names(:french, "/Rapports") == "Draft.txt, Été"
-  expect drive().names(:french, "/Ébauches") == ""
-  expect drive().list(:french, "/Rapports/Draft.txt") fails :not_a_folder("/Rapports/Draft.txt")
+  expect mixed_drive().names(:english, "/") == "Ébauches, Reports"
+  expect mixed_drive().names(:english, "/Reports") == "Draft.txt, Summer"
+  expect mixed_drive().names(:french, "/Rapports") == "Draft.txt, Été"
+  expect mixed_drive().names(:french, "/Ébauches") == ""
+  expect mixed_drive().list(:french, "/Rapports/Draft.txt") fails :not_a_folder(
+    "/Rapports/Draft.txt"
+  )
 }
 
 test "an acute accent is listed before a grave one" {
@@ -67,12 +70,12 @@ test "an acute accent is listed before a grave one" {
 }
 
 test "creating something is refused if it would clash in either view" {
-  var volume = drive()
+  var volume = mixed_drive()
   expect volume.create_file(:english, "/reports", "Comptes") fails :clash(:english, "Reports")
   expect volume.create_file(:english, "/Accounts", "rapports") fails :clash(:french, "Rapports")
   expect volume.create_folder(:english, "/Rapports") fails :clash(:french, "Rapports")
   expect volume.create_folder(:english, "/Ébauches", "Plans") fails :clash(:english, "Ébauches")
-  expect volume == drive()
+  expect volume == mixed_drive()
 }
 
 test "a word processor's hyphens count as a plain one, and a name keeps its own" {
@@ -118,7 +121,7 @@ test "a non-breaking hyphen sorts as a plain one, and a dash doesn't" {
 }
 
 test "creating something needs good names and a folder to put it in" {
-  var volume = drive()
+  var volume = mixed_drive()
   expect volume.create_file(:english, "/") fails :bad_name("")
   expect volume.create_file(:english, "/..") fails :bad_name("..")
   expect volume.create_file(:english, "/And or", "et/ou") fails :bad_name("et/ou")
@@ -127,12 +130,12 @@ test "creating something needs good names and a folder to put it in" {
   expect volume.create_file(:english, "/Reports/Draft.txt/A") fails :not_a_folder(
     "/Reports/Draft.txt"
   )
-  expect volume == drive()
+  expect volume == mixed_drive()
 }
 
 test "a malformed path is refused" {
   path = each("", "Reports", "/Reports/", "//Reports", "/Nothing//Summer")
-  var volume = drive()
+  var volume = mixed_drive()
   expect volume.lookup(:english, path) fails :bad_path(_)
   expect volume.create_folder(:english, path) fails :bad_path(_)
 }
@@ -156,25 +159,25 @@ test "a path translates there and back, through fallbacks too" {
     ("/Ébauches", "/Ébauches"),
   )
 
-  expect drive().translate(:english, english) == french
-  expect drive().translate(:french, french) == english
+  expect mixed_drive().translate(:english, english) == french
+  expect mixed_drive().translate(:french, french) == english
 }
 
 test "a new path is translated, but not one that's in the wrong language" {
-  expect drive().translate(:english, "/Reports/Winter") == "/Rapports/Winter"
-  expect drive().translate(:french, "/Reports") fails :missing("/Reports")
-  expect drive().spell(:french, "/Reports") fails :missing("/Reports")
+  expect mixed_drive().translate(:english, "/Reports/Winter") == "/Rapports/Winter"
+  expect mixed_drive().translate(:french, "/Reports") fails :missing("/Reports")
+  expect mixed_drive().spell(:french, "/Reports") fails :missing("/Reports")
 }
 
 test "a path that wouldn't come back the same has to be respelled first" {
-  volume = drive()
+  volume = mixed_drive()
   expect volume.translate(:french, "/rapports/ÉTÉ") fails :spelled_differently("/Rapports/Été")
   expect volume.translate(:french, volume.spell(:french, "/rapports/ÉTÉ")) == "/Reports/Summer"
   expect volume.spell(:french, "/") == "/"
 }
 
 test "what's written in one language is read in the other" {
-  var volume = drive()
+  var volume = mixed_drive()
   volume.write_file(:english, "/Reports/Summer/Fisheries.pdf", "haddock")
   volume.write_file(:english, "/Reports/Summer/Fisheries.pdf", "cod")
   expect volume.read_file(:french, "/Rapports/Été/Pêches.pdf") == "cod".bytes
@@ -182,14 +185,14 @@ test "what's written in one language is read in the other" {
 }
 
 test "only a file that exists can be read or written" {
-  var volume = drive()
+  var volume = mixed_drive()
   expect volume.read_file(:english, "/Reports") fails :not_a_file("/Reports")
   expect volume.write_file(:english, "/", "cod") fails :not_a_file("/")
   expect volume.write_file(:english, "/Cod.txt", "cod") fails :missing("/Cod.txt")
 }
 
 test "removing something takes it out of both views" {
-  var volume = drive()
+  var volume = mixed_drive()
   volume.remove(:french, "/Rapports/Été/Pêches.pdf")
   volume.remove(:english, "/Reports/Summer")
   expect volume.names(:english, "/Reports") == "Draft.txt"
@@ -197,15 +200,15 @@ test "removing something takes it out of both views" {
 }
 
 test "the root and a folder that holds something can't be removed" {
-  var volume = drive()
+  var volume = mixed_drive()
   expect volume.remove(:english, "/Reports") fails :not_empty("/Reports")
   expect volume.remove(:english, "/") fails :is_root
   expect volume.remove(:english, "/Rapports") fails :missing("/Rapports")
-  expect volume == drive()
+  expect volume == mixed_drive()
 }
 
 test "a new file doesn't get the contents of one that was removed" {
-  var volume = drive()
+  var volume = mixed_drive()
   volume.write_file(:english, "/Reports/Draft.txt", "secret")
   volume.remove(:english, "/Reports/Draft.txt")
   volume.create_file(:english, "/Notice.txt")
@@ -215,7 +218,7 @@ test "a new file doesn't get the contents of one that was removed" {
 fn Volume.serial(self, path: Str) -> Size { @record(@place_of(:english, path)).serial() }
 
 test "a file keeps its serial through every change, and a new one in its place gets another" {
-  var volume = drive()
+  var volume = mixed_drive()
   serial = volume.serial("/Reports/Draft.txt")
   volume.write_file(:english, "/Reports/Draft.txt", "cod")
   volume.set_translation(:english, "/Reports/Draft.txt", "Projet.txt")
@@ -228,7 +231,7 @@ test "a file keeps its serial through every change, and a new one in its place g
 }
 
 test "renaming changes one view, unless the other falls back to it" {
-  var volume = drive()
+  var volume = mixed_drive()
   volume.rename(:english, "/Reports/Summer", "August")
   volume.rename(:english, "/Reports/Draft.txt", "Final.txt")
   expect volume.names(:english, "/Reports") == "August, Final.txt"
@@ -237,13 +240,13 @@ test "renaming changes one view, unless the other falls back to it" {
 }
 
 test "renaming a fallback translates it" {
-  var volume = drive()
+  var volume = mixed_drive()
   volume.rename(:english, "/Ébauches", "Drafts")
   expect volume.translate(:english, "/Drafts") == "/Ébauches"
 }
 
 test "something doesn't clash with itself" {
-  var volume = drive()
+  var volume = mixed_drive()
   volume.rename(:english, "/Reports", "REPORTS")
   volume.set_translation(:french, "/Ébauches", "Ébauches")
   volume.rename(:french, "/Rapports", "Reports")
@@ -251,7 +254,7 @@ test "something doesn't clash with itself" {
 }
 
 test "a translation can be added, and taken away again" {
-  var volume = drive()
+  var volume = mixed_drive()
   volume.set_translation(:english, "/Reports/Draft.txt", "Projet.txt")
   expect volume.names(:french, "/Rapports") == "Été, Projet.txt"
   volume.set_translation(:english, "/Reports/Draft.txt", none)
@@ -259,11 +262,11 @@ test "a translation can be added, and taken away again" {
 }
 
 test "a new name is refused if it would clash, even only as a fallback" {
-  var volume = drive()
+  var volume = mixed_drive()
   expect volume.rename(:french, "/Ébauches", "Rapports") fails :clash(:french, "Rapports")
   expect volume.rename(:french, "/Ébauches", "Reports") fails :clash(:english, "Reports")
   expect volume.set_translation(:english, "/Reports", "ébauches") fails :clash(:french, "Ébauches")
-  expect volume == drive()
+  expect volume == mixed_drive()
 }
 
 test "a translation can't be taken away if the fallback would clash" {
@@ -274,12 +277,12 @@ test "a translation can't be taken away if the fallback would clash" {
 }
 
 test "the root can't be named, and nothing can lose its last name" {
-  var volume = drive()
+  var volume = mixed_drive()
   expect volume.rename(:english, "/", "Root") fails :is_root
   expect volume.set_translation(:english, "/", "Racine") fails :is_root
   expect volume.rename(:english, "/Reports", "") fails :bad_name("")
   expect volume.set_translation(:english, "/Ébauches", none) fails :only_name("/Ébauches")
-  expect volume == drive()
+  expect volume == mixed_drive()
 }
 
 test "a translation can't replace or remove something's only name" {
@@ -309,7 +312,7 @@ test "the loss of an only name is refused before a clash is" {
 }
 
 test "a folder moves in both views, with all that it holds" {
-  var volume = drive()
+  var volume = mixed_drive()
   volume.write_file(:english, "/Reports/Summer/Fisheries.pdf", "cod")
   volume.move(:french, "/Rapports/Été", "/Ébauches")
   expect volume.names(:english, "/Reports") == "Draft.txt"
@@ -320,23 +323,23 @@ test "a folder moves in both views, with all that it holds" {
 }
 
 test "moving something to where it is does nothing" {
-  var volume = drive()
+  var volume = mixed_drive()
   volume.move(:english, "/Reports/Summer", "/reports")
-  expect volume == drive()
+  expect volume == mixed_drive()
 }
 
 test "a folder can't be moved into itself, however the path is spelled" {
-  var volume = drive()
+  var volume = mixed_drive()
   expect volume.move(:english, "/Reports", each("/Reports", "/REPORTS/summer")) fails :into_itself(
     "/Reports"
   )
   expect volume.move(:english, "/", "/Reports") fails :is_root
   expect volume.move(:english, "/Ébauches", "/Reports/Draft.txt") fails :not_a_folder(_)
-  expect volume == drive()
+  expect volume == mixed_drive()
 }
 
 test "a move is refused if it would clash in the view that the mover can't see" {
-  var volume = drive()
+  var volume = mixed_drive()
   volume.create_file(:english, "/Been", "Été")
   before = copy volume
   expect volume.move(:english, "/Been", "/Reports") fails :clash(:french, "Été")
@@ -344,7 +347,7 @@ test "a move is refused if it would clash in the view that the mover can't see" 
 }
 
 test "the report lists what lacks a name in each language" {
-  var volume = drive()
+  var volume = mixed_drive()
   volume.create_file(:french, "/Ébauches/Avis.txt")
   volume.create_file(:english, "/Ébauches/Memo.txt")
   volume.create_file(:french, "/Rapports/Été/Crabe.pdf")
@@ -356,7 +359,7 @@ test "the report lists what lacks a name in each language" {
 }
 
 test "a translator can work down the report until it's empty" {
-  var volume = drive()
+  var volume = mixed_drive()
   volume.create_file(:french, "/Ébauches/Avis.txt")
   for i, path in volume.untranslated(:english) { volume.set_translation(:french, path, "Name {i}") }
   expect volume.untranslated(:english).is_empty()
@@ -364,7 +367,7 @@ test "a translator can work down the report until it's empty" {
 }
 
 test "a whole path is created in both languages at once" {
-  var volume = drive()
+  var volume = mixed_drive()
   volume.create_folders(:english, "/reports/Winter/Ice", "/rapports/Hiver/Glace")
   volume.create_folders(:french, "/Rapports/Hiver/Neige/Poudrerie")
   expect volume.translate(:english, "/Reports/Winter/Ice") == "/Rapports/Hiver/Glace"
@@ -373,33 +376,33 @@ test "a whole path is created in both languages at once" {
 }
 
 test "creating a path that exists does nothing" {
-  var volume = drive()
+  var volume = mixed_drive()
   volume.create_folders(:english, "/Reports/Summer", "/Rapports/Été")
   volume.create_folders(:english, "/Ébauches", "/Ébauches")
   volume.create_folders(:english, "/")
-  expect volume == drive()
+  expect volume == mixed_drive()
 }
 
 test "if a whole path is refused, none of it is created" {
-  var volume = drive()
+  var volume = mixed_drive()
   expect volume.create_folders(:english, "/Rapports/A") fails :clash(:french, "Rapports")
   expect volume.create_folders(:english, "/A/B/..") fails :bad_name("..")
   expect volume.create_folders(:english, "/A/B", "A/B") fails :bad_path("A/B")
   expect volume.create_folders(:english, "/A/B", "/A") fails :wrong_translation("/A")
   expect volume.create_folders(:english, "/Reports/B", "/Comptes/B") fails :wrong_translation(_)
   expect volume.create_folders(:english, "/Reports/Draft.txt/B") fails :not_a_folder(_)
-  expect volume == drive()
+  expect volume == mixed_drive()
 }
 
 test "if a file is in the way of a whole path, the refusal names that file" {
-  var volume = drive()
+  var volume = mixed_drive()
   file = each("/Rapports/Été/Pêches.pdf", "/rapports/e\u{301}te\u{301}/pêches.pdf")
   below = each("", "/Morue", "/Morue/2027")
   expect volume.create_folders(:french, file + below) fails :not_a_folder(file)
 }
 
 test "an empty path isn't the root" {
-  var volume = drive()
+  var volume = mixed_drive()
   expect volume.list(:english, "") fails :bad_path("")
   expect volume.move(:english, "/Reports/Draft.txt", "") fails :bad_path("")
 }
@@ -514,7 +517,7 @@ test "a folder's number is reused while learning paths is put off" {
 }
 
 test "the root's place has a path too" {
-  expect drive().path_to(root_place, each(Language.all)) == "/"
+  expect mixed_drive().path_to(root_place, each(Language.all)) == "/"
 }
 
 test "a path works whether or not it's short enough to be known" {
@@ -571,7 +574,7 @@ test "a kept path is found whichever way it was written, and whichever way it's 
 }
 
 test "a path with its accents apart is kept too, for as long as the folder has that path" {
-  var volume = drive()
+  var volume = mixed_drive()
   (apart, file) = ("/Rapports/E\u{301}te\u{301}", "Pe\u{302}ches.pdf")
   expect volume.folders.find_by_path(:french, apart, file)
     == :found(volume.place_of(:french, "/Rapports/Été/Pêches.pdf"))
@@ -647,7 +650,7 @@ test "paths that only share a loose hash lead to their own folders" {
 
 test "a malformed path is refused, even if it has the loose hash of a folder" {
   path = each("rapports/x", "e/rapports/x", " /rapports/x", "/rapports//x", "\u{200b}/x")
-  expect drive().lookup(:french, path) fails :bad_path(_)
+  expect mixed_drive().lookup(:french, path) fails :bad_path(_)
 }
 
 test "a name that isn't simple is found, or missed, on a volume with many folders" {

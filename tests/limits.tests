@@ -1,17 +1,9 @@
 // Each limit that README.md gives, and what it says to do instead.
-import bilingual { Volume }
 import unicode
-
-fn drive() -> Volume {
-  var volume = Volume.new()
-  volume.create_folders(:english, "/Reports/Summer", "/Rapports/Été")
-  volume.create_file(:english, "/Reports/Summer/Fisheries.pdf", "Pêches.pdf")
-  volume.create_folder(:english, "/Reports/Drafts")
-  volume
-}
+import ./sample { reports }
 
 test "a link to something new breaks if a name along it changes before it's created" {
-  var volume = drive()
+  var volume = reports()
   link = volume.translate(:english, "/Reports/Drafts/Plan")
   is_created_first = each(false, true)
   if is_created_first { volume.create_file(:english, "/Reports/Drafts/Plan") }
@@ -25,7 +17,7 @@ test "a link to something new breaks if a name along it changes before it's crea
 }
 
 test "replacing a document leaves its translation and its link behind, and writing to it doesn't" {
-  var volume = drive()
+  var volume = reports()
   (path, link) = ("/Reports/Summer/Fisheries.pdf", "/Rapports/Été/Pêches.pdf")
   volume.write_file(:english, path, "new")
   expect volume.follow(:french, link) == link
@@ -37,7 +29,7 @@ test "replacing a document leaves its translation and its link behind, and writi
 }
 
 test "briefly reusing a name ends its old link, until the old holder has had it again" {
-  var volume = drive()
+  var volume = reports()
   volume.rename(:english, "/Reports/Drafts", "Working")
   volume.create_folder(:english, "/Reports/Drafts")
   volume.remove(:english, "/Reports/Drafts")
@@ -49,7 +41,7 @@ test "briefly reusing a name ends its old link, until the old holder has had it 
 }
 
 test "renaming leaves the other name, and renaming a fallback takes it off the report" {
-  var volume = drive()
+  var volume = reports()
   volume.rename(:english, "/Reports/Summer", "Winter")
   volume.rename(:french, "/Rapports/Drafts", "Drafts 2027")
   expect volume.translate(:english, "/Reports/Winter") == "/Rapports/Été"
@@ -60,7 +52,7 @@ test "renaming leaves the other name, and renaming a fallback takes it off the r
 }
 
 test "a report's path goes stale, and may then lead to something else" {
-  var volume = drive()
+  var volume = reports()
   [line] = volume.untranslated(:french) else panic("only Drafts has no French name")
   volume.rename(:english, line, "Working")
   volume.rename(:english, "/Reports/Summer", "Drafts")
@@ -69,14 +61,14 @@ test "a report's path goes stale, and may then lead to something else" {
 }
 
 test "names aren't checked for their extensions, or for what Windows allows" {
-  var volume = drive()
+  var volume = reports()
   name = each("Pêches.exe", "CON", "a:b?", `..\..\x`)
   volume.set_translation(:english, "/Reports/Summer/Fisheries.pdf", name)
   expect volume.lookup(:french, "/Rapports/Été/{name}") is not none
 }
 
 test "a spelling of over 4,096 bytes finds nothing" {
-  var volume = drive()
+  var volume = reports()
   path = "/{"é".repeat(1400)}"
   volume.create_file(:french, path)
   expect volume.lookup(:french, unicode.nfd(path)) is none
@@ -84,7 +76,7 @@ test "a spelling of over 4,096 bytes finds nothing" {
 }
 
 test "creating folders along a path refuses a direction mark, even in a folder that exists" {
-  var volume = drive()
+  var volume = reports()
   typed = "/Reports\u{200e}"
   expect volume.create_folders(:english, "{typed}/A/B") fails :bad_name(_)
   expect volume.create_folders(:english, "/Reports/A", "/Rapports\u{200e}/À") fails :bad_name(_)

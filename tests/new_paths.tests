@@ -1,13 +1,6 @@
 // Examples of translating the path of something that isn't there yet.
 import bilingual { Volume, max_name_size }
-
-fn drive() -> Volume {
-  var volume = Volume.new()
-  volume.create_folders(:english, "/Reports/Summer", "/Rapports/Été")
-  volume.create_file(:english, "/Reports/Summer/Fisheries.pdf", "Pêches.pdf")
-  volume.create_folder(:english, "/Reports/Drafts")
-  volume
-}
+import ./sample { reports }
 
 test "the part that exists is translated, and the new names stay as they were typed" {
   (english, french) = each(
@@ -23,8 +16,8 @@ test "the part that exists is translated, and the new names stay as they were ty
     ("/Reports/cafe\u{301}\u{a0}co\u{2011}op", "/Rapports/cafe\u{301}\u{a0}co\u{2011}op"),
   )
 
-  expect drive().translate(:english, english) == french
-  expect drive().translate(:french, french) == english
+  expect reports().translate(:english, english) == french
+  expect reports().translate(:french, french) == english
 }
 
 test "a refusal for spelling mends the part that exists, and only that" {
@@ -34,7 +27,7 @@ test "a refusal for spelling mends the part that exists, and only that" {
     ("/Rep\u{200b}orts/2028/summer", "/Reports/2028/summer"),
   )
 
-  expect drive().translate(:english, typed) fails :spelled_differently(mended)
+  expect reports().translate(:english, typed) fails :spelled_differently(mended)
 }
 
 test "a path past a file, or with a name that isn't allowed, is missing however it's spelled" {
@@ -49,24 +42,24 @@ test "a path past a file, or with a name that isn't allowed, is missing however 
     "/Reports/\u{200b}",
   )
 
-  expect drive().translate(:english, path) fails :missing(path)
+  expect reports().translate(:english, path) fails :missing(path)
 }
 
 test "a new name can be as long as any other" {
   name = "a".repeat(max_name_size)
-  expect drive().translate(:english, "/Reports/{name}") == "/Rapports/{name}"
+  expect reports().translate(:english, "/Reports/{name}") == "/Rapports/{name}"
   for path in ["/Reports/{name}a", "/Reports/New/{name}a"] {
-    expect drive().translate(:english, path) fails :missing(path)
+    expect reports().translate(:english, path) fails :missing(path)
   }
 }
 
 test "a badly formed new path is a bad path" {
   path = each("/Reports/New/", "/Reports/New//Plan", "/reports/..//Plan", "New", "")
-  expect drive().translate(:english, path) fails :bad_path(path)
+  expect reports().translate(:english, path) fails :bad_path(path)
 }
 
 test "a new name that the other view already shows is refused, since it wouldn't come back" {
-  var volume = drive()
+  var volume = reports()
   path = each(
     "/Rapports",
     "/Rapports/Plan",
@@ -81,7 +74,7 @@ test "a new name that the other view already shows is refused, since it wouldn't
 }
 
 test "that goes for French too, and comes after a refusal for spelling" {
-  volume = drive()
+  volume = reports()
   expect volume.translate(:french, "/rapports/Summer") fails :spelled_differently(
     "/Rapports/Summer"
   )
@@ -89,7 +82,7 @@ test "that goes for French too, and comes after a refusal for spelling" {
 }
 
 test "translating creates nothing, and what's created later has the path that was given" {
-  var volume = drive()
+  var volume = reports()
   expect volume.translate(:english, "/Reports/2028/Plan") == "/Rapports/2028/Plan"
   expect volume.lookup(:english, "/Reports/2028") is none
   expect volume.spell(:english, "/Reports/2028") fails :missing("/Reports/2028")
@@ -100,7 +93,7 @@ test "translating creates nothing, and what's created later has the path that wa
 }
 
 test "a name that something used to have is as new as any other" {
-  var volume = drive()
+  var volume = reports()
   volume.rename(:english, "/Reports/Drafts", "Working")
   expect volume.translate(:english, "/Reports/Drafts/Plan") == "/Rapports/Drafts/Plan"
   expect volume.follow(:english, "/Reports/Drafts") == "/Reports/Working"
@@ -109,14 +102,14 @@ test "a name that something used to have is as new as any other" {
   expect volume.translate(:english, "/Reports/Summer/Pêches.pdf") == "/Rapports/Été/Pêches.pdf"
 }
 
-fn folders() -> Volume {
+fn translated_folders() -> Volume {
   var volume = Volume.new()
   volume.create_folders(:english, "/Reports/Summer", "/Rapports/Été")
   volume
 }
 
 test "new folders whose names are all the same in both paths are left to be translated" {
-  var volume = folders()
+  var volume = translated_folders()
   volume.create_folders(:english, "/Reports/Minutes/May", "/Rapports/Minutes/May")
   expect volume.lookup(:french, "/Rapports/Minutes/May")?.kind() == :folder
   expect volume.lookup(:french, "/Rapports/Minutes/May")?.has_name(:french) == false
@@ -130,7 +123,7 @@ test "new folders whose names are all the same in both paths are left to be tran
 }
 
 test "if any new name differs at all, or just one thing is created, it's translated" {
-  var volume = folders()
+  var volume = translated_folders()
   volume.create_folders(:english, "/Reports/2028/May", "/Rapports/2028/Mai")
   volume.create_folders(:english, "/Reports/April/2028", "/Rapports/Avril/2028")
   volume.create_folders(:english, "/Reports/Budget", "/Rapports/BUDGET")
@@ -142,12 +135,27 @@ test "if any new name differs at all, or just one thing is created, it's transla
 }
 
 test "new names that are the same in both paths are refused as any others are" {
-  var volume = folders()
+  var volume = translated_folders()
   expect volume.create_folders(
     :english,
     "/Reports/Plans",
     "/Comptes/Plans",
   ) fails :wrong_translation("/Comptes/Plans")
   expect volume.create_folders(:english, "/Rapports", "/Rapports") fails :clash(:french, "Rapports")
-  expect volume == folders()
+  expect volume == translated_folders()
+}
+
+test "a new path's translation has to match a fallback along it, in any spelling" {
+  var volume = reports()
+  (path, wrong) = ("/Reports/Drafts/May", "/Rapports/Brouillons/Mai")
+  expect volume.create_folders(:english, path, wrong) fails :wrong_translation(wrong)
+  volume.create_folders(:english, path, "/rapports/DRAFTS/Mai")
+  expect volume.translate(:english, path) == "/Rapports/Drafts/Mai"
+}
+
+test "a new name that's the same in both paths is reported, however the rest is spelled" {
+  var volume = reports()
+  volume.create_folders(:english, "/Reports/Drafts/May", "/rapports/DRAFTS/Mai")
+  volume.create_folders(:english, "/reports/June", "/RAPPORTS/June")
+  expect volume.untranslated(:french) == ["/Reports/Drafts", "/Reports/June"]
 }

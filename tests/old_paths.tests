@@ -1,5 +1,6 @@
 // Examples of following old paths, as a user of the package sees it.
 import bilingual { Language, Problem, Volume, max_name_size }
+import ./sample { reports }
 
 test "a French link that was made with fallback names survives their translation" {
   var volume = Volume.new()
@@ -163,6 +164,46 @@ test "the longest name can be followed, and a longer one is missing" {
   volume.rename(:english, "/{name}", "Short")
   expect volume.follow(:english, "/{name}/{name}/a") == "/Short/{name}/a"
   expect volume.follow(:english, "/{name}\u{200b}") fails :missing(_)
+}
+
+test "after two folders swap names, each path leads to whatever had all of it last" {
+  var volume = reports()
+  volume.rename(:english, "/Reports/Summer", "Spare")
+  volume.rename(:english, "/Reports/Drafts", "Summer")
+  volume.rename(:english, "/Reports/Spare", "Drafts")
+  expect volume.follow(:english, "/Reports/Summer") == "/Reports/Summer"
+  expect volume.follow(:english, "/Reports/Summer/Fisheries.pdf") == "/Reports/Drafts/Fisheries.pdf"
+  expect volume.follow(:english, "/Reports/Spare") == "/Reports/Drafts"
+  expect volume.follow(:french, "/Rapports/Drafts") == "/Rapports/Summer"
+  expect volume.follow(:french, "/Rapports/Spare") fails :missing("/Rapports/Spare")
+}
+
+test "a short French path is spelled and followed when its English one is very long" {
+  var volume = reports()
+  (top, today) = ("/{"n".repeat(2000)}", "/Long/Rapports/Été/Pêches.pdf")
+  volume.create_folder(:english, top, "Long")
+  volume.move(:english, "/Reports", top)
+  expect volume.spell(:french, "/long/rapports/été/pêches.pdf") == today
+  expect volume.follow(:french, "/Rapports/Été/Pêches.pdf") == today
+  expect volume.move(:french, "/Long", "/long/rapports/été") fails :into_itself("/Long")
+
+  volume.rename(:english, top, "Top")
+  expect volume.translate(:french, "/Long/Rapports/Été/Plan") == "/Top/Reports/Summer/Plan"
+}
+
+test "a copy of a volume has its own contents and its own old paths" {
+  var volume = reports()
+  (path, link) = ("/Reports/Summer/Fisheries.pdf", "/Rapports/Été/Pêches.pdf")
+  volume.write_file(:english, path, [0x00, 0xff, 0x80])
+  volume.rename(:english, "/Reports/Drafts", "Working")
+
+  var copied = copy volume
+  copied.write_file(:english, path, [])
+  copied.forget_old_paths()
+  expect volume.read_file(:french, link) == [0x00, 0xff, 0x80]
+  expect volume.follow(:english, "/Reports/Drafts") == "/Reports/Working"
+  expect copied.read_file(:french, link).is_empty()
+  expect copied.follow(:english, "/Reports/Drafts") fails :missing("/Reports/Drafts")
 }
 
 test "a removal can be explained in either language" {

@@ -33,6 +33,12 @@ test "a stroke breaks a tie after every other accent, and makes a different name
   expect volume.create_file(:english, "/BØ") fails :clash(_, "Bø")
 }
 
+test "ǿ sorts by its acute accent, and is the same name with that accent apart" {
+  var volume = with_files(["ø", "ò", "ǿ", "9", "ó", "o", "10"])
+  expect_order(volume, ["10", "9", "o", "ó", "ǿ", "ò", "ø"])
+  expect volume.create_file(:english, "/Ø\u{301}") fails :clash(_, "ǿ")
+}
+
 // A dictionary's view of some letters, which shares no code with the package. It files a word by
 // its plain letters, and breaks a tie by the ranks of their accents, from the last letter back.
 table Letter | small: Str | capital: Str | plain: Str | accent: Int {
