@@ -112,9 +112,9 @@ This is what old paths cost on that drive, timed beside the code from before the
 - Each of those changes then keeps about 260 bytes, whether it's to a file or to a folder of any size. That's 100 MB for the benchmark's 400,000, and forgetting them takes about 20 ms. The allocator keeps some of what's freed for reuse.
 - After those changes, following an old path takes about 4,700 ns in English and 4,900 ns in French.
 
-These are for a path of three names, from bench/main.stet.
+These are for a path of three names, from bench/one_folder.stet.
 
-| Entries in the folder | English lookup | French lookup | Translate | Create | Rename | Remove |
+| Entries in the folder | English lookup | French lookup | Translate | Create | Remove a translation | Remove |
 |-:|-:|-:|-:|-:|-:|-:|
 | 100 | 61 | 64 | 74 | 1,200 | 2,100 | 710 |
 | 10,000 | 73 | 74 | 105 | 1,200 | 2,200 | 900 |

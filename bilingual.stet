@@ -203,7 +203,7 @@ pub fn Volume.create_folders(edit self, language: Language, path: Str, translati
     invariant if @is_valid() { @tree().filing_of(folder) is not none }
 
     prove if @is_valid() {
-      @tree().is_valid() and @tree().is_in_order(@folders.filing(place))
+      @tree().is_valid() and @tree().is_well_filed(@folders.filing(place))
     }
 
     found = @record(place)
@@ -468,7 +468,7 @@ pub fn Volume.write_file(edit self, language: Language, path: Str, contents: [u8
       fields = Fields { ..Record { text }.fields(), node: :file(@files.next_number()) }
       prove if @is_valid() {
         @tree().is_valid()
-          and @tree().is_in_order(@folders.filing(place))
+          and @tree().is_well_filed(@folders.filing(place))
           and is_named(fields.item())
       }
 
@@ -745,7 +745,7 @@ fn Volume.add_folder(edit self, parent: Size, language: Language, name: Name, ot
   number = @folders.next_number()
   @add_entry(parent, :folder(number), language, name, other)
   prove if (old self).is_valid() {
-    @tree().is_valid() and @tree().has(added) and @tree().is_in_order(added)
+    @tree().is_valid() and @tree().has(added) and @tree().is_well_filed(added)
   }
 
   number
@@ -982,7 +982,7 @@ fn Volume.path_to(self, place: Place, language: Language) -> Text {
     invariant if is_ready { @is_climb(trail + [step]) and (trail + [step])[0] == place }
 
     prove if is_ready {
-      @tree().is_valid() and @tree().is_in_order(@folders.filing(step))
+      @tree().is_valid() and @tree().is_well_filed(@folders.filing(step))
     }
 
     trail.push(step)

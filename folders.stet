@@ -606,7 +606,7 @@ fn Folders.explore_next(edit self) {
     prove if @is_a_tree() {
       record.is_whole()
         and record.item() == @filing(place).item
-        and @tree().is_in_order(@filing(place))
+        and @tree().is_well_filed(@filing(place))
     }
 
     folder = folder_number(record)

@@ -5,7 +5,9 @@ fn HashIndex.search(self, hash: u64, number: Size) -> Search {
   if @is_sure_of(hash) { :absent } else { :unsure }
 }
 
-test "it finds what it holds, and never denies what it was given" (items: List<(u64, Size, Bool)>) {
+test "an index finds what it holds, and never denies what it was given" (
+  items: List<(u64, Size, Bool)>,
+) {
   var index = HashIndex.new(items.size / 4, items.map(item => item.1).max() else 0)
   for (hash, number, _) in items { index.add(hash, number) }
   for (hash, number, is_removed) in items {
@@ -45,7 +47,7 @@ test "a full bucket is unsure, for as long as anything is left out of it" {
   expect index.search(7, count - 1) == :unsure
 }
 
-test "it has no room for a number that's too wide" {
+test "an index has no room for a number that's too wide" {
   index = HashIndex.new(5, 100)
   expect index.has_room_for((1 << 24) - 1) and not index.has_room_for(1 << 24)
 }

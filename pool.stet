@@ -1,4 +1,4 @@
-// Numbered storage for files or for folders, which reuses the numbers of those that were removed.
+// Numbered storage for files' contents, which reuses the numbers of those that were removed.
 
 pub type Pool<T: Owned> { items: List<T?>, vacant: List<Size> }
   claim every number in @vacant { number < @items.size and @items[number] is none }

@@ -1,4 +1,4 @@
-test "the format, worked by hand" {
+test "a record's format, worked by hand" {
   var records = Records.new()
   _ = records.push(5, Fields.new(260, :folder(131), :french, "OU", "Ors"))
   expect records.text.bytes[..5] == [5, 3, 64, 2, 64]
@@ -35,7 +35,7 @@ test "a missing translation falls back to the other name" {
   expect record.name(language.other()) == "PDF"
 }
 
-test "the largest names fit" {
+test "the largest names fit in a record" {
   name = "n".repeat(max_name_size)
   fields = Fields { serial: 1, node: :folder(3), names: [name, name] }
   var records = Records.new()

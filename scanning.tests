@@ -1,4 +1,4 @@
-test "a difference is noticed wherever it is" {
+test "a difference between two names or paths is noticed wherever it is" {
   for size in 0..270 {
     bytes = List.filled(size, u8('a'))
     expect is_same_name(bytes, bytes) and is_same_path(bytes, bytes)

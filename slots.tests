@@ -47,14 +47,14 @@ fn awkward_name(edit rng: random.Rng) -> Text {
   name
 }
 
-test "it agrees with a Map through many splits" (seed: u32) {
+test "a slot table agrees with a Map through many splits" (seed: u32) {
   var rng = random.new(seed), trial = Trial {}
   for _ in 0..2400 { trial.toggle(awkward_name(edit rng)) }
   expect trial.table.rest.size >= 2
   trial.expect_agreement()
 }
 
-test "it fills and empties in either order" {
+test "a slot table fills and empties in either order" {
   keys = List.filled_by(5 * page_capacity, i => "report {i.zero_pad(4)}")
   var trial = Trial {}
   for key in each(keys, keys.reversed()) { trial.toggle(key) }
@@ -70,7 +70,7 @@ test "it fills and empties in either order" {
   expect trial.table.is_empty() and trial.table.rest.is_empty()
 }
 
-test "a name that lacks the others' prefix isn't found, and can be added" {
+test "names that start or end alike are only found once each has been added" {
   var trial = Trial {}
   for key in ["minutes 1", "minutes 2", "minuets 1", "m", "zinutes 2"] { trial.toggle(key) }
   trial.expect_agreement()

@@ -45,21 +45,22 @@ pub spec fn Tree.depth(self, folder: Size) -> Int {
   if @depths.get(folder) is some(depth) { max(0, depth.value) } else { 0 }
 }
 
-// Whether the filings make one tree. Each but the root's is named, and is in a folder that has a
-// filing of its own, nearer to the root.
+// Whether the filings make one tree.
 pub spec fn Tree.is_valid(self) -> Bool {
   opaque
   spelling.shortcuts_hold()
     and (every i in 0..@groups.size { @groups[i].is_valid() })
     and @filing_of(0) is none
     and @filing_of(root) == root_filing()
-    and (every filing: Filing { not @has(filing) or @is_in_order(filing) })
+    and (every filing: Filing { not @has(filing) or @is_well_filed(filing) })
     and every folder: Size {
       if @filing_of(folder) is some(filing) { @has(filing) and filing.item.node == :folder(folder) }
     }
 }
 
-pub spec fn Tree.is_in_order(self, filing: Filing) -> Bool {
+// Whether a filing is the root's, or is named and is in a folder that exists. A folder's also has
+// to be its only one, and to put it further from the root than its parent.
+pub spec fn Tree.is_well_filed(self, filing: Filing) -> Bool {
   (filing == root_filing() or (is_named(filing.item) and @filing_of(filing.folder) is not none))
     and if filing.item.node is :folder(number) {
       @filing_of(number) == filing and (number == root or @depth(filing.folder) < @depth(number))

@@ -25,7 +25,7 @@ spec fn Volume.is_only_answer(self, language: Language, path: [u8], place: Place
   found = @folders.filing(place)
   @folders.has_at(place)
     and @tree().has(found)
-    and @tree().is_in_order(found)
+    and @tree().is_well_filed(found)
     and (found == root_filing()) == (path == "/")
     and @tree().finds(language, path, found)
     and every other: Filing { not @tree().finds(language, path, other) or other == found }
@@ -251,7 +251,7 @@ proof fn a_walk_settles_a_path(
     }
   }
 
-  prove volume.tree().is_valid() and volume.tree().is_in_order(last)
+  prove volume.tree().is_valid() and volume.tree().is_well_filed(last)
 }
 
 proof fn offsets_list_a_folder(

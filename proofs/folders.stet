@@ -148,7 +148,7 @@ proof fn a_change_is_accounted_for(
 
   prove before.tree().is_valid() and before.own_filings.size == before.subfolder_counts.size
 
-  if lost is some(was) { prove before.tree().is_in_order(was) }
+  if lost is some(was) { prove before.tree().is_well_filed(was) }
   tree.an_allowed_change_keeps_a_tree(before.tree(), after.tree(), lost, gained)
   prove every folder: Size {
     if folder != tree.number_of(lost) { is_fresh(after.known, after.tree(), folder) }

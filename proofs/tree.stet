@@ -140,7 +140,7 @@ pub proof fn an_allowed_change_keeps_a_tree(
 
   claim after.is_valid()
 
-  if lost is some(was) { prove before.is_in_order(was) }
+  if lost is some(was) { prove before.is_well_filed(was) }
   prove after.filing_of(0) is none and after.filing_of(root) == root_filing()
   if gained is some(now) and now.item.node is :folder(number) {
     if lost is none {
@@ -155,9 +155,9 @@ pub proof fn an_allowed_change_keeps_a_tree(
       }
     }
 
-    prove after.is_in_order(now)
+    prove after.is_well_filed(now)
     prove every filing: Filing {
-      if before.has(filing) and filing != lost { after.is_in_order(filing) }
+      if before.has(filing) and filing != lost { after.is_well_filed(filing) }
     }
   }
 }
@@ -168,23 +168,11 @@ pub proof fn renaming_is_allowed(tree: Tree, subject: Filing, language: Language
   require not name.is_empty() or not subject.item.own_name(language.other()).is_empty()
   claim tree.allows(subject, Filing { ..subject, item: subject.item.renamed(language, name) })
 
-  prove tree.is_in_order(subject) and is_named(subject.item.renamed(language, name))
+  prove tree.is_well_filed(subject) and is_named(subject.item.renamed(language, name))
 
   if subject.item.node is :folder(number) and tree.is_within(subject.folder, number) {
     a_folder_is_no_deeper_than_its_contents(tree, subject.folder, number)
   }
-}
-
-pub proof fn a_name_makes_a_path(parent: [u8], name: [u8]) {
-  spec path = parent + "/" + name
-
-  require not name.has('/')
-
-  claim path.find_last('/') == parent.size
-    and path[..parent.size] == parent
-    and path[parent.size + 1..] == name
-  claim is_well_formed(path)
-    == (not name.is_empty() and (parent.is_empty() or is_well_formed(parent)))
 }
 
 pub proof fn no_two_filings_clash(tree: Tree, a: Filing, b: Filing) {
@@ -237,7 +225,7 @@ pub proof fn a_path_leads_to_one_filing(
 
 pub proof fn a_path_finds_one_filing(tree: Tree, language: Language, path: [u8], found: Filing) {
   require tree.is_valid(), tree.finds(language, path, found)
-  claim tree.has(found) and tree.is_in_order(found) and (found == root_filing()) == (path == "/")
+  claim tree.has(found) and tree.is_well_filed(found) and (found == root_filing()) == (path == "/")
   claim every other: Filing {
     if tree.finds(language, path, other) { other == found }
   } by {
@@ -602,7 +590,7 @@ pub proof fn creating_keeps_a_translation(
   other_folders_keep_their_paths(before, after, none, added, language, added.folder)
   other_folders_keep_their_paths(before, after, none, added, language.other(), added.folder)
   the_first_name_is_allowed(path.bytes[start..])
-  prove after.has(added) and after.is_in_order(added) and added != root_filing()
+  prove after.has(added) and after.is_well_filed(added) and added != root_filing()
   a_filings_path_finds_it(after, language, added)
 
   // The new folder is empty, so the rest of the names are new in it.
@@ -624,7 +612,7 @@ pub proof fn a_folders_path_leads_to_it(tree: Tree, language: Language, folder: 
   claim if folder == root { path.is_empty() } else { is_well_formed(path) and path.size >= 2 }
 
   if folder != root and tree.filing_of(folder) is some(own) {
-    prove tree.has(own) and tree.is_in_order(own) and own != root_filing()
+    prove tree.has(own) and tree.is_well_filed(own) and own != root_filing()
     a_folders_path_leads_to_it(tree, language, own.folder)
   }
 }
@@ -690,6 +678,6 @@ pub proof fn a_name_finds_its_filing(tree: Tree, language: Language, above: [u8]
 
   claim tree.finds_only(language, above + "/" + name, filing)
 
-  prove tree.is_in_order(filing) and is_named(filing.item)
+  prove tree.is_well_filed(filing) and is_named(filing.item)
   a_path_finds_one_filing(tree, language, above + "/" + name, filing)
 }

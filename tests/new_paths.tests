@@ -73,7 +73,7 @@ test "a new name that the other view already shows is refused, since it wouldn't
   expect volume.create_folders(:english, path) fails :clash(:french, _)
 }
 
-test "that goes for French too, and comes after a refusal for spelling" {
+test "a new French name that English readers already see is refused, once the spelling is mended" {
   volume = reports()
   expect volume.translate(:french, "/rapports/Summer") fails :spelled_differently(
     "/Rapports/Summer"
@@ -122,7 +122,7 @@ test "new folders whose names are all the same in both paths are left to be tran
   expect volume.untranslated(:english) == ["/Rapports/Été/Ébauches"]
 }
 
-test "if any new name differs at all, or just one thing is created, it's translated" {
+test "new names count as translated if any differs at all, or if just one thing is created" {
   var volume = translated_folders()
   volume.create_folders(:english, "/Reports/2028/May", "/Rapports/2028/Mai")
   volume.create_folders(:english, "/Reports/April/2028", "/Rapports/Avril/2028")

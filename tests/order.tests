@@ -95,7 +95,7 @@ test "any words are listed as a dictionary has them" (words: List<Word>) {
 }
 
 // Drawn words seldom tie.
-test "so is every word of two letters, in either case" {
+test "every word of two letters, in either case, is listed as a dictionary has it" {
   capitals = each([false, true], [true, false])
   var words = List<Word>()
   for is_capital in capitals {

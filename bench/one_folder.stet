@@ -1,4 +1,5 @@
 // Times the package on one folder of each size, where the French names have their usual accents.
+// To untranslate a file is to remove its translation.
 import bilingual { Language, Volume }
 import random
 
@@ -57,18 +58,22 @@ fn measure(size: Size) {
   }
 
   translate = time_each(lookups, i => { _ = volume.translate(:english, wanted[0][i]) })
-  rename = time_each(size, i => volume.set_translation(:english, paths[i], none))
+  untranslate = time_each(size, i => volume.set_translation(:english, paths[i], none))
   report = time_each(1, _ => { _ = volume.untranslated(:french) }) / size
   remove = time_each(size, i => volume.remove(:english, paths[i]))
-  print_row([size, best[0], best[1], translate, create, rename, remove, report].map(n => "{n}"))
+  print_row(
+    [size, best[0], best[1], translate, create, untranslate, remove, report].map(n => "{n}")
+  )
 }
 
 fn print_row(cells: [Text]) {
-  Console.print(cells.map(cell => cell.pad_start(10)).join(""))
+  Console.print(cells.map(cell => cell.pad_start(12)).join(""))
 }
 
 fn main() {
   Console.print("Nanoseconds for each call, or in a report for each entry")
-  print_row(["entries", "English", "French", "translate", "create", "rename", "remove", "report"])
+  print_row([
+    "entries", "English", "French", "translate", "create", "untranslate", "remove", "report",
+  ])
   for size in [100, 10_000, 1_000_000] { measure(size) }
 }
