@@ -14,11 +14,11 @@ part proofs/bilingual
 import ./folders { Folders, Place, Shortcut, root_place }
 import ./group { Clash }
 import ./history { History }
-import ./known_paths { root }
+import ./known_paths
 import ./language as languages
 import ./pool { Pool }
 import ./problem
-import ./record { Fields, Item, Node, Record, Serial }
+import ./record { Fields, Item, Node, Record, Serial, root }
 import ./scanning
 import ./spelling { Name, is_allowed }
 import ./tree { Filing, Tree, is_named, is_path, is_well_formed, last_name, root_filing }

@@ -7,10 +7,10 @@ part proofs/folders
 
 import ./group { Clash, Group }
 import ./hashing { HashedName, HashedPath }
-import ./known_paths { Guess, KnownPaths, root }
+import ./known_paths { Guess, KnownPaths }
 import ./language { Language }
 import ./loose_hash
-import ./record { Fields, Item, Member, Record, group_size }
+import ./record { Fields, Item, Member, Record, group_size, root }
 import ./slots { Offsets }
 import ./spelling { StandardName }
 import ./tree { Depth, Filing, Tree, filed, is_named, root_filing }

@@ -6,9 +6,8 @@
 part proofs/history
 
 import ./folders { Folders, Place }
-import ./known_paths { root }
 import ./language { Language }
-import ./record { Fields, Item, Node, Serial }
+import ./record { Fields, Item, Node, Serial, root }
 import ./spelling
 import ./tree { Filing, Tree, is_well_formed, last_name, root_filing }
 

@@ -2,19 +2,19 @@
 //
 // It's only a shortcut. A folder may be missing from it, and a rare spelling of a path doesn't
 // match, so a caller has to be ready to follow the names one by one.
+//
+// The root's path is empty here, so that every other is its parent's, a slash and a name.
 import unicode
 import ./hash_index { Candidates, HashIndex }
 import ./hashing { HashedPath }
 import ./language { Language }
 import ./loose_hash
+import ./record { root }
 import ./scanning
 import ./spelling
 
 // Longer paths aren't kept, or a deep tree's would take memory by the square of its depth.
 pub const max_path_size = loose_hash.max_path_size
-
-// The root's path is empty here, so that every other is its parent's, a slash and a name.
-pub const root = 1
 
 // The ways that a path is kept. Some systems send each accent apart from its letter, whether to
 // store a name or to look it up, and most keyboards give ' and oe. Either respells most French

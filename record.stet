@@ -30,6 +30,9 @@ pub type Kind = file | folder
 // What an entry refers to. Folders and files' contents are numbered separately.
 pub type Node = folder(Size) | file(Size) | unwritten_file
 
+// The root folder's number. Folder 0 only holds the root's own entry.
+pub const root = 1
+
 // Tells a file or a folder from all others, even those that were removed. It never changes, and
 // unlike a node's number it's never reused.
 pub type Serial = Size

@@ -4,9 +4,8 @@
 part proofs/tree
 
 import ./group { Group }
-import ./known_paths { root }
 import ./language { Language }
-import ./record { Item, Node, Serial, group_size }
+import ./record { Item, Node, Serial, group_size, root }
 import ./spelling
 
 pub spec data Filing { folder: Size, item: Item }
