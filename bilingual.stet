@@ -16,9 +16,11 @@ import ./group { Clash }
 import ./history { History }
 import ./known_paths
 import ./language as languages
+import ./path_form { check_name, check_path, check_translation, cut_name, is_allowed_if_given }
 import ./pool { Pool }
 import ./problem
 import ./record { Fields, Item, Node, Record, Serial, root }
+import ./report
 import ./scanning
 import ./spelling { Name, is_allowed }
 import ./tree { Filing, Tree, is_named, is_path, is_well_formed, last_name, root_filing }
@@ -52,10 +54,6 @@ pub type Volume { folders: Folders, files: Pool<List<u8>>, history: History }
 
 // A file or a folder, as a lookup or a listing found it. It borrows the volume.
 pub type Entry { record: Record }
-
-// A folder or an untranslated file that the report has yet to reach, and the size of its folder's
-// path.
-type Pending { place: Place, parent_path_size: Size }
 
 // The volume as claims see it.
 internal spec fn Volume.tree(self) -> Tree { @folders.tree() }
@@ -194,8 +192,8 @@ pub fn Volume.create_folders(edit self, language: Language, path: Str, translati
   // The history has a tree for each new folder, with nothing that isn't there in the end.
   claim if (old self).is_valid() { @history.is_part_of(@tree(), old @history.now + 1) }
 
-  names = names_in(path)
-  var others = names_in(translation else "/")
+  names = path_form.names_in(path)
+  var others = path_form.names_in(translation else "/")
   if translation is some(given) and others.size != names.size { fail :wrong_translation(given) }
 
   var folder = root, depth = 0
@@ -207,7 +205,7 @@ pub fn Volume.create_folders(edit self, language: Language, path: Str, translati
     }
 
     found = @record(place)
-    :folder(number) = found.node() else fail :not_a_folder(join_names(names[..depth + 1]))
+    :folder(number) = found.node() else fail :not_a_folder(path_form.join_names(names[..depth + 1]))
     if translation is some(given)
         and spelling.compare(others[depth].text, found.name(language.other())) != 0 {
       fail :wrong_translation(given)
@@ -524,7 +522,7 @@ pub simd fn Volume.translate(self, language: Language, path: Str) -> Text fails 
       tree.a_filings_path_is_not_new(@tree(), language, @folders.filing(place))
     }
 
-    return known_paths.join(above, @record(place).name(language.other()))
+    return path_form.join(above, @record(place).name(language.other()))
   }
 
   proof if @is_valid() { tree.only_a_path_translates(@tree(), language, path) }
@@ -533,7 +531,7 @@ pub simd fn Volume.translate(self, language: Language, path: Str) -> Text fails 
     a_walk_settles_a_path(self, language, path, trail, node, new_names)
   }
 
-  if not new_names.is_empty() and (node is not :folder(_) or not are_names(new_names)) {
+  if not new_names.is_empty() and (node is not :folder(_) or not path_form.are_names(new_names)) {
     fail :missing(path)
   }
 
@@ -563,7 +561,7 @@ pub fn Volume.spell(self, language: Language, path: Str) -> Text fails Problem {
   place = @place_of(language, path)
   if @folders.known.path(language, place.folder) is some(above) {
     proof if @is_valid() { a_kept_path_starts_a_path(self, language, place) }
-    return known_paths.join(above, @record(place).name(language))
+    return path_form.join(above, @record(place).name(language))
   }
 
   @path_along(@trail(language, path), language)
@@ -636,22 +634,7 @@ pub fn Volume.forget_old_paths(edit self) {
 //
 // The paths are in the other language, so they stay good as you pass each to `set_translation`.
 pub fn Volume.untranslated(self, missing: Language) -> List<Text> {
-  language = missing.other()
-  var paths = List<Text>(), path = ""
-
-  // This is a list, and not a recursion, because folders can nest deeper than the stack can.
-  var pending = List<Pending>()
-  @push_entries(edit pending, missing, root, 0)
-  while pending.pop() is some(next) {
-    found = @record(next.place)
-    path.truncate(next.parent_path_size)
-    path.add("/{found.name(language)}")
-    if not found.has_name(missing) { paths.push(path) }
-
-    if found.node() is :folder(number) { @push_entries(edit pending, missing, number, path.size) }
-  }
-
-  paths
+  report.untranslated(@folders, missing)
 }
 
 internal spec fn Entry.item(self) -> Item { @record.item() }
@@ -843,28 +826,6 @@ fn Volume.set_name(edit self, place: Place, language: Language, name: Name?) fai
   @history.note_change(place.folder, current, place.folder, fields, proof_only(@folders.tree()))
 }
 
-// Pushes a folder's subfolders and untranslated files, so that they're popped in alphabetical
-// order.
-fn Volume.push_entries(
-  self,
-  edit pending: List<Pending>,
-  missing: Language,
-  folder: Size,
-  path_size: Size,
-) {
-  first = pending.size
-  for offset in @folders.offsets(folder, missing.other()) {
-    place = Place { folder, offset }
-    found = @record(place)
-    if (found.kind() == :folder) | (not found.has_name(missing)) {
-      pending.push(Pending { place, parent_path_size: path_size })
-      if found.node() is :folder(number) { @folders.prefetch_tables(number) }
-    }
-  }
-
-  pending[first..].reverse()
-}
-
 inline fn Volume.locate(self, language: Language, path: Str) -> Place? fails Problem {
   claim never fails :clash(_, _)
   claim if fails { fails :bad_path(_) }
@@ -974,7 +935,7 @@ fn Volume.path_to(self, place: Place, language: Language) -> Text {
 
   if @folders.known.path(language, place.folder) is some(above) {
     proof if @is_valid() { a_kept_path_starts_a_path(self, language, place) }
-    return known_paths.join(above, @record(place).name(language))
+    return path_form.join(above, @record(place).name(language))
   }
 
   var trail = List<Place>(), step = place
@@ -1165,54 +1126,6 @@ simd fn Volume.folder_at(self, language: Language, path: Str) -> Size fails Prob
 }
 
 inline fn Volume.record(self, place: Place) -> Record { @folders.record(place) }
-
-// Returns what's before a path's last slash, and the name after it. If the first turns out to be a
-// known path, then the whole is well formed.
-inline fn cut_name(path: Str) -> (Str, Str)? {
-  claim if result is some((parent, name)) {
-    path == parent + "/" + name and not name.is_empty() and not name.has('/')
-  }
-
-  scanning.prefetch(path)
-  slash = try scanning.last_slash(path)
-  if slash == path.size - 1 { none } else { (path[..slash], path[slash + 1..]) }
-}
-
-// A path has one form, since a translation couldn't bring back a doubled or a trailing slash.
-fn check_path(path: Str) fails Problem {
-  claim fails == not is_path(path)
-
-  if path == "/" { return }
-  if not path.starts_with("/") or path.ends_with("/") or scanning.has_double_slash(path) {
-    fail :bad_path(path)
-  }
-}
-
-fn names_in(path: Str) -> List<Name> fails Problem {
-  check_path(path)
-  if path == "/" { [] } else { path[1..].split('/').list().map(text => check_name(text)) }
-}
-
-// Whether each name of a path that's well formed is allowed.
-fn are_names(path: Str) -> Bool {
-  claim result == tree.has_allowed_names(path)
-
-  path[1..].split('/').all(text => Name.of(text) is not none)
-}
-
-fn join_names(names: [Name]) -> Text { names.map(name => "/{name.text}").join("") }
-
-fn check_name(text: Str) -> Name fails Problem {
-  claim if is_allowed(text) { succeeds and result.text == text } else { fails :bad_name(_) }
-
-  Name.of(text) else fail :bad_name(text)
-}
-
-spec fn is_allowed_if_given(name: Str?) -> Bool {
-  if name is some(text) { is_allowed(text) }
-}
-
-fn check_translation(translation: Str?) -> Name? fails Problem { check_name(try translation) }
 
 // A record holds a missing translation as an empty name.
 fn text_of(name: Name?) -> Str { name?.text else "" }

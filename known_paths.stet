@@ -9,6 +9,7 @@ import ./hash_index { Candidates, HashIndex }
 import ./hashing { HashedPath }
 import ./language { Language }
 import ./loose_hash
+import ./path_form
 import ./record { root }
 import ./scanning
 import ./spelling
@@ -188,7 +189,7 @@ pub simd fn KnownPaths.learn(edit self, folder: Size, parent: Size, names: [Str;
 
   for language in Language.all {
     above = @path(language, parent) else panic("that was checked above")
-    @keep(language, folder, join(above, names[Int(language)]))
+    @keep(language, folder, path_form.join(above, names[Int(language)]))
   }
 
   hashes = [@prepare_change(:english, folder), @prepare_change(:french, folder)]
@@ -331,18 +332,6 @@ pub simd fn KnownPaths.forget(edit self, folder: Size) -> Bool {
   }
 
   true
-}
-
-// Returns the path of something in a folder.
-pub inline fn join(folder_path: Str, name: Str) -> Text {
-  claim result == folder_path + "/" + name
-
-  var path = ""
-  path.reserve(folder_path.size + 1 + name.size)
-  path.add(folder_path)
-  path.push('/')
-  path.add(name)
-  path
 }
 
 fn KnownPaths.rebuild_index(edit self, language: Language, which: Int) {
