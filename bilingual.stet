@@ -407,9 +407,9 @@ pub fn Volume.remove(edit self, language: Language, path: Str) fails Problem {
     :folder(number) => if not @folders.is_empty(number) { fail :not_empty(path) }
   }
 
-  text = copy @folders.record(place).packed()
+  entry = @record(place).owned()
   @folders.remove(place)
-  @history.note_removal(place.folder, Record { text }.fields(), proof_only(@folders.tree()))
+  @history.note_removal(place.folder, entry.fields(), proof_only(@folders.tree()))
 }
 
 // Returns what a file holds, without copying it.
@@ -462,8 +462,8 @@ pub fn Volume.write_file(edit self, language: Language, path: Str, contents: [u8
   place = @place_of(language, path)
   match @record(place).node() {
     :unwritten_file => {
-      text = copy @record(place).packed()
-      fields = Fields { ..Record { text }.fields(), node: :file(@files.next_number()) }
+      entry = @record(place).owned()
+      fields = Fields { ..entry.fields(), node: :file(@files.next_number()) }
       prove if @is_valid() {
         @tree().is_valid()
           and @tree().is_well_filed(@folders.filing(place))

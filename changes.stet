@@ -82,8 +82,8 @@ fn Volume.move_entry(edit self, place: Place, target: Size) fails Problem {
     }
   }
 
-  text = copy @record(place).packed()
-  fields = Record { text }.fields()
+  entry = @record(place).owned()
+  fields = entry.fields()
   @folders.move(place, target) catch clash { fail problem_of(clash) }
   prove if (old self).is_valid() { @is_valid() and fields.item() == subject.item }
   @history.note_change(place.folder, fields, target, fields, proof_only(@folders.tree()))
@@ -107,8 +107,8 @@ fn Volume.set_name(edit self, place: Place, language: Language, name: Name?) fai
     }
   }
 
-  text = copy @record(place).packed()
-  current = Record { text }.fields()
+  entry = @record(place).owned()
+  current = entry.fields()
   fields = Fields.new(
     current.serial,
     current.node,

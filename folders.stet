@@ -386,8 +386,8 @@ pub fn Folders.move(edit self, place: Place, target: Size) fails Clash {
     @is_valid() and @tree().differs_by((old self).tree(), before, after)
   }
 
-  text = copy @record(place).packed()
-  fields = Record { text }.fields()
+  entry = @record(place).owned()
+  fields = entry.fields()
   prove if was_valid { fields.item() == before.item }
   add_to(edit @groups, target, fields)
   remove_from(edit @groups, place)

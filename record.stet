@@ -44,6 +44,10 @@ pub data Fields { serial: Serial, node: Node, names: [Str; 2] }
 // A view of the record at the start of `text`, which may have others after it.
 pub data Record { text: Str }
 
+// A copy of one record. A `Record` and its `Fields` only borrow their run, which any change may
+// move or close up, so a change reads the entry that it's changing from one of these.
+pub data OwnedRecord { text: Text }
+
 // A run of whole records, each of which is known by its offset. `capacity` is the room reserved.
 pub type Records { text: Text, capacity: Size, offsets: ProofOnly<List<Size>> }
 
@@ -123,16 +127,20 @@ pub fn Record.size(self) -> Size {
   @serial_start() + number_size
 }
 
-// Returns this record's text, without what follows it.
-pub fn Record.packed(self) -> Str {
-  claim if @is_whole() { starts_with_record(result) and item_in(result) == @item() }
+// Copies this record, without what follows it.
+pub inline fn Record.owned(self) -> OwnedRecord {
+  claim if @is_whole() {
+    starts_with_record(result.text) and item_in(result.text) == @item()
+  }
 
   proof if @is_whole() {
     same_bytes_are_the_same_record(@text, @text[..size_in(@text)])
   }
 
-  @text[..@size()]
+  OwnedRecord { text: @text[..@size()] }
 }
+
+pub inline fn OwnedRecord.fields(self) -> Fields { Record { text: @text }.fields() }
 
 pub inline fn Record.folder(self) -> Int { @text[0] }
 
