@@ -193,44 +193,18 @@ pub fn Volume.create_folders(edit self, language: Language, path: Str, translati
   claim if (old self).is_valid() { @history.is_part_of(@tree(), old @history.now + 1) }
 
   names = path_form.names_in(path)
-  var others = path_form.names_in(translation else "/")
-  if translation is some(given) and others.size != names.size { fail :wrong_translation(given) }
-
-  var folder = root, depth = 0
-  while depth < names.size and @folders.find(folder, language, names[depth].text) is some(place) {
-    invariant if @is_valid() { @tree().filing_of(folder) is not none }
-
-    prove if @is_valid() {
-      @tree().is_valid() and @tree().is_well_filed(@folders.filing(place))
-    }
-
-    found = @record(place)
-    :folder(number) = found.node() else fail :not_a_folder(path_form.join_names(names[..depth + 1]))
-    if translation is some(given)
-        and spelling.compare(others[depth].text, found.name(language.other())) != 0 {
-      fail :wrong_translation(given)
-    }
-
-    folder = number
-    depth += 1
-  }
-
+  others = path_form.names_in_translation(translation, names.size)
+  (folder, depth) = @deepest_folder(language, names, others)
   if depth == names.size { return }
-  if translation is not none and others[depth..] == names[depth..] { others.clear() }
-  folder = @add_folder(folder, language, names[depth], others.get(depth))
-  for i in depth + 1..names.size {
-    invariant if (old self).is_valid() {
-      @is_valid()
-        and @tree().filing_of(folder) is not none
-        and @tree().is_empty(folder)
-        and @tree().only_adds_folders_to((old self).tree())
-    }
 
-    folder = @add_folder(folder, language, names[i], others.get(i)) catch _ {
-      prove not (old self).is_valid()  // So the panic is never reached.
-      panic("nothing clashes in a folder that was just made")
-    }
+  new_names = names[depth..]
+  translations: [Name]? = if others is some(given) and given[depth..] != new_names {
+    given[depth..]
+  } else {
+    none
   }
+
+  @add_folders(folder, language, new_names, translations)
 }
 
 // Creates an empty file, and names it as `create_folder` does.

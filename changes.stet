@@ -1,6 +1,36 @@
 // Makes each change to the folders once its paths are resolved, and notes it in the history.
 part of bilingual
 
+// Adds a folder for each name, each inside the one before. Only the first can clash.
+fn Volume.add_folders(
+  edit self,
+  parent: Size,
+  language: Language,
+  names: [Name],
+  translations: [Name]?,
+) fails Problem {
+  proved require not @is_valid() or @tree().filing_of(parent) is not none
+  claim if fails { identical(self, old self) }
+  claim @comes_after(old self)
+  claim if (old self).is_valid() { @tree().only_adds_folders_to((old self).tree()) }
+  claim if (old self).is_valid() { @history.is_part_of(@tree(), old @history.now + 1) }
+
+  var folder = @add_folder(parent, language, names[0], translations?.get(0))
+  for i in 1..names.size {
+    invariant if (old self).is_valid() {
+      @is_valid()
+        and @tree().filing_of(folder) is not none
+        and @tree().is_empty(folder)
+        and @tree().only_adds_folders_to((old self).tree())
+    }
+
+    folder = @add_folder(folder, language, names[i], translations?.get(i)) catch _ {
+      prove not (old self).is_valid()  // So the panic is never reached.
+      panic("nothing clashes in a folder that was just made")
+    }
+  }
+}
+
 // Returns the new folder's number.
 fn Volume.add_folder(edit self, parent: Size, language: Language, name: Name, other: Name?) -> Size
     fails Problem {

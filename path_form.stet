@@ -43,6 +43,14 @@ pub fn names_in(path: Str) -> List<Name> fails Problem {
   if path == "/" { [] } else { path[1..].split('/').list().map(text => check_name(text)) }
 }
 
+// Returns the names in the translation of a path of `count` names, if one was given.
+pub fn names_in_translation(translation: Str?, count: Size) -> List<Name>? fails Problem {
+  given = try translation
+  names = names_in(given)
+  if names.size != count { fail :wrong_translation(given) }
+  names
+}
+
 // Whether each name of a path that's well formed is allowed.
 pub fn are_names(path: Str) -> Bool {
   claim result == tree.has_allowed_names(path)

@@ -85,6 +85,38 @@ simd fn Volume.parent_and_name(self, language: Language, path: Str) -> (Size, Na
   (@folder_at(language, above), name)
 }
 
+// Follows these names for as long as they exist, and returns the last folder and its depth. Each
+// folder has to go by the matching one of `others` in the other language.
+fn Volume.deepest_folder(
+  self,
+  language: Language,
+  names: [Name],
+  others: List<Name>?,
+) -> (Size, Size) fails Problem {
+  claim if @is_valid() and succeeds { @tree().filing_of(result.0) is not none }
+
+  var folder = root, depth = 0
+  while depth < names.size and @folders.find(folder, language, names[depth].text) is some(place) {
+    invariant if @is_valid() { @tree().filing_of(folder) is not none }
+
+    prove if @is_valid() {
+      @tree().is_valid() and @tree().is_well_filed(@folders.filing(place))
+    }
+
+    found = @record(place)
+    :folder(number) = found.node() else fail :not_a_folder(path_form.join_names(names[..depth + 1]))
+    if others is some(given)
+        and spelling.compare(given[depth].text, found.name(language.other())) != 0 {
+      fail :wrong_translation(path_form.join_names(given))
+    }
+
+    folder = number
+    depth += 1
+  }
+
+  (folder, depth)
+}
+
 inline fn Volume.locate(self, language: Language, path: Str) -> Place? fails Problem {
   claim never fails :clash(_, _)
   claim if fails { fails :bad_path(_) }
