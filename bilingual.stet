@@ -9,7 +9,7 @@
 
 pub module
 
-part changes, resolving, proofs/bilingual
+part changes, resolving, translating, proofs/bilingual
 
 import ./folders { Folders, Place, Shortcut, root_place }
 import ./group { Clash }
@@ -485,19 +485,7 @@ pub simd fn Volume.translate(self, language: Language, path: Str) -> Text fails 
     }
   }
 
-  if cut_name(path) is some((parent, name))
-      and @folders.find_by_path(language, parent, name, is_translating: true) is :found(place)
-      and @folders.known.path(language.other(), place.folder) is some(above)
-      and scanning.is_same_name(name, @record(place).name_bytes(language)) {
-    proof if @is_valid() {
-      a_kept_path_starts_a_path(self, language, place)
-      a_kept_path_starts_a_path(self, language.other(), place)
-      tree.paths_are_not_shared(@tree(), language, path)
-      tree.a_filings_path_is_not_new(@tree(), language, @folders.filing(place))
-    }
-
-    return path_form.join(above, @record(place).name(language.other()))
-  }
+  if @translate_kept_path(language, path) is some(translated) { return translated }
 
   proof if @is_valid() { tree.only_a_path_translates(@tree(), language, path) }
   (trail, node, new_names) = @walk(language, path)
@@ -505,21 +493,7 @@ pub simd fn Volume.translate(self, language: Language, path: Str) -> Text fails 
     a_walk_settles_a_path(self, language, path, trail, node, new_names)
   }
 
-  if not new_names.is_empty() and (node is not :folder(_) or not path_form.are_names(new_names)) {
-    fail :missing(path)
-  }
-
-  spelled = @path_along(trail, language, new_names)
-  if spelled != path { fail :spelled_differently(spelled) }
-
-  // A name that the other view already shows here would come back as that entry's, and creating it
-  // would clash.
-  if not new_names.is_empty()
-      and node is :folder(folder)
-      and @folders.find(folder, language.other(), new_names[1..].cut('/').0) is not none {
-    fail :missing(path)
-  }
-
+  @check_translatable(language, path, trail, node, new_names)
   @path_along(trail, language.other(), new_names)
 }
 
