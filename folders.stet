@@ -319,17 +319,7 @@ pub fn Folders.add(edit self, parent: Size, fields: Fields) fails Clash {
   }
 
   add_to(edit @groups, parent, fields)
-  if fields.node is :folder(folder) {
-    @open()
-    @homes[folder] = Home { parent, name: fields.name(:english) }
-    @subfolder_counts[parent] += 1
-    @depths = proof_only((old self).tree().deepened(folder, parent, @subfolder_counts.size))
-    @own_filings = proof_only(with_filing(@own_filings, folder, added))
-  }
-
-  proof if was_valid { a_change_is_accounted_for(old self, self, none, added) }
-  if fields.node is :folder(folder) { @learn_path(folder, parent, fields) }
-  @catch_up()
+  @settle(fields, none, parent, proof_only(old self), proof_only(none))
 }
 
 // Changes an entry's names, or the number of a file's contents.
@@ -346,19 +336,7 @@ pub fn Folders.replace(edit self, place: Place, fields: Fields) fails Clash {
   }
 
   replace_in(edit @groups, place, fields)
-  if fields.node is :folder(folder) {
-    @homes[folder] = Home { parent: place.folder, name: fields.name(:english) }
-    @depths = proof_only((old self).tree().deepened(folder, place.folder, @subfolder_counts.size))
-    @own_filings = proof_only(with_filing(@own_filings, folder, after))
-  }
-
-  proof if was_valid { a_change_is_accounted_for(old self, self, before, after) }
-  if fields.node is :folder(folder) {
-    @forget_paths(folder)
-    @learn_path(folder, place.folder, fields)
-  }
-
-  @catch_up()
+  @settle(fields, place.folder, place.folder, proof_only(old self), proof_only(before))
 }
 
 // Moves an entry to another folder, which mustn't be inside it.
@@ -381,21 +359,7 @@ pub fn Folders.move(edit self, place: Place, target: Size) fails Clash {
   prove if was_valid { fields.item() == before.item }
   add_to(edit @groups, target, fields)
   remove_from(edit @groups, place)
-  if fields.node is :folder(folder) {
-    @homes[folder] = Home { parent: target, name: fields.name(:english) }
-    @subfolder_counts[place.folder] -= 1
-    @subfolder_counts[target] += 1
-    @depths = proof_only((old self).tree().deepened(folder, target, @subfolder_counts.size))
-    @own_filings = proof_only(with_filing(@own_filings, folder, after))
-  }
-
-  proof if was_valid { a_change_is_accounted_for(old self, self, before, after) }
-  if fields.node is :folder(folder) {
-    @forget_paths(folder)
-    @learn_path(folder, target, fields)
-  }
-
-  @catch_up()
+  @settle(fields, place.folder, target, proof_only(old self), proof_only(before))
 }
 
 // Removes the entry of a file or of an empty folder.
@@ -419,6 +383,40 @@ pub fn Folders.remove(edit self, place: Place) {
 
   proof if was_valid { a_change_is_accounted_for(old self, self, removed, none) }
   if node is :folder(folder) { @forget_paths(folder) }
+  @catch_up()
+}
+
+// Brings all else up to date, once the groups have an entry in `parent`. Unless it's new, it was in
+// `source`, which may be the same folder. `lost` is the filing that it had `before`.
+inline fn Folders.settle(
+  edit self,
+  fields: Fields,
+  source: Size?,
+  parent: Size,
+  before: ProofOnly<Folders>,
+  lost: ProofOnly<Filing?>,
+) {
+  spec gained = Filing { folder: parent, item: fields.item() }
+  spec was_valid = (old self).has_only_refiled(before, lost, gained) and source == lost?.folder
+
+  claim if was_valid {
+    @is_valid() and @tree().differs_by(before.tree(), lost, gained)
+  }
+
+  if fields.node is :folder(folder) {
+    if source is some(left) { @subfolder_counts[left] -= 1 } else { @open() }
+    @subfolder_counts[parent] += 1
+    @homes[folder] = Home { parent, name: fields.name(:english) }
+    @depths = proof_only(before.tree().deepened(folder, parent, @subfolder_counts.size))
+    @own_filings = proof_only(with_filing(@own_filings, folder, gained))
+  }
+
+  proof if was_valid { a_change_is_accounted_for(before, self, lost, gained) }
+  if fields.node is :folder(folder) {
+    if source is not none { @forget_paths(folder) }
+    @learn_path(folder, parent, fields)
+  }
+
   @catch_up()
 }
 

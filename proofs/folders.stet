@@ -83,6 +83,16 @@ spec fn subfolders_in(filing: Filing?, folder: Int) -> Int {
   Int(tree.number_of(filing) is not none and is_in(filing, folder))
 }
 
+// Whether the groups have had an allowed change, which no other field has followed yet.
+spec fn Folders.has_only_refiled(self, before: Folders, lost: Filing?, gained: Filing) -> Bool {
+  before.is_valid()
+    and before.tree().allows(lost, gained)
+    and identical(self, Folders { ..before, groups: @groups })
+    and are_valid(@groups)
+    and bare(@groups).differs_by(bare(before.groups), lost, gained)
+    and if lost is none and gained.item.node is :folder(number) { number == before.next_number() }
+}
+
 // Whether the fields beside the groups have followed a change.
 spec fn has_followed(before: Folders, after: Folders, lost: Filing?, gained: Filing?) -> Bool {
   if gained is some(now) and now.item.node is :folder(number) {
