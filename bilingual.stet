@@ -506,13 +506,7 @@ pub fn Volume.spell(self, language: Language, path: Str) -> Text fails Problem {
     }
   }
 
-  place = @place_of(language, path)
-  if @folders.known.path(language, place.folder) is some(above) {
-    proof if @is_valid() { a_kept_path_starts_a_path(self, language, place) }
-    return path_form.join(above, @record(place).name(language))
-  }
-
-  @path_along(@trail(language, path), language)
+  @path_to(@place_of(language, path), language)
 }
 
 // Finds the file or folder that most recently had a path in this language, and returns its path

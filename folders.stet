@@ -39,10 +39,10 @@ Folders is Equal {
 // Where an entry's record is. It's good until an entry is removed, replaced or moved.
 pub data Place { folder: Size, offset: Size }
 
-// The folder that a folder is in, and the name that it goes by there in English.
-data Home { parent: Size, name: Text }
+// The folder that a folder is in, and a name that finds it there.
+data Home { parent: Size, language: Language, name: Text }
 
-const no_home = Home { parent: 0, name: "" }
+const no_home = Home { parent: 0, language: :english, name: "" }
 
 pub type Shortcut = found(Place) | absent | unknown_path
 
@@ -178,7 +178,7 @@ pub fn Folders.place_of(self, folder: Size) -> Place {
   }
 
   home = @homes[folder]
-  place = @find(home.parent, :english, home.name) else panic("a folder is in its parent")
+  place = @find(home.parent, home.language, home.name) else panic("a folder is in its parent")
   proof if @is_a_tree() and @tree().filing_of(folder) is some(own) {
     tree.no_two_filings_clash(@tree(), own, @filing(place))
   }
@@ -406,7 +406,7 @@ inline fn Folders.settle(
   if fields.node is :folder(folder) {
     if source is some(left) { @subfolder_counts[left] -= 1 } else { @open() }
     @subfolder_counts[parent] += 1
-    @homes[folder] = Home { parent, name: fields.name(:english) }
+    @homes[folder] = Home.new(parent, fields)
     @depths = proof_only(before.tree().deepened(folder, parent, @subfolder_counts.size))
     @own_filings = proof_only(with_filing(@own_filings, folder, gained))
   }
@@ -418,6 +418,15 @@ inline fn Folders.settle(
   }
 
   @catch_up()
+}
+
+// It has the shorter name, so that climbing a path never pays for long names in the other language.
+inline fn Home.new(parent: Size, fields: Fields) -> Home {
+  claim is_home_of(result, Filing { folder: parent, item: fields.item() })
+
+  is_french_shorter = fields.name(:french).size < fields.name(:english).size
+  language: Language = if is_french_shorter { :french } else { :english }
+  Home { parent, language, name: fields.name(language) }
 }
 
 inline fn add_to(edit groups: [Group], folder: Size, fields: Fields) fails Clash {

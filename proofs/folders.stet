@@ -47,7 +47,9 @@ spec fn is_accounted_for(tree: Tree, subfolder_counts: [Size], vacant: [Size]) -
 }
 
 spec fn is_home_of(home: Home?, filing: Filing) -> Bool {
-  home is some(given) and given.parent == filing.folder and given.name == filing.item.name(:english)
+  home is some(given)
+    and given.parent == filing.folder
+    and given.name == filing.item.name(given.language)
 }
 
 spec fn are_housed(tree: Tree, homes: [Home]) -> Bool {
