@@ -21,12 +21,24 @@ pub const max_path_size = loose_hash.max_path_size
 // store a name or to look it up, and most keyboards give ' and oe. Either respells most French
 // paths, so they're worth matching at once. Any other spelling is found by its loose hash, which
 // takes about twice as long.
-pub type Style = exact | decomposed | composed | typewriter | composed_typewriter
+//
+// A new style needs a row here, and a line in `restyle`. Each prefetch costs every lookup a little.
+// The typewriter styles can do without, since English paths are typed that way too, and few of
+// their last names need respelling.
+pub table Style       | is_prefetched: Bool {
+  exact               | true
+  decomposed          | true
+  composed            | true
+  typewriter          | false
+  composed_typewriter | false
+}
 
-const style_count = 5
+const style_count = Style.all.size
 
 // Each style has an index to itself, and after those there's one of loose hashes.
-const loose = style_count
+type IndexKind = styled(Style) | loose
+
+const index_kinds: List<IndexKind> = Style.all.map(style => IndexKind.styled(style)) + [:loose]
 const index_count = style_count + 1
 
 // Both fields are by language. `paths` is then by style and by folder, and has none for a style
@@ -75,9 +87,9 @@ pub fn KnownPaths.new() -> KnownPaths {
     }
   }
 
-  paths: [List<Text?>; style_count] = [[none, ""], [], [], [], []]
-  empty = HashIndex.new(0, 0)
-  indexes = [empty, empty, empty, empty, empty, empty]
+  var paths: [List<Text?>; style_count] = [[]; style_count]
+  paths[Int(Style.exact)] = [none, ""]
+  indexes = [HashIndex.new(0, 0); index_count]
   KnownPaths { paths: [paths, paths], indexes: [indexes, indexes] }
 }
 
@@ -100,30 +112,28 @@ pub inline fn KnownPaths.find(self, language: Language, path: Str) -> Size? {
 // Returns a folder that very likely has this path. Only `is_right` can say for sure.
 pub inline fn KnownPaths.guess(self, language: Language, path: HashedPath) -> Guess? {
   if @search(language, path, _ => true) is some(folder) { return Guess { folder } }
-  for style in [Style.decomposed, :composed, :typewriter, :composed_typewriter] {
-    index = @indexes[Int(language)][Int(style)]
-    if index.size == 0 { continue }
+  for style in Style.all {
+    index = @index(language, :styled(style))
+    if style == :exact or index.size == 0 { continue }
     for folder in index.candidates(path.hash) { return Guess { folder, style } }
   }
 
   none
 }
 
-// Each fetch costs every lookup a little. The typewriter styles can do without, since English paths
-// are typed that way too, and few of its last names need respelling.
 pub inline fn KnownPaths.prefetch_guess(self, language: Language, path: HashedPath) {
-  for style in [Style.exact, :decomposed, :composed] {
-    @indexes[Int(language)][Int(style)].prefetch(path.hash)
+  for style in Style.all {
+    if style.is_prefetched { @index(language, :styled(style)).prefetch(path.hash) }
   }
 }
 
 // Returns the folders whose paths may have this loose hash. Only `is_spelling_of` can say for sure.
 pub inline fn KnownPaths.loose_guesses(self, language: Language, hash: u64) -> Candidates {
-  @indexes[Int(language)][loose].candidates(hash)
+  @index(language, :loose).candidates(hash)
 }
 
 pub inline fn KnownPaths.prefetch_loose_guesses(self, language: Language, hash: u64) {
-  @indexes[Int(language)][loose].prefetch(hash)
+  @index(language, :loose).prefetch(hash)
 }
 
 pub inline fn KnownPaths.prefetch_header(self, language: Language, guess: Guess) {
@@ -159,7 +169,7 @@ inline fn KnownPaths.search(
   is_wanted: fn(Size) -> Bool,
 ) -> Size? {
   if path.text.is_empty() { return root }
-  for folder in @indexes[Int(language)][Int(Style.exact)].candidates(path.hash) {
+  for folder in @index(language, :styled(:exact)).candidates(path.hash) {
     if is_wanted(folder) { return folder }
   }
 
@@ -194,8 +204,10 @@ pub simd fn KnownPaths.learn(edit self, folder: Size, parent: Size, names: [Str;
 
   hashes = [@prepare_change(:english, folder), @prepare_change(:french, folder)]
   for language in Language.all {
-    for which, hash in hashes[Int(language)] {
-      if hash is some(given) { @add_to_index(language, which, given, folder) }
+    for kind in index_kinds {
+      if hashes[Int(language)][kind.position()] is some(hash) {
+        @add_to_index(language, kind, hash, folder)
+      }
     }
   }
 
@@ -250,10 +262,13 @@ simd fn restyle(path: Str) -> [Text?; style_count] {
     }
   }
 
-  var styled: [Text?; style_count] = [none, none, none, none, none]
+  var styled: [Text?; style_count] = [none; style_count]
   if path.is_ascii() { return styled }
   styled[Int(Style.decomposed)] = respelling(path, unicode.nfd(path))
   styled[Int(Style.typewriter)] = respelling(path, typewritten(path))
+
+  // Composing is slow, and is only worth it for a path that has a French accent apart from its
+  // letter. Each of those starts with this byte.
   if not path.bytes.has(loose_hash.accent_lead) { return styled }
 
   composed = unicode.nfc(path)
@@ -281,31 +296,33 @@ inline fn respelling(path: Str, take styled: Text) -> Text? {
 // Returns a folder's hash in each index, and starts fetching the buckets that they're in.
 inline fn KnownPaths.prepare_change(self, language: Language, folder: Size) -> [u64?; index_count] {
   var hashes: [u64?; index_count] = [none; index_count]
-  for which in 0..index_count {
-    hash = @hash_in(language, which, folder) else continue
-    @indexes[Int(language)][which].prefetch(hash)
-    hashes[which] = hash
+  for kind in index_kinds {
+    hash = @hash_in(language, kind, folder) else continue
+    @index(language, kind).prefetch(hash)
+    hashes[kind.position()] = hash
   }
 
   hashes
 }
 
 // Returns the hash that one of the indexes has a folder under, or none if it doesn't have it.
-simd fn KnownPaths.hash_in(self, language: Language, which: Int, folder: Size) -> u64? {
-  if which == loose { return loose_hash.of_path(try @path(language, folder)) }
-  hashing.of_path(try @guessed_path(language, Guess { folder, style: Style.all[which] }))
+simd fn KnownPaths.hash_in(self, language: Language, kind: IndexKind, folder: Size) -> u64? {
+  match kind {
+    :styled(style) => hashing.of_path(try @guessed_path(language, Guess { folder, style }))
+    :loose => loose_hash.of_path(try @path(language, folder))
+  }
 }
 
 // The folder's paths have to be kept already.
 inline fn KnownPaths.add_to_index(
   edit self,
   language: Language,
-  which: Int,
+  kind: IndexKind,
   hash: u64,
   folder: Size,
 ) {
-  edit index = @indexes[Int(language)][which]
-  if index.has_room_for(folder) { index.add(hash, folder) } else { @rebuild_index(language, which) }
+  edit index = @index(language, kind)
+  if index.has_room_for(folder) { index.add(hash, folder) } else { @rebuild_index(language, kind) }
 }
 
 // Returns false if the folder's paths weren't known.
@@ -324,22 +341,35 @@ pub simd fn KnownPaths.forget(edit self, folder: Size) -> Bool {
   }
 
   hashes = [@prepare_change(:english, folder), @prepare_change(:french, folder)]
-  for side in 0..2 {
-    store(edit @paths[side], folder, [none, none, none, none, none])
-    for which, hash in hashes[side] {
-      if hash is some(given) { @indexes[side][which].remove(given, folder) }
+  for language in Language.all {
+    store(edit @paths[Int(language)], folder, [none; style_count])
+    for kind in index_kinds {
+      if hashes[Int(language)][kind.position()] is some(hash) {
+        @index(language, kind).remove(hash, folder)
+      }
     }
   }
 
   true
 }
 
-fn KnownPaths.rebuild_index(edit self, language: Language, which: Int) {
+fn KnownPaths.rebuild_index(edit self, language: Language, kind: IndexKind) {
   count = @paths[Int(language)][Int(Style.exact)].size
-  var index = HashIndex.new(2 * @indexes[Int(language)][which].size, count)
+  var index = HashIndex.new(2 * @index(language, kind).size, count)
   for folder in root + 1..count {
-    if @hash_in(language, which, folder) is some(hash) { index.add(hash, folder) }
+    if @hash_in(language, kind, folder) is some(hash) { index.add(hash, folder) }
   }
 
-  @indexes[Int(language)][which] = index
+  @index(language, kind) = index
+}
+
+inline fn KnownPaths.index(self, language: Language, kind: IndexKind) -> edit HashIndex {
+  @indexes[Int(language)][kind.position()]
+}
+
+inline fn IndexKind.position(self) -> Int {
+  match self {
+    :styled(style) => Int(style)
+    :loose => style_count
+  }
 }
