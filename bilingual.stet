@@ -381,7 +381,8 @@ pub fn Volume.remove(edit self, language: Language, path: Str) fails Problem {
     :folder(number) => if not @folders.is_empty(number) { fail :not_empty(path) }
   }
 
-  entry = @record(place).owned()
+  // A file's contents are already gone, so the volume isn't valid, and its methods can't be called.
+  entry = @folders.record(place).owned()
   @folders.remove(place)
   @history.note_removal(place.folder, entry.fields(), proof_only(@folders.tree()))
 }

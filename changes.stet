@@ -1,4 +1,4 @@
-// Makes each change to the folders once its paths are resolved, and notes it in the history.
+// Creates, moves or renames an entry once its paths are resolved, and notes that in the history.
 part of bilingual
 
 // Adds a folder for each name, each inside the one before. Only the first can clash.
