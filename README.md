@@ -182,7 +182,7 @@ Inside the volume (proofs/):
 - Each of the limits above, and what to do instead (tests/limits.tests).
 - The report is complete. A plain model checks it after each of thousands of random changes (tests/model.tests).
 - A new path also has the translation that was given if its folders are made by `create_folders`, with that answer or without it. If they're made with it, the report gains just those folders (tests/model.tests).
-- Which `Problem` a bad path or name gets, and what a refusal says, such as the mended path from `translate`. Every call gives the same answer or refusal as a plain version with no shortcuts, on generated calls and on a large folder of real names (comparison.tests), and while learning paths is put off (bilingual.tests). Each of those refusals but a clash is also checked against the volume itself.
+- Which `Problem` a bad path or name gets, and what a refusal says, such as the mended path from `translate`. Every call gives the same answer or refusal as a plain version with no shortcuts, on generated calls and on a large folder of real names (comparison.tests), and while learning paths is put off (resolving.tests). Each of those refusals but a clash is also checked against the volume itself.
 - `follow` agrees with two models that simply store every path that they see (tests/model.tests and comparison.tests). Those don't rest on either supposition.
 - Forgetting leaves nothing stored (history.tests). A folder of 200,000 files is filled, renamed 10,000 times and followed in under ten seconds (test/large_volumes.stet), and in fact takes a quarter of one. The other costs of old paths are only measured by hand.
 - Paths that were put off are learned again, and a kept path is found by its hash, in each usual spelling. A slip in either would only cost time.

@@ -1,4 +1,4 @@
-// The volume that the examples in this folder start from.
+// The volumes that the examples start from.
 import bilingual { Volume }
 
 // Only Drafts is untranslated.
@@ -7,5 +7,16 @@ pub fn reports() -> Volume {
   volume.create_folders(:english, "/Reports/Summer", "/Rapports/Été")
   volume.create_file(:english, "/Reports/Summer/Fisheries.pdf", "Pêches.pdf")
   volume.create_folder(:english, "/Reports/Drafts")
+  volume
+}
+
+// Each view has a fallback, since Draft.txt has no French name and Ébauches no English one.
+pub fn mixed_drive() -> Volume {
+  var volume = Volume.new()
+  volume.create_folder(:english, "/Reports", "Rapports")
+  volume.create_folder(:french, "/Rapports/Été", "Summer")
+  volume.create_file(:english, "/Reports/Summer/Fisheries.pdf", "Pêches.pdf")
+  volume.create_file(:english, "/Reports/Draft.txt")
+  volume.create_folder(:french, "/Ébauches")
   volume
 }
