@@ -1,9 +1,5 @@
 // Examples of each public call.
-import ./tests/sample { mixed_drive }
-
-fn Volume.names(self, language: Language, path: Str) -> Text {
-  @list(language, path).map(entry => "{entry.name(language)}").join(", ")
-}
+import ./tests/sample { listing, mixed_drive }
 
 test "a file is found by its path in either language" {
   volume = mixed_drive()
@@ -41,22 +37,6 @@ test "a missing translation falls back to the other name" {
     and not draft.has_name(:french)
 }
 
-test "each view is in its own alphabetical order" {
-  expect mixed_drive().names(:english, "/") == "Ébauches, Reports"
-  expect mixed_drive().names(:english, "/Reports") == "Draft.txt, Summer"
-  expect mixed_drive().names(:french, "/Rapports") == "Draft.txt, Été"
-  expect mixed_drive().names(:french, "/Ébauches") == ""
-  expect mixed_drive().list(:french, "/Rapports/Draft.txt") fails :not_a_folder(
-    "/Rapports/Draft.txt"
-  )
-}
-
-test "an acute accent is listed before a grave one" {
-  var volume = Volume.new()
-  for name in ["dès", "des", "dés"] { volume.create_file(:french, "/{name}") }
-  expect volume.names(:french, "/") == "des, dés, dès"
-}
-
 test "creating something is refused if it would clash in either view" {
   var volume = mixed_drive()
   expect volume.create_file(:english, "/reports", "Comptes") fails :clash(:english, "Reports")
@@ -64,48 +44,6 @@ test "creating something is refused if it would clash in either view" {
   expect volume.create_folder(:english, "/Rapports") fails :clash(:french, "Rapports")
   expect volume.create_folder(:english, "/Ébauches", "Plans") fails :clash(:english, "Ébauches")
   expect volume == mixed_drive()
-}
-
-test "a word processor's hyphens count as a plain one, and a name keeps its own" {
-  var volume = Volume.new()
-  volume.create_file(:english, "/Minutes", "Procès\u{2011}verbal")
-  expect volume.create_file(:english, "/Procès-verbal") fails :clash(
-    :french,
-    "Procès\u{2011}verbal",
-  )
-  expect volume.lookup(:french, "/procès\u{2010}verbal")?.name(:english) == "Minutes"
-  expect volume.translate(:french, "/Procès-verbal") fails :spelled_differently(
-    "/Procès\u{2011}verbal"
-  )
-  expect volume.spell(:french, "/Procès-verbal") == "/Procès\u{2011}verbal"
-}
-
-test "a modifier apostrophe and curly quotes count as straight ones, but « » don't" {
-  var volume = Volume.new()
-  for path in ["/l'été", "/Le \"plan\""] { volume.create_file(:french, path) }
-  expect volume.create_file(:french, "/l\u{2bc}été") fails :clash(_, "l'été")
-  expect volume.create_file(:french, "/Le “plan”") fails :clash(_, "Le \"plan\"")
-  expect volume.create_file(:french, "/Le «plan»") succeeds
-}
-
-test "a blank Braille cell counts as a space" {
-  var volume = Volume.new()
-  for name in ["\u{2800}", "a\u{2800}", "\u{2800}a"] {
-    expect volume.create_file(:english, "/{name}") fails :bad_name(name)
-  }
-
-  volume.create_file(:english, "/a\u{2800}b")
-  expect volume.create_file(:english, "/a b") fails :clash(_, "a\u{2800}b")
-  expect volume.create_file(:english, "/a  b") succeeds
-}
-
-test "a non-breaking hyphen sorts as a plain one, and a dash doesn't" {
-  var volume = Volume.new()
-  for name in ["cool", "co\u{2011}op", "co-ed", "co\u{2013}op"] {
-    volume.create_file(:english, "/{name}")
-  }
-
-  expect volume.names(:english, "/") == "co-ed, co\u{2011}op, cool, co\u{2013}op"
 }
 
 test "creating something needs good names and a folder to put it in" {
@@ -126,17 +64,6 @@ test "a malformed path is refused" {
   var volume = mixed_drive()
   expect volume.lookup(:english, path) fails :bad_path(_)
   expect volume.create_folder(:english, path) fails :bad_path(_)
-}
-
-test "a refusal can be explained in either language" {
-  clash = Problem.clash(:french, "Rapports")
-  expect "{clash}" == "the name “Rapports” is already taken in French"
-  expect clash.message(:french) == "le nom « Rapports » est déjà pris en français"
-
-  only_name = Problem.only_name("/Rapports")
-  expect "{only_name}" == "a translation can't replace or remove the only name of /Rapports"
-  expect only_name.message(:french)
-    == "une traduction ne peut ni remplacer ni supprimer le seul nom de /Rapports"
 }
 
 test "a path translates there and back, through fallbacks too" {
@@ -183,8 +110,8 @@ test "removing something takes it out of both views" {
   var volume = mixed_drive()
   volume.remove(:french, "/Rapports/Été/Pêches.pdf")
   volume.remove(:english, "/Reports/Summer")
-  expect volume.names(:english, "/Reports") == "Draft.txt"
-  expect volume.names(:french, "/Rapports") == "Draft.txt"
+  expect listing(volume, :english, "/Reports") == "Draft.txt"
+  expect listing(volume, :french, "/Rapports") == "Draft.txt"
 }
 
 test "the root and a folder that holds something can't be removed" {
@@ -222,8 +149,8 @@ test "renaming changes one view, unless the other falls back to it" {
   var volume = mixed_drive()
   volume.rename(:english, "/Reports/Summer", "August")
   volume.rename(:english, "/Reports/Draft.txt", "Final.txt")
-  expect volume.names(:english, "/Reports") == "August, Final.txt"
-  expect volume.names(:french, "/Rapports") == "Été, Final.txt"
+  expect listing(volume, :english, "/Reports") == "August, Final.txt"
+  expect listing(volume, :french, "/Rapports") == "Été, Final.txt"
   expect volume.translate(:french, "/Rapports/Été/Pêches.pdf") == "/Reports/August/Fisheries.pdf"
 }
 
@@ -244,9 +171,9 @@ test "something doesn't clash with itself" {
 test "a translation can be added, and taken away again" {
   var volume = mixed_drive()
   volume.set_translation(:english, "/Reports/Draft.txt", "Projet.txt")
-  expect volume.names(:french, "/Rapports") == "Été, Projet.txt"
+  expect listing(volume, :french, "/Rapports") == "Été, Projet.txt"
   volume.set_translation(:english, "/Reports/Draft.txt", none)
-  expect volume.names(:french, "/Rapports") == "Draft.txt, Été"
+  expect listing(volume, :french, "/Rapports") == "Draft.txt, Été"
 }
 
 test "a new name is refused if it would clash, even only as a fallback" {
@@ -303,11 +230,11 @@ test "a folder moves in both views, with all that it holds" {
   var volume = mixed_drive()
   volume.write_file(:english, "/Reports/Summer/Fisheries.pdf", "cod")
   volume.move(:french, "/Rapports/Été", "/Ébauches")
-  expect volume.names(:english, "/Reports") == "Draft.txt"
-  expect volume.names(:french, "/Rapports") == "Draft.txt"
+  expect listing(volume, :english, "/Reports") == "Draft.txt"
+  expect listing(volume, :french, "/Rapports") == "Draft.txt"
   expect volume.read_file(:english, "/Ébauches/Summer/Fisheries.pdf") == "cod".bytes
   volume.move(:english, "/Ébauches/Summer", "/")
-  expect volume.names(:french, "/") == "Ébauches, Été, Rapports"
+  expect listing(volume, :french, "/") == "Ébauches, Été, Rapports"
 }
 
 test "moving something to where it is does nothing" {

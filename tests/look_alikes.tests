@@ -1,6 +1,7 @@
 // Characters that a reader can't tell apart count as one, wherever a name is matched, checked or
 // sorted. The sets are written out from NOTES.md, and share no code with the package.
 import bilingual { Language, Volume }
+import ./sample { listing }
 
 // The first of each set is the one that a keyboard gives. The last few only look a little like the
 // others, so each is a set by itself.
@@ -39,6 +40,48 @@ fn try_to_create(edit volume: Volume, language: Language, name: Str, other: Str?
   }
 
   "created"
+}
+
+test "a word processor's hyphens count as a plain one, and a name keeps its own" {
+  var volume = Volume.new()
+  volume.create_file(:english, "/Minutes", "Procès\u{2011}verbal")
+  expect volume.create_file(:english, "/Procès-verbal") fails :clash(
+    :french,
+    "Procès\u{2011}verbal",
+  )
+  expect volume.lookup(:french, "/procès\u{2010}verbal")?.name(:english) == "Minutes"
+  expect volume.translate(:french, "/Procès-verbal") fails :spelled_differently(
+    "/Procès\u{2011}verbal"
+  )
+  expect volume.spell(:french, "/Procès-verbal") == "/Procès\u{2011}verbal"
+}
+
+test "a modifier apostrophe and curly quotes count as straight ones, but « » don't" {
+  var volume = Volume.new()
+  for path in ["/l'été", "/Le \"plan\""] { volume.create_file(:french, path) }
+  expect volume.create_file(:french, "/l\u{2bc}été") fails :clash(_, "l'été")
+  expect volume.create_file(:french, "/Le “plan”") fails :clash(_, "Le \"plan\"")
+  expect volume.create_file(:french, "/Le «plan»") succeeds
+}
+
+test "a blank Braille cell counts as a space" {
+  var volume = Volume.new()
+  for name in ["\u{2800}", "a\u{2800}", "\u{2800}a"] {
+    expect volume.create_file(:english, "/{name}") fails :bad_name(name)
+  }
+
+  volume.create_file(:english, "/a\u{2800}b")
+  expect volume.create_file(:english, "/a b") fails :clash(_, "a\u{2800}b")
+  expect volume.create_file(:english, "/a  b") succeeds
+}
+
+test "a non-breaking hyphen sorts as a plain one, and a dash doesn't" {
+  var volume = Volume.new()
+  for name in ["cool", "co\u{2011}op", "co-ed", "co\u{2013}op"] {
+    volume.create_file(:english, "/{name}")
+  }
+
+  expect listing(volume, :english, "/") == "co-ed, co\u{2011}op, cool, co\u{2013}op"
 }
 
 test "two characters clash only if they're in the same set, even as a fallback" {

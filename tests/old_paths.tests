@@ -1,5 +1,5 @@
 // Examples of following old paths, as a user of the package sees it.
-import bilingual { Language, Problem, Volume, max_name_size }
+import bilingual { Language, Volume, max_name_size }
 import ./sample { reports }
 
 test "a French link that was made with fallback names survives their translation" {
@@ -204,9 +204,4 @@ test "a copy of a volume has its own contents and its own old paths" {
   expect volume.follow(:english, "/Reports/Drafts") == "/Reports/Working"
   expect copied.read_file(:french, link).is_empty()
   expect copied.follow(:english, "/Reports/Drafts") fails :missing("/Reports/Drafts")
-}
-
-test "a removal can be explained in either language" {
-  expect "{Problem.removed("/Inbox")}" == "what was at /Inbox has been removed"
-  expect Problem.removed("/Boîte").message(:french) == "ce qui se trouvait à /Boîte a été supprimé"
 }

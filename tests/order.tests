@@ -1,5 +1,6 @@
 // The order of listings and of the report.
 import bilingual { Language, Volume }
+import ./sample { listing, mixed_drive }
 
 fn with_files(names: [Str]) -> Volume {
   var volume = Volume.new()
@@ -13,6 +14,22 @@ fn expect_order(volume: Volume, names: [Str]) {
   }
 
   expect volume.untranslated(:french) == names.map(name => "/{name}")
+}
+
+test "each view is in its own alphabetical order" {
+  expect listing(mixed_drive(), :english, "/") == "Ébauches, Reports"
+  expect listing(mixed_drive(), :english, "/Reports") == "Draft.txt, Summer"
+  expect listing(mixed_drive(), :french, "/Rapports") == "Draft.txt, Été"
+  expect listing(mixed_drive(), :french, "/Ébauches") == ""
+  expect mixed_drive().list(:french, "/Rapports/Draft.txt") fails :not_a_folder(
+    "/Rapports/Draft.txt"
+  )
+}
+
+test "an acute accent is listed before a grave one" {
+  var volume = Volume.new()
+  for name in ["dès", "des", "dés"] { volume.create_file(:french, "/{name}") }
+  expect listing(volume, :french, "/") == "des, dés, dès"
 }
 
 test "a name that starts with a stroked letter is listed under the plain letter" {

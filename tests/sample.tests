@@ -1,5 +1,5 @@
-// The volumes that the examples start from.
-import bilingual { Volume }
+// The volumes that the examples start from, and a short way to read a folder.
+import bilingual { Language, Volume }
 
 // Only Drafts is untranslated.
 pub fn reports() -> Volume {
@@ -19,4 +19,8 @@ pub fn mixed_drive() -> Volume {
   volume.create_file(:english, "/Reports/Draft.txt")
   volume.create_folder(:french, "/Ébauches")
   volume
+}
+
+pub fn listing(volume: Volume, language: Language, path: Str) -> Text {
+  volume.list(language, path).map(entry => "{entry.name(language)}").join(", ")
 }
