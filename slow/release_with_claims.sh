@@ -2,15 +2,7 @@
 # Releases programs whose own claims rest on the package's, so that they have to prove those again.
 # A proof that only just passes in this project can fail there. Run it from the project's top.
 set -eu
-package=$PWD
-work=$(mktemp -d)
-trap 'rm -rf "$work"' EXIT
-
-cd "$work"
-stet new app tool >/dev/null
-cd app
-stet add "$package" dept/bilingual >/dev/null
-rm -r src/* test
+. ./test/support/new_project.sh
 
 # What's proved again depends on the calls that a program makes, so one makes few and one makes all.
 for changes in '' '

@@ -1,13 +1,27 @@
 // Runs each call on a very wide volume and on a very deep one, and compares the languages' speeds.
 // It also follows the old paths of a large folder that was renamed many times, and translates and
 // follows very long paths that nothing has.
-import bilingual { Language, Volume }
+import bilingual { Language, Problem, Volume }
 
 const width = 1_000_000
 const depth = 200_000
 
 fn check(is_true: Bool, what: Str) {
   if not is_true { panic("expected that {what}") }
+}
+
+fn check_time(what: Str, limit: Duration, work: fn() fails Problem) {
+  start = Clock.monotonic()
+  work()
+  spent = Clock.monotonic() - start
+  Console.print("{what} took {spent}")
+  check(spent < limit, "that takes under {limit}")
+}
+
+// Returns the reason that following a path is refused, or none if it isn't.
+fn refusal_to_follow(volume: Volume, language: Language, path: Str) -> Problem? {
+  _ = volume.follow(language, path) catch problem { return problem }
+  none
 }
 
 fn name_of(language: Language, number: Int) -> Text {
@@ -52,9 +66,9 @@ fn try_wide_volume() {
   volume.remove(:english, "/Done")
   check(volume.list(:french, "/").is_empty(), "the volume is empty")
   link = "/New/{name_of(:english, 0)}"
-  check((volume.follow(:english, link) catch :removed(_) { "" }) == "", "a removal is remembered")
+  check(refusal_to_follow(volume, :english, link) == :removed(link), "a removal is remembered")
   volume.forget_old_paths()
-  check((volume.follow(:english, link) catch :missing(_) { "" }) == "", "a removal is forgotten")
+  check(refusal_to_follow(volume, :english, link) == :missing(link), "a removal is forgotten")
 }
 
 fn folder_in(language: Language) -> Str {
@@ -114,36 +128,30 @@ fn try_deep_volume() {
 
 // If remembering a rename took any time for each file, this would take far longer.
 fn try_many_renames() {
-  start = Clock.monotonic()
-  var volume = Volume.new()
-  volume.create_folder(:english, "/v0")
-  for i in 1..=200_000 { volume.create_file(:english, "/v0/f{i}") }
-  for i in 0..10_000 { volume.rename(:english, "/v{i}", "v{i + 1}") }
-  check(volume.follow(:english, "/v0/f1") == "/v10000/f1", "the first name is remembered")
-  check(volume.follow(:french, "/v5000/f200000") == "/v10000/f200000", "so is a fallback")
-  spent = Clock.monotonic() - start
-  Console.print("Filling a folder, renaming it 10,000 times and following it took {spent}")
-  check(spent < 10s, "that takes under ten seconds")
+  check_time("Filling a folder, renaming it 10,000 times and following it", 10s, () => {
+    var volume = Volume.new()
+    volume.create_folder(:english, "/v0")
+    for i in 1..=200_000 { volume.create_file(:english, "/v0/f{i}") }
+    for i in 0..10_000 { volume.rename(:english, "/v{i}", "v{i + 1}") }
+    check(volume.follow(:english, "/v0/f1") == "/v10000/f1", "the first name is remembered")
+    check(volume.follow(:french, "/v5000/f200000") == "/v10000/f200000", "a fallback is remembered")
+  })
 }
 
 fn try_many_new_names() {
   var volume = Volume.new()
   volume.create_folder(:english, "/Reports", "Rapports")
   names = "/x".repeat(100_000)
-  start = Clock.monotonic()
-  check(volume.translate(:english, "/Reports{names}") == "/Rapports{names}", "new names are kept")
-  spent = Clock.monotonic() - start
-  Console.print("Translating a path with 100,000 new names took {spent}")
-  check(spent < 10s, "that takes under ten seconds")
+  check_time("Translating a path with 100,000 new names", 10s, () => {
+    check(volume.translate(:english, "/Reports{names}") == "/Rapports{names}", "new names are kept")
+  })
 }
 
 fn check_missing_at_once(volume: Volume, path: Str) {
   for language in Language.all {
-    start = Clock.monotonic()
-    check((volume.follow(language, path) catch :missing(_) { "" }) == "", "the path is missing")
-    spent = Clock.monotonic() - start
-    Console.print("Following a deep path that nothing had took {spent} in {language}")
-    check(spent < 1s, "that takes under a second")
+    check_time("Following a deep path that nothing had in {language}", 1s, () => {
+      check(refusal_to_follow(volume, language, path) == :missing(path), "the path is missing")
+    })
   }
 }
 

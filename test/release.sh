@@ -2,15 +2,7 @@
 # Releases programs that add the package as README.md says, and checks what they print. The
 # package's own release can't show this, since another project proves things for itself.
 set -eu
-package=$PWD
-work=$(mktemp -d)
-trap 'rm -rf "$work"' EXIT
-
-cd "$work"
-stet new app tool >/dev/null
-cd app
-stet add "$package" dept/bilingual >/dev/null
-rm -r src/* test
+. ./test/support/new_project.sh
 
 # Releases the program on standard input, and expects it to print the arguments, one on each line.
 release() {
