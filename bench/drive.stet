@@ -3,7 +3,7 @@
 // A name is worked out from its item's number whenever it's needed, so nearly all of this program's
 // memory is the volume's. Paths are written out a batch at a time, with the clock stopped. Each
 // line ends with a checksum of the answers, for comparing two builds.
-import bilingual { Language, Problem, Volume }
+import bilingual { Entry, Language, Volume }
 import random
 
 const folder_count = 100_000
@@ -12,6 +12,24 @@ const large_folders = 4
 const large_folder_size = 50_000
 const max_depth = 8
 const batch_size = 200_000
+
+// What's timed, in the order that it's run.
+table Phase       | title: Str         | count: Int {
+  create_folder   | "create folder"    | folder_count - 1
+  create_file     | "create file"      | file_count
+  english_lookup  | "lookup, english"  | 5_000_000
+  french_lookup   | "lookup, french"   | 5_000_000
+  translate       | "translate"        | 1_000_000
+  list            | "list"             | 100_000
+  move            | "move"             | 100_000
+  rename          | "rename"           | 100_000
+  set_translation | "set translation"  | 100_000
+  remove          | "remove"           | 100_000
+  report          | "report"           | 2
+  english_follow  | "follow, english"  | 500_000
+  french_follow   | "follow, french"   | 500_000
+  forget          | "forget old paths" | 1
+}
 
 const words: List<[Text; 2]> = [
   ["Minutes", "Procès-verbal"],
@@ -231,152 +249,87 @@ fn Drive.old_path(edit self, original: Drive, language: Language) -> Call {
 
 fn Call.second(self) -> Str { @other else panic("this call has a second argument") }
 
-// Returns how long the calls took. Each returns a number for the checksum.
-fn time(
-  what: Str,
-  count: Int,
-  prepare: fn(Int) -> Call,
-  run: fn(Call) -> Int fails Problem,
-) -> Duration {
+// Returns the arguments of a phase's call number `i`. `original` is the drive before any change.
+fn Drive.prepare(edit self, phase: Phase, i: Int, original: Drive) -> Call {
+  match phase {
+    :create_folder => @creation(i + 1)
+    :create_file => @creation(folder_count + i)
+    :english_lookup => @lookup(:english)
+    :french_lookup => @lookup(:french)
+    :translate => @any_path(@any_item())
+    :list => @any_path(@rng.below(folder_count))
+    :move => @move()
+    :rename => @rename()
+    :set_translation => @translation()
+    :remove => @removal()
+    :report => Call { language: Language.all[i], path: "" }
+    :english_follow => @old_path(original, :english)
+    :french_follow => @old_path(original, :french)
+    :forget => Call { language: :english, path: "" }
+  }
+}
+
+// Makes a call, and returns a number for the checksum. For a change, that's 1.
+inline fn run(edit volume: Volume, phase: Phase, call: Call) -> Int {
+  (language, path) = (call.language, call.path[..])
+  match phase {
+    :create_folder => volume.create_folder(language, path, call.other)
+    :create_file => volume.create_file(language, path, call.other)
+    :english_lookup | :french_lookup => return if volume.lookup(language, path) is some(entry) {
+      1 + Int(entry.kind())
+    } else {
+      0
+    }
+    :translate => return volume.translate(language, path).size
+    :list => return listing_checksum(volume.list(language, path), language)
+    :move => volume.move(language, path, call.second())
+    :rename => volume.rename(language, path, call.second())
+    :set_translation => volume.set_translation(language, path, call.other)
+    :remove => volume.remove(language, path)
+    :report => return report_checksum(volume.untranslated(language))
+    :english_follow | :french_follow => return volume.follow(
+      language, path,
+    ).size catch :removed(_) {
+      0
+    }
+    :forget => volume.forget_old_paths()
+  }
+
+  1
+}
+
+fn listing_checksum(entries: [Entry], language: Language) -> Int {
+  var sum = 0
+  for i, entry in entries { sum += i * entry.name(language).size }
+  sum
+}
+
+fn report_checksum(paths: [Text]) -> Int {
+  var sum = 0
+  for i, path in paths { sum += i % 100 * path.size }
+  sum
+}
+
+// Prints a phase's line, and returns how long its calls took.
+fn time(phase: Phase, edit volume: Volume, edit drive: Drive, original: Drive) -> Duration {
+  count = phase.count
   var spent = 0s, checksum = 0
   for first in 0..count by batch_size {
-    calls = List.filled_by(min(batch_size, count - first), i => prepare(first + i))
+    size = min(batch_size, count - first)
+    calls = List.filled_by(size, i => drive.prepare(phase, first + i, original))
     start = Clock.monotonic()
-    for call in calls { checksum += run(call) }
+    for call in calls { checksum += run(edit volume, phase, call) }
     spent += Clock.monotonic() - start
   }
 
   cells = ["{count}", "{spent.ms()} ms", "{spent.micros() * 1000 / count} ns", "{checksum}"]
-  Console.print("{what.pad_end(18)}{cells.map(cell => cell.pad_start(14)).join("")}")
+  Console.print("{phase.title.pad_end(18)}{cells.map(cell => cell.pad_start(14)).join("")}")
   spent
 }
 
 fn main() {
-  var drive = Drive.new(), volume = Volume.new(), total = 0s
-  total += time(
-    "create folder",
-    folder_count - 1,
-    i => drive.creation(i + 1),
-    call => {
-      volume.create_folder(call.language, call.path, call.other)
-      1
-    },
-  )
-
-  total += time(
-    "create file",
-    file_count,
-    i => drive.creation(folder_count + i),
-    call => {
-      volume.create_file(call.language, call.path, call.other)
-      1
-    },
-  )
-
-  for language in Language.all {
-    total += time(
-      "lookup, {language}",
-      5_000_000,
-      _ => drive.lookup(language),
-      call => {
-        if volume.lookup(language, call.path) is some(entry) { 1 + Int(entry.kind()) } else { 0 }
-      },
-    )
-  }
-
-  total += time(
-    "translate",
-    1_000_000,
-    _ => drive.any_path(drive.any_item()),
-    call => { volume.translate(call.language, call.path).size },
-  )
-
-  total += time(
-    "list",
-    100_000,
-    _ => drive.any_path(drive.rng.below(folder_count)),
-    call => {
-      var sum = 0
-      for i, entry in volume.list(call.language, call.path) {
-        sum += i * entry.name(call.language).size
-      }
-
-      sum
-    },
-  )
-
-  original = copy drive
-  total += time(
-    "move",
-    100_000,
-    _ => drive.move(),
-    call => {
-      volume.move(call.language, call.path, call.second())
-      1
-    },
-  )
-
-  total += time(
-    "rename",
-    100_000,
-    _ => drive.rename(),
-    call => {
-      volume.rename(call.language, call.path, call.second())
-      1
-    },
-  )
-
-  total += time(
-    "set translation",
-    100_000,
-    _ => drive.translation(),
-    call => {
-      volume.set_translation(call.language, call.path, call.other)
-      1
-    },
-  )
-
-  total += time(
-    "remove",
-    100_000,
-    _ => drive.removal(),
-    call => {
-      volume.remove(call.language, call.path)
-      1
-    },
-  )
-
-  total += time(
-    "report",
-    2,
-    i => Call { language: Language.all[i], path: "" },
-    call => {
-      var sum = 0
-      for i, path in volume.untranslated(call.language) { sum += i % 100 * path.size }
-      sum
-    },
-  )
-
-  for language in Language.all {
-    total += time(
-      "follow, {language}",
-      500_000,
-      _ => drive.old_path(original, language),
-      call => {
-        volume.follow(language, call.path).size catch :removed(_) { 0 }
-      },
-    )
-  }
-
-  total += time(
-    "forget old paths",
-    1,
-    _ => Call { language: :english, path: "" },
-    _ => {
-      volume.forget_old_paths()
-      1
-    },
-  )
-
+  original = Drive.new()
+  var drive = copy original, volume = Volume.new(), total = 0s
+  for phase in Phase.all { total += time(phase, edit volume, edit drive, original) }
   Console.print("In all, {total.ms()} ms")
 }
