@@ -4,6 +4,8 @@
 // each name, as in "/Reports/Budget.xlsx". Something that has only one name goes by it in both
 // languages. A call that's refused changes nothing.
 //
+// This file has just the public calls, and README.md says where the rest is.
+//
 // The claims say what each call does in the terms of tree.stet, and proved.stet draws the rules of
 // SPEC.md from them. To read the code without them, run `stet doc bilingual.stet --code`.
 

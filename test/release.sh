@@ -12,12 +12,18 @@ release() {
   printf '%s\n' "$@" | diff - "$work/printed"
 }
 
-sed -n '/^```stet$/,/^```$/{/^```/!p;}' "$package/README.md" | release \
+# Prints what's in README.md's code block of the given kind.
+readme_block() {
+  sed -n '/^```'"$1"'$/,/^```$/{/^```/!p;}' "$package/README.md"
+}
+
+readme_block stet | release \
   '/Rapports/Été/Fisheries.pdf' \
   '/Rapports/Été/2028/Plan' \
   'Pêches.pdf' \
   '/Rapports/Été/Pêches.pdf' \
   'le nom « Rapports » est déjà pris en français'
+readme_block text | diff - "$work/printed"
 
 release /a <<'END'
 import dept/bilingual { Volume }
