@@ -66,7 +66,7 @@ For a longer tour, run `stet build demo/main.stet -o tmp/demo && tmp/demo` in th
 | `spell(language, path)` | Returns a path that someone typed as the volume spells it, ready for `translate`. It has to exist. |
 | `follow(language, path)` | Returns today's path of whatever had this one last, through any moves, renames and translations. It's refused as `removed` if that thing is gone, and as `missing` if nothing had the path. |
 | `forget_old_paths()` | Frees all that `follow` remembers, in both languages, including removals. Until it's called, that grows with each move, rename, translation and removal. |
-| `untranslated(missing)` | The report: the path of everything that has no name in `missing`, written in the other language. |
+| `untranslated(missing)` | Returns the report, which has the path of everything that has no name in `missing`, written in the other language. |
 
 Names keep their spelling, but are matched without regard to case. Accents count, so "Côte" and "Coté" can share a folder. A word processor's hyphens, apostrophes, curly quotes and spaces count as the plain ones. Every call but `translate` accepts any such spelling, apart from the last two cases under Limits. NOTES.md has the finer rules.
 
@@ -96,25 +96,27 @@ On those terms, the rules of SPEC.md are proved (proved.stet):
 - No folder shows a name twice in either language, counting fallbacks, and whatever is listed can be looked up by the name that's shown.
 - A path that translates comes back as the original, whether or not it exists, if the volume hasn't changed in between.
 
-So is what each call does (bilingual.stet and proved.stet):
-- `lookup`, `list`, `spell` and `read_file` give the answer that following the path a name at a time would, so no index or shortcut is ever stale. A listing is complete and in order.
+So are these rules for finding and translating (bilingual.stet and proved.stet):
+- `lookup`, `list`, `spell` and `read_file` give the answer that following the path a name at a time would, whatever shortcut they take. A listing is complete and in order.
 - `translate` turns the exact path of anything on the volume into its other path.
 - It also accepts a folder's exact path followed by new names, and keeps those as they were typed. Each has to be allowed, and the folder mustn't show the first in either language. It refuses every other path.
 - If a path translates, you can create what's missing along it with `create_folder` and `create_file`, and the thing has the path that you were given. That's with no translations, and no other change in between.
+
+These are proved about changes and old paths (bilingual.stet and proved.stet):
 - `create_file`, `create_folder`, `move`, `rename` and `set_translation` are refused as a clash only if another entry in that folder shows the same name in the same language.
 - If there's no clash they succeed, as long as the names are allowed and the paths lead to what the call needs. The exceptions are a change to the root, a move into itself, and `set_translation` on something that has no name of its own in the path's language. Those are refused before a clash is.
 - Whatever has only one name still has it after `set_translation`, in the same language.
 - When one of those calls succeeds, or `remove` does, it changes just the one entry. Everything outside that entry keeps both of its paths, and a move or a rename loses no file in either language.
 - `remove` refuses a folder other than the root exactly when it isn't empty, and frees a file's contents. `write_file` gives a file the new contents. Neither changes what another file holds.
 - `create_folders` loses and renames nothing, and adds only folders. That it makes the right ones, and when it refuses, is only tested.
-- `follow` gives today's path of the last thing that had a path, meaning that the whole path led to it at one moment, in that language and in any spelling. If that thing is gone, the path is refused as removed, even if an earlier holder still exists. A path that nothing has had is refused as missing, and a badly formed one as a bad path.
+- `follow` gives today's path of the last thing that had a path, meaning that the whole path led to it at one moment, in that language and in any spelling, since old paths were last forgotten. If that thing is gone, the path is refused as removed, even if an earlier holder still exists. A path that nothing has had is refused as missing, and a badly formed one as a bad path.
 - Only `forget_old_paths` forgets a path. It leaves just today's paths, and changes no file or folder.
 
 ## What's only tested
 
 - Names are allowed, matched and ordered as NOTES.md says (spelling.tests, tests/look_alikes.tests and tests/order.tests).
 - The fast code for names agrees with the plain code, for every character of Unicode and 300,000 mixes of them (test/all_of_unicode.stet).
-- The report is complete after each of thousands of random changes. Folders that `create_folders` makes for a new path have the translation that was given, and go on the report (tests/model.tests).
+- The report is complete after each of thousands of random changes. Folders that `create_folders` makes for a new path have the translation that was given, and go on the report if that was the answer from `translate` (tests/model.tests).
 - Every call gives the same answer or refusal, with the same path or name in it, as a plain version with no shortcuts (comparison.tests and resolving.tests). That version and the model in tests/model.tests also check `follow`, without supposing anything about the fast code.
 - Paths that were put off are learned again, a kept path is found in each usual spelling (resolving.tests), and forgetting leaves nothing stored (history.tests).
 - A folder of a million files and a tree 200,000 folders deep both work, and very long paths and many renames stay quick (test/large_volumes.stet and test/following_speed.stet).
